@@ -1,0 +1,3 @@
+# Transfers that finish together
+
+A TCP server that shares upload capacity among groups of files. SPEC.md says what it's for.

@@ -1,0 +1,22 @@
+// The operator's description of the links: what the server and each warehouse may carry.
+import json { Json }
+import ./names { Name }
+
+// In bytes for each interval.
+pub type Limit = Int where 1 <= it <= 1 << 30
+type IntervalMs = Int where 10 <= it <= 60_000
+
+pub data Warehouse { name: Name, limit: Limit }
+
+// Elsewhere, a warehouse's number is its position in `warehouses`.
+pub data Links is Json { interval_ms: IntervalMs, server_limit: Limit, warehouses: List<Warehouse> }
+
+pub fn Links.interval(self) -> Duration { Duration.from_ms(@interval_ms) }
+
+pub fn Links.number_of(self, name: Str) -> Size? {
+  @warehouses.find_where(warehouse => warehouse.name == name)
+}
+
+pub fn Links.has_repeated_name(self) -> Bool {
+  Set.of(@warehouses.map(warehouse => warehouse.name)).size < @warehouses.size
+}

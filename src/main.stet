@@ -1,0 +1,44 @@
+// together --listen HOST:PORT --links FILE
+//
+// Shares upload capacity among groups of files, so that each group's files finish together.
+// README.md describes the settings and the protocol.
+
+import cli
+import net
+import system
+import tasks
+import server/listener
+import server/saved_state
+import ./setup { Setup }
+import ./state { database }
+import ./talk
+
+data Options {
+  listen: net.Address,  // where planners and warehouses connect
+  links: cli.File,      // a JSON file with the interval and each link's limit
+}
+
+Options is cli.Cli { listen as "--listen", links as "--links" }
+
+fn serve(address: net.Address, setup: Setup) {
+  has_listened = listener.serve(
+    address.host,
+    address.port,
+    talk.options,
+    port => Console.line("listening on {address.line_with_port(port)}"),
+    connection => talk.handle_connection(edit connection, setup),
+    talk.send_goodbye,
+  )
+  if not has_listened { tasks.quit(1) }
+}
+
+// The exit code is 2 for a bad setting, 3 if the data is in use, 4 if it's damaged, and 1 for any
+// other failure.
+fn main() {
+  system.private_file_modes()
+  options = cli.read<Options>("together")
+  loaded = setup.load(options.links.path())
+  with saved_state.Store = database.open() {
+    database.upkeep().run(() => serve(options.listen, loaded))
+  }
+}

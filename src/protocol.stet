@@ -1,0 +1,46 @@
+// Parses the lines that clients send. README.md describes the protocol.
+import arrays
+import codec
+import ./manifest { Digest, Entry, FileSize, max_files }
+import ./names { Name }
+
+pub const max_line_size = 1_024
+
+pub type FileCount = Int where 1 <= it <= max_files
+
+pub type Request = submit(job: Name, wait_limit_ms: Size, file_count: FileCount)
+
+// Returns the token.
+pub fn parse_hello(line: [u8]) -> Text? {
+  ["HELLO", token] = try words_of(line) else return none
+  token
+}
+
+pub fn parse_request(line: [u8]) -> Request? {
+  match try words_of(line) {
+    ["SUBMIT", job, wait_limit, count] => :submit(
+      try Name.of(job),
+      try parse_number(wait_limit),
+      try FileCount.of(try parse_number(count)),
+    )
+    else => none
+  }
+}
+
+// Parses one of the lines that follow SUBMIT.
+pub fn parse_entry(line: [u8]) -> Entry? {
+  [warehouse, name, size_word, hex] = try words_of(line) else return none
+  size = try FileSize.of(try parse_number(size_word))
+  digest = try parse_digest(hex)
+  if not manifest.is_possible(size, digest) { return none }
+  Entry { warehouse: try Name.of(warehouse), name: try Name.of(name), size, digest }
+}
+
+fn parse_digest(hex: Str) -> Digest? {
+  bytes = try codec.from_hex(hex)
+  if bytes.size == 32 { arrays.filled_by(i => bytes[i]) } else { none }
+}
+
+fn words_of(line: [u8]) -> List<Str>? { (try line.utf8()).words().list() }
+
+fn parse_number(word: Str) -> Size? { Size.of(try word.parse_digits(10)) }

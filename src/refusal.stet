@@ -1,0 +1,9 @@
+// Why a request was refused. The client is sent `ERR` and the case's name.
+pub type Refusal =
+  | bad_request  // The line isn't a request that this client can make.
+  | bad_token
+  | try_later  // The client's address has tried too many wrong tokens.
+  | unknown_warehouse
+  | repeated_file
+  | exists  // The planner has a different job of that name.
+  | over_quota

@@ -1,0 +1,23 @@
+// What the operator decides at startup: the links, and who may sign in.
+import settings
+import server/config
+import ./links { Links }
+
+pub data Setup { links: Links, planners: config.Tokens, warehouses: config.Tokens }
+
+pub fn load(links_file: Path) -> Setup {
+  links = settings.json_file<Links>(links_file)
+  if links.has_repeated_name() { fail config.invalid("--links", "it lists a warehouse twice") }
+
+  planners = config.tokens_from_env("PLANNERS")
+  warehouses = config.tokens_from_env("WAREHOUSES")
+  if planners.overlaps(warehouses) {
+    fail config.invalid("PLANNERS", "one of its tokens is also a warehouse's")
+  }
+
+  if warehouses.names() != links.warehouses.map(warehouse => Text(warehouse.name)).sorted() {
+    fail config.invalid("WAREHOUSES", "it has to name the same warehouses as --links")
+  }
+
+  Setup { links, planners, warehouses }
+}
