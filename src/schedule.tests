@@ -1,0 +1,98 @@
+import ./manifest { FileSize }
+
+const links = Capacity { server: 150, uplinks: [100, 100, 10] }
+
+// Each file is a warehouse and a size.
+fn demand(job: Int, files: [(Size, FileSize)]) -> Demand {
+  flows =
+    List.filled_by(files.size, i => Flow { file: i, warehouse: files[i].0, bytes: files[i].1 })
+  Demand { job, flows }
+}
+
+// Lists the jobs in the order served, each with its files' grants.
+fn grants(demands: [Demand], available: Capacity = links) -> Text {
+  turns = plan(links, available, demands)
+  turns.map(turn => "{turn.job}: {turn.flows.map(flow => flow.granted)}").join(", ")
+}
+
+test "the other files get just enough to finish with the slowest" {
+  expect grants([demand(1, [(0, 500), (1, 30), (2, 100)])]) == "1: [50, 3, 10]"
+}
+
+test "the server's link is split in proportion when it's the bottleneck" {
+  expect grants([demand(1, [(0, 900), (1, 600)])]) == "1: [90, 60]"
+}
+
+test "jobs go in order of bottleneck, and not of size or arrival" {
+  expect grants([demand(1, [(2, 90)]), demand(2, [(0, 400), (2, 40)])]) == "2: [100, 10], 1: [0]"
+}
+
+test "equal bottlenecks go by size, and then by arrival" {
+  demands = [demand(3, [(0, 60)]), demand(1, [(0, 90)]), demand(2, [(0, 60)])]
+  expect grants(demands) == "2: [60], 3: [40], 1: [0]"
+}
+
+test "what one job doesn't need goes to the next" {
+  expect grants([demand(1, [(0, 200), (2, 100)]), demand(2, [(0, 4_000)])])
+    == "1: [20, 10], 2: [80]"
+}
+
+test "a blocked job only gets what no later job needs for its own pace" {
+  demands = [demand(1, [(2, 20)]), demand(2, [(2, 30), (0, 300)]), demand(3, [(1, 1_000)])]
+  expect grants(demands) == "1: [10], 2: [0, 40], 3: [100]"
+  expect plan(links, links, demands).map(turn => turn.constraint)
+    == [:bottleneck(:uplink(2)), :behind(:uplink(2)), :bottleneck(:uplink(1))]
+}
+
+test "a job with an offline warehouse doesn't hold up the others" {
+  available = Capacity { server: 150, uplinks: [100, 100, 0] }
+  demands = [demand(1, [(0, 100), (2, 10)]), demand(2, [(0, 900)])]
+  expect grants(demands, available) == "1: [0, 0], 2: [100]"
+  expect plan(links, available, demands)[0].constraint == :unready(:uplink(2))
+}
+
+const wide_links = Capacity { server: 15_000, uplinks: [10_000, 10_000, 5_000] }
+
+type Warehouse = Int where 0 <= it <= 2
+type Small = Int where 1 <= it <= 40_000
+data Sample { first: (Warehouse, Small), others: List<(Warehouse, Small)> }
+
+fn Sample.demand(self, job: Int) -> Demand {
+  demand(job, ([@first] + @others).map(((warehouse, bytes)) => (Size(warehouse), FileSize(bytes))))
+}
+
+// Plans one interval after another, and returns how many it takes to finish every job.
+fn intervals_to_finish(take demands: List<Demand>) -> Int {
+  var intervals = 0
+  while not demands.is_empty() {
+    turns = plan(wide_links, wide_links, demands)
+    expect turns[0].flows.any(flow => flow.granted > 0)
+    demands = turns.filter_map(turn => {
+      flows = turn.flows.filter_map(rest_of)
+      if flows.is_empty() { none } else { Demand { job: turn.job, flows } }
+    })
+
+    intervals += 1
+  }
+
+  intervals
+}
+
+fn rest_of(flow: Flow) -> Flow? {
+  if flow.granted == flow.bytes { return none }
+  Flow { ..flow, bytes: flow.bytes - flow.granted, granted: 0 }
+}
+
+// Rounding each file's pace up can take a byte from another link's share, in each interval.
+test "a job that's alone takes as long as its bottleneck, but for rounding" (sample: Sample) {
+  only = sample.demand(1)
+  loads = loads_of(only.flows)
+  rounding = only.flows.size - 1
+  reduced = Capacity {
+    server: wide_links.server - rounding,
+    uplinks: wide_links.uplinks.map(limit => Size(limit - rounding)),
+  }
+
+  taken = intervals_to_finish([only])
+  expect wide_links.bottleneck(loads).intervals() <= taken <= reduced.bottleneck(loads).intervals()
+}
