@@ -51,6 +51,29 @@ test "a job with an offline warehouse doesn't hold up the others" {
   expect plan(links, available, demands)[0].constraint == :unready(:uplink(2))
 }
 
+fn overdue(since: Int, take late: Demand) -> Demand { Demand { ..late, overdue_since: since } }
+
+test "an overdue job goes before a smaller one, and is still paced" {
+  large = overdue(5, demand(2, [(0, 1_000), (1, 100)]))
+  expect grants([demand(1, [(0, 5)]), large, demand(3, [(1, 30)])])
+    == "2: [100, 10], 1: [0], 3: [30]"
+}
+
+test "overdue jobs keep the order in which they became overdue, or else arrived, whatever their sizes" {
+  demands = [
+    overdue(9, demand(1, [(0, 5)])),
+    overdue(7, demand(3, [(0, 50)])),
+    overdue(7, demand(2, [(0, 500)])),
+  ]
+  expect grants(demands) == "2: [100], 3: [0], 1: [0]"
+}
+
+test "an overdue job that's held up gets all that it can use, ahead of a smaller one" {
+  available = Capacity { server: 150, uplinks: [100, 100, 0] }
+  demands = [overdue(0, demand(1, [(0, 900), (2, 10)])), demand(2, [(0, 5), (1, 5)])]
+  expect grants(demands, available) == "1: [100, 0], 2: [0, 5]"
+}
+
 const wide_links = Capacity { server: 15_000, uplinks: [10_000, 10_000, 5_000] }
 
 type Warehouse = Int where 0 <= it <= 2
@@ -95,4 +118,20 @@ test "a job that's alone takes as long as its bottleneck, but for rounding" (sam
 
   taken = intervals_to_finish([only])
   expect wide_links.bottleneck(loads).intervals() <= taken <= reduced.bottleneck(loads).intervals()
+}
+
+test "an overdue job gets the same credit whatever jobs come after it" (
+  late: List<Sample>,
+  others: List<(Sample, Bool)>,
+  room: (Small, Small),
+) {
+  available = Capacity { ..wide_links, uplinks: [min(room.0, 10_000), 10_000, room.1 % 5_000] }
+  first = List.filled_by(late.size, i => overdue(i % 2, late[i].demand(i)))
+  later = List.filled_by(others.size, i => {
+    (sample, is_overdue) = others[i]
+    if is_overdue { overdue(2, sample.demand(-1 - i)) } else { sample.demand(-1 - i) }
+  })
+
+  together = plan(wide_links, available, later + first)
+  expect together[..first.size] == plan(wide_links, available, first)
 }
