@@ -1,10 +1,10 @@
 // Serves a planner, which submits jobs and collects their files.
 import server/listener
-import server/rules
 import ./links { Links }
 import ./manifest { Entry, Manifest }
 import ./protocol { max_line_size, FileCount }
 import ./refusal { Refusal }
+import ./report
 import ./state { database, JobKey }
 
 pub fn serve(edit connection: listener.Connection, links: Links, planner: Str) {
@@ -26,6 +26,7 @@ fn respond(edit connection: listener.Connection, links: Links, planner: Str, lin
       submit(links, (planner, name), Manifest { wait_limit_ms, entries })
       connection.send("OK\n")
     }
+    :status(name) => connection.send(describe((planner, name)))
   }
 }
 
@@ -44,5 +45,11 @@ fn submit(links: Links, key: JobKey, manifest: Manifest) {
     fail Refusal.unknown_warehouse
   }
 
-  database.change(rules.no_caller(), (state, _) => state.submit(key, manifest))
+  state.change(saved => saved.submit(key, manifest))
+}
+
+fn describe(key: JobKey) -> Text {
+  saved = database.state()
+  (_, job) = saved.find(key)
+  report.describe(job, saved.now)
 }

@@ -78,3 +78,15 @@ test "a job that can't be saved isn't confirmed" {
     set_disk_fault(:ok)
   })
 }
+
+test "only its planner can see a job" {
+  with_server(() => {
+    sign_in("ann")
+    expect ask("ann", submission("monday", [("leeds", "a", 0)])) == "OK"
+    expect ask("ann", "STATUS monday")
+      == "OK 3\nstatus released\nwaited 0 on_time\nfile leeds a 0/0 verified 0"
+
+    sign_in("bo")
+    expect ask("bo", "STATUS monday") == "ERR unknown_job"
+  })
+}

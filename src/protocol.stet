@@ -8,7 +8,7 @@ pub const max_line_size = 1_024
 
 pub type FileCount = Int where 1 <= it <= max_files
 
-pub type Request = submit(job: Name, wait_limit_ms: Size, file_count: FileCount)
+pub type Request = submit(job: Name, wait_limit_ms: Size, file_count: FileCount) | status(job: Name)
 
 // Returns the token.
 pub fn parse_hello(line: [u8]) -> Text? {
@@ -23,6 +23,7 @@ pub fn parse_request(line: [u8]) -> Request? {
       try parse_number(wait_limit),
       try FileCount.of(try parse_number(count)),
     )
+    ["STATUS", job] => :status(try Name.of(job))
     else => none
   }
 }

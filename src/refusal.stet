@@ -4,6 +4,7 @@ pub type Refusal =
   | bad_token
   | try_later  // The client's address has tried too many wrong tokens.
   | unknown_warehouse
+  | unknown_job
   | repeated_file
   | exists  // The planner has a different job of that name.
   | over_quota

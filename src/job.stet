@@ -1,0 +1,71 @@
+// One job, from its submission until it's released or fails. Times are in milliseconds on the
+// state's clock.
+import server/store
+import ./manifest { Manifest }
+import ./names { Name }
+import ./transfer { Transfer }
+
+// Without a limit, a file whose digest can never match would be sent forever.
+const max_bad_copies = 3
+
+pub type Fault = missing | corrupt
+pub type Status = waiting | released | failed(fault: Fault, file: Size)
+
+pub type Job {
+  pub readonly planner: Text,
+  pub readonly name: Name,
+  pub readonly submitted_at: Size,
+  pub readonly wait_limit_ms: Size,
+  pub readonly transfers: List<Transfer>,
+  pub readonly status: Status,
+  pub readonly ended_at: Size?,
+}
+  // **Release.** A job is released when every one of its files is verified, and never before.
+  claim (@status is :released) == @transfers.all(transfer => transfer.is_verified())
+
+pub Job is store.Row
+
+pub fn Job.new(planner: Str, name: Name, manifest: Manifest, now: Size) -> Job {
+  transfers = manifest.entries.map(entry => Transfer(entry, now))
+  is_complete = transfers.all(transfer => transfer.is_verified())
+  Job {
+    planner,
+    name,
+    submitted_at: now,
+    wait_limit_ms: manifest.wait_limit_ms,
+    transfers,
+    status: if is_complete { :released } else { :waiting },
+    ended_at: if is_complete { now } else { none },
+  }
+}
+
+pub fn Job.manifest(self) -> Manifest {
+  Manifest { wait_limit_ms: @wait_limit_ms, entries: @transfers.map(transfer => transfer.entry) }
+}
+
+pub fn Job.waited_ms(self, now: Size) -> Int { (@ended_at else now) - @submitted_at }
+
+// Returns the time at which the job reached its limit on waiting, if it has.
+pub fn Job.overdue_since(self, now: Size) -> Int? {
+  if @waited_ms(now) >= @wait_limit_ms { @submitted_at + @wait_limit_ms } else { none }
+}
+
+// Takes the next bytes of one file.
+pub fn Job.receive(edit self, file: Size, bytes: [u8], now: Size) {
+  require @status is :waiting, file < @transfers.size
+
+  @transfers[file].receive(bytes, now)
+  if @transfers.all(transfer => transfer.is_verified()) {
+    @status = :released
+    @ended_at = now
+  } else if @transfers[file].bad_copies >= max_bad_copies {
+    @give_up(:corrupt, file, now)
+  }
+}
+
+pub fn Job.give_up(edit self, fault: Fault, file: Size, now: Size) {
+  require @status is :waiting, file < @transfers.size
+
+  @status = :failed(fault, file)
+  @ended_at = now
+}

@@ -1,0 +1,62 @@
+import sha256
+import ./manifest { Entry, FileSize }
+
+// A job that's submitted at 100 with a limit of 50, for files with these contents.
+fn job_for(files: [[u8]]) -> Job {
+  entries = files.map(bytes => Entry {
+    warehouse: "leeds",
+    name: "a",
+    size: FileSize(bytes.size),
+    digest: sha256.sha256(bytes),
+  })
+
+  Job("ann", "monday", Manifest { wait_limit_ms: 50, entries }, 100)
+}
+
+test "a job is released by the last byte of its last file" {
+  var job = job_for(["pears", "", "figs"])
+  job.receive(2, "figs", 110)
+  job.receive(0, "pear", 120)
+  expect job.status is :waiting
+
+  job.receive(0, "s", 130)
+  expect job.status is :released and job.waited_ms(999) == 30
+  expect job.transfers.map(transfer => transfer.verified_at) == [130, 100, 110]
+}
+
+test "a job of empty files is released at once" { expect job_for(["", ""]).status is :released }
+
+test "a bad copy is thrown away, and a good one is still accepted" {
+  var job = job_for(["pears"])
+  for _ in 0..2 {
+    job.receive(0, "be", 110)
+    job.receive(0, "ars", 110)
+    expect job.status is :waiting and job.transfers[0].received == 0
+  }
+
+  job.receive(0, "pears", 120)
+  expect job.status is :released and job.transfers[0].bad_copies == 2
+}
+
+test "the third bad copy fails the job" {
+  var job = job_for(["figs", "pears"])
+  for _ in 0..3 { job.receive(1, "bears", 110) }
+  expect job.status == :failed(:corrupt, 1)
+}
+
+test "a job is overdue from the moment that it reaches its limit" {
+  job = job_for(["pears"])
+  expect [149, 150, 999].map(now => job.overdue_since(now)) == [none, 150, 150]
+}
+
+test "however a file is cut up, it's verified only if no byte was changed" (
+  contents: List<u8>,
+  piece_size: u8,
+  flipped: u8?,
+) {
+  var job = job_for([contents]), sent = copy contents
+  if flipped is some(at) and at < sent.size { sent[at] ^= 1 }
+  for piece in sent.chunks(Int(piece_size) + 1) { job.receive(0, piece, 110) }
+
+  expect (job.status is :released) == (sent == contents)
+}

@@ -1,0 +1,37 @@
+// Words the replies that describe jobs.
+import ./job { Job }
+import ./transfer { Transfer }
+
+// A count of lines, and then the lines.
+pub fn listing(lines: [Text]) -> Text {
+  "OK {lines.size}\n" + lines.map(line => "{line}\n").join("")
+}
+
+pub fn describe(job: Job, now: Size) -> Text {
+  var lines: List<Text> = [
+    "status {status_of(job)}",
+    "waited {job.waited_ms(now)} {if job.overdue_since(now) is none { "on_time" } else { "overdue" }}",
+  ]
+  for transfer in job.transfers { lines.push(file_line(transfer, job.submitted_at)) }
+
+  listing(lines)
+}
+
+fn status_of(job: Job) -> Text {
+  match job.status {
+    :waiting => "waiting"
+    :released => "released"
+    :failed(fault, file) => {
+      entry = job.transfers[file].entry
+      "failed {fault.name} {entry.warehouse} {entry.name}"
+    }
+  }
+}
+
+fn file_line(transfer: Transfer, submitted_at: Size) -> Text {
+  entry = transfer.entry
+  var line = "file {entry.warehouse} {entry.name} {transfer.received}/{entry.size}"
+  if transfer.verified_at is some(at) { line.add(" verified {at - submitted_at}") }
+  if transfer.bad_copies > 0 { line.add(" bad_copies {transfer.bad_copies}") }
+  line
+}
