@@ -13,10 +13,11 @@ pub data Links is Json { interval_ms: IntervalMs, server_limit: Limit, warehouse
 
 pub fn Links.interval(self) -> Duration { Duration.from_ms(@interval_ms) }
 
-pub fn Links.number_of(self, name: Str) -> Size? {
-  @warehouses.find_where(warehouse => warehouse.name == name)
+// Each warehouse's number, by its name.
+pub fn Links.numbers(self) -> Map<Text, Size> {
+  var numbers = Map<Text, Size>()
+  for number, warehouse in @warehouses { numbers[warehouse.name] = number }
+  numbers
 }
 
-pub fn Links.has_repeated_name(self) -> Bool {
-  Set.of(@warehouses.map(warehouse => warehouse.name)).size < @warehouses.size
-}
+pub fn Links.has_repeated_name(self) -> Bool { @numbers().size < @warehouses.size }

@@ -41,7 +41,8 @@ fn read_entries(edit connection: listener.Connection, count: FileCount) -> List<
 }
 
 fn submit(links: Links, key: JobKey, manifest: Manifest) {
-  if manifest.entries.any(entry => links.number_of(entry.warehouse) is none) {
+  warehouses = links.numbers()
+  if manifest.entries.any(entry => not warehouses.has(entry.warehouse)) {
     fail Refusal.unknown_warehouse
   }
 

@@ -1,0 +1,45 @@
+fn credit(offset: FileSize, size: FileSize) -> Credit {
+  Credit { interval: 1, job: 1, file: 0, name: "a", offset, size }
+}
+
+test "a warehouse has room only while it's connected and keeping up" {
+  var ledger = Ledger()
+  expect ledger.room(0, 100) == 0
+
+  session = ledger.connect(0)
+  for (size, room_after) in [(100, 100), (100, 100), (100, 100), (70, 30), (30, 0)] {
+    ledger.issue(0, credit(0, size))
+    expect ledger.room(0, 100) == 0
+    expect ledger.take_unsent(session)?.size == 1
+    expect ledger.room(0, 100) == room_after
+  }
+
+  ledger.settle(session, 3)
+  expect ledger.room(0, 100) == 100 and ledger.next_owed(session, 0)?.size == 70
+}
+
+test "a grant is split into credits that cover it exactly" {
+  var ledger = Ledger()
+  session = ledger.connect(0)
+  ledger.issue(0, credit(7, 2 * max_credit_size + 1))
+  expect ledger.take_unsent(session) == [
+    credit(7, max_credit_size),
+    credit(7 + max_credit_size, max_credit_size),
+    credit(7 + 2 * max_credit_size, 1),
+  ]
+}
+
+test "a session that has been replaced can't touch the new one" {
+  var ledger = Ledger()
+  first = ledger.connect(0)
+  ledger.issue(0, credit(0, 5))
+  _ = ledger.take_unsent(first)
+
+  second = ledger.connect(0)
+  ledger.issue(0, credit(0, 9))
+  expect ledger.take_unsent(first) is none
+  _ = ledger.take_unsent(second)
+  ledger.settle(first, 1)
+  ledger.disconnect(first)
+  expect ledger.next_owed(first, 0) is none and ledger.next_owed(second, 0) == credit(0, 9)
+}

@@ -1,0 +1,65 @@
+import sha256
+import ./credits { Session }
+import ./links { Warehouse }
+import ./manifest { Entry, Manifest }
+import ./names { Name }
+
+const leeds_only = Links {
+  interval_ms: 1_000,
+  server_limit: 150,
+  warehouses: [Warehouse { name: "leeds", limit: 4 }],
+}
+
+fn one_job(warehouse: Name) -> Map<JobNumber, Job> {
+  entry = Entry { warehouse, name: "a", size: 10, digest: sha256.sha256("0123456789") }
+  Map.of_pairs([(7, Job("ann", "monday", Manifest { wait_limit_ms: 50, entries: [entry] }, 0))])
+}
+
+// Runs a round, and returns the offset and size of each credit.
+fn next_ranges(
+  edit ledger: Ledger,
+  session: Session,
+  jobs: Map<JobNumber, Job>,
+) -> List<(Int, Int)> {
+  run(edit ledger, leeds_only, jobs, 1, 0)
+  credits = ledger.take_unsent(session) else panic("the session is current")
+  credits.map(credit => (Int(credit.offset), Int(credit.size)))
+}
+
+test "credit carries on from the last, whether or not that has been answered" {
+  var ledger = Ledger(), jobs = one_job("leeds")
+  session = ledger.connect(0)
+  expect next_ranges(edit ledger, session, jobs) == [(0, 4)]
+  expect next_ranges(edit ledger, session, jobs) == [(4, 4)]
+
+  jobs[7].receive(0, "0123", 0)
+  ledger.settle(session, 1)
+  expect next_ranges(edit ledger, session, jobs) == [(8, 2)]
+  expect next_ranges(edit ledger, session, jobs) == []
+}
+
+test "a new connection is asked for whatever wasn't received" {
+  var ledger = Ledger(), jobs = one_job("leeds")
+  first = ledger.connect(0)
+  for _ in 0..3 { _ = next_ranges(edit ledger, first, jobs) }
+
+  jobs[7].receive(0, "0123", 0)
+  second = ledger.connect(0)
+  expect next_ranges(edit ledger, second, jobs) == [(4, 4)]
+}
+
+test "credit for a copy that was thrown away doesn't hold up the next copy" {
+  var ledger = Ledger(), jobs = one_job("leeds")
+  jobs[7].receive(0, "XXXXXX", 0)
+  session = ledger.connect(0)
+  expect next_ranges(edit ledger, session, jobs) == [(6, 4)]
+
+  jobs[7].receive(0, "XXXX", 0)  // The answer from an earlier connection is saved late.
+  expect next_ranges(edit ledger, session, jobs) == [(0, 4)]
+}
+
+test "a job gets no credit if its warehouse has been removed" {
+  var ledger = Ledger()
+  session = ledger.connect(0)
+  expect next_ranges(edit ledger, session, one_job("york")) == []
+}
