@@ -9,6 +9,9 @@ import system
 import tasks
 import server/listener
 import server/saved_state
+import server/saved_state_disk
+import ./credits { Credits }
+import ./pacer
 import ./setup { Setup }
 import ./state { database }
 import ./talk
@@ -28,6 +31,7 @@ fn serve(address: net.Address, setup: Setup) {
     port => Console.line("listening on {address.line_with_port(port)}"),
     connection => talk.handle_connection(edit connection, setup),
     talk.send_goodbye,
+    background: () => pacer.run(setup.links),
   )
   if not has_listened { tasks.quit(1) }
 }
@@ -38,7 +42,7 @@ fn main() {
   system.private_file_modes()
   options = cli.read<Options>("together")
   loaded = setup.load(options.links.path())
-  with saved_state.Store = database.open() {
+  with saved_state.Store = saved_state_disk.open(database), Credits = credits.new() {
     database.upkeep().run(() => serve(options.listen, loaded))
   }
 }

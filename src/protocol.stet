@@ -1,6 +1,7 @@
-// Parses the lines that clients send. README.md describes the protocol.
+// The lines that clients send, and those that carry credit. README.md describes the protocol.
 import arrays
 import codec
+import ./credits { Credit }
 import ./manifest { Digest, Entry, FileSize, max_files }
 import ./names { Name }
 
@@ -41,6 +42,14 @@ fn parse_digest(hex: Str) -> Digest? {
   bytes = try codec.from_hex(hex)
   if bytes.size == 32 { arrays.filled_by(i => bytes[i]) } else { none }
 }
+
+pub fn credit_line(credit: Credit) -> Text { "CREDIT {credit.interval} {range_of(credit)}\n" }
+
+// The two lines that may answer a credit, without their newlines.
+pub fn data_line(credit: Credit) -> Text { "DATA {range_of(credit)}" }
+pub fn missing_line(credit: Credit) -> Text { "MISSING {range_of(credit)}" }
+
+fn range_of(credit: Credit) -> Text { "{credit.name} {credit.offset} {credit.size}" }
 
 fn words_of(line: [u8]) -> List<Str>? { (try line.utf8()).words().list() }
 

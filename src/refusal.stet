@@ -8,3 +8,4 @@ pub type Refusal =
   | repeated_file
   | exists  // The planner has a different job of that name.
   | over_quota
+  | no_credit  // A warehouse sent something other than the answer to its oldest credit.

@@ -1,9 +1,10 @@
 // The saved data, and the changes that can be made to it. A change that fails is discarded whole.
+import server/marks
 import server/rules
 import server/saved_state
 import server/store
 import ./job { Job }
-import ./manifest { Manifest }
+import ./manifest { FileSize, Manifest }
 import ./names { Name }
 import ./refusal { Refusal }
 
@@ -16,15 +17,27 @@ pub type JobNumber = Int
 // Each planner has names of its own, so it can't refer to another's job.
 pub type JobKey = (Text, Name)
 
-data JobIndexes { key: store.Index<JobKey> }
+// A job, a file's position in it, and the number of bad copies of that file before this one.
+pub type CopyKey = (JobNumber, Size, Size)
+
+// A file is kept in the pieces that it arrived in, each under its copy's key and its offset. A
+// piece is saved in the same change as the hash that covers it.
+type PieceKey = (JobNumber, Size, Size, Int)
+data Piece { bytes: List<u8> }
+
+data JobIndexes { key: store.Index<JobKey>, waiting: store.Index<JobNumber> }
 
 JobIndexes is store.Indexes<JobNumber, Job> {
-  fn add_keys(edit self, _number: JobNumber, job: Job) { @key.add_unique((job.planner, job.name)) }
+  fn add_keys(edit self, number: JobNumber, job: Job) {
+    @key.add_unique((job.planner, job.name))
+    if job.status is :waiting { @waiting.add(number) }
+  }
 }
 
 pub type State {
   jobs: store.Table<JobNumber, Job, store.InMemory, JobIndexes> = store.Table(),
   jobs_submitted: Int = 0,
+  pieces: store.Table<PieceKey, Piece, store.OnDisk> = store.Table(),
 
   // The state's own clock, in milliseconds, and the machine's time when that was last moved.
   pub readonly now: Size = 0,
@@ -42,7 +55,7 @@ pub State is saved_state.Stored {
 }
 
 // Moves the state's clock, runs `apply`, and waits until its edits are on disk.
-pub fn change<E: Copy + Owned>(apply: pure fn(edit State) fails E uses nothing) {
+pub fn change<E: Copy + Owned>(apply: pure fn(edit State) fails E allowing marks.Rows) {
   database.change(rules.no_caller(), (state, tx) => {
     state.move_clock(tx.now)
     apply(edit state)
@@ -81,4 +94,31 @@ pub fn State.submit(edit self, key: JobKey, manifest: Manifest) {
 
   @jobs_submitted += 1
   @jobs.insert(@jobs_submitted, Job(planner, name, manifest, @now))
+}
+
+// ## Warehouses' answers
+
+pub fn State.waiting_jobs(self) -> Map<JobNumber, Job> { @jobs.all_by(it => it.waiting).to_map() }
+
+// Keeps whatever part of `bytes` carries on from what the file already has. An answer may be out of
+// date, since its job can end, and a warehouse's new connection can overlap its old one.
+pub fn State.receive(edit self, number: JobNumber, file: Size, offset: FileSize, bytes: [u8]) {
+  now = @now
+  var job = @jobs.get(number) else return
+  transfer = job.transfers[file]
+  if job.status is not :waiting or not (offset <= transfer.received < offset + bytes.size) {
+    return
+  }
+
+  fresh = bytes[transfer.received - offset..]
+  @pieces.put((number, file, transfer.bad_copies, transfer.received), Piece { bytes: fresh })
+  job.receive(file, fresh, now)
+  @jobs.put(number, job)
+}
+
+pub fn State.report_missing(edit self, number: JobNumber, file: Size) {
+  var job = @jobs.get(number) else return
+  if job.status is not :waiting or job.transfers[file].is_verified() { return }
+  job.give_up(:missing, file, @now)
+  @jobs.put(number, job)
 }

@@ -28,3 +28,15 @@ test "one planner's full quota of jobs doesn't stop a retry, or another planner"
   state.submit(("ann", "job-7"), manifest_of("pears"))
   state.submit(("anna", "extra"), manifest_of("pears"))
 }
+
+test "only the part of an answer that carries on from what's received is kept" {
+  var state = State {}
+  state.submit(("ann", "monday"), manifest_of("pears"))
+  for (offset, bytes) in [(0, "pe"), (3, "XX"), (0, "XX"), (1, "Xar"), (4, "s"), (0, "XXXXX")] {
+    state.receive(1, 0, offset, bytes)
+  }
+
+  state.report_missing(1, 0)
+  expect state.find(("ann", "monday")).1.status is :released
+  expect state.pieces.all().values().map(piece => piece.bytes).join("") == "pears"
+}

@@ -8,11 +8,13 @@ import ./planner
 import ./protocol { max_line_size }
 import ./refusal { Refusal }
 import ./setup { Setup }
+import ./warehouse
 
 pub const options: listener.Options = listener.Options {
   read_timeout: 60s,
   shutdown_timeout: 4s,
   files_per_connection: 0,
+  memory_per_connection: 1 << 20,
 }
 
 pub fn handle_connection(edit connection: listener.Connection, setup: Setup) {
@@ -32,9 +34,15 @@ fn sign_in_and_serve(edit connection: listener.Connection, setup: Setup) {
   connection.mark_idle()
   line = connection.read_line(max_line_size)
   token = protocol.parse_hello(line) else fail Refusal.bad_request
-  name = owner_of(connection, token, setup.planners) else fail Refusal.bad_token
-  connection.send("OK planner {name}\n")
-  planner.serve(edit connection, setup.links, name)
+  if owner_of(connection, token, setup.planners) is some(name) {
+    connection.send("OK planner {name}\n")
+    return planner.serve(edit connection, setup.links, name)
+  }
+
+  name = owner_of(connection, token, setup.warehouses) else fail Refusal.bad_token
+  connection.send("OK warehouse {name}\n")
+  connection.flush()
+  warehouse.serve(edit connection, setup.links.numbers()[name])
 }
 
 fn owner_of(connection: listener.Connection, token: Str, tokens: config.Tokens) -> Text? {

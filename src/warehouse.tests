@@ -1,0 +1,108 @@
+import tasks
+import server/scenarios { close, wait, write_bytes }
+import ./clients { ask, exchange, hello, sign_in, sizes, status, submission, upload, with_server }
+
+with scenarios
+
+// Starts the server with one job, which is ann's and is called monday.
+fn with_job(files: [(Str, Str, Size)], scene: fn()) {
+  with_server(() => {
+    sign_in("ann")
+    expect ask("ann", submission("monday", files)) == "OK"
+    scene()
+  })
+}
+
+test "three warehouses' files finish in the same interval" {
+  with_job([("leeds", "a", 300), ("york", "b", 30), ("hull", "c", 50)], () => {
+    asked = tasks.map(["leeds", "york", "hull"], name => upload(name, 7s))
+    expect sizes(asked[0], "a") == [60, 60, 60, 60, 60]
+    expect sizes(asked[1], "b") == [6, 6, 6, 6, 6]
+    expect sizes(asked[2], "c") == [10, 10, 10, 10, 10]
+    expect status("ann", "monday") == "status released"
+  })
+}
+
+test "a job isn't released while one file is outstanding" {
+  with_job([("leeds", "a", 50), ("york", "b", 5)], () => {
+    _ = upload("leeds", 3s)
+    expect status("ann", "monday") == "status waiting"
+    _ = upload("york", 3s)
+    expect status("ann", "monday") == "status released"
+  })
+}
+
+test "a bad copy is asked for again, and three fail the job" {
+  with_job([("leeds", "a", 4)], () => {
+    expect sizes(exchange("leeds", hello("leeds")), "a") == [4]
+    for _ in 0..2 {
+      expect sizes(exchange("leeds", "DATA a 0 4\nXXXX"), "a") == [4]
+    }
+
+    (last_copy, expected) =
+      each(("a000", "status released"), ("XXXX", "status failed corrupt leeds a"))
+    expect exchange("leeds", "DATA a 0 4\n{last_copy}") == []
+    expect status("ann", "monday") == expected
+  })
+}
+
+test "a missing file fails its job, and the warehouse goes on to other jobs" {
+  with_job([("leeds", "a", 4), ("leeds", "b", 4)], () => {
+    expect exchange("leeds", hello("leeds")).size == 2
+    expect ask("ann", submission("tuesday", [("leeds", "c", 4)])) == "OK"
+    expect sizes(exchange("leeds", "MISSING a 0 4\nDATA b 0 4\nb000"), "c") == [4]
+    _ = exchange("leeds", "DATA c 0 4\nc000")
+    expect status("ann", "monday") == "status failed missing leeds a"
+    expect status("ann", "tuesday") == "status released"
+  })
+}
+
+test "a warehouse can't send what it has no credit for" {
+  with_job([("leeds", "a", 400), ("york", "b", 4)], () => {
+    _ = exchange("leeds", hello("leeds"))
+    line = each("DATA a 0 400", "DATA a 100 100", "DATA b 0 4", "MISSING b 0 4", "STATUS monday")
+    reply = write_bytes("leeds", "{line}\n", 200ms)
+    expect reply.bytes() == "ERR no_credit\n" and reply.is_closed()
+    expect status("ann", "monday") == "status waiting"
+  })
+}
+
+test "a warehouse that stalls stops taking the server's link" {
+  with_job([("leeds", "a", 1_000)], () => {
+    expect ask("ann", submission("tuesday", [("york", "b", 2_000)])) == "OK"
+    _ = write_bytes("leeds", hello("leeds"), 10ms)
+    expect sizes(upload("york", 6s), "b")[..6] == [50, 50, 50, 50, 100, 100]
+  })
+}
+
+test "a connection that drops partway through an answer resumes from the last whole one" {
+  with_job([("leeds", "a", 250)], () => {
+    first = exchange("leeds", hello("leeds"))
+    second = exchange("leeds", first[0].answer())
+    _ = write_bytes("leeds", second[0].answer()[..40], 10ms)
+    close("leeds")
+
+    expect upload("leeds", 4s).map(credit => Int(credit.offset)) == [100, 200]
+    expect status("ann", "monday") == "status released"
+  })
+}
+
+test "a warehouse's new connection replaces its old one, and gets no extra credit" {
+  with_job([("leeds", "a", 150)], () => {
+    first = exchange("old", hello("leeds"))
+    asked = upload("leeds", 4s)
+    expect asked[0].offset == 0 and asked[0].interval == first[0].interval + 1
+    expect write_bytes("old", "", 10ms).is_closed()
+    expect status("ann", "monday") == "status released"
+  })
+}
+
+test "a warehouse stays connected while there's nothing to send" {
+  with_server(() => {
+    expect exchange("leeds", hello("leeds")) == []
+    wait(3m)
+    sign_in("ann")
+    expect ask("ann", submission("monday", [("leeds", "a", 4)])) == "OK"
+    expect sizes(exchange("leeds", ""), "a") == [4]
+  })
+}
