@@ -1,11 +1,14 @@
 // Serves a planner, which submits jobs and collects their files.
 import server/listener
+import server/store
 import ./links { Links }
 import ./manifest { Entry, Manifest }
 import ./protocol { max_line_size, FileCount }
 import ./refusal { Refusal }
 import ./report
-import ./state { database, JobKey }
+import ./state { database, JobKey, ReleasedFile }
+
+const fetch_block_size = 256 << 10
 
 pub fn serve(edit connection: listener.Connection, links: Links, planner: Str) {
   loop {
@@ -27,6 +30,13 @@ fn respond(edit connection: listener.Connection, links: Links, planner: Str, lin
       connection.send("OK\n")
     }
     :status(name) => connection.send(describe((planner, name)))
+    :wait(name) => {
+      wait_for_end(edit connection, (planner, name))
+      connection.send(describe((planner, name)))
+    }
+    :fetch(name, warehouse, file) => {
+      send_file(edit connection, database.state().released_file((planner, name), warehouse, file))
+    }
   }
 }
 
@@ -53,4 +63,42 @@ fn describe(key: JobKey) -> Text {
   saved = database.state()
   (_, job) = saved.find(key)
   report.describe(job, saved.now)
+}
+
+fn wait_for_end(edit connection: listener.Connection, key: JobKey) {
+  (number, _) = database.state().find(key)
+  connection.flush()
+  loop {
+    // The timeout is for what sends no wake, such as a shutdown.
+    waited = connection.wait_for(
+      state.job_progressed.derive(number),
+      1s,
+      () => not database.state().is_waiting(number),
+    )
+    match waited {
+      :condition_met => return
+      :peer_closed => fail listener.EndReason.closed
+      :timed_out => if listener.is_draining() { fail listener.EndReason.draining }
+    }
+  }
+}
+
+// Once the size has been sent, an error can't be reported without looking like part of the file. So
+// it ends the connection instead.
+fn send_file(edit connection: listener.Connection, file: ReleasedFile) {
+  connection.send("OK {file.size}\n")
+  var sent = 0
+  while sent < file.size {
+    block = store.read_state(
+      database.state(),
+      saved => saved.read_file(file, sent, fetch_block_size),
+    ) catch e {
+      Log.line("can't read a released file: {e}")
+      fail listener.EndReason.aborted
+    }
+
+    if block.is_empty() { fail listener.EndReason.aborted }  // The job has been deleted.
+    connection.send(block)
+    sent += block.size
+  }
 }

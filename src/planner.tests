@@ -1,6 +1,10 @@
 import tasks
-import server/scenarios { close, power_loss, set_disk_fault, start, write_bytes }
-import ./clients { ask, sign_in, submission, token_of, with_server }
+import server/scenarios {
+  checkpoint, close, power_loss, send_sigterm, set_disk_fault, start, write_bytes,
+}
+import ./clients {
+  ask, contents, exchange, hello, sign_in, submission, token_of, upload, with_server,
+}
 
 with scenarios
 
@@ -88,5 +92,73 @@ test "only its planner can see a job" {
 
     sign_in("bo")
     expect ask("bo", "STATUS monday") == "ERR unknown_job"
+  })
+}
+
+test "WAIT answers as soon as the job is released, and its files can then be fetched" {
+  with_server(() => {
+    sign_in("ann")
+    expect ask("ann", submission("monday", [("leeds", "a", 250), ("leeds", "b", 0)])) == "OK"
+    expect ask("ann", "FETCH monday leeds b") == "ERR not_released"
+
+    began = Clock.monotonic()
+    ((reply, waited), _) = tasks.all(
+      () => (ask("ann", "WAIT monday"), Clock.monotonic() - began),
+      () => upload("leeds", 4s),
+    )
+    expect reply.lines()[1] == "status released" and 2s < waited < 3200ms
+    expect ask("ann", "WAIT monday") == reply
+
+    expect ask("ann", "FETCH monday leeds a") == "OK 250\n{contents("a", 250)}"
+    expect ask("ann", "FETCH monday leeds b") == "OK 0"
+    expect ask("ann", "FETCH monday york a") == "ERR unknown_file"
+
+    sign_in("bo")
+    expect ask("bo", "FETCH monday leeds a") == "ERR unknown_job"
+    expect ask("bo", "WAIT monday") == "ERR unknown_job"
+  })
+}
+
+test "nothing of a bad copy is fetched" {
+  with_server(() => {
+    sign_in("ann")
+    expect ask("ann", submission("monday", [("hull", "a", 20)])) == "OK"
+    _ = exchange("hull", hello("hull"))
+    _ = exchange("hull", "DATA a 0 10\nXXXXXXXXXX")
+    _ = exchange("hull", "DATA a 10 10\nXXXXXXXXXX")
+    close("hull")
+
+    _ = upload("hull", 3s)
+    expect ask("ann", "FETCH monday hull a") == "OK 20\n{contents("a", 20)}"
+  })
+}
+
+test "a shutdown isn't held up by a waiting planner or a connected warehouse" {
+  with_server(() => {
+    sign_in("ann")
+    expect ask("ann", submission("monday", [("leeds", "a", 250)])) == "OK"
+    expect ask("ann", "WAIT monday") == ""
+    _ = exchange("york", hello("york"))
+
+    since = checkpoint()
+    send_sigterm()
+    expect since.exit_codes() == [0] and checkpoint().at - since.at < 1_500
+  })
+}
+
+// This runs many times, with a crash, a power failure or a disk fault at each step of the upload.
+test "whatever fails during an upload, the job is still released with the right bytes" {
+  with_server(() => {
+    sign_in("ann")
+    expect ask("ann", submission("monday", [("leeds", "a", 150), ("leeds", "b", 20)])) == "OK"
+    close("ann")
+    _ = simulate(() => upload("leeds", 2s))
+
+    _ = upload("leeds", 4s)
+    power_loss()
+    start([])
+    sign_in("ann")
+    expect ask("ann", "FETCH monday leeds a") == "OK 150\n{contents("a", 150)}"
+    expect ask("ann", "FETCH monday leeds b") == "OK 20\n{contents("b", 20)}"
   })
 }

@@ -9,7 +9,11 @@ pub const max_line_size = 1_024
 
 pub type FileCount = Int where 1 <= it <= max_files
 
-pub type Request = submit(job: Name, wait_limit_ms: Size, file_count: FileCount) | status(job: Name)
+pub type Request =
+  | submit(job: Name, wait_limit_ms: Size, file_count: FileCount)
+  | status(job: Name)
+  | wait(job: Name)
+  | fetch(job: Name, warehouse: Name, file: Name)
 
 // Returns the token.
 pub fn parse_hello(line: [u8]) -> Text? {
@@ -25,6 +29,9 @@ pub fn parse_request(line: [u8]) -> Request? {
       try FileCount.of(try parse_number(count)),
     )
     ["STATUS", job] => :status(try Name.of(job))
+    ["WAIT", job] => :wait(try Name.of(job))
+    ["FETCH", job, warehouse, file] =>
+      :fetch(try Name.of(job), try Name.of(warehouse), try Name.of(file))
     else => none
   }
 }

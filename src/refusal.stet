@@ -8,4 +8,6 @@ pub type Refusal =
   | repeated_file
   | exists  // The planner has a different job of that name.
   | over_quota
+  | not_released
+  | unknown_file
   | no_credit  // A warehouse sent something other than the answer to its oldest credit.

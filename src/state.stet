@@ -1,4 +1,5 @@
 // The saved data, and the changes that can be made to it. A change that fails is discarded whole.
+import tasks
 import server/marks
 import server/rules
 import server/saved_state
@@ -48,6 +49,9 @@ pub State is store.Tables
 
 pub const database = saved_state.Database<State>.new()
 
+// Derive a key from a job's number to hear of the answers that are saved for it.
+pub const job_progressed = tasks.Notify.new()
+
 pub State is saved_state.Stored {
   fn rules(before: State, after: State, edit tx: saved_state.Tx) {
     tx.guard_rule("the clock never goes back", after.now >= before.now)
@@ -94,6 +98,37 @@ pub fn State.submit(edit self, key: JobKey, manifest: Manifest) {
 
   @jobs_submitted += 1
   @jobs.insert(@jobs_submitted, Job(planner, name, manifest, @now))
+}
+
+pub fn State.is_waiting(self, number: JobNumber) -> Bool {
+  @jobs.count_by(it => it.waiting, number) > 0
+}
+
+// ## Released files
+
+// Only `released_file` makes one, and `read_file` needs one, so nothing is read before its job's
+// release.
+pub type ReleasedFile { copy_key: CopyKey, pub readonly size: FileSize }
+
+pub fn State.released_file(self, key: JobKey, warehouse: Name, name: Name) -> ReleasedFile {
+  (number, job) = @find(key)
+  if job.status is not :released { fail Refusal.not_released }
+  file = job.transfers.find_where(it => it.entry.warehouse == warehouse and it.entry.name == name)
+    else fail Refusal.unknown_file
+  transfer = job.transfers[file]
+  ReleasedFile { copy_key: (number, file, transfer.bad_copies), size: transfer.entry.size }
+}
+
+// Returns whole pieces from `offset` on, until it has `wanted` bytes or the next piece isn't there.
+pub fn State.read_file(self, file: ReleasedFile, offset: Size, wanted: Size) -> List<u8> {
+  (number, position, attempt) = file.copy_key
+  var bytes = List<u8>()
+  while bytes.size < wanted {
+    piece = @pieces.get((number, position, attempt, offset + bytes.size)) else break
+    bytes.extend(piece.bytes)
+  }
+
+  bytes
 }
 
 // ## Warehouses' answers
