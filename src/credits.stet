@@ -62,6 +62,8 @@ pub fn Ledger.disconnect(edit self, session: Session) {
   if @is_current(session) { @lines.remove(session.warehouse) }
 }
 
+pub fn Ledger.is_connected(self, warehouse: Size) -> Bool { @lines.has(warehouse) }
+
 pub fn Ledger.is_current(self, session: Session) -> Bool {
   @lines.get(session.warehouse)?.session_id == session.id
 }

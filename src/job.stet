@@ -1,6 +1,7 @@
 // One job, from its submission until it's released or fails. Times are in milliseconds on the
 // state's clock.
 import server/store
+import ./account { Account, Cause, Charge }
 import ./manifest { Manifest }
 import ./names { Name }
 import ./transfer { Transfer }
@@ -14,11 +15,11 @@ pub type Status = waiting | released | failed(fault: Fault, file: Size)
 pub type Job {
   pub readonly planner: Text,
   pub readonly name: Name,
-  pub readonly submitted_at: Size,
   pub readonly wait_limit_ms: Size,
   pub readonly transfers: List<Transfer>,
   pub readonly status: Status,
   pub readonly ended_at: Size?,
+  account: Account,
 }
   // **Release.** A job is released when every one of its files is verified, and never before.
   claim (@status is :released) == @transfers.all(transfer => transfer.is_verified())
@@ -31,11 +32,11 @@ pub fn Job.new(planner: Str, name: Name, manifest: Manifest, now: Size) -> Job {
   Job {
     planner,
     name,
-    submitted_at: now,
     wait_limit_ms: manifest.wait_limit_ms,
     transfers,
     status: if is_complete { :released } else { :waiting },
     ended_at: if is_complete { now } else { none },
+    account: Account(now),
   }
 }
 
@@ -43,11 +44,24 @@ pub fn Job.manifest(self) -> Manifest {
   Manifest { wait_limit_ms: @wait_limit_ms, entries: @transfers.map(transfer => transfer.entry) }
 }
 
-pub fn Job.waited_ms(self, now: Size) -> Int { (@ended_at else now) - @submitted_at }
+pub fn Job.submitted_at(self) -> Size { @account.opened_at }
+
+pub fn Job.waited_ms(self, now: Size) -> Int { (@ended_at else now) - @submitted_at() }
 
 // Returns the time at which the job reached its limit on waiting, if it has.
 pub fn Job.overdue_since(self, now: Size) -> Int? {
-  if @waited_ms(now) >= @wait_limit_ms { @submitted_at + @wait_limit_ms } else { none }
+  if @waited_ms(now) >= @wait_limit_ms { @submitted_at() + @wait_limit_ms } else { none }
+}
+
+pub fn Job.cause(self) -> Cause { @account.cause }
+
+pub fn Job.change_cause(edit self, cause: Cause, now: Size) {
+  if @ended_at is none { @account.change_cause(cause, now) }
+}
+
+// What delayed the job, longest first.
+pub fn Job.delays(self, now: Size) -> List<Charge> {
+  @account.charges_at(@ended_at else now).sorted_by(charge => -charge.ms)
 }
 
 // Takes the next bytes of one file.

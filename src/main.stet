@@ -24,6 +24,9 @@ data Options {
 Options is cli.Cli { listen as "--listen", links as "--links" }
 
 fn serve(address: net.Address, setup: Setup) {
+  // The server still starts on a full disk, so that planners can fetch and delete their jobs.
+  state.charge_for_outage() catch e { Log.line("can't add the outage to jobs' accounts: {e}") }
+
   has_listened = listener.serve(
     address.host,
     address.port,

@@ -1,32 +1,50 @@
 // Runs a round of credit in each interval.
 import shared_state
 import tasks
+import ./account { Cause }
 import ./credits { Credits }
 import ./links { Links }
 import ./round
-import ./state { database }
+import ./state { database, JobNumber }
 import ./warehouse
 
 // A whole interval passes before each round, so no stretch of that length has two of them. That
 // holds across a restart, and after a late round, which is never made up for.
 pub fn run(links: Links) {
-  var interval = 0
-  while tasks.sleep(links.interval()) is :woke {
+  var interval = 0, due = Clock.monotonic() + links.interval(), is_failing = false
+  while tasks.sleep(max(due - Clock.monotonic(), 0s)) is :woke {
     interval += 1
-    tasks.isolated(() => run_round(links, interval)) catch e {
-      Log.line("interval {interval} wasn't completed: {e}")
+    new_causes = tasks.isolated(() => run_round(links, interval)) catch e {
+      Log.line("interval {interval} has no credit: {e}")
+      none
     }
+
+    due = Clock.monotonic() + links.interval()
+
+    // Even with no new causes, this saves the time, which is where an outage would be counted from.
+    causes = new_causes else continue
+    state.change(saved => saved.change_causes(causes)) catch e {
+      if not is_failing and not tasks.is_canceled() { Log.line("can't update jobs' accounts: {e}") }
+      is_failing = true
+      continue
+    }
+
+    is_failing = false
   }
 }
 
-fn run_round(links: Links, interval: Int) {
+// Returns the causes of delay that have changed, or none if no job is waiting.
+fn run_round(links: Links, interval: Int) -> Map<JobNumber, Cause>? {
   saved = database.state()
   jobs = saved.waiting_jobs()
-  if jobs.is_empty() { return }
+  if jobs.is_empty() { return none }
 
   now = saved.clock_at(Clock.now())
-  shared_state.change(Credits, (ledger, tx) => {
+  var causes = shared_state.change(Credits, (ledger, tx) => {
     tx.wake_all(warehouse.credit_issued)
     round.run(edit ledger, links, jobs, interval, now)
   })
+
+  causes.retain((number, cause) => cause != jobs[number].cause())
+  causes
 }

@@ -1,4 +1,5 @@
 // Words the replies that describe jobs.
+import ./account { Cause, NamedLink }
 import ./job { Job }
 import ./transfer { Transfer }
 
@@ -12,7 +13,8 @@ pub fn describe(job: Job, now: Size) -> Text {
     "status {status_of(job)}",
     "waited {job.waited_ms(now)} {if job.overdue_since(now) is none { "on_time" } else { "overdue" }}",
   ]
-  for transfer in job.transfers { lines.push(file_line(transfer, job.submitted_at)) }
+  for transfer in job.transfers { lines.push(file_line(transfer, job.submitted_at())) }
+  for charge in job.delays(now) { lines.push("delay {charge.ms} {cause_words(charge.cause)}") }
 
   listing(lines)
 }
@@ -34,4 +36,22 @@ fn file_line(transfer: Transfer, submitted_at: Size) -> Text {
   if transfer.verified_at is some(at) { line.add(" verified {at - submitted_at}") }
   if transfer.bad_copies > 0 { line.add(" bad_copies {transfer.bad_copies}") }
   line
+}
+
+fn cause_words(cause: Cause) -> Text {
+  match cause {
+    :starting => "starting"
+    :bottleneck(link) => "bottleneck {link_words(link)}"
+    :behind(link) => "behind {link_words(link)}"
+    :offline(warehouse) => "offline {warehouse}"
+    :awaiting(warehouse) => "awaiting {warehouse}"
+    :server_down => "server_down"
+  }
+}
+
+fn link_words(link: NamedLink) -> Text {
+  match link {
+    :server => "server"
+    :uplink(warehouse) => "uplink {warehouse}"
+  }
 }

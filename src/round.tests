@@ -21,7 +21,7 @@ fn next_ranges(
   session: Session,
   jobs: Map<JobNumber, Job>,
 ) -> List<(Int, Int)> {
-  run(edit ledger, leeds_only, jobs, 1, 0)
+  _ = run(edit ledger, leeds_only, jobs, 1, 0)
   credits = ledger.take_unsent(session) else panic("the session is current")
   credits.map(credit => (Int(credit.offset), Int(credit.size)))
 }
@@ -62,4 +62,5 @@ test "a job gets no credit if its warehouse has been removed" {
   var ledger = Ledger()
   session = ledger.connect(0)
   expect next_ranges(edit ledger, session, one_job("york")) == []
+  expect run(edit ledger, leeds_only, one_job("york"), 1, 0)[7] == :offline("york")
 }

@@ -4,6 +4,7 @@ import server/marks
 import server/rules
 import server/saved_state
 import server/store
+import ./account { Cause }
 import ./job { Job }
 import ./manifest { FileSize, Manifest }
 import ./names { Name }
@@ -156,4 +157,22 @@ pub fn State.report_missing(edit self, number: JobNumber, file: Size) {
   if job.status is not :waiting or job.transfers[file].is_verified() { return }
   job.give_up(:missing, file, @now)
   @jobs.put(number, job)
+}
+
+// ## Accounts
+
+pub fn State.change_causes(edit self, causes: Map<JobNumber, Cause>) {
+  now = @now
+  for number, cause in causes {
+    _ = @jobs.update(number, job => job.change_cause(cause, now))
+  }
+}
+
+// Call this at startup, before any other change. It leaves the clock where the last run did, so
+// that all the time since then is charged to the outage.
+pub fn charge_for_outage() {
+  database.change(rules.no_caller(), (state, _) => {
+    waiting = state.jobs.all_by(it => it.waiting).keys()
+    state.change_causes(Map.of(waiting, number => (number, Cause.server_down)))
+  })
 }
