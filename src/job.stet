@@ -44,6 +44,8 @@ pub fn Job.manifest(self) -> Manifest {
   Manifest { wait_limit_ms: @wait_limit_ms, entries: @transfers.map(transfer => transfer.entry) }
 }
 
+pub fn Job.total_size(self) -> Size { @transfers.sum(transfer => transfer.entry.size) }
+
 pub fn Job.submitted_at(self) -> Size { @account.opened_at }
 
 pub fn Job.waited_ms(self, now: Size) -> Int { (@ended_at else now) - @submitted_at() }

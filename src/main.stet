@@ -1,4 +1,4 @@
-// together --listen HOST:PORT --links FILE
+// together --listen HOST:PORT --links FILE [--quota BYTES]
 //
 // Shares upload capacity among groups of files, so that each group's files finish together.
 // README.md describes the settings and the protocol.
@@ -14,11 +14,13 @@ import ./credits { Credits }
 import ./pacer
 import ./setup { Setup }
 import ./state { database }
+import ./sweeper
 import ./talk
 
 data Options {
-  listen: net.Address,  // where planners and warehouses connect
-  links: cli.File,      // a JSON file with the interval and each link's limit
+  listen: net.Address,      // where planners and warehouses connect
+  links: cli.File,          // a JSON file with the interval and each link's limit
+  quota: Size = 100 << 30,  // the most bytes that one planner's jobs may hold
 }
 
 Options is cli.Cli { listen as "--listen", links as "--links" }
@@ -34,7 +36,7 @@ fn serve(address: net.Address, setup: Setup) {
     port => Console.line("listening on {address.line_with_port(port)}"),
     connection => talk.handle_connection(edit connection, setup),
     talk.send_goodbye,
-    background: () => pacer.run(setup.links),
+    background: () => { _ = tasks.all(() => pacer.run(setup.links), sweeper.run) },
   )
   if not has_listened { tasks.quit(1) }
 }
@@ -44,7 +46,7 @@ fn serve(address: net.Address, setup: Setup) {
 fn main() {
   system.private_file_modes()
   options = cli.read<Options>("together")
-  loaded = setup.load(options.links.path())
+  loaded = setup.load(options.links.path(), options.quota)
   with saved_state.Store = saved_state_disk.open(database), Credits = credits.new() {
     database.upkeep().run(() => serve(options.listen, loaded))
   }

@@ -1,20 +1,20 @@
 // Serves a planner, which submits jobs and collects their files.
 import server/listener
 import server/store
-import ./links { Links }
 import ./manifest { Entry, Manifest }
 import ./protocol { max_line_size, FileCount }
 import ./refusal { Refusal }
 import ./report
-import ./state { database, JobKey, ReleasedFile }
+import ./setup { Setup }
+import ./state { database, JobKey, JobNumber, ReleasedFile }
 
 const fetch_block_size = 256 << 10
 
-pub fn serve(edit connection: listener.Connection, links: Links, planner: Str) {
+pub fn serve(edit connection: listener.Connection, setup: Setup, planner: Str) {
   loop {
     connection.mark_idle()
     line = connection.read_line(max_line_size)
-    respond(edit connection, links, planner, line) catch Refusal(refusal) {
+    respond(edit connection, setup, planner, line) catch Refusal(refusal) {
       // After a bad line, there's no telling where the next request starts.
       if refusal is :bad_request { fail refusal }
       connection.send("ERR {refusal.name}\n")
@@ -22,21 +22,27 @@ pub fn serve(edit connection: listener.Connection, links: Links, planner: Str) {
   }
 }
 
-fn respond(edit connection: listener.Connection, links: Links, planner: Str, line: [u8]) {
+fn respond(edit connection: listener.Connection, setup: Setup, planner: Str, line: [u8]) {
   match protocol.parse_request(line) else fail Refusal.bad_request {
     :submit(name, wait_limit_ms, file_count) => {
       entries = read_entries(edit connection, file_count)
-      submit(links, (planner, name), Manifest { wait_limit_ms, entries })
+      submit(setup, (planner, name), Manifest { wait_limit_ms, entries })
       connection.send("OK\n")
     }
-    :status(name) => connection.send(describe((planner, name)))
+    :status(name) => connection.send(describe(database.state().find((planner, name)).0))
     :wait(name) => {
-      wait_for_end(edit connection, (planner, name))
-      connection.send(describe((planner, name)))
+      (number, _) = database.state().find((planner, name))
+      wait_for_end(edit connection, number)
+      connection.send(describe(number))
     }
     :fetch(name, warehouse, file) => {
       send_file(edit connection, database.state().released_file((planner, name), warehouse, file))
     }
+    :delete(name) => {
+      state.change_to_free_space(saved => saved.delete((planner, name)))
+      connection.send("OK\n")
+    }
+    :list => connection.send(report.listing(database.state().map_jobs_of(planner, report.summary)))
   }
 }
 
@@ -50,23 +56,21 @@ fn read_entries(edit connection: listener.Connection, count: FileCount) -> List<
   entries
 }
 
-fn submit(links: Links, key: JobKey, manifest: Manifest) {
-  warehouses = links.numbers()
+fn submit(setup: Setup, key: JobKey, manifest: Manifest) {
+  warehouses = setup.links.numbers()
   if manifest.entries.any(entry => not warehouses.has(entry.warehouse)) {
     fail Refusal.unknown_warehouse
   }
 
-  state.change(saved => saved.submit(key, manifest))
+  state.change(saved => saved.submit(key, manifest, setup.quota))
 }
 
-fn describe(key: JobKey) -> Text {
+fn describe(number: JobNumber) -> Text {
   saved = database.state()
-  (_, job) = saved.find(key)
-  report.describe(job, saved.now)
+  report.describe(saved.job(number), saved.now)
 }
 
-fn wait_for_end(edit connection: listener.Connection, key: JobKey) {
-  (number, _) = database.state().find(key)
+fn wait_for_end(edit connection: listener.Connection, number: JobNumber) {
   connection.flush()
   loop {
     // The timeout is for what sends no wake, such as a shutdown.

@@ -162,3 +162,35 @@ test "whatever fails during an upload, the job is still released with the right 
     expect ask("ann", "FETCH monday leeds b") == "OK 20\n{contents("b", 20)}"
   })
 }
+
+test "a planner lists and deletes only its own jobs" {
+  with_server(() => {
+    sign_in("ann")
+    expect ask("ann", submission("tuesday", [("leeds", "a", 0)])) == "OK"
+    expect ask("ann", submission("monday", [("leeds", "a", 5)])) == "OK"
+
+    sign_in("bo")
+    expect ask("bo", "LIST") == "OK 0"
+    expect ask("bo", "DELETE monday") == "ERR unknown_job"
+
+    expect ask("ann", "LIST") == "OK 2\ntuesday released\nmonday waiting"
+    expect ask("ann", "DELETE tuesday") == "OK"
+    expect ask("ann", "LIST") == "OK 1\nmonday waiting"
+  })
+}
+
+test "deleting a job ends a WAIT, and its credit can't fill a new job of the same name" {
+  with_server(() => {
+    sign_in("ann")
+    expect ask("ann", submission("monday", [("leeds", "a", 4)])) == "OK"
+    _ = exchange("leeds", hello("leeds"))
+    expect ask("waiter", "HELLO {token_of("ann")}\nWAIT monday") == "OK planner ann"
+
+    expect ask("ann", "DELETE monday") == "OK"
+    expect ask("ann", submission("monday", [("york", "b", 4)])) == "OK"
+    expect write_bytes("waiter", "", 2s).bytes() == "ERR unknown_job\n"
+
+    expect exchange("leeds", "DATA a 0 4\nb000") == []
+    expect ask("ann", "LIST") == "OK 1\nmonday waiting"
+  })
+}

@@ -13,6 +13,8 @@ pub type Request =
   | submit(job: Name, wait_limit_ms: Size, file_count: FileCount)
   | status(job: Name)
   | wait(job: Name)
+  | delete(job: Name)
+  | list
   | fetch(job: Name, warehouse: Name, file: Name)
 
 // Returns the token.
@@ -32,6 +34,8 @@ pub fn parse_request(line: [u8]) -> Request? {
     ["WAIT", job] => :wait(try Name.of(job))
     ["FETCH", job, warehouse, file] =>
       :fetch(try Name.of(job), try Name.of(warehouse), try Name.of(file))
+    ["DELETE", job] => :delete(try Name.of(job))
+    ["LIST"] => :list
     else => none
   }
 }

@@ -19,6 +19,8 @@ pub fn describe(job: Job, now: Size) -> Text {
   listing(lines)
 }
 
+pub fn summary(job: Job) -> Text { "{job.name} {status_of(job)}" }
+
 fn status_of(job: Job) -> Text {
   match job.status {
     :waiting => "waiting"

@@ -1,11 +1,12 @@
-// What the operator decides at startup: the links, and who may sign in.
+// What the operator decides at startup: the links, who may sign in, and how much a planner may
+// store.
 import settings
 import server/config
 import ./links { Links }
 
-pub data Setup { links: Links, planners: config.Tokens, warehouses: config.Tokens }
+pub data Setup { links: Links, planners: config.Tokens, warehouses: config.Tokens, quota: Size }
 
-pub fn load(links_file: Path) -> Setup {
+pub fn load(links_file: Path, quota: Size) -> Setup {
   links = settings.json_file<Links>(links_file)
   if links.has_repeated_name() { fail config.invalid("--links", "it lists a warehouse twice") }
 
@@ -19,5 +20,5 @@ pub fn load(links_file: Path) -> Setup {
     fail config.invalid("WAREHOUSES", "it has to name the same warehouses as --links")
   }
 
-  Setup { links, planners, warehouses }
+  Setup { links, planners, warehouses, quota }
 }

@@ -10,8 +10,10 @@ import ./manifest { FileSize, Manifest }
 import ./names { Name }
 import ./refusal { Refusal }
 
-// A job counts against its planner's quota until it's deleted.
+// A job counts against its planner's quotas until it's deleted.
 const max_jobs_per_planner = 1_000
+
+const max_pieces_per_sweep = 32
 
 // Jobs are numbered in order of arrival, and a number is never used again.
 pub type JobNumber = Int
@@ -27,11 +29,19 @@ pub type CopyKey = (JobNumber, Size, Size)
 type PieceKey = (JobNumber, Size, Size, Int)
 data Piece { bytes: List<u8> }
 
-data JobIndexes { key: store.Index<JobKey>, waiting: store.Index<JobNumber> }
+// Marks a copy whose pieces have yet to be removed. There may be too many for one change.
+data Discard {}
+
+data JobIndexes {
+  key: store.Index<JobKey>,
+  planner: store.Index<Text>,
+  waiting: store.Index<JobNumber>,
+}
 
 JobIndexes is store.Indexes<JobNumber, Job> {
   fn add_keys(edit self, number: JobNumber, job: Job) {
     @key.add_unique((job.planner, job.name))
+    @planner.add_amount(job.planner, job.total_size())
     if job.status is :waiting { @waiting.add(number) }
   }
 }
@@ -40,6 +50,7 @@ pub type State {
   jobs: store.Table<JobNumber, Job, store.InMemory, JobIndexes> = store.Table(),
   jobs_submitted: Int = 0,
   pieces: store.Table<PieceKey, Piece, store.OnDisk> = store.Table(),
+  discards: store.Table<CopyKey, Discard> = store.Table(),
 
   // The state's own clock, in milliseconds, and the machine's time when that was last moved.
   pub readonly now: Size = 0,
@@ -67,6 +78,16 @@ pub fn change<E: Copy + Owned>(apply: pure fn(edit State) fails E allowing marks
   })
 }
 
+// Like `change`, but it's allowed on a full disk.
+pub fn change_to_free_space<E: Copy + Owned>(
+  apply: pure fn(edit State) fails E allowing marks.Rows,
+) {
+  database.change(rules.no_caller(), (state, tx) => {
+    tx.allow_when_full()
+    apply(edit state)
+  })
+}
+
 // ## The clock
 
 // The state's clock follows the machine's, except when that's set back. So a job that's overdue
@@ -84,8 +105,10 @@ pub fn State.find(self, key: JobKey) -> (JobNumber, Job) {
   @jobs.find(it => it.key, key) else fail Refusal.unknown_job
 }
 
+pub fn State.job(self, number: JobNumber) -> Job { @jobs.get(number) else fail Refusal.unknown_job }
+
 // Submitting the same job again changes nothing, so it's safe to retry.
-pub fn State.submit(edit self, key: JobKey, manifest: Manifest) {
+pub fn State.submit(edit self, key: JobKey, manifest: Manifest, quota: Size) {
   if manifest.has_repeated_file() { fail Refusal.repeated_file }
   if @jobs.find(it => it.key, key) is some((_, existing)) {
     if existing.manifest() != manifest { fail Refusal.exists }
@@ -93,12 +116,29 @@ pub fn State.submit(edit self, key: JobKey, manifest: Manifest) {
   }
 
   (planner, name) = key
-  if @jobs.all_by(it => it.key).under(planner).count() >= max_jobs_per_planner {
+  job = Job(planner, name, manifest, @now)
+  if @jobs.count_by(it => it.planner, planner) >= max_jobs_per_planner
+      or @jobs.sum_by(it => it.planner, planner) + job.total_size() > quota {
     fail Refusal.over_quota
   }
 
   @jobs_submitted += 1
-  @jobs.insert(@jobs_submitted, Job(planner, name, manifest, @now))
+  @jobs.insert(@jobs_submitted, job)
+}
+
+// In order of arrival.
+pub fn State.map_jobs_of<T: Owned>(self, planner: Str, f: fn(Job) -> T) -> List<T> {
+  @jobs.all_with_key(it => it.planner, planner).map(row => f(row.value()))
+}
+
+pub fn State.delete(edit self, key: JobKey) {
+  (number, job) = @find(key)
+  @jobs.remove(number)
+  for file, transfer in job.transfers {
+    if transfer.received > 0 {
+      @discards.put((number, file, transfer.bad_copies), Discard {})
+    }
+  }
 }
 
 pub fn State.is_waiting(self, number: JobNumber) -> Bool {
@@ -149,6 +189,10 @@ pub fn State.receive(edit self, number: JobNumber, file: Size, offset: FileSize,
   fresh = bytes[transfer.received - offset..]
   @pieces.put((number, file, transfer.bad_copies, transfer.received), Piece { bytes: fresh })
   job.receive(file, fresh, now)
+  if job.transfers[file].bad_copies > transfer.bad_copies {
+    @discards.put((number, file, transfer.bad_copies), Discard {})
+  }
+
   @jobs.put(number, job)
 }
 
@@ -175,4 +219,18 @@ pub fn charge_for_outage() {
     waiting = state.jobs.all_by(it => it.waiting).keys()
     state.change_causes(Map.of(waiting, number => (number, Cause.server_down)))
   })
+}
+
+// ## Discarded copies
+
+pub fn State.has_discards(self) -> Bool { @discards.size() > 0 }
+
+// Removes a few discarded pieces.
+pub fn State.sweep(edit self) {
+  var allowance = max_pieces_per_sweep
+  for copy_key in @discards.all().limit(max_pieces_per_sweep).keys() {
+    allowance -= @pieces.remove_range(:under(copy_key), limit: allowance).size
+    if allowance == 0 { return }
+    @discards.remove(copy_key)
+  }
 }

@@ -36,7 +36,7 @@ fn sign_in_and_serve(edit connection: listener.Connection, setup: Setup) {
   token = protocol.parse_hello(line) else fail Refusal.bad_request
   if owner_of(connection, token, setup.planners) is some(name) {
     connection.send("OK planner {name}\n")
-    return planner.serve(edit connection, setup.links, name)
+    return planner.serve(edit connection, setup, name)
   }
 
   name = owner_of(connection, token, setup.warehouses) else fail Refusal.bad_token
