@@ -9,7 +9,7 @@ pub type Cause =
   | bottleneck(NamedLink)  // It's going as fast as this link's limit allows.
   | behind(NamedLink)      // Jobs that go before it are using this link.
   | offline(Name)          // This warehouse isn't connected.
-  | awaiting(Name)         // This warehouse has credit, and hasn't sent the bytes.
+  | awaiting(Name)         // This warehouse has credit, and the bytes aren't saved yet.
   | server_down
 
 pub data Charge { cause: Cause, ms: Size }
@@ -22,6 +22,7 @@ pub type Account {
   pub readonly cause: Cause = :starting,
   charges: List<Charge> = [],
 }
+  claim @charges.sum(charge => charge.ms) == @charged_until - @opened_at
 
 pub Account is store.Row
 
@@ -36,6 +37,7 @@ pub fn Account.change_cause(edit self, cause: Cause, now: Size) {
 // Returns each cause that has cost any time, once, in the order that they first did.
 pub fn Account.charges_at(self, now: Size) -> List<Charge> {
   require now >= @charged_until
+  claim result.sum(charge => charge.ms) == now - @opened_at
 
   var charges = copy @charges
   ms = now - @charged_until

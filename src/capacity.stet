@@ -28,15 +28,6 @@ pub fn Capacity.on(self, link: Link) -> Size {
   }
 }
 
-// Moves as much of `wanted` to the flow as there's room for. Its bytes cross both its warehouse's
-// link and the server's.
-pub fn Capacity.grant(edit self, edit flow: Flow, wanted: FileSize) {
-  bytes = min(wanted, min(@server, @uplinks[flow.warehouse]))
-  flow.granted += bytes
-  @server -= bytes
-  @uplinks[flow.warehouse] -= bytes
-}
-
 // The server's link comes last.
 pub fn loads_of(flows: [Flow]) -> List<Load> {
   require not flows.is_empty()
@@ -52,6 +43,13 @@ pub fn loads_of(flows: [Flow]) -> List<Load> {
 // Of links that take equally long, this returns the first.
 pub fn Capacity.bottleneck(self, loads: [Load]) -> Bottleneck {
   require not loads.is_empty()
+
+  // **Bottleneck.** It's one of the links, and no other takes longer.
+  claim any load in loads { result.link == load.link and result.bytes == load.bytes }
+  claim result.capacity == @on(result.link)
+  claim every load in loads {
+    load.bytes * result.capacity <= result.bytes * @on(load.link)
+  }
 
   var slowest = @carrying(loads[0])
   for load in loads {
@@ -76,6 +74,84 @@ pub fn Bottleneck.intervals(self) -> Int {
 
 // How much of a file has to be sent in this interval, for it to finish when the bottleneck does.
 pub fn Bottleneck.pace(self, file_bytes: FileSize) -> FileSize {
+  // **Pace.** It's enough to keep up with the bottleneck, and a byte less wouldn't be.
+  claim result <= file_bytes
+  claim result == file_bytes or result * @bytes >= file_bytes * @capacity
+  claim (result - 1) * @bytes < file_bytes * @capacity
+  claim @capacity == 0 or result * @intervals() >= file_bytes
+
   if @capacity >= @bytes { return file_bytes }
   FileSize((i128(file_bytes) * @capacity + @bytes - 1) / @bytes)
+}
+
+// Raises each flow's grant to keep pace with `slowest`, or without one to all of its bytes, as far
+// as there's room. Its bytes cross both its warehouse's link and the server's.
+pub fn Capacity.grant(edit self, edit flows: List<Flow>, slowest: Bottleneck?) {
+  claim is_drawn_from(old flows, flows, old self, self)
+  claim flows.size == old flows.size
+  claim every i in 0..flows.size { flows[i].is_raised_from((old flows)[i]) }
+  claim every flow in flows {
+    flow.granted >= flow.target(slowest) or @is_used_up(flow.warehouse)
+  }
+
+  for at in 0..flows.size {
+    invariant is_drawn_from(old flows, flows, old self, self)
+    invariant flows.size == old flows.size
+    invariant every i in 0..flows.size { flows[i].is_raised_from((old flows)[i]) }
+    invariant every i in 0..at {
+      flows[i].granted >= flows[i].target(slowest) or @is_used_up(flows[i].warehouse)
+    }
+
+    flow = flows[at]
+    bytes = min(flow.target(slowest) - flow.granted, min(@server, @uplinks[flow.warehouse]))
+    if bytes <= 0 { continue }
+    @server -= bytes
+    @uplinks[flow.warehouse] -= bytes
+    flows[at].granted += bytes
+  }
+}
+
+pub fn Flow.target(self, slowest: Bottleneck?) -> FileSize { slowest?.pace(@bytes) else @bytes }
+
+// ## The claims' terms
+
+pub spec fn granted_to(flows: [Flow], warehouse: Int) -> Int {
+  flows.sum(flow => if flow.warehouse == warehouse { flow.granted } else { 0 })
+}
+
+pub spec fn total_granted(flows: [Flow]) -> Int { flows.sum(flow => flow.granted) }
+
+// Whether the warehouse can be granted nothing more.
+pub spec fn Capacity.is_used_up(self, warehouse: Int) -> Bool {
+  @server == 0 or @uplinks.get(warehouse) == 0
+}
+
+// Whether the flows gained just what the capacity lost.
+pub spec fn is_drawn_from(was: [Flow], flows: [Flow], was_free: Capacity, free: Capacity) -> Bool {
+  free.uplinks.size == was_free.uplinks.size
+    and total_granted(flows) + free.server == total_granted(was) + was_free.server
+    and (every warehouse in 0..free.uplinks.size {
+      granted_to(flows, warehouse) + free.uplinks[warehouse]
+        == granted_to(was, warehouse) + was_free.uplinks[warehouse]
+    })
+    and every warehouse: Int {
+      if was_free.is_used_up(warehouse) {
+        free.is_used_up(warehouse) and granted_to(flows, warehouse) == granted_to(was, warehouse)
+      }
+    }
+}
+
+pub spec fn are_same_files(flows: [Flow], others: [Flow]) -> Bool {
+  flows.size == others.size and every i in 0..flows.size {
+    flows[i].file == others[i].file
+      and flows[i].warehouse == others[i].warehouse
+      and flows[i].bytes == others[i].bytes
+  }
+}
+
+pub spec fn Flow.is_raised_from(self, was: Flow) -> Bool {
+  @file == was.file
+    and @warehouse == was.warehouse
+    and @bytes == was.bytes
+    and @granted >= was.granted
 }

@@ -72,6 +72,8 @@ pub fn Ledger.is_current(self, session: Session) -> Bool {
 
 // How much credit a warehouse can be given in this interval.
 pub fn Ledger.room(self, warehouse: Size, limit: Limit) -> Size {
+  claim result <= limit
+
   line = @lines.get(warehouse) else return 0
 
   // Two intervals' credit mustn't queue up and then go out together.

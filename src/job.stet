@@ -52,6 +52,12 @@ pub fn Job.waited_ms(self, now: Size) -> Int { (@ended_at else now) - @submitted
 
 // Returns the time at which the job reached its limit on waiting, if it has.
 pub fn Job.overdue_since(self, now: Size) -> Int? {
+  claim if @ended_at is none {
+    (result is not none) == (now >= @submitted_at() + @wait_limit_ms)
+  }
+
+  claim if result is some(since) { since == @submitted_at() + @wait_limit_ms }
+
   if @waited_ms(now) >= @wait_limit_ms { @submitted_at() + @wait_limit_ms } else { none }
 }
 
@@ -63,6 +69,9 @@ pub fn Job.change_cause(edit self, cause: Cause, now: Size) {
 
 // What delayed the job, longest first.
 pub fn Job.delays(self, now: Size) -> List<Charge> {
+  // **Accounts.** The delays add up to exactly the time that the job has waited.
+  claim result.sum(charge => charge.ms) == @waited_ms(now)
+
   @account.charges_at(@ended_at else now).sorted_by(charge => -charge.ms)
 }
 

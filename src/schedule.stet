@@ -6,12 +6,15 @@
 //
 // Overdue jobs go before all others, and one that's held up takes its spare capacity at once, so a
 // later job only ever gets what wouldn't have helped it.
-import ./capacity { loads_of, Bottleneck, Capacity, Flow, Link, Load }
+import ./capacity {
+  are_same_files, granted_to, is_drawn_from, loads_of, total_granted, Bottleneck, Capacity, Flow,
+  Link, Load,
+}
 
 // What one job has yet to be given credit for. Jobs are numbered in order of arrival.
 // `overdue_since` is the time at which the job reached its limit on waiting, if it has.
 pub data Demand { job: Int, flows: List<Flow>, overdue_since: Int? = none }
-  where not flows.is_empty()
+  where not flows.is_empty(), flows.all(flow => flow.granted == 0)
 
 // What keeps a job from finishing sooner.
 pub type Constraint =
@@ -31,23 +34,62 @@ pub data Turn {
 // `available` is the part of `limits` that can be used in this interval. Returns the jobs in the
 // order that they were served, with each flow's grant filled in.
 pub fn plan(limits: Capacity, available: Capacity, demands: [Demand]) -> List<Turn> {
+  // **Limits.** The grants never add up to more than a warehouse's capacity, or the server's.
+  claim every warehouse in 0..available.uplinks.size {
+    result.sum(turn => granted_to(turn.flows, warehouse)) <= available.uplinks[warehouse]
+  }
+
+  claim result.sum(turn => total_granted(turn.flows)) <= available.server
+
+  // **Order.** Every job gets a turn, overdue ones first, and the rest by their bottlenecks.
+  claim result.size == demands.size and is_in_order(result)
+  claim every demand in demands {
+    any turn in result {
+      turn.job == demand.job
+        and turn.overdue_since == demand.overdue_since
+        and are_same_files(turn.flows, demand.flows)
+    }
+  }
+
+  // **No overtaking.** Where an overdue job goes short, no later job gets a byte.
+  claim every first in 0..result.size {
+    every later in first + 1..result.size {
+      every warehouse: Int {
+        if result[first].is_short_at(warehouse) { granted_to(result[later].flows, warehouse) == 0 }
+      }
+    }
+  }
+
   var turns = demands.map(demand => Turn(demand, limits))
   turns.sort_by(turn => turn.rank())
 
   var free = copy available
-  for edit turn in turns {
-    turn.take_share(available, edit free)
-    if turn.overdue_since is not none and turn.is_held_up() { turn.take_spare(edit free) }
+  spec queue = turns
+  for at in 0..turns.size {
+    invariant turns.size == queue.size and is_accounted_for(turns, free, available)
+    invariant every i in 0..turns.size { turns[i].is_for(queue[i]) }
+    invariant every i in at..turns.size { turns[i].is_fresh() }
+    invariant protects_overdue(turns, at, free)
+
+    turns[at].take_turn(available, edit free)
   }
 
-  for edit turn in turns {
-    if turn.is_held_up() { turn.take_spare(edit free) }
+  for at in 0..turns.size {
+    invariant turns.size == queue.size and is_accounted_for(turns, free, available)
+    invariant every i in 0..turns.size { turns[i].is_for(queue[i]) }
+    invariant protects_overdue(turns, turns.size, free)
+
+    if turns[at].is_held_up() { turns[at].take_spare(edit free) }
   }
 
   turns
 }
 
 fn Turn.new(demand: Demand, limits: Capacity) -> Turn {
+  claim result.is_fresh()
+  claim result.job == demand.job and result.overdue_since == demand.overdue_since
+  claim result.flows == demand.flows
+
   loads = loads_of(demand.flows)
   alone = limits.bottleneck(loads)
   Turn {
@@ -70,20 +112,101 @@ fn Turn.rank(self) -> (Int, Int, Int, Int) {
 
 fn Turn.is_held_up(self) -> Bool { @constraint is not :bottleneck(_) }
 
-fn Turn.take_share(edit self, available: Capacity, edit free: Capacity) {
-  if_first = available.bottleneck(@loads)
+fn Turn.take_turn(edit self, available: Capacity, edit free: Capacity) {
+  proved require @is_fresh()
+  claim @is_for(old self) and is_drawn_from(old @flows, @flows, old free, free)
+  claim every warehouse: Int {
+    if @is_short_at(warehouse) { free.is_used_up(warehouse) }
+  }
+
   actual = free.bottleneck(@loads)
-  if actual.intervals() > if_first.intervals() {
-    @constraint = :behind(actual.link)
-  } else if actual.intervals() > @alone.intervals() {
-    @constraint = :unready(if_first.link)
+  if actual.capacity == 0 or actual.intervals() > @alone.intervals() {
+    if_first = available.bottleneck(@loads)
+    @constraint = if actual.intervals() > if_first.intervals() {
+      :behind(actual.link)
+    } else {
+      :unready(if_first.link)
+    }
   }
 
   // If one file can't move, the pace is 0, since credit for the others wouldn't bring the job's
   // release any nearer.
-  for edit flow in @flows { free.grant(edit flow, actual.pace(flow.bytes)) }
+  free.grant(edit @flows, actual)
+  if @overdue_since is not none and @is_held_up() { @take_spare(edit free) }
 }
 
 fn Turn.take_spare(edit self, edit free: Capacity) {
-  for edit flow in @flows { free.grant(edit flow, flow.bytes - flow.granted) }
+  claim @is_for(old self)
+    and @constraint == old @constraint
+    and is_drawn_from(old @flows, @flows, old free, free)
+  claim every warehouse: Int {
+    if @is_short_at(warehouse) {
+      (old self).is_short_at(warehouse) and free.is_used_up(warehouse)
+    }
+  }
+
+  free.grant(edit @flows, none)
+}
+
+// ## The claims' terms
+
+// Whether the job is overdue, and more credit for one of its files at this warehouse could help it.
+// That's so unless the file has credit for everything, or nothing holds the job up and the file has
+// enough to finish as soon as the job could if it were alone.
+spec fn Turn.is_short_at(self, warehouse: Int) -> Bool {
+  @overdue_since is not none and any flow in @flows {
+    flow.warehouse == warehouse
+      and flow.granted < flow.bytes
+      and (@constraint is not :bottleneck(_) or flow.granted * @alone.intervals() < flow.bytes)
+  }
+}
+
+spec fn is_in_order(turns: [Turn]) -> Bool {
+  every first in 0..turns.size {
+    every later in first + 1..turns.size { turns[first].may_precede(turns[later]) }
+  }
+}
+
+spec fn Turn.may_precede(self, other: Turn) -> Bool {
+  match (@overdue_since, other.overdue_since) {
+    (some(since), some(other_since)) =>
+      since < other_since or (since == other_since and @job <= other.job)
+    (some(_), none) => true
+    (none, some(_)) => false
+    (none, none) => @alone.intervals() <= other.alone.intervals()
+  }
+}
+
+spec fn Turn.is_fresh(self) -> Bool {
+  every flow in @flows { flow.granted == 0 }
+}
+
+spec fn Turn.is_for(self, other: Turn) -> Bool {
+  @job == other.job
+    and @overdue_since == other.overdue_since
+    and @alone == other.alone
+    and are_same_files(@flows, other.flows)
+}
+
+// What has been granted and what's free add up to what was available.
+spec fn is_accounted_for(turns: [Turn], free: Capacity, available: Capacity) -> Bool {
+  free.uplinks.size == available.uplinks.size
+    and turns.sum(turn => total_granted(turn.flows)) + free.server == available.server
+    and every warehouse in 0..free.uplinks.size {
+      turns.sum(turn => granted_to(turn.flows, warehouse)) + free.uplinks[warehouse]
+        == available.uplinks[warehouse]
+    }
+}
+
+// Where one of the first `served` turns went short, there's nothing left, and no later one has any.
+spec fn protects_overdue(turns: [Turn], served: Int, free: Capacity) -> Bool {
+  every first in 0..min(served, turns.size) {
+    every warehouse: Int {
+      if turns[first].is_short_at(warehouse) {
+        free.is_used_up(warehouse) and every later in first + 1..turns.size {
+          granted_to(turns[later].flows, warehouse) == 0
+        }
+      }
+    }
+  }
 }

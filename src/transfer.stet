@@ -15,6 +15,8 @@ pub Transfer is store.Row
 
 // An empty file is verified at once, since an Entry can't give it a wrong digest.
 pub fn Transfer.new(entry: Entry, now: Size) -> Transfer {
+  claim result.has_hashed([])
+
   Transfer {
     entry,
     verified_at: if entry.size == 0 { now } else { none },
@@ -24,12 +26,39 @@ pub fn Transfer.new(entry: Entry, now: Size) -> Transfer {
 
 pub fn Transfer.is_verified(self) -> Bool { @verified_at is not none }
 
+// Whether `bytes` are what has been hashed since the file last started.
+pub spec fn Transfer.has_hashed(self, bytes: [u8]) -> Bool {
+  bytes.size == @received
+    and any hash: Sha256 { hash.has_input(bytes) and hash.is_saved_in(@hash_state) }
+}
+
 // Takes the file's next bytes. If they end it and the digest is wrong, the file starts over.
 pub fn Transfer.receive(edit self, bytes: [u8], now: Size) {
   require 1 <= bytes.size <= @entry.size - @received
+  claim @entry == old @entry
+
+  // **Verification.** A file is verified exactly when its bytes have the size and the SHA-256 that
+  // the planner gave.
+  claim every earlier: [u8] {
+    if (old self).has_hashed(earlier) {
+      @is_verified()
+          == (earlier.size + bytes.size == @entry.size
+            and sha256.sha256_of(earlier + bytes) == @entry.digest)
+        and @has_hashed(if @received == 0 { [] } else { earlier + bytes })
+    }
+  }
 
   var hash = Sha256.restore_state(@hash_state) else panic("the state came from save_state")
+  spec restored = hash
   hash.add(bytes)
+  prove every earlier: [u8] {
+    if @has_hashed(earlier) {
+      hash.has_input(earlier + bytes) and hash.digest_spec() == sha256.sha256_of(earlier + bytes)
+    }
+  } by {
+    carries_on(self, restored, hash, earlier, bytes)
+  }
+
   received = @received + bytes.size
   if received < @entry.size {
     self = Transfer { ..self, received, hash_state: hash.save_state() }
@@ -38,4 +67,29 @@ pub fn Transfer.receive(edit self, bytes: [u8], now: Size) {
   } else {
     self = Transfer { ..Transfer(@entry, now), bad_copies: @bad_copies + 1 }
   }
+}
+
+// A hash that was saved, restored and added to has had all of the bytes.
+proof fn carries_on(
+  transfer: Transfer,
+  restored: Sha256,
+  added: Sha256,
+  earlier: [u8],
+  bytes: [u8],
+) {
+  require transfer.has_hashed(earlier), restored.is_saved_in(transfer.hash_state)
+  require added.is_after_add(restored, bytes), bytes.size <= manifest.max_file_size
+  claim added.has_input(earlier + bytes)
+    and added.digest_spec() == sha256.sha256_of(earlier + bytes)
+
+  prove every was: Sha256 {
+    if was.has_input(earlier) and was.is_saved_in(transfer.hash_state) {
+      restored.has_input(earlier)
+    }
+  } by {
+    restored.restore_inverts_save(was, transfer.hash_state, earlier)
+  }
+
+  added.add_appends_input(restored, earlier, bytes)
+  added.digest_matches_spec(earlier + bytes)
 }
