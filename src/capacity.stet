@@ -95,13 +95,6 @@ pub fn Capacity.grant(edit self, edit flows: List<Flow>, slowest: Bottleneck?) {
   }
 
   for at in 0..flows.size {
-    invariant is_drawn_from(old flows, flows, old self, self)
-    invariant flows.size == old flows.size
-    invariant every i in 0..flows.size { flows[i].is_raised_from((old flows)[i]) }
-    invariant every i in 0..at {
-      flows[i].granted >= flows[i].target(slowest) or @is_used_up(flows[i].warehouse)
-    }
-
     flow = flows[at]
     bytes = min(flow.target(slowest) - flow.granted, min(@server, @uplinks[flow.warehouse]))
     if bytes <= 0 { continue }

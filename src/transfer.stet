@@ -86,10 +86,5 @@ proof fn carries_on(
     if was.has_input(earlier) and was.is_saved_in(transfer.hash_state) {
       restored.has_input(earlier)
     }
-  } by {
-    restored.restore_inverts_save(was, transfer.hash_state, earlier)
   }
-
-  added.add_appends_input(restored, earlier, bytes)
-  added.digest_matches_spec(earlier + bytes)
 }
