@@ -1,0 +1,54 @@
+#!/bin/bash
+# Starts a server and three warehouses, submits two jobs that compete, and prints their accounts.
+# Usage: run.sh PROGRAM [PORT]
+set -e
+demo=$(dirname "$0")
+port=${2:-9000}
+work=$(mktemp -d)
+trap 'kill $(jobs -p) 2> /dev/null; wait; rm -r "$work"' EXIT
+
+token() { echo "demo-token-for-$1"; }
+
+DATA=$work/data PLANNERS=ann:$(token ann) \
+  WAREHOUSES=leeds:$(token leeds),york:$(token york),hull:$(token hull) \
+  "$1" --listen "127.0.0.1:$port" --links "$demo/links.json" > "$work/log" 2>&1 &
+until grep -qs '^listening' "$work/log"; do
+  kill -0 $! 2> /dev/null || { cat "$work/log"; exit 1; }
+  sleep 0.1
+done
+
+for warehouse in leeds york hull; do
+  mkdir "$work/$warehouse"
+  TOKEN=$(token $warehouse) "$demo/warehouse.sh" 127.0.0.1 "$port" "$work/$warehouse" &
+done
+
+exec 3<> "/dev/tcp/127.0.0.1/$port"
+
+# Sends a request, and leaves whatever follows the reply's OK in $answer.
+ask() {
+  echo "$1" >&3
+  read -r word answer <&3
+  [ "$word" = OK ] || { echo "the server said: $word $answer"; exit 1; }
+}
+
+# Makes a file of $3 random bytes called $2 at warehouse $1, and prints its line for SUBMIT.
+stock() {
+  head -c "$3" /dev/urandom > "$work/$1/$2"
+  echo "$1 $2 $3 $(sha256sum < "$work/$1/$2" | cut -c -64)"
+}
+
+ask "HELLO $(token ann)"
+ask "SUBMIT weekly 60000 3
+$(stock leeds week.csv 2000000; stock york week.csv 500000; stock hull week.csv 50000)"
+ask "SUBMIT daily 60000 2
+$(stock leeds day.csv 1000000; stock hull day.csv 20000)"
+
+for job in daily weekly; do
+  echo "> WAIT $job"
+  ask "WAIT $job"
+  for _ in $(seq "$answer"); do read -r line <&3; echo "$line"; done
+done
+
+ask "FETCH weekly york week.csv"
+head -c "$answer" <&3 | cmp - "$work/york/week.csv"
+echo "fetched york's week.csv, and it's identical"

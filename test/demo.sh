@@ -1,0 +1,7 @@
+#!/bin/bash
+# Runs the demo that README.md shows. The test runner sets PROGRAM and PORT.
+set -e
+"$(dirname "$0")/../demo/run.sh" "$PROGRAM" "$PORT" > output
+cat output
+[ "$(grep -c '^status released$' output)" = 2 ]
+grep -q '^delay [0-9]* behind uplink leeds$' output
