@@ -120,7 +120,16 @@ def large_files_survive_a_kill():
         assert sum(warehouses.credit["leeds"].values()) < len(files["leeds"]), "it started again"
         for name in files:
             assert ann.fetch("monday", name, name) == files[name]
-        assert ann.ask("DELETE monday") == "OK"
+
+        # A fetch that's overtaken by a delete may end early, but never has a wrong byte.
+        assert ann.ask("FETCH monday leeds leeds") == f"OK {len(files['leeds'])}"
+        assert Client("ann").ask("DELETE monday") == "OK"
+        time.sleep(2)
+        with contextlib.suppress(ConnectionResetError):
+            fetched = 0
+            while fetched < len(files["leeds"]) and (block := ann.input.read(MIB)):
+                assert block == files["leeds"][fetched:fetched + len(block)]
+                fetched += len(block)
 
 
 def the_widest_queue_drains():
