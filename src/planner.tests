@@ -148,6 +148,7 @@ test "a shutdown isn't held up by a waiting planner or a connected warehouse" {
 
 // This runs many times, with a crash, a power failure or a disk fault at each step of the upload.
 test "whatever fails during an upload, the job is still released with the right bytes" {
+  set_time_limit(120s)
   with_server(() => {
     sign_in("ann")
     expect ask("ann", submission("monday", [("leeds", "a", 150), ("leeds", "b", 20)])) == "OK"

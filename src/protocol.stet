@@ -1,5 +1,4 @@
 // The lines that clients send, and those that carry credit. README.md describes the protocol.
-import arrays
 import codec
 import ./credits { Credit }
 import ./manifest { Digest, Entry, FileSize, max_files }
@@ -51,7 +50,10 @@ pub fn parse_entry(line: [u8]) -> Entry? {
 
 fn parse_digest(hex: Str) -> Digest? {
   bytes = try codec.from_hex(hex)
-  if bytes.size == 32 { arrays.filled_by(i => bytes[i]) } else { none }
+  var digest: Digest = [0; 32]
+  if bytes.size != digest.size { return none }
+  for at, byte in bytes { digest[at] = byte }
+  digest
 }
 
 pub fn credit_line(credit: Credit) -> Text { "CREDIT {credit.interval} {range_of(credit)}\n" }
