@@ -13,3 +13,19 @@
 4. Until then, the job with the shortest bottleneck goes first, its other files get just enough to finish alongside, and what's spare goes to later jobs.
 5. My job's account explains all the time that it waited.
 6. What the server has accepted survives a crash, and nobody else can read, fill or delete my job.
+
+## Other rules
+- Jobs whose bottlenecks take the same number of intervals go by the bytes that they have left, and then by arrival. Jobs that become overdue at the same moment go by arrival.
+- Paces are rounded up to whole bytes, so a tiny file can finish early.
+- A job that can't move on one link, because its warehouse is offline or earlier jobs fill it, gets only what no other job needs for its pace, until it's overdue.
+- Intervals are at least their length apart, and a late one isn't made up for. The first is one interval after startup, and their numbers start again then.
+- Credit isn't taken back when an interval ends, or when a job becomes overdue. So bytes can arrive later than their interval. A warehouse can have four intervals' worth of its limit unanswered, and gets no more until it answers.
+- Credit ends with its connection, and those bytes are asked for again. A warehouse's new connection closes its old one.
+- A warehouse still has to answer credit for a job that has failed or been deleted. The answer is ignored.
+- A file that doesn't match its SHA-256 is asked for again from the start, and its report line counts `bad_copies`. The third fails the job. To try a failed job again, delete it and submit it.
+- An empty file is verified at submission, without asking its warehouse. One with any other SHA-256 than the empty file's is a `bad_request`.
+- A job never expires. One that needs a warehouse that has been removed from `--links` gets no credit, and waits as `offline`.
+- Time that the server is down counts toward a job's limit. Setting the machine's clock back doesn't undo any waiting.
+- A waiting job's times in `STATUS` can be one interval old. An account never names another job.
+- A planner is disconnected after a minute without a request, unless it's in `WAIT`. Closing its sending side ends a `WAIT`. A warehouse may be silent for any time between answers, and for a minute in the middle of one.
+- If a job is deleted or the disk fails during a `FETCH`, the connection may end before `size` bytes have been sent.
