@@ -1,4 +1,6 @@
+import random
 import ./manifest { FileSize }
+import ./plain { PlainJob, Reason }
 
 const links = Capacity { server: 150, uplinks: [100, 100, 10] }
 
@@ -134,4 +136,98 @@ test "an overdue job gets the same credit whatever jobs come after it" (
 
   together = plan(wide_links, available, later + first)
   expect together[..first.size] == plan(wide_links, available, first)
+}
+
+// ## Against the plain version
+
+// The numbers are small, so that links fill up, jobs tie and paces are rounded.
+type Rate = Int where 1 <= it <= 24
+type Tiny = Int where 1 <= it <= 40
+
+data DrawnJob {
+  first: (Warehouse, Tiny),
+  others: List<(Warehouse, Tiny)>,
+  overdue_since: Warehouse?,
+} where others.size <= 3
+
+// An uplink with no `room` has all of its limit.
+data DrawnUplink { limit: Rate, room: Rate? }
+
+fn as_plain(turn: Turn) -> PlainJob {
+  (reason, link) = match turn.constraint {
+    :bottleneck(link) => (Reason.bottleneck, link)
+    :behind(link) => (Reason.behind, link)
+    :unready(link) => (Reason.unready, link)
+  }
+
+  PlainJob {
+    number: turn.job,
+    overdue_since: turn.overdue_since,
+    files: turn.flows.map(flow => plain.File {
+      warehouse: flow.warehouse,
+      left: flow.bytes,
+      granted: flow.granted,
+    }),
+    delay: (reason, if link is :uplink(warehouse) { Int(warehouse) } else { plain.server }),
+  }
+}
+
+// `limits` and `room` have the three uplinks, and then the server's link.
+fn expect_plain_schedule(limits: [Int], room: [Int], jobs: [PlainJob]) {
+  demands = jobs.map(job => Demand {
+    ..demand(job.number, job.files.map(file => (Size(file.warehouse), FileSize(file.left)))),
+    overdue_since: job.overdue_since,
+  })
+
+  turns = plan(capacity_of(limits), capacity_of(room), demands)
+  expect turns.map(as_plain) == plain.share(limits, room, jobs)
+}
+
+fn capacity_of(rates: [Int]) -> Capacity {
+  Capacity { server: rates[plain.server], uplinks: rates[..plain.server].map(rate => Size(rate)) }
+}
+
+test "the order, the grants and the causes are the plain version's" (
+  drawn: List<DrawnJob>,
+  uplinks: [DrawnUplink; 3],
+  server_limit: Tiny,
+) {
+  jobs = List.filled_by(drawn.size, i => PlainJob {
+    number: drawn.size - i,
+    overdue_since: drawn[i].overdue_since,
+    files: ([drawn[i].first] + drawn[i].others).map(((warehouse, left)) => plain.File {
+      warehouse,
+      left,
+    }),
+  })
+
+  limits = uplinks.map(it => Int(it.limit)) + [server_limit]
+  room = uplinks.map(it => it.room.map(room => room % it.limit) else it.limit) + [server_limit]
+  expect_plain_schedule(limits, room, jobs)
+}
+
+// Drawn numbers favor the ends of their ranges, and these are spread evenly.
+test "many evenly drawn queues are scheduled as the plain version does" (seed: u64) {
+  var rng = random.new(seed)
+  for _ in 0..30 {
+    limits = List.filled_by(4, link => 1 + rng.below(if link == plain.server { 50 } else { 24 }))
+    room = List.filled_by(4, link => {
+      if link != plain.server and rng.below(4) == 0 {
+        rng.below(limits[link])
+      } else {
+        limits[link]
+      }
+    })
+
+    jobs = List.filled_by(1 + rng.below(6), number => PlainJob {
+      number,
+      overdue_since: if rng.below(4) == 0 { rng.below(2) } else { none },
+      files: List.filled_by(1 + rng.below(4), _ => plain.File {
+        warehouse: rng.below(3),
+        left: 1 + rng.below(40),
+      }),
+    })
+
+    expect_plain_schedule(limits, room, jobs)
+  }
 }

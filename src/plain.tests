@@ -1,0 +1,89 @@
+// A slow, plain version of the rules for sharing an interval, as README.md and NOTES.md give them.
+// It hands out a byte at a time, and must never call the code that it's compared with.
+
+// Links are numbered: each warehouse's uplink, and then the server's own.
+pub const server = 3
+
+pub data File { warehouse: Int, left: Int, granted: Int = 0 }
+pub type Reason = bottleneck | behind | unready
+
+pub data PlainJob {
+  number: Int,
+  overdue_since: Int?,
+  files: List<File>,
+  delay: (Reason, Int) = (:bottleneck, 0),  // and the link
+}
+
+// `limits` and `room` have a number of bytes for each link. Returns the jobs in the order served.
+pub fn share(limits: [Int], room: [Int], jobs: [PlainJob]) -> List<PlainJob> {
+  var queue = copy jobs, free = copy room
+  queue.sort_with((a, b) => goes_before(a, b, limits))
+  for edit job in queue {
+    job.delay = if job.intervals(free) == job.intervals(limits) {
+      (:bottleneck, job.slowest(limits))
+    } else if job.intervals(free) == job.intervals(room) {
+      (:unready, job.slowest(room))
+    } else {
+      (:behind, job.slowest(free))
+    }
+
+    // Each file sends the same fraction of itself as the slowest link can send of its load.
+    link = job.slowest(free)
+    job.hand_out(edit free, copy free[link], job.load(link))
+    if job.overdue_since is not none and job.is_held_up() { job.hand_out(edit free, 1, 1) }
+  }
+
+  for edit job in queue {
+    if job.is_held_up() { job.hand_out(edit free, 1, 1) }
+  }
+
+  queue
+}
+
+fn goes_before(a: PlainJob, b: PlainJob, limits: [Int]) -> Bool {
+  match (a.overdue_since, b.overdue_since) {
+    (some(since), some(other)) => (since, a.number) < (other, b.number)
+    (some(_), none) => true
+    (none, some(_)) => false
+    (none, none) => (a.intervals(limits), a.load(server), a.number)
+      < (b.intervals(limits), b.load(server), b.number)
+  }
+}
+
+fn PlainJob.is_held_up(self) -> Bool { @delay.0 is not :bottleneck }
+
+// Gives each file bytes until it has `part / whole` of what it has left, or there's no room.
+fn PlainJob.hand_out(edit self, edit free: List<Int>, part: Int, whole: Int) {
+  for edit file in @files {
+    while file.granted < file.left and file.granted * whole < file.left * part {
+      if free[file.warehouse] == 0 or free[server] == 0 { break }
+      file.granted += 1
+      free[file.warehouse] -= 1
+      free[server] -= 1
+    }
+  }
+}
+
+fn PlainJob.load(self, link: Int) -> Int {
+  @files.filter(file => link == server or file.warehouse == link).sum(file => file.left)
+}
+
+// The links that the job uses, in the order that they're blamed in a tie.
+fn PlainJob.links(self) -> List<Int> { @files.map(file => file.warehouse) + [server] }
+
+fn PlainJob.slowest(self, rates: [Int]) -> Int {
+  links = @links()
+  links.first_where(a => links.all(b => @load(a) * rates[b] >= @load(b) * rates[a]))
+    else panic("one of the links is slowest")
+}
+
+const forever_intervals = 1_000_000
+
+// How many intervals the job takes at these rates.
+fn PlainJob.intervals(self, rates: [Int]) -> Int {
+  links = @links()
+  if links.any(link => rates[link] == 0) { return forever_intervals }
+  var intervals = 1
+  while links.any(link => @load(link) > intervals * rates[link]) { intervals += 1 }
+  intervals
+}
