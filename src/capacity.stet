@@ -31,9 +31,16 @@ pub fn Capacity.on(self, link: Link) -> Size {
 // The server's link comes last.
 pub fn loads_of(flows: [Flow]) -> List<Load> {
   require not flows.is_empty()
+  claim are_loads_of(result, flows)
 
   var totals = Map<Size, Int>()
-  for flow in flows { totals.get_or_insert(flow.warehouse, 0) += flow.bytes }
+  for at, flow in flows {
+    invariant every warehouse: Size {
+      (totals.get(warehouse) else 0) == bytes_from(flows[..at], warehouse)
+    }
+
+    totals.get_or_insert(flow.warehouse, 0) += flow.bytes
+  }
 
   var loads = totals.map((warehouse, bytes) => Load { link: :uplink(warehouse), bytes })
   loads.push(Load { link: :server, bytes: flows.sum(flow => flow.bytes) })
@@ -46,9 +53,9 @@ pub fn Capacity.bottleneck(self, loads: [Load]) -> Bottleneck {
 
   // **Bottleneck.** It's one of the links, and no other takes longer.
   claim any load in loads { result.link == load.link and result.bytes == load.bytes }
-  claim result.capacity == @on(result.link)
+  claim result.capacity == @rate(result.link)
   claim every load in loads {
-    load.bytes * result.capacity <= result.bytes * @on(load.link)
+    load.bytes * result.capacity <= result.bytes * @rate(load.link)
   }
 
   var slowest = @carrying(loads[0])
@@ -69,6 +76,12 @@ fn Bottleneck.is_slower_than(self, other: Bottleneck) -> Bool {
 }
 
 pub fn Bottleneck.intervals(self) -> Int {
+  claim if @capacity == 0 {
+    result == unending
+  } else {
+    (result - 1) * @capacity < @bytes <= result * @capacity
+  }
+
   if @capacity == 0 { unending } else { @bytes.ceil_div(@capacity) }
 }
 
@@ -89,6 +102,7 @@ pub fn Bottleneck.pace(self, file_bytes: FileSize) -> FileSize {
 pub fn Capacity.grant(edit self, edit flows: List<Flow>, slowest: Bottleneck?) {
   claim is_drawn_from(old flows, flows, old self, self)
   claim flows.size == old flows.size
+  claim every link: Link { bytes_over(flows, link) == bytes_over(old flows, link) }
   claim every i in 0..flows.size { flows[i].is_raised_from((old flows)[i]) }
   claim every flow in flows {
     flow.granted >= flow.target(slowest) or @is_used_up(flow.warehouse)
@@ -107,6 +121,46 @@ pub fn Capacity.grant(edit self, edit flows: List<Flow>, slowest: Bottleneck?) {
 pub fn Flow.target(self, slowest: Bottleneck?) -> FileSize { slowest?.pace(@bytes) else @bytes }
 
 // ## The claims' terms
+
+pub spec fn bytes_from(flows: [Flow], warehouse: Int) -> Int {
+  flows.sum(flow => if flow.warehouse == warehouse { flow.bytes } else { 0 })
+}
+
+// All that the files have to send over a link.
+pub spec fn bytes_over(flows: [Flow], link: Link) -> Int {
+  match link {
+    :server => flows.sum(flow => flow.bytes)
+    :uplink(warehouse) => bytes_from(flows, warehouse)
+  }
+}
+
+pub spec fn Capacity.rate(self, link: Link) -> Int {
+  match link {
+    :server => @server
+    :uplink(warehouse) => @uplinks.get(warehouse) else 0
+  }
+}
+
+// Whether every link could carry its share of the files in that many intervals.
+pub spec fn Capacity.carries(self, flows: [Flow], intervals: Int) -> Bool {
+  every link: Link { bytes_over(flows, link) <= intervals * @rate(link) }
+}
+
+// Whether `slowest` describes one of the files' links, and no other takes longer.
+pub spec fn Capacity.has_bottleneck(self, flows: [Flow], slowest: Bottleneck) -> Bool {
+  slowest.bytes == bytes_over(flows, slowest.link)
+    and slowest.capacity == @rate(slowest.link)
+    and every link: Link {
+      bytes_over(flows, link) * slowest.capacity <= slowest.bytes * @rate(link)
+    }
+}
+
+// Whether each load is right, and no link that the files use is left out.
+pub spec fn are_loads_of(loads: [Load], flows: [Flow]) -> Bool {
+  (every load in loads { load.bytes == bytes_over(flows, load.link) }) and every link: Link {
+    bytes_over(flows, link) == 0 or any load in loads { load.link == link }
+  }
+}
 
 pub spec fn granted_to(flows: [Flow], warehouse: Int) -> Int {
   flows.sum(flow => if flow.warehouse == warehouse { flow.granted } else { 0 })
@@ -147,4 +201,21 @@ pub spec fn Flow.is_raised_from(self, was: Flow) -> Bool {
     and @warehouse == was.warehouse
     and @bytes == was.bytes
     and @granted >= was.granted
+}
+
+// The bottleneck's time is the least in which all of the links could carry the files.
+pub proof fn bottleneck_sets_the_time(
+  rates: Capacity,
+  flows: [Flow],
+  slowest: Bottleneck,
+  intervals: Int,
+) {
+  require rates.has_bottleneck(flows, slowest), 0 <= intervals < unending
+  claim rates.carries(flows, intervals) == (slowest.intervals() <= intervals)
+
+  if slowest.intervals() <= intervals {
+    prove slowest.capacity > 0 and slowest.bytes <= intervals * slowest.capacity
+  } else {
+    prove bytes_over(flows, slowest.link) > intervals * rates.rate(slowest.link)
+  }
 }

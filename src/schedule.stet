@@ -7,8 +7,8 @@
 // Overdue jobs go before all others, and one that's held up takes its spare capacity at once, so a
 // later job only ever gets what wouldn't have helped it.
 import ./capacity {
-  are_same_files, granted_to, is_drawn_from, loads_of, total_granted, Bottleneck, Capacity, Flow,
-  Link, Load,
+  are_loads_of, are_same_files, bottleneck_sets_the_time, bytes_over, unending, granted_to,
+  is_drawn_from, loads_of, total_granted, Bottleneck, Capacity, Flow, Link, Load,
 }
 
 // What one job has yet to be given credit for. Jobs are numbered in order of arrival.
@@ -44,11 +44,27 @@ pub fn plan(limits: Capacity, available: Capacity, demands: [Demand]) -> List<Tu
   // **Order.** Every job gets a turn, overdue ones first, and the rest by their bottlenecks.
   claim result.size == demands.size and is_in_order(result)
   claim every demand in demands {
-    any turn in result {
-      turn.job == demand.job
-        and turn.overdue_since == demand.overdue_since
-        and are_same_files(turn.flows, demand.flows)
+    any turn in result { turn.serves(demand) }
+  }
+
+  claim every turn in result {
+    any demand in demands { turn.serves(demand) }
+  }
+
+  claim every turn in result { limits.has_bottleneck(turn.flows, turn.alone) }
+
+  // Unless it's overdue, a job never goes before one that could finish in fewer intervals.
+  claim every first in 0..result.size {
+    every later in first + 1..result.size {
+      every intervals in 0..unending {
+        if result[first].overdue_since is none and limits.carries(result[later].flows, intervals) {
+          limits.carries(result[first].flows, intervals)
+        }
+      }
     }
+  } by {
+    bottleneck_sets_the_time(limits, result[first].flows, result[first].alone, intervals)
+    bottleneck_sets_the_time(limits, result[later].flows, result[later].alone, intervals)
   }
 
   // **No overtaking.** Where an overdue job goes short, no later job gets a byte.
@@ -68,6 +84,7 @@ pub fn plan(limits: Capacity, available: Capacity, demands: [Demand]) -> List<Tu
   for at in 0..turns.size {
     invariant turns.size == queue.size and is_accounted_for(turns, free, available)
     invariant every i in 0..turns.size { turns[i].is_for(queue[i]) }
+    invariant every turn in turns { turn.is_measured(limits) }
     invariant every i in at..turns.size { turns[i].is_fresh() }
     invariant protects_overdue(turns, at, free)
 
@@ -77,6 +94,7 @@ pub fn plan(limits: Capacity, available: Capacity, demands: [Demand]) -> List<Tu
   for at in 0..turns.size {
     invariant turns.size == queue.size and is_accounted_for(turns, free, available)
     invariant every i in 0..turns.size { turns[i].is_for(queue[i]) }
+    invariant every turn in turns { turn.is_measured(limits) }
     invariant protects_overdue(turns, turns.size, free)
 
     if turns[at].is_held_up() { turns[at].take_spare(edit free) }
@@ -89,6 +107,7 @@ fn Turn.new(demand: Demand, limits: Capacity) -> Turn {
   claim result.is_fresh()
   claim result.job == demand.job and result.overdue_since == demand.overdue_since
   claim result.flows == demand.flows
+  claim result.is_measured(limits)
 
   loads = loads_of(demand.flows)
   alone = limits.bottleneck(loads)
@@ -184,8 +203,20 @@ spec fn Turn.is_fresh(self) -> Bool {
 spec fn Turn.is_for(self, other: Turn) -> Bool {
   @job == other.job
     and @overdue_since == other.overdue_since
+    and @loads == other.loads
     and @alone == other.alone
     and are_same_files(@flows, other.flows)
+    and every link: Link { bytes_over(@flows, link) == bytes_over(other.flows, link) }
+}
+
+pub spec fn Turn.serves(self, demand: Demand) -> Bool {
+  @job == demand.job
+    and @overdue_since == demand.overdue_since
+    and are_same_files(@flows, demand.flows)
+}
+
+spec fn Turn.is_measured(self, limits: Capacity) -> Bool {
+  are_loads_of(@loads, @flows) and limits.has_bottleneck(@flows, @alone)
 }
 
 // What has been granted and what's free add up to what was available.
