@@ -108,6 +108,10 @@ pub fn Capacity.grant(edit self, edit flows: List<Flow>, slowest: Bottleneck?) {
     flow.granted >= flow.target(slowest) or @is_used_up(flow.warehouse)
   }
 
+  claim every i in 0..flows.size {
+    flows[i].granted <= max((old flows)[i].granted, flows[i].target(slowest))
+  }
+
   for at in 0..flows.size {
     flow = flows[at]
     bytes = min(flow.target(slowest) - flow.granted, min(@server, @uplinks[flow.warehouse]))
@@ -139,6 +143,11 @@ pub spec fn Capacity.rate(self, link: Link) -> Int {
     :server => @server
     :uplink(warehouse) => @uplinks.get(warehouse) else 0
   }
+}
+
+// Whether this has the same links as `limits`, and no more of any.
+pub spec fn Capacity.is_within(self, limits: Capacity) -> Bool {
+  @uplinks.size == limits.uplinks.size and every link: Link { @rate(link) <= limits.rate(link) }
 }
 
 // Whether every link could carry its share of the files in that many intervals.

@@ -34,6 +34,8 @@ pub data Turn {
 // `available` is the part of `limits` that can be used in this interval. Returns the jobs in the
 // order that they were served, with each flow's grant filled in.
 pub fn plan(limits: Capacity, available: Capacity, demands: [Demand]) -> List<Turn> {
+  proved require available.is_within(limits)
+
   // **Limits.** The grants never add up to more than a warehouse's capacity, or the server's.
   claim every warehouse in 0..available.uplinks.size {
     result.sum(turn => granted_to(turn.flows, warehouse)) <= available.uplinks[warehouse]
@@ -67,7 +69,21 @@ pub fn plan(limits: Capacity, available: Capacity, demands: [Demand]) -> List<Tu
     bottleneck_sets_the_time(limits, result[later].flows, result[later].alone, intervals)
   }
 
-  // **No overtaking.** Where an overdue job goes short, no later job gets a byte.
+  // **Just enough.** Unless its job is held up, a file gets no more than keeps pace with the
+  // bottleneck.
+  claim every turn in result { turn.has_no_excess() }
+
+  // **Nothing idle.** A job only goes without credit that would help it if a link is full.
+  claim every turn in result {
+    every warehouse in 0..available.uplinks.size {
+      if turn.wants_more_at(warehouse) {
+        result.sum(each => total_granted(each.flows)) == available.server
+          or result.sum(each => granted_to(each.flows, warehouse)) == available.uplinks[warehouse]
+      }
+    }
+  }
+
+  // **No overtaking.** Where a job that's overdue or on pace goes short, no later job gets a byte.
   claim every first in 0..result.size {
     every later in first + 1..result.size {
       every warehouse: Int {
@@ -85,17 +101,25 @@ pub fn plan(limits: Capacity, available: Capacity, demands: [Demand]) -> List<Tu
     invariant turns.size == queue.size and is_accounted_for(turns, free, available)
     invariant every i in 0..turns.size { turns[i].is_for(queue[i]) }
     invariant every turn in turns { turn.is_measured(limits) }
+    invariant every turn in turns { turn.has_no_excess() }
     invariant every i in at..turns.size { turns[i].is_fresh() }
-    invariant protects_overdue(turns, at, free)
+    invariant free.is_within(available)
+    invariant protects_shortfalls(turns, at, free)
 
-    turns[at].take_turn(available, edit free)
+    turns[at].take_turn(proof_only(limits), available, edit free)
   }
 
   for at in 0..turns.size {
     invariant turns.size == queue.size and is_accounted_for(turns, free, available)
     invariant every i in 0..turns.size { turns[i].is_for(queue[i]) }
     invariant every turn in turns { turn.is_measured(limits) }
-    invariant protects_overdue(turns, turns.size, free)
+    invariant every turn in turns { turn.has_no_excess() }
+    invariant protects_shortfalls(turns, turns.size, free)
+    invariant every i in 0..at {
+      every warehouse: Int {
+        if turns[i].wants_more_at(warehouse) { free.is_used_up(warehouse) }
+      }
+    }
 
     if turns[at].is_held_up() { turns[at].take_spare(edit free) }
   }
@@ -131,14 +155,25 @@ fn Turn.rank(self) -> (Int, Int, Int, Int) {
 
 fn Turn.is_held_up(self) -> Bool { @constraint is not :bottleneck(_) }
 
-fn Turn.take_turn(edit self, available: Capacity, edit free: Capacity) {
-  proved require @is_fresh()
+fn Turn.take_turn(
+  edit self,
+  limits: ProofOnly<Capacity>,
+  available: Capacity,
+  edit free: Capacity,
+) {
+  proved require @is_fresh() and @is_measured(limits)
+  proved require free.is_within(available) and available.is_within(limits)
+  claim free.is_within(old free)
+  claim @has_no_excess()
   claim @is_for(old self) and is_drawn_from(old @flows, @flows, old free, free)
   claim every warehouse: Int {
     if @is_short_at(warehouse) { free.is_used_up(warehouse) }
   }
 
   actual = free.bottleneck(@loads)
+  prove free.has_bottleneck(@flows, actual)
+  prove @alone.bytes * actual.capacity <= actual.bytes * free.rate(@alone.link)
+  prove @alone.bytes * actual.capacity <= actual.bytes * @alone.capacity
   if actual.capacity == 0 or actual.intervals() > @alone.intervals() {
     if_first = available.bottleneck(@loads)
     @constraint = if actual.intervals() > if_first.intervals() {
@@ -159,8 +194,8 @@ fn Turn.take_spare(edit self, edit free: Capacity) {
     and @constraint == old @constraint
     and is_drawn_from(old @flows, @flows, old free, free)
   claim every warehouse: Int {
-    if @is_short_at(warehouse) {
-      (old self).is_short_at(warehouse) and free.is_used_up(warehouse)
+    if @wants_more_at(warehouse) {
+      (old self).wants_more_at(warehouse) and free.is_used_up(warehouse)
     }
   }
 
@@ -169,14 +204,26 @@ fn Turn.take_spare(edit self, edit free: Capacity) {
 
 // ## The claims' terms
 
-// Whether the job is overdue, and more credit for one of its files at this warehouse could help it.
-// That's so unless the file has credit for everything, or nothing holds the job up and the file has
-// enough to finish as soon as the job could if it were alone.
-spec fn Turn.is_short_at(self, warehouse: Int) -> Bool {
-  @overdue_since is not none and any flow in @flows {
+// Whether more credit for one of the job's files at this warehouse could help it. That's so unless
+// the file has credit for everything, or nothing holds the job up and the file has enough to finish
+// as soon as the job could if it were alone.
+spec fn Turn.wants_more_at(self, warehouse: Int) -> Bool {
+  any flow in @flows {
     flow.warehouse == warehouse
       and flow.granted < flow.bytes
       and (@constraint is not :bottleneck(_) or flow.granted * @alone.intervals() < flow.bytes)
+  }
+}
+
+// A job that's held up and isn't overdue lets later jobs have their pace first. No other does.
+spec fn Turn.is_short_at(self, warehouse: Int) -> Bool {
+  (@overdue_since is not none or @constraint is :bottleneck(_)) and @wants_more_at(warehouse)
+}
+
+// Whether the job is held up, or each file would fall behind the bottleneck if it had a byte less.
+spec fn Turn.has_no_excess(self) -> Bool {
+  @constraint is not :bottleneck(_) or every flow in @flows {
+    (flow.granted - 1) * @alone.bytes < flow.bytes * @alone.capacity
   }
 }
 
@@ -230,7 +277,7 @@ spec fn is_accounted_for(turns: [Turn], free: Capacity, available: Capacity) -> 
 }
 
 // Where one of the first `served` turns went short, there's nothing left, and no later one has any.
-spec fn protects_overdue(turns: [Turn], served: Int, free: Capacity) -> Bool {
+spec fn protects_shortfalls(turns: [Turn], served: Int, free: Capacity) -> Bool {
   every first in 0..min(served, turns.size) {
     every warehouse: Int {
       if turns[first].is_short_at(warehouse) {
