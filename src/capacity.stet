@@ -101,6 +101,11 @@ pub fn Bottleneck.pace(self, file_bytes: FileSize) -> FileSize {
 // as there's room. Its bytes cross both its warehouse's link and the server's.
 pub fn Capacity.grant(edit self, edit flows: List<Flow>, slowest: Bottleneck?) {
   claim is_drawn_from(old flows, flows, old self, self)
+  claim every link: Link {
+    granted_over(flows, link) + @rate(link) == granted_over(old flows, link) + (old self).rate(link)
+  }
+
+  claim @is_within(old self)
   claim flows.size == old flows.size
   claim every link: Link { bytes_over(flows, link) == bytes_over(old flows, link) }
   claim every i in 0..flows.size { flows[i].is_raised_from((old flows)[i]) }
@@ -177,6 +182,13 @@ pub spec fn granted_to(flows: [Flow], warehouse: Int) -> Int {
 
 pub spec fn total_granted(flows: [Flow]) -> Int { flows.sum(flow => flow.granted) }
 
+pub spec fn granted_over(flows: [Flow], link: Link) -> Int {
+  match link {
+    :server => total_granted(flows)
+    :uplink(warehouse) => granted_to(flows, warehouse)
+  }
+}
+
 // Whether the warehouse can be granted nothing more.
 pub spec fn Capacity.is_used_up(self, warehouse: Int) -> Bool {
   @server == 0 or @uplinks.get(warehouse) == 0
@@ -226,5 +238,26 @@ pub proof fn bottleneck_sets_the_time(
     prove slowest.capacity > 0 and slowest.bytes <= intervals * slowest.capacity
   } else {
     prove bytes_over(flows, slowest.link) > intervals * rates.rate(slowest.link)
+  }
+}
+
+// If files take longer at `rates` than at `faster`, their bottleneck's link is one that has slowed.
+pub proof fn slower_link_has_less(
+  flows: [Flow],
+  rates: Capacity,
+  slowest: Bottleneck,
+  faster: Capacity,
+  faster_slowest: Bottleneck,
+) {
+  require rates.has_bottleneck(flows, slowest), faster.has_bottleneck(flows, faster_slowest)
+  claim if slowest.intervals() > faster_slowest.intervals() {
+    rates.rate(slowest.link) < faster.rate(slowest.link)
+  }
+
+  time = faster_slowest.intervals()
+  if slowest.intervals() > time {
+    bottleneck_sets_the_time(faster, flows, faster_slowest, time)
+    prove bytes_over(flows, slowest.link) <= time * faster.rate(slowest.link)
+    prove slowest.bytes > time * slowest.capacity
   }
 }

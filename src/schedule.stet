@@ -7,8 +7,9 @@
 // Overdue jobs go before all others, and one that's held up takes its spare capacity at once, so a
 // later job only ever gets what wouldn't have helped it.
 import ./capacity {
-  are_loads_of, are_same_files, bottleneck_sets_the_time, bytes_over, unending, granted_to,
-  is_drawn_from, loads_of, total_granted, Bottleneck, Capacity, Flow, Link, Load,
+  are_loads_of, are_same_files, bottleneck_sets_the_time, bytes_over, slower_link_has_less,
+  granted_over, unending, granted_to, is_drawn_from, loads_of, total_granted, Bottleneck, Capacity,
+  Flow, Link, Load,
 }
 
 // What one job has yet to be given credit for. Jobs are numbered in order of arrival.
@@ -92,6 +93,9 @@ pub fn plan(limits: Capacity, available: Capacity, demands: [Demand]) -> List<Tu
     }
   }
 
+  // **Causes.** A link is only blamed if it keeps the job from finishing as soon as it could alone.
+  claim every i in 0..result.size { result[i].is_explained(result[..i], limits, available) }
+
   var turns = demands.map(demand => Turn(demand, limits))
   turns.sort_by(turn => turn.rank())
 
@@ -104,17 +108,27 @@ pub fn plan(limits: Capacity, available: Capacity, demands: [Demand]) -> List<Tu
     invariant every turn in turns { turn.has_no_excess() }
     invariant every i in at..turns.size { turns[i].is_fresh() }
     invariant free.is_within(available)
+    invariant every link: Link {
+      used_by(turns[..at], link) + free.rate(link) == available.rate(link)
+    }
+
+    invariant every i in 0..at { turns[i].is_explained(turns[..i], limits, available) }
     invariant protects_shortfalls(turns, at, free)
 
+    spec before = turns
     turns[at].take_turn(proof_only(limits), available, edit free)
+    prove every i in 0..=at { turns[..i] == before[..i] }
+    prove turns[at].is_explained(turns[..at], limits, available)
   }
 
+  spec paced = turns
   for at in 0..turns.size {
     invariant turns.size == queue.size and is_accounted_for(turns, free, available)
     invariant every i in 0..turns.size { turns[i].is_for(queue[i]) }
     invariant every turn in turns { turn.is_measured(limits) }
     invariant every turn in turns { turn.has_no_excess() }
     invariant protects_shortfalls(turns, turns.size, free)
+    invariant every i in 0..turns.size { turns[i].is_raised_from(paced[i]) }
     invariant every i in 0..at {
       every warehouse: Int {
         if turns[i].wants_more_at(warehouse) { free.is_used_up(warehouse) }
@@ -122,6 +136,10 @@ pub fn plan(limits: Capacity, available: Capacity, demands: [Demand]) -> List<Tu
     }
 
     if turns[at].is_held_up() { turns[at].take_spare(edit free) }
+  }
+
+  prove every i in 0..turns.size { turns[i].is_explained(turns[..i], limits, available) } by {
+    more_is_used(turns[..i], paced[..i])
   }
 
   turns
@@ -164,6 +182,11 @@ fn Turn.take_turn(
   proved require @is_fresh() and @is_measured(limits)
   proved require free.is_within(available) and available.is_within(limits)
   claim free.is_within(old free)
+  claim every link: Link {
+    granted_over(@flows, link) + free.rate(link) == (old free).rate(link)
+  }
+
+  claim @is_explained_by(old free, limits, available)
   claim @has_no_excess()
   claim @is_for(old self) and is_drawn_from(old @flows, @flows, old free, free)
   claim every warehouse: Int {
@@ -172,10 +195,27 @@ fn Turn.take_turn(
 
   actual = free.bottleneck(@loads)
   prove free.has_bottleneck(@flows, actual)
+  prove every intervals in 0..unending {
+    limits.carries(@flows, intervals) == (@alone.intervals() <= intervals)
+      and free.carries(@flows, intervals) == (actual.intervals() <= intervals)
+  } by {
+    bottleneck_sets_the_time(limits, @flows, @alone, intervals)
+    bottleneck_sets_the_time(free, @flows, actual, intervals)
+  }
+
   prove @alone.bytes * actual.capacity <= actual.bytes * free.rate(@alone.link)
   prove @alone.bytes * actual.capacity <= actual.bytes * @alone.capacity
   if actual.capacity == 0 or actual.intervals() > @alone.intervals() {
     if_first = available.bottleneck(@loads)
+    prove available.has_bottleneck(@flows, if_first)
+    prove every intervals in 0..unending {
+      available.carries(@flows, intervals) == (if_first.intervals() <= intervals)
+    } by {
+      bottleneck_sets_the_time(available, @flows, if_first, intervals)
+    }
+
+    proof slower_link_has_less(@flows, free, actual, available, if_first)
+    proof slower_link_has_less(@flows, available, if_first, limits, @alone)
     @constraint = if actual.intervals() > if_first.intervals() {
       :behind(actual.link)
     } else {
@@ -190,6 +230,12 @@ fn Turn.take_turn(
 }
 
 fn Turn.take_spare(edit self, edit free: Capacity) {
+  claim @is_raised_from(old self) and free.is_within(old free)
+  claim every link: Link {
+    granted_over(@flows, link) + free.rate(link)
+      == granted_over(old @flows, link) + (old free).rate(link)
+  }
+
   claim @is_for(old self)
     and @constraint == old @constraint
     and is_drawn_from(old @flows, @flows, old free, free)
@@ -227,6 +273,49 @@ spec fn Turn.has_no_excess(self) -> Bool {
   }
 }
 
+// Whether the job's constraint is true, given the turns that went before it.
+pub spec fn Turn.is_explained(
+  self,
+  earlier: [Turn],
+  limits: Capacity,
+  available: Capacity,
+) -> Bool {
+  time = @alone.intervals()
+  time == unending or match @constraint {
+    :bottleneck(link) => link == @alone.link and available.carries(@flows, time)
+    :behind(link) => used_by(earlier, link) > 0
+      and bytes_over(@flows, link) > time * (available.rate(link) - used_by(earlier, link))
+    :unready(link) => available.rate(link) < limits.rate(link)
+      and bytes_over(@flows, link) > time * available.rate(link)
+  }
+}
+
+// The same, given what those turns have left.
+spec fn Turn.is_explained_by(self, free: Capacity, limits: Capacity, available: Capacity) -> Bool {
+  time = @alone.intervals()
+  time == unending or match @constraint {
+    :bottleneck(link) => link == @alone.link and available.carries(@flows, time)
+    :behind(link) =>
+      free.rate(link) < available.rate(link) and bytes_over(@flows, link) > time * free.rate(link)
+    :unready(link) => available.rate(link) < limits.rate(link)
+      and bytes_over(@flows, link) > time * available.rate(link)
+  }
+}
+
+spec fn used_by(turns: [Turn], link: Link) -> Int {
+  turns.sum(turn => granted_over(turn.flows, link))
+}
+
+spec fn Turn.is_raised_from(self, was: Turn) -> Bool {
+  @constraint == was.constraint
+    and every link: Link { granted_over(@flows, link) >= granted_over(was.flows, link) }
+}
+
+proof fn more_is_used(turns: [Turn], was: [Turn]) {
+  require turns.size == was.size, every i in 0..turns.size { turns[i].is_raised_from(was[i]) }
+  claim every link: Link { used_by(turns, link) >= used_by(was, link) }
+}
+
 spec fn is_in_order(turns: [Turn]) -> Bool {
   every first in 0..turns.size {
     every later in first + 1..turns.size { turns[first].may_precede(turns[later]) }
@@ -244,7 +333,7 @@ spec fn Turn.may_precede(self, other: Turn) -> Bool {
 }
 
 spec fn Turn.is_fresh(self) -> Bool {
-  every flow in @flows { flow.granted == 0 }
+  @constraint == :bottleneck(@alone.link) and every flow in @flows { flow.granted == 0 }
 }
 
 spec fn Turn.is_for(self, other: Turn) -> Bool {
