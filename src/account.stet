@@ -26,10 +26,27 @@ pub type Account {
 
 pub Account is store.Row
 
-pub fn Account.new(now: Size) -> Account { Account { opened_at: now, charged_until: now } }
+pub spec fn total_for(charges: [Charge], cause: Cause) -> Int {
+  charges.sum(charge => if charge.cause == cause { charge.ms } else { 0 })
+}
+
+// How long a cause will have applied by `now`, unless the account is changed first.
+pub spec fn Account.time_on(self, cause: Cause, now: Int) -> Int {
+  total_for(@charges, cause) + if cause == @cause { now - @charged_until } else { 0 }
+}
+
+pub fn Account.new(now: Size) -> Account {
+  claim result.cause is :starting and every cause: Cause { result.time_on(cause, now) == 0 }
+
+  Account { opened_at: now, charged_until: now }
+}
 
 pub fn Account.change_cause(edit self, cause: Cause, now: Size) {
   require now >= @charged_until
+
+  // The new cause gets the time from now on, and none of the time so far moves to another cause.
+  claim @cause == cause and @opened_at == old @opened_at
+  claim every each: Cause { @time_on(each, now) == (old self).time_on(each, now) }
 
   self = Account { ..self, charges: @charges_at(now), charged_until: now, cause }
 }
@@ -38,6 +55,7 @@ pub fn Account.change_cause(edit self, cause: Cause, now: Size) {
 pub fn Account.charges_at(self, now: Size) -> List<Charge> {
   require now >= @charged_until
   claim result.sum(charge => charge.ms) == now - @opened_at
+  claim every cause: Cause { total_for(result, cause) == @time_on(cause, now) }
 
   var charges = copy @charges
   ms = now - @charged_until

@@ -1,7 +1,7 @@
 // One job, from its submission until it's released or fails. Times are in milliseconds on the
 // state's clock.
 import server/store
-import ./account { Account, Cause, Charge }
+import ./account { Account, Cause, Charge, total_for }
 import ./manifest { Manifest }
 import ./names { Name }
 import ./transfer { Transfer }
@@ -23,6 +23,7 @@ pub type Job {
 }
   // **Release.** A job is released when every one of its files is verified, and never before.
   claim (@status is :released) == @transfers.all(transfer => transfer.is_verified())
+  claim (@status is :waiting) == (@ended_at is none)
 
 pub Job is store.Row
 
@@ -52,7 +53,7 @@ pub fn Job.waited_ms(self, now: Size) -> Int { (@ended_at else now) - @submitted
 
 // Returns the time at which the job reached its limit on waiting, if it has.
 pub fn Job.overdue_since(self, now: Size) -> Int? {
-  claim if @ended_at is none {
+  claim if @status is :waiting {
     (result is not none) == (now >= @submitted_at() + @wait_limit_ms)
   }
 
@@ -71,6 +72,11 @@ pub fn Job.change_cause(edit self, cause: Cause, now: Size) {
 pub fn Job.delays(self, now: Size) -> List<Charge> {
   // **Accounts.** The delays add up to exactly the time that the job has waited.
   claim result.sum(charge => charge.ms) == @waited_ms(now)
+
+  // Each cause is shown with the time for which it applied.
+  claim every cause: Cause {
+    total_for(result, cause) == @account.time_on(cause, @ended_at else now)
+  }
 
   @account.charges_at(@ended_at else now).sorted_by(charge => -charge.ms)
 }

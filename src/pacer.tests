@@ -118,3 +118,91 @@ test "whatever the order of events, no interval's credit is over a limit, and ev
     }
   })
 }
+
+// ## Accounts, to the millisecond
+
+// Waits until that long after `moment`.
+fn wait_until(moment: MonotonicTime, later: Duration) { wait(moment + later - Clock.monotonic()) }
+
+// Finds when an interval began, from a job that's then deleted: a waiting job's report is as of the
+// last interval.
+fn interval_start() -> MonotonicTime {
+  submitted = Clock.monotonic()
+  submit("probe", [("hull", "p", 1)])
+  wait(900ms)
+  waited = number(ask("ann", "STATUS probe").lines()[2].words().list()[1])
+  expect ask("ann", "DELETE probe") == "OK"
+  submitted + Duration.from_ms(waited)
+}
+
+// Expects just these causes in a job's account, in this order. The server's clock counts whole
+// milliseconds, so each time can be one out.
+fn expect_delays(job: Str, expected: [(Int, Str)]) {
+  lines = ask("ann", "STATUS {job}").lines().map(line => line.words().list())
+  charges = lines.filter(words => words[0] == "delay")
+  expect charges.map(words => words[2..].join(" ")) == expected.map(((_, cause)) => Text(cause))
+  for at, words in charges { expect (number(words[1]) - expected[at].0).abs() <= 1 }
+}
+
+test "a job is starting until its first interval, and the last bytes' journey is its bottleneck's" {
+  with_ann(() => {
+    began = interval_start()
+    early = each(20, 300, 700)
+    wait_until(began, Duration.from_ms(2_000 - early))
+    _ = tasks.all(
+      () => submit("monday", [("york", "a", 5)]),
+      () => {
+        credits = exchange("york", hello("york"))
+        wait_until(began, 2150ms)
+        _ = exchange("york", credits[0].answer())
+      },
+    )
+
+    charges = [(early, "starting"), (150, "bottleneck uplink york")]
+    expect_delays("monday", charges.sorted_by(((ms, _)) => -ms))
+  })
+}
+
+test "each interval is charged to what held the job up in it, down to a last few milliseconds" {
+  with_ann(() => {
+    began = interval_start()
+    wait_until(began, 600ms)
+    submit("monday", [("york", "a", 150)])
+
+    wait_until(began, 3500ms)
+    credits = exchange("york", hello("york")) + exchange("york", "")
+    wait_until(began, 6030ms)
+    _ = exchange("york", credits.map(credit => credit.answer()).join(""))
+
+    expect_delays("monday", [
+      (3_000, "offline york"),
+      (2_000, "bottleneck uplink york"),
+      (400, "starting"),
+      (30, "awaiting york"),
+    ])
+  })
+}
+
+test "the server's link is blamed when it's the bottleneck, or when an earlier job fills it" {
+  with_ann(() => {
+    began = interval_start()
+    for name in ["leeds", "york", "hull"] { _ = ask(name, hello(name).trim_end()) }
+
+    wait_until(began, 1300ms)
+    submit("first", [("leeds", "a", 150), ("york", "b", 150)])
+    wait_until(began, 1550ms)
+    submit("second", [("hull", "c", 30)])
+
+    wait_until(began, 6200ms)
+    expect_delays("first", [
+      (2_000, "bottleneck server"),
+      (2_000, "awaiting leeds"),
+      (700, "starting"),
+    ])
+    expect_delays("second", [
+      (2_000, "behind server"),
+      (2_000, "bottleneck uplink hull"),
+      (450, "starting"),
+    ])
+  })
+}
