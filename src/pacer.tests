@@ -206,3 +206,18 @@ test "the server's link is blamed when it's the bottleneck, or when an earlier j
     ])
   })
 }
+
+test "a job's waiting goes on, and it reaches its limit, when the clock is set back" {
+  with_ann(() => {
+    began = interval_start()
+    wait_until(began, 500ms)
+    submit("monday", [("york", "a", 5)], wait_limit: 4s)
+    wait_until(began, 1001ms)
+    move_clock(each(-2s, -30s, -1h))
+
+    // The interval in which the clock was set back isn't counted.
+    wait_until(began, 6200ms)
+    expect ask("ann", "STATUS monday").lines()[2].ends_with(" overdue")
+    expect_delays("monday", [(4_000, "offline york"), (500, "starting")])
+  })
+}

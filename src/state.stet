@@ -72,8 +72,9 @@ pub State is saved_state.Stored {
 
 // Moves the state's clock, runs `apply`, and waits until its edits are on disk.
 pub fn change<E: Copy + Owned>(apply: pure fn(edit State) fails E allowing marks.Rows) {
-  database.change(rules.no_caller(), (state, tx) => {
-    state.move_clock(tx.now)
+  database.change(rules.no_caller(), (state, _) => {
+    // `tx.now` would stop every job's wait for as long as a minute if the clock were set back.
+    state.move_clock(Clock.now())
     apply(edit state)
   })
 }
@@ -96,7 +97,7 @@ pub fn State.clock_at(self, time: Moment) -> Size { @now + max((time - @clock_mo
 
 fn State.move_clock(edit self, time: Moment) {
   @now = @clock_at(time)
-  @clock_moved_at = time
+  @clock_moved_at = time.round_down(1ms)  // The rest counts toward the next move.
 }
 
 // ## Planners' jobs

@@ -20,6 +20,13 @@ test "the clock carries on from where it was when the machine's is set back" {
   }
 }
 
+test "the clock loses no time when it's moved more than once in a millisecond" {
+  var state = State {}
+  for step in 1..=100 { state.move_clock(Moment.epoch() + 700us * step) }
+
+  expect state.now == 70
+}
+
 test "one planner's full quota of jobs doesn't stop a retry, or another planner" {
   var state = State {}
   for i in 0..1_000 {
