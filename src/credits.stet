@@ -22,12 +22,47 @@ pub data Credit {
   size: FileSize,
 }
 
+// The credit that one warehouse is given in one interval.
+pub type Batch = List<Credit>
+
+pub spec fn total_size(credits: [Credit]) -> Int { credits.sum(credit => credit.size) }
+
+pub fn Credit.split(self) -> List<Credit> {
+  // **Splitting.** The parts cover the range exactly, in order.
+  claim total_size(result) == @size
+  claim every part in result { part.is_part_of(self) }
+  claim every i in 0..result.size { result[i].offset == @offset + total_size(result[..i]) }
+
+  var parts = List<Credit>(), start = 0
+  while start < @size {
+    invariant 0 <= start <= @size and total_size(parts) == start
+    invariant every part in parts { part.is_part_of(self) }
+    invariant every i in 0..parts.size { parts[i].offset == @offset + total_size(parts[..i]) }
+
+    size = min(@size - start, max_credit_size)
+    parts.push(Credit { ..self, offset: @offset + start, size })
+    start += size
+  }
+
+  parts
+}
+
+pub spec fn Credit.is_part_of(self, grant: Credit) -> Bool {
+  @interval == grant.interval
+    and @job == grant.job
+    and @file == grant.file
+    and @name == grant.name
+    and 1 <= @size <= 512 * 1_024
+    and grant.offset <= @offset
+    and @offset + @size <= grant.offset + grant.size
+}
+
 // One connection of a warehouse.
 pub data Session { warehouse: Size, id: Int }
 
 data Line {
   session_id: Int,
-  unsent: Queue<Credit> = Queue(),
+  unsent: Frozen<Batch> = Frozen.of([]),
   owed: Queue<Credit> = Queue(),  // sent, oldest first, and with no answer saved yet
   owed_bytes: Size = 0,
 }
@@ -44,9 +79,11 @@ fn Ledger.visit_tables(edit self, edit visitor: Visitor) {
   @lines.visit_with_rows(edit visitor, Line.visit_tables)
 }
 
-fn Line.visit_tables(edit self, edit visitor: Visitor) {
-  @unsent.visit(edit visitor)
-  @owed.visit(edit visitor)
+fn Line.visit_tables(edit self, edit visitor: Visitor) { @owed.visit(edit visitor) }
+
+// The credit that's waiting to be sent to a warehouse.
+pub spec fn Ledger.unsent(self, warehouse: Size) -> [Credit] {
+  if @lines.get(warehouse) is some(line) { line.unsent.value } else { [] }
 }
 
 // ## Sessions
@@ -73,6 +110,14 @@ pub fn Ledger.is_current(self, session: Session) -> Bool {
 // How much credit a warehouse can be given in this interval.
 pub fn Ledger.room(self, warehouse: Size, limit: Limit) -> Size {
   claim result <= limit
+  claim if not @is_connected(warehouse) or @unsent(warehouse).size > 0 { result == 0 }
+
+  // A warehouse that's keeping up has all of its limit.
+  claim if @lines.get(warehouse) is some(line)
+      and line.unsent.is_empty()
+      and line.owed_bytes <= 3 * limit {
+    result == limit
+  }
 
   line = @lines.get(warehouse) else return 0
 
@@ -81,11 +126,21 @@ pub fn Ledger.room(self, warehouse: Size, limit: Limit) -> Size {
   (window_intervals * limit - line.owed_bytes).clamp(0, limit)
 }
 
-pub fn Ledger.issue(edit self, warehouse: Size, grant: Credit) {
-  edit line = @lines.at_to_edit(warehouse)
-  for start in 0..grant.size by max_credit_size {
-    size = min(grant.size - start, max_credit_size)
-    line.unsent.push_back(Credit { ..grant, offset: grant.offset + start, size })
+// Queues each warehouse's batch, to be sent on its connection.
+pub fn Ledger.issue(edit self, take batches: List<Batch>) {
+  claim every warehouse: Size {
+    @unsent(warehouse) == (old self).unsent(warehouse) + ((old batches).get(warehouse) else [])
+  }
+
+  for at, batch in take batches {
+    invariant every warehouse: Size {
+      @unsent(warehouse)
+        == (old self).unsent(warehouse) + if warehouse < at { (old batches)[warehouse] } else { [] }
+    }
+
+    if batch.is_empty() { continue }
+    edit line = @lines.at_to_edit(at)
+    line.unsent.edit_value(unsent => unsent.append(batch))
   }
 }
 
@@ -93,7 +148,7 @@ pub fn Ledger.issue(edit self, warehouse: Size, grant: Credit) {
 pub fn Ledger.each_open(self, visit: fn(Credit)) {
   @lines.each((_, line) => {
     line.owed.each(visit)
-    line.unsent.each(visit)
+    for credit in line.unsent.value { visit(credit) }
   })
 }
 
@@ -104,17 +159,28 @@ pub fn Ledger.has_unsent(self, session: Session) -> Bool {
 }
 
 // Returns none if the session has been replaced.
-pub fn Ledger.take_unsent(edit self, session: Session) -> List<Credit>? {
-  if not @is_current(session) { return none }
-  edit line = @lines.at_to_edit(session.warehouse)
-  var taken = List<Credit>()
-  while line.unsent.pop_front() is some(credit) {
-    line.owed.push_back(credit)
-    line.owed_bytes += credit.size
-    taken.push(credit)
+pub fn Ledger.take_unsent(edit self, session: Session) -> Batch? {
+  // **Sending.** Credit is handed over once, unchanged, and only to its warehouse's current
+  // session.
+  claim (result is not none) == (old self).is_current(session)
+  claim if result is some(batch) { batch == (old self).unsent(session.warehouse) }
+  claim every warehouse: Size {
+    if warehouse == session.warehouse and result is not none {
+      @unsent(warehouse).size == 0
+    } else {
+      @unsent(warehouse) == (old self).unsent(warehouse)
+    }
   }
 
-  taken
+  if not @is_current(session) { return none }
+  edit line = @lines.at_to_edit(session.warehouse)
+  batch = replace(edit line.unsent, Frozen.of([]))
+  for credit in batch.value {
+    line.owed.push_back(credit)
+    line.owed_bytes += credit.size
+  }
+
+  batch.value
 }
 
 // The credit that the session has to answer after `skipped` others.

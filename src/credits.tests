@@ -8,7 +8,7 @@ test "a warehouse has room only while it's connected and keeping up" {
 
   session = ledger.connect(0)
   for (size, room_after) in [(100, 100), (100, 100), (100, 100), (70, 30), (30, 0)] {
-    ledger.issue(0, credit(0, size))
+    ledger.issue([[credit(0, size)]])
     expect ledger.room(0, 100) == 0
     expect ledger.take_unsent(session)?.size == 1
     expect ledger.room(0, 100) == room_after
@@ -21,7 +21,7 @@ test "a warehouse has room only while it's connected and keeping up" {
 test "a grant is split into credits that cover it exactly" {
   var ledger = Ledger()
   session = ledger.connect(0)
-  ledger.issue(0, credit(7, 2 * max_credit_size + 1))
+  ledger.issue([credit(7, 2 * max_credit_size + 1).split()])
   expect ledger.take_unsent(session) == [
     credit(7, max_credit_size),
     credit(7 + max_credit_size, max_credit_size),
@@ -32,11 +32,11 @@ test "a grant is split into credits that cover it exactly" {
 test "a session that has been replaced can't touch the new one" {
   var ledger = Ledger()
   first = ledger.connect(0)
-  ledger.issue(0, credit(0, 5))
+  ledger.issue([[credit(0, 5)]])
   _ = ledger.take_unsent(first)
 
   second = ledger.connect(0)
-  ledger.issue(0, credit(0, 9))
+  ledger.issue([[credit(0, 9)]])
   expect ledger.take_unsent(first) is none
   _ = ledger.take_unsent(second)
   ledger.settle(first, 1)

@@ -1,8 +1,8 @@
 // One interval's work: finds what the waiting jobs still need, has it scheduled, and issues the
 // credit.
 import ./account { Cause, NamedLink }
-import ./capacity { Capacity, Flow, Link }
-import ./credits { Credit, Ledger }
+import ./capacity { granted_to, total_granted, Capacity, Flow, Link }
+import ./credits { total_size, Batch, Credit, Ledger }
 import ./job { Job }
 import ./links { Links }
 import ./manifest { FileSize }
@@ -20,6 +20,19 @@ pub fn run(
   interval: Int,
   now: Size,
 ) -> Map<JobNumber, Cause> {
+  // **Limits.** The credit that's issued is within each warehouse's limit, and the server's.
+  claim are_within_limits(issued(old ledger, ledger, links), links)
+
+  // Two intervals' credit is never waiting to be sent together.
+  claim every warehouse: Size {
+    if (old ledger).unsent(warehouse).size > 0 or warehouse >= links.warehouses.size {
+      ledger.unsent(warehouse) == (old ledger).unsent(warehouse)
+    }
+  }
+
+  // Credit asks for part of a waiting job's file, and only from the warehouse that has it.
+  claim are_addressed(issued(old ledger, ledger, links), jobs, links, interval)
+
   limits = Capacity {
     server: links.server_limit,
     uplinks: links.warehouses.map(warehouse => Size(warehouse.limit)),
@@ -33,11 +46,20 @@ pub fn run(
   frontiers = find_frontiers(ledger, jobs)
   warehouses = links.numbers()
   demands = jobs.filter_map((number, job) => demand_of(number, job, frontiers, warehouses, now))
-  var causes = Map<JobNumber, Cause>()
-  for turn in schedule.plan(limits, available, demands) {
-    issue_credit(edit ledger, turn, jobs[turn.job], interval)
-    causes[turn.job] = cause_of(turn.constraint, ledger, links)
+  turns = schedule.plan(limits, available, demands)
+  prove every turn in turns { are_files_of(turn.flows, turn.job, jobs, links) }
+
+  batches = batches_for(turns, jobs, links, interval)
+  spec all = batches
+  ledger.issue(batches)
+  prove every warehouse in 0..all.size {
+    total_size(all[warehouse]) <= available.uplinks[warehouse]
   }
+
+  prove issued(old ledger, ledger, links) == all
+
+  var causes = Map<JobNumber, Cause>()
+  for turn in turns { causes[turn.job] = cause_of(turn.constraint, ledger, links) }
 
   for number, job in jobs {
     if not causes.has(number) { causes[number] = cause_without_demand(job, warehouses) }
@@ -46,18 +68,76 @@ pub fn run(
   causes
 }
 
-fn issue_credit(edit ledger: Ledger, turn: Turn, job: Job, interval: Int) {
-  for flow in turn.flows {
+// Turns the grants into credit, and returns each warehouse's.
+fn batches_for(
+  turns: [Turn],
+  jobs: Map<JobNumber, Job>,
+  links: Links,
+  interval: Int,
+) -> List<Batch> {
+  proved require every turn in turns { are_files_of(turn.flows, turn.job, jobs, links) }
+  claim result.size == links.warehouses.size and are_addressed(result, jobs, links, interval)
+  claim result.sum(batch => total_size(batch)) == turns.sum(turn => total_granted(turn.flows))
+  claim every warehouse, batch in result {
+    total_size(batch) == turns.sum(turn => granted_to(turn.flows, warehouse))
+  }
+
+  var batches = List.filled(links.warehouses.size, Batch())
+  for at, turn in turns {
+    invariant batches.size == links.warehouses.size
+      and are_addressed(batches, jobs, links, interval)
+    invariant batches.sum(batch => total_size(batch))
+      == turns[..at].sum(turn => total_granted(turn.flows))
+    invariant every warehouse, batch in batches {
+      total_size(batch) == turns[..at].sum(turn => granted_to(turn.flows, warehouse))
+    }
+
+    add_credit(edit batches, turn, jobs, links, interval)
+  }
+
+  batches
+}
+
+fn add_credit(
+  edit batches: List<Batch>,
+  turn: Turn,
+  jobs: Map<JobNumber, Job>,
+  links: Links,
+  interval: Int,
+) {
+  proved require are_files_of(turn.flows, turn.job, jobs, links)
+  proved require batches.size == links.warehouses.size
+    and are_addressed(batches, jobs, links, interval)
+  claim batches.size == links.warehouses.size and are_addressed(batches, jobs, links, interval)
+  claim batches.sum(batch => total_size(batch))
+    == (old batches).sum(batch => total_size(batch)) + total_granted(turn.flows)
+  claim every warehouse, batch in batches {
+    total_size(batch) == total_size((old batches)[warehouse]) + granted_to(turn.flows, warehouse)
+  }
+
+  job = jobs[turn.job]
+  for at, flow in turn.flows {
+    invariant batches.size == links.warehouses.size
+      and are_addressed(batches, jobs, links, interval)
+    invariant batches.sum(batch => total_size(batch))
+      == (old batches).sum(batch => total_size(batch)) + total_granted(turn.flows[..at])
+    invariant every warehouse, batch in batches {
+      total_size(batch)
+        == total_size((old batches)[warehouse]) + granted_to(turn.flows[..at], warehouse)
+    }
+
     if flow.granted == 0 { continue }
     entry = job.transfers[flow.file].entry
-    ledger.issue(flow.warehouse, Credit {
+    grant = Credit {
       interval,
       job: turn.job,
       file: flow.file,
       name: entry.name,
       offset: entry.size - flow.bytes,
       size: flow.granted,
-    })
+    }
+
+    batches[flow.warehouse].append(grant.split())
   }
 }
 
@@ -84,6 +164,13 @@ fn demand_of(
   warehouses: Map<Text, Size>,
   now: Size,
 ) -> Demand? {
+  claim if result is some(demand) {
+    demand.job == number and every flow in demand.flows {
+      job.transfers.get(flow.file) is some(transfer)
+        and warehouses.get(transfer.entry.warehouse) == flow.warehouse
+    }
+  }
+
   var flows = List<Flow>()
   for file, transfer in job.transfers {
     bytes = transfer.entry.size - (frontiers.get((number, file)) else transfer.received)
@@ -118,4 +205,58 @@ fn cause_without_demand(job: Job, warehouses: Map<Text, Size>) -> Cause {
   needed = job.transfers.filter(it => not it.is_verified()).map(it => it.entry.warehouse)
   if needed.first_where(name => not warehouses.has(name)) is some(name) { return :offline(name) }
   :awaiting(needed.first() else panic("a job with every file verified isn't waiting"))
+}
+
+// ## The claims' terms
+
+// What has been added to each warehouse's unsent credit.
+spec fn issued(was: Ledger, ledger: Ledger, links: Links) -> [[Credit]] {
+  range_list(0, links.warehouses.size).map(warehouse => {
+    unsent = ledger.unsent(warehouse)
+    unsent[min(was.unsent(warehouse).size, unsent.size)..]
+  })
+}
+
+spec fn are_within_limits(batches: [[Credit]], links: Links) -> Bool {
+  batches.size == links.warehouses.size
+    and batches.sum(batch => total_size(batch)) <= links.server_limit
+    and every number, warehouse in links.warehouses {
+      total_size(batches[number]) <= warehouse.limit
+    }
+}
+
+spec fn is_for_file_at(credit: Credit, warehouse: Str, jobs: Map<JobNumber, Job>) -> Bool {
+  jobs.get(credit.job) is some(job)
+    and job.transfers.get(credit.file) is some(transfer)
+    and transfer.entry.warehouse == warehouse
+    and transfer.entry.name == credit.name
+    and 1 <= credit.size <= 512 * 1_024
+    and credit.offset + credit.size <= transfer.entry.size
+}
+
+spec fn are_addressed(
+  batches: [[Credit]],
+  jobs: Map<JobNumber, Job>,
+  links: Links,
+  interval: Int,
+) -> Bool {
+  every number in 0..min(batches.size, links.warehouses.size) {
+    every credit in batches[number] {
+      credit.interval == interval and is_for_file_at(credit, links.warehouses[number].name, jobs)
+    }
+  }
+}
+
+// Whether each flow is one of the job's files, and has that file's warehouse.
+spec fn are_files_of(
+  flows: [Flow],
+  number: JobNumber,
+  jobs: Map<JobNumber, Job>,
+  links: Links,
+) -> Bool {
+  jobs.get(number) is some(job) and every flow in flows {
+    job.transfers.get(flow.file) is some(transfer)
+      and links.warehouses.get(flow.warehouse) is some(warehouse)
+      and warehouse.name == transfer.entry.warehouse
+  }
 }

@@ -8,8 +8,6 @@ pub data Setup { links: Links, planners: config.Tokens, warehouses: config.Token
 
 pub fn load(links_file: Path, quota: Size) -> Setup {
   links = settings.json_file<Links>(links_file)
-  if links.has_repeated_name() { fail config.invalid("--links", "it lists a warehouse twice") }
-
   planners = config.tokens_from_env("PLANNERS")
   warehouses = config.tokens_from_env("WAREHOUSES")
   if planners.overlaps(warehouses) {
