@@ -6,7 +6,7 @@ import ./capacity { Capacity, Link }
 import ./credits { total_size, Credit, Ledger }
 import ./job { Job }
 import ./links { Links }
-import ./needs { demand_of, find_frontiers }
+import ./needs { are_flows_of, demands_of, find_frontiers, same_files_are_flows_of, uncredited }
 import ./schedule { Constraint }
 import ./state { JobNumber }
 
@@ -18,6 +18,8 @@ pub fn run(
   interval: Int,
   now: Size,
 ) -> Map<JobNumber, Cause> {
+  proved require every _, job in jobs { job.status is :waiting }
+
   // **Limits.** The credit that's issued is within each warehouse's limit, and the server's.
   claim are_within_limits(issued(old ledger, ledger, links), links)
 
@@ -42,8 +44,7 @@ pub fn run(
   }
 
   frontiers = find_frontiers(ledger, jobs)
-  warehouses = links.numbers()
-  demands = jobs.filter_map((number, job) => demand_of(number, job, frontiers, warehouses, now))
+  demands = demands_of(jobs, frontiers, links, now)
   turns = schedule.plan(limits, available, demands)
   prove every turn in turns { are_files_of(turn.flows, turn.job, jobs, links) }
 
@@ -59,6 +60,7 @@ pub fn run(
   var causes = Map<JobNumber, Cause>()
   for turn in turns { causes[turn.job] = cause_of(turn.constraint, ledger, links) }
 
+  warehouses = links.numbers()
   for number, job in jobs {
     if not causes.has(number) { causes[number] = cause_without_demand(job, warehouses) }
   }
