@@ -14,21 +14,15 @@ pub fn batches_for(
   interval: Int,
 ) -> List<Batch> {
   proved require every turn in turns { are_files_of(turn.flows, turn.job, jobs, links) }
-  claim result.size == links.warehouses.size and are_addressed(result, jobs, links, interval)
-  claim result.sum(batch => total_size(batch)) == turns.sum(turn => total_granted(turn.flows))
-  claim every warehouse, batch in result {
-    total_size(batch) == turns.sum(turn => granted_to(turn.flows, warehouse))
-  }
+  claim are_addressed(result, jobs, links, interval)
+
+  // **Credit.** It adds up to exactly what was granted, for each file and on each link.
+  claim are_grants_of(result, turns) and have_totals_of(result, turns)
 
   var batches = List.filled(links.warehouses.size, Batch())
   for at, turn in turns {
-    invariant batches.size == links.warehouses.size
-      and are_addressed(batches, jobs, links, interval)
-    invariant batches.sum(batch => total_size(batch))
-      == turns[..at].sum(turn => total_granted(turn.flows))
-    invariant every warehouse, batch in batches {
-      total_size(batch) == turns[..at].sum(turn => granted_to(turn.flows, warehouse))
-    }
+    invariant are_addressed(batches, jobs, links, interval)
+    invariant are_grants_of(batches, turns[..at]) and have_totals_of(batches, turns[..at])
 
     add_credit(edit batches, turn, jobs, links, interval)
   }
@@ -44,25 +38,14 @@ fn add_credit(
   interval: Int,
 ) {
   proved require are_files_of(turn.flows, turn.job, jobs, links)
-  proved require batches.size == links.warehouses.size
-    and are_addressed(batches, jobs, links, interval)
-  claim batches.size == links.warehouses.size and are_addressed(batches, jobs, links, interval)
-  claim batches.sum(batch => total_size(batch))
-    == (old batches).sum(batch => total_size(batch)) + total_granted(turn.flows)
-  claim every warehouse, batch in batches {
-    total_size(batch) == total_size((old batches)[warehouse]) + granted_to(turn.flows, warehouse)
-  }
+  proved require are_addressed(batches, jobs, links, interval)
+  claim are_addressed(batches, jobs, links, interval)
+  claim have_gained(batches, old batches, turn.job, turn.flows)
 
   job = jobs[turn.job]
   for at, flow in turn.flows {
-    invariant batches.size == links.warehouses.size
-      and are_addressed(batches, jobs, links, interval)
-    invariant batches.sum(batch => total_size(batch))
-      == (old batches).sum(batch => total_size(batch)) + total_granted(turn.flows[..at])
-    invariant every warehouse, batch in batches {
-      total_size(batch)
-        == total_size((old batches)[warehouse]) + granted_to(turn.flows[..at], warehouse)
-    }
+    invariant are_addressed(batches, jobs, links, interval)
+    invariant have_gained(batches, old batches, turn.job, turn.flows[..at])
 
     if flow.granted == 0 { continue }
     entry = job.transfers[flow.file].entry
@@ -75,11 +58,70 @@ fn add_credit(
       size: flow.granted,
     }
 
-    batches[flow.warehouse].append(grant.split())
+    parts = grant.split()
+    prove every number: JobNumber {
+      every file: Size {
+        credit_for(parts, number, file)
+          == if number == turn.job and file == flow.file { flow.granted } else { 0 }
+      }
+    }
+
+    batches[flow.warehouse].append(parts)
   }
 }
 
 // ## The claims' terms
+
+pub spec fn credit_for(credits: [Credit], job: JobNumber, file: Int) -> Int {
+  credits.sum(credit => if credit.job == job and credit.file == file { credit.size } else { 0 })
+}
+
+pub spec fn grant_for(flows: [Flow], warehouse: Int, file: Int) -> Int {
+  flows.sum(flow => if flow.warehouse == warehouse and flow.file == file {
+    flow.granted
+  } else {
+    0
+  })
+}
+
+pub spec fn granted_in(turns: [Turn], job: JobNumber, warehouse: Int, file: Int) -> Int {
+  turns.sum(turn => if turn.job == job { grant_for(turn.flows, warehouse, file) } else { 0 })
+}
+
+pub spec fn are_grants_of(batches: [[Credit]], turns: [Turn]) -> Bool {
+  every warehouse, batch in batches {
+    every job: JobNumber {
+      every file: Size {
+        credit_for(batch, job, file) == granted_in(turns, job, warehouse, file)
+      }
+    }
+  }
+}
+
+pub spec fn have_totals_of(batches: [[Credit]], turns: [Turn]) -> Bool {
+  batches.sum(batch => total_size(batch)) == turns.sum(turn => total_granted(turn.flows))
+    and every warehouse, batch in batches {
+      total_size(batch) == turns.sum(turn => granted_to(turn.flows, warehouse))
+    }
+}
+
+// Whether the batches have gained just what one job's flows were granted.
+spec fn have_gained(batches: [[Credit]], was: [[Credit]], job: JobNumber, flows: [Flow]) -> Bool {
+  batches.size == was.size
+    and batches.sum(batch => total_size(batch))
+      == was.sum(batch => total_size(batch)) + total_granted(flows)
+    and (every warehouse, batch in batches {
+      total_size(batch) == total_size(was[warehouse]) + granted_to(flows, warehouse)
+    })
+    and every warehouse, batch in batches {
+      every number: JobNumber {
+        every file: Size {
+          gain = if number == job { grant_for(flows, warehouse, file) } else { 0 }
+          credit_for(batch, number, file) == credit_for(was[warehouse], number, file) + gain
+        }
+      }
+    }
+}
 
 spec fn is_for_file_at(credit: Credit, warehouse: Str, jobs: Map<JobNumber, Job>) -> Bool {
   jobs.get(credit.job) is some(job)
@@ -96,7 +138,7 @@ pub spec fn are_addressed(
   links: Links,
   interval: Int,
 ) -> Bool {
-  every number in 0..min(batches.size, links.warehouses.size) {
+  batches.size == links.warehouses.size and every number in 0..batches.size {
     every credit in batches[number] {
       credit.interval == interval and is_for_file_at(credit, links.warehouses[number].name, jobs)
     }
@@ -114,5 +156,36 @@ pub spec fn are_files_of(
     job.transfers.get(flow.file) is some(transfer)
       and links.warehouses.get(flow.warehouse) is some(warehouse)
       and warehouse.name == transfer.entry.warehouse
+  }
+}
+
+pub proof fn credit_has_a_turn(
+  batches: [[Credit]],
+  turns: [Turn],
+  warehouse: Size,
+  credit: Credit,
+) {
+  require are_grants_of(batches, turns), warehouse < batches.size
+  require batches[warehouse].has(credit), credit.size > 0
+  claim any turn in turns {
+    turn.job == credit.job and granted_to(turn.flows, warehouse) > 0
+  }
+
+  prove credit_for(batches[warehouse], credit.job, credit.file) > 0
+  prove granted_in(turns, credit.job, warehouse, credit.file) > 0
+  prove every turn in turns {
+    grant_for(turn.flows, warehouse, credit.file) <= granted_to(turn.flows, warehouse)
+  }
+}
+
+pub proof fn grant_has_credit(batches: [[Credit]], turns: [Turn], turn: Turn) {
+  require are_grants_of(batches, turns), turns.has(turn)
+  claim every flow in turn.flows {
+    flow.warehouse >= batches.size
+      or credit_for(batches[flow.warehouse], turn.job, flow.file) >= flow.granted
+  } by {
+    prove grant_for(turn.flows, flow.warehouse, flow.file) >= flow.granted
+    prove granted_in(turns, turn.job, flow.warehouse, flow.file)
+      >= grant_for(turn.flows, flow.warehouse, flow.file)
   }
 }

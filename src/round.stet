@@ -6,8 +6,11 @@ import ./capacity { Capacity, Link }
 import ./credits { total_size, Credit, Ledger }
 import ./job { Job }
 import ./links { Links }
-import ./needs { are_flows_of, demands_of, find_frontiers, same_files_are_flows_of, uncredited }
-import ./schedule { Constraint }
+import ./needs {
+  are_flows_of, can_be_served, demands_of, find_frontiers, same_files_are_flows_of, uncredited,
+}
+import ./overtaking { deadline, is_not_overtaken, is_timed_right, overdue_turn_is_not_overtaken }
+import ./schedule { Constraint, Turn }
 import ./state { JobNumber }
 
 // `jobs` has the waiting jobs, and the result says what's delaying each of them.
@@ -33,6 +36,16 @@ pub fn run(
   // Credit asks for part of a waiting job's file, and only from the warehouse that has it.
   claim are_addressed(issued(old ledger, ledger, links), jobs, links, interval)
 
+  // **No overtaking.** Once a job has reached its limit, a later one only gets credit at a
+  // warehouse where it has enough. It counts as on pace only if its account is told so.
+  claim every number, job in jobs {
+    left = uncredited(number, job, find_frontiers(old ledger, jobs))
+    is_on_pace = result.get(number) is some(:bottleneck(_))
+    if now >= deadline(job) and can_be_served(job, left, links) {
+      is_not_overtaken(number, left, is_on_pace, issued(old ledger, ledger, links), jobs, links)
+    }
+  }
+
   limits = Capacity {
     server: links.server_limit,
     uplinks: links.warehouses.map(warehouse => Size(warehouse.limit)),
@@ -46,6 +59,32 @@ pub fn run(
   frontiers = find_frontiers(ledger, jobs)
   demands = demands_of(jobs, frontiers, links, now)
   turns = schedule.plan(limits, available, demands)
+  prove every turn in turns { is_timed_right(turn, jobs, now) }
+  prove every turn in turns {
+    every demand in demands {
+      if turn.serves(demand) {
+        are_flows_of(
+          turn.flows,
+          jobs[turn.job],
+          uncredited(turn.job, jobs[turn.job], frontiers),
+          links,
+        )
+      }
+    }
+  } by {
+    same_files_are_flows_of(
+      turn.flows,
+      demand.flows,
+      jobs[turn.job],
+      uncredited(turn.job, jobs[turn.job], frontiers),
+      links,
+    )
+  }
+
+  prove every turn in turns {
+    are_flows_of(turn.flows, jobs[turn.job], uncredited(turn.job, jobs[turn.job], frontiers), links)
+  }
+
   prove every turn in turns { are_files_of(turn.flows, turn.job, jobs, links) }
 
   credit = batches_for(turns, jobs, links, interval)
@@ -56,6 +95,47 @@ pub fn run(
   }
 
   prove issued(old ledger, ledger, links) == all
+
+  prove every at, turn in turns {
+    if turn.overdue_since is not none {
+      is_not_overtaken(
+        turn.job,
+        uncredited(turn.job, jobs[turn.job], frontiers),
+        turn.constraint is :bottleneck(_),
+        all,
+        jobs,
+        links,
+      )
+    }
+  } by {
+    overdue_turn_is_not_overtaken(
+      turns,
+      at,
+      uncredited(turn.job, jobs[turn.job], frontiers),
+      all,
+      jobs,
+      limits,
+      links,
+      now,
+    )
+  }
+
+  causes_of(turns, jobs, ledger, links)
+}
+
+fn causes_of(
+  turns: [Turn],
+  jobs: Map<JobNumber, Job>,
+  ledger: Ledger,
+  links: Links,
+) -> Map<JobNumber, Cause> {
+  claim every number, _ in jobs { result.has(number) }
+  claim every turn in turns {
+    any same in turns {
+      same.job == turn.job
+        and (same.constraint is :bottleneck(_)) == (result.get(turn.job) is some(:bottleneck(_)))
+    }
+  }
 
   var causes = Map<JobNumber, Cause>()
   for turn in turns { causes[turn.job] = cause_of(turn.constraint, ledger, links) }

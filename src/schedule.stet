@@ -85,13 +85,7 @@ pub fn plan(limits: Capacity, available: Capacity, demands: [Demand]) -> List<Tu
   }
 
   // **No overtaking.** Where a job that's overdue or on pace goes short, no later job gets a byte.
-  claim every first in 0..result.size {
-    every later in first + 1..result.size {
-      every warehouse: Int {
-        if result[first].is_short_at(warehouse) { granted_to(result[later].flows, warehouse) == 0 }
-      }
-    }
-  }
+  claim has_no_overtaking(result)
 
   // **Causes.** A link is only blamed if it keeps the job from finishing as soon as it could alone.
   claim every i in 0..result.size { result[i].is_explained(result[..i], limits, available) }
@@ -253,7 +247,7 @@ fn Turn.take_spare(edit self, edit free: Capacity) {
 // Whether more credit for one of the job's files at this warehouse could help it. That's so unless
 // the file has credit for everything, or nothing holds the job up and the file has enough to finish
 // as soon as the job could if it were alone.
-spec fn Turn.wants_more_at(self, warehouse: Int) -> Bool {
+pub spec fn Turn.wants_more_at(self, warehouse: Int) -> Bool {
   any flow in @flows {
     flow.warehouse == warehouse
       and flow.granted < flow.bytes
@@ -262,7 +256,7 @@ spec fn Turn.wants_more_at(self, warehouse: Int) -> Bool {
 }
 
 // A job that's held up and isn't overdue lets later jobs have their pace first. No other does.
-spec fn Turn.is_short_at(self, warehouse: Int) -> Bool {
+pub spec fn Turn.is_short_at(self, warehouse: Int) -> Bool {
   (@overdue_since is not none or @constraint is :bottleneck(_)) and @wants_more_at(warehouse)
 }
 
@@ -316,7 +310,17 @@ proof fn more_is_used(turns: [Turn], was: [Turn]) {
   claim every link: Link { used_by(turns, link) >= used_by(was, link) }
 }
 
-spec fn is_in_order(turns: [Turn]) -> Bool {
+pub spec fn has_no_overtaking(turns: [Turn]) -> Bool {
+  every first in 0..turns.size {
+    every later in first + 1..turns.size {
+      every warehouse: Int {
+        if turns[first].is_short_at(warehouse) { granted_to(turns[later].flows, warehouse) == 0 }
+      }
+    }
+  }
+}
+
+pub spec fn is_in_order(turns: [Turn]) -> Bool {
   every first in 0..turns.size {
     every later in first + 1..turns.size { turns[first].may_precede(turns[later]) }
   }

@@ -1,0 +1,136 @@
+// What it means for a warehouse's credit not to overtake an overdue job, and why the schedule's own
+// rule makes that so. Only proofs use this file.
+import ./batches { are_grants_of, credit_for, credit_has_a_turn, grant_has_credit }
+import ./capacity { bottleneck_sets_the_time, granted_to, unending, Capacity }
+import ./credits { Credit }
+import ./job { Job }
+import ./links { Links }
+import ./needs { are_flows_of, are_limits_of, could_finish_in, limits_carry_flows }
+import ./schedule { has_no_overtaking, is_in_order, Turn }
+import ./state { JobNumber }
+
+// When the job reaches its limit on waiting.
+pub spec fn deadline(job: Job) -> Int { job.submitted_at() + job.wait_limit_ms }
+
+// Whether the credit is for a job that reaches its limit after this one does, or at the same time
+// but arrived later. If this job is overdue, that includes every job that isn't.
+pub spec fn is_for_later_job(credit: Credit, number: JobNumber, jobs: Map<JobNumber, Job>) -> Bool {
+  jobs.get(number) is some(job)
+    and jobs.get(credit.job) is some(other)
+    and (deadline(job) < deadline(other)
+      or (deadline(job) == deadline(other) and number < credit.job))
+}
+
+// Whether each of the job's files at this warehouse has credit for all that's `left` of it, or, if
+// the job is on pace, for enough to finish as soon as the job could with every link to itself.
+pub spec fn has_enough(
+  number: JobNumber,
+  job: Job,
+  left: [Int],
+  is_on_pace: Bool,
+  warehouse: Str,
+  batch: [Credit],
+  links: Links,
+) -> Bool {
+  every file in 0..min(job.transfers.size, left.size) {
+    given = credit_for(batch, number, file)
+    job.transfers[file].entry.warehouse != warehouse
+      or given >= left[file]
+      or (is_on_pace and every intervals in 0..unending {
+        if could_finish_in(job, left, links, intervals) { given * intervals >= left[file] }
+      })
+  }
+}
+
+// Whether each warehouse that has credit for a later job has enough for this one.
+pub spec fn is_not_overtaken(
+  number: JobNumber,
+  left: [Int],
+  is_on_pace: Bool,
+  batches: [[Credit]],
+  jobs: Map<JobNumber, Job>,
+  links: Links,
+) -> Bool {
+  jobs.get(number) is some(job) and every at in 0..min(batches.size, links.warehouses.size) {
+    if any credit in batches[at] { is_for_later_job(credit, number, jobs) } {
+      has_enough(number, job, left, is_on_pace, links.warehouses[at].name, batches[at], links)
+    }
+  }
+}
+
+// Whether the turn is overdue from its job's limit on.
+pub spec fn is_timed_right(turn: Turn, jobs: Map<JobNumber, Job>, now: Int) -> Bool {
+  jobs.get(turn.job) is some(job) and match turn.overdue_since {
+    some(since) => since == deadline(job) and since <= now
+    none => now < deadline(job)
+  }
+}
+
+pub proof fn overdue_turn_is_not_overtaken(
+  turns: [Turn],
+  first: Size,
+  left: [Int],
+  batches: [[Credit]],
+  jobs: Map<JobNumber, Job>,
+  limits: Capacity,
+  links: Links,
+  now: Int,
+) {
+  require first < turns.size, turns[first].overdue_since is not none
+  require is_in_order(turns),
+    has_no_overtaking(turns),
+    every turn in turns { is_timed_right(turn, jobs, now) }
+  require are_limits_of(limits, links),
+    limits.has_bottleneck(turns[first].flows, turns[first].alone)
+  require are_flows_of(turns[first].flows, jobs[turns[first].job], left, links),
+    left.size == jobs[turns[first].job].transfers.size
+  require are_grants_of(batches, turns), batches.size == links.warehouses.size
+  require every batch in batches {
+    every credit in batch { credit.size > 0 }
+  }
+
+  claim is_not_overtaken(
+    turns[first].job,
+    left,
+    turns[first].constraint is :bottleneck(_),
+    batches,
+    jobs,
+    links,
+  )
+
+  turn = turns[first]
+  grant_has_credit(batches, turns, turn)
+  prove every at in 0..batches.size {
+    every credit in batches[at] {
+      if is_for_later_job(credit, turn.job, jobs) { not turn.wants_more_at(at) }
+    }
+  } by {
+    credit_has_a_turn(batches, turns, at, credit)
+    prove every later in 0..turns.size {
+      if turns[later].job == credit.job { later > first }
+    }
+  }
+
+  prove every intervals in 0..unending {
+    if could_finish_in(jobs[turn.job], left, links, intervals) {
+      turn.alone.intervals() <= intervals
+    }
+  } by {
+    limits_carry_flows(limits, turn.flows, jobs[turn.job], left, links, intervals)
+    bottleneck_sets_the_time(limits, turn.flows, turn.alone, intervals)
+  }
+
+  prove every at in 0..batches.size {
+    if not turn.wants_more_at(at) {
+      has_enough(
+        turn.job,
+        jobs[turn.job],
+        left,
+        turn.constraint is :bottleneck(_),
+        links.warehouses[at].name,
+        batches[at],
+        links,
+      )
+    }
+  }
+}
