@@ -12,10 +12,15 @@ import server/saved_state
 import server/saved_state_disk
 import ./credits { Credits }
 import ./pacer
+import ./round
 import ./setup { Setup }
 import ./state { database }
 import ./sweeper
 import ./talk
+
+// Only a round issues credit, and only the pacer runs one.
+claim never uses credits.Ledger.issue except [round.run]
+claim never uses round.run except [pacer.run]
 
 data Options {
   listen: net.Address,      // where planners and warehouses connect

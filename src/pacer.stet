@@ -5,12 +5,14 @@ import ./account { Cause }
 import ./credits { Credits }
 import ./links { Links }
 import ./round
-import ./state { database, JobNumber }
+import ./state { database, JobNumber, State }
 import ./warehouse
 
 // A whole interval passes before each round, so no stretch of that length has two of them. That
 // holds across a restart, and after a late round, which is never made up for.
 pub fn run(links: Links) {
+  claim before run_round(given, _) { given == links }
+
   var interval = 0, due = Clock.monotonic() + links.interval(), is_failing = false
   while tasks.sleep(max(due - Clock.monotonic(), 0s)) is :woke {
     interval += 1
@@ -35,6 +37,13 @@ pub fn run(links: Links) {
 
 // Returns the causes of delay that have changed, or none if no job is waiting.
 fn run_round(links: Links, interval: Int) -> Map<JobNumber, Cause>? {
+  // The round is given the operator's limits, and the jobs and the time from the latest state.
+  claim before round.run(_, given, jobs, _, now) {
+    given == links
+      and (last State.waiting_jobs(_) returned waiting and identical(jobs, waiting))
+      and (last State.clock_at(_, _) returned time and now == time)
+  }
+
   saved = database.state()
   jobs = saved.waiting_jobs()
   if jobs.is_empty() { return none }

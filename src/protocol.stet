@@ -56,7 +56,12 @@ fn parse_digest(hex: Str) -> Digest? {
   digest
 }
 
-pub fn credit_line(credit: Credit) -> Text { "CREDIT {credit.interval} {range_of(credit)}\n" }
+pub fn credit_lines(credits: [Credit]) -> Text {
+  claim result.bytes
+    == credits.flat_map(it => "CREDIT {it.interval} {it.name} {it.offset} {it.size}\n".bytes)
+
+  credits.map(credit => "CREDIT {credit.interval} {range_of(credit)}\n").join("")
+}
 
 // The two lines that may answer a credit, without their newlines.
 pub fn data_line(credit: Credit) -> Text { "DATA {range_of(credit)}" }

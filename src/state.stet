@@ -175,7 +175,14 @@ pub fn State.read_file(self, file: ReleasedFile, offset: Size, wanted: Size) -> 
 
 // ## Warehouses' answers
 
-pub fn State.waiting_jobs(self) -> Map<JobNumber, Job> { @jobs.all_by(it => it.waiting).to_map() }
+pub fn State.waiting_jobs(self) -> Map<JobNumber, Job> {
+  claim every number: JobNumber {
+    result.get(number)
+      == if @jobs.row(number)?.status == :waiting { @jobs.row(number) } else { none }
+  }
+
+  @jobs.all_by(it => it.waiting).to_map()
+}
 
 // Keeps whatever part of `bytes` carries on from what the file already has. An answer may be out of
 // date, since its job can end, and a warehouse's new connection can overlap its old one.

@@ -5,7 +5,7 @@ import net
 import shared_state
 import tasks
 import server/listener
-import ./credits { Credit, Credits, Session }
+import ./credits { Batch, Credit, Credits, Ledger, Session }
 import ./protocol { max_line_size }
 import ./refusal { Refusal }
 import ./state
@@ -45,10 +45,26 @@ pub fn serve(edit connection: listener.Connection, warehouse: Size) {
 
 // Returns when the session is replaced, or the connection ends.
 fn send_credits(socket: net.ConnId, session: Session) {
-  while credit_issued.wait_until(forever, () => has_news(session)) {
-    unsent = shared_state.change(Credits, (ledger, _) => ledger.take_unsent(session)) else return
-    if Net.write(socket, unsent.map(protocol.credit_line).join("")) is not :sent { return }
+  // **Sending.** A warehouse is sent nothing but the lines for the batch that it has just taken,
+  // and is sent those once.
+  claim before Net.write(to, bytes) {
+    to == socket
+      and (last take_batch(taker) returned some(batch)
+        and taker == session
+        and bytes == protocol.credit_lines(batch).bytes)
+      and Net.write.calls.size + 1 == take_batch.calls.size
   }
+
+  while credit_issued.wait_until(forever, () => has_news(session)) {
+    batch = take_batch(session) else return
+    if Net.write(socket, protocol.credit_lines(batch)) is not :sent { return }
+  }
+}
+
+fn take_batch(session: Session) -> Batch? {
+  claim any Ledger.take_unsent(_, taker) returned batch { taker == session and batch == result }
+
+  shared_state.change(Credits, (ledger, _) => ledger.take_unsent(session))
 }
 
 fn has_news(session: Session) -> Bool {
