@@ -1,8 +1,9 @@
 // Scenes in which jobs compete, and the accounts that they're released with.
 import tasks
-import server/scenarios { close, kill, move_clock, start, wait }
+import server/scenarios { close, kill, move_clock, set_disk_fault, start, wait }
 import ./clients {
-  ask, exchange, hello, number, sign_in, sizes, status, submission, upload, with_server,
+  ask, exchange, expect_delays, hello, interval_start, wait_until, number, sign_in, sizes, status,
+  submission, upload, with_server,
 }
 
 with scenarios
@@ -121,29 +122,6 @@ test "whatever the order of events, no interval's credit is over a limit, and ev
 
 // ## Accounts, to the millisecond
 
-// Waits until that long after `moment`.
-fn wait_until(moment: MonotonicTime, later: Duration) { wait(moment + later - Clock.monotonic()) }
-
-// Finds when an interval began, from a job that's then deleted: a waiting job's report is as of the
-// last interval.
-fn interval_start() -> MonotonicTime {
-  submitted = Clock.monotonic()
-  submit("probe", [("hull", "p", 1)])
-  wait(900ms)
-  waited = number(ask("ann", "STATUS probe").lines()[2].words().list()[1])
-  expect ask("ann", "DELETE probe") == "OK"
-  submitted + Duration.from_ms(waited)
-}
-
-// Expects just these causes in a job's account, in this order. The server's clock counts whole
-// milliseconds, so each time can be one out.
-fn expect_delays(job: Str, expected: [(Int, Str)]) {
-  lines = ask("ann", "STATUS {job}").lines().map(line => line.words().list())
-  charges = lines.filter(words => words[0] == "delay")
-  expect charges.map(words => words[2..].join(" ")) == expected.map(((_, cause)) => Text(cause))
-  for at, words in charges { expect (number(words[1]) - expected[at].0).abs() <= 1 }
-}
-
 test "a job is starting until its first interval, and the last bytes' journey is its bottleneck's" {
   with_ann(() => {
     began = interval_start()
@@ -219,5 +197,53 @@ test "a job's waiting goes on, and it reaches its limit, when the clock is set b
     wait_until(began, 6200ms)
     expect ask("ann", "STATUS monday").lines()[2].ends_with(" overdue")
     expect_delays("monday", [(4_000, "offline york"), (500, "starting")])
+  })
+}
+
+// ## The spacing of intervals
+
+// Listens as leeds for that long, answering at once, and returns when each credit came.
+fn credit_times(time: Duration) -> List<MonotonicTime> {
+  until = Clock.monotonic() + time
+  var times = List<MonotonicTime>(), text = hello("leeds")
+  while Clock.monotonic() < until {
+    credits = exchange("leeds", text)
+    for _ in credits { times.push(Clock.monotonic()) }
+    text = credits.map(credit => credit.answer()).join("")
+  }
+
+  close("leeds")
+  times
+}
+
+type Upset = slow_disk | clock_forward | clock_back | restart
+
+test "intervals are never closer than their length, and lost time isn't made up for" {
+  with_ann(() => {
+    submit("large", [("leeds", "a", 3_000)])
+    before = credit_times(1500ms)
+    upset = each(Upset.all)
+    match upset {
+      :slow_disk => set_disk_fault(:slow(2500ms))
+      :clock_forward => move_clock(1m)
+      :clock_back => move_clock(-1m)
+      :restart => {
+        kill()
+        start([])
+      }
+    }
+
+    (after, _) = tasks.all(
+      () => credit_times(9s),
+      () => {
+        wait(3s)
+        set_disk_fault(:ok)
+      },
+    )
+
+    // A scene looks for replies every 5 ms, so it can see one that much late.
+    times = before + after
+    for i in 1..times.size { expect times[i] - times[i - 1] >= 995ms }
+    expect after.size >= if upset is :slow_disk { 5 } else { 9 }
   })
 }
