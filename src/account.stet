@@ -25,6 +25,7 @@ pub type Account {
   claim @charges.sum(charge => charge.ms) == @charged_until - @opened_at
 
 pub Account is store.Row
+pub Account is Equal
 
 pub spec fn total_for(charges: [Charge], cause: Cause) -> Int {
   charges.sum(charge => if charge.cause == cause { charge.ms } else { 0 })

@@ -26,6 +26,7 @@ pub type Job {
   claim (@status is :waiting) == (@ended_at is none)
 
 pub Job is store.Row
+pub Job is Equal
 
 pub fn Job.new(planner: Str, name: Name, manifest: Manifest, now: Size) -> Job {
   transfers = manifest.entries.map(entry => Transfer(entry, now))
@@ -43,6 +44,16 @@ pub fn Job.new(planner: Str, name: Name, manifest: Manifest, now: Size) -> Job {
 
 pub fn Job.manifest(self) -> Manifest {
   Manifest { wait_limit_ms: @wait_limit_ms, entries: @transfers.map(transfer => transfer.entry) }
+}
+
+// Whether the two have the same planner, name, files, limit and time of submission.
+pub fn Job.has_terms_of(self, other: Job) -> Bool {
+  @planner == other.planner
+    and @name == other.name
+    and @wait_limit_ms == other.wait_limit_ms
+    and @submitted_at() == other.submitted_at()
+    and @transfers.size == other.transfers.size
+    and every file in 0..@transfers.size { @transfers[file].entry == other.transfers[file].entry }
 }
 
 pub fn Job.total_size(self) -> Size { @transfers.sum(transfer => transfer.entry.size) }

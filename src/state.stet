@@ -66,7 +66,34 @@ pub const job_progressed = tasks.Notify.new()
 
 pub State is saved_state.Stored {
   fn rules(before: State, after: State, edit tx: saved_state.Tx) {
-    tx.guard_rule("the clock never goes back", after.now >= before.now)
+    kept_clock = tx.keeps_rule("the clock never goes back", after.now >= before.now)
+    proved require kept_clock
+
+    // It may still be deleted.
+    ended_is_final = after.jobs.all_changes(before.jobs, (_, was, job) => {
+      job is none or was is none or was?.status == :waiting
+    })
+
+    kept_ended =
+      tx.keeps_rule("a job that has been released or has failed never changes", ended_is_final)
+    proved require kept_ended
+
+    terms_are_fixed = after.jobs.all_changes(before.jobs, (_, was, job) => match (was, job) {
+      (some(earlier), some(later)) => later.has_terms_of(earlier)
+      else => true
+    })
+
+    kept_terms = tx.keeps_rule("a job keeps its planner, name, files and limit", terms_are_fixed)
+    proved require kept_terms
+
+    // Open credit and unswept pieces refer to a job by its number, and can outlive it.
+    numbers_are_new = after.jobs_submitted >= before.jobs_submitted
+      and after.jobs.all_changes(before.jobs, (number, was, _) => {
+        was is not none or before.jobs_submitted < number <= after.jobs_submitted
+      })
+
+    kept_numbers = tx.keeps_rule("a job's number is never used again", numbers_are_new)
+    proved require kept_numbers
   }
 }
 

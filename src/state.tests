@@ -78,3 +78,58 @@ test "sweeping removes bad copies and deleted jobs' files, and nothing else" {
   file = state.released_file(("ann", "kept"), "leeds", "a")
   expect state.read_file(file, 0, 50) == contents.bytes
 }
+
+// ## The rules
+
+// Makes an edit to a state in which job 1 is released, 2 has failed, 3 is waiting and 4 has been
+// deleted. Returns the rule that it breaks.
+fn rule_broken_by(make_edit: fn(edit State)) -> Text? {
+  var before = State { now: 10 }
+  for name in ["one", "two", "three", "four"] {
+    before.submit(("ann", Name(name)), manifest_of("pears"), 100)
+  }
+
+  before.receive(1, 0, 0, "pears")
+  before.report_missing(2, 0)
+  before.delete(("ann", "four"))
+
+  var after = copy before, tx = saved_state.fake_tx("", Moment.epoch())
+  make_edit(edit after)
+  saved_state.run_rules(before, after, edit tx)
+  tx.broken_rule.map(broken => "{broken}")
+}
+
+fn new_job(name: Name, manifest: Manifest = manifest_of("pears")) -> Job {
+  Job("ann", name, manifest, 10)
+}
+
+test "the rules allow a job to be added, filled or deleted" {
+  expect rule_broken_by(state => state.submit(("bo", "one"), manifest_of(""), 100)) is none
+  expect rule_broken_by(state => state.receive(3, 0, 0, each("pe", "pears", "bears"))) is none
+  expect rule_broken_by(state => state.delete(("ann", each("one", "two", "three")))) is none
+}
+
+test "the rules refuse to reopen a job that has ended" {
+  (number, name) = each((1, Name("one")), (2, Name("two")))
+  expect rule_broken_by(state => state.jobs.put(number, new_job(name)))
+    == "a job that has been released or has failed never changes"
+}
+
+test "the rules refuse to change what a job is for" {
+  job = each(
+    new_job("other"),
+    new_job("three", manifest_of("bears")),
+    new_job("three", Manifest { ..manifest_of("pears"), wait_limit_ms: 51 }),
+    Job("bo", "three", manifest_of("pears"), 10),
+    Job("ann", "three", manifest_of("pears"), 11),
+  )
+  expect rule_broken_by(state => state.jobs.put(3, job))
+    == "a job keeps its planner, name, files and limit"
+}
+
+test "the rules refuse to use a number again, or to turn the clock back" {
+  reused = "a job's number is never used again"
+  expect rule_broken_by(state => state.jobs.put(each(4, 5), new_job("five"))) == reused
+  expect rule_broken_by(state => state.jobs_submitted = 3) == reused
+  expect rule_broken_by(state => state.now = 9) == "the clock never goes back"
+}

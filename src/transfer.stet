@@ -12,6 +12,7 @@ pub type Transfer {
 } where received <= entry.size, (verified_at is not none) == (received == entry.size)
 
 pub Transfer is store.Row
+pub Transfer is Equal
 
 // An empty file is verified at once, since an Entry can't give it a wrong digest.
 pub fn Transfer.new(entry: Entry, now: Size) -> Transfer {
