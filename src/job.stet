@@ -29,6 +29,9 @@ pub Job is store.Row
 pub Job is Equal
 
 pub fn Job.new(planner: Str, name: Name, manifest: Manifest, now: Size) -> Job {
+  claim result.planner == planner and result.name == name
+  claim every transfer in result.transfers { transfer.has_taken([]) and transfer.bad_copies == 0 }
+
   transfers = manifest.entries.map(entry => Transfer(entry, now))
   is_complete = transfers.all(transfer => transfer.is_verified())
   Job {
@@ -95,6 +98,10 @@ pub fn Job.delays(self, now: Size) -> List<Charge> {
 // Takes the next bytes of one file.
 pub fn Job.receive(edit self, file: Size, bytes: [u8], now: Size) {
   require @status is :waiting, file < @transfers.size
+  claim @has_terms_of(old self) and @transfers[file].follows((old @transfers)[file], bytes)
+  claim every other in 0..@transfers.size {
+    other == file or @transfers[other] == (old @transfers)[other]
+  }
 
   @transfers[file].receive(bytes, now)
   if @transfers.all(transfer => transfer.is_verified()) {

@@ -1,4 +1,7 @@
 // The saved data, and the changes that can be made to it. A change that fails is discarded whole.
+part stored_files
+
+import sha256
 import tasks
 import server/marks
 import server/rules
@@ -9,6 +12,7 @@ import ./job { Job }
 import ./manifest { FileSize, Manifest }
 import ./names { Name }
 import ./refusal { Refusal }
+import ./transfer { Transfer }
 
 // A job counts against its planner's quotas until it's deleted.
 const max_jobs_per_planner = 1_000
@@ -28,6 +32,7 @@ pub type CopyKey = (JobNumber, Size, Size)
 // piece is saved in the same change as the hash that covers it.
 type PieceKey = (JobNumber, Size, Size, Int)
 data Piece { bytes: List<u8> }
+type Pieces = store.Table<PieceKey, Piece, store.OnDisk>
 
 // Marks a copy whose pieces have yet to be removed. There may be too many for one change.
 data Discard {}
@@ -94,6 +99,12 @@ pub State is saved_state.Stored {
 
     kept_numbers = tx.keeps_rule("a job's number is never used again", numbers_are_new)
     proved require kept_numbers
+
+    // **Saved files.** These would be too slow to check as the server runs, so they're only proved.
+    if not tx.skips_proof {
+      proved require if before.is_valid() { after.is_valid() }
+      proved require if before.is_valid() { after.keeps_released_files(before) }
+    }
   }
 }
 
@@ -137,6 +148,8 @@ pub fn State.job(self, number: JobNumber) -> Job { @jobs.get(number) else fail R
 
 // Submitting the same job again changes nothing, so it's safe to retry.
 pub fn State.submit(edit self, key: JobKey, manifest: Manifest, quota: Size) {
+  claim if (old self).is_valid() { @is_valid() and @keeps_released_files(old self) }
+
   if manifest.has_repeated_file() { fail Refusal.repeated_file }
   if @jobs.find(it => it.key, key) is some((_, existing)) {
     if existing.manifest() != manifest { fail Refusal.exists }
@@ -160,6 +173,8 @@ pub fn State.map_jobs_of<T: Owned>(self, planner: Str, f: fn(Job) -> T) -> List<
 }
 
 pub fn State.delete(edit self, key: JobKey) {
+  claim if (old self).is_valid() { @is_valid() and @keeps_released_files(old self) }
+
   (number, job) = @find(key)
   @jobs.remove(number)
   for file, transfer in job.transfers {
@@ -180,6 +195,23 @@ pub fn State.is_waiting(self, number: JobNumber) -> Bool {
 pub type ReleasedFile { copy_key: CopyKey, pub readonly size: FileSize }
 
 pub fn State.released_file(self, key: JobKey, warehouse: Name, name: Name) -> ReleasedFile {
+  // **Fetching.** It's the named file of the planner's own released job, and its pieces make up
+  // bytes with the size and the SHA-256 that the planner gave.
+  claim if succeeds {
+    @jobs.row(result.copy_key.0) is some(job)
+      and (job.planner, job.name) == key
+      and job.status is :released
+      and job.transfers.get(result.copy_key.1) is some(transfer)
+      and transfer.entry.warehouse == warehouse
+      and transfer.entry.name == name
+      and result.size == transfer.entry.size
+      and (not @is_valid() or any bytes: [u8] {
+        bytes.size == result.size
+          and sha256.sha256_of(bytes) == transfer.entry.digest
+          and make_up(@pieces, result.copy_key, bytes)
+      })
+  }
+
   (number, job) = @find(key)
   if job.status is not :released { fail Refusal.not_released }
   file = job.transfers.find_where(it => it.entry.warehouse == warehouse and it.entry.name == name)
@@ -190,9 +222,38 @@ pub fn State.released_file(self, key: JobKey, warehouse: Name, name: Name) -> Re
 
 // Returns whole pieces from `offset` on, until it has `wanted` bytes or the next piece isn't there.
 pub fn State.read_file(self, file: ReleasedFile, offset: Size, wanted: Size) -> List<u8> {
+  // It never returns a wrong byte, even while a deleted job is being swept.
+  claim every whole: [u8] {
+    if come_from(@pieces, file.copy_key, whole) and offset <= whole.size {
+      appears_at(whole, result, offset)
+    }
+  }
+
+  // If no piece is missing, it returns all that's wanted, and ends where the next read can begin.
+  claim every whole: [u8] {
+    if make_up(@pieces, file.copy_key, whole)
+        and is_boundary(@pieces, file.copy_key, whole, offset) {
+      is_boundary(@pieces, file.copy_key, whole, offset + result.size)
+        and (result.size >= wanted or offset + result.size == whole.size)
+    }
+  }
+
   (number, position, attempt) = file.copy_key
   var bytes = List<u8>()
   while bytes.size < wanted {
+    invariant every whole: [u8] {
+      if come_from(@pieces, file.copy_key, whole) and offset <= whole.size {
+        appears_at(whole, bytes, offset)
+      }
+    }
+
+    invariant every whole: [u8] {
+      if make_up(@pieces, file.copy_key, whole)
+          and is_boundary(@pieces, file.copy_key, whole, offset) {
+        is_boundary(@pieces, file.copy_key, whole, offset + bytes.size)
+      }
+    }
+
     piece = @pieces.get((number, position, attempt, offset + bytes.size)) else break
     bytes.extend(piece.bytes)
   }
@@ -214,6 +275,8 @@ pub fn State.waiting_jobs(self) -> Map<JobNumber, Job> {
 // Keeps whatever part of `bytes` carries on from what the file already has. An answer may be out of
 // date, since its job can end, and a warehouse's new connection can overlap its old one.
 pub fn State.receive(edit self, number: JobNumber, file: Size, offset: FileSize, bytes: [u8]) {
+  claim if (old self).is_valid() { @is_valid() and @keeps_released_files(old self) }
+
   now = @now
   var job = @jobs.get(number) else return
   transfer = job.transfers[file]
@@ -232,6 +295,8 @@ pub fn State.receive(edit self, number: JobNumber, file: Size, offset: FileSize,
 }
 
 pub fn State.report_missing(edit self, number: JobNumber, file: Size) {
+  claim if (old self).is_valid() { @is_valid() and @keeps_released_files(old self) }
+
   var job = @jobs.get(number) else return
   if job.status is not :waiting or job.transfers[file].is_verified() { return }
   job.give_up(:missing, file, @now)
@@ -241,6 +306,8 @@ pub fn State.report_missing(edit self, number: JobNumber, file: Size) {
 // ## Accounts
 
 pub fn State.change_causes(edit self, causes: Map<JobNumber, Cause>) {
+  claim if (old self).is_valid() { @is_valid() and @keeps_released_files(old self) }
+
   now = @now
   for number, cause in causes {
     _ = @jobs.update(number, job => job.change_cause(cause, now))
@@ -262,8 +329,20 @@ pub fn State.has_discards(self) -> Bool { @discards.size() > 0 }
 
 // Removes a few discarded pieces.
 pub fn State.sweep(edit self) {
+  claim if (old self).is_valid() { @is_valid() and @keeps_released_files(old self) }
+
   var allowance = max_pieces_per_sweep
   for copy_key in @discards.all().limit(max_pieces_per_sweep).keys() {
+    invariant identical(@jobs, old @jobs) and @jobs_submitted == old @jobs_submitted
+    invariant every key: CopyKey {
+      @discards.row(key) is none or (old @discards).row(key) is not none
+    }
+
+    invariant every key: PieceKey {
+      identical(@pieces.row(key), (old @pieces).row(key))
+        or (@pieces.row(key) is none and (old @discards).row((key.0, key.1, key.2)) is not none)
+    }
+
     allowance -= @pieces.remove_range(:under(copy_key), limit: allowance).size
     if allowance == 0 { return }
     @discards.remove(copy_key)

@@ -16,7 +16,7 @@ pub Transfer is Equal
 
 // An empty file is verified at once, since an Entry can't give it a wrong digest.
 pub fn Transfer.new(entry: Entry, now: Size) -> Transfer {
-  claim result.has_hashed([])
+  claim result.has_taken([]) and result.entry == entry and result.bad_copies == 0
 
   Transfer {
     entry,
@@ -33,10 +33,30 @@ pub spec fn Transfer.has_hashed(self, bytes: [u8]) -> Bool {
     and any hash: Sha256 { hash.has_input(bytes) and hash.is_saved_in(@hash_state) }
 }
 
+// The same, and if the file is verified, that they're the file that the planner described.
+pub spec fn Transfer.has_taken(self, bytes: [u8]) -> Bool {
+  @has_hashed(bytes)
+    and (not @is_verified()
+      or (bytes.size == @entry.size and sha256.sha256_of(bytes) == @entry.digest))
+}
+
+// Whether this is `was` after it has received `bytes`: either it has them too, or it has started
+// over.
+pub spec fn Transfer.follows(self, was: Transfer, bytes: [u8]) -> Bool {
+  @entry == was.entry
+    and if @bad_copies == was.bad_copies {
+      every earlier: [u8] {
+        if was.has_taken(earlier) { @has_taken(earlier + bytes) }
+      }
+    } else {
+      @bad_copies == was.bad_copies + 1 and @has_taken([])
+    }
+}
+
 // Takes the file's next bytes. If they end it and the digest is wrong, the file starts over.
 pub fn Transfer.receive(edit self, bytes: [u8], now: Size) {
   require 1 <= bytes.size <= @entry.size - @received
-  claim @entry == old @entry
+  claim @follows(old self, bytes)
 
   // **Verification.** A file is verified exactly when its bytes have the size and the SHA-256 that
   // the planner gave.
