@@ -6,11 +6,18 @@ import ./protocol { max_line_size, FileCount }
 import ./refusal { Refusal }
 import ./report
 import ./setup { Setup }
-import ./state { database, JobKey, JobNumber, ReleasedFile }
+import ./state { database, JobKey, JobNumber, ReleasedFile, State }
 
 const fetch_block_size = 256 << 10
 
 pub fn serve(edit connection: listener.Connection, setup: Setup, planner: Str) {
+  // **Privacy.** Every request is about the jobs of the planner that signed in.
+  claim before State.find(_, key) { key.0 == planner }
+  claim before State.released_file(_, key, _, _) { key.0 == planner }
+  claim before State.submit(_, key, _, _) { key.0 == planner }
+  claim before State.delete(_, key) { key.0 == planner }
+  claim before State.numbers_of(_, owner) { owner == planner }
+
   loop {
     connection.mark_idle()
     line = connection.read_line(max_line_size)

@@ -3,7 +3,7 @@ import server/scenarios {
   checkpoint, close, power_loss, send_sigterm, set_disk_fault, start, write_bytes,
 }
 import ./clients {
-  ask, contents, exchange, hello, sign_in, submission, token_of, upload, with_server,
+  ask, contents, exchange, hello, sign_in, status, submission, token_of, upload, with_server,
 }
 
 with scenarios
@@ -194,4 +194,66 @@ test "deleting a job ends a WAIT, and its credit can't fill a new job of the sam
     expect exchange("leeds", "DATA a 0 4\nb000") == []
     expect ask("ann", "LIST") == "OK 1\nmonday waiting"
   })
+}
+
+// The same scene's steps come a few milliseconds apart from one run to the next, so two runs' times
+// can't be compared. main.tests checks them against a model that no name or contents can affect.
+fn without_times(reply: Str) -> Text {
+  lines = reply.lines().map(line => {
+    var words = line.split(' ').list()
+    for i in 1..words.size {
+      if words[i - 1] is "waited" | "verified" | "delay" { words[i] = "_" }
+    }
+
+    words.join(" ")
+  })
+
+  lines.join("\n")
+}
+
+// Everything that bo is sent, while ann has a job of this name with these files, and their jobs
+// compete. Ann's job is released, and then deleted.
+fn replies_to_bo(job: Str, first_file: Str, second_file: Str) -> List<Text> {
+  var replies = List<Text>()
+  with_server(() => {
+    for planner in ["ann", "bo"] { sign_in(planner) }
+
+    files = [("leeds", first_file, Size(120)), ("leeds", second_file, Size(30))]
+    expect ask("ann", submission(job, files)) == "OK"
+    replies.push(ask("bo", submission("monday", [("leeds", "a", 250)])))
+    for stage in 0..4 {
+      if stage == 1 { _ = upload("leeds", 1500ms) }
+      if stage == 2 { _ = upload("leeds", 4s) }
+      if stage == 3 {
+        expect status("ann", job) == "status released" and ask("ann", "DELETE {job}") == "OK"
+      }
+
+      for request in [
+        "LIST",
+        "STATUS monday",
+        "FETCH monday leeds a",
+        "FETCH monday leeds s",
+        "STATUS secret",
+        "WAIT secret",
+        "FETCH secret leeds s",
+        "DELETE secret",
+        submission("secret", [("leeds", "s", 0)]),
+        "DELETE secret",
+      ] {
+        replies.push(without_times(ask("bo", request)))
+      }
+    }
+  })
+
+  replies
+}
+
+// The sizes of another's files do show, in how long a job is `behind`.
+test "nothing that a planner is sent depends on another's job names, file names or contents" {
+  replies = replies_to_bo("other", "x", "y")
+  expect replies.any(reply => reply.contains("behind uplink leeds"))
+  expect replies.has("OK 250\n{contents("a", 250)}")
+  others = replies_to_bo(each("secret", "monday"), each("a", "s"), "t")
+  expect others.size == replies.size
+  for at, reply in others { expect reply == replies[at] }
 }

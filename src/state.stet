@@ -1,5 +1,5 @@
 // The saved data, and the changes that can be made to it. A change that fails is discarded whole.
-part stored_files
+part privacy, stored_files
 
 import sha256
 import tasks
@@ -12,6 +12,7 @@ import ./job { Job }
 import ./manifest { FileSize, Manifest }
 import ./names { Name }
 import ./refusal { Refusal }
+import ./report
 import ./transfer { Transfer }
 
 // A job counts against its planner's quotas until it's deleted.
@@ -148,6 +149,7 @@ pub fn State.job(self, number: JobNumber) -> Job { @jobs.get(number) else fail R
 
 // Submitting the same job again changes nothing, so it's safe to retry.
 pub fn State.submit(edit self, key: JobKey, manifest: Manifest, quota: Size) {
+  claim @changes_only_jobs_of(key.0, old self)
   claim if (old self).is_valid() { @is_valid() and @keeps_released_files(old self) }
 
   if manifest.has_repeated_file() { fail Refusal.repeated_file }
@@ -169,10 +171,23 @@ pub fn State.submit(edit self, key: JobKey, manifest: Manifest, quota: Size) {
 
 // In order of arrival.
 pub fn State.map_jobs_of<T: Owned>(self, planner: Str, f: fn(Job) -> T) -> List<T> {
-  @jobs.all_with_key(it => it.planner, planner).map(row => f(row.value()))
+  @numbers_of(planner).map(number => @jobs.read(number, f) else panic("the index is up to date"))
+}
+
+fn State.numbers_of(self, planner: Str) -> List<JobNumber> {
+  claim every number: JobNumber {
+    result.has(number) == (@jobs.row(number)?.planner == planner)
+  }
+
+  claim every later in 0..result.size {
+    every first in 0..later { result[first] < result[later] }
+  }
+
+  @jobs.all_with_key(it => it.planner, planner).keys()
 }
 
 pub fn State.delete(edit self, key: JobKey) {
+  claim @changes_only_jobs_of(key.0, old self)
   claim if (old self).is_valid() { @is_valid() and @keeps_released_files(old self) }
 
   (number, job) = @find(key)

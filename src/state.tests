@@ -1,3 +1,4 @@
+import random
 import sha256
 import ./manifest { Entry }
 
@@ -132,4 +133,49 @@ test "the rules refuse to use a number again, or to turn the clock back" {
   expect rule_broken_by(state => state.jobs.put(each(4, 5), new_job("five"))) == reused
   expect rule_broken_by(state => state.jobs_submitted = 3) == reused
   expect rule_broken_by(state => state.now = 9) == "the clock never goes back"
+}
+
+// ## Privacy
+
+// Does something to one of a planner's jobs, or to the whole state, and returns the reply. Both
+// planners use the same few names, and a quota that two jobs can fill.
+fn take_step(edit state: State, planner: Str, step: Int, name: Name, contents: Str) -> Text {
+  key = (Text(planner), name)
+  match step {
+    0 | 1 => state.submit(key, manifest_of(contents), 9)
+    2..=5 => {
+      (number, job) = state.find(key)
+      received = job.transfers[0].received
+      state.receive(
+        number,
+        0,
+        received,
+        contents.bytes[min(received, contents.size)..].first_items(
+          min(3, job.total_size() - received)
+        ),
+      )
+    }
+    6 => state.delete(key)
+    7 => state.sweep()
+    8 => return report.listing(state.map_jobs_of(planner, report.summary))
+    9 => return report.describe(state.find(key).1, state.now)
+    else => return state.read_file(state.released_file(key, "leeds", "a"), 0, 9).utf8_lossy()
+  }
+
+  "OK"
+}
+
+test "a planner gets the same replies as it would with the server to itself" (seed: u64) {
+  var rng = random.new(seed), together = State {}, alone = State {}
+  for _ in 0..150 {
+    (step, pick) = (rng.below(11), rng.below(3))
+    name = Name(["one", "two", "three"][pick])
+    contents = ["pears", "figs", "bears"][if rng.below(6) == 0 { rng.below(3) } else { pick }]
+    if rng.below(2) == 0 {
+      _ = outcome(() => take_step(edit together, "anna", step, name, contents.upper_ascii()))
+    } else {
+      expect outcome(() => take_step(edit together, "ann", step, name, contents))
+        == outcome(() => take_step(edit alone, "ann", step, name, contents))
+    }
+  }
 }
