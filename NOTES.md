@@ -26,6 +26,7 @@
 - An empty file is verified at submission, without asking its warehouse. One with any other SHA-256 than the empty file's is a `bad_request`.
 - A job never expires. One that needs a warehouse that has been removed from `--links` gets no credit, and waits as `offline`.
 - Time that the server is down counts toward a job's limit. Setting the machine's clock back doesn't undo any waiting, though up to an interval of it goes uncounted. Setting it forward counts as waiting.
+- `server_down` lasts from a run's last saved change until the next run's first interval. If jobs are waiting and the disk is full at startup, intervals don't begin until there's room.
 - A waiting job's times in `STATUS` can be one interval old. An account never names another job.
 - A planner is disconnected after a minute without a request, unless it's in `WAIT`. Closing its sending side ends a `WAIT`. A warehouse may be silent for any time between answers, and for a minute in the middle of one.
 - If a job is deleted or the disk fails during a `FETCH`, the connection may end before `size` bytes have been sent.

@@ -32,7 +32,12 @@ Options is cli.Cli { listen as "--listen", links as "--links" }
 
 fn serve(address: net.Address, setup: Setup) {
   // The server still starts on a full disk, so that planners can fetch and delete their jobs.
-  state.charge_for_outage() catch e { Log.line("can't add the outage to jobs' accounts: {e}") }
+  outage = database.state().outage()
+  var is_charged = true
+  outage.charge() catch e {
+    Log.line("can't add the outage to jobs' accounts yet: {e}")
+    is_charged = false
+  }
 
   has_listened = listener.serve(
     address.host,
@@ -41,7 +46,12 @@ fn serve(address: net.Address, setup: Setup) {
     port => Console.line("listening on {address.line_with_port(port)}"),
     connection => talk.handle_connection(edit connection, setup),
     talk.send_goodbye,
-    background: () => { _ = tasks.all(() => pacer.run(setup.links), sweeper.run) },
+    background: () => {
+      _ = tasks.all(() => {
+        if not is_charged { pacer.charge_when_possible(outage, setup.links) }
+        pacer.run(setup.links)
+      }, sweeper.run)
+    },
   )
   if not has_listened { tasks.quit(1) }
 }

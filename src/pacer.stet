@@ -5,8 +5,17 @@ import ./account { Cause }
 import ./credits { Credits }
 import ./links { Links }
 import ./round
-import ./state { database, JobNumber, State }
+import ./state { database, JobNumber, Outage, State }
 import ./warehouse
+
+// Tries again in each interval until the outage is in the jobs' accounts, or the server stops. No
+// upload could be saved meanwhile either.
+pub fn charge_when_possible(outage: Outage, links: Links) {
+  while tasks.sleep(links.interval()) is :woke {
+    outage.charge() catch _ { continue }
+    return
+  }
+}
 
 // A whole interval passes before each round, so no stretch of that length has two of them. That
 // holds across a restart, and after a late round, which is never made up for.
@@ -25,7 +34,7 @@ pub fn run(links: Links) {
 
     // Even with no new causes, this saves the time, which is where an outage would be counted from.
     causes = new_causes else continue
-    state.change(saved => saved.change_causes(causes)) catch e {
+    state.change(saved => saved.change_causes(causes, copy saved.now)) catch e {
       if not is_failing and not tasks.is_canceled() { Log.line("can't update jobs' accounts: {e}") }
       is_failing = true
       continue

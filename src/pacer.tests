@@ -100,6 +100,33 @@ test "an account includes the time that the server was down, and the upload resu
   })
 }
 
+test "an outage is still put down to the server if the disk is full when it starts again" {
+  with_ann(() => {
+    submit("monday", [("leeds", "a", 400)])
+    _ = upload("leeds", 1500ms)
+    kill()
+    wait(57s)
+    set_disk_fault(:full)
+    start([])
+    wait(2500ms)
+    set_disk_fault(:ok)
+    wait(5s)  // The store takes a while to try the disk again.
+
+    close("ann")
+    sign_in("ann")
+    submit("tuesday", [("leeds", "b", 1)])
+    _ = upload("leeds", 5s)
+    expect status("ann", "monday") == "status released"
+    expect delays("monday") == [
+      "62s server_down",
+      "3s offline leeds",
+      "2s bottleneck uplink leeds",
+      "1s behind uplink leeds",
+    ]
+    expect not ask("ann", "STATUS tuesday").contains("server_down")
+  })
+}
+
 test "whatever the order of events, no interval's credit is over a limit, and every job is released" {
   with_ann(() => {
     submit("one", [("leeds", "a", 170), ("york", "b", 130), ("hull", "c", 7)])

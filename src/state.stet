@@ -320,22 +320,27 @@ pub fn State.report_missing(edit self, number: JobNumber, file: Size) {
 
 // ## Accounts
 
-pub fn State.change_causes(edit self, causes: Map<JobNumber, Cause>) {
+// Each job's new cause applies from `since`.
+pub fn State.change_causes(edit self, causes: Map<JobNumber, Cause>, since: Size) {
   claim if (old self).is_valid() { @is_valid() and @keeps_released_files(old self) }
 
-  now = @now
   for number, cause in causes {
-    _ = @jobs.update(number, job => job.change_cause(cause, now))
+    _ = @jobs.update(number, job => job.change_cause(cause, since))
   }
 }
 
-// Call this at startup, before any other change. It leaves the clock where the last run did, so
-// that all the time since then is charged to the outage.
-pub fn charge_for_outage() {
-  database.change(rules.no_caller(), (state, _) => {
-    waiting = state.jobs.all_by(it => it.waiting).keys()
-    state.change_causes(Map.of(waiting, number => (number, Cause.server_down)))
-  })
+// The jobs that the last run left waiting, and where it left the clock.
+pub type Outage { jobs: List<JobNumber>, since: Size }
+
+// Call this at startup, before any change.
+pub fn State.outage(self) -> Outage {
+  Outage { jobs: @jobs.all_by(it => it.waiting).keys(), since: @now }
+}
+
+// This has to succeed before the first round, and is safe to repeat until then.
+pub fn Outage.charge(self) {
+  if @jobs.is_empty() { return }
+  change(state => state.change_causes(Map.of(@jobs, number => (number, Cause.server_down)), @since))
 }
 
 // ## Discarded copies
