@@ -29,7 +29,7 @@ pub Job is store.Row
 pub Job is Equal
 
 pub fn Job.new(planner: Str, name: Name, manifest: Manifest, now: Size) -> Job {
-  claim result.planner == planner and result.name == name
+  claim result.is_for(planner, name, manifest) and result.submitted_at() == now
   claim every transfer in result.transfers { transfer.has_taken([]) and transfer.bad_copies == 0 }
 
   transfers = manifest.entries.map(entry => Transfer(entry, now))
@@ -43,6 +43,15 @@ pub fn Job.new(planner: Str, name: Name, manifest: Manifest, now: Size) -> Job {
     ended_at: if is_complete { now } else { none },
     account: Account(now),
   }
+}
+
+// Whether the job is just what the planner asked for.
+pub spec fn Job.is_for(self, planner: Str, name: Str, manifest: Manifest) -> Bool {
+  @planner == planner
+    and @name == name
+    and @wait_limit_ms == manifest.wait_limit_ms
+    and @transfers.size == manifest.entries.size
+    and every file in 0..@transfers.size { @transfers[file].entry == manifest.entries[file] }
 }
 
 pub fn Job.manifest(self) -> Manifest {

@@ -149,6 +149,13 @@ pub fn State.job(self, number: JobNumber) -> Job { @jobs.get(number) else fail R
 
 // Submitting the same job again changes nothing, so it's safe to retry.
 pub fn State.submit(edit self, key: JobKey, manifest: Manifest, quota: Size) {
+  // A job that's accepted is stored with the files and the limit that were given.
+  claim if succeeds {
+    any number: JobNumber {
+      @jobs.row(number) is some(job) and job.is_for(key.0, key.1, manifest)
+    }
+  }
+
   claim @changes_only_jobs_of(key.0, old self)
   claim if (old self).is_valid() { @is_valid() and @keeps_released_files(old self) }
 
