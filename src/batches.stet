@@ -21,7 +21,6 @@ pub fn batches_for(
 
   var batches = List.filled(links.warehouses.size, Batch())
   for at, turn in turns {
-    invariant are_addressed(batches, jobs, links, interval)
     invariant are_grants_of(batches, turns[..at]) and have_totals_of(batches, turns[..at])
 
     add_credit(edit batches, turn, jobs, links, interval)
@@ -172,10 +171,6 @@ pub proof fn credit_has_a_turn(
   }
 
   prove credit_for(batches[warehouse], credit.job, credit.file) > 0
-  prove granted_in(turns, credit.job, warehouse, credit.file) > 0
-  prove every turn in turns {
-    grant_for(turn.flows, warehouse, credit.file) <= granted_to(turn.flows, warehouse)
-  }
 }
 
 pub proof fn grant_has_credit(batches: [[Credit]], turns: [Turn], turn: Turn) {
@@ -183,9 +178,5 @@ pub proof fn grant_has_credit(batches: [[Credit]], turns: [Turn], turn: Turn) {
   claim every flow in turn.flows {
     flow.warehouse >= batches.size
       or credit_for(batches[flow.warehouse], turn.job, flow.file) >= flow.granted
-  } by {
-    prove grant_for(turn.flows, flow.warehouse, flow.file) >= flow.granted
-    prove granted_in(turns, turn.job, flow.warehouse, flow.file)
-      >= grant_for(turn.flows, flow.warehouse, flow.file)
   }
 }

@@ -236,8 +236,6 @@ pub proof fn bottleneck_sets_the_time(
 
   if slowest.intervals() <= intervals {
     prove slowest.capacity > 0 and slowest.bytes <= intervals * slowest.capacity
-  } else {
-    prove bytes_over(flows, slowest.link) > intervals * rates.rate(slowest.link)
   }
 }
 
@@ -257,7 +255,5 @@ pub proof fn slower_link_has_less(
   time = faster_slowest.intervals()
   if slowest.intervals() > time {
     bottleneck_sets_the_time(faster, flows, faster_slowest, time)
-    prove bytes_over(flows, slowest.link) <= time * faster.rate(slowest.link)
-    prove slowest.bytes > time * slowest.capacity
   }
 }

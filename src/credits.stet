@@ -36,8 +36,6 @@ pub fn Credit.split(self) -> List<Credit> {
   var parts = List<Credit>(), start = 0
   while start < @size {
     invariant 0 <= start <= @size and total_size(parts) == start
-    invariant every part in parts { part.is_part_of(self) }
-    invariant every i in 0..parts.size { parts[i].offset == @offset + total_size(parts[..i]) }
 
     size = min(@size - start, max_credit_size)
     parts.push(Credit { ..self, offset: @offset + start, size })

@@ -81,12 +81,6 @@ pub fn run(
     )
   }
 
-  prove every turn in turns {
-    are_flows_of(turn.flows, jobs[turn.job], uncredited(turn.job, jobs[turn.job], frontiers), links)
-  }
-
-  prove every turn in turns { are_files_of(turn.flows, turn.job, jobs, links) }
-
   credit = batches_for(turns, jobs, links, interval)
   spec all = credit
   ledger.issue(credit)

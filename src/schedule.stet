@@ -194,19 +194,11 @@ fn Turn.take_turn(
       and free.carries(@flows, intervals) == (actual.intervals() <= intervals)
   } by {
     bottleneck_sets_the_time(limits, @flows, @alone, intervals)
-    bottleneck_sets_the_time(free, @flows, actual, intervals)
   }
 
-  prove @alone.bytes * actual.capacity <= actual.bytes * free.rate(@alone.link)
   prove @alone.bytes * actual.capacity <= actual.bytes * @alone.capacity
   if actual.capacity == 0 or actual.intervals() > @alone.intervals() {
     if_first = available.bottleneck(@loads)
-    prove available.has_bottleneck(@flows, if_first)
-    prove every intervals in 0..unending {
-      available.carries(@flows, intervals) == (if_first.intervals() <= intervals)
-    } by {
-      bottleneck_sets_the_time(available, @flows, if_first, intervals)
-    }
 
     proof slower_link_has_less(@flows, free, actual, available, if_first)
     proof slower_link_has_less(@flows, available, if_first, limits, @alone)

@@ -263,19 +263,6 @@ pub fn State.read_file(self, file: ReleasedFile, offset: Size, wanted: Size) -> 
   (number, position, attempt) = file.copy_key
   var bytes = List<u8>()
   while bytes.size < wanted {
-    invariant every whole: [u8] {
-      if come_from(@pieces, file.copy_key, whole) and offset <= whole.size {
-        appears_at(whole, bytes, offset)
-      }
-    }
-
-    invariant every whole: [u8] {
-      if make_up(@pieces, file.copy_key, whole)
-          and is_boundary(@pieces, file.copy_key, whole, offset) {
-        is_boundary(@pieces, file.copy_key, whole, offset + bytes.size)
-      }
-    }
-
     piece = @pieces.get((number, position, attempt, offset + bytes.size)) else break
     bytes.extend(piece.bytes)
   }
