@@ -1,10 +1,10 @@
 // Works out what each waiting job has yet to be given credit for.
-import ./capacity { are_same_files, bytes_from, bytes_over, Capacity, Flow }
+import ./capacity { bytes_from, bytes_over, Capacity, Flow }
 import ./credits { Ledger }
 import ./job { Job }
 import ./links { Links }
 import ./manifest { FileSize }
-import ./schedule { Demand }
+import ./schedule { Demand, Turn }
 import ./state { JobNumber }
 
 // For each job and file that has open credit, the offset at which that ends.
@@ -145,15 +145,27 @@ spec fn are_flows_so_far(flows: [Flow], job: Job, left: [Int], links: Links, cou
     }
 }
 
-pub proof fn same_files_are_flows_of(
+// Whether the flows are just what a waiting job has yet to be given credit for.
+pub spec fn is_for_needs(
+  number: JobNumber,
   flows: [Flow],
-  others: [Flow],
-  job: Job,
-  left: [Int],
+  jobs: Map<JobNumber, Job>,
+  frontiers: Frontiers,
+  links: Links,
+) -> Bool {
+  jobs.get(number) is some(job)
+    and are_flows_of(flows, job, uncredited(number, job, frontiers), links)
+}
+
+pub proof fn same_files_meet_needs(
+  turn: Turn,
+  demand: Demand,
+  jobs: Map<JobNumber, Job>,
+  frontiers: Frontiers,
   links: Links,
 ) {
-  require are_same_files(flows, others), are_flows_of(others, job, left, links)
-  claim are_flows_of(flows, job, left, links)
+  require turn.serves(demand), is_for_needs(demand.job, demand.flows, jobs, frontiers, links)
+  claim is_for_needs(turn.job, turn.flows, jobs, frontiers, links)
 }
 
 // Whether these are the operator's limits.

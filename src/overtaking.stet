@@ -1,20 +1,49 @@
 // What it means for a warehouse's credit not to overtake an overdue job, and why the schedule's own
 // rule makes that so. Only proofs use this file.
+import ./account { Cause }
 import ./batches { are_grants_of, credit_for, credit_has_a_turn, grant_has_credit }
 import ./capacity { bottleneck_sets_the_time, granted_to, unending, Capacity }
 import ./credits { Credit }
 import ./job { Job }
 import ./links { Links }
-import ./needs { are_flows_of, are_limits_of, could_finish_in, limits_carry_flows }
+import ./needs {
+  are_flows_of, are_limits_of, can_be_served, could_finish_in, is_for_needs, limits_carry_flows,
+  uncredited, Frontiers,
+}
 import ./schedule { has_no_overtaking, is_in_order, Turn }
 import ./state { JobNumber }
 
+// Whether no job that has reached its limit is overtaken, unless it needs a warehouse that has been
+// removed. A job counts as on pace only if its account is told so.
+pub spec fn respects_limits_on_waiting(
+  batches: [[Credit]],
+  causes: Map<JobNumber, Cause>,
+  jobs: Map<JobNumber, Job>,
+  frontiers: Frontiers,
+  links: Links,
+  now: Int,
+) -> Bool {
+  every number, job in jobs {
+    left = uncredited(number, job, frontiers)
+    if now >= deadline(job) and can_be_served(job, left, links) {
+      is_not_overtaken(
+        number,
+        left,
+        causes.get(number) is some(:bottleneck(_)),
+        batches,
+        jobs,
+        links,
+      )
+    }
+  }
+}
+
 // When the job reaches its limit on waiting.
-pub spec fn deadline(job: Job) -> Int { job.submitted_at() + job.wait_limit_ms }
+spec fn deadline(job: Job) -> Int { job.submitted_at() + job.wait_limit_ms }
 
 // Whether the credit is for a job that reaches its limit after this one does, or at the same time
 // but arrived later. If this job is overdue, that includes every job that isn't.
-pub spec fn is_for_later_job(credit: Credit, number: JobNumber, jobs: Map<JobNumber, Job>) -> Bool {
+spec fn is_for_later_job(credit: Credit, number: JobNumber, jobs: Map<JobNumber, Job>) -> Bool {
   jobs.get(number) is some(job)
     and jobs.get(credit.job) is some(other)
     and (deadline(job) < deadline(other)
@@ -23,7 +52,7 @@ pub spec fn is_for_later_job(credit: Credit, number: JobNumber, jobs: Map<JobNum
 
 // Whether each of the job's files at this warehouse has credit for all that's `left` of it, or, if
 // the job is on pace, for enough to finish as soon as the job could with every link to itself.
-pub spec fn has_enough(
+spec fn has_enough(
   number: JobNumber,
   job: Job,
   left: [Int],
@@ -43,7 +72,7 @@ pub spec fn has_enough(
 }
 
 // Whether each warehouse that has credit for a later job has enough for this one.
-pub spec fn is_not_overtaken(
+spec fn is_not_overtaken(
   number: JobNumber,
   left: [Int],
   is_on_pace: Bool,
@@ -58,6 +87,8 @@ pub spec fn is_not_overtaken(
   }
 }
 
+// ## The proof
+
 // Whether the turn is overdue from its job's limit on.
 pub spec fn is_timed_right(turn: Turn, jobs: Map<JobNumber, Job>, now: Int) -> Bool {
   jobs.get(turn.job) is some(job) and match turn.overdue_since {
@@ -66,7 +97,76 @@ pub spec fn is_timed_right(turn: Turn, jobs: Map<JobNumber, Job>, now: Int) -> B
   }
 }
 
-pub proof fn overdue_turn_is_not_overtaken(
+// Whether each job's cause says that it's on pace just if its turn does.
+pub spec fn are_paces_of(causes: Map<JobNumber, Cause>, turns: [Turn]) -> Bool {
+  every turn in turns {
+    any same in turns {
+      same.job == turn.job
+        and (same.constraint is :bottleneck(_)) == (causes.get(turn.job) is some(:bottleneck(_)))
+    }
+  }
+}
+
+pub proof fn no_job_is_overtaken(
+  turns: [Turn],
+  causes: Map<JobNumber, Cause>,
+  batches: [[Credit]],
+  jobs: Map<JobNumber, Job>,
+  frontiers: Frontiers,
+  limits: Capacity,
+  links: Links,
+  now: Int,
+) {
+  require is_in_order(turns),
+    has_no_overtaking(turns),
+    are_paces_of(causes, turns),
+    are_limits_of(limits, links)
+  require every turn in turns {
+    is_timed_right(turn, jobs, now)
+      and is_for_needs(turn.job, turn.flows, jobs, frontiers, links)
+      and limits.has_bottleneck(turn.flows, turn.alone)
+  }
+
+  require every number, job in jobs {
+    left = uncredited(number, job, frontiers)
+    if can_be_served(job, left, links) and left.any(bytes => bytes != 0) {
+      any turn in turns { turn.job == number }
+    }
+  }
+
+  require are_grants_of(batches, turns), batches.size == links.warehouses.size
+  require every batch in batches {
+    every credit in batch { credit.size > 0 }
+  }
+
+  claim respects_limits_on_waiting(batches, causes, jobs, frontiers, links, now)
+
+  prove every number, job in jobs {
+    if now >= deadline(job) and can_be_served(job, uncredited(number, job, frontiers), links) {
+      is_not_overtaken(
+        number,
+        uncredited(number, job, frontiers),
+        causes.get(number) is some(:bottleneck(_)),
+        batches,
+        jobs,
+        links,
+      )
+    }
+  } by {
+    left = uncredited(number, job, frontiers)
+    is_on_pace = causes.get(number) is some(:bottleneck(_))
+    match turns.find_where(
+      turn => turn.job == number and (turn.constraint is :bottleneck(_)) == is_on_pace
+    ) {
+      some(at) => overdue_turn_is_not_overtaken(turns, at, left, batches, jobs, limits, links, now)
+      none => {
+        prove every bytes in left { bytes == 0 }
+      }
+    }
+  }
+}
+
+proof fn overdue_turn_is_not_overtaken(
   turns: [Turn],
   first: Size,
   left: [Int],

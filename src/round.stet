@@ -6,10 +6,10 @@ import ./capacity { Capacity, Link }
 import ./credits { total_size, Credit, Ledger }
 import ./job { Job }
 import ./links { Links }
-import ./needs {
-  are_flows_of, can_be_served, demands_of, find_frontiers, same_files_are_flows_of, uncredited,
+import ./needs { demands_of, find_frontiers, is_for_needs, same_files_meet_needs }
+import ./overtaking {
+  is_timed_right, no_job_is_overtaken, are_paces_of, respects_limits_on_waiting,
 }
-import ./overtaking { deadline, is_not_overtaken, is_timed_right, overdue_turn_is_not_overtaken }
 import ./schedule { Constraint, Turn }
 import ./state { JobNumber }
 
@@ -38,13 +38,14 @@ pub fn run(
 
   // **No overtaking.** Once a job has reached its limit, a later one only gets credit at a
   // warehouse where it has enough. It counts as on pace only if its account is told so.
-  claim every number, job in jobs {
-    left = uncredited(number, job, find_frontiers(old ledger, jobs))
-    is_on_pace = result.get(number) is some(:bottleneck(_))
-    if now >= deadline(job) and can_be_served(job, left, links) {
-      is_not_overtaken(number, left, is_on_pace, issued(old ledger, ledger, links), jobs, links)
-    }
-  }
+  claim respects_limits_on_waiting(
+    issued(old ledger, ledger, links),
+    result,
+    jobs,
+    find_frontiers(old ledger, jobs),
+    links,
+    now,
+  )
 
   limits = Capacity {
     server: links.server_limit,
@@ -59,62 +60,28 @@ pub fn run(
   frontiers = find_frontiers(ledger, jobs)
   demands = demands_of(jobs, frontiers, links, now)
   turns = schedule.plan(limits, available, demands)
+
+  // Each turn is for just what its job needs.
   prove every turn in turns { is_timed_right(turn, jobs, now) }
   prove every turn in turns {
     every demand in demands {
-      if turn.serves(demand) {
-        are_flows_of(
-          turn.flows,
-          jobs[turn.job],
-          uncredited(turn.job, jobs[turn.job], frontiers),
-          links,
-        )
-      }
+      if turn.serves(demand) { is_for_needs(turn.job, turn.flows, jobs, frontiers, links) }
     }
   } by {
-    same_files_are_flows_of(
-      turn.flows,
-      demand.flows,
-      jobs[turn.job],
-      uncredited(turn.job, jobs[turn.job], frontiers),
-      links,
-    )
+    same_files_meet_needs(turn, demand, jobs, frontiers, links)
   }
 
   credit = batches_for(turns, jobs, links, interval)
   spec all = credit
   ledger.issue(credit)
-  prove every warehouse in 0..all.size {
-    total_size(all[warehouse]) <= available.uplinks[warehouse]
-  }
 
+  // The ledger has gained just that credit, which keeps the schedule's rules.
+  prove every at in 0..all.size { total_size(all[at]) <= available.uplinks[at] }
   prove issued(old ledger, ledger, links) == all
 
-  prove every at, turn in turns {
-    if turn.overdue_since is not none {
-      is_not_overtaken(
-        turn.job,
-        uncredited(turn.job, jobs[turn.job], frontiers),
-        turn.constraint is :bottleneck(_),
-        all,
-        jobs,
-        links,
-      )
-    }
-  } by {
-    overdue_turn_is_not_overtaken(
-      turns,
-      at,
-      uncredited(turn.job, jobs[turn.job], frontiers),
-      all,
-      jobs,
-      limits,
-      links,
-      now,
-    )
-  }
-
-  causes_of(turns, jobs, ledger, links)
+  causes = causes_of(turns, jobs, ledger, links)
+  proof no_job_is_overtaken(turns, causes, all, jobs, frontiers, limits, links, now)
+  causes
 }
 
 fn causes_of(
@@ -124,12 +91,7 @@ fn causes_of(
   links: Links,
 ) -> Map<JobNumber, Cause> {
   claim every number, _ in jobs { result.has(number) }
-  claim every turn in turns {
-    any same in turns {
-      same.job == turn.job
-        and (same.constraint is :bottleneck(_)) == (result.get(turn.job) is some(:bottleneck(_)))
-    }
-  }
+  claim are_paces_of(result, turns)
 
   var causes = Map<JobNumber, Cause>()
   for turn in turns { causes[turn.job] = cause_of(turn.constraint, ledger, links) }

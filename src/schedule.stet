@@ -199,7 +199,6 @@ fn Turn.take_turn(
   prove @alone.bytes * actual.capacity <= actual.bytes * @alone.capacity
   if actual.capacity == 0 or actual.intervals() > @alone.intervals() {
     if_first = available.bottleneck(@loads)
-
     proof slower_link_has_less(@flows, free, actual, available, if_first)
     proof slower_link_has_less(@flows, available, if_first, limits, @alone)
     @constraint = if actual.intervals() > if_first.intervals() {
