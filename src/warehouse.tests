@@ -1,5 +1,5 @@
 import tasks
-import server/scenarios { close, wait, write_bytes }
+import server/scenarios { close, set_disk_fault, wait, write_bytes }
 import ./clients { ask, exchange, hello, sign_in, sizes, status, submission, upload, with_server }
 
 with scenarios
@@ -104,5 +104,16 @@ test "a warehouse stays connected while there's nothing to send" {
     sign_in("ann")
     expect ask("ann", submission("monday", [("leeds", "a", 4)])) == "OK"
     expect sizes(exchange("leeds", ""), "a") == [4]
+  })
+}
+
+test "bytes that are waiting for a slow disk aren't asked for again" {
+  with_job([("leeds", "a", 450)], () => {
+    // At 950 ms, an answer is still being saved when the next interval begins.
+    set_disk_fault(:slow(each(300ms, 950ms, 1300ms)))
+    asked = upload("leeds", 12s)
+    set_disk_fault(:ok)
+    expect asked.map(credit => Int(credit.offset)) == [0, 100, 200, 300, 400]
+    expect status("ann", "monday") == "status released"
   })
 }
