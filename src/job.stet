@@ -58,8 +58,13 @@ pub fn Job.manifest(self) -> Manifest {
   Manifest { wait_limit_ms: @wait_limit_ms, entries: @transfers.map(transfer => transfer.entry) }
 }
 
+// A job that has been released or has failed never changes, and a waiting one keeps its terms.
+pub fn Job.may_become(self, later: Job) -> Bool {
+  later == self or (@status is :waiting and later.has_terms_of(self))
+}
+
 // Whether the two have the same planner, name, files, limit and time of submission.
-pub fn Job.has_terms_of(self, other: Job) -> Bool {
+fn Job.has_terms_of(self, other: Job) -> Bool {
   @planner == other.planner
     and @name == other.name
     and @wait_limit_ms == other.wait_limit_ms

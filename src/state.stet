@@ -75,36 +75,30 @@ pub State is saved_state.Stored {
     kept_clock = tx.keeps_rule("the clock never goes back", after.now >= before.now)
     proved require kept_clock
 
-    // It may still be deleted.
-    ended_is_final = after.jobs.all_changes(before.jobs, (_, was, job) => {
-      job is none or was is none or was?.status == :waiting
-    })
-
-    kept_ended =
-      tx.keeps_rule("a job that has been released or has failed never changes", ended_is_final)
-    proved require kept_ended
-
-    terms_are_fixed = after.jobs.all_changes(before.jobs, (_, was, job) => match (was, job) {
-      (some(earlier), some(later)) => later.has_terms_of(earlier)
-      else => true
-    })
-
-    kept_terms = tx.keeps_rule("a job keeps its planner, name, files and limit", terms_are_fixed)
-    proved require kept_terms
-
-    // Open credit and unswept pieces refer to a job by its number, and can outlive it.
-    numbers_are_new = after.jobs_submitted >= before.jobs_submitted
-      and after.jobs.all_changes(before.jobs, (number, was, _) => {
-        was is not none or before.jobs_submitted < number <= after.jobs_submitted
-      })
-
-    kept_numbers = tx.keeps_rule("a job's number is never used again", numbers_are_new)
-    proved require kept_numbers
-
-    // **Saved files.** These would be too slow to check as the server runs, so they're only proved.
+    // These are only proved, since checking them as the server runs would slow every upload.
     if not tx.skips_proof {
+      proved require after.keeps_jobs(before)
+      proved require after.reuses_no_number(before)
       proved require if before.is_valid() { after.is_valid() }
       proved require if before.is_valid() { after.keeps_released_files(before) }
+    }
+  }
+}
+
+// A job may be deleted at any time, but otherwise only changes as `may_become` allows.
+spec fn State.keeps_jobs(self, before: State) -> Bool {
+  every number: JobNumber {
+    if before.jobs.row(number) is some(was) and @jobs.row(number) is some(job) {
+      was.may_become(job)
+    }
+  }
+}
+
+// Open credit and unswept pieces refer to a job by its number, and can outlive it.
+spec fn State.reuses_no_number(self, before: State) -> Bool {
+  @jobs_submitted >= before.jobs_submitted and every number: JobNumber {
+    if before.jobs.row(number) is none and @jobs.row(number) is not none {
+      before.jobs_submitted < number <= @jobs_submitted
     }
   }
 }

@@ -82,57 +82,43 @@ test "sweeping removes bad copies and deleted jobs' files, and nothing else" {
 
 // ## The rules
 
-// Makes an edit to a state in which job 1 is released, 2 has failed, 3 is waiting and 4 has been
-// deleted. Returns the rule that it breaks.
-fn rule_broken_by(make_edit: fn(edit State)) -> Text? {
-  var before = State { now: 10 }
-  for name in ["one", "two", "three", "four"] {
-    before.submit(("ann", Name(name)), manifest_of("pears"), 100)
-  }
-
-  before.receive(1, 0, 0, "pears")
-  before.report_missing(2, 0)
-  before.delete(("ann", "four"))
-
-  var after = copy before, tx = saved_state.fake_tx("", Moment.epoch())
-  make_edit(edit after)
-  saved_state.run_rules(before, after, edit tx)
-  tx.broken_rule.map(broken => "{broken}")
+test "the rules refuse to turn the clock back" {
+  (now, is_allowed) = each((9, false), (10, true), (11, true))
+  var tx = saved_state.fake_tx("", Moment.epoch())
+  saved_state.run_rules(State { now: 10 }, State { now }, edit tx)
+  expect (tx.broken_rule is none) == is_allowed
 }
 
 fn new_job(name: Name, manifest: Manifest = manifest_of("pears")) -> Job {
   Job("ann", name, manifest, 10)
 }
 
-test "the rules allow a job to be added, filled or deleted" {
-  expect rule_broken_by(state => state.submit(("bo", "one"), manifest_of(""), 100)) is none
-  expect rule_broken_by(state => state.receive(3, 0, 0, each("pe", "pears", "bears"))) is none
-  expect rule_broken_by(state => state.delete(("ann", each("one", "two", "three")))) is none
+test "a waiting job may be filled, released or failed" {
+  var job = new_job("one")
+  job.receive(0, each("pe", "pears", "bears"), 20)
+  if job.status is :waiting and each(true, false) { job.give_up(:missing, 0, 30) }
+  expect new_job("one").may_become(job) and job.may_become(job)
 }
 
-test "the rules refuse to reopen a job that has ended" {
-  (number, name) = each((1, Name("one")), (2, Name("two")))
-  expect rule_broken_by(state => state.jobs.put(number, new_job(name)))
-    == "a job that has been released or has failed never changes"
+test "a job that has ended may not be reopened, or end in another way" {
+  var released = new_job("one"), later = new_job("one"), failed = new_job("one")
+  released.receive(0, "pears", 20)
+  later.receive(0, "pears", 21)
+  failed.give_up(:missing, 0, 20)
+  expect not released.may_become(each(new_job("one"), later, failed))
+  expect not failed.may_become(each(new_job("one"), released))
 }
 
-test "the rules refuse to change what a job is for" {
-  job = each(
-    new_job("other"),
-    new_job("three", manifest_of("bears")),
-    new_job("three", Manifest { ..manifest_of("pears"), wait_limit_ms: 51 }),
-    Job("bo", "three", manifest_of("pears"), 10),
-    Job("ann", "three", manifest_of("pears"), 11),
+test "a job may not change what it's for" {
+  expect not new_job("one").may_become(
+    each(
+      new_job("other"),
+      new_job("one", manifest_of("bears")),
+      new_job("one", Manifest { ..manifest_of("pears"), wait_limit_ms: 51 }),
+      Job("bo", "one", manifest_of("pears"), 10),
+      Job("ann", "one", manifest_of("pears"), 11),
+    )
   )
-  expect rule_broken_by(state => state.jobs.put(3, job))
-    == "a job keeps its planner, name, files and limit"
-}
-
-test "the rules refuse to use a number again, or to turn the clock back" {
-  reused = "a job's number is never used again"
-  expect rule_broken_by(state => state.jobs.put(each(4, 5), new_job("five"))) == reused
-  expect rule_broken_by(state => state.jobs_submitted = 3) == reused
-  expect rule_broken_by(state => state.now = 9) == "the clock never goes back"
 }
 
 // ## Privacy
