@@ -66,6 +66,12 @@ data Line {
 }
 
 pub type Ledger { lines: Table<Size, Line> = Table(), sessions_begun: Int = 0 }
+  // Only `issue` adds to the credit that's waiting to be sent.
+  claim every method except [issue, visit_tables] {
+    every warehouse: Size {
+      @unsent(warehouse).size == 0 or @unsent(warehouse) == (old self).unsent(warehouse)
+    }
+  }
 
 pub shared port Credits = SharedState<Ledger>
 
