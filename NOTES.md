@@ -16,6 +16,7 @@
 
 ## Other rules
 - Jobs whose bottlenecks take the same number of intervals go by the bytes that they have left, and then by arrival. Jobs that become overdue at the same moment go by arrival.
+- Of links that take a job equally long, its account names the warehouse of the earliest file, and the server's link last.
 - Paces are rounded up to whole bytes, so a tiny file can finish early.
 - A job that can't move on one link, because its warehouse is offline or earlier jobs fill it, gets only what no other job needs for its pace, until it's overdue.
 - Intervals are at least their length apart, and a late one isn't made up for. The first is one interval after startup, and their numbers start again then.
@@ -27,6 +28,6 @@
 - A job never expires. One that needs a warehouse that has been removed from `--links` gets no credit, and waits as `offline`.
 - Time that the server is down counts toward a job's limit. Setting the machine's clock back doesn't undo any waiting, though up to an interval of it goes uncounted. Setting it forward counts as waiting.
 - `server_down` lasts from a run's last saved change until the next run's first interval. If jobs are waiting and the disk is full at startup, intervals don't begin until there's room.
-- A waiting job's times in `STATUS` can be one interval old. An account never names another job.
+- A waiting job's times in `STATUS` can be one interval old. An account never names another job, and no reply depends on another planner's job names, file names or contents. Its times do show when others were using the server.
 - A planner is disconnected after a minute without a request, unless it's in `WAIT`. Closing its sending side ends a `WAIT`. A warehouse may be silent for any time between answers, and for a minute in the middle of one.
 - If a job is deleted or the disk fails during a `FETCH`, the connection may end before `size` bytes have been sent.

@@ -67,12 +67,49 @@ The server sends `CREDIT interval file offset size`, for at most 512 KiB. The wa
 - `MISSING file offset size`, which fails the job
 
 ## What's proved
-- **Limits.** An interval's schedule never grants more than a warehouse has room for, or than the server does, and a warehouse's room is never over its limit.
-- **Release.** A job is released exactly when all of its files are verified. A file that isn't empty is verified exactly when the bytes taken in for it have the planner's size and SHA-256.
-- **No overtaking.** A waiting job is overdue exactly from its limit on. The schedule puts overdue jobs first, in the order that they became overdue. A later job gets credit at a warehouse only if each overdue job ahead of it has enough there: credit for all of its bytes, or, if nothing is holding it up, enough to finish as soon as it could alone.
-- **Pacing.** The other jobs are in order of their bottlenecks, counted in whole intervals. Given a job's load on each link, its bottleneck is the link that takes longest, and a file's pace is the least that keeps up with that.
-- **Accounts.** A job's delays add up to exactly the time that it has waited.
+Each interval has a *round*, which finds what the waiting jobs need, has that scheduled, and issues the credit. The proofs take the store's word for what its tables do.
 
-The rest is only tested. That includes working out each job's loads and its time alone, passing the jobs and limits to the schedule, that files get their pace and spare capacity is handed out, turning grants into `CREDIT` lines, spacing the intervals, and which cause a delay is put down to. So are sign-in, quotas, that `FETCH` returns the bytes that were verified, and surviving crashes, power failures and disk faults.
+**Limits** ([round.stet](src/round.stet), [warehouse.stet](src/warehouse.stet))
+- A round's credit is within each warehouse's limit, and all of it together is within the server's. Nothing else issues credit.
+- A credit asks for at most 512 KiB of a waiting job's file, from the warehouse that has it.
+- Two rounds' credit never waits to be sent together. The task that sends credit writes just the `CREDIT` lines for what was issued, and writes them once.
+- *Only tested:* that rounds are a whole interval apart, that the limits are the ones in `--links`, and that a connection is the warehouse that signed in.
 
-That an empty file has the right SHA-256, and that the clock for waits never goes back, are checked at run time.
+**No overtaking** ([overtaking.stet](src/overtaking.stet))
+- Once a job has reached its limit, a job that reaches its own later only gets credit at a warehouse where the first has enough. That's credit for all of its bytes there, or, if its account says `bottleneck`, enough to finish as soon as it could alone.
+- That leaves out a job that needs a warehouse which has been removed from `--links`.
+- The clock for waits never goes back.
+- *Only tested:* finding which bytes already have credit, and that the clock keeps up with the machine's.
+
+**Order and pacing** ([schedule.stet](src/schedule.stet), [needs.stet](src/needs.stet), [batches.stet](src/batches.stet))
+- Overdue jobs go first, in the order that they became overdue. No other job goes before one that could finish alone in fewer intervals, given their files and the limits.
+- A job that isn't held up gets no more for each file than keeps pace with its bottleneck. Where it gets too little to finish on time, no later job gets a byte.
+- A job only goes without credit that would help it if that warehouse's room, or the server's link, is used up.
+- The schedule is given just the bytes that each job has no credit for, and each file's credit adds up to what the schedule granted it.
+- *Only tested:* that the schedule is offered all of the room that there is, how ties are broken, exactly when a job counts as held up, how such jobs share what's spare, and the offset at which a credit starts.
+
+**Release** ([job.stet](src/job.stet), [transfer.stet](src/transfer.stet), [stored_files.stet](src/stored_files.stet), `State.rules` in [state.stet](src/state.stet))
+- An accepted job is stored as it was submitted, and is released exactly when all of its files are verified. A file that isn't empty is verified exactly when the bytes taken in for it have the planner's size and SHA-256.
+- No change to the store alters a job's planner, name, files or limit, or alters a job that has been released or has failed, other than by deleting it.
+- After every change, a file's saved pieces are just the bytes taken in for it. A released file's pieces stay as they are until its job is deleted. This holds from an empty store on, and isn't checked against data that's already there.
+- `FETCH` only finds a file of a released job, and reading its pieces gives bytes with the planner's size and SHA-256. If the job is deleted meanwhile, a read may come up short, but has no wrong byte.
+- *Only tested:* parsing requests and answers, that a valid one is accepted, sending the bytes that were read, and surviving crashes, power failures and disk faults.
+
+**Accounts** ([account.stet](src/account.stet), [schedule.stet](src/schedule.stet))
+- A job's delays add up to exactly the time that it has waited, and each cause is shown with the time for which the account had it.
+- The schedule only says `bottleneck` of the job's slowest link. It only says `behind` of a link on which earlier jobs were granted credit and left too little for the job to finish as soon as it could alone. It only blames a warehouse that has less room than its limit, and too little for that.
+- *Only tested:* putting that cause in the account at the right moment, telling `offline` from `awaiting`, the cause for a job that needs no more credit or has lost a warehouse, `server_down`, and the report's wording.
+
+**Privacy** ([privacy.stet](src/privacy.stet), [planner.stet](src/planner.stet))
+- At any one time, adding, changing or removing another planner's job makes no difference to a planner's reports, its list, which file it fetches, or whether its `SUBMIT` or `DELETE` is refused, apart from `over_quota`.
+- A planner's requests look jobs up under its own name, and its `SUBMIT` and `DELETE` leave everyone else's jobs as they are.
+- Over time, jobs do compete, so a report's progress and times show how busy the links were.
+- *Only tested:* sign-in, that quotas count only a planner's own jobs, and that the replies are sent as they were made.
+
+That an empty file has the right SHA-256, and that `--links` lists no warehouse twice, are checked at run time.
+
+## How it's tested
+- [plain.tests](src/plain.tests) is a slow, plain version of the scheduling rules. Drawn queues have to get its order, grants and causes.
+- [main.tests](src/main.tests) runs the whole server beside a model built on that, with drawn jobs, deletions, stalls and dropped connections. Every `CREDIT` line and status has to match, and every delay to within a millisecond.
+- A planner's replies are compared with and without another planner's jobs, and with different names and contents in them.
+- Other scenes add bad copies, crashes, power failures, disk faults and changes to the clock. [test/load.py](test/load.py) runs the built server on large files and the widest queue.
