@@ -160,6 +160,7 @@ pub proof fn no_job_is_overtaken(
     ) {
       some(at) => overdue_turn_is_not_overtaken(turns, at, left, batches, jobs, limits, links, now)
       none => {
+        // A job with no turn already has credit for everything.
         prove every bytes in left { bytes == 0 }
       }
     }
