@@ -1,5 +1,5 @@
 #!/usr/bin/env python3
-"""Runs the built server over real sockets: large files with a kill partway, and the widest queue.
+"""Runs the built server over real sockets: large files with a kill partway, and the widest queues.
 
 The test runner sets PROGRAM and PORT. Set SCALE to multiply the large files' sizes.
 """
@@ -21,7 +21,7 @@ def server(data, server_limit, limits):
     process = subprocess.Popen(
         [os.environ["PROGRAM"], "--listen", f"127.0.0.1:{PORT}", "--links", "links.json",
          "--quota", str(200 << 40)],
-        env={**os.environ, "DATA": data, "PLANNERS": f"ann:{token('ann')}",
+        env={**os.environ, "DATA": data, "PLANNERS": f"ann:{token('ann')},bo:{token('bo')}",
              "WAREHOUSES": ",".join(f"{name}:{token(name)}" for name in limits)},
         stdout=subprocess.PIPE)
     try:
@@ -65,6 +65,12 @@ class Client:
         delays = [int(line.split()[1]) for line in report if line.startswith("delay")]
         assert sum(delays) == int(report[1].split()[1]), report
         return report
+
+    def wait_for_delay(self, job, cause):
+        deadline = time.monotonic() + 30
+        while not any(line.endswith(f" {cause}") for line in self.listing(f"STATUS {job}")):
+            assert time.monotonic() < deadline, f"{job}'s account has no {cause}"
+            time.sleep(0.1)
 
 
 class Warehouses:
@@ -155,5 +161,28 @@ def the_widest_queue_drains():
         assert ann.listing("STATUS huge")[0] == "status waiting"
 
 
+def two_full_queues_survive_a_restart():
+    """Together, these jobs are more than the store lets one change write."""
+    warehouse = "w" * 128
+    limits, files = {warehouse: 1_000}, {f"{i:x<128}": random.randbytes(10) for i in range(100)}
+    entries = [entry(warehouse, name, contents) for name, contents in files.items()]
+
+    with server("full", 1_000, limits):
+        for planner in map(Client, ["ann", "bo"]):
+            for job in range(1_000):
+                assert planner.submit(f"job-{job}", entries) == "OK"
+
+    with server("full", 1_000, limits):
+        ann, bo = Client("ann"), Client("bo")
+        bo.wait_for_delay("job-999", "server_down")
+        bo.wait_for_delay("job-999", f"offline {warehouse}")
+
+        # Every job's cause changes in the same interval.
+        Warehouses(limits, files)
+        ann.wait_for_release("job-0")
+        bo.wait_for_delay("job-999", f"behind uplink {warehouse}")
+
+
 large_files_survive_a_kill()
 the_widest_queue_drains()
+two_full_queues_survive_a_restart()
