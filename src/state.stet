@@ -18,6 +18,10 @@ import ./transfer { Transfer }
 // A job counts against its planner's quotas until it's deleted.
 const max_jobs_per_planner = 1_000
 
+// The store refuses a change that writes over 64 MiB, however often it's tried. Each job that's
+// touched is written whole, and can take 100 KB.
+pub const max_jobs_per_change = 500
+
 const max_pieces_per_sweep = 32
 
 // Jobs are numbered in order of arrival, and a number is never used again.
@@ -79,6 +83,7 @@ pub State is saved_state.Stored {
     if not tx.skips_proof {
       proved require after.keeps_jobs(before)
       proved require after.reuses_no_number(before)
+      proved require after.writes_few_jobs(before)
       proved require if before.is_valid() { after.is_valid() }
       proved require if before.is_valid() { after.keeps_released_files(before) }
     }
@@ -101,6 +106,17 @@ spec fn State.reuses_no_number(self, before: State) -> Bool {
       before.jobs_submitted < number <= @jobs_submitted
     }
   }
+}
+
+// However many jobs there are, no change is too large to save.
+spec fn State.writes_few_jobs(self, before: State) -> Bool {
+  any numbers: [JobNumber] {
+    numbers.size <= max_jobs_per_change and @writes_only(numbers, before)
+  }
+}
+
+spec fn State.writes_only(self, numbers: [JobNumber], before: State) -> Bool {
+  every number: JobNumber { numbers.has(number) or @jobs.row(number) == before.jobs.row(number) }
 }
 
 // Moves the state's clock, runs `apply`, and waits until its edits are on disk.
@@ -150,7 +166,7 @@ pub fn State.submit(edit self, key: JobKey, manifest: Manifest, quota: Size) {
     }
   }
 
-  claim @changes_only_jobs_of(key.0, old self)
+  claim @changes_only_jobs_of(key.0, old self) and @writes_few_jobs(old self)
   claim if (old self).is_valid() { @is_valid() and @keeps_released_files(old self) }
 
   if manifest.has_repeated_file() { fail Refusal.repeated_file }
@@ -168,6 +184,7 @@ pub fn State.submit(edit self, key: JobKey, manifest: Manifest, quota: Size) {
 
   @jobs_submitted += 1
   @jobs.insert(@jobs_submitted, job)
+  prove @writes_only([@jobs_submitted], old self)
 }
 
 // In order of arrival.
@@ -188,7 +205,7 @@ fn State.numbers_of(self, planner: Str) -> List<JobNumber> {
 }
 
 pub fn State.delete(edit self, key: JobKey) {
-  claim @changes_only_jobs_of(key.0, old self)
+  claim @changes_only_jobs_of(key.0, old self) and @writes_few_jobs(old self)
   claim if (old self).is_valid() { @is_valid() and @keeps_released_files(old self) }
 
   (number, job) = @find(key)
@@ -198,6 +215,8 @@ pub fn State.delete(edit self, key: JobKey) {
       @discards.put((number, file, transfer.bad_copies), Discard {})
     }
   }
+
+  prove @writes_only([number], old self)
 }
 
 pub fn State.is_waiting(self, number: JobNumber) -> Bool {
