@@ -22,6 +22,9 @@ pub data Credit {
   size: FileSize,
 }
 
+// `bytes` is none if the warehouse doesn't have them.
+pub data Answer { credit: Credit, bytes: List<u8>? }
+
 // The credit that one warehouse is given in one interval.
 pub type Batch = List<Credit>
 

@@ -1,11 +1,10 @@
 // Runs a round of credit in each interval.
 import shared_state
 import tasks
-import ./account { Cause }
 import ./credits { Credits }
 import ./links { Links }
 import ./round
-import ./state { database, JobNumber, Outage, State }
+import ./state { database, NewCause, Outage, State }
 import ./warehouse
 
 // Tries again in each interval until the outage is in the jobs' accounts, or the server stops. No
@@ -32,9 +31,8 @@ pub fn run(links: Links) {
 
     due = Clock.monotonic() + links.interval()
 
-    // Even with no new causes, this saves the time, which is where an outage would be counted from.
     causes = new_causes else continue
-    state.change(saved => saved.change_causes(causes, copy saved.now)) catch e {
+    state.save_causes(causes) catch e {
       if not is_failing and not tasks.is_canceled() { Log.line("can't update jobs' accounts: {e}") }
       is_failing = true
       continue
@@ -45,7 +43,7 @@ pub fn run(links: Links) {
 }
 
 // Returns the causes of delay that have changed, or none if no job is waiting.
-fn run_round(links: Links, interval: Int) -> Map<JobNumber, Cause>? {
+fn run_round(links: Links, interval: Int) -> List<NewCause>? {
   // The round is given the operator's limits, and the jobs and the time from the latest state.
   claim before round.run(_, given, jobs, _, now) {
     given == links
@@ -58,11 +56,12 @@ fn run_round(links: Links, interval: Int) -> Map<JobNumber, Cause>? {
   if jobs.is_empty() { return none }
 
   now = saved.clock_at(Clock.now())
-  var causes = shared_state.change(Credits, (ledger, tx) => {
+  causes = shared_state.change(Credits, (ledger, tx) => {
     tx.wake_all(warehouse.credit_issued)
     round.run(edit ledger, links, jobs, interval, now)
   })
 
-  causes.retain((number, cause) => cause != jobs[number].cause())
-  causes
+  causes.filter_map((job, cause) => {
+    if cause == jobs[job].cause() { none } else { NewCause { job, cause } }
+  })
 }

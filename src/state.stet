@@ -8,6 +8,7 @@ import server/rules
 import server/saved_state
 import server/store
 import ./account { Cause }
+import ./credits { Answer }
 import ./job { Job }
 import ./manifest { FileSize, Manifest }
 import ./names { Name }
@@ -116,7 +117,9 @@ spec fn State.writes_few_jobs(self, before: State) -> Bool {
 }
 
 spec fn State.writes_only(self, numbers: [JobNumber], before: State) -> Bool {
-  every number: JobNumber { numbers.has(number) or @jobs.row(number) == before.jobs.row(number) }
+  every number: JobNumber {
+    numbers.has(number) or @jobs.row(number) == before.jobs.row(number)
+  }
 }
 
 // Moves the state's clock, runs `apply`, and waits until its edits are on disk.
@@ -294,9 +297,25 @@ pub fn State.waiting_jobs(self) -> Map<JobNumber, Job> {
   @jobs.all_by(it => it.waiting).to_map()
 }
 
+pub fn State.take_answers(edit self, answers: [Answer]) {
+  proved require answers.size <= max_jobs_per_change
+  claim @writes_few_jobs(old self) and @keeps_jobs(old self)
+  claim if (old self).is_valid() { @is_valid() and @keeps_released_files(old self) }
+
+  for answer in answers {
+    credit = answer.credit
+    match answer.bytes {
+      some(bytes) => @receive(credit.job, credit.file, credit.offset, bytes)
+      none => @report_missing(credit.job, credit.file)
+    }
+  }
+
+  prove @writes_only(answers.map(answer => answer.credit.job), old self)
+}
+
 // Keeps whatever part of `bytes` carries on from what the file already has. An answer may be out of
 // date, since its job can end, and a warehouse's new connection can overlap its old one.
-pub fn State.receive(edit self, number: JobNumber, file: Size, offset: FileSize, bytes: [u8]) {
+fn State.receive(edit self, number: JobNumber, file: Size, offset: FileSize, bytes: [u8]) {
   claim if (old self).is_valid() { @is_valid() and @keeps_released_files(old self) }
 
   now = @now
@@ -316,7 +335,7 @@ pub fn State.receive(edit self, number: JobNumber, file: Size, offset: FileSize,
   @jobs.put(number, job)
 }
 
-pub fn State.report_missing(edit self, number: JobNumber, file: Size) {
+fn State.report_missing(edit self, number: JobNumber, file: Size) {
   claim if (old self).is_valid() { @is_valid() and @keeps_released_files(old self) }
 
   var job = @jobs.get(number) else return
@@ -327,13 +346,30 @@ pub fn State.report_missing(edit self, number: JobNumber, file: Size) {
 
 // ## Accounts
 
-// Each job's new cause applies from `since`.
-pub fn State.change_causes(edit self, causes: Map<JobNumber, Cause>, since: Size) {
+pub data NewCause { job: JobNumber, cause: Cause }
+
+// Each job's new cause applies from when it's saved. Even with none, this saves the time, which is
+// where an outage would be counted from.
+pub fn save_causes(causes: [NewCause]) {
+  if causes.is_empty() {
+    return change(_ => {})
+  }
+
+  for batch in causes.chunks(max_jobs_per_change) {
+    change(state => state.change_causes(batch, copy state.now))
+  }
+}
+
+fn State.change_causes(edit self, causes: [NewCause], since: Size) {
+  proved require causes.size <= max_jobs_per_change
+  claim @writes_few_jobs(old self)
   claim if (old self).is_valid() { @is_valid() and @keeps_released_files(old self) }
 
-  for number, cause in causes {
-    _ = @jobs.update(number, job => job.change_cause(cause, since))
+  for new in causes {
+    _ = @jobs.update(new.job, job => job.change_cause(new.cause, since))
   }
+
+  prove @writes_only(causes.map(new => new.job), old self)
 }
 
 // The jobs that the last run left waiting, and where it left the clock.
@@ -347,7 +383,14 @@ pub fn State.outage(self) -> Outage {
 // This has to succeed before the first round, and is safe to repeat until then.
 pub fn Outage.charge(self) {
   if @jobs.is_empty() { return }
-  change(state => state.change_causes(Map.of(@jobs, number => (number, Cause.server_down)), @since))
+
+  // The clock is moved last, so that after a crash partway, the next run finds the same outage.
+  causes = @jobs.map(job => NewCause { job, cause: :server_down })
+  for batch in causes.chunks(max_jobs_per_change) {
+    database.change(rules.no_caller(), (state, _) => state.change_causes(batch, @since))
+  }
+
+  change(_ => {})
 }
 
 // ## Discarded copies

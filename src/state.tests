@@ -1,5 +1,7 @@
 import random
 import sha256
+import system { FakeDisk }
+import server/saved_state_disk
 import ./manifest { Entry }
 
 fn manifest_of(contents: Str) -> Manifest {
@@ -119,6 +121,37 @@ test "a job may not change what it's for" {
       Job("ann", "one", manifest_of("pears"), 11),
     )
   )
+}
+
+// It has the longest names, and has had every cause at each of its 100 warehouses.
+fn largest_job() -> Job {
+  names = List.filled_by(100, i => Name(i.zero_pad(128)))
+  entries = names.map(name => Entry { warehouse: name, name, size: 1 << 40, digest: [255; 32] })
+  var now: Size = 1 << 42
+  var job = Job("p".repeat(128), names[0], Manifest { wait_limit_ms: now, entries }, now)
+  for name in names {
+    link = account.NamedLink.uplink(name)
+    for cause in [Cause.bottleneck(link), :behind(link), :offline(name), :awaiting(name)] {
+      now += 1 << 32
+      job.change_cause(cause, now)
+    }
+  }
+
+  job
+}
+
+test "the largest job takes no more than its share of what a change may write"
+    with Fs, Disk, FileInfo, FileControl = FakeDisk.new() {
+  // Answers' bytes take up to 1 MiB of a change. The change below fails if it's over the share.
+  share = (saved_state.Options {}.max_change_bytes - (1 << 20)) / max_jobs_per_change
+  options = saved_state.Options { max_change_bytes: share }
+  job = largest_job()
+  with saved_state.Store = saved_state_disk.open_in(database, "data", options) {
+    change(state => {
+      state.jobs_submitted += 1
+      state.jobs.put(state.jobs_submitted, job)
+    })
+  }
 }
 
 // ## Privacy

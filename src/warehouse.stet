@@ -5,20 +5,16 @@ import net
 import shared_state
 import tasks
 import server/listener
-import ./credits { Batch, Credit, Credits, Ledger, Session }
+import ./credits { Answer, Batch, Credit, Credits, Ledger, Session }
 import ./protocol { max_line_size }
 import ./refusal { Refusal }
-import ./state
+import ./state { max_jobs_per_change }
 
 // Answers that arrive close together are saved in one change, and share its wait for the disk.
 const batch_wait = 5ms
 const max_batch_bytes = 1 << 20
-const max_batch_answers = 1_000
 
 pub const credit_issued = tasks.Notify.new()
-
-// `bytes` is none if the warehouse doesn't have them.
-data Answer { credit: Credit, bytes: List<u8>? }
 
 // However the connection ends, even in a panic, its credit is withdrawn.
 unique type Presence { session: Session } cleanup leave(session)
@@ -75,15 +71,7 @@ fn receive_answers(edit connection: listener.Connection, session: Session) {
   loop {
     connection.mark_idle()
     answers = read_batch(edit connection, session)
-    state.change(saved => {
-      for answer in answers {
-        match answer.bytes {
-          some(bytes) =>
-            saved.receive(answer.credit.job, answer.credit.file, answer.credit.offset, bytes)
-          none => saved.report_missing(answer.credit.job, answer.credit.file)
-        }
-      }
-    })
+    state.change(saved => saved.take_answers(answers))
 
     // Until now, the open credit has kept these bytes from being asked for again.
     shared_state.change(Credits, (ledger, _) => ledger.settle(session, answers.size))
@@ -93,10 +81,12 @@ fn receive_answers(edit connection: listener.Connection, session: Session) {
 
 // Waits for one answer, and adds those that follow it promptly.
 fn read_batch(edit connection: listener.Connection, session: Session) -> List<Answer> {
+  claim if succeeds { result.size <= max_jobs_per_change }
+
   var answers = List<Answer>(), size = 0
   answers.push(read_answer(edit connection, session, 0))
   deadline = Clock.monotonic() + batch_wait
-  while answers.size < max_batch_answers {
+  while answers.size < max_jobs_per_change {
     size += answers[answers.size - 1].credit.size
     next = next_owed(session, answers.size) else break
     if size + next.size > max_batch_bytes or not arrives_by(edit connection, next, deadline) {
