@@ -1,6 +1,7 @@
+import sim
 import tasks
 import server/scenarios {
-  checkpoint, close, power_loss, send_sigterm, set_disk_fault, start, write_bytes,
+  checkpoint, close, power_loss, send_sigterm, set_disk_fault, start, wait, write_bytes,
 }
 import ./clients {
   ask, contents, exchange, hello, sign_in, status, submission, token_of, upload, with_server,
@@ -256,4 +257,45 @@ test "nothing that a planner is sent depends on another's job names, file names 
   others = replies_to_bo(each("secret", "monday"), each("a", "s"), "t")
   expect others.size == replies.size
   for at, reply in others { expect reply == replies[at] }
+}
+
+// Changes a byte wherever the store's tables have this text.
+fn damage_tables(text: Str) {
+  damaged = scenarios.main_host().edit_disk(disk => {
+    var count = 0
+    for path in disk.files.keys() {
+      at = disk.files[path].find_bytes(text) else continue
+      if not path.ends_with(".table") { continue }
+      disk.files[path][at] ^= 1
+      count += 1
+    }
+
+    count
+  })
+
+  expect damaged > 0
+}
+
+test "deleting a file that the disk has damaged doesn't stop the server" {
+  sim.allow_panics(3)  // That's how the store ends a read that fails.
+  with_server(() => {
+    sign_in("ann")
+    expect ask("ann", submission("monday", [("leeds", "a", 100)])) == "OK"
+    _ = upload("leeds", 2s)
+    wait(24h, jumps: 10)  // By then, the store has moved the file from its journal to a table.
+    damage_tables("a000")
+
+    close("ann")
+    sign_in("ann")
+    reply = write_bytes("ann", "FETCH monday leeds a\n", 1s)
+    expect reply.is_closed() and "OK 100\n".bytes.starts_with(reply.bytes())
+    close("ann")
+    sign_in("ann")
+
+    since = checkpoint()
+    expect ask("ann", "DELETE monday") == "OK"
+    wait(15s)
+    expect since.exit_codes() == [] and since.was_logged("can't remove discarded files")
+    expect ask("ann", "LIST") == "OK 0"
+  })
 }
