@@ -22,6 +22,9 @@ import ./talk
 claim never uses credits.Ledger.issue except [round.run]
 claim never uses round.run except [pacer.run]
 
+// Every change goes through one function, which keeps its failure from ending the server.
+claim never uses saved_state.Database.change except [state.commit]
+
 data Options {
   listen: net.Address,      // where planners and warehouses connect
   links: cli.File,          // a JSON file with the interval and each link's limit

@@ -122,9 +122,13 @@ spec fn State.writes_only(self, numbers: [JobNumber], before: State) -> Bool {
   }
 }
 
+fn commit<E: Copy + Owned>(apply: saved_state.Edit<State, (), E>) {
+  database.change(rules.no_caller(), apply)
+}
+
 // Moves the state's clock, runs `apply`, and waits until its edits are on disk.
 pub fn change<E: Copy + Owned>(apply: pure fn(edit State) fails E allowing marks.Rows) {
-  database.change(rules.no_caller(), (state, _) => {
+  commit((state, _) => {
     // `tx.now` would stop every job's wait for as long as a minute if the clock were set back.
     state.move_clock(Clock.now())
     apply(edit state)
@@ -135,7 +139,7 @@ pub fn change<E: Copy + Owned>(apply: pure fn(edit State) fails E allowing marks
 pub fn change_to_free_space<E: Copy + Owned>(
   apply: pure fn(edit State) fails E allowing marks.Rows,
 ) {
-  database.change(rules.no_caller(), (state, tx) => {
+  commit((state, tx) => {
     tx.allow_when_full()
     apply(edit state)
   })
@@ -387,7 +391,7 @@ pub fn Outage.charge(self) {
   // The clock is moved last, so that after a crash partway, the next run finds the same outage.
   causes = @jobs.map(job => NewCause { job, cause: :server_down })
   for batch in causes.chunks(max_jobs_per_change) {
-    database.change(rules.no_caller(), (state, _) => state.change_causes(batch, @since))
+    commit((state, _) => state.change_causes(batch, @since))
   }
 
   change(_ => {})

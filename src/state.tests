@@ -1,5 +1,7 @@
+import error
 import random
 import sha256
+import sim
 import system { FakeDisk }
 import server/saved_state_disk
 import ./manifest { Entry }
@@ -151,6 +153,20 @@ test "the largest job takes no more than its share of what a change may write"
       state.jobs_submitted += 1
       state.jobs.put(state.jobs_submitted, job)
     })
+  }
+}
+
+test "a change that's stopped fails, and its caller and the store carry on"
+    with Fs, Disk, FileInfo, FileControl = FakeDisk.new() {
+  sim.allow_panics(1)
+  with saved_state.Store = saved_state_disk.open_in(database, "data") {
+    expect commit((state, _) => {
+      state.jobs_submitted = 1
+      panic("the store stops a change this way if it can't read a row")
+    }) fails error.Error { .. }
+
+    change(state => { state.jobs_submitted += 2 })
+    expect database.state().jobs_submitted == 2
   }
 }
 
