@@ -1,6 +1,7 @@
 // The saved data, and the changes that can be made to it. A change that fails is discarded whole.
 part privacy, stored_files
 
+import error
 import sha256
 import tasks
 import server/marks
@@ -122,8 +123,12 @@ spec fn State.writes_only(self, numbers: [JobNumber], before: State) -> Bool {
   }
 }
 
+// The store stops the task that makes a change if it can't read a row, as on a damaged disk. So the
+// change has a task of its own, and the caller gets an error.
 fn commit<E: Copy + Owned>(apply: saved_state.Edit<State, (), E>) {
-  database.change(rules.no_caller(), apply)
+  tasks.isolated(() => database.change(rules.no_caller(), apply)) catch tasks.StopReport(stop) {
+    fail error.other("the change was stopped: {stop}").as_partly_done()
+  }
 }
 
 // Moves the state's clock, runs `apply`, and waits until its edits are on disk.

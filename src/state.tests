@@ -1,4 +1,3 @@
-import error
 import random
 import sha256
 import sim
