@@ -127,6 +127,21 @@ test "an outage is still put down to the server if the disk is full when it star
   })
 }
 
+test "time that the server spends with a full disk isn't put down to a warehouse's uplink" {
+  with_ann(() => {
+    submit("monday", [("leeds", "a", 400)])
+    _ = upload("leeds", 1500ms)
+    set_disk_fault(:full)
+    wait(20s)
+    set_disk_fault(:ok)
+    wait(5s)  // The store takes a while to try the disk again.
+
+    _ = upload("leeds", 4s)
+    expect status("ann", "monday") == "status released"
+    expect delays("monday") == ["20s server_late", "5s offline leeds", "3s bottleneck uplink leeds"]
+  })
+}
+
 test "whatever the order of events, no interval's credit is over a limit, and every job is released" {
   with_ann(() => {
     submit("one", [("leeds", "a", 170), ("york", "b", 130), ("hull", "c", 7)])
