@@ -242,6 +242,50 @@ test "a job's waiting goes on, and it reaches its limit, when the clock is set b
   })
 }
 
+// ## A server that falls behind
+
+type Trouble = full_disk | slow_disk | paused | clock_forward
+
+fn suffer(trouble: Trouble, time: Duration) {
+  match trouble {
+    :full_disk => set_disk_fault(:full)
+    :slow_disk => set_disk_fault(:slow(time / 4))
+    :paused => scenarios.main_host().pause(time)
+    :clock_forward => move_clock(time)
+  }
+
+  wait(time)
+  set_disk_fault(:ok)
+}
+
+// Leeds's uplink carries these two jobs in six intervals. One more may be lost with the trouble,
+// and an interval can run a tenth over.
+test "however the server falls behind, a link is only blamed for the time that it needed" {
+  set_time_limit(120s)
+  with_ann(() => {
+    submit("first", [("leeds", "a", 200)])
+    submit("second", [("leeds", "b", 400)])
+    (trouble, start_time) = (each(Trouble.all), each(1300ms, 3800ms))
+    _ = tasks.all(
+      () => {
+        for _ in 0..3 { _ = upload("leeds", 12s) }
+      },
+      () => {
+        wait(start_time)
+        suffer(trouble, 16s)
+      },
+    )
+
+    report = ask("ann", "STATUS second").lines()
+    charges = report.map(line => line.words().list()).filter(words => words[0] == "delay")
+    expect report[1] == "status released"
+    expect 5_000 <= charges.filter(it => it.has("uplink")).sum(it => number(it[1])) <= 7_700
+
+    // The shortest hold-up is one save of 4 s.
+    expect charges.any(it => it[2] == "server_late" and number(it[1]) >= 2_900)
+  })
+}
+
 // ## The spacing of intervals
 
 // Listens as leeds for that long, answering at once, and returns when each credit came.
