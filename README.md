@@ -59,6 +59,7 @@ A job's status is `waiting`, `released`, `failed missing WAREHOUSE FILE` or `fai
 | `awaiting W` | That warehouse had credit whose bytes weren't saved yet. It, the network or the server's disk is slower than the limits say |
 | `starting` | It hadn't had its first interval |
 | `server_down` | The server wasn't running |
+| `server_late` | The server was behind with its intervals. It was overloaded or paused, its disk was slow or full, or its clock was set forward |
 
 ### A warehouse
 The server sends `CREDIT interval file offset size`, for at most 512 KiB. The warehouse answers every credit, in order, with one of these. [demo/warehouse.sh](demo/warehouse.sh) is a whole client.

@@ -1,7 +1,7 @@
 // One job, from its submission until it's released or fails. Times are in milliseconds on the
 // state's clock.
 import server/store
-import ./account { Account, Cause, Charge, total_for }
+import ./account { Account, Cause, Charge, Time, total_for }
 import ./manifest { Manifest }
 import ./names { Name }
 import ./transfer { Transfer }
@@ -92,43 +92,49 @@ pub fn Job.overdue_since(self, now: Size) -> Int? {
 
 pub fn Job.cause(self) -> Cause { @account.cause }
 
-pub fn Job.change_cause(edit self, cause: Cause, now: Size) {
+pub fn Job.change_cause(edit self, cause: Cause, now: Time) {
   if @ended_at is none { @account.change_cause(cause, now) }
 }
 
 // What delayed the job, longest first.
-pub fn Job.delays(self, now: Size) -> List<Charge> {
+pub fn Job.delays(self, now: Time) -> List<Charge> {
   // **Accounts.** The delays add up to exactly the time that the job has waited.
-  claim result.sum(charge => charge.ms) == @waited_ms(now)
+  claim result.sum(charge => charge.ms) == @waited_ms(now.ms)
 
   // Each cause is shown with the time for which it applied.
   claim every cause: Cause {
-    total_for(result, cause) == @account.time_on(cause, @ended_at else now)
+    total_for(result, cause) == @account.time_on(cause, @end_or(now))
   }
 
-  @account.charges_at(@ended_at else now).sorted_by(charge => -charge.ms)
+  @account.charges_at(@end_or(now)).sorted_by(charge => -charge.ms)
+}
+
+fn Job.end_or(self, now: Time) -> Time {
+  if @ended_at is some(ms) { Time { ms, late_ms: @account.late_ms } } else { now }
 }
 
 // Takes the next bytes of one file.
-pub fn Job.receive(edit self, file: Size, bytes: [u8], now: Size) {
+pub fn Job.receive(edit self, file: Size, bytes: [u8], now: Time) {
   require @status is :waiting, file < @transfers.size
   claim @has_terms_of(old self) and @transfers[file].follows((old @transfers)[file], bytes)
   claim every other in 0..@transfers.size {
     other == file or @transfers[other] == (old @transfers)[other]
   }
 
-  @transfers[file].receive(bytes, now)
+  @transfers[file].receive(bytes, now.ms)
   if @transfers.all(transfer => transfer.is_verified()) {
     @status = :released
-    @ended_at = now
+    @ended_at = now.ms
+    @account.close(now)
   } else if @transfers[file].bad_copies >= max_bad_copies {
     @give_up(:corrupt, file, now)
   }
 }
 
-pub fn Job.give_up(edit self, fault: Fault, file: Size, now: Size) {
+pub fn Job.give_up(edit self, fault: Fault, file: Size, now: Time) {
   require @status is :waiting, file < @transfers.size
 
   @status = :failed(fault, file)
-  @ended_at = now
+  @ended_at = now.ms
+  @account.close(now)
 }

@@ -15,13 +15,22 @@ fn job_for(files: [[u8]]) -> Job {
 
 test "a job is released by the last byte of its last file" {
   var job = job_for(["pears", "", "figs"])
-  job.receive(2, "figs", 110)
-  job.receive(0, "pear", 120)
+  job.receive(2, "figs", Time { ms: 110 })
+  job.receive(0, "pear", Time { ms: 120 })
   expect job.status is :waiting
 
-  job.receive(0, "s", 130)
+  job.receive(0, "s", Time { ms: 130 })
   expect job.status is :released and job.waited_ms(999) == 30
   expect job.transfers.map(transfer => transfer.verified_at) == [130, 100, 110]
+}
+
+test "a job's account doesn't change once it has ended, however late the server gets" {
+  var job = job_for(["pears"])
+  job.change_cause(:behind(:server), Time { ms: 100 })
+  end = Time { ms: 130, late_ms: 20 }
+  if each(true, false) { job.receive(0, "pears", end) } else { job.give_up(:missing, 0, end) }
+  expect job.delays(Time { ms: 999, late_ms: 500 })
+    == [Charge { cause: :server_late, ms: 20 }, Charge { cause: :behind(:server), ms: 10 }]
 }
 
 test "a job of empty files is released at once" { expect job_for(["", ""]).status is :released }
@@ -29,18 +38,18 @@ test "a job of empty files is released at once" { expect job_for(["", ""]).statu
 test "a bad copy is thrown away, and a good one is still accepted" {
   var job = job_for(["pears"])
   for _ in 0..2 {
-    job.receive(0, "be", 110)
-    job.receive(0, "ars", 110)
+    job.receive(0, "be", Time { ms: 110 })
+    job.receive(0, "ars", Time { ms: 110 })
     expect job.status is :waiting and job.transfers[0].received == 0
   }
 
-  job.receive(0, "pears", 120)
+  job.receive(0, "pears", Time { ms: 120 })
   expect job.status is :released and job.transfers[0].bad_copies == 2
 }
 
 test "the third bad copy fails the job" {
   var job = job_for(["figs", "pears"])
-  for _ in 0..3 { job.receive(1, "bears", 110) }
+  for _ in 0..3 { job.receive(1, "bears", Time { ms: 110 }) }
   expect job.status == :failed(:corrupt, 1)
 }
 
@@ -56,7 +65,7 @@ test "however a file is cut up, it's verified only if no byte was changed" (
 ) {
   var job = job_for([contents]), sent = copy contents
   if flipped is some(at) and at < sent.size { sent[at] ^= 1 }
-  for piece in sent.chunks(Int(piece_size) + 1) { job.receive(0, piece, 110) }
+  for piece in sent.chunks(Int(piece_size) + 1) { job.receive(0, piece, Time { ms: 110 }) }
 
   expect (job.status is :released) == (sent == contents)
 }

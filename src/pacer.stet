@@ -32,7 +32,7 @@ pub fn run(links: Links) {
     due = Clock.monotonic() + links.interval()
 
     causes = new_causes else continue
-    state.save_causes(causes) catch e {
+    state.save_causes(causes, links.interval_ms) catch e {
       if not is_failing and not tasks.is_canceled() { Log.line("can't update jobs' accounts: {e}") }
       is_failing = true
       continue

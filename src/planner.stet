@@ -74,7 +74,7 @@ fn submit(setup: Setup, key: JobKey, manifest: Manifest) {
 
 fn describe(number: JobNumber) -> Text {
   saved = database.state()
-  report.describe(saved.job(number), saved.now)
+  report.describe(saved.job(number), saved.time())
 }
 
 fn wait_for_end(edit connection: listener.Connection, number: JobNumber) {

@@ -1,5 +1,5 @@
 // Words the replies that describe jobs.
-import ./account { Cause, NamedLink }
+import ./account { Cause, NamedLink, Time }
 import ./job { Job }
 import ./transfer { Transfer }
 
@@ -8,11 +8,9 @@ pub fn listing(lines: [Text]) -> Text {
   "OK {lines.size}\n" + lines.map(line => "{line}\n").join("")
 }
 
-pub fn describe(job: Job, now: Size) -> Text {
-  var lines: List<Text> = [
-    "status {status_of(job)}",
-    "waited {job.waited_ms(now)} {if job.overdue_since(now) is none { "on_time" } else { "overdue" }}",
-  ]
+pub fn describe(job: Job, now: Time) -> Text {
+  timing = if job.overdue_since(now.ms) is none { "on_time" } else { "overdue" }
+  var lines: List<Text> = ["status {status_of(job)}", "waited {job.waited_ms(now.ms)} {timing}"]
   for transfer in job.transfers { lines.push(file_line(transfer, job.submitted_at())) }
   for charge in job.delays(now) { lines.push("delay {charge.ms} {cause_words(charge.cause)}") }
 
@@ -48,6 +46,7 @@ fn cause_words(cause: Cause) -> Text {
     :offline(warehouse) => "offline {warehouse}"
     :awaiting(warehouse) => "awaiting {warehouse}"
     :server_down => "server_down"
+    :server_late => "server_late"
   }
 }
 

@@ -1,4 +1,5 @@
 import sha256
+import ./account { Time }
 import ./credits { Session }
 import ./links { Warehouse }
 import ./manifest { Entry, Manifest }
@@ -32,7 +33,7 @@ test "credit carries on from the last, whether or not that has been answered" {
   expect next_ranges(edit ledger, session, jobs) == [(0, 4)]
   expect next_ranges(edit ledger, session, jobs) == [(4, 4)]
 
-  jobs[7].receive(0, "0123", 0)
+  jobs[7].receive(0, "0123", Time { ms: 0 })
   ledger.settle(session, 1)
   expect next_ranges(edit ledger, session, jobs) == [(8, 2)]
   expect next_ranges(edit ledger, session, jobs) == []
@@ -43,18 +44,19 @@ test "a new connection is asked for whatever wasn't received" {
   first = ledger.connect(0)
   for _ in 0..3 { _ = next_ranges(edit ledger, first, jobs) }
 
-  jobs[7].receive(0, "0123", 0)
+  jobs[7].receive(0, "0123", Time { ms: 0 })
   second = ledger.connect(0)
   expect next_ranges(edit ledger, second, jobs) == [(4, 4)]
 }
 
 test "credit for a copy that was thrown away doesn't hold up the next copy" {
   var ledger = Ledger(), jobs = one_job("leeds")
-  jobs[7].receive(0, "XXXXXX", 0)
+  jobs[7].receive(0, "XXXXXX", Time { ms: 0 })
   session = ledger.connect(0)
   expect next_ranges(edit ledger, session, jobs) == [(6, 4)]
 
-  jobs[7].receive(0, "XXXX", 0)  // The answer from an earlier connection is saved late.
+  // The answer from an earlier connection is saved late.
+  jobs[7].receive(0, "XXXX", Time { ms: 0 })
   expect next_ranges(edit ledger, session, jobs) == [(0, 4)]
 }
 

@@ -8,7 +8,7 @@ import server/marks
 import server/rules
 import server/saved_state
 import server/store
-import ./account { Cause }
+import ./account { Cause, Time }
 import ./credits { Answer }
 import ./job { Job }
 import ./manifest { FileSize, Manifest }
@@ -67,6 +67,11 @@ pub type State {
   // The state's own clock, in milliseconds, and the machine's time when that was last moved.
   pub readonly now: Size = 0,
   clock_moved_at: Moment = Moment.epoch(),
+
+  // Jobs' causes are only true until the next interval is due. If the clock passes `late_from`
+  // before another is saved, the server is late, and `late_ms` adds up all such time.
+  late_from: Size = 0,
+  late_ms: Size = 0,
 }
 
 pub State is store.Tables
@@ -83,6 +88,7 @@ pub State is saved_state.Stored {
 
     // These are only proved, since checking them as the server runs would slow every upload.
     if not tx.skips_proof {
+      proved require after.counts_lateness(before)
       proved require after.keeps_jobs(before)
       proved require after.reuses_no_number(before)
       proved require after.writes_few_jobs(before)
@@ -90,6 +96,12 @@ pub State is saved_state.Stored {
       proved require if before.is_valid() { after.keeps_released_files(before) }
     }
   }
+}
+
+// Of the time that a change adds to the clock, just the part before `late_from` is on time.
+spec fn State.counts_lateness(self, before: State) -> Bool {
+  on_time = (@now - @late_ms) - (before.now - before.late_ms)
+  on_time == min(@now - before.now, max(before.late_from - before.now, 0))
 }
 
 // A job may be deleted at any time, but otherwise only changes as `may_become` allows.
@@ -156,8 +168,12 @@ pub fn change_to_free_space<E: Copy + Owned>(
 // stays overdue.
 pub fn State.clock_at(self, time: Moment) -> Size { @now + max((time - @clock_moved_at).ms(), 0) }
 
+pub fn State.time(self) -> Time { Time { ms: @now, late_ms: @late_ms } }
+
 fn State.move_clock(edit self, time: Moment) {
-  @now = @clock_at(time)
+  now = @clock_at(time)
+  @late_ms += max(now - max(@now, @late_from), 0)
+  @now = now
   @clock_moved_at = time.round_down(1ms)  // The rest counts toward the next move.
 }
 
@@ -327,7 +343,6 @@ pub fn State.take_answers(edit self, answers: [Answer]) {
 fn State.receive(edit self, number: JobNumber, file: Size, offset: FileSize, bytes: [u8]) {
   claim if (old self).is_valid() { @is_valid() and @keeps_released_files(old self) }
 
-  now = @now
   var job = @jobs.get(number) else return
   transfer = job.transfers[file]
   if job.status is not :waiting or not (offset <= transfer.received < offset + bytes.size) {
@@ -336,7 +351,7 @@ fn State.receive(edit self, number: JobNumber, file: Size, offset: FileSize, byt
 
   fresh = bytes[transfer.received - offset..]
   @pieces.put((number, file, transfer.bad_copies, transfer.received), Piece { bytes: fresh })
-  job.receive(file, fresh, now)
+  job.receive(file, fresh, @time())
   if job.transfers[file].bad_copies > transfer.bad_copies {
     @discards.put((number, file, transfer.bad_copies), Discard {})
   }
@@ -349,7 +364,7 @@ fn State.report_missing(edit self, number: JobNumber, file: Size) {
 
   var job = @jobs.get(number) else return
   if job.status is not :waiting or job.transfers[file].is_verified() { return }
-  job.give_up(:missing, file, @now)
+  job.give_up(:missing, file, @time())
   @jobs.put(number, job)
 }
 
@@ -357,19 +372,24 @@ fn State.report_missing(edit self, number: JobNumber, file: Size) {
 
 pub data NewCause { job: JobNumber, cause: Cause }
 
-// Each job's new cause applies from when it's saved. Even with none, this saves the time, which is
-// where an outage would be counted from.
-pub fn save_causes(causes: [NewCause]) {
-  if causes.is_empty() {
-    return change(_ => {})
+// Saves an interval's new causes, each of which applies from then on. Call it even if there are
+// none, to record that the interval began.
+pub fn save_causes(causes: [NewCause], interval_ms: Size) {
+  var rest = causes[..]
+  while rest.size > max_jobs_per_change {
+    change(state => state.change_causes(rest[..max_jobs_per_change], state.time()))
+    rest = rest[max_jobs_per_change..]
   }
 
-  for batch in causes.chunks(max_jobs_per_change) {
-    change(state => state.change_causes(batch, copy state.now))
-  }
+  change(state => {
+    state.change_causes(rest, state.time())
+
+    // Every interval runs a little over, and up to a tenth isn't worth reporting.
+    state.late_from = state.now + interval_ms + interval_ms / 10
+  })
 }
 
-fn State.change_causes(edit self, causes: [NewCause], since: Size) {
+fn State.change_causes(edit self, causes: [NewCause], since: Time) {
   proved require causes.size <= max_jobs_per_change
   claim @writes_few_jobs(old self)
   claim if (old self).is_valid() { @is_valid() and @keeps_released_files(old self) }
@@ -382,11 +402,11 @@ fn State.change_causes(edit self, causes: [NewCause], since: Size) {
 }
 
 // The jobs that the last run left waiting, and where it left the clock.
-pub type Outage { jobs: List<JobNumber>, since: Size }
+pub type Outage { jobs: List<JobNumber>, since: Time }
 
 // Call this at startup, before any change.
 pub fn State.outage(self) -> Outage {
-  Outage { jobs: @jobs.all_by(it => it.waiting).keys(), since: @now }
+  Outage { jobs: @jobs.all_by(it => it.waiting).keys(), since: @time() }
 }
 
 // This has to succeed before the first round, and is safe to repeat until then.

@@ -98,16 +98,16 @@ fn new_job(name: Name, manifest: Manifest = manifest_of("pears")) -> Job {
 
 test "a waiting job may be filled, released or failed" {
   var job = new_job("one")
-  job.receive(0, each("pe", "pears", "bears"), 20)
-  if job.status is :waiting and each(true, false) { job.give_up(:missing, 0, 30) }
+  job.receive(0, each("pe", "pears", "bears"), Time { ms: 20 })
+  if job.status is :waiting and each(true, false) { job.give_up(:missing, 0, Time { ms: 30 }) }
   expect new_job("one").may_become(job) and job.may_become(job)
 }
 
 test "a job that has ended may not be reopened, or end in another way" {
   var released = new_job("one"), later = new_job("one"), failed = new_job("one")
-  released.receive(0, "pears", 20)
-  later.receive(0, "pears", 21)
-  failed.give_up(:missing, 0, 20)
+  released.receive(0, "pears", Time { ms: 20 })
+  later.receive(0, "pears", Time { ms: 21 })
+  failed.give_up(:missing, 0, Time { ms: 20 })
   expect not released.may_become(each(new_job("one"), later, failed))
   expect not failed.may_become(each(new_job("one"), released))
 }
@@ -134,7 +134,7 @@ fn largest_job() -> Job {
     link = account.NamedLink.uplink(name)
     for cause in [Cause.bottleneck(link), :behind(link), :offline(name), :awaiting(name)] {
       now += 1 << 32
-      job.change_cause(cause, now)
+      job.change_cause(cause, Time { ms: now })
     }
   }
 
@@ -192,7 +192,7 @@ fn take_step(edit state: State, planner: Str, step: Int, name: Name, contents: S
     6 => state.delete(key)
     7 => state.sweep()
     8 => return report.listing(state.map_jobs_of(planner, report.summary))
-    9 => return report.describe(state.find(key).1, state.now)
+    9 => return report.describe(state.find(key).1, state.time())
     else => return state.read_file(state.released_file(key, "leeds", "a"), 0, 9).utf8_lossy()
   }
 
