@@ -5,14 +5,21 @@
 - **Who sets a job's limit on waiting?** Its planner does, and it counts from submission. A planner that gives every job a limit of 0 gets first come, first served, ahead of the others.
 - **May a smaller job finish before an overdue one?** Yes, but only on capacity that wouldn't have helped the overdue job. The other reading would leave every link idle while one overdue job waits for a warehouse that's offline.
 - **Does a job get capacity that nobody else wants?** Not while it's going as fast as its bottleneck allows: "just enough" is taken literally, even for the only job on the server. A job that's being held up does.
+- **May every planner read every warehouse's files?** In effect it can. A warehouse isn't told a file's whole size or who's asking, so a planner that knows only a file's name can guess the SHA-256 of its first byte, then of its first two, and so on. If that's not wanted, `CREDIT` has to carry the size or the planner, for the warehouse to check.
+- **Should an overdue job be protected at a warehouse that's slower than its limit?** The limits are trusted, so later jobs get the credit that the overdue one doesn't need, and its bytes can wait behind four intervals' worth of theirs. At a tenth of the stated speed, that took a job from 2 s to 6 s. The alternative is to measure each uplink.
+- **Which of two overdue jobs goes first?** The one that reached its limit first, even if it's smaller and arrived later. The alternative is by arrival.
+- **Should an overdue job keep its place if one of its warehouses is removed from `--links`?** It gets no credit anywhere, so smaller jobs pass it. The alternatives are to send its other files, as for an offline warehouse, or to fail it.
+- **Whose fault is credit that's lost with a connection?** The account keeps the cause that it had when the credit was given. So a warehouse that reconnects every few intervals and never answers shows as `bottleneck uplink`, with no progress. The alternative is to say `awaiting` until it next answers.
+- **Should a planner's waiting files be limited more tightly?** Each interval goes through all of them, at about 30 ms for one planner's 100,000, and that slows everyone's jobs. It shows as `server_late`.
 
 ## Rules that must always hold
 1. My warehouse is never given more credit in an interval than its limit, and all warehouses together are never given more than the server's.
 2. My job is released only when every one of its files has arrived whole and matches its checksum, and what I fetch is what was checked.
-3. Once my job has waited past its limit, no smaller job gets ahead of it or slows it down.
+3. Once my job has waited past its limit, no smaller job gets credit that it needs, unless that job reached its own limit first.
 4. Until then, the job with the shortest bottleneck goes first, its other files get just enough to finish alongside, and what's spare goes to later jobs.
-5. My job's account explains all the time that it waited.
+5. My job's account explains all the time that it waited, and doesn't blame a link for the server's own delays.
 6. What the server has accepted survives a crash, and nobody else can read, fill or delete my job.
+7. However many jobs are waiting, the server can save their progress and start again.
 
 ## Other rules
 - Jobs whose bottlenecks take the same number of intervals go by the bytes that they have left, and then by arrival. Jobs that become overdue at the same moment go by arrival.

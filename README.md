@@ -28,7 +28,7 @@ That starts a server and three warehouses, submits two jobs that compete for one
 
 - `PLANNERS` and `WAREHOUSES` give each client's name and token. There's no TLS, so use a private network or a tunnel.
 - `--links` is a file like [demo/links.json](demo/links.json). It has the interval (10 ms to a minute), and the server's and each warehouse's limit in **bytes per interval** (up to 1 GiB).
-- `DATA` is the folder for jobs and files, `data` by default. After a crash, uploads resume from what was saved.
+- `DATA` is the folder for jobs and files, `data` by default. After a crash, uploads resume from what was saved. If the disk damages a file, its `FETCH` ends early, and the log says what to restore.
 - `--quota` is the most bytes that one planner's jobs may hold, 100 GiB by default. A planner can have 1,000 jobs, each of up to 100 files of up to 1 TiB. A job counts until it's deleted.
 
 On a four-core test machine, it saved 4 GB at about 100 MB/s, in 125 MB of memory.
@@ -53,7 +53,7 @@ A job's status is `waiting`, `released`, `failed missing WAREHOUSE FILE` or `fai
 
 | Cause | Meaning |
 |-|-|
-| `bottleneck uplink W`, `bottleneck server` | It was going as fast as that link's limit allows |
+| `bottleneck uplink W`, `bottleneck server` | It was being given credit as fast as that link's limit allows |
 | `behind uplink W`, `behind server` | Jobs ahead of it were using that link |
 | `offline W` | That warehouse wasn't connected |
 | `awaiting W` | That warehouse had credit whose bytes weren't saved yet. It, the network or the server's disk is slower than the limits say |
@@ -73,13 +73,13 @@ Each interval has a *round*, which finds what the waiting jobs need, has that sc
 **Limits** ([round.stet](src/round.stet), [warehouse.stet](src/warehouse.stet))
 - A round's credit is within each warehouse's limit, and all of it together is within the server's. Nothing else issues credit.
 - A credit asks for at most 512 KiB of a waiting job's file, from the warehouse that has it.
-- Two rounds' credit never waits to be sent together. The task that sends credit writes just the `CREDIT` lines for what was issued, and writes them once.
+- The task that sends credit writes just the `CREDIT` lines for what was issued, once, and one round's at a time. But a warehouse that stops reading can find several rounds' lines waiting when it carries on.
 - *Only tested:* that rounds are a whole interval apart, that the limits are the ones in `--links`, and that a connection is the warehouse that signed in.
 
 **No overtaking** ([overtaking.stet](src/overtaking.stet))
 - Once a job has reached its limit, a job that reaches its own later only gets credit at a warehouse where the first has enough. That's credit for all of its bytes there, or, if its account says `bottleneck`, enough to finish as soon as it could alone.
-- That leaves out a job that needs a warehouse which has been removed from `--links`.
-- The clock for waits never goes back.
+- That leaves out a job that needs a warehouse which has been removed from `--links`. And it's about credit: at a warehouse that's slower than its limit, the job's bytes can still wait behind others'.
+- The saved clock for waits never goes back.
 - *Only tested:* finding which bytes already have credit, and that the clock keeps up with the machine's.
 
 **Order and pacing** ([schedule.stet](src/schedule.stet), [needs.stet](src/needs.stet), [batches.stet](src/batches.stet))
@@ -94,12 +94,14 @@ Each interval has a *round*, which finds what the waiting jobs need, has that sc
 - No change to the store alters a job's planner, name, files or limit, or alters a job that has been released or has failed, other than by deleting it.
 - After every change, a file's saved pieces are just the bytes taken in for it. A released file's pieces stay as they are until its job is deleted. This holds from an empty store on, and isn't checked against data that's already there.
 - `FETCH` only finds a file of a released job, and reading its pieces gives bytes with the planner's size and SHA-256. If the job is deleted meanwhile, a read may come up short, but has no wrong byte.
-- *Only tested:* parsing requests and answers, that a valid one is accepted, sending the bytes that were read, and surviving crashes, power failures and disk faults.
+- No change to the store writes more than 500 jobs, however many are waiting.
+- *Only tested:* parsing requests and answers, that a valid one is carried out, sending the bytes that were read, that 500 jobs fit in one change, and surviving crashes, power failures and disk faults.
 
 **Accounts** ([account.stet](src/account.stet), [schedule.stet](src/schedule.stet))
 - A job's delays add up to exactly the time that it has waited, and each cause is shown with the time for which the account had it.
+- Time that passes while the server is late is always counted as that, and an account never blames it on a link or a warehouse.
 - The schedule only says `bottleneck` of the job's slowest link. It only says `behind` of a link on which earlier jobs were granted credit and left too little for the job to finish as soon as it could alone. It only blames a warehouse that has less room than its limit, and too little for that.
-- *Only tested:* putting that cause in the account at the right moment, telling `offline` from `awaiting`, the cause for a job that needs no more credit or has lost a warehouse, `server_down`, and the report's wording.
+- *Only tested:* putting that cause in the account at the right moment, telling `offline` from `awaiting`, the cause for a job that needs no more credit or has lost a warehouse, `server_down`, the moment from which the server is late, giving an account the right reading of the clock, and the report's wording.
 
 **Privacy** ([privacy.stet](src/privacy.stet), [planner.stet](src/planner.stet))
 - At any one time, adding, changing or removing another planner's job makes no difference to a planner's reports, its list, which file it fetches, or whether its `SUBMIT` or `DELETE` is refused, apart from `over_quota`.
@@ -113,4 +115,4 @@ That an empty file has the right SHA-256, and that `--links` lists no warehouse 
 - [plain.tests](src/plain.tests) is a slow, plain version of the scheduling rules. Drawn queues have to get its order, grants and causes.
 - [main.tests](src/main.tests) runs the whole server beside a model built on that, with drawn jobs, deletions, stalls and dropped connections. Every `CREDIT` line and status has to match, and every delay to within a millisecond.
 - A planner's replies are compared with and without another planner's jobs, and with different names and contents in them.
-- Other scenes add bad copies, crashes, power failures, disk faults and changes to the clock. [test/load.py](test/load.py) runs the built server on large files and the widest queue.
+- Other scenes add bad copies, crashes, power failures, disk faults, a damaged file, pauses and changes to the clock. [test/load.py](test/load.py) runs the built server on large files and the widest queues.
