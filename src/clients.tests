@@ -5,7 +5,7 @@ import server/scenarios { close, wait, write_bytes, write_bytes_until }
 import ./main
 
 // With intervals of a second, a limit is also a rate in bytes a second.
-const links = `
+const usual_links = `
   {"interval_ms": 1000, "server_limit": 150, "warehouses": [
     {"name": "leeds", "limit": 100}, {"name": "york", "limit": 100}, {"name": "hull", "limit": 10}
   ]}
@@ -15,7 +15,10 @@ pub fn token_of(name: Str) -> Text { "the-secret-token-of-{name}" }
 
 fn tokens(names: [Str]) -> Text { names.map(name => "{name}:{token_of(name)}").join(",") }
 
-pub fn with_server(scene: fn()) {
+pub fn with_server(scene: fn()) { with_links(usual_links, scene) }
+
+// `links` has to list leeds, york and hull.
+pub fn with_links(links: Str, scene: fn()) {
   settings = [
     "PLANNERS={tokens(["ann", "bo"])}",
     "WAREHOUSES={tokens(["leeds", "york", "hull"])}",

@@ -1,5 +1,6 @@
 #!/usr/bin/env python3
-"""Runs the built server over real sockets: large files with a kill partway, and the widest queues.
+"""Runs the built server over real sockets: large files with a kill partway, the widest queues, and a
+warehouse that keeps crashing.
 
 The test runner sets PROGRAM and PORT. Set SCALE to multiply the large files' sizes.
 """
@@ -183,6 +184,30 @@ def two_full_queues_survive_a_restart():
         bo.wait_for_delay("job-999", f"behind uplink {warehouse}")
 
 
+def a_crashing_warehouse_stops_no_one_else():
+    limits = {"leeds": 10_000, "york": 10_000}
+    files, asked = {"stock": random.randbytes(150_000)}, []
+
+    def keep_crashing():
+        with contextlib.suppress(ConnectionError, AssertionError):  # until the server stops
+            while words := (leeds := Client("leeds")).line().split():
+                asked.append(" ".join(words[2:]))
+                leeds.socket.shutdown(socket.SHUT_RDWR)
+
+    with server("crashing", 10_000, limits):
+        ann, bo = Client("ann"), Client("bo")
+        assert ann.submit("plan", [entry("leeds", "stock", files["stock"][:100_000])]) == "OK"
+        assert bo.submit("other", [entry("york", "stock", files["stock"])]) == "OK"
+        threading.Thread(target=keep_crashing, daemon=True).start()
+        ann.wait_for_delay("plan", "awaiting leeds")
+
+        york = Warehouses({"york": limits["york"]}, files)
+        bo.wait_for_release("other")
+        assert max(york.credit["york"]) - min(york.credit["york"]) < 16
+        assert asked[0] == "stock 0 10000" and set(asked[1:]) == {"stock 0 1"}, asked
+
+
 large_files_survive_a_kill()
 the_widest_queue_drains()
 two_full_queues_survive_a_restart()
+a_crashing_warehouse_stops_no_one_else()

@@ -1,0 +1,124 @@
+// Scenes in which a warehouse's connection ends before it has answered its credit.
+import tasks
+import server/scenarios { close, write_bytes }
+import ./clients {
+  ask, contents, exchange, hello, number, sign_in, status, submission, upload, with_links, Asked,
+}
+
+with scenarios
+
+// Either of leeds and york can fill the server's link. A scene takes 100 ms to read a reply, so
+// shorter intervals are left to test/load.py.
+const links = `
+  {"interval_ms": 1000, "server_limit": 10000, "warehouses": [
+    {"name": "leeds", "limit": 10000}, {"name": "york", "limit": 10000}, {"name": "hull", "limit": 1}
+  ]}
+  `
+
+// Starts the server with ann's job, which is called plan.
+fn with_plan(scene: fn(), wait_limit: Duration = 1h) {
+  with_links(links, () => {
+    sign_in("ann")
+    expect ask("ann", submission("plan", [("leeds", "stock", 100_000)], wait_limit)) == "OK"
+    scene()
+  })
+}
+
+// For that long, leeds drops each connection at its first credit and signs in again at once.
+fn keep_crashing(time: Duration) -> List<Asked> {
+  until = Clock.monotonic() + time
+  var asked = List<Asked>()
+  while Clock.monotonic() < until {
+    asked.extend(exchange("leeds", hello("leeds")))
+    close("leeds")
+  }
+
+  asked
+}
+
+fn ranges(asked: [Asked]) -> List<Text> { asked.map(it => "{it.name} {it.offset} {it.size}") }
+
+// The time for each cause in the account of one of ann's jobs.
+fn account(job: Str) -> Map<Text, Int> {
+  lines = ask("ann", "STATUS {job}").lines().map(line => line.words().list())
+  charges = lines.filter(words => words[0] == "delay")
+  Map.of(charges, words => (words[2..].join(" "), Int(number(words[1]))))
+}
+
+test "a warehouse that keeps reconnecting doesn't stop another's job, overdue or not" {
+  wait_limit = each(1h, 0s)
+  with_plan(wait_limit: wait_limit, () => {
+    sign_in("bo")
+    expect ask("bo", submission("other", [("york", "stock", 150_000)], wait_limit)) == "OK"
+    (leeds, york) = tasks.all(() => keep_crashing(20s), () => upload("york", 20s))
+
+    expect status("bo", "other") == "status released"
+    expect york.all(credit => credit.interval < leeds[0].interval + 17)
+    expect ranges(leeds[..1]) == ["stock 0 10000"]
+    expect Set.of(ranges(leeds[1..])) == Set.of(["stock 0 1"])
+  })
+}
+
+test "a warehouse has its limit back once it answers, and its crashes aren't put down to its uplink" {
+  with_plan(() => {
+    _ = keep_crashing(50s)
+    asked = upload("leeds", 12s)
+    expect ranges(asked[..2]) == ["stock 0 1", "stock 1 10000"]
+    expect asked[1].interval == asked[0].interval + 1
+    expect ask("ann", "FETCH plan leeds stock") == "OK 100000\n{contents("stock", 100_000)}"
+
+    delays = account("plan")
+    expect delays.keys().sorted() == ["awaiting leeds", "bottleneck uplink leeds", "starting"]
+    expect delays["bottleneck uplink leeds"] <= 11_000 and delays["awaiting leeds"] >= 49_000
+  })
+}
+
+test "a connection that replaces a silent one is asked for one byte, and no more until it answers" {
+  with_plan(() => {
+    expect ranges(exchange("old", hello("leeds"))) == ["stock 0 10000"]
+    expect ranges(exchange("leeds", hello("leeds"))) == ["stock 0 1"]
+
+    var before = account("plan")
+    expect write_bytes("leeds", "", 20s).bytes().is_empty()
+    after = account("plan")
+    expect after["awaiting leeds"] >= (before.get("awaiting leeds") else 0) + 20_000
+    before["awaiting leeds"] = after["awaiting leeds"]
+    expect after == before
+  })
+}
+
+test "MISSING ends a trial too" {
+  with_plan(() => {
+    _ = exchange("old", hello("leeds"))
+    expect ranges(exchange("leeds", hello("leeds"))) == ["stock 0 1"]
+    expect exchange("leeds", "MISSING stock 0 1\n") == []
+    expect status("ann", "plan") == "status failed missing leeds stock"
+
+    expect ask("ann", submission("next", [("leeds", "sales", 100_000)])) == "OK"
+    expect ranges(exchange("leeds", ""))[0] == "sales 0 10000"
+  })
+}
+
+test "a connection that answered something starts no trial" {
+  with_plan(() => {
+    first = exchange("leeds", hello("leeds"))
+    expect ranges(first) == ["stock 0 10000"]
+    expect ranges(exchange("leeds", first[0].answer())) == ["stock 10000 10000"]
+    close("leeds")
+    expect ranges(exchange("leeds", hello("leeds"))) == ["stock 10000 10000"]
+  })
+}
+
+test "a connection that never had credit starts no trial" {
+  with_links(links, () => {
+    for _ in 0..3 {
+      expect exchange("leeds", hello("leeds")) == []
+      close("leeds")
+    }
+
+    expect exchange("leeds", hello("leeds")) == []
+    sign_in("ann")
+    expect ask("ann", submission("plan", [("leeds", "stock", 100_000)])) == "OK"
+    expect ranges(exchange("leeds", ""))[0] == "stock 0 10000"
+  })
+}
