@@ -31,6 +31,8 @@ data Model {
   jobs: List<ModelJob> = [],
   is_connected: List<Bool> = [false, false, false],
   owed: List<List<Owed>> = [[], [], []],
+  has_answered: List<Bool> = [false, false, false],  // on its current connection
+  is_on_trial: List<Bool> = [false, false, false],
 }
 
 fn Model.pass_time(edit self, until: Int) {
@@ -75,6 +77,11 @@ fn Model.connect(edit self, warehouse: Int) {
 fn Model.disconnect(edit self, warehouse: Int) {
   close(names[warehouse])
   @is_connected[warehouse] = false
+  if not @has_answered[warehouse] and not @owed[warehouse].is_empty() {
+    @is_on_trial[warehouse] = true
+  }
+
+  @has_answered[warehouse] = false
   for owed in replace(edit @owed[warehouse], []) {
     edit file = @jobs[owed.job].files[owed.file]
     file.asked = file.received
@@ -85,6 +92,8 @@ fn Model.disconnect(edit self, warehouse: Int) {
 fn Model.answer(edit self, warehouse: Int) {
   var text = ""
   for owed in replace(edit @owed[warehouse], []) {
+    @has_answered[warehouse] = true
+    @is_on_trial[warehouse] = false
     edit job = @jobs[owed.job]
     name = job.files[owed.file].name
     text.add("DATA {name} {owed.offset} {owed.size}\n")
@@ -105,7 +114,8 @@ fn Model.share(edit self, interval: Int) -> List<Text> {
   room = List.filled_by(3, warehouse => {
     unanswered = @owed[warehouse].sum(owed => owed.size)
     limit = limits[warehouse]
-    if @is_connected[warehouse] { min(limit, 4 * limit - unanswered) } else { 0 }
+    most_unanswered = if @is_on_trial[warehouse] { 1 } else { 4 * limit }
+    if @is_connected[warehouse] { min(limit, most_unanswered - unanswered) } else { 0 }
   })
 
   var queue = List<PlainJob>()
@@ -147,6 +157,16 @@ fn Model.cause_of(self, turn: PlainJob) -> Text {
     return "{if @is_connected[link] { "awaiting" } else { "offline" }} {names[link]}"
   }
 
+  // A trial holds a job up if others have taken its one byte, or a byte at a time is too slow.
+  if reason is :behind {
+    for file in turn.files {
+      at = file.warehouse
+      if @is_on_trial[at] and (at == link or turn.load(at) > turn.intervals(limits)) {
+        return "awaiting {names[at]}"
+      }
+    }
+  }
+
   "{reason.name} {if link == plain.server { "server" } else { "uplink {names[link]}" }}"
 }
 
@@ -168,6 +188,7 @@ test "the server's credit, releases and accounts are the model's" (seed: u64) {
   with_server(() => {
     sign_in("ann")
     var rng = random.new(seed), model = Model { began: interval_start() }
+    crashes_until = List.filled_by(3, _ => if rng.below(3) == 0 { rng.below(12) } else { 0 })
     for second in 0..16 {
       start = second * 1_000
       model.pass_time(start + 450)
@@ -182,6 +203,9 @@ test "the server's credit, releases and accounts are the model's" (seed: u64) {
         is_stalled = (seed >> warehouse) % 4 == 0 and 3 < second < 11
         if not model.is_connected[warehouse] {
           if rng.below(3) > 0 { model.connect(warehouse) }
+        } else if second < crashes_until[warehouse] {
+          model.disconnect(warehouse)
+          model.connect(warehouse)
         } else if rng.below(12) == 0 {
           model.disconnect(warehouse)
         } else if not is_stalled and rng.below(4) > 0 {

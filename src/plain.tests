@@ -64,7 +64,7 @@ fn PlainJob.hand_out(edit self, edit free: List<Int>, part: Int, whole: Int) {
   }
 }
 
-fn PlainJob.load(self, link: Int) -> Int {
+pub fn PlainJob.load(self, link: Int) -> Int {
   @files.filter(file => link == server or file.warehouse == link).sum(file => file.left)
 }
 
@@ -80,7 +80,7 @@ fn PlainJob.slowest(self, rates: [Int]) -> Int {
 const forever_intervals = 1_000_000
 
 // How many intervals the job takes at these rates.
-fn PlainJob.intervals(self, rates: [Int]) -> Int {
+pub fn PlainJob.intervals(self, rates: [Int]) -> Int {
   links = @links()
   if links.any(link => rates[link] == 0) { return forever_intervals }
   var intervals = 1

@@ -1,4 +1,5 @@
 // Scenes in which a warehouse's connection ends before it has answered its credit.
+import random
 import tasks
 import server/scenarios { close, write_bytes }
 import ./clients {
@@ -120,5 +121,85 @@ test "a connection that never had credit starts no trial" {
     sign_in("ann")
     expect ask("ann", submission("plan", [("leeds", "stock", 100_000)])) == "OK"
     expect ranges(exchange("leeds", ""))[0] == "stock 0 10000"
+  })
+}
+
+// ## Any warehouse that never answers
+
+// What a broken client does next, once it has been sent credit or has tired of waiting for some.
+type Antic = stay | drop | sign_in_again | send_nonsense | send_part_and_drop | drop_twice
+
+// Plays leeds, which never gives a whole answer. Its connections are numbered from 1.
+data Broken { connections: Int = 0, asked: List<Asked> = [], has_lost_credit: Bool = false }
+
+fn Broken.connection(self) -> Text { "leeds-{@connections}" }
+
+fn Broken.connect(edit self) {
+  @has_lost_credit = not @asked.is_empty()
+  @connections += 1
+  @asked.extend(exchange(@connection(), hello("leeds")))
+}
+
+fn Broken.act(edit self, antic: Antic) {
+  match antic {
+    :stay => return @asked.extend(exchange(@connection(), ""))
+    :sign_in_again => return @connect()
+    :drop => {}
+    :send_nonsense => _ = write_bytes(@connection(), "DATA stock 7 0\n", 10ms)
+    :send_part_and_drop => if @asked.last() is some(credit) {
+      _ = write_bytes(@connection(), "DATA {credit.name} {credit.offset} {credit.size}\n", 10ms)
+    }
+    :drop_twice => {
+      close(@connection())
+      @connections += 1
+      _ = write_bytes(@connection(), hello("leeds"), 10ms)
+    }
+  }
+
+  close(@connection())
+  @connect()
+}
+
+fn time_on_uplink(job: Str) -> Int {
+  account(job).filter((cause, _) => cause.ends_with("uplink leeds")).values().sum()
+}
+
+// Bo's job needs 15 intervals of the server's link. Leeds can waste four, and a few bytes. Each of
+// ann's jobs needs more than one byte, so a trial always holds it up.
+test "whatever a warehouse does without answering, it wastes little and its uplink isn't blamed" (
+  seed: u64,
+) {
+  set_time_limit(120s)
+  with_links(links, () => {
+    var rng = random.new(seed), leeds = Broken {}
+    for planner in ["ann", "bo"] { sign_in(planner) }
+
+    jobs = List.filled_by(1 + rng.below(3), i => "plan-{i}")
+    for job in jobs {
+      size = Size(2 + rng.below(if rng.below(2) == 0 { 20 } else { 140_000 }))
+      wait_limit = if rng.below(3) == 0 { 0s } else { 1h }
+      expect ask("ann", submission(job, [("leeds", job, size)], wait_limit)) == "OK"
+    }
+
+    expect ask("bo", submission("other", [("york", "stock", 150_000)])) == "OK"
+    antics = List.filled_by(16, _ => Antic.all[rng.below(Antic.all.size)])
+    (_, york) = tasks.all(
+      () => {
+        leeds.connect()
+        var blamed: List<Int>? = none
+        for antic in antics {
+          leeds.act(antic)
+          if not leeds.has_lost_credit { continue }
+          times = jobs.map(time_on_uplink)
+          if blamed is some(before) { expect times == before }
+          blamed = times
+        }
+      },
+      () => upload("york", 22s),
+    )
+
+    expect leeds.asked.sum(credit => credit.size) <= 4 * 10_000 + leeds.connections
+    expect status("bo", "other") == "status released"
+    expect york.all(credit => credit.interval < york[0].interval + 15 + 5)
   })
 }
