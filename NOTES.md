@@ -1,6 +1,7 @@
 # Notes
 
 ## Open questions
+- **Should a job show `awaiting W` if a trial's one byte is all that it needs from W?** The trial doesn't hold it up, so it keeps its usual cause. A one-byte file at a warehouse that crashes on every credit therefore still shows `bottleneck uplink W`, as does any file at one whose limit is a byte. It costs other jobs only that byte. The alternative is never to name the uplink of a warehouse on trial.
 - **Who knows a file's size and checksum?** The spec doesn't say. The planner gives both when it submits the job, since the bottleneck can't be found without sizes. So a warehouse has to publish them to the planner some other way.
 - **Who sets a job's limit on waiting?** Its planner does, and it counts from submission. A planner that gives every job a limit of 0 gets first come, first served, ahead of the others.
 - **May a smaller job finish before an overdue one?** Yes, but only on capacity that wouldn't have helped the overdue job. The other reading would leave every link idle while one overdue job waits for a warehouse that's offline.
@@ -9,7 +10,6 @@
 - **Should an overdue job be protected at a warehouse that's slower than its limit?** The limits are trusted, so later jobs get the credit that the overdue one doesn't need, and its bytes can wait behind four intervals' worth of theirs. At a tenth of the stated speed, that took a job from 2 s to 6 s. The alternative is to measure each uplink.
 - **Which of two overdue jobs goes first?** The one that reached its limit first, even if it's smaller and arrived later. The alternative is by arrival.
 - **Should an overdue job keep its place if one of its warehouses is removed from `--links`?** It gets no credit anywhere, so smaller jobs pass it. The alternatives are to send its other files, as for an offline warehouse, or to fail it.
-- **Whose fault is credit that's lost with a connection?** The account keeps the cause that it had when the credit was given. So a warehouse that reconnects every few intervals and never answers shows as `bottleneck uplink`, with no progress. The alternative is to say `awaiting` until it next answers.
 - **Should a planner's waiting files be limited more tightly?** Each interval goes through all of them, at about 30 ms for one planner's 100,000, and that slows everyone's jobs. It shows as `server_late`.
 
 ## Rules that must always hold
@@ -20,6 +20,7 @@
 5. My job's account explains all the time that it waited, and doesn't blame a link for the server's own delays.
 6. What the server has accepted survives a crash, and nobody else can read, fill or delete my job.
 7. However many jobs are waiting, the server can save their progress and start again.
+8. However often it reconnects, a warehouse that never answers gets at most four intervals' worth of credit while the server runs, and then one byte for each connection.
 
 ## Other rules
 - Jobs whose bottlenecks take the same number of intervals go by the bytes that they have left, and then by arrival. Jobs that become overdue at the same moment go by arrival.
@@ -27,8 +28,10 @@
 - Paces are rounded up to whole bytes, so a tiny file can finish early.
 - A job that can't move on one link, because its warehouse is offline or earlier jobs fill it, gets only what no other job needs for its pace, until it's overdue.
 - Intervals are at least their length apart, and a late one isn't made up for. The first is one interval after startup, and their numbers start again then.
-- Credit isn't taken back when an interval ends, or when a job becomes overdue. So bytes can arrive later than their interval. A warehouse can have four intervals' worth of its limit unanswered, and gets no more until it answers.
-- Credit ends with its connection, and those bytes are asked for again. A warehouse's new connection closes its old one.
+- Credit isn't taken back when an interval ends, or when a job becomes overdue. So bytes can arrive later than their interval.
+- Credit ends with its connection, and those bytes are asked for again. A warehouse's new connection closes its old one. Credit that's lost that way follows README.md's trial rule, even if the server hadn't sent it yet.
+- A whole answer counts for its connection once it has been read, even if it can't be saved. The trial ends when that answer is saved, or when the connection ends.
+- A job is `awaiting` a warehouse on trial, and not `behind`, if an earlier job has that warehouse's byte, or if a byte in each interval would slow it even if it went first.
 - A warehouse still has to answer credit for a job that has failed or been deleted. The answer is ignored.
 - A file that doesn't match its SHA-256 is asked for again from the start, and its report line counts `bad_copies`. The third fails the job. To try a failed job again, delete it and submit it.
 - An empty file is verified at submission, without asking its warehouse. One with any other SHA-256 than the empty file's is a `bad_request`.

@@ -56,7 +56,7 @@ A job's status is `waiting`, `released`, `failed missing WAREHOUSE FILE` or `fai
 | `bottleneck uplink W`, `bottleneck server` | It was being given credit as fast as that link's limit allows |
 | `behind uplink W`, `behind server` | Jobs ahead of it were using that link |
 | `offline W` | That warehouse wasn't connected |
-| `awaiting W` | That warehouse had credit whose bytes weren't saved yet. It, the network or the server's disk is slower than the limits say |
+| `awaiting W` | That warehouse had credit whose bytes weren't saved yet. It, the network or the server's disk is slower than the limits say, or it's on trial |
 | `starting` | It hadn't had its first interval |
 | `server_down` | The server wasn't running |
 | `server_late` | The server was behind with its intervals. It was overloaded or paused, its disk was slow or full, or its clock was set forward |
@@ -66,6 +66,10 @@ The server sends `CREDIT interval file offset size`, for at most 512 KiB. The wa
 
 - `DATA file offset size`, and after the newline exactly those bytes
 - `MISSING file offset size`, which fails the job
+
+A warehouse can have four intervals' worth of its limit unanswered. But if a connection that was given credit ends, or is replaced, without having answered any of it, its warehouse is *on trial*, and can have just one byte unanswered. That byte is scheduled by the usual rules, and what the warehouse can't use goes to other jobs. A job that the trial holds up shows `awaiting W`, or `offline W` between connections. A whole answer of either kind ends the trial, and so does a restart of the server.
+
+A connection that answered something, or never had credit, starts no trial. So a warehouse that answers a little on each connection can still waste credit.
 
 ## What's proved
 Each interval has a *round*, which finds what the waiting jobs need, has that scheduled, and issues the credit. The proofs take the store's word for what its tables do.
@@ -113,6 +117,7 @@ That an empty file has the right SHA-256, and that `--links` lists no warehouse 
 
 ## How it's tested
 - [plain.tests](src/plain.tests) is a slow, plain version of the scheduling rules. Drawn queues have to get its order, grants and causes.
-- [main.tests](src/main.tests) runs the whole server beside a model built on that, with drawn jobs, deletions, stalls and dropped connections. Every `CREDIT` line and status has to match, and every delay to within a millisecond.
+- [main.tests](src/main.tests) runs the whole server beside a model built on that, with drawn jobs, deletions, stalls, dropped connections and trials. Every `CREDIT` line and status has to match, and every delay to within a millisecond.
+- [trial.tests](src/trial.tests) draws clients that never answer, and checks what they cost another warehouse's job.
 - A planner's replies are compared with and without another planner's jobs, and with different names and contents in them.
-- Other scenes add bad copies, crashes, power failures, disk faults, a damaged file, pauses and changes to the clock. [test/load.py](test/load.py) runs the built server on large files and the widest queues.
+- Other scenes add bad copies, crashes, power failures, disk faults, a damaged file, pauses and changes to the clock. [test/load.py](test/load.py) runs the built server on large files, the widest queues and a warehouse that keeps crashing.

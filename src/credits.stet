@@ -1,5 +1,8 @@
 // Which warehouses are connected, and the credit that each has yet to use. None of this is saved:
 // credit ends with its connection, and the same bytes are then asked for again.
+//
+// A warehouse whose connection ends with credit, and without having answered any, is on trial until
+// it answers. Otherwise it could take the server's link afresh with each new connection.
 import shared_state { Queue, SharedState, Table, Visitor }
 import ./links { Limit }
 import ./manifest { FileSize }
@@ -11,6 +14,9 @@ pub const max_credit_size = 512 << 10
 // A warehouse can have this many intervals' credit unanswered. That covers a slow round trip, and
 // stops one that has stalled from taking any more of the server's link.
 const window_intervals = 4
+
+// What a warehouse on trial can have unanswered instead, in bytes.
+pub const trial_window = 1
 
 // A request for one range of a file. `job` is the job's number, and `file` is a position in it.
 pub data Credit {
@@ -66,9 +72,14 @@ data Line {
   unsent: Frozen<Batch> = Frozen.of([]),
   owed: Queue<Credit> = Queue(),  // sent, oldest first, and with no answer saved yet
   owed_bytes: Size = 0,
+  has_answered: Bool = false,  // whether or not the answer has been saved
 }
 
-pub type Ledger { lines: Table<Size, Line> = Table(), sessions_begun: Int = 0 }
+pub type Ledger {
+  lines: Table<Size, Line> = Table(),
+  on_trial: Set<Size> = Set(),
+  sessions_begun: Int = 0,
+}
   // Only `issue` adds to the credit that's waiting to be sent.
   claim every method except [issue, visit_tables] {
     every warehouse: Size {
@@ -97,14 +108,28 @@ pub spec fn Ledger.unsent(self, warehouse: Size) -> [Credit] {
 
 // This replaces any earlier session, which may be a dead connection that hasn't been noticed yet.
 pub fn Ledger.connect(edit self, warehouse: Size) -> Session {
+  @end_line(warehouse)
   @sessions_begun += 1
   @lines.put(warehouse, Line { session_id: @sessions_begun })
   Session { warehouse, id: @sessions_begun }
 }
 
 pub fn Ledger.disconnect(edit self, session: Session) {
-  if @is_current(session) { @lines.remove(session.warehouse) }
+  if @is_current(session) { @end_line(session.warehouse) }
 }
+
+fn Ledger.end_line(edit self, warehouse: Size) {
+  line = @lines.get(warehouse) else return
+  if line.has_answered {
+    @on_trial.swap_remove(warehouse)
+  } else if line.owed_bytes > 0 or not line.unsent.is_empty() {
+    @on_trial.add(warehouse)
+  }
+
+  @lines.remove(warehouse)
+}
+
+pub fn Ledger.is_on_trial(self, warehouse: Size) -> Bool { @on_trial.has(warehouse) }
 
 pub fn Ledger.is_connected(self, warehouse: Size) -> Bool { @lines.has(warehouse) }
 
@@ -121,6 +146,7 @@ pub fn Ledger.room(self, warehouse: Size, limit: Limit) -> Size {
 
   // A warehouse that's keeping up has all of its limit.
   claim if @lines.get(warehouse) is some(line)
+      and not @is_on_trial(warehouse)
       and line.unsent.is_empty()
       and line.owed_bytes <= 3 * limit {
     result == limit
@@ -130,7 +156,8 @@ pub fn Ledger.room(self, warehouse: Size, limit: Limit) -> Size {
 
   // Two intervals' credit mustn't queue up and then go out together.
   if not line.unsent.is_empty() { return 0 }
-  (window_intervals * limit - line.owed_bytes).clamp(0, limit)
+  window = if @is_on_trial(warehouse) { trial_window } else { window_intervals * limit }
+  (window - line.owed_bytes).clamp(0, limit)
 }
 
 // Queues each warehouse's batch, to be sent on its connection.
@@ -195,9 +222,16 @@ pub fn Ledger.next_owed(self, session: Session, skipped: Size) -> Credit? {
   if @is_current(session) { @lines.at(session.warehouse).owed.get(skipped) } else { none }
 }
 
-// Forgets the session's oldest credits, once their answers are saved.
+// Call this as soon as a whole answer has been read. The session may end before that's saved, and a
+// slow or full disk mustn't put a warehouse on trial.
+pub fn Ledger.note_answer(edit self, session: Session) {
+  if @is_current(session) { @lines.at_to_edit(session.warehouse).has_answered = true }
+}
+
+// Forgets the session's oldest credits, once their answers are saved, and ends any trial.
 pub fn Ledger.settle(edit self, session: Session, count: Size) {
   if not @is_current(session) { return }
+  @on_trial.swap_remove(session.warehouse)
   edit line = @lines.at_to_edit(session.warehouse)
   for _ in 0..count {
     credit = line.owed.pop_front() else panic("each answer was read for a credit that's owed")

@@ -43,3 +43,21 @@ test "a session that has been replaced can't touch the new one" {
   ledger.disconnect(first)
   expect ledger.next_owed(first, 0) is none and ledger.next_owed(second, 0) == credit(0, 9)
 }
+
+test "credit that was never sent still starts a trial, which only its own warehouse's answer ends" {
+  var ledger = Ledger()
+  (first, other) = (ledger.connect(0), ledger.connect(1))
+  ledger.issue([[credit(0, 5)], [credit(0, 5)]])
+  second = ledger.connect(0)
+  expect ledger.room(0, 100) == 1
+
+  for session in [first, other] {
+    _ = ledger.take_unsent(session)
+    ledger.note_answer(session)
+    ledger.settle(session, 1)
+  }
+
+  ledger.disconnect(second)
+  _ = ledger.connect(0)
+  expect ledger.room(0, 100) == 1 and ledger.room(1, 100) == 100
+}

@@ -3,14 +3,14 @@
 import ./account { Cause, NamedLink }
 import ./batches { are_addressed, are_files_of, batches_for }
 import ./capacity { Capacity, Link }
-import ./credits { total_size, Credit, Ledger }
+import ./credits { total_size, trial_window, Credit, Ledger }
 import ./job { Job }
 import ./links { Links }
 import ./needs { demands_of, find_frontiers, is_for_needs, same_files_meet_needs }
 import ./overtaking {
   is_timed_right, no_job_is_overtaken, are_paces_of, respects_limits_on_waiting,
 }
-import ./schedule { Constraint, Turn }
+import ./schedule { Turn }
 import ./state { JobNumber }
 
 // `jobs` has the waiting jobs, and the result says what's delaying each of them.
@@ -94,7 +94,7 @@ fn causes_of(
   claim are_paces_of(result, turns)
 
   var causes = Map<JobNumber, Cause>()
-  for turn in turns { causes[turn.job] = cause_of(turn.constraint, ledger, links) }
+  for turn in turns { causes[turn.job] = cause_of(turn, ledger, links) }
 
   warehouses = links.numbers()
   for number, job in jobs {
@@ -104,16 +104,33 @@ fn causes_of(
   causes
 }
 
-fn cause_of(constraint: Constraint, ledger: Ledger, links: Links) -> Cause {
-  match constraint {
+fn cause_of(turn: Turn, ledger: Ledger, links: Links) -> Cause {
+  match turn.constraint {
     :bottleneck(link) => :bottleneck(name_link(link, links))
-    :behind(link) => :behind(name_link(link, links))
+    :behind(link) => match trial_holding_up(turn, ledger) {
+      some(warehouse) => :awaiting(links.warehouses[warehouse].name)
+      none => :behind(name_link(link, links))
+    }
     :unready(:uplink(warehouse)) => {
       name = links.warehouses[warehouse].name
       if ledger.is_connected(warehouse) { :awaiting(name) } else { :offline(name) }
     }
     :unready(:server) => panic("all of the server's link is available in every interval")
   }
+}
+
+// Finds a warehouse on trial whose byte went to an earlier job, or would be too little for this one
+// even if it went first. Earlier jobs aren't to blame for either.
+fn trial_holding_up(turn: Turn, ledger: Ledger) -> Size? {
+  for load in turn.loads {
+    :uplink(warehouse) = load.link else continue
+    is_too_little = load.bytes > turn.alone.intervals() * trial_window
+    if ledger.is_on_trial(warehouse) and (turn.constraint == :behind(load.link) or is_too_little) {
+      return warehouse
+    }
+  }
+
+  none
 }
 
 fn name_link(link: Link, links: Links) -> NamedLink {

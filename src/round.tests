@@ -44,6 +44,7 @@ test "a new connection is asked for whatever wasn't received" {
   first = ledger.connect(0)
   for _ in 0..3 { _ = next_ranges(edit ledger, first, jobs) }
 
+  ledger.note_answer(first)
   jobs[7].receive(0, "0123", Time { ms: 0 })
   second = ledger.connect(0)
   expect next_ranges(edit ledger, second, jobs) == [(4, 4)]

@@ -1,7 +1,7 @@
 // Scenes in which a warehouse's connection ends before it has answered its credit.
 import random
 import tasks
-import server/scenarios { close, write_bytes }
+import server/scenarios { close, set_disk_fault, start, wait, write_bytes }
 import ./clients {
   ask, contents, exchange, hello, number, sign_in, status, submission, upload, with_links, Asked,
 }
@@ -63,6 +63,7 @@ test "a warehouse that keeps reconnecting doesn't stop another's job, overdue or
 test "a warehouse has its limit back once it answers, and its crashes aren't put down to its uplink" {
   with_plan(() => {
     _ = keep_crashing(50s)
+    expect status("ann", "plan") == "status waiting"  // A planner can only be idle for a minute.
     asked = upload("leeds", 12s)
     expect ranges(asked[..2]) == ["stock 0 1", "stock 1 10000"]
     expect asked[1].interval == asked[0].interval + 1
@@ -121,6 +122,47 @@ test "a connection that never had credit starts no trial" {
     sign_in("ann")
     expect ask("ann", submission("plan", [("leeds", "stock", 100_000)])) == "OK"
     expect ranges(exchange("leeds", ""))[0] == "stock 0 10000"
+  })
+}
+
+test "a restart ends a trial" {
+  with_plan(() => {
+    expect ranges(keep_crashing(2s)).last() == "stock 0 1"
+    start([])
+    expect ranges(exchange("leeds", hello("leeds"))) == ["stock 0 10000"]
+  })
+}
+
+test "an answer counts even if the disk is too slow or full to save it before its connection ends" {
+  with_plan(() => {
+    if each(false, true) { _ = keep_crashing(2s) }
+    credit = exchange("old", hello("leeds"))[0]
+    set_disk_fault(each(:slow(600ms), :full))
+    _ = write_bytes("old", credit.answer(), 10ms)
+    _ = write_bytes("leeds", hello("leeds"), 10ms)
+    set_disk_fault(:ok)
+    expect exchange("leeds", "")[0].size == 10_000
+  })
+}
+
+test "every job that a trial holds up shows it, whoever has the byte or the server's link" {
+  with_plan(() => {
+    _ = keep_crashing(2s)
+    for (job, size) in [("first", Size(1)), ("second", Size(1))] {
+      expect ask("ann", submission(job, [("leeds", job, size)])) == "OK"
+    }
+
+    _ = keep_crashing(3s)
+    expect account("second").keys().sorted() == ["awaiting leeds", "starting"]
+
+    // Leeds is away for an interval, and then york's job takes all of the server's link.
+    for job in ["first", "second"] { expect ask("ann", "DELETE {job}") == "OK" }
+    expect ask("ann", submission("small", [("york", "stock", 40_000)])) == "OK"
+    wait(1s)
+    _ = tasks.all(() => keep_crashing(5s), () => upload("york", 5s))
+    expect status("ann", "small") == "status released"
+    expect account("plan").keys().sorted()
+      == ["awaiting leeds", "bottleneck uplink leeds", "offline leeds", "starting"]
   })
 }
 

@@ -85,6 +85,8 @@ fn read_batch(edit connection: listener.Connection, session: Session) -> List<An
 
   var answers = List<Answer>(), size = 0
   answers.push(read_answer(edit connection, session, 0))
+  shared_state.change(Credits, (ledger, _) => ledger.note_answer(session))
+
   deadline = Clock.monotonic() + batch_wait
   while answers.size < max_jobs_per_change {
     size += answers[answers.size - 1].credit.size
