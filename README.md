@@ -80,6 +80,11 @@ Each interval has a *round*, which finds what the waiting jobs need, has that sc
 - The task that sends credit writes just the `CREDIT` lines for what was issued, once, and one round's at a time. But a warehouse that stops reading can find several rounds' lines waiting when it carries on.
 - *Only tested:* that rounds are a whole interval apart, that the limits are the ones in `--links`, and that a connection is the warehouse that signed in.
 
+**Warehouses that never answer** ([credits.stet](src/credits.stet), [round.stet](src/round.stet))
+- Until the server notes an answer from it, a warehouse has an allowance, which starts at four intervals' worth of its limit. All of its credit comes out of that. A new connection adds at most one byte, and nothing else adds any.
+- A trial only starts when a connection ends with credit, and with no answer noted. A connected warehouse that isn't on trial, and is keeping up, has room for all of its limit.
+- *Only tested:* that just the whole answers are noted, that one ends the trial, that a warehouse on trial does get its byte, and that a job which the trial holds up shows `awaiting`.
+
 **No overtaking** ([overtaking.stet](src/overtaking.stet))
 - Once a job has reached its limit, a job that reaches its own later only gets credit at a warehouse where the first has enough. That's credit for all of its bytes there, or, if its account says `bottleneck`, enough to finish as soon as it could alone.
 - That leaves out a job that needs a warehouse which has been removed from `--links`. And it's about credit: at a warehouse that's slower than its limit, the job's bytes can still wait behind others'.

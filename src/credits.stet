@@ -87,9 +87,36 @@ pub type Ledger {
     }
   }
 
+  // Only an answer or a new session adds to what a silent warehouse can still be given.
+  claim every method except [connect, note_answer, settle, visit_tables] {
+    every warehouse: Size {
+      every limit: Limit { @allows_no_more(old self, warehouse, limit, 0) }
+    }
+  }
+
+  // A trial only starts when a session ends with credit, and hasn't answered any.
+  claim every method except [visit_tables] {
+    every warehouse: Size {
+      if @is_on_trial(warehouse) and not (old self).is_on_trial(warehouse) {
+        (old @lines).get(warehouse) is some(line)
+          and not line.has_answered
+          and (line.owed_bytes > 0 or not line.unsent.is_empty())
+          and (not @is_connected(warehouse) or @sessions_begun > old @sessions_begun)
+      }
+    }
+  }
+
 pub shared port Credits = SharedState<Ledger>
 
-pub fn Ledger.new() -> Ledger { Ledger {} }
+pub fn Ledger.new() -> Ledger {
+  claim every warehouse: Size {
+    every limit: Limit {
+      result.is_silent(warehouse) and result.allowance(warehouse, limit) == 4 * limit
+    }
+  }
+
+  Ledger {}
+}
 
 pub fn new() -> SharedState<Ledger> { shared_state.new(Ledger(), Ledger.visit_tables) }
 
@@ -108,6 +135,13 @@ pub spec fn Ledger.unsent(self, warehouse: Size) -> [Credit] {
 
 // This replaces any earlier session, which may be a dead connection that hasn't been noticed yet.
 pub fn Ledger.connect(edit self, warehouse: Size) -> Session {
+  // **Reconnecting.** It gains a silent warehouse one byte at most.
+  claim every each: Size {
+    every limit: Limit {
+      @allows_no_more(old self, each, limit, if each == warehouse { 1 } else { 0 })
+    }
+  }
+
   @end_line(warehouse)
   @sessions_begun += 1
   @lines.put(warehouse, Line { session_id: @sessions_begun })
@@ -141,7 +175,7 @@ pub fn Ledger.is_current(self, session: Session) -> Bool {
 
 // How much credit a warehouse can be given in this interval.
 pub fn Ledger.room(self, warehouse: Size, limit: Limit) -> Size {
-  claim result <= limit
+  claim result <= limit and result <= @allowance(warehouse, limit)
   claim if not @is_connected(warehouse) or @unsent(warehouse).size > 0 { result == 0 }
 
   // A warehouse that's keeping up has all of its limit.
@@ -164,6 +198,15 @@ pub fn Ledger.room(self, warehouse: Size, limit: Limit) -> Size {
 pub fn Ledger.issue(edit self, take batches: List<Batch>) {
   claim every warehouse: Size {
     @unsent(warehouse) == (old self).unsent(warehouse) + ((old batches).get(warehouse) else [])
+  }
+
+  claim every warehouse: Size {
+    every limit: Limit {
+      @allowance(warehouse, limit) == max(
+        (old self).allowance(warehouse, limit) - total_size((old batches).get(warehouse) else []),
+        0,
+      )
+    }
   }
 
   for at, batch in take batches {
@@ -209,7 +252,11 @@ pub fn Ledger.take_unsent(edit self, session: Session) -> Batch? {
   if not @is_current(session) { return none }
   edit line = @lines.at_to_edit(session.warehouse)
   batch = replace(edit line.unsent, Frozen.of([]))
-  for credit in batch.value {
+  spec was = line
+  for at, credit in batch.value {
+    invariant line.owed_bytes == was.owed_bytes + total_size(batch.value[..at])
+    invariant line.has_answered == was.has_answered
+
     line.owed.push_back(credit)
     line.owed_bytes += credit.size
   }
@@ -225,16 +272,60 @@ pub fn Ledger.next_owed(self, session: Session, skipped: Size) -> Credit? {
 // Call this as soon as a whole answer has been read. The session may end before that's saved, and a
 // slow or full disk mustn't put a warehouse on trial.
 pub fn Ledger.note_answer(edit self, session: Session) {
+  claim @gains_only_for(session.warehouse, old self)
+
   if @is_current(session) { @lines.at_to_edit(session.warehouse).has_answered = true }
 }
 
 // Forgets the session's oldest credits, once their answers are saved, and ends any trial.
 pub fn Ledger.settle(edit self, session: Session, count: Size) {
+  claim @gains_only_for(session.warehouse, old self)
+
   if not @is_current(session) { return }
   @on_trial.swap_remove(session.warehouse)
   edit line = @lines.at_to_edit(session.warehouse)
   for _ in 0..count {
     credit = line.owed.pop_front() else panic("each answer was read for a credit that's owed")
     line.owed_bytes -= credit.size
+  }
+}
+
+// ## The claims' terms for a warehouse that never answers
+
+// Whether the warehouse has no session, or one that hasn't answered.
+pub spec fn Ledger.is_silent(self, warehouse: Size) -> Bool {
+  @lines.get(warehouse)?.has_answered != true
+}
+
+// How much more credit a warehouse can be given until it answers, or begins a session on trial.
+pub spec fn Ledger.allowance(self, warehouse: Size, limit: Int) -> Int {
+  window = if not @on_trial.has(warehouse) {
+    4 * limit
+  } else if @lines.has(warehouse) {
+    1
+  } else {
+    0
+  }
+
+  max(window - (@lines.get(warehouse)?.owed_bytes else 0) - total_size(@unsent(warehouse)), 0)
+}
+
+// Whether a warehouse that was silent still is, and its allowance has grown by at most `extra`.
+pub spec fn Ledger.allows_no_more(
+  self,
+  was: Ledger,
+  warehouse: Size,
+  limit: Int,
+  extra: Int,
+) -> Bool {
+  not was.is_silent(warehouse)
+    or (@is_silent(warehouse)
+      and @allowance(warehouse, limit) <= was.allowance(warehouse, limit) + extra)
+}
+
+// Whether one warehouse's answer has done nothing for any other that's silent.
+spec fn Ledger.gains_only_for(self, warehouse: Size, was: Ledger) -> Bool {
+  every other: Size {
+    every limit: Limit { other == warehouse or @allows_no_more(was, other, limit, 0) }
   }
 }

@@ -33,6 +33,12 @@ pub fn run(
     }
   }
 
+  // **Silence.** All of the credit comes out of its warehouse's allowance.
+  claim every number, warehouse in links.warehouses {
+    spent = total_size(issued(old ledger, ledger, links)[number])
+    ledger.allows_no_more(old ledger, number, warehouse.limit, -spent)
+  }
+
   // Credit asks for part of a waiting job's file, and only from the warehouse that has it.
   claim are_addressed(issued(old ledger, ledger, links), jobs, links, interval)
 
