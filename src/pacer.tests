@@ -1,6 +1,8 @@
 // Scenes in which jobs compete, and the accounts that they're released with.
 import tasks
-import server/scenarios { close, kill, move_clock, set_disk_fault, start, wait }
+import server/scenarios {
+  checkpoint, close, kill, move_clock, set_disk_fault, start, wait, write_bytes_until,
+}
 import ./clients {
   ask, exchange, expect_delays, hello, interval_start, wait_until, number, sign_in, sizes, status,
   submission, upload, with_server,
@@ -124,6 +126,66 @@ test "an outage is still put down to the server if the disk is full when it star
       "1s behind uplink leeds",
     ]
     expect not ask("ann", "STATUS tuesday").contains("server_down")
+  })
+}
+
+// Sends the requests together, as ann, and returns all of the replies.
+fn ask_all(requests: [Text]) -> Text {
+  sign_in("ann")
+  text = (requests + ["STATUS nothing\n"]).join("\n")
+  reply = write_bytes_until("ann", text, 30s, it => it.bytes().ends_with("ERR unknown_job\n"))
+  close("ann")
+  reply.bytes().utf8_lossy()
+}
+
+// Starts the server on a disk where each sync takes 200 ms, and kills it partway through one.
+// Returns whether it had begun to listen.
+fn crash_while_starting(syncs: Int) -> Bool {
+  since = checkpoint()
+  set_disk_fault(:slow(200ms))
+  _ = tasks.all(
+    () => start([]),
+    () => {
+      wait(200ms * syncs + 100ms)
+      kill()
+    },
+  )
+
+  set_disk_fault(:ok)
+  since.output().contains("listening")
+}
+
+// The outage takes two changes to save, for 500 jobs and then 100. Each start gets one sync further
+// than the last, so one of them crashes between the two.
+test "an outage is in every job's account, wherever the server crashes while it's saving that" {
+  set_time_limit(120s)
+  with_server(() => {
+    jobs = List.filled_by(600, i => "job-{i}")
+    _ = ask_all(jobs.map(job => submission(job, [("leeds", "a", 5)])))
+    wait(2s)
+
+    var syncs = 0, before = List.filled(600, 0), has_listened = false
+    while not has_listened {
+      kill()
+      killed_at = Clock.monotonic()
+      wait(10s)
+      has_listened = crash_while_starting(syncs)
+      start([])
+      down = (Clock.monotonic() - killed_at).ms()
+      syncs += 1
+      wait(2s)
+
+      lines = ask_all(jobs.map(job => "STATUS {job}")).lines()
+      times =
+        lines.filter(it => it.ends_with(" server_down")).map(it => number(it.words().list()[1]))
+      expect times.size == 600
+
+      // It also takes in the interval before the outage and the one after, with their saves.
+      for job, time in times {
+        expect down <= time - before[job] <= down + 2_050
+        before[job] = time
+      }
+    }
   })
 }
 
