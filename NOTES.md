@@ -2,20 +2,14 @@
 
 ## Open questions
 - **Should a job show `awaiting W` if a trial's one byte is all that it needs from W?** The trial doesn't hold it up, so it keeps its usual cause. A one-byte file at a warehouse that crashes on every credit therefore still shows `bottleneck uplink W`, as does any file at one whose limit is a byte. It costs other jobs only that byte. The alternative is never to name the uplink of a warehouse on trial.
-- **Who knows a file's size and checksum?** The spec doesn't say. The planner gives both when it submits the job, since the bottleneck can't be found without sizes. So a warehouse has to publish them to the planner some other way.
-- **Who sets a job's limit on waiting?** Its planner does, and it counts from submission. A planner that gives every job a limit of 0 gets first come, first served, ahead of the others.
-- **May a smaller job finish before an overdue one?** Yes, but only on capacity that wouldn't have helped the overdue job. The other reading would leave every link idle while one overdue job waits for a warehouse that's offline.
-- **Does a job get capacity that nobody else wants?** Not while it's going as fast as its bottleneck allows: "just enough" is taken literally, even for the only job on the server. A job that's being held up does.
-- **May every planner read every warehouse's files?** In effect it can. A warehouse isn't told a file's whole size or who's asking, so a planner that knows only a file's name can guess the SHA-256 of its first byte, then of its first two, and so on. If that's not wanted, `CREDIT` has to carry the size or the planner, for the warehouse to check.
-- **Should an overdue job be protected at a warehouse that's slower than its limit?** The limits are trusted, so later jobs get the credit that the overdue one doesn't need, and its bytes can wait behind four intervals' worth of theirs. At a tenth of the stated speed, that took a job from 2 s to 6 s. The alternative is to measure each uplink.
-- **Which of two overdue jobs goes first?** The one that reached its limit first, even if it's smaller and arrived later. The alternative is by arrival.
-- **Should an overdue job keep its place if one of its warehouses is removed from `--links`?** It gets no credit anywhere, so smaller jobs pass it. The alternatives are to send its other files, as for an offline warehouse, or to fail it.
-- **Should a planner's waiting files be limited more tightly?** Each interval goes through all of them, at about 30 ms for one planner's 100,000, and that slows everyone's jobs. It shows as `server_late`.
 
 ## Rules that must always hold
 1. My warehouse is never given more credit in an interval than its limit, and all warehouses together are never given more than the server's.
 2. My job is released only when every one of its files has arrived whole and matches its checksum, and what I fetch is what was checked.
-3. Once my job has waited past its limit, no smaller job gets credit that it needs, unless that job reached its own limit first.
+3. Once my job has waited past its limit, no smaller job gets ahead of it, or gets credit that it needs, unless that job reached its own limit first. The exceptions are these:
+   - A smaller job may finish first on capacity that wouldn't have helped mine.
+   - If my job needs a warehouse that has been removed from `--links`, it gets no credit, and others pass it.
+   - If a warehouse's limit is set too high, my job's bytes can wait there behind other jobs'.
 4. Until then, the job with the shortest bottleneck goes first, its other files get just enough to finish alongside, and what's spare goes to later jobs.
 5. My job's account explains all the time that it waited, and doesn't blame a link for the server's own delays.
 6. What the server has accepted survives a crash, and nobody else can read, fill or delete my job.
@@ -23,6 +17,12 @@
 8. However often it reconnects, a warehouse that never answers gets at most four intervals' worth of credit while the server runs, and then one byte for each connection.
 
 ## Other rules
+- The planner gives each file's size and checksum, and sets its job's limit on waiting, which counts from submission. A planner that gives every job a limit of 0 gets first come, first served, ahead of the others.
+- "Just enough" is literal, even on an idle server. Only a job that's being held up gets capacity that nobody else wants.
+- Overdue jobs go in the order that they reached their limits, whatever their sizes and whenever they arrived.
+- The stated limits are trusted, and uplinks aren't measured.
+- Every planner may read every file that a warehouse serves.
+- Waiting files are limited only by each planner's quotas, though they all slow every interval.
 - Jobs whose bottlenecks take the same number of intervals go by the bytes that they have left, and then by arrival. Jobs that become overdue at the same moment go by arrival.
 - Of links that take a job equally long, its account names the warehouse of the earliest file, and the server's link last.
 - Paces are rounded up to whole bytes, so a tiny file can finish early.
@@ -35,7 +35,7 @@
 - A warehouse still has to answer credit for a job that has failed or been deleted. The answer is ignored.
 - A file that doesn't match its SHA-256 is asked for again from the start, and its report line counts `bad_copies`. The third fails the job. To try a failed job again, delete it and submit it.
 - An empty file is verified at submission, without asking its warehouse. One with any other SHA-256 than the empty file's is a `bad_request`.
-- A job never expires. One that needs a warehouse that has been removed from `--links` gets no credit, and waits as `offline`.
+- A job never expires. One that needs a warehouse that has been removed from `--links` gets no credit, overdue or not, and isn't failed. It waits as `offline`.
 - Time that the server is down counts toward a job's limit. Setting the machine's clock back doesn't undo any waiting, though up to an interval of it goes uncounted. Setting it forward counts as waiting.
 - `server_down` lasts from a run's last saved change until the next run's first interval. If jobs are waiting and the disk is full at startup, intervals don't begin until there's room.
 - An interval may run over by a tenth. Time beyond that is `server_late` for every waiting job, except one that's still `starting` or in `server_down`.

@@ -27,11 +27,15 @@ That starts a server and three warehouses, submits two jobs that compete for one
     tmp/main --listen 127.0.0.1:9000 --links demo/links.json
 
 - `PLANNERS` and `WAREHOUSES` give each client's name and token. There's no TLS, so use a private network or a tunnel.
+- **Every planner may read every file that a warehouse serves,** even without knowing its checksum. So have a warehouse serve only files that all planners may see.
 - `--links` is a file like [demo/links.json](demo/links.json). It has the interval (10 ms to a minute), and the server's and each warehouse's limit in **bytes per interval** (up to 1 GiB).
+- Those limits are trusted, and uplinks aren't measured. A limit that's set too high can delay even an overdue job, whose bytes then wait behind others'. The sign of it is much `awaiting W` in jobs' accounts.
 - `DATA` is the folder for jobs and files, `data` by default. After a crash, uploads resume from what was saved. If the disk damages a file, its `FETCH` ends early, and the log says what to restore.
 - `--quota` is the most bytes that one planner's jobs may hold, 100 GiB by default. A planner can have 1,000 jobs, each of up to 100 files of up to 1 TiB. A job counts until it's deleted.
 
 On a four-core test machine, it saved 4 GB at about 100 MB/s, in 125 MB of memory.
+
+Each interval goes through every waiting file. On that machine, one planner's full 100,000 add 30 to 40 ms to each interval, for everyone's jobs, and that shows as `server_late`. With 100 warehouses uploading them, an interval takes about 80 ms of one core in all.
 
 ## The protocol
 Requests are lines of words. A client starts with `HELLO token`, and gets `OK planner NAME` or `OK warehouse NAME`. A name has up to 128 letters, digits, `.`, `_` and `-`, and doesn't start with `.` or `-`.
@@ -48,6 +52,8 @@ A refusal is `ERR` and a word from [src/refusal.stet](src/refusal.stet). `ERR do
 | `FETCH job warehouse file` | `OK size`, then the bytes, if the job is released |
 | `LIST` | `OK n`, then a line for each job with its name and status |
 | `DELETE job` | `OK`. This cancels the job, and frees its files |
+
+`wait_limit_ms` counts from submission, and can be from 0 to 72057594037927936, which is 2^56.
 
 A job's status is `waiting`, `released`, `failed missing WAREHOUSE FILE` or `failed corrupt WAREHOUSE FILE`. The report's `delay` lines divide up its wait, longest first:
 
@@ -110,7 +116,7 @@ Each interval has a *round*, which finds what the waiting jobs need, has that sc
 - A job's delays add up to exactly the time that it has waited, and each cause is shown with the time for which the account had it.
 - Time that passes while the server is late is always counted as that, and an account never blames it on a link or a warehouse.
 - The schedule only says `bottleneck` of the job's slowest link. It only says `behind` of a link on which earlier jobs were granted credit and left too little for the job to finish as soon as it could alone. It only blames a warehouse that has less room than its limit, and too little for that.
-- *Only tested:* putting that cause in the account at the right moment, telling `offline` from `awaiting`, the cause for a job that needs no more credit or has lost a warehouse, `server_down`, the moment from which the server is late, giving an account the right reading of the clock, and the report's wording.
+- *Only tested:* putting that cause in the account at the right moment, telling `offline` from `awaiting`, the cause for a job that needs no more credit, has lost a warehouse or is held up by a trial, `server_down`, the moment from which the server is late, giving an account the right reading of the clock, and the report's wording.
 
 **Privacy** ([privacy.stet](src/privacy.stet), [planner.stet](src/planner.stet))
 - At any one time, adding, changing or removing another planner's job makes no difference to a planner's reports, its list, which file it fetches, or whether its `SUBMIT` or `DELETE` is refused, apart from `over_quota`.
@@ -125,4 +131,4 @@ That an empty file has the right SHA-256, and that `--links` lists no warehouse 
 - [main.tests](src/main.tests) runs the whole server beside a model built on that, with drawn jobs, deletions, stalls, dropped connections and trials. Every `CREDIT` line and status has to match, and every delay to within a millisecond.
 - [trial.tests](src/trial.tests) draws clients that never answer, and checks what they cost another warehouse's job.
 - A planner's replies are compared with and without another planner's jobs, and with different names and contents in them.
-- Other scenes add bad copies, crashes, power failures, disk faults, a damaged file, pauses and changes to the clock. [test/load.py](test/load.py) runs the built server on large files, the widest queues and a warehouse that keeps crashing.
+- Other scenes add bad copies, crashes (including at each sync of a restart), power failures, disk faults, a damaged file, pauses and changes to the clock. [test/load.py](test/load.py) runs the built server on large files, the widest queues and a warehouse that keeps crashing.

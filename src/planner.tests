@@ -44,6 +44,18 @@ test "a job has to name known warehouses and different files" {
   })
 }
 
+test "the longest limit on waiting is 2^56 ms" {
+  with_server(() => {
+    sign_in("ann")
+    entry = submission("x", [("york", "a", 5)]).lines()[1]
+    expect ask("ann", "SUBMIT x 72057594037927936 1\n{entry}") == "OK"
+    _ = upload("york", 2s)
+    report = ask("ann", "STATUS x").lines()
+    expect report[1] == "status released" and report[2].ends_with(" on_time")
+    expect ask("ann", "SUBMIT y 72057594037927937 1\n{entry}") == "ERR bad_request"
+  })
+}
+
 test "a malformed request closes the connection" {
   with_server(() => {
     sign_in("ann")
