@@ -1,7 +1,7 @@
 # Notes
 
 ## Open questions
-- **Should a job show `awaiting W` if a trial's one byte is all that it needs from W?** The trial doesn't hold it up, so it keeps its usual cause. A one-byte file at a warehouse that crashes on every credit therefore still shows `bottleneck uplink W`, as does any file at one whose limit is a byte. It costs other jobs only that byte. The alternative is never to name the uplink of a warehouse on trial.
+- **Should a `READY` say which `WANT` it answers?** The server can't tell when one was sent, so it counts from when it's read. One that's still on its way when a job is submitted, perhaps behind a warehouse's uploads, describes that job's file too. The job then gets that export if the warehouse still has it, and a bad copy if not. Ruling that out would take a number in `WANT` that `READY` repeats.
 
 ## Rules that must always hold
 1. My warehouse is never given more credit in an interval than its limit, and all warehouses together are never given more than the server's.
@@ -15,9 +15,12 @@
 6. What the server has accepted survives a crash, and nobody else can read, fill or delete my job.
 7. However many jobs are waiting, the server can save their progress and start again.
 8. However often it reconnects, a warehouse that never answers gets at most four intervals' worth of credit while the server runs, and then one byte for each connection.
+9. A file that I booked is released only with the size and SHA-256 that its own warehouse described after I submitted the job.
+10. Whatever a warehouse describes, no file exceeds its booking's `max`, and no planner its quota.
+11. Until it's overdue, a job that's waiting for a description takes no credit that my job needs for its pace.
 
 ## Other rules
-- The planner gives each file's size and checksum, and sets its job's limit on waiting, which counts from submission. A planner that gives every job a limit of 0 gets first come, first served, ahead of the others.
+- The planner gives each file's size and checksum or books it, and sets its job's limit on waiting, which counts from submission. A planner that gives every job a limit of 0 gets first come, first served, ahead of the others.
 - "Just enough" is literal, even on an idle server. Only a job that's being held up gets capacity that nobody else wants.
 - Overdue jobs go in the order that they reached their limits, whatever their sizes and whenever they arrived.
 - The stated limits are trusted, and uplinks aren't measured.
@@ -26,16 +29,22 @@
 - Jobs whose bottlenecks take the same number of intervals go by the bytes that they have left, and then by arrival. Jobs that become overdue at the same moment go by arrival.
 - Of links that take a job equally long, its account names the warehouse of the earliest file, and the server's link last.
 - Paces are rounded up to whole bytes, so a tiny file can finish early.
-- A job that can't move on one link, because its warehouse is offline or earlier jobs fill it, gets only what no other job needs for its pace, until it's overdue.
+- A job that can't move on one link, because its warehouse is offline or earlier jobs fill it, gets only what no other job needs for its pace, until it's overdue. So does one with an undescribed file, which is ordered by its other files.
 - Intervals are at least their length apart, and a late one isn't made up for. The first is one interval after startup, and their numbers start again then.
 - Credit isn't taken back when an interval ends, or when a job becomes overdue. So bytes can arrive later than their interval.
 - Credit ends with its connection, and those bytes are asked for again. A warehouse's new connection closes its old one. Credit that's lost that way follows README.md's trial rule, even if the server hadn't sent it yet.
 - A whole answer counts for its connection once it has been read, even if it can't be saved. The trial ends when that answer is saved, or when the connection ends.
-- A job is `awaiting` a warehouse on trial, and not `behind`, if an earlier job has that warehouse's byte, or if a byte in each interval would slow it even if it went first.
+- A job is `awaiting` a warehouse on trial, and not `behind`, if an earlier job has that warehouse's byte, or if a byte in each interval would slow it even if it went first. A job that needs only the trial's one byte keeps its usual cause.
 - A warehouse still has to answer credit for a job that has failed or been deleted. The answer is ignored.
-- A file that doesn't match its SHA-256 is asked for again from the start, and its report line counts `bad_copies`. The third fails the job. To try a failed job again, delete it and submit it.
-- An empty file is verified at submission, without asking its warehouse. One with any other SHA-256 than the empty file's is a `bad_request`.
-- A job never expires. One that needs a warehouse that has been removed from `--links` gets no credit, overdue or not, and isn't failed. It waits as `offline`.
+- An ordinary file that doesn't match its SHA-256 is asked for again from the start, and its report line counts `bad_copies`. The third fails the job. To try a failed job again, delete it and submit it.
+- A booked file's copy is bad if it doesn't match its description, or if credit for it is answered `MISSING`. Answers to the rest of its credit are ignored, and the file is undescribed again. That goes for the third too, which fails the job as `corrupt` or `missing`.
+- An empty file is verified at submission, or when it's described if it was booked, even `upto 0`. One with any other SHA-256 than the empty file's is a `bad_request`.
+- A booked file counts as its `max` against the quota until it's verified, even in a job that has failed. A file that's described as too large stays `0/?`.
+- `WANT` lines go out with an interval, ahead of its credit, and also to a warehouse on trial. Jobs share one only if they first need it in the same interval. A file that's described before then gets none, and a `WANT` is never taken back.
+- Any line from a warehouse that starts with `READY` and isn't a valid one is a `bad_request`, wanted or not. What came before it still counts.
+- A `READY` is saved 500 jobs at a time. If a crash or the end of its connection cuts that short, the next connection is sent a `WANT` for the rest.
+- Like other causes, `not_ready` begins and ends with an interval, and not at the moment of a bad copy or a `READY`.
+- A job never expires. One that needs a warehouse that has been removed from `--links`, even just for a description, gets no credit, overdue or not, and isn't failed. It waits as `offline`.
 - Time that the server is down counts toward a job's limit. Setting the machine's clock back doesn't undo any waiting, though up to an interval of it goes uncounted. Setting it forward counts as waiting.
 - `server_down` lasts from a run's last saved change until the next run's first interval. If jobs are waiting and the disk is full at startup, intervals don't begin until there's room.
 - An interval may run over by a tenth. Time beyond that is `server_late` for every waiting job, except one that's still `starting` or in `server_down`.
