@@ -47,13 +47,13 @@ fn add_credit(
     invariant have_gained(batches, old batches, turn.job, turn.flows[..at])
 
     if flow.granted == 0 { continue }
-    entry = job.transfers[flow.file].entry
+    transfer = job.transfers[flow.file]
     grant = Credit {
       interval,
       job: turn.job,
       file: flow.file,
-      name: entry.name,
-      offset: entry.size - flow.bytes,
+      name: transfer.entry.name,
+      offset: transfer.known_size() - flow.bytes,
       size: flow.granted,
     }
 
@@ -128,7 +128,7 @@ spec fn is_for_file_at(credit: Credit, warehouse: Str, jobs: Map<JobNumber, Job>
     and transfer.entry.warehouse == warehouse
     and transfer.entry.name == credit.name
     and 1 <= credit.size <= 512 * 1_024
-    and credit.offset + credit.size <= transfer.entry.size
+    and credit.offset + credit.size <= transfer.known_size()
 }
 
 pub spec fn are_addressed(

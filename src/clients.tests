@@ -26,6 +26,8 @@ pub fn with_links(links: Str, scene: fn()) {
     "127.0.0.1:8090",
     "--links",
     "links.json",
+    "--quota",
+    "1000000",
   ]
   scenarios.run(main.main, settings: settings, files: [("links.json", links)], scene)
 }
@@ -46,14 +48,19 @@ pub fn contents(file: Str, size: Size) -> Text {
   List.filled_by(size.ceil_div(4), i => "{file}{i.zero_pad(3)}").join("").first_bytes(size)
 }
 
+pub fn checksum(file: Str, size: Size) -> Text { codec.hex(sha256.sha256(contents(file, size))) }
+
+// A file's name, size and checksum.
+pub fn description(file: Str, size: Size) -> Text { "{file} {size} {checksum(file, size)}" }
+
 // Each file is a warehouse, a name and a size.
 pub fn submission(job: Str, files: [(Str, Str, Size)], wait_limit: Duration = 1h) -> Text {
-  var text = "SUBMIT {job} {wait_limit.ms()} {files.size}"
-  for (warehouse, name, size) in files {
-    text.add("\n{warehouse} {name} {size} {codec.hex(sha256.sha256(contents(name, size)))}")
-  }
+  lines = files.map(((warehouse, name, size)) => "{warehouse} {description(name, size)}")
+  submission_of(job, lines, wait_limit)
+}
 
-  text
+pub fn submission_of(job: Str, lines: [Text], wait_limit: Duration = 1h) -> Text {
+  "SUBMIT {job} {wait_limit.ms()} {lines.size}\n{lines.join("\n")}"
 }
 
 // ## Warehouses

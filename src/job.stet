@@ -73,7 +73,8 @@ fn Job.has_terms_of(self, other: Job) -> Bool {
     and every file in 0..@transfers.size { @transfers[file].entry == other.transfers[file].entry }
 }
 
-pub fn Job.total_size(self) -> Size { @transfers.sum(transfer => transfer.entry.size) }
+// What the job counts as against its planner's quota.
+pub fn Job.reserved_size(self) -> Size { @transfers.sum(transfer => transfer.reserved_size()) }
 
 pub fn Job.submitted_at(self) -> Size { @account.opened_at }
 

@@ -1,13 +1,16 @@
 import sha256
-import ./manifest { Entry, FileSize }
+import ./manifest { Description, Entry, FileSize }
+
+fn description_of(bytes: [u8]) -> Description {
+  Description { size: FileSize(bytes.size), digest: sha256.sha256(bytes) }
+}
 
 // A job that's submitted at 100 with a limit of 50, for files with these contents.
 fn job_for(files: [[u8]]) -> Job {
   entries = files.map(bytes => Entry {
     warehouse: "leeds",
     name: "a",
-    size: FileSize(bytes.size),
-    digest: sha256.sha256(bytes),
+    terms: :ordinary(description_of(bytes)),
   })
 
   Job("ann", "monday", Manifest { wait_limit_ms: 50, entries }, 100)

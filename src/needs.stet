@@ -77,7 +77,7 @@ fn flows_of(
   for file, transfer in job.transfers {
     invariant are_flows_so_far(flows, job, left, links, file)
 
-    bytes = transfer.entry.size - (frontiers.get((number, file)) else transfer.received)
+    bytes = transfer.known_size() - (frontiers.get((number, file)) else transfer.received)
     if bytes == 0 { continue }
     flows.push(Flow { file, warehouse: try warehouses.get(transfer.entry.warehouse), bytes })
   }
@@ -93,7 +93,7 @@ pub spec fn uncredited(number: JobNumber, job: Job, frontiers: Frontiers) -> [In
 
   range_list(0, job.transfers.size).map(file => {
     transfer = job.transfers[file]
-    transfer.entry.size - (frontiers.get((number, file)) else transfer.received)
+    transfer.known_size() - (frontiers.get((number, file)) else transfer.received)
   })
 }
 

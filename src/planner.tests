@@ -69,6 +69,10 @@ test "a malformed request closes the connection" {
       "SUBMIT x 5 1\nyork a 1099511627777 {zeros}",
       "SUBMIT x 5 1\nyork a 5 {zeros}00",
       "SUBMIT x 5 1\nyork empty 0 {zeros}",
+      "SUBMIT x 5 1\nyork a upto 1099511627777",
+      "SUBMIT x 5 1\nyork a upto -1",
+      "SUBMIT x 5 1\nyork a upto",
+      "SUBMIT x 5 1\nyork ../a upto 5",
       "x".repeat(2_000),
     )
     reply = write_bytes("ann", "{request}\n", 1s)

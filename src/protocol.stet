@@ -1,7 +1,7 @@
 // The lines that clients send, and those that carry credit. README.md describes the protocol.
 import codec
 import ./credits { Credit }
-import ./manifest { Digest, Entry, FileSize, max_files }
+import ./manifest { Description, Digest, Entry, FileSize, Terms, max_files }
 import ./names { Name }
 
 pub const max_line_size = 1_024
@@ -41,12 +41,23 @@ pub fn parse_request(line: [u8]) -> Request? {
 
 // Parses one of the lines that follow SUBMIT.
 pub fn parse_entry(line: [u8]) -> Entry? {
-  [warehouse, name, size_word, hex] = try words_of(line) else return none
-  size = try FileSize.of(try parse_number(size_word))
-  digest = try parse_digest(hex)
-  if not manifest.is_possible(size, digest) { return none }
-  Entry { warehouse: try Name.of(warehouse), name: try Name.of(name), size, digest }
+  words = try words_of(line)
+  terms: Terms = match words {
+    [_, _, "upto", max_size] => :booked(try parse_size(max_size))
+    [_, _, size, hex] => :ordinary(try parse_description(size, hex))
+    else => return none
+  }
+
+  Entry { warehouse: try Name.of(words[0]), name: try Name.of(words[1]), terms }
 }
+
+fn parse_description(size_word: Str, hex: Str) -> Description? {
+  size = try parse_size(size_word)
+  digest = try parse_digest(hex)
+  if manifest.is_possible(size, digest) { Description { size, digest } } else { none }
+}
+
+fn parse_size(word: Str) -> FileSize? { FileSize.of(try parse_number(word)) }
 
 fn parse_digest(hex: Str) -> Digest? {
   bytes = try codec.from_hex(hex)

@@ -32,7 +32,8 @@ fn status_of(job: Job) -> Text {
 
 fn file_line(transfer: Transfer, submitted_at: Size) -> Text {
   entry = transfer.entry
-  var line = "file {entry.warehouse} {entry.name} {transfer.received}/{entry.size}"
+  size: Text = if transfer.is_described() { "{transfer.known_size()}" } else { "?" }
+  var line = "file {entry.warehouse} {entry.name} {transfer.received}/{size}"
   if transfer.verified_at is some(at) { line.add(" verified {at - submitted_at}") }
   if transfer.bad_copies > 0 { line.add(" bad_copies {transfer.bad_copies}") }
   line

@@ -2,7 +2,7 @@ import sha256
 import ./account { Time }
 import ./credits { Session }
 import ./links { Warehouse }
-import ./manifest { Entry, Manifest }
+import ./manifest { Description, Entry, Manifest }
 import ./names { Name }
 
 const leeds_only = Links {
@@ -12,7 +12,8 @@ const leeds_only = Links {
 }
 
 fn one_job(warehouse: Name) -> Map<JobNumber, Job> {
-  entry = Entry { warehouse, name: "a", size: 10, digest: sha256.sha256("0123456789") }
+  description = Description { size: 10, digest: sha256.sha256("0123456789") }
+  entry = Entry { warehouse, name: "a", terms: :ordinary(description) }
   Map.of_pairs([(7, Job("ann", "monday", Manifest { wait_limit_ms: 50, entries: [entry] }, 0))])
 }
 

@@ -2,7 +2,6 @@
 part privacy, stored_files
 
 import error
-import sha256
 import tasks
 import server/marks
 import server/rules
@@ -53,7 +52,7 @@ data JobIndexes {
 JobIndexes is store.Indexes<JobNumber, Job> {
   fn add_keys(edit self, number: JobNumber, job: Job) {
     @key.add_unique((job.planner, job.name))
-    @planner.add_amount(job.planner, job.total_size())
+    @planner.add_amount(job.planner, job.reserved_size())
     if job.status is :waiting { @waiting.add(number) }
   }
 }
@@ -206,7 +205,7 @@ pub fn State.submit(edit self, key: JobKey, manifest: Manifest, quota: Size) {
   (planner, name) = key
   job = Job(planner, name, manifest, @now)
   if @jobs.count_by(it => it.planner, planner) >= max_jobs_per_planner
-      or @jobs.sum_by(it => it.planner, planner) + job.total_size() > quota {
+      or @jobs.sum_by(it => it.planner, planner) + job.reserved_size() > quota {
     fail Refusal.over_quota
   }
 
@@ -259,7 +258,7 @@ pub type ReleasedFile { copy_key: CopyKey, pub readonly size: FileSize }
 
 pub fn State.released_file(self, key: JobKey, warehouse: Name, name: Name) -> ReleasedFile {
   // **Fetching.** It's the named file of the planner's own released job, and its pieces make up
-  // bytes with the size and the SHA-256 that the planner gave.
+  // bytes with the size and the SHA-256 that it was described with.
   claim if succeeds {
     @jobs.row(result.copy_key.0) is some(job)
       and (job.planner, job.name) == key
@@ -267,11 +266,9 @@ pub fn State.released_file(self, key: JobKey, warehouse: Name, name: Name) -> Re
       and job.transfers.get(result.copy_key.1) is some(transfer)
       and transfer.entry.warehouse == warehouse
       and transfer.entry.name == name
-      and result.size == transfer.entry.size
+      and result.size == transfer.known_size()
       and (not @is_valid() or any bytes: [u8] {
-        bytes.size == result.size
-          and sha256.sha256_of(bytes) == transfer.entry.digest
-          and make_up(@pieces, result.copy_key, bytes)
+        transfer.is_matched_by(bytes) and make_up(@pieces, result.copy_key, bytes)
       })
   }
 
@@ -280,7 +277,7 @@ pub fn State.released_file(self, key: JobKey, warehouse: Name, name: Name) -> Re
   file = job.transfers.find_where(it => it.entry.warehouse == warehouse and it.entry.name == name)
     else fail Refusal.unknown_file
   transfer = job.transfers[file]
-  ReleasedFile { copy_key: (number, file, transfer.bad_copies), size: transfer.entry.size }
+  ReleasedFile { copy_key: (number, file, transfer.bad_copies), size: transfer.known_size() }
 }
 
 // Returns whole pieces from `offset` on, until it has `wanted` bytes or the next piece isn't there.

@@ -3,16 +3,11 @@ import sha256
 import sim
 import system { FakeDisk }
 import server/saved_state_disk
-import ./manifest { Entry }
+import ./manifest { Description, Entry }
 
 fn manifest_of(contents: Str) -> Manifest {
-  entry = Entry {
-    warehouse: "leeds",
-    name: "a",
-    size: contents.size,
-    digest: sha256.sha256(contents),
-  }
-
+  description = Description { size: contents.size, digest: sha256.sha256(contents) }
+  entry = Entry { warehouse: "leeds", name: "a", terms: :ordinary(description) }
   Manifest { wait_limit_ms: 50, entries: [entry] }
 }
 
@@ -127,7 +122,8 @@ test "a job may not change what it's for" {
 // It has the longest names, and has had every cause at each of its 100 warehouses.
 fn largest_job() -> Job {
   names = List.filled_by(100, i => Name(i.zero_pad(128)))
-  entries = names.map(name => Entry { warehouse: name, name, size: 1 << 40, digest: [255; 32] })
+  description = Description { size: 1 << 40, digest: [255; 32] }
+  entries = names.map(name => Entry { warehouse: name, name, terms: :ordinary(description) })
   var now: Size = 1 << 42
   var job = Job("p".repeat(128), names[0], Manifest { wait_limit_ms: now, entries }, now)
   for name in names {
@@ -185,7 +181,7 @@ fn take_step(edit state: State, planner: Str, step: Int, name: Name, contents: S
         0,
         received,
         contents.bytes[min(received, contents.size)..].first_items(
-          min(3, job.total_size() - received)
+          min(3, job.transfers[0].known_size() - received)
         ),
       )
     }

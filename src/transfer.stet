@@ -1,31 +1,61 @@
 // One file on its way in. It's hashed as it arrives, and only this module can call it verified.
 import sha256 { Sha256 }
 import server/store
-import ./manifest { Entry, FileSize }
+import ./manifest { Description, Entry, FileSize }
 
 pub type Transfer {
   pub readonly entry: Entry,
   pub readonly received: FileSize = 0,
   pub readonly bad_copies: Size = 0,
   pub readonly verified_at: Size?,
-  hash_state: [u8; 106],  // of the bytes received
-} where received <= entry.size, (verified_at is not none) == (received == entry.size)
+  hash_state: [u8; 106],           // of the bytes received
+  described: Description? = none,  // by the warehouse, for the current copy of a booked file
+}
+  where match description_of(entry, described) {
+    some(description) => received <= description.size <= entry.max_size()
+      and (verified_at is not none) == (received == description.size)
+    none => received == 0 and verified_at is none
+  }
 
 pub Transfer is store.Row
 pub Transfer is Equal
 
-// An empty file is verified at once, since an Entry can't give it a wrong digest.
+fn description_of(entry: Entry, described: Description?) -> Description? {
+  if entry.terms is :ordinary(description) { description } else { described }
+}
+
+// An empty file is verified at once, since a Description can't give it a wrong digest.
 pub fn Transfer.new(entry: Entry, now: Size) -> Transfer {
   claim result.has_taken([]) and result.entry == entry and result.bad_copies == 0
 
   Transfer {
     entry,
-    verified_at: if entry.size == 0 { now } else { none },
+    verified_at: if description_of(entry, none)?.size == 0 { now } else { none },
     hash_state: Sha256.new().save_state(),
   }
 }
 
 pub fn Transfer.is_verified(self) -> Bool { @verified_at is not none }
+
+// This is none while a booked file is waiting for its warehouse to describe it.
+pub fn Transfer.description(self) -> Description? { description_of(@entry, @described) }
+
+pub fn Transfer.is_described(self) -> Bool { @description() is not none }
+
+// How much of the file can be asked for, which is nothing until it's described.
+pub fn Transfer.known_size(self) -> FileSize { @description()?.size else 0 }
+
+// What the file counts as against its planner's quota.
+pub fn Transfer.reserved_size(self) -> FileSize {
+  if @is_verified() { @received } else { @entry.max_size() }
+}
+
+// Whether the bytes have the size and the SHA-256 of the file's description.
+pub spec fn Transfer.is_matched_by(self, bytes: [u8]) -> Bool {
+  @description() is some(description)
+    and bytes.size == description.size
+    and sha256.sha256_of(bytes) == description.digest
+}
 
 // Whether `bytes` are what has been hashed since the file last started.
 pub spec fn Transfer.has_hashed(self, bytes: [u8]) -> Bool {
@@ -33,11 +63,9 @@ pub spec fn Transfer.has_hashed(self, bytes: [u8]) -> Bool {
     and any hash: Sha256 { hash.has_input(bytes) and hash.is_saved_in(@hash_state) }
 }
 
-// The same, and if the file is verified, that they're the file that the planner described.
+// The same, and if the file is verified, that they're the file that was described.
 pub spec fn Transfer.has_taken(self, bytes: [u8]) -> Bool {
-  @has_hashed(bytes)
-    and (not @is_verified()
-      or (bytes.size == @entry.size and sha256.sha256_of(bytes) == @entry.digest))
+  @has_hashed(bytes) and (not @is_verified() or @is_matched_by(bytes))
 }
 
 // Whether this is `was` after it has received `bytes`: either it has them too, or it has started
@@ -55,20 +83,19 @@ pub spec fn Transfer.follows(self, was: Transfer, bytes: [u8]) -> Bool {
 
 // Takes the file's next bytes. If they end it and the digest is wrong, the file starts over.
 pub fn Transfer.receive(edit self, bytes: [u8], now: Size) {
-  require 1 <= bytes.size <= @entry.size - @received
+  require 1 <= bytes.size <= @known_size() - @received
   claim @follows(old self, bytes)
 
   // **Verification.** A file is verified exactly when its bytes have the size and the SHA-256 that
-  // the planner gave.
+  // it was described with.
   claim every earlier: [u8] {
     if (old self).has_hashed(earlier) {
-      @is_verified()
-          == (earlier.size + bytes.size == @entry.size
-            and sha256.sha256_of(earlier + bytes) == @entry.digest)
+      @is_verified() == (old self).is_matched_by(earlier + bytes)
         and @has_hashed(if @received == 0 { [] } else { earlier + bytes })
     }
   }
 
+  description = @description() else panic("an undescribed file has no room for bytes")
   var hash = Sha256.restore_state(@hash_state) else panic("the state came from save_state")
   spec restored = hash
   hash.add(bytes)
@@ -81,9 +108,9 @@ pub fn Transfer.receive(edit self, bytes: [u8], now: Size) {
   }
 
   received = @received + bytes.size
-  if received < @entry.size {
+  if received < description.size {
     self = Transfer { ..self, received, hash_state: hash.save_state() }
-  } else if hash.digest() == @entry.digest {
+  } else if hash.digest() == description.digest {
     self = Transfer { ..self, received, hash_state: hash.save_state(), verified_at: now }
   } else {
     self = Transfer { ..Transfer(@entry, now), bad_copies: @bad_copies + 1 }

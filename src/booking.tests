@@ -1,0 +1,73 @@
+// Scenes in which a planner books a file, and its warehouse describes it.
+import server/scenarios { close, power_loss, start }
+import ./clients { ask, description, sign_in, status, submission_of, with_links }
+
+with scenarios
+
+// A scene takes 100 ms to read a reply, so shorter intervals are left to test/load.py.
+const links = `
+  {"interval_ms": 1000, "server_limit": 15000, "warehouses": [
+    {"name": "leeds", "limit": 10000}, {"name": "york", "limit": 10000}, {"name": "hull", "limit": 1}
+  ]}
+  `
+
+const leeds_stock = "leeds stock upto 500000"
+
+fn with_planners(scene: fn()) {
+  with_links(links, () => {
+    for planner in ["ann", "bo"] { sign_in(planner) }
+
+    scene()
+  })
+}
+
+fn submit(planner: Str, job: Str, lines: [Text], wait_limit: Duration = 1h) {
+  expect ask(planner, submission_of(job, lines, wait_limit)) == "OK"
+}
+
+// The `file` lines of a job's report, without their times.
+fn files(planner: Str, job: Str) -> List<Text> {
+  ask(planner, "STATUS {job}").lines().filter(it => it.starts_with("file ")).map(line => {
+    var words = line.words().list()
+    if words.get(4) == "verified" { words[5] = "T" }
+    words[1..].join(" ")
+  })
+}
+
+fn restart() {
+  power_loss()
+  start([])
+  for planner in ["ann", "bo"] {
+    close(planner)
+    sign_in(planner)
+  }
+}
+
+// ## Booking
+
+test "a job can mix booked and ordinary files, and be submitted again but not changed" {
+  with_planners(() => {
+    york = "york {description("sales", 5)}"
+    submit("ann", "plan", [leeds_stock, york, "hull empty upto 0"])
+    restart()
+    expect status("ann", "plan") == "status waiting"
+    expect files("ann", "plan") == ["leeds stock 0/?", "york sales 0/5", "hull empty 0/?"]
+
+    submit("ann", "plan", [leeds_stock, york, "hull empty upto 0"])
+    other: Text = each("leeds stock upto 499999", "leeds {description("stock", 500_000)}")
+    expect ask("ann", submission_of("plan", [other, york, "hull empty upto 0"])) == "ERR exists"
+  })
+}
+
+test "a booking has to name a known warehouse and a different file, and fit the quota" {
+  with_planners(() => {
+    (line, reply) = each(
+      ("paris stock upto 5", "ERR unknown_warehouse"),
+      ("leeds stock upto 5", "ERR repeated_file"),
+      ("york stock upto 1099511627776", "ERR over_quota"),
+      ("york stock upto 500001", "ERR over_quota"),
+      ("york stock upto 500000", "OK"),
+    )
+    expect ask("ann", submission_of("plan", [leeds_stock, line])) == reply
+  })
+}
