@@ -11,7 +11,8 @@ pub type Cause =
   | offline(Name)          // This warehouse isn't connected.
   | awaiting(Name)         // This warehouse has credit, and the bytes aren't saved yet.
   | server_down
-  | server_late  // The server is running, but hasn't begun and saved an interval on time.
+  | server_late      // The server is running, but hasn't begun and saved an interval on time.
+  | not_ready(Name)  // This warehouse has yet to describe a booked file.
 
 pub data Charge { cause: Cause, ms: Size }
 
@@ -76,7 +77,7 @@ pub fn Account.charges_at(self, now: Time) -> List<Charge> {
   claim every cause: Cause { total_for(result, cause) == @time_on(cause, now) }
 
   // A link or a warehouse is never blamed for time in which the server was late.
-  claim if @cause is :bottleneck(_) | :behind(_) | :offline(_) | :awaiting(_) {
+  claim if @cause is :bottleneck(_) | :behind(_) | :offline(_) | :awaiting(_) | :not_ready(_) {
     total_for(result, @cause) - total_for(@charges, @cause)
       == (now.ms - now.late_ms) - (@charged_until - @late_ms)
   }

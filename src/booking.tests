@@ -1,6 +1,6 @@
 // Scenes in which a planner books a file, and its warehouse describes it.
-import server/scenarios { close, power_loss, start }
-import ./clients { ask, description, sign_in, status, submission_of, with_links }
+import server/scenarios { close, power_loss, start, wait }
+import ./clients { ask, description, hello, sign_in, status, submission_of, upload, with_links }
 
 with scenarios
 
@@ -32,6 +32,16 @@ fn files(planner: Str, job: Str) -> List<Text> {
     if words.get(4) == "verified" { words[5] = "T" }
     words[1..].join(" ")
   })
+}
+
+// The causes in one of ann's jobs' accounts, in alphabetical order.
+fn causes(job: Str) -> List<Text> {
+  lines = ask("ann", "STATUS {job}").lines().map(line => line.words().list())
+  lines.filter(words => words[0] == "delay").map(words => words[2..].join(" ")).sorted()
+}
+
+fn connect(warehouse: Str) {
+  expect ask(warehouse, hello(warehouse).trim_end()) == "OK warehouse {warehouse}"
 }
 
 fn restart() {
@@ -69,5 +79,26 @@ test "a booking has to name a known warehouse and a different file, and fit the 
       ("york stock upto 500000", "OK"),
     )
     expect ask("ann", submission_of("plan", [leeds_stock, line])) == reply
+  })
+}
+
+// ## Scheduling
+
+test "a job that's waiting for a description gives way until it's overdue" {
+  with_planners(() => {
+    (wait_limit, order) = each((1h, "bbbbbaa"), (0s, "aabbbbb"))
+    connect("leeds")
+    submit("ann", "plan", ["york {description("a", 20_000)}", leeds_stock], wait_limit)
+    submit("bo", "other", ["york {description("b", 50_000)}"])
+    asked = upload("york", 8s)
+    expect asked.map(it => it.name).join("") == order
+    for at, credit in asked { expect credit.interval == at + 1 and credit.size == 10_000 }
+
+    expect status("bo", "other") == "status released"
+    expect causes("plan") == ["not_ready leeds", "starting"]
+
+    close("leeds")
+    wait(2s)
+    expect causes("plan") == ["not_ready leeds", "offline leeds", "starting"]
   })
 }

@@ -76,6 +76,8 @@ fn Job.has_terms_of(self, other: Job) -> Bool {
 // What the job counts as against its planner's quota.
 pub fn Job.reserved_size(self) -> Size { @transfers.sum(transfer => transfer.reserved_size()) }
 
+pub fn Job.is_described(self) -> Bool { @transfers.all(transfer => transfer.is_described()) }
+
 pub fn Job.submitted_at(self) -> Size { @account.opened_at }
 
 pub fn Job.waited_ms(self, now: Size) -> Int { (@ended_at else now) - @submitted_at() }

@@ -36,6 +36,7 @@ pub fn demands_of(
   claim every demand in result {
     jobs.get(demand.job) is some(job)
       and demand.overdue_since == job.overdue_since(now)
+      and demand.is_described == job.is_described()
       and are_flows_of(demand.flows, job, uncredited(demand.job, job, frontiers), links)
   }
 
@@ -51,7 +52,12 @@ pub fn demands_of(
   for number, job in jobs {
     flows = flows_of(number, job, frontiers, warehouses, proof_only(links)) else continue
     if flows.is_empty() { continue }
-    demands.push(Demand { job: number, flows, overdue_since: job.overdue_since(now) })
+    demands.push(Demand {
+      job: number,
+      flows,
+      overdue_since: job.overdue_since(now),
+      is_described: job.is_described(),
+    })
   }
 
   demands
@@ -77,6 +83,7 @@ fn flows_of(
   for file, transfer in job.transfers {
     invariant are_flows_so_far(flows, job, left, links, file)
 
+    if not transfer.is_described() and not warehouses.has(transfer.entry.warehouse) { return none }
     bytes = transfer.known_size() - (frontiers.get((number, file)) else transfer.received)
     if bytes == 0 { continue }
     flows.push(Flow { file, warehouse: try warehouses.get(transfer.entry.warehouse), bytes })
@@ -97,10 +104,10 @@ pub spec fn uncredited(number: JobNumber, job: Job, frontiers: Frontiers) -> [In
   })
 }
 
-// Whether the operator lists the warehouse of every file that has bytes `left`.
+// Whether the operator lists the warehouse of every file that has bytes `left`, or is undescribed.
 pub spec fn can_be_served(job: Job, left: [Int], links: Links) -> Bool {
   every file, transfer in job.transfers {
-    left.get(file) == 0
+    (left.get(file) == 0 and transfer.is_described())
       or any warehouse in links.warehouses { warehouse.name == transfer.entry.warehouse }
   }
 }

@@ -5,12 +5,13 @@
 pub const server = 3
 
 pub data File { warehouse: Int, left: Int, granted: Int = 0 }
-pub type Reason = bottleneck | behind | unready
+pub type Reason = bottleneck | behind | unready | undescribed
 
 pub data PlainJob {
   number: Int,
   overdue_since: Int?,
-  files: List<File>,
+  files: List<File>,  // leaving out any that are undescribed
+  is_described: Bool = true,
   delay: (Reason, Int) = (:bottleneck, 0),  // and the link
 }
 
@@ -19,7 +20,9 @@ pub fn share(limits: [Int], room: [Int], jobs: [PlainJob]) -> List<PlainJob> {
   var queue = copy jobs, free = copy room
   queue.sort_with((a, b) => goes_before(a, b, limits))
   for edit job in queue {
-    job.delay = if job.intervals(free) == job.intervals(limits) {
+    job.delay = if not job.is_described {
+      (:undescribed, server)
+    } else if job.intervals(free) == job.intervals(limits) {
       (:bottleneck, job.slowest(limits))
     } else if job.intervals(free) == job.intervals(room) {
       (:unready, job.slowest(room))
@@ -29,7 +32,7 @@ pub fn share(limits: [Int], room: [Int], jobs: [PlainJob]) -> List<PlainJob> {
 
     // Each file sends the same fraction of itself as the slowest link can send of its load.
     link = job.slowest(free)
-    job.hand_out(edit free, copy free[link], job.load(link))
+    if job.is_described { job.hand_out(edit free, copy free[link], job.load(link)) }
     if job.overdue_since is not none and job.is_held_up() { job.hand_out(edit free, 1, 1) }
   }
 

@@ -46,6 +46,7 @@ fn cause_words(cause: Cause) -> Text {
     :behind(link) => "behind {link_words(link)}"
     :offline(warehouse) => "offline {warehouse}"
     :awaiting(warehouse) => "awaiting {warehouse}"
+    :not_ready(warehouse) => "not_ready {warehouse}"
     :server_down => "server_down"
     :server_late => "server_late"
   }

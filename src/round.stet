@@ -100,17 +100,21 @@ fn causes_of(
   claim are_paces_of(result, turns)
 
   var causes = Map<JobNumber, Cause>()
-  for turn in turns { causes[turn.job] = cause_of(turn, ledger, links) }
-
   warehouses = links.numbers()
+  for turn in turns {
+    causes[turn.job] =
+      cause_of(turn, ledger, links) else cause_in_files(jobs[turn.job], ledger, warehouses)
+  }
+
   for number, job in jobs {
-    if not causes.has(number) { causes[number] = cause_without_demand(job, warehouses) }
+    if not causes.has(number) { causes[number] = cause_in_files(job, ledger, warehouses) }
   }
 
   causes
 }
 
-fn cause_of(turn: Turn, ledger: Ledger, links: Links) -> Cause {
+// Returns none if no link is to blame.
+fn cause_of(turn: Turn, ledger: Ledger, links: Links) -> Cause? {
   match turn.constraint {
     :bottleneck(link) => :bottleneck(name_link(link, links))
     :behind(link) => match trial_holding_up(turn, ledger) {
@@ -122,6 +126,7 @@ fn cause_of(turn: Turn, ledger: Ledger, links: Links) -> Cause {
       if ledger.is_connected(warehouse) { :awaiting(name) } else { :offline(name) }
     }
     :unready(:server) => panic("all of the server's link is available in every interval")
+    :undescribed => none
   }
 }
 
@@ -146,9 +151,15 @@ fn name_link(link: Link, links: Links) -> NamedLink {
   }
 }
 
-fn cause_without_demand(job: Job, warehouses: Map<Text, Size>) -> Cause {
+// The cause for a job that has an undescribed file, or can't use any more credit.
+fn cause_in_files(job: Job, ledger: Ledger, warehouses: Map<Text, Size>) -> Cause {
   needed = job.transfers.filter(it => not it.is_verified()).map(it => it.entry.warehouse)
   if needed.first_where(name => not warehouses.has(name)) is some(name) { return :offline(name) }
+  if job.transfers.first_where(it => not it.is_described()) is some(transfer) {
+    name = transfer.entry.warehouse
+    return if ledger.is_connected(warehouses[name]) { :not_ready(name) } else { :offline(name) }
+  }
+
   :awaiting(needed.first() else panic("a job with every file verified isn't waiting"))
 }
 

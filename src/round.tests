@@ -68,3 +68,17 @@ test "a job gets no credit if its warehouse has been removed" {
   expect next_ranges(edit ledger, session, one_job("york")) == []
   expect run(edit ledger, leeds_only, one_job("york"), 1, 0)[7] == :offline("york")
 }
+
+test "a removed warehouse comes before a missing description, and stops a job's other files" {
+  var ledger = Ledger()
+  session = ledger.connect(0)
+  (warehouse, cause, ranges) =
+    each((Name("leeds"), Cause.not_ready("leeds"), 1), (Name("york"), Cause.offline("york"), 0))
+  entries = one_job("leeds")[7].manifest().entries + [
+    Entry { warehouse: "leeds", name: "b", terms: :booked(5) },
+    Entry { warehouse, name: "c", terms: :booked(5) },
+  ]
+  jobs = Map.of_pairs([(7, Job("ann", "monday", Manifest { wait_limit_ms: 0, entries }, 0))])
+  expect next_ranges(edit ledger, session, jobs).size == ranges
+  expect run(edit ledger, leeds_only, jobs, 1, 0)[7] == cause
+}

@@ -2,7 +2,8 @@
 //
 // The jobs take turns, shortest bottleneck first. Each works out how soon it could finish on what
 // the earlier ones have left, and takes just enough for all of its files to finish then. What's
-// left after every turn goes to the jobs that were held up, in the same order.
+// left after every turn goes to the jobs that were held up, in the same order. A job with an
+// undescribed file can't finish yet, so it has no pace, and is always held up.
 //
 // Overdue jobs go before all others, and one that's held up takes its spare capacity at once, so a
 // later job only ever gets what wouldn't have helped it.
@@ -13,19 +14,26 @@ import ./capacity {
 }
 
 // What one job has yet to be given credit for. Jobs are numbered in order of arrival.
-// `overdue_since` is the time at which the job reached its limit on waiting, if it has.
-pub data Demand { job: Int, flows: List<Flow>, overdue_since: Int? = none }
-  where not flows.is_empty(), flows.all(flow => flow.granted == 0)
+// `overdue_since` is the time at which the job reached its limit on waiting, if it has. An
+// undescribed file has no flow.
+pub data Demand {
+  job: Int,
+  flows: List<Flow>,
+  overdue_since: Int? = none,
+  is_described: Bool = true,
+} where not flows.is_empty(), flows.all(flow => flow.granted == 0)
 
 // What keeps a job from finishing sooner.
 pub type Constraint =
   | bottleneck(Link)  // Only its own size: it's going as fast as it would alone.
   | behind(Link)      // Earlier jobs are using this link.
   | unready(Link)     // This link can't take all the credit that its limit allows.
+  | undescribed       // One of its files has yet to be described.
 
 pub data Turn {
   job: Int,
   overdue_since: Int?,
+  is_described: Bool,
   flows: List<Flow>,
   loads: List<Load>,
   alone: Bottleneck,  // with every link to itself
@@ -142,7 +150,7 @@ pub fn plan(limits: Capacity, available: Capacity, demands: [Demand]) -> List<Tu
 fn Turn.new(demand: Demand, limits: Capacity) -> Turn {
   claim result.is_fresh()
   claim result.job == demand.job and result.overdue_since == demand.overdue_since
-  claim result.flows == demand.flows
+  claim result.is_described == demand.is_described and result.flows == demand.flows
   claim result.is_measured(limits)
 
   loads = loads_of(demand.flows)
@@ -150,6 +158,7 @@ fn Turn.new(demand: Demand, limits: Capacity) -> Turn {
   Turn {
     job: demand.job,
     overdue_since: demand.overdue_since,
+    is_described: demand.is_described,
     flows: demand.flows,
     loads,
     alone,
@@ -185,6 +194,12 @@ fn Turn.take_turn(
   claim @is_for(old self) and is_drawn_from(old @flows, @flows, old free, free)
   claim every warehouse: Int {
     if @is_short_at(warehouse) { free.is_used_up(warehouse) }
+  }
+
+  if not @is_described {
+    @constraint = :undescribed
+    if @overdue_since is not none { @take_spare(edit free) }
+    return
   }
 
   actual = free.bottleneck(@loads)
@@ -272,6 +287,7 @@ pub spec fn Turn.is_explained(
       and bytes_over(@flows, link) > time * (available.rate(link) - used_by(earlier, link))
     :unready(link) => available.rate(link) < limits.rate(link)
       and bytes_over(@flows, link) > time * available.rate(link)
+    :undescribed => not @is_described
   }
 }
 
@@ -284,6 +300,7 @@ spec fn Turn.is_explained_by(self, free: Capacity, limits: Capacity, available: 
       free.rate(link) < available.rate(link) and bytes_over(@flows, link) > time * free.rate(link)
     :unready(link) => available.rate(link) < limits.rate(link)
       and bytes_over(@flows, link) > time * available.rate(link)
+    :undescribed => not @is_described
   }
 }
 
@@ -334,6 +351,7 @@ spec fn Turn.is_fresh(self) -> Bool {
 spec fn Turn.is_for(self, other: Turn) -> Bool {
   @job == other.job
     and @overdue_since == other.overdue_since
+    and @is_described == other.is_described
     and @loads == other.loads
     and @alone == other.alone
     and are_same_files(@flows, other.flows)
@@ -343,6 +361,7 @@ spec fn Turn.is_for(self, other: Turn) -> Bool {
 pub spec fn Turn.serves(self, demand: Demand) -> Bool {
   @job == demand.job
     and @overdue_since == demand.overdue_since
+    and @is_described == demand.is_described
     and are_same_files(@flows, demand.flows)
 }
 

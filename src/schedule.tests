@@ -76,6 +76,15 @@ test "an overdue job that's held up gets all that it can use, ahead of a smaller
   expect grants(demands, available) == "1: [100, 0], 2: [0, 5]"
 }
 
+fn undescribed(take booked: Demand) -> Demand { Demand { ..booked, is_described: false } }
+
+test "jobs that lack a description share what's spare by their other files, until they're overdue" {
+  (large, small) = (undescribed(demand(1, [(0, 300)])), undescribed(demand(2, [(0, 60)])))
+  paced = demand(3, [(0, 200), (2, 100)])
+  expect grants([large, small, paced]) == "2: [60], 1: [20], 3: [20, 10]"
+  expect grants([overdue(0, large), small, paced]) == "1: [100], 2: [0], 3: [0, 10]"
+}
+
 const wide_links = Capacity { server: 15_000, uplinks: [10_000, 10_000, 5_000] }
 
 type Warehouse = Int where 0 <= it <= 2
@@ -138,6 +147,23 @@ test "an overdue job gets the same credit whatever jobs come after it" (
   expect together[..first.size] == plan(wide_links, available, first)
 }
 
+test "jobs that lack a description and aren't overdue change no other job's cause or pace" (
+  booked: List<Sample>,
+  others: List<(Sample, Bool)>,
+) {
+  waiting = List.filled_by(booked.size, i => undescribed(booked[i].demand(-1 - i)))
+  rest = List.filled_by(others.size, i => {
+    (sample, is_overdue) = others[i]
+    if is_overdue { overdue(2, sample.demand(i)) } else { sample.demand(i) }
+  })
+
+  together = plan(wide_links, wide_links, waiting + rest).filter(turn => turn.job >= 0)
+  for at, turn in plan(wide_links, wide_links, rest) {
+    expect together[at].job == turn.job and together[at].constraint == turn.constraint
+    if turn.overdue_since is not none or not turn.is_held_up() { expect together[at] == turn }
+  }
+}
+
 // ## Against the plain version
 
 // The numbers are small, so that links fill up, jobs tie and paces are rounded.
@@ -148,6 +174,7 @@ data DrawnJob {
   first: (Warehouse, Tiny),
   others: List<(Warehouse, Tiny)>,
   overdue_since: Warehouse?,
+  is_described: Bool,
 } where others.size <= 3
 
 // An uplink with no `room` has all of its limit.
@@ -158,11 +185,13 @@ fn as_plain(turn: Turn) -> PlainJob {
     :bottleneck(link) => (Reason.bottleneck, link)
     :behind(link) => (Reason.behind, link)
     :unready(link) => (Reason.unready, link)
+    :undescribed => (Reason.undescribed, Link.server)
   }
 
   PlainJob {
     number: turn.job,
     overdue_since: turn.overdue_since,
+    is_described: turn.is_described,
     files: turn.flows.map(flow => plain.File {
       warehouse: flow.warehouse,
       left: flow.bytes,
@@ -177,6 +206,7 @@ fn expect_plain_schedule(limits: [Int], room: [Int], jobs: [PlainJob]) {
   demands = jobs.map(job => Demand {
     ..demand(job.number, job.files.map(file => (Size(file.warehouse), FileSize(file.left)))),
     overdue_since: job.overdue_since,
+    is_described: job.is_described,
   })
 
   turns = plan(capacity_of(limits), capacity_of(room), demands)
@@ -195,6 +225,7 @@ test "the order, the grants and the causes are the plain version's" (
   jobs = List.filled_by(drawn.size, i => PlainJob {
     number: drawn.size - i,
     overdue_since: drawn[i].overdue_since,
+    is_described: drawn[i].is_described,
     files: ([drawn[i].first] + drawn[i].others).map(((warehouse, left)) => plain.File {
       warehouse,
       left,
@@ -209,7 +240,7 @@ test "the order, the grants and the causes are the plain version's" (
 // Drawn numbers favor the ends of their ranges, and these are spread evenly.
 test "many evenly drawn queues are scheduled as the plain version does" (seed: u64) {
   var rng = random.new(seed)
-  for _ in 0..30 {
+  for _ in 0..60 {
     limits = List.filled_by(4, link => 1 + rng.below(if link == plain.server { 50 } else { 24 }))
     room = List.filled_by(4, link => {
       if link != plain.server and rng.below(4) == 0 {
@@ -222,6 +253,7 @@ test "many evenly drawn queues are scheduled as the plain version does" (seed: u
     jobs = List.filled_by(1 + rng.below(6), number => PlainJob {
       number,
       overdue_since: if rng.below(4) == 0 { rng.below(2) } else { none },
+      is_described: rng.below(5) > 0,
       files: List.filled_by(1 + rng.below(4), _ => plain.File {
         warehouse: rng.below(3),
         left: 1 + rng.below(40),
