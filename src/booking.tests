@@ -1,5 +1,5 @@
 // Scenes in which a planner books a file, and its warehouse describes it.
-import server/scenarios { close, power_loss, start, wait }
+import server/scenarios { close, power_loss, start, wait, write_bytes }
 import ./clients { ask, description, hello, sign_in, status, submission_of, upload, with_links }
 
 with scenarios
@@ -44,6 +44,11 @@ fn connect(warehouse: Str) {
   expect ask(warehouse, hello(warehouse).trim_end()) == "OK warehouse {warehouse}"
 }
 
+// Sends text on a warehouse's connection, and returns the next lines, if any come in time.
+fn send(warehouse: Str, text: Str, time: Duration = 1100ms) -> Text {
+  write_bytes(warehouse, text, time).bytes().utf8_lossy()
+}
+
 fn restart() {
   power_loss()
   start([])
@@ -79,6 +84,24 @@ test "a booking has to name a known warehouse and a different file, and fit the 
       ("york stock upto 500000", "OK"),
     )
     expect ask("ann", submission_of("plan", [leeds_stock, line])) == reply
+  })
+}
+
+// ## Describing
+
+test "a warehouse is asked once on each connection, and only for its own booked files" {
+  with_planners(() => {
+    submit("ann", "plan", [leeds_stock, "leeds sales upto 5", "hull stock upto 5"])
+    submit("bo", "plan", [leeds_stock])
+    connect("york")
+    for _ in 0..2 {
+      connect("leeds")
+      expect send("leeds", "") == "WANT stock\nWANT sales\n"
+      expect send("leeds", "", 20s) == ""
+      close("leeds")
+    }
+
+    expect send("york", "") == ""
   })
 }
 

@@ -1,5 +1,6 @@
-// Which warehouses are connected, and the credit that each has yet to use. None of this is saved:
-// credit ends with its connection, and the same bytes are then asked for again.
+// Which warehouses are connected, the credit that each has yet to use, and the files that it has
+// been asked to describe. None of this is saved: it ends with its connection, and the same bytes
+// and descriptions are then asked for again.
 //
 // A warehouse whose connection ends with credit, and without having answered any, is on trial until
 // it answers. Otherwise it could take the server's link afresh with each new connection.
@@ -7,6 +8,7 @@ import shared_state { Queue, SharedState, Table, Visitor }
 import ./links { Limit }
 import ./manifest { FileSize }
 import ./names { Name }
+import ./state { CopyKey }
 
 // A larger grant is split, so that an answer fits in memory.
 pub const max_credit_size = 512 << 10
@@ -64,6 +66,9 @@ pub spec fn Credit.is_part_of(self, grant: Credit) -> Bool {
     and @offset + @size <= grant.offset + grant.size
 }
 
+// A copy of a booked file that has yet to be described.
+pub data Want { copy_key: CopyKey, name: Str }
+
 // One connection of a warehouse.
 pub data Session { warehouse: Size, id: Int }
 
@@ -72,7 +77,9 @@ data Line {
   unsent: Frozen<Batch> = Frozen.of([]),
   owed: Queue<Credit> = Queue(),  // sent, oldest first, and with no answer saved yet
   owed_bytes: Size = 0,
-  has_answered: Bool = false,  // whether or not the answer has been saved
+  has_answered: Bool = false,                      // whether or not the answer has been saved
+  asked: Frozen<Set<CopyKey>> = Frozen.of(Set()),  // the copies that need no other WANT
+  unsent_wants: Frozen<List<Text>> = Frozen.of([]),
 }
 
 pub type Ledger {
@@ -229,10 +236,37 @@ pub fn Ledger.each_open(self, visit: fn(Credit)) {
   })
 }
 
+// ## Asking for descriptions
+
+// `wants` has all that the warehouse has yet to describe. This queues the names of those that its
+// session hasn't been asked for.
+pub fn Ledger.ask_for(edit self, warehouse: Size, wants: [Want]) {
+  line = @lines.get(warehouse) else return
+
+  // Names mustn't pile up for a warehouse that has stopped reading.
+  if not line.unsent_wants.is_empty() { return }
+  var names = Set<Text>()
+  for want in wants {
+    if not line.asked.has(want.copy_key) { names.add(want.name) }
+  }
+
+  if names.is_empty() { return }
+  edit changed = @lines.at_to_edit(warehouse)
+  changed.asked = Frozen.of(Set.of(wants.map(want => want.copy_key)))
+  changed.unsent_wants = Frozen.of(names.keys())
+}
+
+pub fn Ledger.take_wants(edit self, session: Session) -> List<Text> {
+  if not @is_current(session) { return [] }
+  replace(edit @lines.at_to_edit(session.warehouse).unsent_wants, Frozen.of([])).value
+}
+
 // ## Using credit
 
 pub fn Ledger.has_unsent(self, session: Session) -> Bool {
-  @is_current(session) and not @lines.at(session.warehouse).unsent.is_empty()
+  if not @is_current(session) { return false }
+  line = @lines.at(session.warehouse)
+  not line.unsent.is_empty() or not line.unsent_wants.is_empty()
 }
 
 // Returns none if the session has been replaced.

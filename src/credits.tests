@@ -61,3 +61,17 @@ test "credit that was never sent still starts a trial, which only its own wareho
   _ = ledger.connect(0)
   expect ledger.room(0, 100) == 1 and ledger.room(1, 100) == 100
 }
+
+test "a warehouse that isn't reading is asked later for what's still wanted, each name once" {
+  var ledger = Ledger()
+  session = ledger.connect(0)
+  first = Want { copy_key: (1, 0, 0), name: "a" }
+  later = [first, Want { copy_key: (3, 0, 0), name: "c" }, Want { copy_key: (4, 0, 0), name: "c" }]
+  ledger.ask_for(0, [first])
+  ledger.ask_for(0, [first, Want { copy_key: (2, 0, 0), name: "deleted" }])
+  expect ledger.take_wants(session) == ["a"]
+  ledger.ask_for(0, later)
+  expect ledger.take_wants(session) == ["c"]
+  ledger.ask_for(0, later)
+  expect ledger.take_wants(session) == []
+}

@@ -5,6 +5,7 @@ import ./credits { Credits }
 import ./links { Links }
 import ./round
 import ./state { database, NewCause, Outage, State }
+import ./wants
 import ./warehouse
 
 // Tries again in each interval until the outage is in the jobs' accounts, or the server stops. No
@@ -58,6 +59,7 @@ fn run_round(links: Links, interval: Int) -> List<NewCause>? {
   now = saved.clock_at(Clock.now())
   causes = shared_state.change(Credits, (ledger, tx) => {
     tx.wake_all(warehouse.credit_issued)
+    wants.issue(edit ledger, links, jobs)
     round.run(edit ledger, links, jobs, interval, now)
   })
 

@@ -1,4 +1,5 @@
-// The lines that clients send, and those that carry credit. README.md describes the protocol.
+// The lines that clients send, and those that warehouses are sent. README.md describes the
+// protocol.
 import codec
 import ./credits { Credit }
 import ./manifest { Description, Digest, Entry, FileSize, Terms, max_files }
@@ -73,6 +74,8 @@ pub fn credit_lines(credits: [Credit]) -> Text {
 
   credits.map(credit => "CREDIT {credit.interval} {range_of(credit)}\n").join("")
 }
+
+pub fn want_lines(names: [Text]) -> Text { names.map(name => "WANT {name}\n").join("") }
 
 // The two lines that may answer a credit, without their newlines.
 pub fn data_line(credit: Credit) -> Text { "DATA {range_of(credit)}" }

@@ -41,20 +41,27 @@ pub fn serve(edit connection: listener.Connection, warehouse: Size) {
 
 // Returns when the session is replaced, or the connection ends.
 fn send_credits(socket: net.ConnId, session: Session) {
-  // **Sending.** A warehouse is sent nothing but the lines for the batch that it has just taken,
-  // and is sent those once.
+  // **Sending.** A warehouse is sent nothing but the lines for the wants and the batch that it has
+  // just taken, and is sent those once.
   claim before Net.write(to, bytes) {
     to == socket
       and (last take_batch(taker) returned some(batch)
         and taker == session
-        and bytes == protocol.credit_lines(batch).bytes)
+        and (last take_wants(asker) returned names
+          and asker == session
+          and bytes == protocol.want_lines(names).bytes + protocol.credit_lines(batch).bytes))
       and Net.write.calls.size + 1 == take_batch.calls.size
   }
 
   while credit_issued.wait_until(forever, () => has_news(session)) {
     batch = take_batch(session) else return
-    if Net.write(socket, protocol.credit_lines(batch)) is not :sent { return }
+    lines = protocol.want_lines(take_wants(session)) + protocol.credit_lines(batch)
+    if Net.write(socket, lines) is not :sent { return }
   }
+}
+
+fn take_wants(session: Session) -> List<Text> {
+  shared_state.change(Credits, (ledger, _) => ledger.take_wants(session))
 }
 
 fn take_batch(session: Session) -> Batch? {
