@@ -1,6 +1,10 @@
 // Scenes in which a planner books a file, and its warehouse describes it.
-import server/scenarios { close, power_loss, start, wait, write_bytes }
-import ./clients { ask, description, hello, sign_in, status, submission_of, upload, with_links }
+import tasks
+import server/scenarios { close, power_loss, set_disk_fault, start, wait, write_bytes }
+import ./clients {
+  ask, checksum, contents, description, exchange, hello, sign_in, status, submission_of, upload,
+  with_links,
+}
 
 with scenarios
 
@@ -48,6 +52,8 @@ fn connect(warehouse: Str) {
 fn send(warehouse: Str, text: Str, time: Duration = 1100ms) -> Text {
   write_bytes(warehouse, text, time).bytes().utf8_lossy()
 }
+
+fn ready(file: Str, size: Size) -> Text { "READY {description(file, size)}\n" }
 
 fn restart() {
   power_loss()
@@ -102,6 +108,167 @@ test "a warehouse is asked once on each connection, and only for its own booked 
     }
 
     expect send("york", "") == ""
+  })
+}
+
+test "booked files wait to be described, and then finish together" {
+  with_planners(() => {
+    for warehouse in ["leeds", "york"] { connect(warehouse) }
+
+    submit("ann", "plan", [leeds_stock, "york stock upto 500000"])
+    for warehouse in ["leeds", "york"] { expect send(warehouse, "") == "WANT stock\n" }
+
+    expect send("leeds", "", 20s) == "" and send("york", "", 10ms) == ""
+    expect files("ann", "plan") == ["leeds stock 0/?", "york stock 0/?"]
+    expect causes("plan") == ["not_ready leeds", "starting"]
+
+    sizes = [("leeds", Size(100_000)), ("york", Size(20_000))]
+    _ = tasks.map(sizes, ((warehouse, size)) => {
+      var text = ready("stock", size)
+      for at in 0..10 {
+        credits = exchange(warehouse, text)
+        expect credits.map(it => [it.interval, it.offset, it.size])
+          == [[22 + at, at * size / 10, size / 10]]
+        text = credits[0].answer()
+      }
+
+      expect send(warehouse, text) == ""
+    })
+
+    expect files("ann", "plan")[0]
+      == "leeds stock 100000/100000 verified T sha256 {checksum("stock", 100_000)}"
+    for (warehouse, size) in sizes {
+      expect ask("ann", "FETCH plan {warehouse} stock") == "OK {size}\n{contents("stock", size)}"
+    }
+  })
+}
+
+test "a description is for its own warehouse's file, in the jobs that it fits, and isn't remembered" {
+  with_planners(() => {
+    submit("ann", "plan", ["leeds stock upto 100000"])
+    submit("bo", "plan", ["leeds stock upto 99999"])
+    connect("york")
+    expect send("york", ready("stock", 5)) == ""
+    for planner in ["ann", "bo"] { expect files(planner, "plan") == ["leeds stock 0/?"] }
+
+    _ = send("leeds", hello("leeds") + ready("stock", 100_000), 10ms)
+    expect status("bo", "plan") == "status failed too_large leeds stock"
+    expect files("bo", "plan") == ["leeds stock 0/?"]
+    close("leeds")
+    _ = upload("leeds", 11s)
+    expect status("ann", "plan") == "status released"
+
+    connect("leeds")
+    submit("ann", "next", ["leeds stock upto 100000"])
+    expect send("leeds", "") == "WANT stock\n"
+    expect files("ann", "next") == ["leeds stock 0/?"]
+    _ = send("leeds", "READY stock 7 {checksum("stock", 7).upper_ascii()}\n", 10ms)
+    restart()
+    expect files("ann", "next") == ["leeds stock 0/7 sha256 {checksum("stock", 7)}"]
+  })
+}
+
+test "a job that's submitted while a description is being saved doesn't get it" {
+  with_planners(() => {
+    connect("leeds")
+    submit("ann", "plan", [leeds_stock])
+    expect send("leeds", "") == "WANT stock\n"
+    set_disk_fault(:slow(300ms))
+    _ = send("leeds", ready("stock", 0), 10ms)
+    submit("bo", "plan", [leeds_stock])
+    set_disk_fault(:ok)
+    expect send("leeds", "") == "WANT stock\n"
+    expect status("ann", "plan") == "status released" and files("bo", "plan") == ["leeds stock 0/?"]
+  })
+}
+
+test "a booking holds its largest size of the quota until it's verified" {
+  with_planners(() => {
+    submit("ann", "a", ["leeds stock upto 600000"])
+    expect ask("ann", submission_of("b", ["york stock upto 400001"])) == "ERR over_quota"
+    _ = send("leeds", hello("leeds") + ready("stock", 100_000), 10ms)
+    expect ask("ann", submission_of("b", ["york stock upto 400001"])) == "ERR over_quota"
+    close("leeds")
+    _ = upload("leeds", 11s)
+
+    expect status("ann", "a") == "status released"
+    expect ask("ann", submission_of("b", ["york stock upto 900001"])) == "ERR over_quota"
+    submit("ann", "b", ["york stock upto 900000"])
+    submit("ann", "a", ["leeds stock upto 600000"])
+    expect ask("ann", submission_of("a", ["leeds {description("stock", 100_000)}"])) == "ERR exists"
+  })
+}
+
+test "a bad READY ends its connection, and an empty file is released with no credit" {
+  with_planners(() => {
+    submit("ann", "plan", ["leeds stock upto 0", "leeds sales upto 0"])
+    zeros = "0".repeat(64)
+    line = each(
+      "READY stock 0 {zeros}",
+      "READY unwanted 1099511627777 {zeros}",
+      "READY stock 5 {zeros}00",
+      "READY ../stock 5 {zeros}",
+      "READY stock upto 5",
+      "READY",
+    )
+    connect("leeds")
+    reply = write_bytes("leeds", "{ready("sales", 0)}{line}\n", 200ms)
+    expect reply.bytes() == "ERR bad_request\n" and reply.is_closed()
+    expect status("ann", "plan") == "status waiting"
+
+    close("leeds")
+    connect("leeds")
+    expect send("leeds", "") == "WANT stock\n"
+    began = Clock.monotonic()
+    _ = tasks.all(
+      () => {
+        expect ask("ann", "WAIT plan").lines()[1] == "status released"
+        expect Clock.monotonic() - began < 500ms
+      },
+      () => {
+        wait(200ms)
+        expect send("leeds", ready("stock", 0)) == ""
+      },
+    )
+
+    expect ask("ann", "FETCH plan leeds stock") == "OK 0"
+  })
+}
+
+test "a READY can come between answers, and the first for a file is the one that counts" {
+  with_planners(() => {
+    ordinary = ["a", "b"].map(name => "leeds {description(name, 4)}")
+    submit("ann", "plan", ordinary + ["leeds c upto 9", "leeds d upto 9", "leeds e upto 9"])
+    credits = exchange("leeds", hello("leeds"))
+    text =
+      ready("c", 4) + ready("c", 10) + credits[0].answer() + ready("d", 0) + credits[1].answer()
+    cut = each(0, 3, 80, 170, 175, 250)
+    expect send("leeds", text[..cut], 20ms) == ""
+    expect send("leeds", text[cut..]) == "CREDIT 2 c 0 4\n"
+    expect files("ann", "plan") == [
+      "leeds a 4/4 verified T",
+      "leeds b 4/4 verified T",
+      "leeds c 0/4 sha256 {checksum("c", 4)}",
+      "leeds d 0/0 verified T sha256 {checksum("d", 0)}",
+      "leeds e 0/?",
+    ]
+  })
+}
+
+test "a READY neither prevents a trial nor ends one" {
+  with_planners(() => {
+    connect("leeds")
+    submit("ann", "plan", [leeds_stock])
+    expect send("leeds", "") == "WANT stock\n"
+    expect send("leeds", ready("stock", 100_000)) == "CREDIT 2 stock 0 10000\n"
+    expect send("leeds", ready("stock", 100_000), 10ms) == ""
+    close("leeds")
+
+    connect("leeds")
+    expect send("leeds", "") == "CREDIT 3 stock 0 1\n"
+    expect send("leeds", ready("stock", 100_000), 20s) == ""
+    longest = ask("ann", "STATUS plan").lines()[4].words().list()
+    expect longest[2..] == ["awaiting", "leeds"] and clients.number(longest[1]) >= 19_900
   })
 }
 

@@ -2,14 +2,14 @@
 // state's clock.
 import server/store
 import ./account { Account, Cause, Charge, Time, total_for }
-import ./manifest { Manifest }
+import ./manifest { Manifest, Ready }
 import ./names { Name }
 import ./transfer { Transfer }
 
 // Without a limit, a file whose digest can never match would be sent forever.
 const max_bad_copies = 3
 
-pub type Fault = missing | corrupt
+pub type Fault = missing | corrupt | too_large
 pub type Status = waiting | released | failed(fault: Fault, file: Size)
 
 pub type Job {
@@ -116,6 +116,22 @@ fn Job.end_or(self, now: Time) -> Time {
   if @ended_at is some(ms) { Time { ms, late_ms: @account.late_ms } } else { now }
 }
 
+// Does nothing unless the job is waiting for that warehouse to describe that file.
+pub fn Job.describe(edit self, warehouse: Name, ready: Ready, now: Time) {
+  if @status is not :waiting { return }
+  file = @transfers.find_where(
+    it => it.entry.name == ready.name and it.entry.warehouse == warehouse
+  ) else return
+  if @transfers[file].is_described() { return }
+  if ready.description.size > @transfers[file].entry.max_size() {
+    return @give_up(:too_large, file, now)
+  }
+
+  var transfer = copy @transfers[file]
+  transfer.describe(ready.description, now.ms)
+  @put_transfer(file, transfer, now)
+}
+
 // Takes the next bytes of one file.
 pub fn Job.receive(edit self, file: Size, bytes: [u8], now: Time) {
   require @status is :waiting, file < @transfers.size
@@ -124,13 +140,23 @@ pub fn Job.receive(edit self, file: Size, bytes: [u8], now: Time) {
     other == file or @transfers[other] == (old @transfers)[other]
   }
 
-  @transfers[file].receive(bytes, now.ms)
-  if @transfers.all(transfer => transfer.is_verified()) {
+  var transfer = copy @transfers[file]
+  transfer.receive(bytes, now.ms)
+  @put_transfer(file, transfer, now)
+  if @status is :waiting and @transfers[file].bad_copies >= max_bad_copies {
+    @give_up(:corrupt, file, now)
+  }
+}
+
+// Releases the job if that leaves every file verified.
+fn Job.put_transfer(edit self, file: Size, take transfer: Transfer, now: Time) {
+  require @status is :waiting, file < @transfers.size
+
+  @transfers[file] = transfer
+  if @transfers.all(it => it.is_verified()) {
     @status = :released
     @ended_at = now.ms
     @account.close(now)
-  } else if @transfers[file].bad_copies >= max_bad_copies {
-    @give_up(:corrupt, file, now)
   }
 }
 

@@ -17,6 +17,9 @@ pub fn is_possible(size: FileSize, digest: Digest) -> Bool {
 // What a file's bytes have to match.
 pub data Description { size: FileSize, digest: Digest } where is_possible(size, digest)
 
+// A warehouse's description of one of its files.
+pub data Ready { name: Name, description: Description }
+
 // A planner either describes a file itself, or books it for its warehouse to describe.
 pub type Terms = ordinary(Description) | booked(max_size: FileSize)
 

@@ -2,7 +2,7 @@
 // protocol.
 import codec
 import ./credits { Credit }
-import ./manifest { Description, Digest, Entry, FileSize, Terms, max_files }
+import ./manifest { Description, Digest, Entry, FileSize, Ready, Terms, max_files }
 import ./names { Name }
 
 pub const max_line_size = 1_024
@@ -50,6 +50,14 @@ pub fn parse_entry(line: [u8]) -> Entry? {
   }
 
   Entry { warehouse: try Name.of(words[0]), name: try Name.of(words[1]), terms }
+}
+
+// Whether a warehouse's next line is meant as a READY, and not as an answer to credit.
+pub fn begins_ready(input: [u8]) -> Bool { input.starts_with("READY") }
+
+pub fn parse_ready(line: [u8]) -> Ready? {
+  ["READY", name, size, hex] = try words_of(line) else return none
+  Ready { name: try Name.of(name), description: try parse_description(size, hex) }
 }
 
 fn parse_description(size_word: Str, hex: Str) -> Description? {

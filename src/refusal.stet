@@ -10,4 +10,4 @@ pub type Refusal =
   | over_quota
   | not_released
   | unknown_file
-  | no_credit  // A warehouse sent something other than the answer to its oldest credit.
+  | no_credit  // A warehouse sent neither a READY nor the answer to its oldest credit.

@@ -1,4 +1,5 @@
 // Words the replies that describe jobs.
+import codec
 import ./account { Cause, NamedLink, Time }
 import ./job { Job }
 import ./transfer { Transfer }
@@ -36,6 +37,10 @@ fn file_line(transfer: Transfer, submitted_at: Size) -> Text {
   var line = "file {entry.warehouse} {entry.name} {transfer.received}/{size}"
   if transfer.verified_at is some(at) { line.add(" verified {at - submitted_at}") }
   if transfer.bad_copies > 0 { line.add(" bad_copies {transfer.bad_copies}") }
+  if entry.is_booked() and transfer.description() is some(description) {
+    line.add(" sha256 {codec.hex(description.digest)}")
+  }
+
   line
 }
 

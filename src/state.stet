@@ -10,7 +10,7 @@ import server/store
 import ./account { Cause, Time }
 import ./credits { Answer }
 import ./job { Job }
-import ./manifest { FileSize, Manifest }
+import ./manifest { FileSize, Manifest, Ready }
 import ./names { Name }
 import ./refusal { Refusal }
 import ./report
@@ -47,13 +47,20 @@ data JobIndexes {
   key: store.Index<JobKey>,
   planner: store.Index<Text>,
   waiting: store.Index<JobNumber>,
+  wanted: store.Index<(Name, Name)>,  // the warehouse and name of each undescribed file
 }
 
 JobIndexes is store.Indexes<JobNumber, Job> {
   fn add_keys(edit self, number: JobNumber, job: Job) {
     @key.add_unique((job.planner, job.name))
     @planner.add_amount(job.planner, job.reserved_size())
-    if job.status is :waiting { @waiting.add(number) }
+    if job.status is not :waiting { return }
+    @waiting.add(number)
+    for transfer in job.transfers {
+      if not transfer.is_described() {
+        @wanted.add((transfer.entry.warehouse, transfer.entry.name))
+      }
+    }
   }
 }
 
@@ -77,7 +84,7 @@ pub State is store.Tables
 
 pub const database = saved_state.Database<State>.new()
 
-// Derive a key from a job's number to hear of the answers that are saved for it.
+// Derive a key from a job's number to hear of the answers and descriptions that are saved for it.
 pub const job_progressed = tasks.Notify.new()
 
 pub State is saved_state.Stored {
@@ -363,6 +370,42 @@ fn State.report_missing(edit self, number: JobNumber, file: Size) {
   if job.status is not :waiting or job.transfers[file].is_verified() { return }
   job.give_up(:missing, file, @time())
   @jobs.put(number, job)
+}
+
+// ## Warehouses' descriptions
+
+// Gives them to the jobs that want them now, and to none that's submitted while they're being
+// saved.
+pub fn save_descriptions(warehouse: Name, readies: [Ready]) {
+  numbers = database.state().jobs_wanting(warehouse, readies)
+  for batch in numbers.chunks(max_jobs_per_change) {
+    change(state => state.describe(batch, warehouse, readies))
+    for number in batch { job_progressed.derive(number).wake_all() }
+  }
+}
+
+fn State.jobs_wanting(self, warehouse: Name, readies: [Ready]) -> List<JobNumber> {
+  var numbers = Set<JobNumber>()
+  for ready in readies {
+    numbers.extend(@jobs.all_with_key(it => it.wanted, (warehouse, ready.name)).keys())
+  }
+
+  numbers.keys()
+}
+
+fn State.describe(edit self, numbers: [JobNumber], warehouse: Name, readies: [Ready]) {
+  proved require numbers.size <= max_jobs_per_change
+  claim @writes_few_jobs(old self) and @keeps_jobs(old self)
+  claim if (old self).is_valid() { @is_valid() and @keeps_released_files(old self) }
+
+  for number in numbers {
+    var job = @jobs.get(number) else continue
+    for ready in readies { job.describe(warehouse, ready, @time()) }
+
+    @jobs.put(number, job)
+  }
+
+  prove @writes_only(numbers, old self)
 }
 
 // ## Accounts

@@ -119,18 +119,29 @@ test "a job may not change what it's for" {
   )
 }
 
+const largest_file = Description { size: 1 << 40, digest: [255; 32] }
+
 // It has the longest names, and has had every cause at each of its 100 warehouses.
-fn largest_job() -> Job {
+fn largest_job(terms: manifest.Terms, is_described: Bool) -> Job {
   names = List.filled_by(100, i => Name(i.zero_pad(128)))
-  description = Description { size: 1 << 40, digest: [255; 32] }
-  entries = names.map(name => Entry { warehouse: name, name, terms: :ordinary(description) })
+  entries = names.map(name => Entry { warehouse: name, name, terms })
   var now: Size = 1 << 42
   var job = Job("p".repeat(128), names[0], Manifest { wait_limit_ms: now, entries }, now)
   for name in names {
     link = account.NamedLink.uplink(name)
-    for cause in [Cause.bottleneck(link), :behind(link), :offline(name), :awaiting(name)] {
+    for cause in [
+      Cause.bottleneck(link),
+      :behind(link),
+      :offline(name),
+      :awaiting(name),
+      :not_ready(name),
+    ] {
       now += 1 << 32
       job.change_cause(cause, Time { ms: now })
+    }
+
+    if is_described {
+      job.describe(name, Ready { name, description: largest_file }, Time { ms: now })
     }
   }
 
@@ -142,7 +153,7 @@ test "the largest job takes no more than its share of what a change may write"
   // Answers' bytes take up to 1 MiB of a change. The change below fails if it's over the share.
   share = (saved_state.Options {}.max_change_bytes - (1 << 20)) / max_jobs_per_change
   options = saved_state.Options { max_change_bytes: share }
-  job = largest_job()
+  job = largest_job(each(:ordinary(largest_file), :booked(1 << 40)), each(false, true))
   with saved_state.Store = saved_state_disk.open_in(database, "data", options) {
     change(state => {
       state.jobs_submitted += 1

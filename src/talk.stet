@@ -4,6 +4,7 @@ import net
 import server/auth_throttle
 import server/config
 import server/listener
+import ./names { Name }
 import ./planner
 import ./protocol { max_line_size }
 import ./refusal { Refusal }
@@ -42,7 +43,7 @@ fn sign_in_and_serve(edit connection: listener.Connection, setup: Setup) {
   name = owner_of(connection, token, setup.warehouses) else fail Refusal.bad_token
   connection.send("OK warehouse {name}\n")
   connection.flush()
-  warehouse.serve(edit connection, setup.links.numbers()[name])
+  warehouse.serve(edit connection, setup.links.numbers()[name], Name(name))
 }
 
 fn owner_of(connection: listener.Connection, token: Str, tokens: config.Tokens) -> Text? {

@@ -81,6 +81,20 @@ pub spec fn Transfer.follows(self, was: Transfer, bytes: [u8]) -> Bool {
     }
 }
 
+// Like an ordinary file, an empty one is verified at once.
+pub fn Transfer.describe(edit self, description: Description, now: Size) {
+  require not @is_described(), description.size <= @entry.max_size()
+  claim @description() == description and @has_taken([])
+  claim @entry == old @entry and @bad_copies == old @bad_copies
+
+  self = Transfer {
+    ..self,
+    described: description,
+    verified_at: if description.size == 0 { now } else { none },
+    hash_state: Sha256.new().save_state(),
+  }
+}
+
 // Takes the file's next bytes. If they end it and the digest is wrong, the file starts over.
 pub fn Transfer.receive(edit self, bytes: [u8], now: Size) {
   require 1 <= bytes.size <= @known_size() - @received

@@ -1,4 +1,4 @@
-// Serves a warehouse: sends it credit, and saves the bytes that it answers with.
+// Serves a warehouse: sends it credit and WANT lines, and saves its bytes and descriptions.
 //
 // One task sends and another receives, so that a slow answer or a slow disk doesn't delay credit.
 import net
@@ -6,6 +6,8 @@ import shared_state
 import tasks
 import server/listener
 import ./credits { Answer, Batch, Credit, Credits, Ledger, Session }
+import ./manifest { Ready }
+import ./names { Name }
 import ./protocol { max_line_size }
 import ./refusal { Refusal }
 import ./state { max_jobs_per_change }
@@ -13,6 +15,9 @@ import ./state { max_jobs_per_change }
 // Answers that arrive close together are saved in one change, and share its wait for the disk.
 const batch_wait = 5ms
 const max_batch_bytes = 1 << 20
+
+// So are descriptions, as many as one job can want. Each is tried on every job in the change.
+const max_batch_readies = manifest.max_files
 
 pub const credit_issued = tasks.Notify.new()
 
@@ -23,7 +28,7 @@ fn leave(session: Session) {
   shared_state.change(Credits, (ledger, _) => ledger.disconnect(session))
 }
 
-pub fn serve(edit connection: listener.Connection, warehouse: Size) {
+pub fn serve(edit connection: listener.Connection, warehouse: Size, name: Name) {
   presence = Presence {
     session: shared_state.change(Credits, (ledger, tx) => {
       tx.wake_all(credit_issued)  // An earlier session has to find that it's been replaced.
@@ -34,7 +39,7 @@ pub fn serve(edit connection: listener.Connection, warehouse: Size) {
   connection.idle_timeout = forever  // There may be no jobs. TCP keepalive drops a dead peer.
   socket = connection.socket
   tasks.cancel_when(
-    () => receive_answers(edit connection, presence.session),
+    () => receive(edit connection, presence.session, name),
     () => send_credits(socket, presence.session),
   )
 }
@@ -74,24 +79,54 @@ fn has_news(session: Session) -> Bool {
   shared_state.read(Credits, ledger => ledger.has_unsent(session) or not ledger.is_current(session))
 }
 
-fn receive_answers(edit connection: listener.Connection, session: Session) {
+// Descriptions and answers take effect in the order that they were sent.
+fn receive(edit connection: listener.Connection, session: Session, warehouse: Name) {
   loop {
     connection.mark_idle()
-    answers = read_batch(edit connection, session)
-    state.change(saved => saved.take_answers(answers))
-
-    // Until now, the open credit has kept these bytes from being asked for again.
-    shared_state.change(Credits, (ledger, _) => ledger.settle(session, answers.size))
-    for answer in answers { state.job_progressed.derive(answer.credit.job).wake_all() }
+    line = connection.read_line(max_line_size)
+    if protocol.begins_ready(line) {
+      state.save_descriptions(warehouse, read_readies(edit connection, line))
+    } else {
+      save_answers(session, read_batch(edit connection, session, line))
+    }
   }
 }
 
-// Waits for one answer, and adds those that follow it promptly.
-fn read_batch(edit connection: listener.Connection, session: Session) -> List<Answer> {
+// Adds the valid READY lines that have already arrived behind the first. It never waits, since a
+// job that was submitted meanwhile would be given a description that's older than it is.
+fn read_readies(edit connection: listener.Connection, first_line: [u8]) -> List<Ready> {
+  var readies: List<Ready> = [protocol.parse_ready(first_line) else fail Refusal.bad_request]
+  while readies.size < max_batch_readies {
+    end = connection.buffered().first_items(max_line_size).find('\n') else break
+    line = connection.buffered()[..end]
+    if not protocol.begins_ready(line) { break }
+    readies.push(protocol.parse_ready(line) else break)
+    connection.skip(end + 1)
+  }
+
+  readies
+}
+
+fn save_answers(session: Session, answers: [Answer]) {
+  proved require answers.size <= max_jobs_per_change
+
+  state.change(saved => saved.take_answers(answers))
+
+  // Until now, the open credit has kept these bytes from being asked for again.
+  shared_state.change(Credits, (ledger, _) => ledger.settle(session, answers.size))
+  for answer in answers { state.job_progressed.derive(answer.credit.job).wake_all() }
+}
+
+// Waits for the rest of one answer, and adds those that follow it promptly.
+fn read_batch(
+  edit connection: listener.Connection,
+  session: Session,
+  first_line: [u8],
+) -> List<Answer> {
   claim if succeeds { result.size <= max_jobs_per_change }
 
   var answers = List<Answer>(), size = 0
-  answers.push(read_answer(edit connection, session, 0))
+  answers.push(read_answer(edit connection, session, 0, first_line))
   shared_state.change(Credits, (ledger, _) => ledger.note_answer(session))
 
   deadline = Clock.monotonic() + batch_wait
@@ -102,7 +137,9 @@ fn read_batch(edit connection: listener.Connection, session: Session) -> List<An
       break
     }
 
-    answers.push(read_answer(edit connection, session, answers.size))
+    if protocol.begins_ready(connection.buffered()) { break }
+    line = connection.read_line(max_line_size)
+    answers.push(read_answer(edit connection, session, answers.size, line))
   }
 
   answers
@@ -112,9 +149,13 @@ fn next_owed(session: Session, skipped: Size) -> Credit? {
   shared_state.read(Credits, ledger => ledger.next_owed(session, skipped))
 }
 
-// A warehouse can send nothing but the exact range of its oldest unanswered credit.
-fn read_answer(edit connection: listener.Connection, session: Session, skipped: Size) -> Answer {
-  line = connection.read_line(max_line_size)
+// An answer can be for nothing but the exact range of the oldest unanswered credit.
+fn read_answer(
+  edit connection: listener.Connection,
+  session: Session,
+  skipped: Size,
+  line: [u8],
+) -> Answer {
   credit = next_owed(session, skipped) else fail Refusal.no_credit
   if line == protocol.missing_line(credit).bytes { return Answer { credit, bytes: none } }
   if line != protocol.data_line(credit).bytes { fail Refusal.no_credit }
