@@ -52,6 +52,7 @@ fn add_credit(
       interval,
       job: turn.job,
       file: flow.file,
+      bad_copies: transfer.bad_copies,
       name: transfer.entry.name,
       offset: transfer.known_size() - flow.bytes,
       size: flow.granted,
@@ -127,6 +128,7 @@ spec fn is_for_file_at(credit: Credit, warehouse: Str, jobs: Map<JobNumber, Job>
     and job.transfers.get(credit.file) is some(transfer)
     and transfer.entry.warehouse == warehouse
     and transfer.entry.name == credit.name
+    and transfer.bad_copies == credit.bad_copies
     and 1 <= credit.size <= 512 * 1_024
     and credit.offset + credit.size <= transfer.known_size()
 }

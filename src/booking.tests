@@ -292,3 +292,62 @@ test "a job that's waiting for a description gives way until it's overdue" {
     expect causes("plan") == ["not_ready leeds", "offline leeds", "starting"]
   })
 }
+
+// ## A file that's exported again
+
+test "a file that's replaced partway is described again, and the job's other files are kept" {
+  with_planners(() => {
+    submit("ann", "plan", [leeds_stock, "york {description("sales", 5)}"])
+    _ = upload("york", 1s)
+    for warehouse in ["leeds", "york"] { connect(warehouse) }
+
+    var text = ready("stock", 100_000)
+    for _ in 0..3 { text = exchange("leeds", text)[0].answer() }
+
+    expect send("leeds", text + ready("stock", 25_000), 10ms) == ""
+    expect files("ann", "plan")[0] == "leeds stock 30000/100000 sha256 {checksum("stock", 100_000)}"
+    wait(6s)
+    credits = exchange("leeds", "")
+    expect credits.size == 4
+    missing = credits.map(it => "MISSING stock {it.offset} {it.size}\n")
+    expect send("leeds", missing.join("")) == "WANT stock\n"
+    expect files("ann", "plan") == ["leeds stock 0/? bad_copies 1", "york sales 5/5 verified T"]
+
+    text = ready("stock", 25_000)
+    for _ in 0..3 { text = exchange("leeds", text)[0].answer() }
+
+    expect send("leeds", text) == "" and send("york", "") == ""
+    expect files("ann", "plan")[0]
+      == "leeds stock 25000/25000 verified T bad_copies 1 sha256 {checksum("stock", 25_000)}"
+    expect ask("ann", "FETCH plan leeds stock") == "OK 25000\n{contents("stock", 25_000)}"
+  })
+}
+
+test "a booked file is wanted three times, and its last bad copy says why the job failed" {
+  with_planners(() => {
+    connect("leeds")
+    submit("ann", "plan", [leeds_stock])
+    (corrupt, missing) = ("DATA stock 0 4\nstoc", "MISSING stock 0 4\n")
+    (last_answer, fault) = each((corrupt, "corrupt"), (missing, "missing"))
+    var reply = send("leeds", "")
+    for answer in [each(corrupt, missing), corrupt, last_answer] {
+      expect reply == "WANT stock\n"
+      expect exchange("leeds", "READY stock 4 {"0".repeat(64)}\n").size == 1
+      reply = send("leeds", answer, 3s)
+    }
+
+    expect reply == "" and status("ann", "plan") == "status failed {fault} leeds stock"
+    expect files("ann", "plan") == ["leeds stock 0/? bad_copies 3"]
+  })
+}
+
+test "a READY that comes straight after a bad copy describes the next one" {
+  with_planners(() => {
+    submit("ann", "plan", [leeds_stock])
+    _ = exchange("leeds", hello("leeds") + ready("stock", 20_000))
+    _ = exchange("leeds", "")
+    text = "MISSING stock 0 10000\n{ready("stock", 4)}MISSING stock 10000 10000\n"
+    expect send("leeds", text) == "CREDIT 3 stock 0 4\n"
+    expect files("ann", "plan") == ["leeds stock 0/4 bad_copies 1 sha256 {checksum("stock", 4)}"]
+  })
+}

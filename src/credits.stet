@@ -21,10 +21,12 @@ const window_intervals = 4
 pub const trial_window = 1
 
 // A request for one range of a file. `job` is the job's number, and `file` is a position in it.
+// `bad_copies` is how many the file had had, which tells one copy's credit from the next's.
 pub data Credit {
   interval: Int,
   job: Int,
   file: Size,
+  bad_copies: Size,
   name: Name,
   offset: FileSize,
   size: FileSize,
@@ -60,6 +62,7 @@ pub spec fn Credit.is_part_of(self, grant: Credit) -> Bool {
   @interval == grant.interval
     and @job == grant.job
     and @file == grant.file
+    and @bad_copies == grant.bad_copies
     and @name == grant.name
     and 1 <= @size <= 512 * 1_024
     and grant.offset <= @offset

@@ -148,6 +148,15 @@ pub fn Job.receive(edit self, file: Size, bytes: [u8], now: Time) {
   }
 }
 
+// A booked file may have been exported again, so it only loses its copy.
+pub fn Job.report_missing(edit self, file: Size, now: Time) {
+  require @status is :waiting, file < @transfers.size, not @transfers[file].is_verified()
+
+  if not @transfers[file].entry.is_booked() { return @give_up(:missing, file, now) }
+  @transfers[file].start_over(now.ms)
+  if @transfers[file].bad_copies >= max_bad_copies { @give_up(:missing, file, now) }
+}
+
 // Releases the job if that leaves every file verified.
 fn Job.put_transfer(edit self, file: Size, take transfer: Transfer, now: Time) {
   require @status is :waiting, file < @transfers.size

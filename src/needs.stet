@@ -10,14 +10,15 @@ import ./state { JobNumber }
 // For each job and file that has open credit, the offset at which that ends.
 pub type Frontiers = Map<(JobNumber, Size), FileSize>
 
-// Only credit that carries on from what has been received counts. Any other is left over from a
-// copy that was thrown away, and its answer will be ignored.
+// Only credit that carries on from what has been received, and isn't for an earlier export, counts.
+// Any other is left over from a copy that was thrown away, and its answer will be ignored.
 pub fn find_frontiers(ledger: Ledger, jobs: Map<JobNumber, Job>) -> Frontiers {
   var frontiers = Frontiers()
   ledger.each_open(credit => {
     job = jobs.get(credit.job) else return
-    edit frontier =
-      frontiers.get_or_insert((credit.job, credit.file), job.transfers[credit.file].received)
+    transfer = job.transfers[credit.file]
+    if transfer.ignores_copy(credit.bad_copies) { return }
+    edit frontier = frontiers.get_or_insert((credit.job, credit.file), transfer.received)
     if credit.offset <= frontier { frontier = max(frontier, credit.offset + credit.size) }
   })
 

@@ -82,3 +82,19 @@ test "a removed warehouse comes before a missing description, and stops a job's 
   expect next_ranges(edit ledger, session, jobs).size == ranges
   expect run(edit ledger, leeds_only, jobs, 1, 0)[7] == cause
 }
+
+test "credit for an earlier export doesn't count toward the next, which may be smaller" {
+  var ledger = Ledger()
+  entries = [Entry { warehouse: "leeds", name: "a", terms: :booked(10) }]
+  var jobs = Map.of_pairs([(7, Job("ann", "monday", Manifest { wait_limit_ms: 50, entries }, 0))])
+  session = ledger.connect(0)
+  for size in [10, 3] {
+    description = Description { size, digest: [0; 32] }
+    jobs[7].describe("leeds", manifest.Ready { name: "a", description }, Time { ms: 0 })
+    expect next_ranges(edit ledger, session, jobs) == [(0, min(size, 4))]
+
+    // An earlier connection's answer is saved late, so the credit stays open.
+    jobs[7].report_missing(0, Time { ms: 0 })
+    expect next_ranges(edit ledger, session, jobs) == []
+  }
+}

@@ -8,7 +8,7 @@ import server/rules
 import server/saved_state
 import server/store
 import ./account { Cause, Time }
-import ./credits { Answer }
+import ./credits { Answer, Credit }
 import ./job { Job }
 import ./manifest { FileSize, Manifest, Ready }
 import ./names { Name }
@@ -333,6 +333,7 @@ pub fn State.take_answers(edit self, answers: [Answer]) {
 
   for answer in answers {
     credit = answer.credit
+    if @is_out_of_date(credit) { continue }
     match answer.bytes {
       some(bytes) => @receive(credit.job, credit.file, credit.offset, bytes)
       none => @report_missing(credit.job, credit.file)
@@ -340,6 +341,10 @@ pub fn State.take_answers(edit self, answers: [Answer]) {
   }
 
   prove @writes_only(answers.map(answer => answer.credit.job), old self)
+}
+
+fn State.is_out_of_date(self, credit: Credit) -> Bool {
+  @jobs.read(credit.job, job => job.transfers[credit.file].ignores_copy(credit.bad_copies)) == true
 }
 
 // Keeps whatever part of `bytes` carries on from what the file already has. An answer may be out of
@@ -367,8 +372,13 @@ fn State.report_missing(edit self, number: JobNumber, file: Size) {
   claim if (old self).is_valid() { @is_valid() and @keeps_released_files(old self) }
 
   var job = @jobs.get(number) else return
-  if job.status is not :waiting or job.transfers[file].is_verified() { return }
-  job.give_up(:missing, file, @time())
+  transfer = job.transfers[file]
+  if job.status is not :waiting or transfer.is_verified() { return }
+  job.report_missing(file, @time())
+  if job.transfers[file].bad_copies > transfer.bad_copies {
+    @discards.put((number, file, transfer.bad_copies), Discard {})
+  }
+
   @jobs.put(number, job)
 }
 

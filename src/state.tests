@@ -78,6 +78,36 @@ test "sweeping removes bad copies and deleted jobs' files, and nothing else" {
   expect state.read_file(file, 0, 50) == contents.bytes
 }
 
+fn ready_with(contents: Str) -> Ready {
+  description = Description { size: contents.size, digest: sha256.sha256(contents) }
+  Ready { name: "a", description }
+}
+
+fn answer_for(bad_copies: Size, offset: FileSize, bytes: Str?) -> Answer {
+  size = FileSize(bytes?.size else 1)
+  credit = Credit { interval: 1, job: 1, file: 0, bad_copies, name: "a", offset, size }
+  Answer { credit, bytes: bytes.map(it => copy it.bytes) }
+}
+
+test "nothing of a booked file's bad copy is kept, even if its answers come after the next READY" {
+  var state = State {}
+  entry = Entry { warehouse: "leeds", name: "a", terms: :booked(9) }
+  state.submit(("ann", "monday"), Manifest { wait_limit_ms: 50, entries: [entry] }, 9)
+  state.describe([1], "leeds", [ready_with("bananas")])
+  state.take_answers([answer_for(0, 0, "ban"), answer_for(0, 3, each(none, some("XXXX")))])
+
+  stale = [answer_for(0, 0, "bananas"), answer_for(0, 0, none), answer_for(0, 0, "ba")]
+  state.take_answers(stale)
+  state.describe([1], "leeds", [ready_with("figs")])
+  state.take_answers(stale + [answer_for(1, 0, "figs")])
+  expect state.job(1).transfers[0].bad_copies == 1
+
+  while state.has_discards() { state.sweep() }
+
+  expect state.pieces.all().count() == 1
+  expect state.read_file(state.released_file(("ann", "monday"), "leeds", "a"), 0, 9) == "figs"
+}
+
 // ## The rules
 
 test "the rules refuse to turn the clock back" {

@@ -50,6 +50,12 @@ pub fn Transfer.reserved_size(self) -> FileSize {
   if @is_verified() { @received } else { @entry.max_size() }
 }
 
+// Whether credit that was issued after that many bad copies is out of date. Each copy of a booked
+// file can be a different export, while an ordinary file's bytes suit any copy.
+pub fn Transfer.ignores_copy(self, bad_copies: Size) -> Bool {
+  @entry.is_booked() and bad_copies != @bad_copies
+}
+
 // Whether the bytes have the size and the SHA-256 of the file's description.
 pub spec fn Transfer.is_matched_by(self, bytes: [u8]) -> Bool {
   @description() is some(description)
@@ -127,8 +133,15 @@ pub fn Transfer.receive(edit self, bytes: [u8], now: Size) {
   } else if hash.digest() == description.digest {
     self = Transfer { ..self, received, hash_state: hash.save_state(), verified_at: now }
   } else {
-    self = Transfer { ..Transfer(@entry, now), bad_copies: @bad_copies + 1 }
+    @start_over(now)
   }
+}
+
+// Throws a bad copy away, and with it a booked file's description.
+pub fn Transfer.start_over(edit self, now: Size) {
+  claim @entry == old @entry and @bad_copies == old @bad_copies + 1 and @has_taken([])
+
+  self = Transfer { ..Transfer(@entry, now), bad_copies: @bad_copies + 1 }
 }
 
 // A hash that was saved, restored and added to has had all of the bytes.
