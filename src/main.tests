@@ -1,9 +1,10 @@
 // Runs the whole server beside a plain model, through drawn jobs, connections and answers. Every
-// CREDIT line, status and delay has to be the model's.
+// WANT and CREDIT line, status and delay has to be the model's.
 import random
 import server/scenarios { close, wait, write_bytes }
 import ./clients {
-  ask, contents, hello, interval_start, number, sign_in, submission, wait_until, with_server,
+  ask, contents, description, hello, interval_start, number, sign_in, submission_of, wait_until,
+  with_server,
 }
 import ./plain { PlainJob }
 
@@ -12,7 +13,20 @@ with scenarios
 const names: List<Text> = ["leeds", "york", "hull"]
 const limits: List<Int> = [100, 100, 10, 150]  // and then the server's
 
-data ModelFile { warehouse: Int, name: Text, size: Int, asked: Int = 0, received: Int = 0 }
+// `size` is 0 while a booked file is undescribed.
+data ModelFile {
+  warehouse: Int,
+  name: Text,
+  size: Int,
+  asked: Int = 0,
+  received: Int = 0,
+  upto: Int? = none,
+  is_described: Bool = true,
+  was_wanted: Bool = false,  // on its warehouse's current connection
+  bad_copies: Int = 0,
+}
+
+fn ModelFile.is_verified(self) -> Bool { @is_described and @received == @size }
 
 data ModelJob {
   files: List<ModelFile>,
@@ -22,7 +36,7 @@ data ModelJob {
   delays: Map<Text, Int> = Map(),
 }
 
-data Owed { job: Int, file: Int, offset: Int, size: Int }
+data Owed { job: Int, file: Int, offset: Int, size: Int, is_ignored: Bool = false }
 
 // Times are in milliseconds since `began`, which is when the first interval did.
 data Model {
@@ -37,6 +51,10 @@ data Model {
 
 fn Model.pass_time(edit self, until: Int) {
   wait_until(@began, Duration.from_ms(until))
+  @charge(until)
+}
+
+fn Model.charge(edit self, until: Int) {
   for edit job in @jobs {
     if job.status == "waiting" { job.delays.get_or_insert(job.cause, 0) += until - @now }
   }
@@ -46,19 +64,28 @@ fn Model.pass_time(edit self, until: Int) {
 
 // ## What the clients do
 
-fn Model.submit(edit self, edit rng: random.Rng) {
+fn Model.submit(edit self, edit rng: random.Rng, has_bookings: Bool) {
   job = @jobs.size
   files = List.filled_by(1 + rng.below(3), file => {
     warehouse = rng.below(3)
-    ModelFile { warehouse, name: "j{job}f{file}", size: 1 + rng.below(3 * limits[warehouse]) }
+    size = 1 + rng.below(3 * limits[warehouse])
+    if has_bookings and rng.below(2) == 0 {
+      ModelFile { warehouse, name: "b{file}", size: 0, upto: size, is_described: false }
+    } else {
+      ModelFile { warehouse, name: "j{job}f{file}", size }
+    }
   })
 
   // The model's times can be a millisecond out, so no two jobs reach their limits that close
   // together.
   seconds = if rng.below(2) == 0 { rng.below(5) } else { 3_600 }
   wait_limit = Duration.from_seconds(seconds) + 20ms * (job * 7 % 16)
-  entries = files.map(file => (names[file.warehouse][..], file.name[..], Size(file.size)))
-  expect ask("ann", submission("job-{job}", entries, wait_limit)) == "OK"
+  entries = files.map(file => match file.upto {
+    some(max) => "{names[file.warehouse]} {file.name} upto {max}"
+    none => "{names[file.warehouse]} {description(file.name, Size(file.size))}"
+  })
+
+  expect ask("ann", submission_of("job-{job}", entries, wait_limit)) == "OK"
   @jobs.push(ModelJob { files, deadline: @now + wait_limit.ms() })
 }
 
@@ -72,6 +99,11 @@ fn Model.connect(edit self, warehouse: Int) {
   name = names[warehouse]
   expect ask(name, hello(name).trim_end()) == "OK warehouse {name}"
   @is_connected[warehouse] = true
+  for edit job in @jobs {
+    for edit file in job.files {
+      if file.warehouse == warehouse { file.was_wanted = false }
+    }
+  }
 }
 
 fn Model.disconnect(edit self, warehouse: Int) {
@@ -88,26 +120,109 @@ fn Model.disconnect(edit self, warehouse: Int) {
   }
 }
 
-// Answers all of a warehouse's credit.
-fn Model.answer(edit self, warehouse: Int) {
+fn ModelJob.release_if_complete(edit self) {
+  if @status == "waiting" and @files.all(file => file.is_verified()) { @status = "released" }
+}
+
+// Returns a READY for a drawn size, whether or not any job wants it.
+fn Model.describe(edit self, edit rng: random.Rng, warehouse: Int, name: Str) -> Text {
+  size = if rng.below(8) == 0 { 0 } else { rng.below(limits[warehouse] * (1 + rng.below(2))) }
+  for edit job in @jobs {
+    if job.status != "waiting" { continue }
+    edit file =
+      job.files.first_where(it => it.warehouse == warehouse and it.name == name) else continue
+    if file.is_described { continue }
+    if file.upto is some(max) and size > max {
+      job.status = "failed too_large {names[warehouse]} {name}"
+    } else {
+      file.is_described = true
+      file.size = size
+      job.release_if_complete()
+    }
+  }
+
+  "READY {description(name, Size(size))}\n"
+}
+
+// Sends descriptions before and between the answers. Each run of one kind is saved after the last,
+// so they're sent far enough apart for the model to know when.
+fn Model.describe_and_answer(edit self, edit rng: random.Rng, warehouse: Int) {
+  first = rng.below(@owed[warehouse].size + 1)
+  for count in [first, @owed[warehouse].size - first] {
+    var text = ""
+    for file in 0..3 {
+      if rng.below(3) == 0 { text.add(@describe(edit rng, warehouse, "b{file}")) }
+    }
+
+    expect write_bytes(names[warehouse], text, 10ms).bytes().is_empty()
+    @pass_time(@now + 25)
+    @answer(edit rng, warehouse, count)
+    @pass_time(@now + 25)
+  }
+}
+
+// The warehouse has answered MISSING for a booked file.
+fn Model.lose_copy(edit self, warehouse: Int, lost: Owed) {
+  edit job = @jobs[lost.job]
+  if job.status != "waiting" or lost.is_ignored { return }
+  was = copy job.files[lost.file]
+  job.files[lost.file] = ModelFile {
+    warehouse,
+    name: was.name,
+    size: 0,
+    upto: was.upto,
+    is_described: false,
+    bad_copies: was.bad_copies + 1,
+  }
+
+  if was.bad_copies == 2 { job.status = "failed missing {names[warehouse]} {was.name}" }
+  for edit owed in @owed[warehouse] {
+    if (owed.job, owed.file) == (lost.job, lost.file) { owed.is_ignored = true }
+  }
+}
+
+// Answers a warehouse's oldest credits.
+fn Model.answer(edit self, edit rng: random.Rng, warehouse: Int, count: Int) {
+  // Before it saves some of the answers that it's owed, the server waits 5 ms for the rest.
+  if 0 < count < @owed[warehouse].size { @charge(@now + 5) }
   var text = ""
-  for owed in replace(edit @owed[warehouse], []) {
+  for _ in 0..count {
+    owed = @owed[warehouse].remove(0)
     @has_answered[warehouse] = true
     @is_on_trial[warehouse] = false
-    edit job = @jobs[owed.job]
-    name = job.files[owed.file].name
-    text.add("DATA {name} {owed.offset} {owed.size}\n")
-    text.add(contents(name, owed.offset + owed.size)[owed.offset..])
-    job.files[owed.file].received += owed.size
-    if job.status == "waiting" and job.files.all(file => file.received == file.size) {
-      job.status = "released"
+    file = copy @jobs[owed.job].files[owed.file]
+    if file.upto is not none and rng.below(3) == 0 {
+      text.add("MISSING {file.name} {owed.offset} {owed.size}\n")
+      @lose_copy(warehouse, owed)
+      continue
     }
+
+    text.add("DATA {file.name} {owed.offset} {owed.size}\n")
+    text.add(contents(file.name, owed.offset + owed.size)[owed.offset..])
+    if owed.is_ignored { continue }
+    @jobs[owed.job].files[owed.file].received += owed.size
+    @jobs[owed.job].release_if_complete()
   }
 
   expect write_bytes(names[warehouse], text, 10ms).bytes().is_empty()
 }
 
 // ## What the server should do
+
+// Returns the WANT lines that a warehouse should be sent in this interval.
+fn Model.want(edit self, warehouse: Int) -> Text {
+  var lines = List<Text>()
+  for edit job in @jobs {
+    if job.status != "waiting" { continue }
+    for edit file in job.files {
+      if file.warehouse != warehouse or file.is_described or file.was_wanted { continue }
+      file.was_wanted = true
+      _ = lines.push_unique("WANT {file.name}\n")
+    }
+  }
+
+  lines.join("")
+}
 
 // Shares out an interval, and returns the lines that each warehouse should be sent.
 fn Model.share(edit self, interval: Int) -> List<Text> {
@@ -124,19 +239,28 @@ fn Model.share(edit self, interval: Int) -> List<Text> {
     files = job.files
       .filter(file => file.asked < file.size)
       .map(file => plain.File { warehouse: file.warehouse, left: file.size - file.asked })
-    if files.is_empty() {
+    undescribed = job.files.filter(file => not file.is_described).map(file => file.warehouse)
+    if undescribed.first() is some(first) {
+      job.cause = "{if @is_connected[first] { "not_ready" } else { "offline" }} {names[first]}"
+    } else if files.is_empty() {
       job.cause = "awaiting {names[job.files.filter(it => it.received < it.size)[0].warehouse]}"
-    } else {
+    }
+
+    if not files.is_empty() {
       overdue_since = if @now >= job.deadline { job.deadline } else { none }
-      queue.push(PlainJob { number: at, overdue_since, files })
+      queue.push(PlainJob {
+        number: at,
+        overdue_since,
+        files,
+        is_described: undescribed.is_empty(),
+      })
     }
   }
 
   var lines: List<Text> = ["", "", ""]
   for turn in plain.share(limits, room + [limits[plain.server]], queue) {
-    cause = @cause_of(turn)
+    if turn.is_described { @jobs[turn.number].cause = @cause_of(turn) }
     edit job = @jobs[turn.number]
-    job.cause = cause
     var grants = turn.files.map(file => file.granted)
     for at, edit file in job.files {
       if file.asked == file.size { continue }
@@ -183,8 +307,7 @@ fn expect_report(report: Str, job: ModelJob) {
 }
 
 // Each second has an interval, time to read its credit, and a turn for each client.
-test "the server's credit, releases and accounts are the model's" (seed: u64) {
-  set_time_limit(120s)
+fn expect_the_model(seed: u64, has_bookings: Bool) {
   with_server(() => {
     sign_in("ann")
     var rng = random.new(seed), model = Model { began: interval_start() }
@@ -193,7 +316,7 @@ test "the server's credit, releases and accounts are the model's" (seed: u64) {
       start = second * 1_000
       model.pass_time(start + 450)
       if second < 3 or rng.below(2) == 0 {
-        model.submit(edit rng)
+        model.submit(edit rng, has_bookings)
       } else if rng.below(4) == 0 {
         model.delete(rng.below(model.jobs.size))
       }
@@ -209,14 +332,19 @@ test "the server's credit, releases and accounts are the model's" (seed: u64) {
         } else if rng.below(12) == 0 {
           model.disconnect(warehouse)
         } else if not is_stalled and rng.below(4) > 0 {
-          model.answer(warehouse)
+          if has_bookings {
+            model.describe_and_answer(edit rng, warehouse)
+          } else {
+            model.answer(edit rng, warehouse, model.owed[warehouse].size)
+          }
         }
       }
 
       model.pass_time(start + 1_000)
       for warehouse, lines in model.share(second + 2) {
         if not model.is_connected[warehouse] { continue }
-        expect write_bytes(names[warehouse], "", 10ms).bytes().utf8_lossy() == lines
+        expect write_bytes(names[warehouse], "", 10ms).bytes().utf8_lossy()
+          == model.want(warehouse) + lines
       }
     }
 
@@ -229,4 +357,14 @@ test "the server's credit, releases and accounts are the model's" (seed: u64) {
     expect reports.size == kept.size + 2
     for i, at in kept { expect_report(reports[i + 1], model.jobs[at]) }
   })
+}
+
+test "the server's credit, releases and accounts are the model's" (seed: u64) {
+  set_time_limit(120s)
+  expect_the_model(seed, has_bookings: false)
+}
+
+test "so are its WANT lines and failures, when files are booked, described and lost" (seed: u64) {
+  set_time_limit(120s)
+  expect_the_model(seed, has_bookings: true)
 }

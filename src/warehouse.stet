@@ -137,7 +137,6 @@ fn read_batch(
       break
     }
 
-    if protocol.begins_ready(connection.buffered()) { break }
     line = connection.read_line(max_line_size)
     answers.push(read_answer(edit connection, session, answers.size, line))
   }
@@ -163,13 +162,20 @@ fn read_answer(
 }
 
 // Returns true once the whole answer is buffered, so that reading it can't hold up the batch.
+// Returns false if a READY comes first.
 fn arrives_by(
   edit connection: listener.Connection,
   credit: Credit,
   deadline: MonotonicTime,
 ) -> Bool {
   needed = protocol.data_line(credit).size + 1 + credit.size
-  while connection.buffered_size() < needed {
+  loop {
+    input = connection.buffered()
+    if protocol.begins_ready(input) { return false }
+    if input.size >= needed or input.starts_with("{protocol.missing_line(credit)}\n") {
+      return true
+    }
+
     left = deadline - Clock.monotonic()
     if left <= 0s { return false }
 
@@ -180,6 +186,4 @@ fn arrives_by(
 
     if waited is not :input { return false }
   }
-
-  true
 }
