@@ -1,6 +1,8 @@
 // Scenes in which a planner books a file, and its warehouse describes it.
 import tasks
-import server/scenarios { close, power_loss, set_disk_fault, start, wait, write_bytes }
+import server/scenarios {
+  close, power_loss, set_disk_fault, start, wait, write_bytes, write_bytes_until,
+}
 import ./clients {
   ask, checksum, contents, description, exchange, hello, sign_in, status, submission_of, upload,
   with_links,
@@ -57,6 +59,7 @@ fn ready(file: Str, size: Size) -> Text { "READY {description(file, size)}\n" }
 
 fn restart() {
   power_loss()
+  set_disk_fault(:ok)
   start([])
   for planner in ["ann", "bo"] {
     close(planner)
@@ -349,5 +352,75 @@ test "a READY that comes straight after a bad copy describes the next one" {
     text = "MISSING stock 0 10000\n{ready("stock", 4)}MISSING stock 10000 10000\n"
     expect send("leeds", text) == "CREDIT 3 stock 0 4\n"
     expect files("ann", "plan") == ["leeds stock 0/4 bad_copies 1 sha256 {checksum("stock", 4)}"]
+  })
+}
+
+// ## Crashes
+
+// Connects leeds, whose file has that size, and answers each WANT and each credit for that long.
+fn serve_stock(size: Size, time: Duration) {
+  until = Clock.monotonic() + time
+  var text = hello("leeds")
+  while Clock.monotonic() < until {
+    answers = send("leeds", text).lines().map(line => match line.words().list() {
+      ["WANT", _] => ready("stock", size)
+      ["CREDIT", _, _, at, count] => "DATA stock {at} {count}\n"
+        + contents("stock", clients.number(at) + clients.number(count))[clients.number(at)..]
+      else => ""
+    })
+
+    text = answers.join("")
+  }
+
+  _ = send("leeds", text, 100ms)
+  close("leeds")
+}
+
+// This runs many times, with a crash, a power failure or a disk fault at each step.
+test "whatever fails while a file is described and uploaded, it's released with the right bytes" {
+  set_time_limit(120s)
+  with_planners(() => {
+    submit("ann", "plan", [leeds_stock])
+    simulate(() => serve_stock(20, 1500ms))
+    serve_stock(20, 4s)
+    restart()
+    expect files("ann", "plan") == ["leeds stock 20/20 verified T sha256 {checksum("stock", 20)}"]
+    expect ask("ann", "FETCH plan leeds stock") == "OK 20\n{contents("stock", 20)}"
+  })
+}
+
+// Whether a job in each of the four changes that describe them shows its description.
+fn are_described() -> List<Bool> {
+  tasks
+    .map(["ann", "bo"], planner => {
+      reports = ask(planner, "STATUS job-0\nSTATUS job-999").lines()
+      reports.filter(it => it.starts_with("file ")).map(it => not it.ends_with("0/?"))
+    })
+    .flat_map(it => it)
+}
+
+test "one READY describes 2,000 jobs' files, and a crash partway loses none that was shown" {
+  set_time_limit(120s)
+  with_planners(() => {
+    requests = List.filled_by(1_000, i => submission_of("job-{i}", ["leeds stock upto 10"]) + "\n")
+    for planner in ["ann", "bo"] {
+      _ = write_bytes_until(planner, requests.join(""), 30s, it => it.bytes().size == 3_000)
+    }
+
+    connect("leeds")
+    expect send("leeds", "") == "WANT stock\n"
+    set_disk_fault(:slow(300ms))
+    _ = send("leeds", ready("stock", 10), 10ms)
+    saves = each(0, 1, 2, 6)
+    wait(300ms * saves + 50ms)
+    shown = are_described()
+    expect shown.count(it => it) == min(saves, 4)
+
+    restart()
+    for at, is_described in are_described() { expect is_described or not shown[at] }
+
+    close("leeds")
+    serve_stock(10, 5s)
+    for planner in ["ann", "bo"] { expect ask(planner, "LIST").count(" released") == 1_000 }
   })
 }
