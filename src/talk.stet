@@ -4,7 +4,6 @@ import net
 import server/auth_throttle
 import server/config
 import server/listener
-import ./names { Name }
 import ./planner
 import ./protocol { max_line_size }
 import ./refusal { Refusal }
@@ -43,7 +42,8 @@ fn sign_in_and_serve(edit connection: listener.Connection, setup: Setup) {
   name = owner_of(connection, token, setup.warehouses) else fail Refusal.bad_token
   connection.send("OK warehouse {name}\n")
   connection.flush()
-  warehouse.serve(edit connection, setup.links.numbers()[name], Name(name))
+  number = setup.links.numbers()[name]
+  warehouse.serve(edit connection, number, setup.links.warehouses[number].name)
 }
 
 fn owner_of(connection: listener.Connection, token: Str, tokens: config.Tokens) -> Text? {
