@@ -1,5 +1,6 @@
 #!/bin/bash
-# Starts a server and three warehouses, submits two jobs that compete, and prints their accounts.
+# Starts a server and three warehouses, submits two jobs that compete and one that books a file
+# before it's exported, and prints their accounts.
 # Usage: run.sh PROGRAM [PORT]
 set -e
 demo=$(dirname "$0")
@@ -42,13 +43,28 @@ ask "SUBMIT weekly 60000 3
 $(stock leeds week.csv 2000000; stock york week.csv 500000; stock hull week.csv 50000)"
 ask "SUBMIT daily 60000 2
 $(stock leeds day.csv 1000000; stock hull day.csv 20000)"
+ask "SUBMIT booked 60000 1
+york late.csv upto 500000"
 
-for job in daily weekly; do
-  echo "> WAIT $job"
-  ask "WAIT $job"
+wait_for() {
+  echo "> WAIT $1"
+  ask "WAIT $1"
   for _ in $(seq "$answer"); do read -r line <&3; echo "$line"; done
-done
+}
 
-ask "FETCH weekly york week.csv"
-head -c "$answer" <&3 | cmp - "$work/york/week.csv"
-echo "fetched york's week.csv, and it's identical"
+# Fetches york's file $2 from job $1.
+fetch() {
+  ask "FETCH $1 york $2"
+  head -c "$answer" <&3 | cmp - "$work/york/$2"
+  echo "fetched york's $2, and it's identical"
+}
+
+wait_for daily
+wait_for weekly
+fetch weekly week.csv
+
+# An export gets its name only once it's complete.
+head -c 300000 /dev/urandom > "$work/york/.late.csv"
+mv "$work/york/.late.csv" "$work/york/late.csv"
+wait_for booked
+fetch booked late.csv

@@ -3,5 +3,6 @@
 set -e
 "$(dirname "$0")/../demo/run.sh" "$PROGRAM" "$PORT" > output
 cat output
-[ "$(grep -c '^status released$' output)" = 2 ]
+[ "$(grep -c '^status released$' output)" = 3 ]
 grep -q '^delay [0-9]* behind uplink leeds$' output
+grep -q '^delay [0-9]* not_ready york$' output

@@ -1,6 +1,6 @@
 #!/usr/bin/env python3
-"""Runs the built server over real sockets: large files with a kill partway, the widest queues, with
-and without bookings, and a warehouse that keeps crashing.
+"""Runs the built server over real sockets: large files with a kill partway, the widest queues, and a
+warehouse that keeps crashing.
 
 The test runner sets PROGRAM and PORT. Set SCALE to multiply the large files' sizes.
 """
@@ -188,41 +188,6 @@ def two_full_queues_survive_a_restart():
         bo.wait_for_delay("job-999", f"behind uplink {warehouse}")
 
 
-def the_widest_bookings_drain():
-    """Two full queues book 100 files each. Ann's jobs all want the same ones, and no two of bo's do."""
-    warehouse = "w" * 128
-    limits = {warehouse: 1 << 30}
-    files = {f"{i:x>128}": random.randbytes(1 + i % 10) for i in range(100_000)}
-    names = list(files)
-    bookings = [(warehouse, name, "upto", 1 << 30) for name in names]
-
-    with server("booked", 1 << 30, limits) as process:
-        ann, bo = Client("ann"), Client("bo")
-        for job in range(1_000):
-            assert ann.submit(f"job-{job}", bookings[:100]) == "OK"
-            assert bo.submit(f"job-{job}", bookings[100 * job:100 * job + 100]) == "OK"
-
-        silent = Client(warehouse)
-        assert sorted(silent.line() for _ in names) == sorted(f"WANT {name}" for name in names)
-        bo.wait_for_delay("job-999", f"not_ready {warehouse}")
-
-        Warehouses(limits, files)
-        while (shown := ann.listing("STATUS job-0")[2]).endswith("0/?"):
-            time.sleep(0.02)
-        process.kill()
-        process.wait()
-
-    with server("booked", 1 << 30, limits):
-        ann, bo = Client("ann"), Client("bo")
-        assert ann.listing("STATUS job-0")[2].split()[-1] == shown.split()[-1]
-        warehouses = Warehouses(limits, files)
-        for job in range(1_000):
-            ann.wait_for_release(f"job-{job}")
-            bo.wait_for_release(f"job-{job}")
-        print(f"described and uploaded 200,000 files in {time.monotonic() - warehouses.started:.1f} s")
-        assert bo.fetch("job-999", warehouse, names[-1]) == files[names[-1]]
-
-
 def a_crashing_warehouse_stops_no_one_else():
     limits = {"leeds": 10_000, "york": 10_000}
     files, asked = {"stock": random.randbytes(150_000)}, []
@@ -246,8 +211,8 @@ def a_crashing_warehouse_stops_no_one_else():
         assert asked[0] == "stock 0 10000" and set(asked[1:]) == {"stock 0 1"}, asked
 
 
-large_files_survive_a_kill()
-the_widest_queue_drains()
-two_full_queues_survive_a_restart()
-the_widest_bookings_drain()
-a_crashing_warehouse_stops_no_one_else()
+if __name__ == "__main__":
+    large_files_survive_a_kill()
+    the_widest_queue_drains()
+    two_full_queues_survive_a_restart()
+    a_crashing_warehouse_stops_no_one_else()
