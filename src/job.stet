@@ -116,6 +116,29 @@ fn Job.end_or(self, now: Time) -> Time {
   if @ended_at is some(ms) { Time { ms, late_ms: @account.late_ms } } else { now }
 }
 
+pub fn Job.take_descriptions(edit self, warehouse: Name, readies: [Ready], now: Time) {
+  claim (old self).may_become(self) and @is_described_from(old self, warehouse, readies)
+
+  for ready in readies {
+    invariant (old self).may_become(self) and @is_described_from(old self, warehouse, readies)
+
+    @describe(warehouse, ready, now)
+  }
+}
+
+// Whether each file is as it was, or has just been given the description that its own warehouse
+// sent for its name.
+pub spec fn Job.is_described_from(self, was: Job, warehouse: Name, readies: [Ready]) -> Bool {
+  @transfers.size == was.transfers.size and every file, transfer in @transfers {
+    transfer == was.transfers[file]
+      or (transfer.is_newly_described(was.transfers[file])
+        and transfer.entry.warehouse == warehouse
+        and any ready in readies {
+          transfer.entry.name == ready.name and transfer.description() == ready.description
+        })
+  }
+}
+
 // Does nothing unless the job is waiting for that warehouse to describe that file.
 pub fn Job.describe(edit self, warehouse: Name, ready: Ready, now: Time) {
   if @status is not :waiting { return }

@@ -46,16 +46,27 @@ data Discard {}
 data JobIndexes {
   key: store.Index<JobKey>,
   planner: store.Index<Text>,
-  waiting: store.Index<JobNumber>,
+  is_waiting: store.Index<Bool>,
   wanted: store.Index<(Name, Name)>,  // the warehouse and name of each undescribed file
 }
 
 JobIndexes is store.Indexes<JobNumber, Job> {
-  fn add_keys(edit self, number: JobNumber, job: Job) {
+  fn add_keys(edit self, _number: JobNumber, job: Job) {
+    // A proof can't see through the loop below without these.
+    claim every key: JobKey {
+      @key.has(key) == ((old @key).has(key) or key == (job.planner, job.name))
+    }
+
+    claim every name: Text {
+      @planner.has(name) == ((old @planner).has(name) or name == job.planner)
+    }
+
+    claim @is_waiting.has(true) == ((old @is_waiting).has(true) or job.status is :waiting)
+
     @key.add_unique((job.planner, job.name))
     @planner.add_amount(job.planner, job.reserved_size())
     if job.status is not :waiting { return }
-    @waiting.add(number)
+    @is_waiting.add(true)
     for transfer in job.transfers {
       if not transfer.is_described() {
         @wanted.add((transfer.entry.warehouse, transfer.entry.name))
@@ -254,7 +265,7 @@ pub fn State.delete(edit self, key: JobKey) {
 }
 
 pub fn State.is_waiting(self, number: JobNumber) -> Bool {
-  @jobs.count_by(it => it.waiting, number) > 0
+  @jobs.read(number, job => job.status is :waiting) == true
 }
 
 // ## Released files
@@ -323,7 +334,7 @@ pub fn State.waiting_jobs(self) -> Map<JobNumber, Job> {
       == if @jobs.row(number)?.status == :waiting { @jobs.row(number) } else { none }
   }
 
-  @jobs.all_by(it => it.waiting).to_map()
+  @jobs.all_with_key(it => it.is_waiting, true).to_map()
 }
 
 pub fn State.take_answers(edit self, answers: [Answer]) {
@@ -408,11 +419,9 @@ fn State.describe(edit self, numbers: [JobNumber], warehouse: Name, readies: [Re
   claim @writes_few_jobs(old self) and @keeps_jobs(old self)
   claim if (old self).is_valid() { @is_valid() and @keeps_released_files(old self) }
 
+  now = @time()
   for number in numbers {
-    var job = @jobs.get(number) else continue
-    for ready in readies { job.describe(warehouse, ready, @time()) }
-
-    @jobs.put(number, job)
+    _ = @jobs.update(number, job => job.take_descriptions(warehouse, readies, now))
   }
 
   prove @writes_only(numbers, old self)
@@ -456,7 +465,7 @@ pub type Outage { jobs: List<JobNumber>, since: Time }
 
 // Call this at startup, before any change.
 pub fn State.outage(self) -> Outage {
-  Outage { jobs: @jobs.all_by(it => it.waiting).keys(), since: @time() }
+  Outage { jobs: @jobs.all_with_key(it => it.is_waiting, true).keys(), since: @time() }
 }
 
 // This has to succeed before the first round, and is safe to repeat until then.

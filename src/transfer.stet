@@ -87,11 +87,18 @@ pub spec fn Transfer.follows(self, was: Transfer, bytes: [u8]) -> Bool {
     }
 }
 
+// Whether this is the same copy as `was`, which had no description, and it has no bytes yet.
+pub spec fn Transfer.is_newly_described(self, was: Transfer) -> Bool {
+  not was.is_described()
+    and @entry == was.entry
+    and @bad_copies == was.bad_copies
+    and @has_taken([])
+}
+
 // Like an ordinary file, an empty one is verified at once.
 pub fn Transfer.describe(edit self, description: Description, now: Size) {
   require not @is_described(), description.size <= @entry.max_size()
-  claim @description() == description and @has_taken([])
-  claim @entry == old @entry and @bad_copies == old @bad_copies
+  claim @description() == description and @is_newly_described(old self)
 
   self = Transfer {
     ..self,
