@@ -31,6 +31,7 @@ pub Job is Equal
 pub fn Job.new(planner: Str, name: Name, manifest: Manifest, now: Size) -> Job {
   claim result.is_for(planner, name, manifest) and result.submitted_at() == now
   claim every transfer in result.transfers { transfer.has_taken([]) and transfer.bad_copies == 0 }
+  claim every transfer in result.transfers { transfer.is_described() != transfer.entry.is_booked() }
 
   transfers = manifest.entries.map(entry => Transfer(entry, now))
   is_complete = transfers.all(transfer => transfer.is_verified())
@@ -63,14 +64,18 @@ pub fn Job.may_become(self, later: Job) -> Bool {
   later == self or (@status is :waiting and later.has_terms_of(self))
 }
 
-// Whether the two have the same planner, name, files, limit and time of submission.
+// Whether the two have the same planner, name, files, limit and time of submission, and no file
+// counts for more of the quota than it does in `other`.
 fn Job.has_terms_of(self, other: Job) -> Bool {
   @planner == other.planner
     and @name == other.name
     and @wait_limit_ms == other.wait_limit_ms
     and @submitted_at() == other.submitted_at()
     and @transfers.size == other.transfers.size
-    and every file in 0..@transfers.size { @transfers[file].entry == other.transfers[file].entry }
+    and every file, transfer in @transfers {
+      transfer.entry == other.transfers[file].entry
+        and transfer.reserved_size() <= other.transfers[file].reserved_size()
+    }
 }
 
 // What the job counts as against its planner's quota.

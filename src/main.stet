@@ -17,10 +17,17 @@ import ./setup { Setup }
 import ./state { database }
 import ./sweeper
 import ./talk
+import ./transfer
+import ./warehouse
 
 // Only a round issues credit, and only the pacer runs one.
 claim never uses credits.Ledger.issue except [round.run]
 claim never uses round.run except [pacer.run]
+
+// Only a warehouse's own connection gives a booked file a description.
+claim never uses transfer.Transfer.describe except [state.describe_jobs]
+claim never uses state.describe_jobs except [state.save_descriptions]
+claim never uses state.save_descriptions except [warehouse.receive]
 
 // Every change goes through one function, which keeps its failure from ending the server.
 claim never uses saved_state.Database.change except [state.commit]

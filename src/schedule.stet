@@ -95,7 +95,13 @@ pub fn plan(limits: Capacity, available: Capacity, demands: [Demand]) -> List<Tu
   // **No overtaking.** Where a job that's overdue or on pace goes short, no later job gets a byte.
   claim has_no_overtaking(result)
 
+  // **Giving way.** A job with an undescribed file is held up. Until it's overdue, it gets nothing
+  // where a job that's overdue or on pace goes short, whichever of them is first.
+  claim every turn in result { (turn.constraint is :undescribed) == not turn.is_described }
+  claim gives_way_to_shortfalls(result)
+
   // **Causes.** A link is only blamed if it keeps the job from finishing as soon as it could alone.
+  // A job that's giving way is never the reason.
   claim every i in 0..result.size { result[i].is_explained(result[..i], limits, available) }
 
   var turns = demands.map(demand => Turn(demand, limits))
@@ -116,6 +122,15 @@ pub fn plan(limits: Capacity, available: Capacity, demands: [Demand]) -> List<Tu
 
     invariant every i in 0..at { turns[i].is_explained(turns[..i], limits, available) }
     invariant protects_shortfalls(turns, at, free)
+    invariant every i in 0..at {
+      (turns[i].constraint is :undescribed) == not turns[i].is_described
+    }
+
+    invariant every turn in turns {
+      if turn.is_giving_way() {
+        every flow in turn.flows { flow.granted == 0 }
+      }
+    }
 
     spec before = turns
     turns[at].take_turn(proof_only(limits), available, edit free)
@@ -130,6 +145,7 @@ pub fn plan(limits: Capacity, available: Capacity, demands: [Demand]) -> List<Tu
     invariant every turn in turns { turn.is_measured(limits) }
     invariant every turn in turns { turn.has_no_excess() }
     invariant protects_shortfalls(turns, turns.size, free)
+    invariant gives_way_to_shortfalls(turns)
     invariant every i in 0..turns.size { turns[i].is_raised_from(paced[i]) }
     invariant every i in 0..at {
       every warehouse: Int {
@@ -188,6 +204,9 @@ fn Turn.take_turn(
   claim every link: Link {
     granted_over(@flows, link) + free.rate(link) == (old free).rate(link)
   }
+
+  claim (@constraint is :undescribed) == not @is_described
+  claim if @is_giving_way() { @flows == old @flows }
 
   claim @is_explained_by(old free, limits, available)
   claim @has_no_excess()
@@ -304,12 +323,28 @@ spec fn Turn.is_explained_by(self, free: Capacity, limits: Capacity, available: 
   }
 }
 
+// This leaves out the jobs that are giving way.
 spec fn used_by(turns: [Turn], link: Link) -> Int {
-  turns.sum(turn => granted_over(turn.flows, link))
+  turns.sum(turn => if turn.is_giving_way() { 0 } else { granted_over(turn.flows, link) })
+}
+
+spec fn Turn.is_giving_way(self) -> Bool { not @is_described and @overdue_since is none }
+
+spec fn gives_way_to_shortfalls(turns: [Turn]) -> Bool {
+  every turn in turns {
+    every other in turns {
+      every warehouse: Int {
+        if turn.is_giving_way() and other.is_short_at(warehouse) {
+          granted_to(turn.flows, warehouse) == 0
+        }
+      }
+    }
+  }
 }
 
 spec fn Turn.is_raised_from(self, was: Turn) -> Bool {
   @constraint == was.constraint
+    and @is_giving_way() == was.is_giving_way()
     and every link: Link { granted_over(@flows, link) >= granted_over(was.flows, link) }
 }
 

@@ -285,6 +285,7 @@ pub fn State.released_file(self, key: JobKey, warehouse: Name, name: Name) -> Re
       and transfer.entry.warehouse == warehouse
       and transfer.entry.name == name
       and result.size == transfer.known_size()
+      and result.size <= transfer.entry.max_size()
       and (not @is_valid() or any bytes: [u8] {
         transfer.is_matched_by(bytes) and make_up(@pieces, result.copy_key, bytes)
       })
@@ -398,7 +399,24 @@ fn State.report_missing(edit self, number: JobNumber, file: Size) {
 // Gives them to the jobs that want them now, and to none that's submitted while they're being
 // saved.
 pub fn save_descriptions(warehouse: Name, readies: [Ready]) {
+  // **Describing.** The jobs are found once, before anything is saved, and no others are described.
+  claim before describe_jobs(numbers, describer, given) {
+    describer == warehouse
+      and given == readies
+      and State.jobs_wanting.calls.size == 1
+      and last State.jobs_wanting(_, _, _) returned found
+      and found == numbers
+  }
+
   numbers = database.state().jobs_wanting(warehouse, readies)
+  describe_jobs(numbers, warehouse, readies)
+}
+
+fn describe_jobs(numbers: [JobNumber], warehouse: Name, readies: [Ready]) {
+  claim before State.describe(_, batch, describer, given) {
+    describer == warehouse and given == readies and every number in batch { numbers.has(number) }
+  }
+
   for batch in numbers.chunks(max_jobs_per_change) {
     change(state => state.describe(batch, warehouse, readies))
     for number in batch { job_progressed.derive(number).wake_all() }
@@ -406,6 +424,8 @@ pub fn save_descriptions(warehouse: Name, readies: [Ready]) {
 }
 
 fn State.jobs_wanting(self, warehouse: Name, readies: [Ready]) -> List<JobNumber> {
+  claim every number in result { @jobs.row(number) is not none }
+
   var numbers = Set<JobNumber>()
   for ready in readies {
     numbers.extend(@jobs.all_with_key(it => it.wanted, (warehouse, ready.name)).keys())
@@ -418,6 +438,14 @@ fn State.describe(edit self, numbers: [JobNumber], warehouse: Name, readies: [Re
   proved require numbers.size <= max_jobs_per_change
   claim @writes_few_jobs(old self) and @keeps_jobs(old self)
   claim if (old self).is_valid() { @is_valid() and @keeps_released_files(old self) }
+
+  // A file only gets what its own warehouse sent for its name, and only in a job that's listed.
+  claim @writes_only(numbers, old self)
+  claim every number: JobNumber {
+    if (old @jobs).row(number) is some(was) {
+      @jobs.row(number) is some(job) and job.is_described_from(was, warehouse, readies)
+    }
+  }
 
   now = @time()
   for number in numbers {

@@ -16,6 +16,11 @@ pub type Transfer {
       and (verified_at is not none) == (received == description.size)
     none => received == 0 and verified_at is none
   }
+  // Only `describe` gives a booked file a description, and only a bad copy takes it away.
+  claim every method except [describe] {
+    @description() == (old self).description()
+      or (@description() is none and @bad_copies > old @bad_copies)
+  }
 
 pub Transfer is store.Row
 pub Transfer is Equal
@@ -27,6 +32,10 @@ fn description_of(entry: Entry, described: Description?) -> Description? {
 // An empty file is verified at once, since a Description can't give it a wrong digest.
 pub fn Transfer.new(entry: Entry, now: Size) -> Transfer {
   claim result.has_taken([]) and result.entry == entry and result.bad_copies == 0
+  claim match entry.terms {
+    :ordinary(description) => result.description() == description
+    :booked(_) => result.description() is none
+  }
 
   Transfer {
     entry,
@@ -47,6 +56,13 @@ pub fn Transfer.known_size(self) -> FileSize { @description()?.size else 0 }
 
 // What the file counts as against its planner's quota.
 pub fn Transfer.reserved_size(self) -> FileSize {
+  // **Quota.** That covers all of the file that can be asked for, and is within what was submitted.
+  claim @received <= @known_size() <= result
+  claim match @entry.terms {
+    :ordinary(description) => result == description.size
+    :booked(max_size) => result <= max_size and (@is_verified() or result == max_size)
+  }
+
   if @is_verified() { @received } else { @entry.max_size() }
 }
 

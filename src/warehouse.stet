@@ -87,7 +87,7 @@ fn receive(edit connection: listener.Connection, session: Session, warehouse: Na
     if protocol.begins_ready(line) {
       state.save_descriptions(warehouse, read_readies(edit connection, line))
     } else {
-      save_answers(session, read_batch(edit connection, session, line))
+      receive_answers(edit connection, session, line)
     }
   }
 }
@@ -107,9 +107,8 @@ fn read_readies(edit connection: listener.Connection, first_line: [u8]) -> List<
   readies
 }
 
-fn save_answers(session: Session, answers: [Answer]) {
-  proved require answers.size <= max_jobs_per_change
-
+fn receive_answers(edit connection: listener.Connection, session: Session, first_line: [u8]) {
+  answers = read_batch(edit connection, session, first_line)
   state.change(saved => saved.take_answers(answers))
 
   // Until now, the open credit has kept these bytes from being asked for again.
