@@ -1,6 +1,6 @@
 # Transfers that finish together
 
-A TCP server that shares upload capacity among *jobs*: groups of files that are useful only when all have arrived. A *planner* submits a job, and *warehouses* upload its files as the server gives them credit.
+A TCP server that shares upload capacity among *jobs*: groups of files that are useful only when all have arrived. A *planner* submits a job, and *warehouses* upload its files as the server gives them credit. The planner can give a file's size and SHA-256 itself, or *book* the file by name, for its warehouse to describe once it has been exported.
 
 In each interval the server finds each job's bottleneck, which is the uplink (or the server's own link) that would take it longest. The shortest goes first. A job's other files get just enough credit to finish alongside, and what's spare goes to later jobs. A job that has waited past its limit goes ahead of all that haven't. Once every file matches its SHA-256, the job is released with an account of what delayed it.
 
@@ -9,7 +9,7 @@ In each interval the server finds each job's bottleneck, which is the uplink (or
     stet build
     demo/run.sh tmp/main
 
-That starts a server and three warehouses, submits two jobs that compete for one uplink, and prints their reports. The larger job's looks like this, with times in milliseconds:
+That starts a server and three warehouses, submits two jobs that compete for one uplink and one that books a file, and prints their reports. The largest job's looks like this, with times in milliseconds:
 
     status released
     waited 2978 on_time
@@ -31,11 +31,12 @@ That starts a server and three warehouses, submits two jobs that compete for one
 - `--links` is a file like [demo/links.json](demo/links.json). It has the interval (10 ms to a minute), and the server's and each warehouse's limit in **bytes per interval** (up to 1 GiB).
 - Those limits are trusted, and uplinks aren't measured. A limit that's set too high can delay even an overdue job, whose bytes then wait behind others'. The sign of it is much `awaiting W` in jobs' accounts.
 - `DATA` is the folder for jobs and files, `data` by default. After a crash, uploads resume from what was saved. If the disk damages a file, its `FETCH` ends early, and the log says what to restore.
-- `--quota` is the most bytes that one planner's jobs may hold, 100 GiB by default. A planner can have 1,000 jobs, each of up to 100 files of up to 1 TiB. A job counts until it's deleted.
+- `--quota` is the most bytes that one planner's jobs may hold, 100 GiB by default. A planner can have 1,000 jobs, each of up to 100 files of up to 1 TiB. A job counts until it's deleted. A booked file counts as its `max` until it's verified, and then as its size.
+- Data from before bookings is upgraded as it's read. Going back to such a build takes a backup.
 
 On a four-core test machine, it saved 4 GB at about 100 MB/s, in 125 MB of memory.
 
-Each interval goes through every waiting file. On that machine, one planner's full 100,000 add 30 to 40 ms to each interval, for everyone's jobs, and that shows as `server_late`. With 100 warehouses uploading them, an interval takes about 80 ms of one core in all.
+Each interval goes through every waiting file. On that machine, one planner's full 100,000 add 30 to 40 ms to each interval, for everyone's jobs, and that shows as `server_late`. With 100 warehouses uploading them, an interval takes about 80 ms of one core in all. Undescribed files cost over half as much again as other waiting ones.
 
 ## The protocol
 Requests are lines of words. A client starts with `HELLO token`, and gets `OK planner NAME` or `OK warehouse NAME`. A name has up to 128 letters, digits, `.`, `_` and `-`, and doesn't start with `.` or `-`.
@@ -46,16 +47,18 @@ A refusal is `ERR` and a word from [src/refusal.stet](src/refusal.stet). `ERR do
 
 | Request | Reply |
 |-|-|
-| `SUBMIT job wait_limit_ms n`, then n lines of `warehouse file size sha256` | `OK`, once it's saved. It's safe to repeat |
+| `SUBMIT job wait_limit_ms n`, then n lines of `warehouse file size sha256`, or `warehouse file upto max` to book a file | `OK`, once it's saved. It's safe to repeat, whatever has been described since |
 | `STATUS job` | `OK n`, then the n lines of its report |
 | `WAIT job` | The same, once the job is released or has failed |
 | `FETCH job warehouse file` | `OK size`, then the bytes, if the job is released |
 | `LIST` | `OK n`, then a line for each job with its name and status |
 | `DELETE job` | `OK`. This cancels the job, and frees its files |
 
-`wait_limit_ms` counts from submission, and can be from 0 to 72057594037927936, which is 2^56.
+`wait_limit_ms` counts from submission, and can be from 0 to 72057594037927936, which is 2^56. A booking's `max` can be from 0 to 1 TiB.
 
-A job's status is `waiting`, `released`, `failed missing WAREHOUSE FILE` or `failed corrupt WAREHOUSE FILE`. The report's `delay` lines divide up its wait, longest first:
+A booked file's progress is `0/?` while it's undescribed, and after that its line ends with `sha256` and its checksum. Until all of a job's files are described, its others get only what no other job needs for its pace, unless it's overdue.
+
+A job's status is `waiting`, `released`, or `failed FAULT WAREHOUSE FILE`. The fault is `missing`, `corrupt`, or `too_large` if a file was described as over its `max`. The report's `delay` lines divide up its wait, longest first:
 
 | Cause | Meaning |
 |-|-|
@@ -63,6 +66,7 @@ A job's status is `waiting`, `released`, `failed missing WAREHOUSE FILE` or `fai
 | `behind uplink W`, `behind server` | Jobs ahead of it were using that link |
 | `offline W` | That warehouse wasn't connected |
 | `awaiting W` | That warehouse had credit whose bytes weren't saved yet. It, the network or the server's disk is slower than the limits say, or it's on trial |
+| `not_ready W` | That warehouse was connected, and had yet to describe the job's earliest undescribed file |
 | `starting` | It hadn't had its first interval |
 | `server_down` | The server wasn't running |
 | `server_late` | The server was behind with its intervals. It was overloaded or paused, its disk was slow or full, or its clock was set forward |
@@ -71,11 +75,21 @@ A job's status is `waiting`, `released`, `failed missing WAREHOUSE FILE` or `fai
 The server sends `CREDIT interval file offset size`, for at most 512 KiB. The warehouse answers every credit, in order, with one of these. [demo/warehouse.sh](demo/warehouse.sh) is a whole client.
 
 - `DATA file offset size`, and after the newline exactly those bytes
-- `MISSING file offset size`, which fails the job
+- `MISSING file offset size`, which fails the job, unless the file was booked
 
 A warehouse can have four intervals' worth of its limit unanswered. But if a connection that was given credit ends, or is replaced, without having answered any of it, its warehouse is *on trial*, and can have just one byte unanswered. That byte is scheduled by the usual rules, and what the warehouse can't use goes to other jobs. A job that the trial holds up shows `awaiting W`, or `offline W` between connections. A whole answer of either kind ends the trial, and so does a restart of the server.
 
 A connection that answered something, or never had credit, starts no trial. So a warehouse that answers a little on each connection can still waste credit.
+
+### Describing a booked file
+The server sends `WANT file` by the next interval, and again on each new connection while the file is undescribed. Jobs may share one. When the warehouse has the file, however much later, it sends `READY file size sha256`, and it has to keep answering credit meanwhile.
+
+**Give an export its name only once it's complete.** Write it under another name, and then rename it. The server can't tell half an export from a whole one, and would release it.
+
+- A `READY` can come before or between any answers, and gets no reply. It isn't an answer, so it neither prevents a trial nor ends one. A size or checksum that `SUBMIT` would refuse is a `bad_request`.
+- It describes the file in every waiting job where that's undescribed when the server reads the line. It changes nothing else and isn't remembered, so answer every `WANT`, even for a file that you've described before.
+- If the file is exported again, its copy may not match, or its credit may be answered `MISSING`. That's a bad copy: it's thrown away, answers to the rest of its credit are ignored, and there's a new `WANT`. The third fails the job.
+- Each switch between `READY` lines and answers costs a wait for the server's disk. So if you have thousands, send them together.
 
 ## What's proved
 Each interval has a *round*, which finds what the waiting jobs need, has that scheduled, and issues the credit. The proofs take the store's word for what its tables do.
@@ -83,7 +97,7 @@ Each interval has a *round*, which finds what the waiting jobs need, has that sc
 **Limits** ([round.stet](src/round.stet), [warehouse.stet](src/warehouse.stet))
 - A round's credit is within each warehouse's limit, and all of it together is within the server's. Nothing else issues credit.
 - A credit asks for at most 512 KiB of a waiting job's file, from the warehouse that has it.
-- The task that sends credit writes just the `CREDIT` lines for what was issued, once, and one round's at a time. But a warehouse that stops reading can find several rounds' lines waiting when it carries on.
+- The task that sends credit writes just the `CREDIT` lines for what was issued, once, and one round's at a time, after any `WANT` lines. But a warehouse that stops reading can find several rounds' lines waiting when it carries on.
 - *Only tested:* that rounds are a whole interval apart, that the limits are the ones in `--links`, and that a connection is the warehouse that signed in.
 
 **Warehouses that never answer** ([credits.stet](src/credits.stet), [round.stet](src/round.stet))
@@ -105,18 +119,24 @@ Each interval has a *round*, which finds what the waiting jobs need, has that sc
 - *Only tested:* that the schedule is offered all of the room that there is, how ties are broken, exactly when a job counts as held up, how such jobs share what's spare, and the offset at which a credit starts.
 
 **Release** ([job.stet](src/job.stet), [transfer.stet](src/transfer.stet), [stored_files.stet](src/stored_files.stet), `State.rules` in [state.stet](src/state.stet))
-- An accepted job is stored as it was submitted, and is released exactly when all of its files are verified. A file that isn't empty is verified exactly when the bytes taken in for it have the planner's size and SHA-256.
+- An accepted job is stored as it was submitted, and is released exactly when all of its files are verified. A file that isn't empty is verified exactly when the bytes taken in for it have the size and SHA-256 of its description, which for an ordinary file is the planner's.
 - No change to the store alters a job's planner, name, files or limit, or alters a job that has been released or has failed, other than by deleting it.
 - After every change, a file's saved pieces are just the bytes taken in for it. A released file's pieces stay as they are until its job is deleted. This holds from an empty store on, and isn't checked against data that's already there.
-- `FETCH` only finds a file of a released job, and reading its pieces gives bytes with the planner's size and SHA-256. If the job is deleted meanwhile, a read may come up short, but has no wrong byte.
+- `FETCH` only finds a file of a released job, and reading its pieces gives bytes with its description's size and SHA-256. If the job is deleted meanwhile, a read may come up short, but has no wrong byte.
 - No change to the store writes more than 500 jobs, however many are waiting.
 - *Only tested:* parsing requests and answers, that a valid one is carried out, sending the bytes that were read, that 500 jobs fit in one change, and surviving crashes, power failures and disk faults.
+
+**Bookings** ([transfer.stet](src/transfer.stet), [job.stet](src/job.stet), [state.stet](src/state.stet), [schedule.stet](src/schedule.stet))
+- A booked file starts undescribed, and only a bad copy takes its description away. It only gets one that was saved for its own warehouse and name, and only if its job was there when the saving began.
+- A file's description, and what's fetched, are never over its `max`. What it counts as against the quota covers all of it that can be asked for, and never grows.
+- An undescribed file gets no credit, and its job is held up. Until that job is overdue, it's granted nothing where a job that's overdue or on pace goes short, and it's never why another job is `behind`.
+- *Only tested:* that a `READY` is saved as soon as it's read, under the warehouse that signed in, in every job that wants it; sending `WANT`; `too_large`; what makes a bad copy, and ignoring the rest of its credit; adding up a planner's quota; and that a job which is held up itself, but still moving, keeps its slower pace.
 
 **Accounts** ([account.stet](src/account.stet), [schedule.stet](src/schedule.stet))
 - A job's delays add up to exactly the time that it has waited, and each cause is shown with the time for which the account had it.
 - Time that passes while the server is late is always counted as that, and an account never blames it on a link or a warehouse.
 - The schedule only says `bottleneck` of the job's slowest link. It only says `behind` of a link on which earlier jobs were granted credit and left too little for the job to finish as soon as it could alone. It only blames a warehouse that has less room than its limit, and too little for that.
-- *Only tested:* putting that cause in the account at the right moment, telling `offline` from `awaiting`, the cause for a job that needs no more credit, has lost a warehouse or is held up by a trial, `server_down`, the moment from which the server is late, giving an account the right reading of the clock, and the report's wording.
+- *Only tested:* putting that cause in the account at the right moment, telling `offline` from `awaiting`, the cause for a job that needs no more credit, has lost a warehouse, has an undescribed file or is held up by a trial, `server_down`, the moment from which the server is late, giving an account the right reading of the clock, and the report's wording.
 
 **Privacy** ([privacy.stet](src/privacy.stet), [planner.stet](src/planner.stet))
 - At any one time, adding, changing or removing another planner's job makes no difference to a planner's reports, its list, which file it fetches, or whether its `SUBMIT` or `DELETE` is refused, apart from `over_quota`.
@@ -128,7 +148,8 @@ That an empty file has the right SHA-256, and that `--links` lists no warehouse 
 
 ## How it's tested
 - [plain.tests](src/plain.tests) is a slow, plain version of the scheduling rules. Drawn queues have to get its order, grants and causes.
-- [main.tests](src/main.tests) runs the whole server beside a model built on that, with drawn jobs, deletions, stalls, dropped connections and trials. Every `CREDIT` line and status has to match, and every delay to within a millisecond.
+- [main.tests](src/main.tests) runs the whole server beside a model built on that, with drawn jobs, bookings, descriptions, lost copies, deletions, stalls, dropped connections and trials. Every `WANT` and `CREDIT` line and status has to match, and every delay to within a millisecond.
 - [trial.tests](src/trial.tests) draws clients that never answer, and checks what they cost another warehouse's job.
+- [booking.tests](src/booking.tests) follows booked files through second exports, crashes and power failures. [test/booking.py](test/booking.py) runs the built server on 200,000 of them, and with the demo's warehouse.
 - A planner's replies are compared with and without another planner's jobs, and with different names and contents in them.
 - Other scenes add bad copies, crashes (including at each sync of a restart), power failures, disk faults, a damaged file, pauses and changes to the clock. [test/load.py](test/load.py) runs the built server on large files, the widest queues and a warehouse that keeps crashing.
