@@ -40,7 +40,7 @@
 - A booked file's copy is bad if it doesn't match its description, or if credit for it is answered `MISSING`. Answers to the rest of its credit are ignored, and the file is undescribed again. That goes for the third too, which fails the job as `corrupt` or `missing`.
 - An empty file is verified at submission, or when it's described if it was booked, even `upto 0`. One with any other SHA-256 than the empty file's is a `bad_request`.
 - A booked file counts as its `max` against the quota until it's verified, even in a job that has failed. A file that's described as too large stays `0/?`.
-- `WANT` lines go out with an interval, ahead of its credit, and also to a warehouse on trial. Jobs share one only if they first need it in the same interval. A file that's described before then gets none, and a `WANT` is never taken back.
+- `WANT` lines go out with an interval, ahead of its credit, and also to a warehouse on trial. Jobs share one only if they need it in the same interval, so a later job gets another. A file that's described before then gets none, and a `WANT` is never taken back.
 - Any line from a warehouse that starts with `READY` and isn't a valid one is a `bad_request`, wanted or not. What came before it still counts.
 - A `READY` is saved 500 jobs at a time. If a crash or the end of its connection cuts that short, the next connection is sent a `WANT` for the rest.
 - Like other causes, `not_ready` begins and ends with an interval, and not at the moment of a bad copy or a `READY`.
