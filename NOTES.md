@@ -1,12 +1,13 @@
 # Notes
 
 ## Open questions
-- **Should a `READY` say which `WANT` it answers?** The server can't tell when one was sent, so it counts from when it's read. One that's still on its way when a job is submitted, perhaps behind a warehouse's uploads, describes that job's file too. The job then gets that export if the warehouse still has it, and a bad copy if not. Ruling that out would take a number in `WANT` that `READY` repeats.
+- **Should lowering a limit put a job ahead of those that are already overdue?** A new limit counts from submission, so `LIMIT job 0` could be read as making the job overdue since then. But an old, small job could then pass an overdue one whenever its planner liked, which rule 3 forbids. So it's overdue at once, and goes behind those that already are.
 
 ## Rules that must always hold
 1. My warehouse is never given more credit in an interval than its limit, and all warehouses together are never given more than the server's.
 2. My job is released only when every one of its files has arrived whole and matches its checksum, and what I fetch is what was checked.
-3. Once my job has waited past its limit, no smaller job gets ahead of it, or gets credit that it needs, unless that job reached its own limit first. The exceptions are these:
+3. Once my job has waited past its limit, no smaller job gets ahead of it, or gets credit that it needs, unless that job reached its own limit first. Lowering its limit afterwards doesn't make it first. The exceptions are these:
+   - If I raise my job's limit, this only holds from when it reaches the new one.
    - A smaller job may finish first on capacity that wouldn't have helped mine.
    - If my job needs a warehouse that has been removed from `--links`, it gets no credit, and others pass it.
    - If a warehouse's limit is set too high, my job's bytes can wait there behind other jobs'.
@@ -18,11 +19,16 @@
 9. A file that I booked is released only with the size and SHA-256 that its own warehouse described after I submitted the job.
 10. Whatever a warehouse describes, no file exceeds its booking's `max`, and no planner its quota.
 11. Until it's overdue, a job that's waiting for a description takes no credit that my job needs for its pace.
+12. A new limit that got `OK` survives a crash.
+13. Only I can change my job's limit.
+14. Changing my job's limit loses none of its uploads, descriptions or account.
 
 ## Other rules
-- The planner gives each file's size and checksum or books it, and sets its job's limit on waiting, which counts from submission. A planner that gives every job a limit of 0 gets first come, first served, ahead of the others.
+- The planner gives each file's size and checksum or books it, and sets its job's limit on waiting, which counts from submission, even if it's changed later. A repeated `SUBMIT` is compared with the first limit, and never changes the current one. A planner that gives every job a limit of 0 gets first come, first served, ahead of the others.
 - "Just enough" is literal, even on an idle server. Only a job that's being held up gets capacity that nobody else wants.
-- Overdue jobs go in the order that they reached their limits, whatever their sizes and whenever they arrived.
+- Overdue jobs go in the order that they reached their limits, whatever their sizes and whenever they arrived. A job that `LIMIT` makes overdue reaches its limit at that moment.
+- An overdue job keeps its place if its limit is repeated or lowered. If it's raised to one that the job has also passed, the job counts from when it passed that, unless that would move it forward. A job that's put back on time loses its place for good.
+- A repeated `LIMIT` gets `not_waiting` if the job has ended meanwhile, even though the first was saved.
 - The stated limits are trusted, and uplinks aren't measured.
 - Every planner may read every file that a warehouse serves.
 - Waiting files are limited only by each planner's quotas, though they all slow every interval.
@@ -31,7 +37,7 @@
 - Paces are rounded up to whole bytes, so a tiny file can finish early.
 - A job that can't move on one link, because its warehouse is offline or earlier jobs fill it, gets only what no other job needs for its pace, until it's overdue. So does one with an undescribed file, which is ordered by its other files.
 - Intervals are at least their length apart, and a late one isn't made up for. The first is one interval after startup, and their numbers start again then.
-- Credit isn't taken back when an interval ends, or when a job becomes overdue. So bytes can arrive later than their interval.
+- Credit isn't taken back when an interval ends, or when a job becomes overdue or has its limit changed. So bytes can arrive later than their interval.
 - Credit ends with its connection, and those bytes are asked for again. A warehouse's new connection closes its old one. Credit that's lost that way follows README.md's trial rule, even if the server hadn't sent it yet.
 - A whole answer counts for its connection once it has been read, even if it can't be saved. The trial ends when that answer is saved, or when the connection ends.
 - A job is `awaiting` a warehouse on trial, and not `behind`, if an earlier job has that warehouse's byte, or if a byte in each interval would slow it even if it went first. A job that needs only the trial's one byte keeps its usual cause.
@@ -42,6 +48,7 @@
 - A booked file counts as its `max` against the quota until it's verified, even in a job that has failed. A file that's described as too large stays `0/?`.
 - `WANT` lines go out with an interval, ahead of its credit, and also to a warehouse on trial. Jobs share one only if they need it in the same interval, so a later job gets another. A file that's described before then gets none, and a `WANT` is never taken back.
 - Any line from a warehouse that starts with `READY` and isn't a valid one is a `bad_request`, wanted or not. What came before it still counts.
+- A `READY` counts from when the server reads it, and carries no number. So one that's still on its way when a job is submitted describes that job's file too. The job then gets that export if the warehouse still has it, and a bad copy if not.
 - A `READY` is saved 500 jobs at a time. If a crash or the end of its connection cuts that short, the next connection is sent a `WANT` for the rest.
 - Like other causes, `not_ready` begins and ends with an interval, and not at the moment of a bad copy or a `READY`.
 - A job never expires. One that needs a warehouse that has been removed from `--links`, even just for a description, gets no credit, overdue or not, and isn't failed. It waits as `offline`.
