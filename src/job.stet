@@ -12,20 +12,25 @@ const max_bad_copies = 3
 pub type Fault = missing | corrupt | too_large
 pub type Status = waiting | released | failed(fault: Fault, file: Size)
 
+// A limit that a planner has given a job since submitting it. `reached_at` may be in the future,
+// and gives the job its place among overdue ones.
+pub data ChangedLimit { ms: Size, reached_at: Int }
+
 pub type Job {
   pub readonly planner: Text,
   pub readonly name: Name,
-  pub readonly wait_limit_ms: Size,
+  pub readonly submitted_limit_ms: Size,
   pub readonly transfers: List<Transfer>,
   pub readonly status: Status,
   pub readonly ended_at: Size?,
   account: Account,
+  pub readonly changed_limit: ChangedLimit? = none,
 }
   // **Release.** A job is released when every one of its files is verified, and never before.
   claim (@status is :released) == @transfers.all(transfer => transfer.is_verified())
   claim (@status is :waiting) == (@ended_at is none)
 
-pub Job is store.Row
+pub Job is store.Row { submitted_limit_ms as "wait_limit_ms" }
 pub Job is Equal
 
 pub fn Job.new(planner: Str, name: Name, manifest: Manifest, now: Size) -> Job {
@@ -38,7 +43,7 @@ pub fn Job.new(planner: Str, name: Name, manifest: Manifest, now: Size) -> Job {
   Job {
     planner,
     name,
-    wait_limit_ms: manifest.wait_limit_ms,
+    submitted_limit_ms: manifest.wait_limit_ms,
     transfers,
     status: if is_complete { :released } else { :waiting },
     ended_at: if is_complete { now } else { none },
@@ -50,13 +55,18 @@ pub fn Job.new(planner: Str, name: Name, manifest: Manifest, now: Size) -> Job {
 pub spec fn Job.is_for(self, planner: Str, name: Str, manifest: Manifest) -> Bool {
   @planner == planner
     and @name == name
-    and @wait_limit_ms == manifest.wait_limit_ms
+    and @submitted_limit_ms == manifest.wait_limit_ms
+    and @changed_limit is none
     and @transfers.size == manifest.entries.size
     and every file in 0..@transfers.size { @transfers[file].entry == manifest.entries[file] }
 }
 
+// What was submitted, whatever has changed since.
 pub fn Job.manifest(self) -> Manifest {
-  Manifest { wait_limit_ms: @wait_limit_ms, entries: @transfers.map(transfer => transfer.entry) }
+  Manifest {
+    wait_limit_ms: @submitted_limit_ms,
+    entries: @transfers.map(transfer => transfer.entry),
+  }
 }
 
 // A job that has been released or has failed never changes, and a waiting one keeps its terms.
@@ -69,7 +79,8 @@ pub fn Job.may_become(self, later: Job) -> Bool {
 fn Job.has_terms_of(self, other: Job) -> Bool {
   @planner == other.planner
     and @name == other.name
-    and @wait_limit_ms == other.wait_limit_ms
+    and @submitted_limit_ms == other.submitted_limit_ms
+    and @changed_limit == other.changed_limit
     and @submitted_at() == other.submitted_at()
     and @transfers.size == other.transfers.size
     and every file, transfer in @transfers {
@@ -87,15 +98,31 @@ pub fn Job.submitted_at(self) -> Size { @account.opened_at }
 
 pub fn Job.waited_ms(self, now: Size) -> Int { (@ended_at else now) - @submitted_at() }
 
+pub fn Job.wait_limit_ms(self) -> Size { @changed_limit?.ms else @submitted_limit_ms }
+
+// When the job reached its limit on waiting, or will.
+pub fn Job.reaches_limit_at(self) -> Int {
+  @changed_limit?.reached_at else (@submitted_at() + @submitted_limit_ms)
+}
+
 // Returns the time at which the job reached its limit on waiting, if it has.
 pub fn Job.overdue_since(self, now: Size) -> Int? {
   claim if @status is :waiting {
-    (result is not none) == (now >= @submitted_at() + @wait_limit_ms)
+    (result is not none) == (now >= @submitted_at() + @wait_limit_ms())
   }
 
-  claim if result is some(since) { since == @submitted_at() + @wait_limit_ms }
+  claim if result is some(since) { since == @reaches_limit_at() }
 
-  if @waited_ms(now) >= @wait_limit_ms { @submitted_at() + @wait_limit_ms } else { none }
+  if @waited_ms(now) >= @wait_limit_ms() { @reaches_limit_at() } else { none }
+}
+
+// The new limit counts from submission. But it isn't reached any earlier than now, or than the old
+// one was, since the job would then pass others that are already overdue.
+pub fn Job.change_limit(edit self, limit_ms: Size, now: Size) {
+  require @status is :waiting
+
+  reached_at = max(@submitted_at() + limit_ms, min(@reaches_limit_at(), now))
+  @changed_limit = ChangedLimit { ms: limit_ms, reached_at }
 }
 
 pub fn Job.cause(self) -> Cause { @account.cause }

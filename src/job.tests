@@ -61,6 +61,33 @@ test "a job is overdue from the moment that it reaches its limit" {
   expect [149, 150, 999].map(now => job.overdue_since(now)) == [none, 150, 150]
 }
 
+test "a new limit counts from submission, and a job that it makes overdue is so from then" {
+  var job = job_for(["pears"])
+  job.change_limit(10, 130)
+  expect job.overdue_since(130) == 130 and job.manifest().wait_limit_ms == 50
+
+  job.change_limit(70, 160)
+  expect [160, 169, 170].map(now => job.overdue_since(now)) == [none, none, 170]
+
+  job.change_limit(0, 165)
+  expect job.overdue_since(165) == 165
+}
+
+test "a new limit never moves an overdue job forward, and only a higher one moves it back" {
+  var job = job_for(["pears"])
+  (limit, since) = each((0, 150), (50, 150), (60, 160), (100, 200))
+  job.change_limit(limit, 200)
+  expect job.overdue_since(200) == since
+}
+
+test "repeating a change of limit changes nothing" (limit: u8, first: u8, pause: u8) {
+  var job = job_for(["pears"])
+  job.change_limit(limit, 100 + Int(first))
+  once = copy job
+  job.change_limit(limit, 100 + Int(first) + pause)
+  expect job == once
+}
+
 test "however a file is cut up, it's verified only if no byte was changed" (
   contents: List<u8>,
   piece_size: u8,

@@ -39,7 +39,7 @@ pub spec fn respects_limits_on_waiting(
 }
 
 // When the job reaches its limit on waiting.
-spec fn deadline(job: Job) -> Int { job.submitted_at() + job.wait_limit_ms }
+spec fn deadline(job: Job) -> Int { job.submitted_at() + job.wait_limit_ms() }
 
 // Whether the credit is for a job that reaches its limit after this one does, or at the same time
 // but arrived later. If this job is overdue, that includes every job that isn't.

@@ -182,7 +182,7 @@ fn Turn.new(demand: Demand, limits: Capacity) -> Turn {
   }
 }
 
-// The lowest goes first. An overdue job's rank never changes, and doesn't depend on its size.
+// The lowest goes first. An overdue job's rank doesn't depend on its size.
 fn Turn.rank(self) -> (Int, Int, Int, Int) {
   match @overdue_since {
     some(since) => (0, since, 0, @job)

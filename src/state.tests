@@ -175,6 +175,7 @@ fn largest_job(terms: manifest.Terms, is_described: Bool) -> Job {
     }
   }
 
+  job.change_limit(1 << 56, now)
   job
 }
 
