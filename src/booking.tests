@@ -1,71 +1,14 @@
 // Scenes in which a planner books a file, and its warehouse describes it.
 import tasks
-import server/scenarios {
-  close, power_loss, set_disk_fault, start, wait, write_bytes, write_bytes_until,
-}
+import server/scenarios { close, set_disk_fault, wait, write_bytes, write_bytes_until }
 import ./clients {
-  ask, checksum, contents, description, exchange, hello, sign_in, status, submission_of, upload,
-  with_links,
+  ask, checksum, contents, description, exchange, hello, status, submission_of, upload,
 }
+import ./two_planners { causes, connect, files, ready, restart, send, submit, with_planners }
 
 with scenarios
 
-// A scene takes 100 ms to read a reply, so shorter intervals are left to test/load.py.
-const links = `
-  {"interval_ms": 1000, "server_limit": 15000, "warehouses": [
-    {"name": "leeds", "limit": 10000}, {"name": "york", "limit": 10000}, {"name": "hull", "limit": 1}
-  ]}
-  `
-
 const leeds_stock = "leeds stock upto 500000"
-
-fn with_planners(scene: fn()) {
-  with_links(links, () => {
-    for planner in ["ann", "bo"] { sign_in(planner) }
-
-    scene()
-  })
-}
-
-fn submit(planner: Str, job: Str, lines: [Text], wait_limit: Duration = 1h) {
-  expect ask(planner, submission_of(job, lines, wait_limit)) == "OK"
-}
-
-// The `file` lines of a job's report, without their times.
-fn files(planner: Str, job: Str) -> List<Text> {
-  ask(planner, "STATUS {job}").lines().filter(it => it.starts_with("file ")).map(line => {
-    var words = line.words().list()
-    if words.get(4) == "verified" { words[5] = "T" }
-    words[1..].join(" ")
-  })
-}
-
-// The causes in one of ann's jobs' accounts, in alphabetical order.
-fn causes(job: Str) -> List<Text> {
-  lines = ask("ann", "STATUS {job}").lines().map(line => line.words().list())
-  lines.filter(words => words[0] == "delay").map(words => words[2..].join(" ")).sorted()
-}
-
-fn connect(warehouse: Str) {
-  expect ask(warehouse, hello(warehouse).trim_end()) == "OK warehouse {warehouse}"
-}
-
-// Sends text on a warehouse's connection, and returns the next lines, if any come in time.
-fn send(warehouse: Str, text: Str, time: Duration = 1100ms) -> Text {
-  write_bytes(warehouse, text, time).bytes().utf8_lossy()
-}
-
-fn ready(file: Str, size: Size) -> Text { "READY {description(file, size)}\n" }
-
-fn restart() {
-  power_loss()
-  set_disk_fault(:ok)
-  start([])
-  for planner in ["ann", "bo"] {
-    close(planner)
-    sign_in(planner)
-  }
-}
 
 // ## Booking
 

@@ -1,0 +1,58 @@
+// Helpers for scenes in which ann and bo have signed in, and the links are the tickets' own.
+import server/scenarios { close, power_loss, set_disk_fault, start, write_bytes }
+import ./clients { ask, description, hello, sign_in, submission_of, with_links }
+
+// A scene takes 100 ms to read a reply, so shorter intervals are left to test/load.py.
+const links = `
+  {"interval_ms": 1000, "server_limit": 15000, "warehouses": [
+    {"name": "leeds", "limit": 10000}, {"name": "york", "limit": 10000}, {"name": "hull", "limit": 1}
+  ]}
+  `
+
+pub fn with_planners(scene: fn()) {
+  with_links(links, () => {
+    for planner in ["ann", "bo"] { sign_in(planner) }
+
+    scene()
+  })
+}
+
+pub fn submit(planner: Str, job: Str, lines: [Text], wait_limit: Duration = 1h) {
+  expect ask(planner, submission_of(job, lines, wait_limit)) == "OK"
+}
+
+// The `file` lines of a job's report, without their times.
+pub fn files(planner: Str, job: Str) -> List<Text> {
+  ask(planner, "STATUS {job}").lines().filter(it => it.starts_with("file ")).map(line => {
+    var words = line.words().list()
+    if words.get(4) == "verified" { words[5] = "T" }
+    words[1..].join(" ")
+  })
+}
+
+// The causes in one of ann's jobs' accounts, in alphabetical order.
+pub fn causes(job: Str) -> List<Text> {
+  lines = ask("ann", "STATUS {job}").lines().map(line => line.words().list())
+  lines.filter(words => words[0] == "delay").map(words => words[2..].join(" ")).sorted()
+}
+
+pub fn connect(warehouse: Str) {
+  expect ask(warehouse, hello(warehouse).trim_end()) == "OK warehouse {warehouse}"
+}
+
+// Sends text on a warehouse's connection, and returns the next lines, if any come in time.
+pub fn send(warehouse: Str, text: Str, time: Duration = 1100ms) -> Text {
+  write_bytes(warehouse, text, time).bytes().utf8_lossy()
+}
+
+pub fn ready(file: Str, size: Size) -> Text { "READY {description(file, size)}\n" }
+
+pub fn restart() {
+  power_loss()
+  set_disk_fault(:ok)
+  start([])
+  for planner in ["ann", "bo"] {
+    close(planner)
+    sign_in(planner)
+  }
+}
