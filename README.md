@@ -52,9 +52,12 @@ A refusal is `ERR` and a word from [src/refusal.stet](src/refusal.stet). `ERR do
 | `WAIT job` | The same, once the job is released or has failed |
 | `FETCH job warehouse file` | `OK size`, then the bytes, if the job is released |
 | `LIST` | `OK n`, then a line for each job with its name and status |
+| `LIMIT job wait_limit_ms` | `OK`, once the job's new limit is saved, or `ERR not_waiting` if it has been released or has failed. It's safe to repeat |
 | `DELETE job` | `OK`. This cancels the job, and frees its files |
 
 `wait_limit_ms` counts from submission, and can be from 0 to 72057594037927936, which is 2^56. A booking's `max` can be from 0 to 1 TiB.
+
+`LIMIT` can raise or lower a limit, and the job keeps its uploads, descriptions, account and credit. The new limit counts from submission too, so a job that has waited that long is overdue at once, and any other is on time. The report shows that straight away, and scheduling follows from the next interval. A job that's made overdue goes behind those that already are. A repeated `SUBMIT` still has to give the first limit, and never changes the current one.
 
 A booked file's progress is `0/?` while it's undescribed, and after that its line ends with `sha256` and its checksum. Until all of a job's files are described, its others get only what no other job needs for its pace, unless it's overdue.
 

@@ -45,6 +45,10 @@ fn respond(edit connection: listener.Connection, setup: Setup, planner: Str, lin
     :fetch(name, warehouse, file) => {
       send_file(edit connection, database.state().released_file((planner, name), warehouse, file))
     }
+    :limit(name, wait_limit_ms) => {
+      state.change(saved => saved.change_limit((planner, name), wait_limit_ms))
+      connection.send("OK\n")
+    }
     :delete(name) => {
       state.change_to_free_space(saved => saved.delete((planner, name)))
       connection.send("OK\n")

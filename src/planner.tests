@@ -73,6 +73,7 @@ test "a malformed request closes the connection" {
       "SUBMIT x 5 1\nyork a upto -1",
       "SUBMIT x 5 1\nyork a upto",
       "SUBMIT x 5 1\nyork ../a upto 5",
+      "LIMIT ../x 0",
       "x".repeat(2_000),
     )
     reply = write_bytes("ann", "{request}\n", 1s)
@@ -253,6 +254,7 @@ fn replies_to_bo(job: Str, first_file: Str, second_file: Str) -> List<Text> {
         "STATUS secret",
         "WAIT secret",
         "FETCH secret leeds s",
+        "LIMIT secret 0",
         "DELETE secret",
         submission("secret", [("leeds", "s", 0)]),
         "DELETE secret",

@@ -13,6 +13,7 @@ pub type Request =
   | submit(job: Name, wait_limit_ms: Size, file_count: FileCount)
   | status(job: Name)
   | wait(job: Name)
+  | limit(job: Name, wait_limit_ms: Size)
   | delete(job: Name)
   | list
   | fetch(job: Name, warehouse: Name, file: Name)
@@ -34,6 +35,7 @@ pub fn parse_request(line: [u8]) -> Request? {
     ["WAIT", job] => :wait(try Name.of(job))
     ["FETCH", job, warehouse, file] =>
       :fetch(try Name.of(job), try Name.of(warehouse), try Name.of(file))
+    ["LIMIT", job, wait_limit] => :limit(try Name.of(job), try parse_number(wait_limit))
     ["DELETE", job] => :delete(try Name.of(job))
     ["LIST"] => :list
     else => none

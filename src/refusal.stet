@@ -8,6 +8,7 @@ pub type Refusal =
   | repeated_file
   | exists  // The planner has a different job of that name.
   | over_quota
+  | not_waiting  // The job has been released, or has failed.
   | not_released
   | unknown_file
   | no_credit  // A warehouse sent neither a READY nor the answer to its oldest credit.

@@ -249,6 +249,13 @@ fn State.numbers_of(self, planner: Str) -> List<JobNumber> {
   @jobs.all_with_key(it => it.planner, planner).keys()
 }
 
+pub fn State.change_limit(edit self, key: JobKey, limit_ms: Size) {
+  (number, job) = @find(key)
+  if job.status is not :waiting { fail Refusal.not_waiting }
+  now = @now
+  _ = @jobs.update(number, it => it.change_limit(limit_ms, now))
+}
+
 pub fn State.delete(edit self, key: JobKey) {
   claim @changes_only_jobs_of(key.0, old self) and @writes_few_jobs(old self)
   claim if (old self).is_valid() { @is_valid() and @keeps_released_files(old self) }

@@ -1,0 +1,167 @@
+// Scenes in which a planner changes a waiting job's limit.
+import server/scenarios { wait, write_bytes }
+import ./clients { ask, contents, description, exchange, number, status, submission_of }
+import ./two_planners { causes, connect, send, submit, with_planners }
+
+with scenarios
+
+// Ann's job has the file a, and bo's has b.
+fn big_file() -> Text { "leeds {description("a", 100_000)}" }
+fn small_file() -> Text { "leeds {description("b", 50_000)}" }
+
+// How long a job's report says that it has waited, and whether it's on time or overdue.
+fn waited(report: Str) -> (Size, Text) {
+  words = report.lines()[2].words().list()
+  (number(words[1]), words[2])
+}
+
+fn timing(planner: Str, job: Str) -> Text { waited(ask(planner, "STATUS {job}")).1 }
+
+// Answers a warehouse's credit at once. Expects all of its limit to go to each of these files in
+// turn, from that interval on, and returns the offsets.
+fn expect_credit(warehouse: Str, first_interval: Int, files: Str) -> List<Int> {
+  List.filled_by(files.size, at => {
+    credits = exchange(warehouse, "")
+    expect credits.map(it => "{it.interval} {it.name} {it.size}")
+      == ["{first_interval + at} {files[at..at + 1]} 10000"]
+    expect send(warehouse, credits[0].answer(), 10ms) == ""
+    Int(credits[0].offset)
+  })
+}
+
+// ## Scheduling
+
+test "a job whose limit is lowered is overdue at once, and goes first from the next interval" {
+  with_planners(() => {
+    connect("leeds")
+    submit("ann", "big", [big_file()])
+    submit("bo", "small", [small_file()])
+    _ = expect_credit("leeds", 1, "bb")
+
+    expect ask("ann", "LIMIT big 0") == "OK" and timing("ann", "big") == "overdue"
+    _ = expect_credit("leeds", 3, "aaaaaaaaaabbb")
+    expect status("ann", "big") == "status released" and status("bo", "small") == "status released"
+    expect causes("big") == ["behind uplink leeds", "bottleneck uplink leeds", "starting"]
+  })
+}
+
+test "a job whose limit is raised is on time again, and keeps what it has uploaded" {
+  with_planners(() => {
+    connect("leeds")
+    submit("ann", "big", [big_file()], wait_limit: 0s)
+    submit("bo", "small", [small_file()])
+    _ = expect_credit("leeds", 1, "aa")
+
+    expect ask("ann", "LIMIT big 3600000") == "OK" and timing("ann", "big") == "on_time"
+    _ = expect_credit("leeds", 3, "bbbbb")
+    expect expect_credit("leeds", 8, "aaaaaaaa")[0] == 20_000
+    expect status("ann", "big") == "status released" and timing("ann", "big") == "on_time"
+    expect ask("ann", "FETCH big leeds a") == "OK 100000\n{contents("a", 100_000)}"
+  })
+}
+
+test "a job that's waiting for a description stops giving way, and isn't wanted again" {
+  with_planners(() => {
+    for warehouse in ["leeds", "york"] { connect(warehouse) }
+
+    submit("ann", "a", ["york {description("a", 20_000)}", "leeds stock upto 5"])
+    submit("bo", "b", ["york {description("b", 50_000)}"])
+    _ = expect_credit("york", 1, "bb")
+
+    expect ask("ann", "LIMIT a 0") == "OK"
+    _ = expect_credit("york", 3, "aabbb")
+    expect causes("a") == ["not_ready leeds", "starting"]
+    expect send("leeds", "") == "WANT stock\n"
+  })
+}
+
+test "lowering a limit doesn't take a job past one that's already overdue" {
+  with_planners(() => {
+    connect("leeds")
+    submit("bo", "small", [small_file()], wait_limit: each(1h, 500ms))
+    submit("ann", "big", [big_file()], wait_limit: 0s)
+    _ = expect_credit("leeds", 1, "aa")
+
+    expect ask("bo", "LIMIT small 0") == "OK" and timing("bo", "small") == "overdue"
+    _ = expect_credit("leeds", 3, "aaaaaaaabbbbb")
+  })
+}
+
+test "an overdue job keeps its place when its limit is repeated or lowered" {
+  with_planners(() => {
+    connect("leeds")
+    submit("ann", "big", [big_file()], wait_limit: 50ms)
+    submit("bo", "small", [small_file()], wait_limit: 0s)
+    _ = expect_credit("leeds", 1, "aa")
+
+    expect ask("ann", "LIMIT big {each(50, 0)}") == "OK"
+    _ = expect_credit("leeds", 3, "aaaaaaaabbbbb")
+  })
+}
+
+// ## Replies
+
+test "a new limit counts from submission, and the wait and its account carry on" {
+  with_planners(() => {
+    connect("leeds")
+    submit("ann", "a", ["leeds stock upto 5"])
+    wait(2s)
+    var so_far = waited(ask("ann", "STATUS a")).0, timings = List<Text>()
+    expect ask("ann", "LIMIT a 3000") == "OK"
+    for _ in 0..20 {
+      report = ask("ann", "STATUS a")
+      (ms, word) = waited(report)
+      expect ms >= max(so_far, 2_000) and word == if ms < 3_000 { "on_time" } else { "overdue" }
+      charges = report.lines().filter(line => line.starts_with("delay "))
+      expect charges.sum(line => number(line.words().list()[1])) == ms
+      so_far = ms
+      _ = timings.push_unique(word)
+    }
+
+    expect timings == ["on_time", "overdue"]
+  })
+}
+
+test "a LIMIT can be repeated, and a SUBMIT is still compared with the first" {
+  with_planners(() => {
+    submit("ann", "big", [big_file()])
+    for _ in 0..2 { expect ask("ann", "LIMIT big 0") == "OK" }
+
+    submit("ann", "big", [big_file()])
+    expect timing("ann", "big") == "overdue"
+    expect ask("ann", submission_of("big", [big_file()], wait_limit: 0s)) == "ERR exists"
+  })
+}
+
+test "only its planner can change a job's limit, and only to one that SUBMIT allows" {
+  with_planners(() => {
+    submit("ann", "big", [big_file()])
+    expect ask("bo", "LIMIT big 0") == "ERR unknown_job" and timing("ann", "big") == "on_time"
+
+    submit("bo", "big", [big_file()])
+    expect ask("bo", "LIMIT big 0") == "OK" and timing("ann", "big") == "on_time"
+    expect ask("ann", "LIMIT big 72057594037927936") == "OK"
+    wait(2s)
+    expect timing("ann", "big") == "on_time" and timing("bo", "big") == "overdue"
+
+    line = each("LIMIT big 72057594037927937", "LIMIT big -1", "LIMIT big", "LIMIT big 0 0")
+    reply = write_bytes("ann", "{line}\n", 1s)
+    expect reply.bytes() == "ERR bad_request\n" and reply.is_closed()
+  })
+}
+
+test "a job that has been released or has failed keeps its limit" {
+  with_planners(() => {
+    connect("leeds")
+    submit("ann", "done", ["leeds {description("a", 4)}"])
+    submit("ann", "lost", ["leeds {description("b", 5)}"])
+    _ = send("leeds", exchange("leeds", "")[0].answer() + "MISSING b 0 5\n", 10ms)
+
+    for (job, ending) in [("done", "released"), ("lost", "failed missing leeds b")] {
+      report = ask("ann", "STATUS {job}")
+      expect report.lines()[1] == "status {ending}" and waited(report).1 == "on_time"
+      expect ask("ann", "LIMIT {job} 0") == "ERR not_waiting"
+      expect ask("ann", "STATUS {job}") == report
+    }
+  })
+}
