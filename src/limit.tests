@@ -1,7 +1,11 @@
 // Scenes in which a planner changes a waiting job's limit.
-import server/scenarios { wait, write_bytes }
-import ./clients { ask, contents, description, exchange, number, status, submission_of }
-import ./two_planners { causes, connect, send, submit, with_planners }
+import tasks
+import server/scenarios { close, kill, set_disk_fault, start, wait, write_bytes }
+import ./clients {
+  ask, checksum, contents, description, exchange, number, sign_in, status, submission_of, token_of,
+  upload,
+}
+import ./two_planners { causes, connect, files, ready, restart, send, submit, with_planners }
 
 with scenarios
 
@@ -163,5 +167,88 @@ test "a job that has been released or has failed keeps its limit" {
       expect ask("ann", "LIMIT {job} 0") == "ERR not_waiting"
       expect ask("ann", "STATUS {job}") == report
     }
+  })
+}
+
+// ## Crashes, and requests at the same time
+
+test "a new limit survives a kill, and the first SUBMIT can still be repeated" {
+  with_planners(() => {
+    connect("leeds")
+    submit("ann", "big", [big_file()])
+    submit("bo", "small", [small_file()])
+    _ = expect_credit("leeds", 1, "bb")
+    expect ask("ann", "LIMIT big 0") == "OK"
+    kill()
+    start([])
+
+    for name in ["ann", "leeds"] { close(name) }
+    sign_in("ann")
+    expect timing("ann", "big") == "overdue"
+    submit("ann", "big", [big_file()])
+    connect("leeds")
+    _ = expect_credit("leeds", 1, "aaaaaaaaaabbb")
+  })
+}
+
+test "a job's description, uploads and place among overdue ones survive a power failure" {
+  with_planners(() => {
+    connect("leeds")
+    submit("ann", "big", ["leeds a upto 100000"])
+    _ = send("leeds", ready("a", 100_000), 10ms)
+    _ = expect_credit("leeds", 1, "aa")
+    submit("bo", "small", [small_file()], wait_limit: 0s)
+    expect ask("ann", "LIMIT big 0") == "OK"
+    restart()
+
+    expect timing("ann", "big") == "overdue"
+    expect files("ann", "big") == ["leeds a 20000/100000 sha256 {checksum("a", 100_000)}"]
+    close("leeds")
+    connect("leeds")
+    _ = expect_credit("leeds", 1, "bbbbbaaaaaaaa")
+    expect ask("ann", "FETCH big leeds a") == "OK 100000\n{contents("a", 100_000)}"
+  })
+}
+
+test "a limit that can't be saved isn't confirmed" {
+  with_planners(() => {
+    submit("ann", "big", [big_file()])
+    set_disk_fault(:full)
+    expect ask("ann", "LIMIT big 0") == "ERR down"
+    set_disk_fault(:ok)
+  })
+}
+
+// This runs many times, with a crash, a power failure or a disk fault at each step.
+test "whatever fails while a limit is changed, one that got OK is kept" {
+  set_time_limit(120s)
+  with_planners(() => {
+    submit("ann", "big", [big_file()])
+    reply = simulate(() => ask("ann", "LIMIT big 0"))
+    restart()
+    expect timing("ann", "big") == "overdue" or reply != "OK"
+    submit("ann", "big", [big_file()])
+  })
+}
+
+test "limits that are changed on two connections during an upload lose none of it" {
+  with_planners(() => {
+    submit("ann", "plan", ["hull {description("a", 3)}"])
+    set_disk_fault(:slow(50ms))
+    (asked, _) = simulate(
+      only: [],
+      () => tasks.all(
+        () => upload("hull", 4s),
+        () => tasks.map([0, 3_600_000], limit => {
+          expect ask("ann-{limit}", "HELLO {token_of("ann")}") == "OK planner ann"
+          var reply = ask("ann-{limit}", "LIMIT plan {limit}")
+          while reply == "OK" { reply = ask("ann-{limit}", "LIMIT plan {limit}") }
+          expect reply == "ERR not_waiting"
+        }),
+      ),
+    )
+
+    expect asked.map(credit => Int(credit.offset)) == [0, 1, 2]
+    expect ask("ann", "FETCH plan hull a") == "OK 3\n{contents("a", 3)}"
   })
 }
