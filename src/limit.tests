@@ -91,15 +91,16 @@ test "lowering a limit doesn't take a job past one that's already overdue" {
   })
 }
 
-test "an overdue job keeps its place when its limit is repeated or lowered" {
+test "an overdue job keeps its place, unless its limit is raised past another job's" {
   with_planners(() => {
     connect("leeds")
     submit("ann", "big", [big_file()], wait_limit: 50ms)
     submit("bo", "small", [small_file()], wait_limit: 0s)
     _ = expect_credit("leeds", 1, "aa")
 
-    expect ask("ann", "LIMIT big {each(50, 0)}") == "OK"
-    _ = expect_credit("leeds", 3, "aaaaaaaabbbbb")
+    (limit, order) = each((50, "aaaaaaaabbbbb"), (0, "aaaaaaaabbbbb"), (1_000, "bbbbbaaaaaaaa"))
+    expect ask("ann", "LIMIT big {limit}") == "OK" and timing("ann", "big") == "overdue"
+    _ = expect_credit("leeds", 3, order)
   })
 }
 

@@ -1,5 +1,5 @@
-// Runs the whole server beside a plain model, through drawn jobs, connections and answers. Every
-// WANT and CREDIT line, status and delay has to be the model's.
+// Runs the whole server beside a plain model, through drawn jobs, limits, connections and answers.
+// Every WANT and CREDIT line, status and delay has to be the model's.
 import random
 import server/scenarios { close, wait, write_bytes }
 import ./clients {
@@ -30,7 +30,9 @@ fn ModelFile.is_verified(self) -> Bool { @is_described and @received == @size }
 
 data ModelJob {
   files: List<ModelFile>,
-  deadline: Int,
+  submitted: Int,
+  limit: Int,
+  deadline: Int,  // when it reached its limit, or will
   status: Text = "waiting",
   cause: Text = "starting",
   delays: Map<Text, Int> = Map(),
@@ -64,6 +66,13 @@ fn Model.charge(edit self, until: Int) {
 
 // ## What the clients do
 
+// The model's times can be a millisecond out, so no two jobs reach their limits that close
+// together.
+fn draw_limit(edit rng: random.Rng, job: Int) -> Int {
+  seconds = if rng.below(2) == 0 { rng.below(5) } else { 3_600 }
+  1_000 * seconds + 20 * (job * 7 % 16)
+}
+
 fn Model.submit(edit self, edit rng: random.Rng, has_bookings: Bool) {
   job = @jobs.size
   files = List.filled_by(1 + rng.below(3), file => {
@@ -76,17 +85,34 @@ fn Model.submit(edit self, edit rng: random.Rng, has_bookings: Bool) {
     }
   })
 
-  // The model's times can be a millisecond out, so no two jobs reach their limits that close
-  // together.
-  seconds = if rng.below(2) == 0 { rng.below(5) } else { 3_600 }
-  wait_limit = Duration.from_seconds(seconds) + 20ms * (job * 7 % 16)
+  limit = draw_limit(edit rng, job)
   entries = files.map(file => match file.upto {
     some(max) => "{names[file.warehouse]} {file.name} upto {max}"
     none => "{names[file.warehouse]} {description(file.name, Size(file.size))}"
   })
 
-  expect ask("ann", submission_of("job-{job}", entries, wait_limit)) == "OK"
-  @jobs.push(ModelJob { files, deadline: @now + wait_limit.ms() })
+  expect ask("ann", submission_of("job-{job}", entries, Duration.from_ms(limit))) == "OK"
+  @jobs.push(ModelJob { files, submitted: @now, limit, deadline: @now + limit })
+}
+
+fn Model.change_limit(edit self, edit rng: random.Rng, at: Int) {
+  limit = draw_limit(edit rng, at)
+  reply = ask("ann", "LIMIT job-{at} {limit}")
+  edit job = @jobs[at]
+  if job.status != "waiting" {
+    expect reply == if job.status == "deleted" { "ERR unknown_job" } else { "ERR not_waiting" }
+    return
+  }
+
+  expect reply == "OK"
+  job.limit = limit
+  if @now - job.submitted < limit {
+    job.deadline = job.submitted + limit  // It's on time, even if it wasn't.
+  } else if @now < job.deadline {
+    job.deadline = @now  // It's overdue at once, behind those that already are.
+  } else if job.deadline < job.submitted + limit {
+    job.deadline = job.submitted + limit  // It's still overdue, but passed this limit later.
+  }
 }
 
 fn Model.delete(edit self, job: Int) {
@@ -298,6 +324,8 @@ fn Model.cause_of(self, turn: PlainJob) -> Text {
 fn expect_report(report: Str, job: ModelJob) {
   lines = report.lines()
   expect lines[1] == "status {job.status}"
+  waited = number(lines[2].words().list()[1])
+  expect lines[2] == "waited {waited} {if waited < job.limit { "on_time" } else { "overdue" }}"
   charges = lines.map(line => line.words().list()).filter(words => words[0] == "delay")
   expect charges.map(words => words[2..].join(" ")).sorted() == job.delays.keys().sorted()
   expect charges.map(words => -number(words[1])).is_sorted()
@@ -307,7 +335,7 @@ fn expect_report(report: Str, job: ModelJob) {
 }
 
 // Each second has an interval, time to read its credit, and a turn for each client.
-fn expect_the_model(seed: u64, has_bookings: Bool) {
+fn expect_the_model(seed: u64, has_bookings: Bool, changes_limits: Bool = false) {
   with_server(() => {
     sign_in("ann")
     var rng = random.new(seed), model = Model { began: interval_start() }
@@ -315,7 +343,10 @@ fn expect_the_model(seed: u64, has_bookings: Bool) {
     for second in 0..16 {
       start = second * 1_000
       model.pass_time(start + 450)
-      if second < 3 or rng.below(2) == 0 {
+      if changes_limits and second >= 3 and rng.below(3) > 0 {
+        model.pass_time(start + 460)  // No job reaches its limit by itself at this moment.
+        model.change_limit(edit rng, rng.below(model.jobs.size))
+      } else if second < 3 or rng.below(2) == 0 {
         model.submit(edit rng, has_bookings)
       } else if rng.below(4) == 0 {
         model.delete(rng.below(model.jobs.size))
@@ -367,4 +398,12 @@ test "the server's credit, releases and accounts are the model's" (seed: u64) {
 test "so are its WANT lines and failures, when files are booked, described and lost" (seed: u64) {
   set_time_limit(120s)
   expect_the_model(seed, has_bookings: true)
+}
+
+test "they're still the model's when limits are raised and lowered" (
+  seed: u64,
+  has_bookings: Bool,
+) {
+  set_time_limit(120s)
+  expect_the_model(seed, has_bookings, changes_limits: true)
 }
