@@ -29,12 +29,14 @@ pub type Job {
   // **Release.** A job is released when every one of its files is verified, and never before.
   claim (@status is :released) == @transfers.all(transfer => transfer.is_verified())
   claim (@status is :waiting) == (@ended_at is none)
+  claim every method except [change_limit] { @changed_limit == old @changed_limit }
 
 pub Job is store.Row { submitted_limit_ms as "wait_limit_ms" }
 pub Job is Equal
 
 pub fn Job.new(planner: Str, name: Name, manifest: Manifest, now: Size) -> Job {
   claim result.is_for(planner, name, manifest) and result.submitted_at() == now
+  claim result.changed_limit is none
   claim every transfer in result.transfers { transfer.has_taken([]) and transfer.bad_copies == 0 }
   claim every transfer in result.transfers { transfer.is_described() != transfer.entry.is_booked() }
 
@@ -51,12 +53,11 @@ pub fn Job.new(planner: Str, name: Name, manifest: Manifest, now: Size) -> Job {
   }
 }
 
-// Whether the job is just what the planner asked for.
+// Whether the job is just what the planner submitted.
 pub spec fn Job.is_for(self, planner: Str, name: Str, manifest: Manifest) -> Bool {
   @planner == planner
     and @name == name
     and @submitted_limit_ms == manifest.wait_limit_ms
-    and @changed_limit is none
     and @transfers.size == manifest.entries.size
     and every file in 0..@transfers.size { @transfers[file].entry == manifest.entries[file] }
 }
@@ -69,7 +70,8 @@ pub fn Job.manifest(self) -> Manifest {
   }
 }
 
-// A job that has been released or has failed never changes, and a waiting one keeps its terms.
+// A job that has been released or has failed never changes, and a waiting one keeps its terms. A
+// change of limit has its own rule, `is_given_limit`.
 pub fn Job.may_become(self, later: Job) -> Bool {
   later == self or (@status is :waiting and later.has_terms_of(self))
 }
@@ -120,9 +122,31 @@ pub fn Job.overdue_since(self, now: Size) -> Int? {
 // one was, since the job would then pass others that are already overdue.
 pub fn Job.change_limit(edit self, limit_ms: Size, now: Size) {
   require @status is :waiting
+  claim @is_given_limit(old self, limit_ms, now)
 
   reached_at = max(@submitted_at() + limit_ms, min(@reaches_limit_at(), now))
   @changed_limit = ChangedLimit { ms: limit_ms, reached_at }
+}
+
+// Whether this is the waiting job `was`, after its limit has been changed at `now`.
+pub spec fn Job.is_given_limit(self, was: Job, limit_ms: Int, now: Int) -> Bool {
+  reached_at = @reaches_limit_at()
+  waited_out_at = was.submitted_at() + limit_ms
+  was.status is :waiting
+    and @wait_limit_ms() == limit_ms
+    // It loses none of its uploads, descriptions or account.
+    and @planner == was.planner
+    and @name == was.name
+    and @submitted_limit_ms == was.submitted_limit_ms
+    and @transfers == was.transfers
+    and @status == was.status
+    and @account == was.account
+    // It passes no job that reached its limit before now, and was ahead of it.
+    and reached_at >= min(was.reaches_limit_at(), now)
+    // It reaches the limit no earlier than it has waited that long, and no later than it has to.
+    and reached_at >= waited_out_at
+    and reached_at <= max(waited_out_at, now)
+    and reached_at <= max(waited_out_at, was.reaches_limit_at())
 }
 
 pub fn Job.cause(self) -> Cause { @account.cause }

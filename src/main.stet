@@ -11,7 +11,9 @@ import server/listener
 import server/saved_state
 import server/saved_state_disk
 import ./credits { Credits }
+import ./job
 import ./pacer
+import ./planner
 import ./round
 import ./setup { Setup }
 import ./state { database }
@@ -28,6 +30,10 @@ claim never uses round.run except [pacer.run]
 claim never uses transfer.Transfer.describe except [state.describe_jobs]
 claim never uses state.describe_jobs except [state.save_descriptions]
 claim never uses state.save_descriptions except [warehouse.receive]
+
+// Only a planner's request changes a job's limit.
+claim never uses job.Job.change_limit except [state.State.change_limit]
+claim never uses state.State.change_limit except [planner.serve]
 
 // Every change goes through one function, which keeps its failure from ending the server.
 claim never uses saved_state.Database.change except [state.commit]

@@ -33,21 +33,33 @@ pub spec fn respects_limits_on_waiting(
         batches,
         jobs,
         links,
+        now,
       )
     }
   }
 }
 
-// When the job reaches its limit on waiting.
-spec fn deadline(job: Job) -> Int { job.submitted_at() + job.wait_limit_ms() }
+// When the job has waited for as long as its latest limit.
+spec fn deadline(job: Job) -> Int {
+  job.submitted_at() + (job.changed_limit?.ms else job.submitted_limit_ms)
+}
 
-// Whether the credit is for a job that reaches its limit after this one does, or at the same time
-// but arrived later. If this job is overdue, that includes every job that isn't.
-spec fn is_for_later_job(credit: Credit, number: JobNumber, jobs: Map<JobNumber, Job>) -> Bool {
+// When it reaches that limit, which can be later if it was lowered.
+spec fn place(job: Job) -> Int { job.changed_limit?.reached_at else deadline(job) }
+
+// Whether the credit is for a job that isn't overdue, or that reached its limit after this one did,
+// or at the same time but arrived later.
+spec fn is_for_later_job(
+  credit: Credit,
+  number: JobNumber,
+  jobs: Map<JobNumber, Job>,
+  now: Int,
+) -> Bool {
   jobs.get(number) is some(job)
     and jobs.get(credit.job) is some(other)
-    and (deadline(job) < deadline(other)
-      or (deadline(job) == deadline(other) and number < credit.job))
+    and (now < deadline(other)
+      or place(job) < place(other)
+      or (place(job) == place(other) and number < credit.job))
 }
 
 // Whether each of the job's files at this warehouse has credit for all that's `left` of it, or, if
@@ -79,9 +91,10 @@ spec fn is_not_overtaken(
   batches: [[Credit]],
   jobs: Map<JobNumber, Job>,
   links: Links,
+  now: Int,
 ) -> Bool {
   jobs.get(number) is some(job) and every at in 0..min(batches.size, links.warehouses.size) {
-    if any credit in batches[at] { is_for_later_job(credit, number, jobs) } {
+    if any credit in batches[at] { is_for_later_job(credit, number, jobs, now) } {
       has_enough(number, job, left, is_on_pace, links.warehouses[at].name, batches[at], links)
     }
   }
@@ -92,7 +105,7 @@ spec fn is_not_overtaken(
 // Whether the turn is overdue from its job's limit on.
 pub spec fn is_timed_right(turn: Turn, jobs: Map<JobNumber, Job>, now: Int) -> Bool {
   jobs.get(turn.job) is some(job) and match turn.overdue_since {
-    some(since) => since == deadline(job) and since <= now
+    some(since) => since == place(job) and deadline(job) <= now
     none => now < deadline(job)
   }
 }
@@ -150,6 +163,7 @@ pub proof fn no_job_is_overtaken(
         batches,
         jobs,
         links,
+        now,
       )
     }
   } by {
@@ -197,13 +211,14 @@ proof fn overdue_turn_is_not_overtaken(
     batches,
     jobs,
     links,
+    now,
   )
 
   turn = turns[first]
   grant_has_credit(batches, turns, turn)
   prove every at in 0..batches.size {
     every credit in batches[at] {
-      if is_for_later_job(credit, turn.job, jobs) { not turn.wants_more_at(at) }
+      if is_for_later_job(credit, turn.job, jobs, now) { not turn.wants_more_at(at) }
     }
   } by {
     credit_has_a_turn(batches, turns, at, credit)

@@ -15,6 +15,7 @@ pub fn serve(edit connection: listener.Connection, setup: Setup, planner: Str) {
   claim before State.find(_, key) { key.0 == planner }
   claim before State.released_file(_, key, _, _) { key.0 == planner }
   claim before State.submit(_, key, _, _) { key.0 == planner }
+  claim before State.change_limit(_, key, _) { key.0 == planner }
   claim before State.delete(_, key) { key.0 == planner }
   claim before State.numbers_of(_, owner) { owner == planner }
 

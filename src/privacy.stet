@@ -86,6 +86,26 @@ fn reply_to_submit(take state: State, key: JobKey, manifest: Manifest, quota: Si
   none
 }
 
+pub fn limit_is_private(
+  edit state: State,
+  key: JobKey,
+  limit_ms: Size,
+  number: JobNumber,
+  other: Job?,
+) -> Bool fails nothing {
+  claim result
+
+  before = reply_to_limit(copy state, key, limit_ms)
+  state.change_other_job(key.0, number, other)
+  before == reply_to_limit(copy state, key, limit_ms)
+}
+
+fn reply_to_limit(take state: State, key: JobKey, limit_ms: Size) -> Refusal? {
+  // allow(lost-edit): only the reply is wanted
+  state.change_limit(key, limit_ms) catch refusal { return refusal }
+  none
+}
+
 pub fn delete_is_private(edit state: State, key: JobKey, number: JobNumber, other: Job?) -> Bool
     fails nothing {
   claim result

@@ -106,7 +106,7 @@ pub State is saved_state.Stored {
     // These are only proved, since checking them as the server runs would slow every upload.
     if not tx.skips_proof {
       proved require after.counts_lateness(before)
-      proved require after.keeps_jobs(before)
+      proved require after.keeps_jobs(before) or after.changes_one_limit(before)
       proved require after.reuses_no_number(before)
       proved require after.writes_few_jobs(before)
       proved require if before.is_valid() { after.is_valid() }
@@ -127,6 +127,16 @@ spec fn State.keeps_jobs(self, before: State) -> Bool {
     if before.jobs.row(number) is some(was) and @jobs.row(number) is some(job) {
       was.may_become(job)
     }
+  }
+}
+
+// A change that alters a limit alters nothing else in any job.
+spec fn State.changes_one_limit(self, before: State) -> Bool {
+  any number: JobNumber {
+    before.jobs.row(number) is some(was)
+      and @jobs.row(number) is some(job)
+      and job.is_given_limit(was, job.wait_limit_ms(), @now)
+      and @writes_only([number], before)
   }
 }
 
@@ -207,7 +217,9 @@ pub fn State.submit(edit self, key: JobKey, manifest: Manifest, quota: Size) {
   // A job that's accepted is stored with the files and the limit that were given.
   claim if succeeds {
     any number: JobNumber {
-      @jobs.row(number) is some(job) and job.is_for(key.0, key.1, manifest)
+      @jobs.row(number) is some(job)
+        and job.is_for(key.0, key.1, manifest)
+        and ((old @jobs).row(number) is not none or job.changed_limit is none)
     }
   }
 
@@ -250,10 +262,32 @@ fn State.numbers_of(self, planner: Str) -> List<JobNumber> {
 }
 
 pub fn State.change_limit(edit self, key: JobKey, limit_ms: Size) {
+  // **Changing a limit.** The planner's own job of that name gets the limit, and no other changes.
+  claim if succeeds {
+    any number: JobNumber {
+      (old @jobs).row(number) is some(was)
+        and (was.planner, was.name) == key
+        and @jobs.row(number) is some(job)
+        and job.is_given_limit(was, limit_ms, @now)
+        and @writes_only([number], old self)
+    }
+  }
+
+  // It's only refused if the planner has no such job that's waiting.
+  claim every number: JobNumber {
+    if (old @jobs).row(number) is some(was) and (was.planner, was.name) == key {
+      succeeds == (was.status is :waiting)
+    }
+  }
+
+  claim @writes_few_jobs(old self)
+  claim if (old self).is_valid() { @is_valid() and @keeps_released_files(old self) }
+
   (number, job) = @find(key)
   if job.status is not :waiting { fail Refusal.not_waiting }
   now = @now
   _ = @jobs.update(number, it => it.change_limit(limit_ms, now))
+  prove @writes_only([number], old self)
 }
 
 pub fn State.delete(edit self, key: JobKey) {
@@ -485,7 +519,7 @@ pub fn save_causes(causes: [NewCause], interval_ms: Size) {
 
 fn State.change_causes(edit self, causes: [NewCause], since: Time) {
   proved require causes.size <= max_jobs_per_change
-  claim @writes_few_jobs(old self)
+  claim @writes_few_jobs(old self) and @keeps_jobs(old self)
   claim if (old self).is_valid() { @is_valid() and @keeps_released_files(old self) }
 
   for new in causes {
