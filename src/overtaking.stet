@@ -222,6 +222,8 @@ proof fn overdue_turn_is_not_overtaken(
     }
   } by {
     credit_has_a_turn(batches, turns, at, credit)
+
+    // A later job's turn comes after this one's.
     prove every later in 0..turns.size {
       if turns[later].job == credit.job { later > first }
     }
@@ -232,7 +234,10 @@ proof fn overdue_turn_is_not_overtaken(
       turn.alone.intervals() <= intervals
     }
   } by {
+    // Links that could carry the job's files could carry its flows,
     limits_carry_flows(limits, turn.flows, jobs[turn.job], left, links, intervals)
+
+    // and those take as long as their bottleneck does.
     bottleneck_sets_the_time(limits, turn.flows, turn.alone, intervals)
   }
 
