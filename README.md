@@ -32,7 +32,7 @@ That starts a server and three warehouses, submits two jobs that compete for one
 - Those limits are trusted, and uplinks aren't measured. A limit that's set too high can delay even an overdue job, whose bytes then wait behind others'. The sign of it is much `awaiting W` in jobs' accounts.
 - `DATA` is the folder for jobs and files, `data` by default. After a crash, uploads resume from what was saved. If the disk damages a file, its `FETCH` ends early, and the log says what to restore.
 - `--quota` is the most bytes that one planner's jobs may hold, 100 GiB by default. A planner can have 1,000 jobs, each of up to 100 files of up to 1 TiB. A job counts until it's deleted. A booked file counts as its `max` until it's verified, and then as its size.
-- Data from before bookings is upgraded as it's read. Going back to such a build takes a backup.
+- Data from before bookings or `LIMIT` is upgraded as it's read. Going back to such a build takes a backup.
 
 On a four-core test machine, it saved 4 GB at about 100 MB/s, in 125 MB of memory.
 
@@ -115,7 +115,7 @@ Each interval has a *round*, which finds what the waiting jobs need, has that sc
 - *Only tested:* finding which bytes already have credit, and that the clock keeps up with the machine's.
 
 **Order and pacing** ([schedule.stet](src/schedule.stet), [needs.stet](src/needs.stet), [batches.stet](src/batches.stet))
-- Overdue jobs go first, in the order that they became overdue. No other job goes before one that could finish alone in fewer intervals, given their files and the limits.
+- Overdue jobs go first, in the order that they reached their limits. No other job goes before one that could finish alone in fewer intervals, given their files and the limits.
 - A job that isn't held up gets no more for each file than keeps pace with its bottleneck. Where it gets too little to finish on time, no later job gets a byte.
 - A job only goes without credit that would help it if that warehouse's room, or the server's link, is used up.
 - The schedule is given just the bytes that each job has no credit for, and each file's credit adds up to what the schedule granted it.
@@ -123,7 +123,7 @@ Each interval has a *round*, which finds what the waiting jobs need, has that sc
 
 **Release** ([job.stet](src/job.stet), [transfer.stet](src/transfer.stet), [stored_files.stet](src/stored_files.stet), `State.rules` in [state.stet](src/state.stet))
 - An accepted job is stored as it was submitted, and is released exactly when all of its files are verified. A file that isn't empty is verified exactly when the bytes taken in for it have the size and SHA-256 of its description, which for an ordinary file is the planner's.
-- No change to the store alters a job's planner, name, files or limit, or alters a job that has been released or has failed, other than by deleting it.
+- No change to the store alters a job's planner, name, files or submitted limit, or alters a job that has been released or has failed, other than by deleting it.
 - After every change, a file's saved pieces are just the bytes taken in for it. A released file's pieces stay as they are until its job is deleted. This holds from an empty store on, and isn't checked against data that's already there.
 - `FETCH` only finds a file of a released job, and reading its pieces gives bytes with its description's size and SHA-256. If the job is deleted meanwhile, a read may come up short, but has no wrong byte.
 - No change to the store writes more than 500 jobs, however many are waiting.
@@ -135,6 +135,13 @@ Each interval has a *round*, which finds what the waiting jobs need, has that sc
 - An undescribed file gets no credit, and its job is held up. Until that job is overdue, it's granted nothing where a job that's overdue or on pace goes short, and it's never why another job is `behind`.
 - *Only tested:* that a `READY` is saved as soon as it's read, under the warehouse that signed in, in every job that wants it; sending `WANT`; `too_large`; what makes a bad copy, and ignoring the rest of its credit; adding up a planner's quota; and that a job which is held up itself, but still moving, keeps its slower pace.
 
+**Changing a limit** ([job.stet](src/job.stet), `State.change_limit` in [state.stet](src/state.stet), [planner.stet](src/planner.stet))
+- Only a planner's request changes a limit, and only for its own job of that name. A waiting job gets just that limit, unless it can't be saved, and any other is refused.
+- That changes nothing else in any job, so uploads, descriptions and accounts are kept. A repeated `SUBMIT` changes no job.
+- A waiting job is overdue exactly when it has waited for its latest limit since submission, and the rules above on overtaking use that limit.
+- A job reaches its new limit no earlier than the change, or than it reached the old one. So it passes no job that was ahead of it and overdue before that millisecond. It only moves back as far as the moment at which it has waited for the new limit.
+- *Only tested:* parsing `LIMIT`, the report's `on_time` or `overdue`, that a repeated `SUBMIT` is accepted, and that a limit which got `OK` survives a crash.
+
 **Accounts** ([account.stet](src/account.stet), [schedule.stet](src/schedule.stet))
 - A job's delays add up to exactly the time that it has waited, and each cause is shown with the time for which the account had it.
 - Time that passes while the server is late is always counted as that, and an account never blames it on a link or a warehouse.
@@ -142,8 +149,8 @@ Each interval has a *round*, which finds what the waiting jobs need, has that sc
 - *Only tested:* putting that cause in the account at the right moment, telling `offline` from `awaiting`, the cause for a job that needs no more credit, has lost a warehouse, has an undescribed file or is held up by a trial, `server_down`, the moment from which the server is late, giving an account the right reading of the clock, and the report's wording.
 
 **Privacy** ([privacy.stet](src/privacy.stet), [planner.stet](src/planner.stet))
-- At any one time, adding, changing or removing another planner's job makes no difference to a planner's reports, its list, which file it fetches, or whether its `SUBMIT` or `DELETE` is refused, apart from `over_quota`.
-- A planner's requests look jobs up under its own name, and its `SUBMIT` and `DELETE` leave everyone else's jobs as they are.
+- At any one time, adding, changing or removing another planner's job makes no difference to a planner's reports, its list, which file it fetches, or whether its `SUBMIT`, `LIMIT` or `DELETE` is refused, apart from `over_quota`.
+- A planner's requests look jobs up under its own name, and its `SUBMIT`, `LIMIT` and `DELETE` leave everyone else's jobs as they are.
 - Over time, jobs do compete, so a report's progress and times show how busy the links were.
 - *Only tested:* sign-in, that quotas count only a planner's own jobs, and that the replies are sent as they were made.
 
@@ -151,8 +158,9 @@ That an empty file has the right SHA-256, and that `--links` lists no warehouse 
 
 ## How it's tested
 - [plain.tests](src/plain.tests) is a slow, plain version of the scheduling rules. Drawn queues have to get its order, grants and causes.
-- [main.tests](src/main.tests) runs the whole server beside a model built on that, with drawn jobs, bookings, descriptions, lost copies, deletions, stalls, dropped connections and trials. Every `WANT` and `CREDIT` line and status has to match, and every delay to within a millisecond.
+- [main.tests](src/main.tests) runs the whole server beside a model built on that, with drawn jobs, bookings, descriptions, lost copies, changes of limit, deletions, stalls, dropped connections and trials. Every `WANT` and `CREDIT` line and status has to match, and every delay to within a millisecond.
 - [trial.tests](src/trial.tests) draws clients that never answer, and checks what they cost another warehouse's job.
 - [booking.tests](src/booking.tests) follows booked files through second exports, crashes and power failures. [test/booking.py](test/booking.py) runs the built server on 200,000 of them, and with the demo's warehouse.
+- [limit.tests](src/limit.tests) raises and lowers limits during uploads, crashes and power failures. [test/limit.py](test/limit.py) changes all 1,000 in the widest queue on the built server, and kills it.
 - A planner's replies are compared with and without another planner's jobs, and with different names and contents in them.
 - Other scenes add bad copies, crashes (including at each sync of a restart), power failures, disk faults, a damaged file, pauses and changes to the clock. [test/load.py](test/load.py) runs the built server on large files, the widest queues and a warehouse that keeps crashing.
