@@ -253,3 +253,18 @@ test "limits that are changed on two connections during an upload lose none of i
     expect ask("ann", "FETCH plan hull a") == "OK 3\n{contents("a", 3)}"
   })
 }
+
+test "a LIMIT that races a job's last answer either counts or is refused" {
+  with_planners(() => {
+    connect("leeds")
+    submit("ann", "plan", ["leeds {description("a", 4)}"])
+    answer = exchange("leeds", "")[0].answer()
+    (_, reply) = simulate(
+      only: [],
+      () => tasks.all(() => send("leeds", answer, 10ms), () => ask("ann", "LIMIT plan 0")),
+    )
+
+    expect status("ann", "plan") == "status released"
+    expect reply == if timing("ann", "plan") == "overdue" { "OK" } else { "ERR not_waiting" }
+  })
+}
