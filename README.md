@@ -97,6 +97,8 @@ The server sends `WANT file` by the next interval, and again on each new connect
 ## What's proved
 Each interval has a *round*, which finds what the waiting jobs need, has that scheduled, and issues the credit. The proofs take the store's word for what its tables do.
 
+Some things are *only tested*, for all of the rules below: reading requests and answers and passing them to the proved code, wording and sending replies, and surviving crashes, power failures and disk faults.
+
 **Limits** ([round.stet](src/round.stet), [warehouse.stet](src/warehouse.stet))
 - A round's credit is within each warehouse's limit, and all of it together is within the server's. Nothing else issues credit.
 - A credit asks for at most 512 KiB of a waiting job's file, from the warehouse that has it.
@@ -104,19 +106,21 @@ Each interval has a *round*, which finds what the waiting jobs need, has that sc
 - *Only tested:* that rounds are a whole interval apart, that the limits are the ones in `--links`, and that a connection is the warehouse that signed in.
 
 **Warehouses that never answer** ([credits.stet](src/credits.stet), [round.stet](src/round.stet))
-- Until the server notes an answer from it, a warehouse has an allowance, which starts at four intervals' worth of its limit. All of its credit comes out of that. A new connection adds at most one byte, and nothing else adds any.
+- Until the server notes an answer from it, a warehouse has an allowance, which starts at four intervals' worth of its limit. All of its credit comes out of that. A new connection adds at most one byte, and nothing else adds any while the server runs.
 - A trial only starts when a connection ends with credit, and with no answer noted. A connected warehouse that isn't on trial, and is keeping up, has room for all of its limit.
 - *Only tested:* that just the whole answers are noted, that one ends the trial, that a warehouse on trial does get its byte, and that a job which the trial holds up shows `awaiting`.
 
 **No overtaking** ([overtaking.stet](src/overtaking.stet))
-- Once a job has reached its limit, a job that reaches its own later only gets credit at a warehouse where the first has enough. That's credit for all of its bytes there, or, if its account says `bottleneck`, enough to finish as soon as it could alone.
+- Overdue jobs form a queue, in the order that they reached their limits, and all other jobs are behind them. `LIMIT` can change a job's place, as described below.
+- A job behind an overdue one only gets credit at a warehouse where the overdue one has enough. That's credit for all of its bytes there, or, if its account says `bottleneck`, enough to finish as soon as it could alone.
 - That leaves out a job that needs a warehouse which has been removed from `--links`. And it's about credit: at a warehouse that's slower than its limit, the job's bytes can still wait behind others'.
 - The saved clock for waits never goes back.
 - *Only tested:* finding which bytes already have credit, and that the clock keeps up with the machine's.
 
 **Order and pacing** ([schedule.stet](src/schedule.stet), [needs.stet](src/needs.stet), [batches.stet](src/batches.stet))
-- Overdue jobs go first, in the order that they reached their limits. No other job goes before one that could finish alone in fewer intervals, given their files and the limits.
-- A job that isn't held up gets no more for each file than keeps pace with its bottleneck. Where it gets too little to finish on time, no later job gets a byte.
+- Overdue jobs go first. Of the rest, none goes before one that could finish alone in fewer intervals, counting the described bytes that have no credit yet.
+- A job that isn't held up gets no more for each file than keeps pace with its bottleneck, rounded up to a whole byte. At a warehouse where it gets too little to finish as soon as it could alone, no later job gets a byte.
+- It isn't proved that such a job does finish that soon. Its other files' rounding can use up the server's link, and leave its bottleneck short ([REVIEWS.md](REVIEWS.md)).
 - A job only goes without credit that would help it if that warehouse's room, or the server's link, is used up.
 - The schedule is given just the bytes that each job has no credit for, and each file's credit adds up to what the schedule granted it.
 - *Only tested:* that the schedule is offered all of the room that there is, how ties are broken, exactly when a job counts as held up, how such jobs share what's spare, and the offset at which a credit starts.
@@ -127,7 +131,7 @@ Each interval has a *round*, which finds what the waiting jobs need, has that sc
 - After every change, a file's saved pieces are just the bytes taken in for it. A released file's pieces stay as they are until its job is deleted. This holds from an empty store on, and isn't checked against data that's already there.
 - `FETCH` only finds a file of a released job, and reading its pieces gives bytes with its description's size and SHA-256. If the job is deleted meanwhile, a read may come up short, but has no wrong byte.
 - No change to the store writes more than 500 jobs, however many are waiting.
-- *Only tested:* parsing requests and answers, that a valid one is carried out, sending the bytes that were read, that 500 jobs fit in one change, and surviving crashes, power failures and disk faults.
+- *Only tested:* that a job is only removed by a `DELETE` that names it, and that 500 jobs fit in one change.
 
 **Bookings** ([transfer.stet](src/transfer.stet), [job.stet](src/job.stet), [state.stet](src/state.stet), [schedule.stet](src/schedule.stet))
 - A booked file starts undescribed, and only a bad copy takes its description away. It only gets one that was saved for its own warehouse and name, and only if its job was there when the saving began.
@@ -136,23 +140,26 @@ Each interval has a *round*, which finds what the waiting jobs need, has that sc
 - *Only tested:* that a `READY` is saved as soon as it's read, under the warehouse that signed in, in every job that wants it; sending `WANT`; `too_large`; what makes a bad copy, and ignoring the rest of its credit; adding up a planner's quota; and that a job which is held up itself, but still moving, keeps its slower pace.
 
 **Changing a limit** ([job.stet](src/job.stet), `State.change_limit` in [state.stet](src/state.stet), [planner.stet](src/planner.stet))
-- Only a planner's request changes a limit, and only for its own job of that name. A waiting job gets just that limit, unless it can't be saved, and any other is refused.
-- That changes nothing else in any job, so uploads, descriptions and accounts are kept. A repeated `SUBMIT` changes no job.
-- A waiting job is overdue exactly when it has waited for its latest limit since submission, and the rules above on overtaking use that limit.
-- A job reaches its new limit no earlier than the change, or than it reached the old one. So it passes no job that was ahead of it and overdue before that millisecond. It only moves back as far as the moment at which it has waited for the new limit.
-- *Only tested:* parsing `LIMIT`, the report's `on_time` or `overdue`, that a repeated `SUBMIT` is accepted, and that a limit which got `OK` survives a crash.
+- Only a job's own planner can change its limit. A waiting job gets just the limit that was asked for, unless that can't be saved. A job that has been released or has failed is refused.
+- That changes nothing else in any job, so uploads, descriptions and accounts are kept.
+- A waiting job is overdue exactly when it has waited for its latest limit since submission.
+- A new limit never takes a job past one that was ahead of it and overdue before that millisecond. So a job that `LIMIT` makes overdue joins the back of the queue.
+- An overdue job only moves back if its limit is raised, and no further than if it had been submitted with that limit.
+- *Only tested:* that a repeated `SUBMIT` is accepted, and leaves the job in place with its current limit.
 
 **Accounts** ([account.stet](src/account.stet), [schedule.stet](src/schedule.stet))
 - A job's delays add up to exactly the time that it has waited, and each cause is shown with the time for which the account had it.
-- Time that passes while the server is late is always counted as that, and an account never blames it on a link or a warehouse.
-- The schedule only says `bottleneck` of the job's slowest link. It only says `behind` of a link on which earlier jobs were granted credit and left too little for the job to finish as soon as it could alone. It only blames a warehouse that has less room than its limit, and too little for that.
-- *Only tested:* putting that cause in the account at the right moment, telling `offline` from `awaiting`, the cause for a job that needs no more credit, has lost a warehouse, has an undescribed file or is held up by a trial, `server_down`, the moment from which the server is late, giving an account the right reading of the clock, and the report's wording.
+- An account never blames a link or a warehouse for time in which the server is late with its intervals. A server that's on time, but slow to save uploads, still shows as `awaiting W`.
+- The schedule only says `bottleneck` of the job's slowest link, though that link may not get all of its limit.
+- It only says `behind` if earlier jobs were granted credit on that link, and left too little for the job to finish as soon as it could alone.
+- It only says `offline` or `awaiting` if that warehouse has less room than its limit, and too little for the job to finish that soon.
+- *Only tested:* putting that cause in the account at the right moment, telling `offline` from `awaiting`, the cause for a job that needs no more credit, has lost a warehouse, has an undescribed file or is held up by a trial, `server_down`, the moment from which the server is late, and giving an account the right reading of the clock.
 
 **Privacy** ([privacy.stet](src/privacy.stet), [planner.stet](src/planner.stet))
 - At any one time, adding, changing or removing another planner's job makes no difference to a planner's reports, its list, which file it fetches, or whether its `SUBMIT`, `LIMIT` or `DELETE` is refused, apart from `over_quota`.
 - A planner's requests look jobs up under its own name, and its `SUBMIT`, `LIMIT` and `DELETE` leave everyone else's jobs as they are.
 - Over time, jobs do compete, so a report's progress and times show how busy the links were.
-- *Only tested:* sign-in, that quotas count only a planner's own jobs, and that the replies are sent as they were made.
+- *Only tested:* sign-in, that quotas count only a planner's own jobs, and that `STATUS` and `WAIT` report on the job that they looked up.
 
 That an empty file has the right SHA-256, and that `--links` lists no warehouse twice, are checked at run time.
 
