@@ -1,7 +1,7 @@
 # Notes
 
 ## Open questions
-- **Should lowering a limit put a job ahead of those that are already overdue?** A new limit counts from submission, so `LIMIT job 0` could be read as making the job overdue since then. But an old, small job could then pass an overdue one whenever its planner liked, which rule 3 forbids. So it's overdue at once, and goes behind those that already are.
+None.
 
 ## Rules that must always hold
 1. My warehouse is never given more credit in an interval than its limit, and all warehouses together are never given more than the server's.
@@ -26,7 +26,7 @@
 ## Other rules
 - The planner gives each file's size and checksum or books it, and sets its job's limit on waiting, which counts from submission, even if it's changed later. A repeated `SUBMIT` is compared with the first limit, and never changes the current one. A planner that gives every job a limit of 0 gets first come, first served, ahead of the others.
 - "Just enough" is literal, even on an idle server. Only a job that's being held up gets capacity that nobody else wants.
-- Overdue jobs go in the order that they reached their limits, whatever their sizes and whenever they arrived. A job that `LIMIT` makes overdue reaches its limit at that moment.
+- Overdue jobs go in the order that they reached their limits, whatever their sizes and whenever they arrived. A job that `LIMIT` makes overdue reaches its limit at that moment, so it goes behind those that already are.
 - An overdue job keeps its place if its limit is repeated or lowered. If it's raised to one that the job has also passed, the job counts from when it passed that, unless that would move it forward. A job that's put back on time loses its place for good.
 - A repeated `LIMIT` gets `not_waiting` if the job has ended meanwhile, even though the first was saved.
 - The stated limits are trusted, and uplinks aren't measured.
