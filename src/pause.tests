@@ -1,0 +1,67 @@
+// Scenes in which a warehouse stops reading, with more lines to come than its connection can hold.
+import server/scenarios { checkpoint, close, send_sigterm, wait, write_bytes }
+import ./clients { ask, exchange, hello, sign_in, status, submission, upload, with_links, Asked }
+
+with scenarios
+
+const links = `
+  {"interval_ms": 1000, "server_limit": 1048576, "warehouses": [
+    {"name": "leeds", "limit": 1048576}, {"name": "york", "limit": 10000}, {"name": "hull", "limit": 1}
+  ]}
+  `
+
+// Starts the server with 30 jobs of ann's, whose credit takes 130 KB to write. Leeds then signs in
+// on the named connection, and reads nothing more.
+fn with_backlog(connection: Str, scene: fn()) {
+  with_links(links, () => {
+    sign_in("ann")
+    names = List.filled_by(100, i => "stock-2027-01-09-aisle-{i.zero_pad(3)}.csv")
+    files = names.map(name => ("leeds", name[..], Size(10)))
+    for job in 0..30 { expect ask("ann", submission("job-{job}", files)) == "OK" }
+
+    expect write_bytes(connection, hello("leeds"), 10ms).bytes() == "OK warehouse leeds\n"
+    scene()
+  })
+}
+
+fn expect_all_released() {
+  close("ann")
+  sign_in("ann")
+  expect ask("ann", "LIST").count(" released") == 30
+}
+
+test "a warehouse that pauses keeps its connection, and holds up no other" {
+  with_backlog("leeds", () => {
+    wait(2s)
+    sign_in("bo")
+    expect ask("bo", submission("other", [("york", "a", 100)])) == "OK"
+    expect upload("york", 1s).size == 1 and status("bo", "other") == "status released"
+
+    wait(45s)
+    credits = exchange("leeds", "")
+    expect credits.size == 3_000
+    expect not write_bytes("leeds", credits.map(it => it.answer()).join(""), 1s).is_closed()
+    expect_all_released()
+  })
+}
+
+test "a new connection replaces one that has paused" {
+  with_backlog("old", () => {
+    wait(5s)
+    _ = upload("leeds", 3s)
+    expect_all_released()
+
+    // The old one was closed without having to read its lines first.
+    reply = write_bytes("old", "", 1s)
+    expect reply.is_closed() and reply.bytes().size <= 64 << 10
+  })
+}
+
+test "a shutdown isn't held up by a warehouse that has paused" {
+  with_backlog("leeds", () => {
+    wait(5s)
+    since = checkpoint()
+    send_sigterm()
+    expect since.exit_codes() == [0] and checkpoint().at - since.at < 1_500
+  })
+}
