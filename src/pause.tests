@@ -1,6 +1,8 @@
 // Scenes in which a warehouse stops reading, with more lines to come than its connection can hold.
 import server/scenarios { checkpoint, close, send_sigterm, wait, write_bytes }
-import ./clients { ask, exchange, hello, sign_in, status, submission, upload, with_links, Asked }
+import ./clients {
+  ask, description, submission_of, exchange, hello, sign_in, status, submission, upload, with_links,
+}
 
 with scenarios
 
@@ -63,5 +65,39 @@ test "a shutdown isn't held up by a warehouse that has paused" {
     since = checkpoint()
     send_sigterm()
     expect since.exit_codes() == [0] and checkpoint().at - since.at < 1_500
+  })
+}
+
+type JobCount = Int where 1 <= it <= 8
+type Minutes = Int where 0 <= it <= 100_000
+
+// Each wave of jobs is asked for with 15 KB of WANT or CREDIT lines for each, while leeds pauses.
+test "however long a warehouse pauses, and whatever it has yet to read, it loses no line" (
+  waves: [(JobCount, Bool, Minutes); 2],
+) {
+  set_time_limit(120s)
+  with_links(links, () => {
+    expect write_bytes("leeds", hello("leeds"), 10ms).bytes() == "OK warehouse leeds\n"
+    for wave, (count, is_booked, minutes) in waves {
+      sign_in("ann")
+      var expected = List<Text>()
+      for job in 0..count {
+        names = List.filled_by(100, file => (10_000 * wave + 100 * job + file).zero_pad(128))
+        entries = names.map(name => {
+          if is_booked { "leeds {name} upto 1" } else { "leeds {description(name, 1)}" }
+        })
+
+        expect ask("ann", submission_of("job-{wave}-{job}", entries)) == "OK"
+        expected.extend(names)
+      }
+
+      close("ann")
+      wait(2s)
+      wait(1m * minutes, jumps: 3)
+      reply = write_bytes("leeds", "", 1s)
+      lines = reply.bytes().utf8_lossy().lines().map(line => Text(line))
+      expect not reply.is_closed() and lines.size == expected.size
+      for at, line in lines { expect line.contains(expected[at]) }
+    }
   })
 }
