@@ -56,5 +56,5 @@ None.
 - `server_down` lasts from a run's last saved change until the next run's first interval. If jobs are waiting and the disk is full at startup, intervals don't begin until there's room.
 - An interval may run over by a tenth. Time beyond that is `server_late` for every waiting job, except one that's still `starting` or in `server_down`.
 - A waiting job's times in `STATUS` are as of the last saved change. That's at most an interval ago, unless the server is late. An account never names another job, and no reply depends on another planner's job names, file names or contents. Its times do show when others were using the server.
-- A planner is disconnected after a minute without a request, unless it's in `WAIT`. Closing its sending side ends a `WAIT`. A warehouse may be silent for any time between answers, and for a minute in the middle of one.
+- A planner is disconnected after a minute without a request, unless it's in `WAIT`. Closing its sending side ends a `WAIT`. A warehouse may be silent for a minute in the middle of an answer.
 - If a job is deleted or the disk fails during a `FETCH`, the connection may end before `size` bytes have been sent.

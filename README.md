@@ -80,6 +80,8 @@ The server sends `CREDIT interval file offset size`, for at most 512 KiB. The wa
 - `DATA file offset size`, and after the newline exactly those bytes
 - `MISSING file offset size`, which fails the job, unless the file was booked
 
+A warehouse may read as slowly as it likes, and pause for any time between answers. That holds up no other warehouse's lines.
+
 A warehouse can have four intervals' worth of its limit unanswered. But if a connection that was given credit ends, or is replaced, without having answered any of it, its warehouse is *on trial*, and can have just one byte unanswered. That byte is scheduled by the usual rules, and what the warehouse can't use goes to other jobs. A job that the trial holds up shows `awaiting W`, or `offline W` between connections. A whole answer of either kind ends the trial, and so does a restart of the server.
 
 A connection that answered something, or never had credit, starts no trial. So a warehouse that answers a little on each connection can still waste credit.
@@ -169,5 +171,6 @@ That an empty file has the right SHA-256, and that `--links` lists no warehouse 
 - [trial.tests](src/trial.tests) draws clients that never answer, and checks what they cost another warehouse's job.
 - [booking.tests](src/booking.tests) follows booked files through second exports, crashes and power failures. [test/booking.py](test/booking.py) runs the built server on 200,000 of them, and with the demo's warehouse.
 - [limit.tests](src/limit.tests) raises and lowers limits during uploads, crashes and power failures. [test/limit.py](test/limit.py) changes all 1,000 in the widest queue on the built server, and kills it.
+- [pause.tests](src/pause.tests) draws a warehouse's pauses, and what it has yet to read. [slow/reader.py](slow/reader.py), which the gate doesn't run, has one read 10,000 credits slowly from the built server.
 - A planner's replies are compared with and without another planner's jobs, and with different names and contents in them.
 - Other scenes add bad copies, crashes (including at each sync of a restart), power failures, disk faults, a damaged file, pauses and changes to the clock. [test/load.py](test/load.py) runs the built server on large files, the widest queues and a warehouse that keeps crashing.

@@ -40,11 +40,23 @@ pub fn serve(edit connection: listener.Connection, warehouse: Size, name: Name) 
   socket = connection.socket
   tasks.cancel_when(
     () => receive(edit connection, presence.session, name),
-    () => send_credits(socket, presence.session),
+    () => tasks.cancel_when(
+      // A write would otherwise time out if the warehouse read slowly, or paused.
+      () => tasks.idle_write_timeout(forever, () => send_credits(socket, presence.session)),
+      () => wait_until_replaced(presence.session),
+    ),
   )
 }
 
-// Returns when the session is replaced, or the connection ends.
+// This has a task of its own, since a write can wait for any time.
+fn wait_until_replaced(session: Session) {
+  _ = credit_issued.wait_until(
+    forever,
+    () => not shared_state.read(Credits, ledger => ledger.is_current(session)),
+  )
+}
+
+// Returns when the connection ends.
 fn send_credits(socket: net.ConnId, session: Session) {
   // **Sending.** A warehouse is sent nothing but the lines for the wants and the batch that it has
   // just taken, and is sent those once.
@@ -58,7 +70,7 @@ fn send_credits(socket: net.ConnId, session: Session) {
       and Net.write.calls.size + 1 == take_batch.calls.size
   }
 
-  while credit_issued.wait_until(forever, () => has_news(session)) {
+  while credit_issued.wait_until(forever, () => has_unsent(session)) {
     batch = take_batch(session) else return
     lines = protocol.want_lines(take_wants(session)) + protocol.credit_lines(batch)
     if Net.write(socket, lines) is not :sent { return }
@@ -75,8 +87,8 @@ fn take_batch(session: Session) -> Batch? {
   shared_state.change(Credits, (ledger, _) => ledger.take_unsent(session))
 }
 
-fn has_news(session: Session) -> Bool {
-  shared_state.read(Credits, ledger => ledger.has_unsent(session) or not ledger.is_current(session))
+fn has_unsent(session: Session) -> Bool {
+  shared_state.read(Credits, ledger => ledger.has_unsent(session))
 }
 
 // Descriptions and answers take effect in the order that they were sent.
