@@ -117,6 +117,42 @@ fn rest_of(flow: Flow) -> Flow? {
   Flow { ..flow, bytes: flow.bytes - flow.granted, granted: 0 }
 }
 
+// Plans a job that's alone until it's finished. Returns what each of its files got in each
+// interval.
+fn history(limits: Capacity, files: [(Size, FileSize)]) -> List<List<Int>> {
+  var flows = demand(1, files).flows, intervals = List<List<Int>>()
+  while not flows.is_empty() {
+    turn = plan(limits, limits, [Demand { job: 1, flows }])[0]
+    var granted = List.filled(files.size, 0)
+    for flow in turn.flows { granted[flow.file] = flow.granted }
+
+    expect granted.sum() > 0
+    intervals.push(granted)
+    flows = turn.flows.filter_map(rest_of)
+  }
+
+  intervals
+}
+
+test "a warehouse's many small files take their share in one credit or two" {
+  limits = Capacity { server: 150_000, uplinks: [100_000, 10_000] }
+  intervals = history(limits, [(Size(1), FileSize(3_000_000))] + List.filled(99, (0, 1_000)))
+  expect intervals.size == 300
+  for granted in intervals {
+    expect granted[1..].sum() == 330 and granted[1..].count(bytes => bytes > 0) <= 2
+  }
+}
+
+const even_links = Capacity { server: 15_000, uplinks: [10_000, 10_000, 10_000] }
+
+test "a warehouse's files take their share in the order listed" {
+  intervals = history(even_links, [(1, 16_667), (1, 16_667), (1, 16_666), (0, 100_000)])
+  expect intervals.map(granted => granted[3]) == List.filled(10, 10_000)
+  expect intervals.map(granted => granted[0]) == [5_000, 5_000, 5_000, 1_667, 0, 0, 0, 0, 0, 0]
+  expect intervals.map(granted => granted[1]) == [0, 0, 0, 3_333, 5_000, 5_000, 3_334, 0, 0, 0]
+  expect intervals.map(granted => granted[2]) == [0, 0, 0, 0, 0, 0, 1_666, 5_000, 5_000, 5_000]
+}
+
 // Rounding each file's pace up can take a byte from another link's share, in each interval.
 test "a job that's alone takes as long as its bottleneck, but for rounding" (sample: Sample) {
   only = sample.demand(1)
