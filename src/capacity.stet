@@ -209,6 +209,16 @@ pub spec fn is_drawn_from(was: [Flow], flows: [Flow], was_free: Capacity, free: 
     }
 }
 
+pub spec fn are_filled_in_order(flows: [Flow]) -> Bool {
+  every later in 0..flows.size {
+    every first in 0..later {
+      if flows[first].warehouse == flows[later].warehouse and flows[later].granted > 0 {
+        flows[first].granted == flows[first].bytes
+      }
+    }
+  }
+}
+
 pub spec fn are_same_files(flows: [Flow], others: [Flow]) -> Bool {
   flows.size == others.size and every i in 0..flows.size {
     flows[i].file == others[i].file

@@ -8,9 +8,9 @@
 // Overdue jobs go before all others, and one that's held up takes its spare capacity at once, so a
 // later job only ever gets what wouldn't have helped it.
 import ./capacity {
-  are_loads_of, are_same_files, bottleneck_sets_the_time, bytes_over, slower_link_has_less,
-  granted_over, unending, granted_to, is_drawn_from, loads_of, total_granted, Bottleneck, Capacity,
-  Flow, Link, Load,
+  are_filled_in_order, are_loads_of, are_same_files, bottleneck_sets_the_time, bytes_over,
+  slower_link_has_less, granted_over, unending, granted_to, is_drawn_from, loads_of, total_granted,
+  Bottleneck, Capacity, Flow, Link, Load,
 }
 
 // What one job has yet to be given credit for. Jobs are numbered in order of arrival.
@@ -81,6 +81,10 @@ pub fn plan(limits: Capacity, available: Capacity, demands: [Demand]) -> List<Tu
   // **Just enough.** Unless its job is held up, a file gets no more than keeps pace with the
   // bottleneck.
   claim every turn in result { turn.has_no_excess() }
+
+  // **One file at a time.** A file only gets credit once its job's earlier files at that warehouse
+  // have credit for everything.
+  claim every turn in result { are_filled_in_order(turn.flows) }
 
   // **Nothing idle.** A job only goes without credit that would help it if a link is full.
   claim every turn in result {

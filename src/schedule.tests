@@ -153,6 +153,23 @@ test "a warehouse's files take their share in the order listed" {
   expect intervals.map(granted => granted[2]) == [0, 0, 0, 0, 0, 0, 1_666, 5_000, 5_000, 5_000]
 }
 
+test "splitting a warehouse's bytes into files changes no share, and adds one credit for each" (
+  sample: Sample,
+) {
+  files = sample.demand(1).flows.map(flow => (flow.warehouse, flow.bytes))
+  var totals = Map<Size, FileSize>()
+  for (warehouse, bytes) in files { totals.get_or_insert(warehouse, 0) += bytes }
+
+  split = history(wide_links, files)
+  joined = history(wide_links, totals.map((warehouse, bytes) => (warehouse, bytes)))
+  for at, warehouse in totals.keys() {
+    own = List.filled_by(files.size, file => file).filter(file => files[file].0 == warehouse)
+    expect split.map(granted => own.sum(file => granted[file]))
+      == joined.map(granted => granted[at])
+    expect split.sum(granted => own.count(file => granted[file] > 0)) < split.size + own.size
+  }
+}
+
 // Rounding each file's pace up can take a byte from another link's share, in each interval.
 test "a job that's alone takes as long as its bottleneck, but for rounding" (sample: Sample) {
   only = sample.demand(1)
