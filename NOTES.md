@@ -11,7 +11,7 @@ None.
    - A smaller job may finish first on capacity that wouldn't have helped mine.
    - If my job needs a warehouse that has been removed from `--links`, it gets no credit, and others pass it.
    - If a warehouse's limit is set too high, my job's bytes can wait there behind other jobs'.
-4. Until then, the job with the shortest bottleneck goes first, its other files get just enough to finish alongside, and what's spare goes to later jobs.
+4. Until then, the job with the shortest bottleneck goes first, its files at each warehouse together get just enough to finish alongside, and what's spare goes to later jobs.
 5. My job's account explains all the time that it waited, and doesn't blame a link for the server's own delays.
 6. What the server has accepted survives a crash, and nobody else can read, fill or delete my job.
 7. However many jobs are waiting, the server can save their progress and start again.
@@ -34,7 +34,7 @@ None.
 - Waiting files are limited only by each planner's quotas, though they all slow every interval.
 - Jobs whose bottlenecks take the same number of intervals go by the bytes that they have left, and then by arrival. Jobs that become overdue at the same moment go by arrival.
 - Of links that take a job equally long, its account names the warehouse of the earliest file, and the server's link last.
-- Paces are rounded up to whole bytes, so a tiny file can finish early.
+- A warehouse's share is rounded up to a whole byte, so a tiny one can finish early.
 - A job that can't move on one link, because its warehouse is offline or earlier jobs fill it, gets only what no other job needs for its pace, until it's overdue. So does one with an undescribed file, which is ordered by its other files.
 - Intervals are at least their length apart, and a late one isn't made up for. The first is one interval after startup, and their numbers start again then.
 - Credit isn't taken back when an interval ends, or when a job becomes overdue or has its limit changed. So bytes can arrive later than their interval.

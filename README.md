@@ -2,7 +2,7 @@
 
 A TCP server that shares upload capacity among *jobs*: groups of files that are useful only when all have arrived. A *planner* submits a job, and *warehouses* upload its files as the server gives them credit. The planner can give a file's size and SHA-256 itself, or *book* the file by name, for its warehouse to describe once it has been exported.
 
-In each interval the server finds each job's bottleneck, which is the uplink (or the server's own link) that would take it longest. The shortest goes first. A job's other files get just enough credit to finish alongside, and what's spare goes to later jobs. A job that has waited past its limit goes ahead of all that haven't. Once every file matches its SHA-256, the job is released with an account of what delayed it.
+In each interval the server finds each job's bottleneck, which is the uplink (or the server's own link) that would take it longest. The shortest goes first. A job's files at each other warehouse together get just enough credit to finish alongside, and what's spare goes to later jobs. Files at one warehouse take their credit in the order listed, so earlier ones finish early, and a missing one is only found in its turn. A job that has waited past its limit goes ahead of all that haven't. Once every file matches its SHA-256, the job is released with an account of what delayed it.
 
 ## Try it
 
@@ -121,11 +121,12 @@ Some things are *only tested*, for all of the rules below: reading requests and 
 
 **Order and pacing** ([schedule.stet](src/schedule.stet), [needs.stet](src/needs.stet), [batches.stet](src/batches.stet))
 - Overdue jobs go first. Of the rest, none goes before one that could finish alone in fewer intervals, counting the described bytes that have no credit yet.
-- A job that isn't held up gets no more for each file than keeps pace with its bottleneck, rounded up to a whole byte. At a warehouse where it gets too little to finish as soon as it could alone, no later job gets a byte.
+- A job that isn't held up gets no more at each warehouse than keeps pace with its bottleneck, rounded up to a whole byte. At a warehouse where it gets too little to finish as soon as it could alone, no later job gets a byte.
 - It isn't proved that such a job does finish that soon. Its other files' rounding can use up the server's link, and leave its bottleneck short ([REVIEWS.md](REVIEWS.md)).
+- A file only gets credit once those before it in its job, at the same warehouse, have credit for everything.
 - A job only goes without credit that would help it if that warehouse's room, or the server's link, is used up.
 - The schedule is given just the bytes that each job has no credit for, and each file's credit adds up to what the schedule granted it.
-- *Only tested:* that the schedule is offered all of the room that there is, how ties are broken, exactly when a job counts as held up, how such jobs share what's spare, and the offset at which a credit starts.
+- *Only tested:* that the schedule is offered all of the room that there is, how ties are broken, that it's given a job's files in the order listed, exactly when a job counts as held up, how such jobs share what's spare, and the offset at which a credit starts.
 
 **Release** ([job.stet](src/job.stet), [transfer.stet](src/transfer.stet), [stored_files.stet](src/stored_files.stet), `State.rules` in [state.stet](src/state.stet))
 - An accepted job is stored as it was submitted, and is released exactly when all of its files are verified. A file that isn't empty is verified exactly when the bytes taken in for it have the size and SHA-256 of its description, which for an ordinary file is the planner's.
@@ -166,7 +167,7 @@ Some things are *only tested*, for all of the rules below: reading requests and 
 That an empty file has the right SHA-256, and that `--links` lists no warehouse twice, are checked at run time.
 
 ## How it's tested
-- [plain.tests](src/plain.tests) is a slow, plain version of the scheduling rules. Drawn queues have to get its order, grants and causes.
+- [plain.tests](src/plain.tests) is a slow, plain version of the scheduling rules. Drawn queues have to get its order, grants and causes. [test/pacing.py](test/pacing.py) gives the demo's warehouse 99 of a slow job's small files.
 - [main.tests](src/main.tests) runs the whole server beside a model built on that, with drawn jobs, bookings, descriptions, lost copies, changes of limit, deletions, stalls, dropped connections and trials. Every `WANT` and `CREDIT` line and status has to match, and every delay to within a millisecond.
 - [trial.tests](src/trial.tests) draws clients that never answer, and checks what they cost another warehouse's job.
 - [booking.tests](src/booking.tests) follows booked files through second exports, crashes and power failures. [test/booking.py](test/booking.py) runs the built server on 200,000 of them, and with the demo's warehouse.

@@ -76,6 +76,10 @@ pub spec fn credit_for(credits: [Credit], job: JobNumber, file: Int) -> Int {
   credits.sum(credit => if credit.job == job and credit.file == file { credit.size } else { 0 })
 }
 
+pub spec fn credit_for_job(credits: [Credit], job: JobNumber) -> Int {
+  credits.sum(credit => if credit.job == job { credit.size } else { 0 })
+}
+
 pub spec fn grant_for(flows: [Flow], warehouse: Int, file: Int) -> Int {
   flows.sum(flow => if flow.warehouse == warehouse and flow.file == file {
     flow.granted

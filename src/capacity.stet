@@ -85,49 +85,71 @@ pub fn Bottleneck.intervals(self) -> Int {
   if @capacity == 0 { unending } else { @bytes.ceil_div(@capacity) }
 }
 
-// How much of a file has to be sent in this interval, for it to finish when the bottleneck does.
-pub fn Bottleneck.pace(self, file_bytes: FileSize) -> FileSize {
+// How much of a warehouse's load has to be sent in this interval, for it to finish when the
+// bottleneck does.
+pub fn Bottleneck.pace(self, load: Int) -> Int {
+  require load >= 1
+
   // **Pace.** It's enough to keep up with the bottleneck, and a byte less wouldn't be.
-  claim result <= file_bytes
-  claim result == file_bytes or result * @bytes >= file_bytes * @capacity
-  claim (result - 1) * @bytes < file_bytes * @capacity
-  claim @capacity == 0 or result * @intervals() >= file_bytes
+  claim 0 <= result <= load
+  claim result == load or result * @bytes >= load * @capacity
+  claim (result - 1) * @bytes < load * @capacity
+  claim @capacity == 0 or result * @intervals() >= load
 
-  if @capacity >= @bytes { return file_bytes }
-  FileSize((i128(file_bytes) * @capacity + @bytes - 1) / @bytes)
+  if @capacity >= @bytes { return load }
+  Int((i128(load) * @capacity + @bytes - 1) / @bytes)
 }
 
-// Raises each flow's grant to keep pace with `slowest`, or without one to all of its bytes, as far
-// as there's room. Its bytes cross both its warehouse's link and the server's.
-pub fn Capacity.grant(edit self, edit flows: List<Flow>, slowest: Bottleneck?) {
-  claim is_drawn_from(old flows, flows, old self, self)
-  claim every link: Link {
-    granted_over(flows, link) + @rate(link) == granted_over(old flows, link) + (old self).rate(link)
-  }
+// Grants each warehouse enough to keep pace with `slowest`, as far as there's room.
+pub fn Capacity.grant_pace(edit self, edit flows: List<Flow>, loads: [Load], slowest: Bottleneck) {
+  claim @has_granted(old self, flows, old flows)
 
-  claim @is_within(old self)
-  claim flows.size == old flows.size
-  claim every link: Link { bytes_over(flows, link) == bytes_over(old flows, link) }
-  claim every i in 0..flows.size { flows[i].is_raised_from((old flows)[i]) }
-  claim every flow in flows {
-    flow.granted >= flow.target(slowest) or @is_used_up(flow.warehouse)
+  // If one file can't move, credit for the others wouldn't bring the job's release any nearer.
+  if slowest.capacity == 0 { return }
+  for (warehouse, bytes) in uplink_loads(loads) {
+    @grant_share(edit flows, warehouse, slowest.pace(bytes))
   }
+}
 
-  claim every i in 0..flows.size {
-    flows[i].granted <= max((old flows)[i].granted, flows[i].target(slowest))
-  }
+// These go by the warehouses' numbers, so that the order of a job's files can't change a share.
+fn uplink_loads(loads: [Load]) -> List<(Size, Int)> {
+  loads
+    .filter_map(load => if load.link is :uplink(warehouse) {
+      (warehouse, load.bytes)
+    } else {
+      none
+    })
+    .sorted()
+}
 
+// Raises what one warehouse's flows have together to `share`, as far as there's room.
+fn Capacity.grant_share(edit self, edit flows: List<Flow>, warehouse: Size, share: Int) {
+  claim @has_granted(old self, flows, old flows)
+
+  var wanted = share - flows.sum(flow => if flow.warehouse == warehouse { flow.granted } else { 0 })
   for at in 0..flows.size {
-    flow = flows[at]
-    bytes = min(flow.target(slowest) - flow.granted, min(@server, @uplinks[flow.warehouse]))
-    if bytes <= 0 { continue }
-    @server -= bytes
-    @uplinks[flow.warehouse] -= bytes
-    flows[at].granted += bytes
+    if flows[at].warehouse == warehouse { wanted -= @grant(edit flows[at], wanted) }
   }
 }
 
-pub fn Flow.target(self, slowest: Bottleneck?) -> FileSize { slowest?.pace(@bytes) else @bytes }
+// Grants each flow all of its bytes, as far as there's room.
+pub fn Capacity.grant_all(edit self, edit flows: List<Flow>) {
+  claim @has_granted(old self, flows, old flows)
+  claim every flow in flows { flow.granted == flow.bytes or @is_used_up(flow.warehouse) }
+
+  for at in 0..flows.size { _ = @grant(edit flows[at], flows[at].bytes) }
+}
+
+// Grants a flow up to `most` more bytes, and returns how many. They cross both its warehouse's link
+// and the server's.
+fn Capacity.grant(edit self, edit flow: Flow, most: Int) -> Int {
+  bytes = min(min(most, flow.bytes - flow.granted), min(@server, @uplinks[flow.warehouse]))
+  if bytes <= 0 { return 0 }
+  @server -= bytes
+  @uplinks[flow.warehouse] -= bytes
+  flow.granted += bytes
+  bytes
+}
 
 // ## The claims' terms
 
@@ -192,6 +214,19 @@ pub spec fn granted_over(flows: [Flow], link: Link) -> Int {
 // Whether the warehouse can be granted nothing more.
 pub spec fn Capacity.is_used_up(self, warehouse: Int) -> Bool {
   @server == 0 or @uplinks.get(warehouse) == 0
+}
+
+// Whether this is what's left of `was_free`, after it has raised the grants of `was` to `flows`.
+pub spec fn Capacity.has_granted(self, was_free: Capacity, flows: [Flow], was: [Flow]) -> Bool {
+  is_drawn_from(was, flows, was_free, self)
+    and (every link: Link {
+      granted_over(flows, link) + @rate(link) == granted_over(was, link) + was_free.rate(link)
+    })
+    and @is_within(was_free)
+    and flows.size == was.size
+    and (every link: Link { bytes_over(flows, link) == bytes_over(was, link) })
+    and (every i in 0..flows.size { flows[i].is_raised_from(was[i]) })
+    and (not are_filled_in_order(was) or are_filled_in_order(flows))
 }
 
 // Whether the flows gained just what the capacity lost.

@@ -121,7 +121,7 @@ pub spec fn could_finish_in(job: Job, left: [Int], links: Links, intervals: Int)
 }
 
 // What's left of the job's first `count` files at one warehouse.
-spec fn left_at(job: Job, left: [Int], warehouse: Str, count: Int) -> Int {
+pub spec fn left_at(job: Job, left: [Int], warehouse: Str, count: Int) -> Int {
   range_list(0, count).sum(file => {
     if job.transfers.get(file) is some(transfer) and transfer.entry.warehouse == warehouse {
       left.get(file) else 0

@@ -1,14 +1,14 @@
 // What it means for a warehouse's credit not to overtake an overdue job, and why the schedule's own
 // rule makes that so. Only proofs use this file.
 import ./account { Cause }
-import ./batches { are_grants_of, credit_for, credit_has_a_turn, grant_has_credit }
+import ./batches { are_grants_of, credit_for, credit_for_job, credit_has_a_turn, grant_has_credit }
 import ./capacity { bottleneck_sets_the_time, granted_to, unending, Capacity }
 import ./credits { Credit }
 import ./job { Job }
 import ./links { Links }
 import ./needs {
-  are_flows_of, are_limits_of, can_be_served, could_finish_in, is_for_needs, limits_carry_flows,
-  uncredited, Frontiers,
+  are_flows_of, are_limits_of, can_be_served, could_finish_in, is_for_needs, left_at,
+  limits_carry_flows, uncredited, Frontiers,
 }
 import ./schedule { has_no_overtaking, is_in_order, Turn }
 import ./state { JobNumber }
@@ -63,7 +63,8 @@ spec fn is_for_later_job(
 }
 
 // Whether each of the job's files at this warehouse has credit for all that's `left` of it, or, if
-// the job is on pace, for enough to finish as soon as the job could with every link to itself.
+// the job is on pace, they have enough together to finish as soon as it could with every link to
+// itself.
 spec fn has_enough(
   number: JobNumber,
   job: Job,
@@ -73,14 +74,15 @@ spec fn has_enough(
   batch: [Credit],
   links: Links,
 ) -> Bool {
-  every file in 0..min(job.transfers.size, left.size) {
-    given = credit_for(batch, number, file)
+  (every file in 0..min(job.transfers.size, left.size) {
     job.transfers[file].entry.warehouse != warehouse
-      or given >= left[file]
-      or (is_on_pace and every intervals in 0..unending {
-        if could_finish_in(job, left, links, intervals) { given * intervals >= left[file] }
-      })
-  }
+      or credit_for(batch, number, file) >= left[file]
+  })
+    or (is_on_pace and every intervals in 0..unending {
+      if could_finish_in(job, left, links, intervals) {
+        credit_for_job(batch, number) * intervals >= left_at(job, left, warehouse, left.size)
+      }
+    })
 }
 
 // Whether each warehouse that has credit for a later job has enough for this one.

@@ -30,14 +30,14 @@ pub fn share(limits: [Int], room: [Int], jobs: [PlainJob]) -> List<PlainJob> {
       (:behind, job.slowest(free))
     }
 
-    // Each file sends the same fraction of itself as the slowest link can send of its load.
+    // Each warehouse sends the same fraction of its load as the slowest link can.
     link = job.slowest(free)
-    if job.is_described { job.hand_out(edit free, copy free[link], job.load(link)) }
-    if job.overdue_since is not none and job.is_held_up() { job.hand_out(edit free, 1, 1) }
+    if job.is_described { job.pace(edit free, copy free[link], job.load(link)) }
+    if job.overdue_since is not none and job.is_held_up() { job.take_spare(edit free) }
   }
 
   for edit job in queue {
-    if job.is_held_up() { job.hand_out(edit free, 1, 1) }
+    if job.is_held_up() { job.take_spare(edit free) }
   }
 
   queue
@@ -55,16 +55,37 @@ fn goes_before(a: PlainJob, b: PlainJob, limits: [Int]) -> Bool {
 
 fn PlainJob.is_held_up(self) -> Bool { @delay.0 is not :bottleneck }
 
-// Gives each file bytes until it has `part / whole` of what it has left, or there's no room.
-fn PlainJob.hand_out(edit self, edit free: List<Int>, part: Int, whole: Int) {
-  for edit file in @files {
-    while file.granted < file.left and file.granted * whole < file.left * part {
-      if free[file.warehouse] == 0 or free[server] == 0 { break }
-      file.granted += 1
-      free[file.warehouse] -= 1
-      free[server] -= 1
+// Gives each warehouse bytes until it has `part / whole` of its load, or there's no room.
+fn PlainJob.pace(edit self, edit free: List<Int>, part: Int, whole: Int) {
+  for warehouse in 0..server {
+    while @granted(warehouse) * whole < @load(warehouse) * part {
+      if not @give_byte(edit free, warehouse) { break }
     }
   }
+}
+
+fn PlainJob.take_spare(edit self, edit free: List<Int>) {
+  for at in 0..@files.size {
+    while @files[at].granted < @files[at].left {
+      if not @give_byte(edit free, @files[at].warehouse) { break }
+    }
+  }
+}
+
+// The byte goes to the warehouse's first file that needs one. Returns false if there's none, or no
+// room.
+fn PlainJob.give_byte(edit self, edit free: List<Int>, warehouse: Int) -> Bool {
+  if free[warehouse] == 0 or free[server] == 0 { return false }
+  edit file =
+    @files.first_where(it => it.warehouse == warehouse and it.granted < it.left) else return false
+  file.granted += 1
+  free[warehouse] -= 1
+  free[server] -= 1
+  true
+}
+
+fn PlainJob.granted(self, warehouse: Int) -> Int {
+  @files.filter(file => file.warehouse == warehouse).sum(file => file.granted)
 }
 
 pub fn PlainJob.load(self, link: Int) -> Int {

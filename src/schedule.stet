@@ -1,16 +1,17 @@
 // Divides one interval's capacity among the jobs that are waiting.
 //
 // The jobs take turns, shortest bottleneck first. Each works out how soon it could finish on what
-// the earlier ones have left, and takes just enough for all of its files to finish then. What's
-// left after every turn goes to the jobs that were held up, in the same order. A job with an
-// undescribed file can't finish yet, so it has no pace, and is always held up.
+// the earlier ones have left, and takes just enough at each warehouse to finish then. Its files
+// there take that share one after another. What's left after every turn goes to the jobs that were
+// held up, in the same order. A job with an undescribed file can't finish yet, so it has no pace,
+// and is always held up.
 //
 // Overdue jobs go before all others, and one that's held up takes its spare capacity at once, so a
 // later job only ever gets what wouldn't have helped it.
 import ./capacity {
-  are_filled_in_order, are_loads_of, are_same_files, bottleneck_sets_the_time, bytes_over,
-  slower_link_has_less, granted_over, unending, granted_to, is_drawn_from, loads_of, total_granted,
-  Bottleneck, Capacity, Flow, Link, Load,
+  are_filled_in_order, are_loads_of, are_same_files, bottleneck_sets_the_time, bytes_from,
+  bytes_over, slower_link_has_less, granted_over, unending, granted_to, is_drawn_from, loads_of,
+  total_granted, Bottleneck, Capacity, Flow, Link, Load,
 }
 
 // What one job has yet to be given credit for. Jobs are numbered in order of arrival.
@@ -78,8 +79,8 @@ pub fn plan(limits: Capacity, available: Capacity, demands: [Demand]) -> List<Tu
     bottleneck_sets_the_time(limits, result[later].flows, result[later].alone, intervals)
   }
 
-  // **Just enough.** Unless its job is held up, a file gets no more than keeps pace with the
-  // bottleneck.
+  // **Just enough.** Unless it's held up, a job gets no more at a warehouse than keeps pace with
+  // its bottleneck.
   claim every turn in result { turn.has_no_excess() }
 
   // **One file at a time.** A file only gets credit once its job's earlier files at that warehouse
@@ -246,9 +247,7 @@ fn Turn.take_turn(
     }
   }
 
-  // If one file can't move, the pace is 0, since credit for the others wouldn't bring the job's
-  // release any nearer.
-  free.grant(edit @flows, actual)
+  free.grant_pace(edit @flows, @loads, actual)
   if @overdue_since is not none and @is_held_up() { @take_spare(edit free) }
 }
 
@@ -268,20 +267,18 @@ fn Turn.take_spare(edit self, edit free: Capacity) {
     }
   }
 
-  free.grant(edit @flows, none)
+  free.grant_all(edit @flows)
 }
 
 // ## The claims' terms
 
 // Whether more credit for one of the job's files at this warehouse could help it. That's so unless
-// the file has credit for everything, or nothing holds the job up and the file has enough to finish
-// as soon as the job could if it were alone.
+// they have credit for everything, or nothing holds the job up and together they have enough to
+// finish as soon as the job could if it were alone.
 pub spec fn Turn.wants_more_at(self, warehouse: Int) -> Bool {
-  any flow in @flows {
-    flow.warehouse == warehouse
-      and flow.granted < flow.bytes
-      and (@constraint is not :bottleneck(_) or flow.granted * @alone.intervals() < flow.bytes)
-  }
+  (any flow in @flows { flow.warehouse == warehouse and flow.granted < flow.bytes })
+    and (@constraint is not :bottleneck(_)
+      or granted_to(@flows, warehouse) * @alone.intervals() < bytes_from(@flows, warehouse))
 }
 
 // A job that's held up and isn't overdue lets later jobs have their pace first. No other does.
@@ -289,10 +286,11 @@ pub spec fn Turn.is_short_at(self, warehouse: Int) -> Bool {
   (@overdue_since is not none or @constraint is :bottleneck(_)) and @wants_more_at(warehouse)
 }
 
-// Whether the job is held up, or each file would fall behind the bottleneck if it had a byte less.
+// Whether the job is held up, or each warehouse would fall behind the bottleneck with a byte less.
 spec fn Turn.has_no_excess(self) -> Bool {
-  @constraint is not :bottleneck(_) or every flow in @flows {
-    (flow.granted - 1) * @alone.bytes < flow.bytes * @alone.capacity
+  @constraint is not :bottleneck(_) or every warehouse: Int {
+    (granted_to(@flows, warehouse) - 1) * @alone.bytes
+      < bytes_from(@flows, warehouse) * @alone.capacity
   }
 }
 
