@@ -153,6 +153,21 @@ test "a warehouse's files take their share in the order listed" {
   expect intervals.map(granted => granted[2]) == [0, 0, 0, 0, 0, 0, 1_666, 5_000, 5_000, 5_000]
 }
 
+test "the bottleneck gets all of its limit, wherever it's listed among small files" {
+  small = List<(Size, FileSize)>.filled(99, (1, 500))
+  (files, large) = each((small + [(0, 100_000)], 99), ([(Size(0), FileSize(100_000))] + small, 0))
+  intervals = history(Capacity { server: 150, uplinks: [100, 100] }, files)
+  expect intervals.map(granted => granted[large]) == List.filled(1_000, 100)
+}
+
+test "rounding two warehouses' shares costs a job no interval, in any order of files or links" {
+  var files: List<(Size, FileSize)> = [(0, 25_001), (1, 24_999), (2, 100_000)]
+  files.swap(0, each(0..3))
+  files.swap(1, each(1..3))
+  turn = each(0..3)
+  expect history(even_links, files.map(((at, bytes)) => (Size((at + turn) % 3), bytes))).size == 10
+}
+
 test "splitting a warehouse's bytes into files changes no share, and adds one credit for each" (
   sample: Sample,
 ) {
