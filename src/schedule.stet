@@ -83,6 +83,13 @@ pub fn plan(limits: Capacity, available: Capacity, demands: [Demand]) -> List<Tu
   // its bottleneck.
   claim every turn in result { turn.has_no_excess() }
 
+  // **No lost interval.** A job that isn't held up is left needing an interval less than it did.
+  // Nothing holds up a described job that goes first, if every link has all of its limit.
+  claim every turn in result { turn.loses_no_interval(limits) }
+  claim if result.first() is some(turn) and turn.is_described and available == limits {
+    turn.constraint is :bottleneck(_) or turn.alone.intervals() == unending
+  }
+
   // **One file at a time.** A file only gets credit once its job's earlier files at that warehouse
   // have credit for everything.
   claim every turn in result { are_filled_in_order(turn.flows) }
@@ -291,6 +298,15 @@ spec fn Turn.has_no_excess(self) -> Bool {
   @constraint is not :bottleneck(_) or every warehouse: Int {
     (granted_to(@flows, warehouse) - 1) * @alone.bytes
       < bytes_from(@flows, warehouse) * @alone.capacity
+  }
+}
+
+// Whether the job is held up, or every link could carry what it wasn't granted in one interval
+// fewer than the job needed.
+spec fn Turn.loses_no_interval(self, limits: Capacity) -> Bool {
+  @constraint is not :bottleneck(_) or every link: Link {
+    bytes_over(@flows, link) - granted_over(@flows, link)
+      <= (@alone.intervals() - 1) * limits.rate(link)
   }
 }
 

@@ -95,23 +95,6 @@ fn Sample.demand(self, job: Int) -> Demand {
   demand(job, ([@first] + @others).map(((warehouse, bytes)) => (Size(warehouse), FileSize(bytes))))
 }
 
-// Plans one interval after another, and returns how many it takes to finish every job.
-fn intervals_to_finish(take demands: List<Demand>) -> Int {
-  var intervals = 0
-  while not demands.is_empty() {
-    turns = plan(wide_links, wide_links, demands)
-    expect turns[0].flows.any(flow => flow.granted > 0)
-    demands = turns.filter_map(turn => {
-      flows = turn.flows.filter_map(rest_of)
-      if flows.is_empty() { none } else { Demand { job: turn.job, flows } }
-    })
-
-    intervals += 1
-  }
-
-  intervals
-}
-
 fn rest_of(flow: Flow) -> Flow? {
   if flow.granted == flow.bytes { return none }
   Flow { ..flow, bytes: flow.bytes - flow.granted, granted: 0 }
@@ -185,18 +168,34 @@ test "splitting a warehouse's bytes into files changes no share, and adds one cr
   }
 }
 
-// Rounding each file's pace up can take a byte from another link's share, in each interval.
-test "a job that's alone takes as long as its bottleneck, but for rounding" (sample: Sample) {
-  only = sample.demand(1)
-  loads = loads_of(only.flows)
-  rounding = only.flows.size - 1
-  reduced = Capacity {
-    server: wide_links.server - rounding,
-    uplinks: wide_links.uplinks.map(limit => Size(limit - rounding)),
+// The number of intervals that the slowest link needs.
+fn least_time(limits: Capacity, files: [(Size, FileSize)]) -> Int {
+  var time = files.sum(file => file.1).ceil_div(limits.server)
+  for warehouse, limit in limits.uplinks {
+    time = max(time, files.filter(file => file.0 == warehouse).sum(file => file.1).ceil_div(limit))
   }
 
-  taken = intervals_to_finish([only])
-  expect wide_links.bottleneck(loads).intervals() <= taken <= reduced.bottleneck(loads).intervals()
+  time
+}
+
+test "a job that's alone takes just as long as its bottleneck" (sample: Sample) {
+  files = sample.demand(1).flows.map(flow => (flow.warehouse, flow.bytes))
+  expect history(wide_links, files).size == least_time(wide_links, files)
+}
+
+test "so does one with many warehouses on narrow links, where every byte of rounding counts" (
+  seed: u64,
+) {
+  var rng = random.new(seed)
+  for _ in 0..10 {
+    uplinks = List.filled_by(1 + rng.below(12), _ => Size(1 + rng.below(12)))
+    limits = Capacity { server: 1 + rng.below(uplinks.sum()), uplinks }
+    files = List.filled_by(1 + rng.below(20), _ => {
+      (Size(rng.below(uplinks.size)), FileSize(1 + rng.below(1 + rng.below(60))))
+    })
+
+    expect history(limits, files).size == least_time(limits, files)
+  }
 }
 
 test "an overdue job gets the same credit whatever jobs come after it" (
