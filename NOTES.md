@@ -22,6 +22,7 @@ None.
 12. A new limit that got `OK` survives a crash.
 13. Only I can change my job's limit.
 14. Changing my job's limit loses none of its uploads, descriptions or account.
+15. My job's own files never cost it an interval beyond what its bottleneck needs.
 
 ## Other rules
 - The planner gives each file's size and checksum or books it, and sets its job's limit on waiting, which counts from submission, even if it's changed later. A repeated `SUBMIT` is compared with the first limit, and never changes the current one. A planner that gives every job a limit of 0 gets first come, first served, ahead of the others.
@@ -34,7 +35,7 @@ None.
 - Waiting files are limited only by each planner's quotas, though they all slow every interval.
 - Jobs whose bottlenecks take the same number of intervals go by the bytes that they have left, and then by arrival. Jobs that become overdue at the same moment go by arrival.
 - Of links that take a job equally long, its account names the warehouse of the earliest file, and the server's link last.
-- A warehouse's share is rounded up to a whole byte, so a tiny one can finish early.
+- A job's share at each warehouse is first rounded down to whole bytes. Then the shares are rounded up, in the order of `--links`, for as long as the server's link has room. So a tiny share can finish early, or get nothing in an interval.
 - A job that can't move on one link, because its warehouse is offline or earlier jobs fill it, gets only what no other job needs for its pace, until it's overdue. So does one with an undescribed file, which is ordered by its other files.
 - Intervals are at least their length apart, and a late one isn't made up for. The first is one interval after startup, and their numbers start again then.
 - Credit isn't taken back when an interval ends, or when a job becomes overdue or has its limit changed. So bytes can arrive later than their interval.

@@ -122,7 +122,7 @@ Some things are *only tested*, for all of the rules below: reading requests and 
 **Order and pacing** ([schedule.stet](src/schedule.stet), [needs.stet](src/needs.stet), [batches.stet](src/batches.stet))
 - Overdue jobs go first. Of the rest, none goes before one that could finish alone in fewer intervals, counting the described bytes that have no credit yet.
 - A job that isn't held up gets no more at each warehouse than keeps pace with its bottleneck, rounded up to a whole byte. At a warehouse where it gets too little to finish as soon as it could alone, no later job gets a byte.
-- It isn't proved that such a job does finish that soon. Its other files' rounding can use up the server's link, and leave its bottleneck short ([REVIEWS.md](REVIEWS.md)).
+- Each interval leaves such a job needing one interval less, whatever the order of its files. Nothing holds up a job that goes first, has every file described and is offered all of every limit. So one that's alone takes just the intervals that its bottleneck needs.
 - A file only gets credit once those before it in its job, at the same warehouse, have credit for everything.
 - A job only goes without credit that would help it if that warehouse's room, or the server's link, is used up.
 - The schedule is given just the bytes that each job has no credit for, and each file's credit adds up to what the schedule granted it.

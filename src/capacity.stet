@@ -18,6 +18,8 @@ pub data Load { link: Link, bytes: Int } where bytes >= 1
 // A link that has `bytes` to carry, at `capacity` bytes in each interval.
 pub data Bottleneck { link: Link, bytes: Int, capacity: Size } where bytes >= 1
 
+type Rounding = down | up
+
 // The number of intervals that it takes to send anything over a link with no capacity.
 pub const unending: Int = Int.max_value()
 
@@ -87,27 +89,41 @@ pub fn Bottleneck.intervals(self) -> Int {
 
 // How much of a warehouse's load has to be sent in this interval, for it to finish when the
 // bottleneck does.
-pub fn Bottleneck.pace(self, load: Int) -> Int {
+fn Bottleneck.pace(self, load: Int, rounding: Rounding) -> Int {
   require load >= 1
-
-  // **Pace.** It's enough to keep up with the bottleneck, and a byte less wouldn't be.
   claim 0 <= result <= load
-  claim result == load or result * @bytes >= load * @capacity
-  claim (result - 1) * @bytes < load * @capacity
-  claim @capacity == 0 or result * @intervals() >= load
+  claim @allows(result, load, rounding)
+  claim result == load or not @allows(result + 1, load, rounding)
 
   if @capacity >= @bytes { return load }
-  Int((i128(load) * @capacity + @bytes - 1) / @bytes)
+  Int((i128(load) * @capacity + if rounding is :up { @bytes - 1 } else { 0 }) / @bytes)
 }
 
-// Grants each warehouse enough to keep pace with `slowest`, as far as there's room.
+// Grants each warehouse enough to keep pace with `slowest`, to within a byte.
 pub fn Capacity.grant_pace(edit self, edit flows: List<Flow>, loads: [Load], slowest: Bottleneck) {
   claim @has_granted(old self, flows, old flows)
 
   // If one file can't move, credit for the others wouldn't bring the job's release any nearer.
   if slowest.capacity == 0 { return }
-  for (warehouse, bytes) in uplink_loads(loads) {
-    @grant_share(edit flows, warehouse, slowest.pace(bytes))
+
+  // The shares all fit when they're rounded down. Rounded up they may not, and one warehouse's
+  // extra byte mustn't come out of another's share.
+  uplinks = uplink_loads(loads)
+  @grant_shares(edit flows, uplinks, slowest, :down)
+  @grant_shares(edit flows, uplinks, slowest, :up)
+}
+
+fn Capacity.grant_shares(
+  edit self,
+  edit flows: List<Flow>,
+  uplinks: [(Size, Int)],
+  slowest: Bottleneck,
+  rounding: Rounding,
+) {
+  claim @has_granted(old self, flows, old flows)
+
+  for (warehouse, bytes) in uplinks {
+    @grant_share(edit flows, warehouse, slowest.pace(bytes, rounding))
   }
 }
 
@@ -189,6 +205,14 @@ pub spec fn Capacity.has_bottleneck(self, flows: [Flow], slowest: Bottleneck) ->
     and every link: Link {
       bytes_over(flows, link) * slowest.capacity <= slowest.bytes * @rate(link)
     }
+}
+
+// Whether `share` is no more of `load` than keeps pace with the bottleneck, once that's rounded.
+spec fn Bottleneck.allows(self, share: Int, load: Int, rounding: Rounding) -> Bool {
+  match rounding {
+    :down => share * @bytes <= load * @capacity
+    :up => (share - 1) * @bytes < load * @capacity
+  }
 }
 
 // Whether each load is right, and no link that the files use is left out.

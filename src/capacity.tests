@@ -27,9 +27,11 @@ test "a link with no capacity never finishes" {
   expect bottleneck_of([(0, 300), (3, 1)]) == (:uplink(3), unending)
 }
 
-test "a warehouse's pace is the fraction that the bottleneck sends, rounded up" {
+test "a warehouse's pace is the fraction that the bottleneck sends, rounded either way" {
   slowest = Bottleneck { link: :server, bytes: 250, capacity: 100 }
-  expect [250, 50, 6, 1].map(bytes => slowest.pace(bytes)) == [100, 20, 3, 1]
-  expect Bottleneck { ..slowest, capacity: 0 }.pace(50) == 0
-  expect Bottleneck { ..slowest, capacity: 999 }.pace(50) == 50
+  expect [250, 50, 6, 1].map(bytes => slowest.pace(bytes, :up)) == [100, 20, 3, 1]
+  expect [250, 50, 6, 1].map(bytes => slowest.pace(bytes, :down)) == [100, 20, 2, 0]
+  rounding = each(Rounding.all)
+  expect Bottleneck { ..slowest, capacity: 0 }.pace(50, rounding) == 0
+  expect Bottleneck { ..slowest, capacity: 999 }.pace(50, rounding) == 50
 }

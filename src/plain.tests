@@ -55,11 +55,18 @@ fn goes_before(a: PlainJob, b: PlainJob, limits: [Int]) -> Bool {
 
 fn PlainJob.is_held_up(self) -> Bool { @delay.0 is not :bottleneck }
 
-// Gives each warehouse bytes until it has `part / whole` of its load, or there's no room.
+// Gives each warehouse the whole bytes in `part / whole` of its load. Then each that's owed part of
+// a byte gets one, while there's room.
 fn PlainJob.pace(edit self, edit free: List<Int>, part: Int, whole: Int) {
   for warehouse in 0..server {
-    while @granted(warehouse) * whole < @load(warehouse) * part {
+    while (@granted(warehouse) + 1) * whole <= @load(warehouse) * part {
       if not @give_byte(edit free, warehouse) { break }
+    }
+  }
+
+  for warehouse in 0..server {
+    if @granted(warehouse) * whole < @load(warehouse) * part {
+      _ = @give_byte(edit free, warehouse)
     }
   }
 }
