@@ -1,0 +1,112 @@
+// Scenes in which a READY is empty or too large, and may be for an export that has been replaced.
+import server/scenarios { close }
+import ./clients { ask, checksum, contents, number, status }
+import ./two_planners { connect, files, ready, send, submit, with_planners }
+
+with scenarios
+
+// What leeds answers to these lines, when its export has that size.
+fn answers(lines: Str, size: Size) -> Text {
+  answered = lines.lines().map(line => match line.words().list() {
+    ["WANT", name] => ready(name, size)
+    ["CREDIT", _, name, at, count] if number(at) + number(count) <= size =>
+      "DATA {name} {at} {count}\n" + contents(name, number(at) + number(count))[number(at)..]
+    ["CREDIT", _, name, at, count] => "MISSING {name} {at} {count}\n"
+    else => panic("the server sends nothing else")
+  })
+
+  answered.join("")
+}
+
+// Leeds sends the text, and then answers everything until the server has no more to ask.
+fn serve_export(first: Str, size: Size) {
+  var lines = send("leeds", first)
+  while lines != "" { lines = send("leeds", answers(lines, size)) }
+}
+
+test "a READY for an export that has been replaced doesn't end a job that was booked since" {
+  with_planners(() => {
+    connect("leeds")
+    submit("bo", "plan", ["leeds stock upto 10000"])
+    expect send("leeds", "") == "WANT stock\n"
+    submit("ann", "plan", ["leeds stock upto 2000"])
+    (old_size, bad_copies) = each((Size(0), ""), (Size(5_000), " bad_copies 1"))
+    var text = ready("stock", old_size)
+    if each(false, true) { text.add(answers(send("leeds", ""), 1_000)) }
+    serve_export(text, 1_000)
+
+    (verified, digest) = ("leeds stock 1000/1000 verified T", "sha256 {checksum("stock", 1_000)}")
+    expect files("ann", "plan") == ["{verified} {digest}"]
+    expect files("bo", "plan") == ["{verified}{bad_copies} {digest}"]
+    for planner in ["ann", "bo"] {
+      expect ask(planner, "FETCH plan leeds stock") == "OK 1000\n{contents("stock", 1_000)}"
+    }
+  })
+}
+
+// Ann books a file, and leeds is asked for it.
+fn with_want(scene: fn()) {
+  with_planners(() => {
+    connect("leeds")
+    submit("ann", "plan", ["leeds stock upto 2000"])
+    expect send("leeds", "") == "WANT stock\n"
+    scene()
+  })
+}
+
+// Sends the text, and expects it to bring one more WANT and do nothing else.
+fn expect_doubted(text: Str) {
+  before = files("ann", "plan")
+  expect send("leeds", text) == "WANT stock\n" and send("leeds", "", 3s) == ""
+  expect status("ann", "plan") == "status waiting" and files("ann", "plan") == before
+}
+
+test "an export that's really empty or too large counts once it has been asked for again" {
+  with_want(() => {
+    (first, second) = (each(Size(0), 2_001), each(Size(0), 2_001))
+    expect_doubted(ready("stock", first).repeat(2))
+    expect files("ann", "plan") == ["leeds stock 0/?"]
+
+    expect send("leeds", ready("stock", second)) == ""
+    if second == 0 {
+      expect files("ann", "plan") == ["leeds stock 0/0 verified T sha256 {checksum("stock", 0)}"]
+      expect ask("ann", "FETCH plan leeds stock") == "OK 0"
+    } else {
+      expect status("ann", "plan") == "status failed too_large leeds stock"
+    }
+  })
+}
+
+test "any other READY counts at once, even straight after one that didn't" {
+  with_want(() => {
+    before = each("", ready("stock", 0), ready("stock", 2_001))
+    expect send("leeds", before + ready("stock", 2_000)) == "CREDIT 2 stock 0 2000\n"
+  })
+}
+
+test "a new connection or a bad copy starts the doubt afresh" {
+  with_want(() => {
+    doubtful = ready("stock", each(0, 2_001))
+    expect_doubted(doubtful)
+    if each(false, true) {
+      close("leeds")
+      connect("leeds")
+      expect send("leeds", "") == "WANT stock\n"
+    } else {
+      expect send("leeds", ready("stock", 4)).ends_with(" stock 0 4\n")
+      expect send("leeds", "MISSING stock 0 4\n") == "WANT stock\n"
+    }
+
+    expect_doubted(doubtful)
+    expect send("leeds", doubtful) == "" and status("ann", "plan") != "status waiting"
+  })
+}
+
+test "a READY that confirms one job's file is still the first for a later job's" {
+  with_want(() => {
+    expect_doubted(ready("stock", 0))
+    submit("bo", "plan", ["leeds stock upto 2000"])
+    expect send("leeds", ready("stock", 0)) == "WANT stock\n"
+    expect status("ann", "plan") == "status released" and files("bo", "plan") == ["leeds stock 0/?"]
+  })
+}
