@@ -44,6 +44,35 @@ test "a READY for an export that has been replaced doesn't end a job that was bo
   })
 }
 
+type Few = Int where 0 <= it <= 6
+
+// Each booking has a `max`, and says whether an interval passes before the next step.
+test "whatever an old READY says, each job ends as the file that's there deserves" (
+  old_size: Few,
+  size: Few,
+  bookings: [(Few, Bool); 3],
+) {
+  with_planners(() => {
+    connect("leeds")
+    var wants = ""
+    for job, (max_size, is_asked_for) in bookings {
+      submit("ann", "plan-{job}", ["leeds stock upto {max_size}"])
+      wants.add(send("leeds", "", if is_asked_for { 1100ms } else { 10ms }))
+    }
+
+    old_ready = "READY stock {old_size} {checksum("replaced", old_size)}\n"
+    serve_export(old_ready + answers(wants, size), size)
+    for job, (max_size, _) in bookings {
+      if size > max_size {
+        expect status("ann", "plan-{job}") == "status failed too_large leeds stock"
+      } else {
+        expect ask("ann", "FETCH plan-{job} leeds stock")
+          == "OK {size}\n{contents("stock", size)}".trim_end()
+      }
+    }
+  })
+}
+
 // Ann books a file, and leeds is asked for it.
 fn with_want(scene: fn()) {
   with_planners(() => {

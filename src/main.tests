@@ -23,6 +23,7 @@ data ModelFile {
   upto: Int? = none,
   is_described: Bool = true,
   was_wanted: Bool = false,  // on its warehouse's current connection
+  was_doubted: Bool = false,  // If so, `was_wanted` is whether there's been a WANT since.
   bad_copies: Int = 0,
 }
 
@@ -127,7 +128,10 @@ fn Model.connect(edit self, warehouse: Int) {
   @is_connected[warehouse] = true
   for edit job in @jobs {
     for edit file in job.files {
-      if file.warehouse == warehouse { file.was_wanted = false }
+      if file.warehouse == warehouse {
+        file.was_wanted = false
+        file.was_doubted = false
+      }
     }
   }
 }
@@ -158,7 +162,11 @@ fn Model.describe(edit self, edit rng: random.Rng, warehouse: Int, name: Str) ->
     edit file =
       job.files.first_where(it => it.warehouse == warehouse and it.name == name) else continue
     if file.is_described { continue }
-    if file.upto is some(max) and size > max {
+    is_too_large = file.upto is some(max) and size > max
+    if (size == 0 or is_too_large) and not (file.was_doubted and file.was_wanted) {
+      file.was_doubted = true
+      file.was_wanted = false
+    } else if is_too_large {
       job.status = "failed too_large {names[warehouse]} {name}"
     } else {
       file.is_described = true
