@@ -23,6 +23,7 @@ None.
 13. Only I can change my job's limit.
 14. Changing my job's limit loses none of its uploads, descriptions or account.
 15. My job's own files never cost it an interval beyond what its bottleneck needs.
+16. One `READY` alone never verifies my booked file as empty, or fails my job as `too_large`.
 
 ## Other rules
 - The planner gives each file's size and checksum or books it, and sets its job's limit on waiting, which counts from submission, even if it's changed later. A repeated `SUBMIT` is compared with the first limit, and never changes the current one. A planner that gives every job a limit of 0 gets first come, first served, ahead of the others.
@@ -45,11 +46,12 @@ None.
 - A warehouse still has to answer credit for a job that has failed or been deleted. The answer is ignored.
 - An ordinary file that doesn't match its SHA-256 is asked for again from the start, and its report line counts `bad_copies`. The third fails the job. To try a failed job again, delete it and submit it.
 - A booked file's copy is bad if it doesn't match its description, or if credit for it is answered `MISSING`. Answers to the rest of its credit are ignored, and the file is undescribed again. That goes for the third too, which fails the job as `corrupt` or `missing`.
-- An empty file is verified at submission, or when it's described if it was booked, even `upto 0`. One with any other SHA-256 than the empty file's is a `bad_request`.
+- An empty file is verified at submission, or when its description counts if it was booked, even `upto 0`. One with any other SHA-256 than the empty file's is a `bad_request`.
 - A booked file counts as its `max` against the quota until it's verified, even in a job that has failed. A file that's described as too large stays `0/?`.
 - `WANT` lines go out with an interval, ahead of its credit, and also to a warehouse on trial. Jobs share one only if they need it in the same interval, so a later job gets another. A file that's described before then gets none, and a `WANT` is never taken back.
 - Any line from a warehouse that starts with `READY` and isn't a valid one is a `bad_request`, wanted or not. What came before it still counts.
-- A `READY` counts from when the server reads it, and carries no number. So one that's still on its way when a job is submitted describes that job's file too. The job then gets that export if the warehouse still has it, and a bad copy if not.
+- A `READY` counts from when the server reads it, and carries no number. So one that's still on its way when a job is submitted describes that job's file too. The job then gets that export if the warehouse still has it, and a bad copy if not, unless README.md's rule for an empty or too large one applies.
+- That rule goes by booking, so one `READY` can count for one job and be the first for another. The first needn't follow a `WANT`. More of them before the new `WANT` is sent change nothing, and bring no other. A `WANT` counts as sent when the server begins to write it, with at most 99 others.
 - A `READY` is saved 500 jobs at a time. If a crash or the end of its connection cuts that short, the next connection is sent a `WANT` for the rest.
 - Like other causes, `not_ready` begins and ends with an interval, and not at the moment of a bad copy or a `READY`.
 - A job never expires. One that needs a warehouse that has been removed from `--links`, even just for a description, gets no credit, overdue or not, and isn't failed. It waits as `offline`.

@@ -61,7 +61,7 @@ A refusal is `ERR` and a word from [src/refusal.stet](src/refusal.stet). `ERR do
 
 A booked file's progress is `0/?` while it's undescribed, and after that its line ends with `sha256` and its checksum. Until all of a job's files are described, its others get only what no other job needs for its pace, unless it's overdue.
 
-A job's status is `waiting`, `released`, or `failed FAULT WAREHOUSE FILE`. The fault is `missing`, `corrupt`, or `too_large` if a file was described as over its `max`. The report's `delay` lines divide up its wait, longest first:
+A job's status is `waiting`, `released`, or `failed FAULT WAREHOUSE FILE`. The fault is `missing`, `corrupt`, or `too_large` if a file was described as over its `max`, even after it was asked for again. The report's `delay` lines divide up its wait, longest first:
 
 | Cause | Meaning |
 |-|-|
@@ -92,7 +92,9 @@ The server sends `WANT file` by the next interval, and again on each new connect
 **Give an export its name only once it's complete.** Write it under another name, and then rename it. The server can't tell half an export from a whole one, and would release it.
 
 - A `READY` can come before or between any answers, and gets no reply. It isn't an answer, so it neither prevents a trial nor ends one. A size or checksum that `SUBMIT` would refuse is a `bad_request`.
-- It describes the file in every waiting job where that's undescribed when the server reads the line. It changes nothing else and isn't remembered, so answer every `WANT`, even for a file that you've described before.
+- It describes the file in every waiting job where that's undescribed when the server reads the line. It isn't remembered for later jobs, so answer every `WANT`, even for a file that you've described before.
+- The server can't tell a `READY`'s age. So the first that's empty, or over a booking's `max`, leaves that file undescribed, counts no bad copy, and brings a new `WANT` by the next interval. Either kind counts only once that `WANT` has been sent. A bad copy or a new connection starts this afresh.
+- **An old `READY` can still slip through,** if it's the second of those and reaches the server after the new `WANT` was sent. That can happen if a warehouse describes a replaced export for two earlier `WANT` lines and the second is slow to arrive, or answers the new one from a description that it has kept. The job is then released with an empty file, or fails as `too_large`. So describe the file afresh for each `WANT`, and start again if it's replaced meanwhile.
 - If the file is exported again, its copy may not match, or its credit may be answered `MISSING`. That's a bad copy: it's thrown away, answers to the rest of its credit are ignored, and there's a new `WANT`. The third fails the job.
 - Each switch between `READY` lines and answers costs a wait for the server's disk. So if you have thousands, send them together.
 
@@ -171,6 +173,7 @@ That an empty file has the right SHA-256, and that `--links` lists no warehouse 
 - [main.tests](src/main.tests) runs the whole server beside a model built on that, with drawn jobs, bookings, descriptions, lost copies, changes of limit, deletions, stalls, dropped connections and trials. Every `WANT` and `CREDIT` line and status has to match, and every delay to within a millisecond.
 - [trial.tests](src/trial.tests) draws clients that never answer, and checks what they cost another warehouse's job.
 - [booking.tests](src/booking.tests) follows booked files through second exports, crashes and power failures. [test/booking.py](test/booking.py) runs the built server on 200,000 of them, and with the demo's warehouse.
+- [doubt.tests](src/doubt.tests) draws an old `READY`, the export that replaced it, and the bookings that it meets.
 - [limit.tests](src/limit.tests) raises and lowers limits during uploads, crashes and power failures. [test/limit.py](test/limit.py) changes all 1,000 in the widest queue on the built server, and kills it.
 - [pause.tests](src/pause.tests) draws a warehouse's pauses, and what it has yet to read. [slow/reader.py](slow/reader.py), which the gate doesn't run, has one read 10,000 credits slowly from the built server.
 - A planner's replies are compared with and without another planner's jobs, and with different names and contents in them.

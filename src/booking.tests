@@ -98,10 +98,13 @@ test "a description is for its own warehouse's file, in the jobs that it fits, a
     for planner in ["ann", "bo"] { expect files(planner, "plan") == ["leeds stock 0/?"] }
 
     _ = send("leeds", hello("leeds") + ready("stock", 100_000), 10ms)
+    wait(1s)
+    expect status("bo", "plan") == "status waiting"
+    _ = send("leeds", ready("stock", 100_000), 10ms)
     expect status("bo", "plan") == "status failed too_large leeds stock"
     expect files("bo", "plan") == ["leeds stock 0/?"]
     close("leeds")
-    _ = upload("leeds", 11s)
+    _ = upload("leeds", 12s)
     expect status("ann", "plan") == "status released"
 
     connect("leeds")
@@ -120,11 +123,12 @@ test "a job that's submitted while a description is being saved doesn't get it" 
     submit("ann", "plan", [leeds_stock])
     expect send("leeds", "") == "WANT stock\n"
     set_disk_fault(:slow(300ms))
-    _ = send("leeds", ready("stock", 0), 10ms)
+    _ = send("leeds", ready("stock", 4), 10ms)
     submit("bo", "plan", [leeds_stock])
     set_disk_fault(:ok)
-    expect send("leeds", "") == "WANT stock\n"
-    expect status("ann", "plan") == "status released" and files("bo", "plan") == ["leeds stock 0/?"]
+    expect send("leeds", "") == "WANT stock\nCREDIT 2 stock 0 4\n"
+    expect files("ann", "plan") == ["leeds stock 0/4 sha256 {checksum("stock", 4)}"]
+    expect files("bo", "plan") == ["leeds stock 0/?"]
   })
 }
 
@@ -158,13 +162,14 @@ test "a bad READY ends its connection, and an empty file is released with no cre
       "READY",
     )
     connect("leeds")
+    expect send("leeds", ready("sales", 0)) == "WANT stock\nWANT sales\n"
     reply = write_bytes("leeds", "{ready("sales", 0)}{line}\n", 200ms)
     expect reply.bytes() == "ERR bad_request\n" and reply.is_closed()
     expect status("ann", "plan") == "status waiting"
 
     close("leeds")
     connect("leeds")
-    expect send("leeds", "") == "WANT stock\n"
+    expect send("leeds", ready("stock", 0)) == "WANT stock\n"
     began = Clock.monotonic()
     _ = tasks.all(
       () => {
@@ -185,7 +190,7 @@ test "a READY can come between answers, and the first for a file is the one that
   with_planners(() => {
     ordinary = ["a", "b"].map(name => "leeds {description(name, 4)}")
     submit("ann", "plan", ordinary + ["leeds c upto 9", "leeds d upto 9", "leeds e upto 9"])
-    credits = exchange("leeds", hello("leeds"))
+    credits = exchange("leeds", hello("leeds") + ready("d", 0))
     text =
       ready("c", 4) + ready("c", 10) + credits[0].answer() + ready("d", 0) + credits[1].answer()
     cut = each(0, 3, 80, 170, 175, 250)

@@ -5,6 +5,7 @@
 // A warehouse whose connection ends with credit, and without having answered any, is on trial until
 // it answers. Otherwise it could take the server's link afresh with each new connection.
 import shared_state { Queue, SharedState, Table, Visitor }
+import ./inquiries { Inquiries, Want }
 import ./links { Limit }
 import ./manifest { FileSize }
 import ./names { Name }
@@ -69,9 +70,6 @@ pub spec fn Credit.is_part_of(self, grant: Credit) -> Bool {
     and @offset + @size <= grant.offset + grant.size
 }
 
-// A copy of a booked file that has yet to be described.
-pub data Want { copy_key: CopyKey, name: Str }
-
 // One connection of a warehouse.
 pub data Session { warehouse: Size, id: Int }
 
@@ -80,9 +78,8 @@ data Line {
   unsent: Frozen<Batch> = Frozen.of([]),
   owed: Queue<Credit> = Queue(),  // sent, oldest first, and with no answer saved yet
   owed_bytes: Size = 0,
-  has_answered: Bool = false,                      // whether or not the answer has been saved
-  asked: Frozen<Set<CopyKey>> = Frozen.of(Set()),  // the copies that need no other WANT
-  unsent_wants: Frozen<List<Text>> = Frozen.of([]),
+  has_answered: Bool = false,  // whether or not the answer has been saved
+  inquiries: Inquiries = Inquiries(),
 }
 
 pub type Ledger {
@@ -134,7 +131,10 @@ fn Ledger.visit_tables(edit self, edit visitor: Visitor) {
   @lines.visit_with_rows(edit visitor, Line.visit_tables)
 }
 
-fn Line.visit_tables(edit self, edit visitor: Visitor) { @owed.visit(edit visitor) }
+fn Line.visit_tables(edit self, edit visitor: Visitor) {
+  @owed.visit(edit visitor)
+  @inquiries.visit_tables(edit visitor)
+}
 
 // The credit that's waiting to be sent to a warehouse.
 pub spec fn Ledger.unsent(self, warehouse: Size) -> [Credit] {
@@ -241,27 +241,22 @@ pub fn Ledger.each_open(self, visit: fn(Credit)) {
 
 // ## Asking for descriptions
 
-// `wants` has all that the warehouse has yet to describe. This queues the names of those that its
-// session hasn't been asked for.
 pub fn Ledger.ask_for(edit self, warehouse: Size, wants: [Want]) {
-  line = @lines.get(warehouse) else return
+  if @is_connected(warehouse) { @lines.at_to_edit(warehouse).inquiries.ask_for(wants) }
+}
 
-  // Names mustn't pile up for a warehouse that has stopped reading.
-  if not line.unsent_wants.is_empty() { return }
-  var names = Set<Text>()
-  for want in wants {
-    if not line.asked.has(want.copy_key) { names.add(want.name) }
-  }
-
-  if names.is_empty() { return }
-  edit changed = @lines.at_to_edit(warehouse)
-  changed.asked = Frozen.of(Set.of(wants.map(want => want.copy_key)))
-  changed.unsent_wants = Frozen.of(names.keys())
+pub fn Ledger.has_wants(self, session: Session) -> Bool {
+  @is_current(session) and @lines.at(session.warehouse).inquiries.has_unsent()
 }
 
 pub fn Ledger.take_wants(edit self, session: Session) -> List<Text> {
   if not @is_current(session) { return [] }
-  replace(edit @lines.at_to_edit(session.warehouse).unsent_wants, Frozen.of([])).value
+  @lines.at_to_edit(session.warehouse).inquiries.take_wants()
+}
+
+pub fn Ledger.confirm(edit self, session: Session, copy_keys: [CopyKey]) -> Set<CopyKey> {
+  if not @is_current(session) { return Set() }
+  @lines.at_to_edit(session.warehouse).inquiries.confirm(copy_keys)
 }
 
 // ## Using credit
@@ -269,7 +264,7 @@ pub fn Ledger.take_wants(edit self, session: Session) -> List<Text> {
 pub fn Ledger.has_unsent(self, session: Session) -> Bool {
   if not @is_current(session) { return false }
   line = @lines.at(session.warehouse)
-  not line.unsent.is_empty() or not line.unsent_wants.is_empty()
+  not line.unsent.is_empty() or line.inquiries.has_unsent()
 }
 
 // Returns none if the session has been replaced.

@@ -1,3 +1,5 @@
+import ./inquiries { Want }
+
 fn credit(offset: FileSize, size: FileSize) -> Credit {
   Credit { interval: 1, job: 1, file: 0, bad_copies: 0, name: "a", offset, size }
 }

@@ -1,5 +1,5 @@
 // Scenes in which a READY is empty or too large, and may be for an export that has been replaced.
-import server/scenarios { close }
+import server/scenarios { close, set_disk_fault, wait }
 import ./clients { ask, checksum, contents, number, status }
 import ./two_planners { connect, files, ready, send, submit, with_planners }
 
@@ -137,5 +137,15 @@ test "a READY that confirms one job's file is still the first for a later job's"
     submit("bo", "plan", ["leeds stock upto 2000"])
     expect send("leeds", ready("stock", 0)) == "WANT stock\n"
     expect status("ann", "plan") == "status released" and files("bo", "plan") == ["leeds stock 0/?"]
+  })
+}
+
+test "a READY that was read before the second WANT doesn't count, however long it takes to save" {
+  with_want(() => {
+    set_disk_fault(:slow(1500ms))
+    expect send("leeds", ready("stock", 0).repeat(2), 2s) == "WANT stock\n"
+    set_disk_fault(:ok)
+    wait(4s)
+    expect files("ann", "plan") == ["leeds stock 0/?"]
   })
 }

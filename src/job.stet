@@ -172,13 +172,32 @@ fn Job.end_or(self, now: Time) -> Time {
   if @ended_at is some(ms) { Time { ms, late_ms: @account.late_ms } } else { now }
 }
 
-pub fn Job.take_descriptions(edit self, warehouse: Name, readies: [Ready], now: Time) {
+// The undescribed files for which the first of these READY lines is empty or too large.
+pub fn Job.files_in_doubt(self, warehouse: Name, readies: [Ready]) -> List<Size> {
+  var files = List<Size>()
+  for file, transfer in @transfers {
+    if transfer.is_described() or transfer.entry.warehouse != warehouse { continue }
+    ready = readies.first_where(it => it.name == transfer.entry.name) else continue
+    if transfer.is_settled_by(ready.description) { files.push(file) }
+  }
+
+  files
+}
+
+// A READY that's empty or too large only counts for the files that are `confirmed`.
+pub fn Job.take_descriptions(
+  edit self,
+  warehouse: Name,
+  readies: [Ready],
+  confirmed: [Size],
+  now: Time,
+) {
   claim (old self).may_become(self) and @is_described_from(old self, warehouse, readies)
 
   for ready in readies {
     invariant (old self).may_become(self) and @is_described_from(old self, warehouse, readies)
 
-    @describe(warehouse, ready, now)
+    @describe(warehouse, ready, confirmed, now)
   }
 }
 
@@ -196,12 +215,13 @@ pub spec fn Job.is_described_from(self, was: Job, warehouse: Name, readies: [Rea
 }
 
 // Does nothing unless the job is waiting for that warehouse to describe that file.
-pub fn Job.describe(edit self, warehouse: Name, ready: Ready, now: Time) {
+pub fn Job.describe(edit self, warehouse: Name, ready: Ready, confirmed: [Size], now: Time) {
   if @status is not :waiting { return }
   file = @transfers.find_where(
     it => it.entry.name == ready.name and it.entry.warehouse == warehouse
   ) else return
   if @transfers[file].is_described() { return }
+  if @transfers[file].is_settled_by(ready.description) and not confirmed.has(file) { return }
   if ready.description.size > @transfers[file].entry.max_size() {
     return @give_up(:too_large, file, now)
   }

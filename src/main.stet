@@ -29,7 +29,7 @@ claim never uses round.run except [pacer.run]
 // Only a warehouse's own connection gives a booked file a description.
 claim never uses transfer.Transfer.describe except [state.describe_jobs]
 claim never uses state.describe_jobs except [state.save_descriptions]
-claim never uses state.save_descriptions except [warehouse.receive]
+claim never uses state.save_descriptions except [warehouse.receive_readies]
 
 // Only a planner's request changes a job's limit.
 claim never uses job.Job.change_limit except [state.State.change_limit]

@@ -22,7 +22,7 @@ data ModelFile {
   received: Int = 0,
   upto: Int? = none,
   is_described: Bool = true,
-  was_wanted: Bool = false,  // on its warehouse's current connection
+  was_wanted: Bool = false,   // on its warehouse's current connection
   was_doubted: Bool = false,  // If so, `was_wanted` is whether there's been a WANT since.
   bad_copies: Int = 0,
 }

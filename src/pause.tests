@@ -1,5 +1,5 @@
 // Scenes in which a warehouse stops reading, with more lines to come than its connection can hold.
-import server/scenarios { checkpoint, close, send_sigterm, wait, write_bytes }
+import server/scenarios { checkpoint, close, send_sigterm, wait, write_bytes, write_bytes_until }
 import ./clients {
   ask, description, submission_of, exchange, hello, sign_in, status, submission, upload, with_links,
 }
@@ -94,7 +94,9 @@ test "however long a warehouse pauses, and whatever it has yet to read, it loses
       close("ann")
       wait(2s)
       wait(1m * minutes, jumps: 3)
-      reply = write_bytes("leeds", "", 1s)
+
+      // What wasn't queued while it was behind comes with the next interval.
+      reply = write_bytes_until("leeds", "", 1100ms, _ => false)
       lines = reply.bytes().utf8_lossy().lines().map(line => Text(line))
       expect not reply.is_closed() and lines.size == expected.size
       for at, line in lines { expect line.contains(expected[at]) }

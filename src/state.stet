@@ -437,11 +437,24 @@ fn State.report_missing(edit self, number: JobNumber, file: Size) {
 
 // ## Warehouses' descriptions
 
+// The copies for which the first of these READY lines is empty or too large.
+pub fn State.copies_in_doubt(self, warehouse: Name, readies: [Ready]) -> List<CopyKey> {
+  @jobs_wanting(warehouse, readies).flat_map(number => {
+    @jobs.read(number, job => {
+      job.files_in_doubt(warehouse, readies).map(file => copy_key_of(number, job, file))
+    }) else panic("the index is up to date")
+  })
+}
+
+fn copy_key_of(number: JobNumber, job: Job, file: Size) -> CopyKey {
+  (number, file, job.transfers[file].bad_copies)
+}
+
 // Gives them to the jobs that want them now, and to none that's submitted while they're being
-// saved.
-pub fn save_descriptions(warehouse: Name, readies: [Ready]) {
+// saved. One that's empty or too large only counts for the copies that are `confirmed`.
+pub fn save_descriptions(warehouse: Name, readies: [Ready], confirmed: Set<CopyKey>) {
   // **Describing.** The jobs are found once, before anything is saved, and no others are described.
-  claim before describe_jobs(numbers, describer, given) {
+  claim before describe_jobs(numbers, describer, given, _) {
     describer == warehouse
       and given == readies
       and State.jobs_wanting.calls.size == 1
@@ -450,16 +463,16 @@ pub fn save_descriptions(warehouse: Name, readies: [Ready]) {
   }
 
   numbers = database.state().jobs_wanting(warehouse, readies)
-  describe_jobs(numbers, warehouse, readies)
+  describe_jobs(numbers, warehouse, readies, confirmed)
 }
 
-fn describe_jobs(numbers: [JobNumber], warehouse: Name, readies: [Ready]) {
-  claim before State.describe(_, batch, describer, given) {
+fn describe_jobs(numbers: [JobNumber], warehouse: Name, readies: [Ready], confirmed: Set<CopyKey>) {
+  claim before State.describe(_, batch, describer, given, _) {
     describer == warehouse and given == readies and every number in batch { numbers.has(number) }
   }
 
   for batch in numbers.chunks(max_jobs_per_change) {
-    change(state => state.describe(batch, warehouse, readies))
+    change(state => state.describe(batch, warehouse, readies, confirmed))
     for number in batch { job_progressed.derive(number).wake_all() }
   }
 }
@@ -475,7 +488,13 @@ fn State.jobs_wanting(self, warehouse: Name, readies: [Ready]) -> List<JobNumber
   numbers.keys()
 }
 
-fn State.describe(edit self, numbers: [JobNumber], warehouse: Name, readies: [Ready]) {
+fn State.describe(
+  edit self,
+  numbers: [JobNumber],
+  warehouse: Name,
+  readies: [Ready],
+  confirmed: Set<CopyKey>,
+) {
   proved require numbers.size <= max_jobs_per_change
   claim @writes_few_jobs(old self) and @keeps_jobs(old self)
   claim if (old self).is_valid() { @is_valid() and @keeps_released_files(old self) }
@@ -490,7 +509,12 @@ fn State.describe(edit self, numbers: [JobNumber], warehouse: Name, readies: [Re
 
   now = @time()
   for number in numbers {
-    _ = @jobs.update(number, job => job.take_descriptions(warehouse, readies, now))
+    _ = @jobs.update(number, job => {
+      files = List
+        .filled_by(job.transfers.size, file => Size(file))
+        .filter(file => confirmed.has(copy_key_of(number, job, file)))
+      job.take_descriptions(warehouse, readies, files, now)
+    })
   }
 
   prove @writes_only(numbers, old self)

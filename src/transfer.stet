@@ -51,6 +51,11 @@ pub fn Transfer.description(self) -> Description? { description_of(@entry, @desc
 
 pub fn Transfer.is_described(self) -> Bool { @description() is not none }
 
+// Whether a description would verify the file or fail its job, with no byte sent to check it by.
+pub fn Transfer.is_settled_by(self, description: Description) -> Bool {
+  description.size == 0 or description.size > @entry.max_size()
+}
+
 // How much of the file can be asked for, which is nothing until it's described.
 pub fn Transfer.known_size(self) -> FileSize { @description()?.size else 0 }
 

@@ -1,5 +1,6 @@
 // Asks warehouses to describe the files that waiting jobs have booked.
-import ./credits { Ledger, Want }
+import ./credits { Ledger }
+import ./inquiries { Want }
 import ./job { Job }
 import ./links { Links }
 import ./state { JobNumber }

@@ -10,7 +10,7 @@ import ./manifest { Ready }
 import ./names { Name }
 import ./protocol { max_line_size }
 import ./refusal { Refusal }
-import ./state { max_jobs_per_change }
+import ./state { database, max_jobs_per_change }
 
 // Answers that arrive close together are saved in one change, and share its wait for the disk.
 const batch_wait = 5ms
@@ -71,8 +71,9 @@ fn send_credits(socket: net.ConnId, session: Session) {
   }
 
   while credit_issued.wait_until(forever, () => has_unsent(session)) {
+    names = take_wants(session)
     batch = take_batch(session) else return
-    lines = protocol.want_lines(take_wants(session)) + protocol.credit_lines(batch)
+    lines = protocol.want_lines(names) + protocol.credit_lines(batch)
     if Net.write(socket, lines) is not :sent { return }
   }
 }
@@ -81,9 +82,12 @@ fn take_wants(session: Session) -> List<Text> {
   shared_state.change(Credits, (ledger, _) => ledger.take_wants(session))
 }
 
+// Credit stays behind any WANT lines that have yet to be taken.
 fn take_batch(session: Session) -> Batch? {
-  claim any Ledger.take_unsent(_, taker) returned batch { taker == session and batch == result }
+  claim (result?.size == 0 and Ledger.take_unsent never called)
+    or any Ledger.take_unsent(_, taker) returned batch { taker == session and batch == result }
 
+  if shared_state.read(Credits, ledger => ledger.has_wants(session)) { return Batch() }
   shared_state.change(Credits, (ledger, _) => ledger.take_unsent(session))
 }
 
@@ -97,11 +101,18 @@ fn receive(edit connection: listener.Connection, session: Session, warehouse: Na
     connection.mark_idle()
     line = connection.read_line(max_line_size)
     if protocol.begins_ready(line) {
-      state.save_descriptions(warehouse, read_readies(edit connection, line))
+      receive_readies(session, warehouse, read_readies(edit connection, line))
     } else {
       receive_answers(edit connection, session, line)
     }
   }
+}
+
+// Whether they count is decided now, since a WANT may be sent while they're being saved.
+fn receive_readies(session: Session, warehouse: Name, readies: [Ready]) {
+  in_doubt = database.state().copies_in_doubt(warehouse, readies)
+  confirmed = shared_state.change(Credits, (ledger, _) => ledger.confirm(session, in_doubt))
+  state.save_descriptions(warehouse, readies, confirmed)
 }
 
 // Adds the valid READY lines that have already arrived behind the first. It never waits, since a

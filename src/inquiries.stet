@@ -1,0 +1,86 @@
+// What one connection of a warehouse has been asked to describe.
+//
+// A READY may be for an export that has since been replaced. That usually shows as a bad copy, but
+// one that's empty or too large would end the matter with no byte sent. So the first of those is
+// doubted, and another only counts once a new WANT has been sent.
+import shared_state { Queue, Table, Visitor }
+import ./state { CopyKey }
+
+// A WANT counts as sent once it's taken, so few are taken for each write.
+const max_wants_taken = 100
+
+// A copy of a booked file that has yet to be described.
+pub data Want { copy_key: CopyKey, name: Str }
+
+// `want_number` is none while the copy needs a WANT. A connection's are numbered from 1.
+data Inquiry { want_number: Int? = none, is_doubted: Bool = false }
+
+pub type Inquiries {
+  copies: Table<CopyKey, Inquiry> = Table(),
+  unsent: Queue<Text> = Queue(),
+  wants_sent: Int = 0,
+}
+
+pub fn Inquiries.new() -> Inquiries { Inquiries {} }
+
+pub fn Inquiries.visit_tables(edit self, edit visitor: Visitor) {
+  @copies.visit(edit visitor)
+  @unsent.visit(edit visitor)
+}
+
+// `wants` has all that the warehouse has yet to describe. This queues the names of those that need
+// a WANT.
+pub fn Inquiries.ask_for(edit self, wants: [Want]) {
+  if @copies.size() > 2 * wants.size {
+    wanted = Set.of(wants.map(want => want.copy_key))
+    @copies.retain((copy_key, _) => wanted.has(copy_key))
+  }
+
+  // Names mustn't pile up for a warehouse that has stopped reading.
+  if @has_unsent() { return }
+  var numbers = Map<Text, Int>()
+  for want in wants {
+    if @copies.get(want.copy_key)?.want_number is not none { continue }
+    number = numbers.get_or_insert(want.name, @wants_sent + numbers.size + 1)
+    @copies.get_or_insert(want.copy_key, Inquiry {}).want_number = number
+  }
+
+  for name, _ in numbers { @unsent.push_back(name) }
+}
+
+pub fn Inquiries.has_unsent(self) -> Bool { not @unsent.is_empty() }
+
+// Returns the next few names to send.
+pub fn Inquiries.take_wants(edit self) -> List<Text> {
+  var names = List<Text>()
+  while names.size < max_wants_taken { names.push(@unsent.pop_front() else break) }
+
+  @wants_sent += names.size
+  names
+}
+
+// Notes a READY that's empty or too large for each of these copies. Returns those for which it
+// counts.
+pub fn Inquiries.confirm(edit self, copy_keys: [CopyKey]) -> Set<CopyKey> {
+  var confirmed = Set<CopyKey>()
+  for copy_key in copy_keys {
+    if @is_asked_again(copy_key) {
+      confirmed.add(copy_key)
+    } else if not @is_doubted(copy_key) {
+      @copies.put(copy_key, Inquiry { is_doubted: true })
+    }
+  }
+
+  confirmed
+}
+
+fn Inquiries.is_doubted(self, copy_key: CopyKey) -> Bool {
+  @copies.get(copy_key)?.is_doubted == true
+}
+
+// Whether the copy has been doubted, and a WANT for it has been sent since.
+fn Inquiries.is_asked_again(self, copy_key: CopyKey) -> Bool {
+  @is_doubted(copy_key)
+    and @copies.get(copy_key)?.want_number is some(number)
+    and number <= @wants_sent
+}

@@ -1,0 +1,23 @@
+fn wants_for(count: Size) -> List<Want> {
+  List.filled_by(count, job => Want { copy_key: (job, 0, 0), name: names[job] })
+}
+
+const names: List<Text> = List.filled_by(150, i => "file-{i}")
+
+test "a second WANT that's still waiting behind others doesn't let a READY count" {
+  var inquiries = Inquiries()
+  ends: List<CopyKey> = [(0, 0, 0), (149, 0, 0)]
+  expect inquiries.confirm(ends).is_empty() and inquiries.confirm(ends).is_empty()
+  inquiries.ask_for(wants_for(150))
+  expect inquiries.confirm(ends).is_empty()
+  expect inquiries.take_wants() == names[..100] and inquiries.confirm(ends).keys() == ends[..1]
+  expect inquiries.take_wants() == names[100..] and inquiries.confirm(ends).keys() == ends
+}
+
+test "copies that are no longer wanted are forgotten, and the rest aren't asked for again" {
+  var inquiries = Inquiries()
+  inquiries.ask_for(wants_for(100))
+  _ = inquiries.take_wants()
+  inquiries.ask_for(wants_for(2))
+  expect inquiries.copies.size() == 2 and not inquiries.has_unsent()
+}
