@@ -15,16 +15,17 @@ def token(name):
 
 
 @contextlib.contextmanager
-def server(data, server_limit, limits):
+def server(data, server_limit, limits, planners=("ann", "bo"), memory=None, log=None):
     warehouses = [{"name": name, "limit": limit} for name, limit in limits.items()]
     with open("links.json", "w") as file:
         json.dump({"interval_ms": 100, "server_limit": server_limit, "warehouses": warehouses}, file)
     process = subprocess.Popen(
         [os.environ["PROGRAM"], "--listen", f"127.0.0.1:{PORT}", "--links", "links.json",
          "--quota", str(200 << 40)],
-        env={**os.environ, "DATA": data, "PLANNERS": f"ann:{token('ann')},bo:{token('bo')}",
+        env={**os.environ, "DATA": data, **({"STET_MEMORY": memory} if memory else {}),
+             "PLANNERS": ",".join(f"{name}:{token(name)}" for name in planners),
              "WAREHOUSES": ",".join(f"{name}:{token(name)}" for name in limits)},
-        stdout=subprocess.PIPE)
+        stdout=subprocess.PIPE, stderr=log)
     try:
         assert process.stdout.readline().startswith(b"listening")
         yield process
