@@ -51,4 +51,53 @@ def a_full_server_carries_on():
                 planner.wait_for_release(job)
 
 
+def fill_and_drain(megabytes, file_count, name_size, warehouse_count, is_booked):
+    """Submits such jobs until one is refused, and again once they're released. Returns how many fit."""
+    data = f"{megabytes}-{file_count}-{name_size}-{warehouse_count}-{is_booked}"
+    limits = {f"{i:w>{name_size}}": 1 << 30 for i in range(warehouse_count)}
+    files, accepted = {}, []
+
+    def fill():
+        planners = {name: Client(name) for name in PLANNERS}
+        for number in range(len(accepted), 1_000 * len(PLANNERS)):
+            entries = []
+            for i in range(number * file_count, (number + 1) * file_count):
+                warehouse, name = list(limits)[i % warehouse_count], f"{i:x>{name_size}}"
+                files[name] = random.randbytes(1_000)
+                entries.append((warehouse, name, "upto", 1_000) if is_booked else entry(warehouse, name, files[name]))
+            planner, job = PLANNERS[number % len(PLANNERS)], f"{number:j>{name_size}}"
+            reply = planners[planner].submit(job, entries)
+            if reply == "ERR server_full":
+                return
+            assert reply == "OK", (data, number, reply)
+            accepted.append((planner, job))
+
+    def drain():
+        planners = {name: Client(name) for name in PLANNERS}
+        for planner, job in accepted:
+            planners[planner].wait_for_release(job)
+
+    with server(data, 1 << 30, limits, PLANNERS, f"{megabytes}M") as process:
+        fill()
+        process.kill()
+        process.wait()
+
+    with server(data, 1 << 30, limits, PLANNERS, f"{megabytes}M"):
+        Warehouses(limits, files)
+        drain()
+        fill()
+        drain()
+    return len(accepted)
+
+
+def whatever_is_accepted_is_released():
+    assert fill_and_drain(256, 100, 20, 1, False) == fill_and_drain(256, 100, 128, 1, True) >= 200
+    assert fill_and_drain(64, 1, 128, 1, True) > 0
+    draw = random.Random(0)
+    for _ in range(4):
+        shape = draw.randint(64, 128), draw.randint(2, 100), draw.randint(8, 128), draw.randint(1, 20)
+        assert fill_and_drain(*shape, draw.random() < 0.5) > 0
+
+
 a_full_server_carries_on()
+whatever_is_accepted_is_released()
