@@ -1,7 +1,7 @@
 # Notes
 
 ## Open questions
-None.
+- **Should a warehouse's unanswered credits be limited in number, as well as in bytes?** One that reads its lines and never answers can be owed four intervals' worth of its limit, and each credit stays in memory. If a slow job needs only a few bytes there in each interval, that can be millions of credits after some hours, which rule 17 doesn't allow for. A limit on their number would be a new reason to refuse a warehouse credit, so there's none yet.
 
 ## Rules that must always hold
 1. My warehouse is never given more credit in an interval than its limit, and all warehouses together are never given more than the server's.
@@ -14,7 +14,7 @@ None.
 4. Until then, the job with the shortest bottleneck goes first, its files at each warehouse together get just enough to finish alongside, and what's spare goes to later jobs.
 5. My job's account explains all the time that it waited, and doesn't blame a link for the server's own delays.
 6. What the server has accepted survives a crash, and nobody else can read, fill or delete my job.
-7. However many jobs are waiting, the server can save their progress and start again.
+7. However many jobs it has accepted, the server can save their progress and start again.
 8. However often it reconnects, a warehouse that never answers gets at most four intervals' worth of credit while the server runs, and then one byte for each connection.
 9. A file that I booked is released only with the size and SHA-256 that its own warehouse described after I submitted the job.
 10. Whatever a warehouse describes, no file exceeds its booking's `max`, and no planner its quota.
@@ -24,6 +24,7 @@ None.
 14. Changing my job's limit loses none of its uploads, descriptions or account.
 15. My job's own files never cost it an interval beyond what its bottleneck needs.
 16. One `READY` alone never verifies my booked file as empty, or fails my job as `too_large`.
+17. With the memory that it had when it accepted them, the server can schedule all of its jobs, also after a restart.
 
 ## Other rules
 - The planner gives each file's size and checksum or books it, and sets its job's limit on waiting, which counts from submission, even if it's changed later. A repeated `SUBMIT` is compared with the first limit, and never changes the current one. A planner that gives every job a limit of 0 gets first come, first served, ahead of the others.
@@ -33,7 +34,7 @@ None.
 - A repeated `LIMIT` gets `not_waiting` if the job has ended meanwhile, even though the first was saved.
 - The stated limits are trusted, and uplinks aren't measured.
 - Every planner may read every file that a warehouse serves.
-- Waiting files are limited only by each planner's quotas, though they all slow every interval.
+- Waiting files all slow every interval. No part of the server's memory is kept for any one planner, so one can fill it, and the others get `server_full` until it deletes some jobs.
 - Jobs whose bottlenecks take the same number of intervals go by the bytes that they have left, and then by arrival. Jobs that become overdue at the same moment go by arrival.
 - Of links that take a job equally long, its account names the warehouse of the earliest file, and the server's link last.
 - A job's share at each warehouse is first rounded down to whole bytes. Then the shares are rounded up, in the order of `--links`, for as long as the server's link has room. So a tiny share can finish early, or get nothing in an interval.
@@ -58,6 +59,6 @@ None.
 - Time that the server is down counts toward a job's limit. Setting the machine's clock back doesn't undo any waiting, though up to an interval of it goes uncounted. Setting it forward counts as waiting.
 - `server_down` lasts from a run's last saved change until the next run's first interval. If jobs are waiting and the disk is full at startup, intervals don't begin until there's room.
 - An interval may run over by a tenth. Time beyond that is `server_late` for every waiting job, except one that's still `starting` or in `server_down`.
-- A waiting job's times in `STATUS` are as of the last saved change. That's at most an interval ago, unless the server is late. An account never names another job, and no reply depends on another planner's job names, file names or contents. Its times do show when others were using the server.
+- A waiting job's times in `STATUS` are as of the last saved change. That's at most an interval ago, unless the server is late. An account never names another job, and no reply depends on another planner's job names, file names or contents. Its times do show when others were using the server, and `server_full` shows how many jobs and files they hold.
 - A planner is disconnected after a minute without a request, unless it's in `WAIT`. Closing its sending side ends a `WAIT`. A warehouse may be silent for a minute in the middle of an answer.
 - If a job is deleted or the disk fails during a `FETCH`, the connection may end before `size` bytes have been sent.

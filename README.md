@@ -32,6 +32,8 @@ That starts a server and three warehouses, submits two jobs that compete for one
 - Those limits are trusted, and uplinks aren't measured. A limit that's set too high can delay even an overdue job, whose bytes then wait behind others'. The sign of it is much `awaiting W` in jobs' accounts.
 - `DATA` is the folder for jobs and files, `data` by default. After a crash, uploads resume from what was saved. If the disk damages a file, its `FETCH` ends early, and the log says what to restore.
 - `--quota` is the most bytes that one planner's jobs may hold, 100 GiB by default. A planner can have 1,000 jobs, each of up to 100 files of up to 1 TiB. A job counts until it's deleted. A booked file counts as its `max` until it's verified, and then as its size.
+- **The server holds one job or file for each 12 KiB of its memory limit.** That's `STET_MEMORY`, as in `STET_MEMORY=256M`, or else the container's or the machine's memory. A job of 100 files counts as 101, so 256M holds 216 of them, and 4G holds 3,460. All planners' jobs count until they're deleted, even once they're released or have failed. A new job that doesn't fit gets `ERR server_full`, unless it's refused for another reason, and nothing is saved.
+- Saved data that doesn't fit still opens, with a warning in the log. But far too much of it may get no credit until some is deleted, and its rows have to fit in memory, at up to 1 KB for each file. Give the server at least 64M, and 2.5 MB for each warehouse that uploads at once.
 - Data from before bookings or `LIMIT` is upgraded as it's read. Going back to such a build takes a backup.
 
 On a four-core test machine, it saved 4 GB at about 100 MB/s, in 125 MB of memory.
@@ -161,10 +163,12 @@ Some things are *only tested*, for all of the rules below: reading requests and 
 - *Only tested:* putting that cause in the account at the right moment, telling `offline` from `awaiting`, the cause for a job that needs no more credit, has lost a warehouse, has an undescribed file or is held up by a trial, `server_down`, the moment from which the server is late, and giving an account the right reading of the clock.
 
 **Privacy** ([privacy.stet](src/privacy.stet), [planner.stet](src/planner.stet))
-- At any one time, adding, changing or removing another planner's job makes no difference to a planner's reports, its list, which file it fetches, or whether its `SUBMIT`, `LIMIT` or `DELETE` is refused, apart from `over_quota`.
+- At any one time, adding, changing or removing another planner's job makes no difference to a planner's reports, its list, which file it fetches, or whether its `SUBMIT`, `LIMIT` or `DELETE` is refused, apart from `over_quota` and `server_full`.
 - A planner's requests look jobs up under its own name, and its `SUBMIT`, `LIMIT` and `DELETE` leave everyone else's jobs as they are.
 - Over time, jobs do compete, so a report's progress and times show how busy the links were.
-- *Only tested:* sign-in, that quotas count only a planner's own jobs, and that `STATUS` and `WAIT` report on the job that they looked up.
+- *Only tested:* sign-in, that quotas count only a planner's own jobs, that `server_full` counts only jobs and files, and that `STATUS` and `WAIT` report on the job that they looked up.
+
+**Memory** is *only tested*. The 12 KiB comes from measuring the built server, with the longest names and up to 100 warehouses.
 
 That an empty file has the right SHA-256, and that `--links` lists no warehouse twice, are checked at run time.
 
@@ -175,6 +179,7 @@ That an empty file has the right SHA-256, and that `--links` lists no warehouse 
 - [booking.tests](src/booking.tests) follows booked files through second exports, crashes and power failures. [test/booking.py](test/booking.py) runs the built server on 200,000 of them, and with the demo's warehouse.
 - [doubt.tests](src/doubt.tests) draws an old `READY`, the export that replaced it, and the bookings that it meets.
 - [limit.tests](src/limit.tests) raises and lowers limits during uploads, crashes and power failures. [test/limit.py](test/limit.py) changes all 1,000 in the widest queue on the built server, and kills it.
+- [test/memory.py](test/memory.py) fills the built server under several memory limits, with jobs of drawn shapes, kills it, and expects every accepted job to be released.
 - [pause.tests](src/pause.tests) draws a warehouse's pauses, and what it has yet to read. [slow/reader.py](slow/reader.py), which the gate doesn't run, has one read 10,000 credits slowly from the built server.
 - A planner's replies are compared with and without another planner's jobs, and with different names and contents in them.
 - Other scenes add bad copies, crashes (including at each sync of a restart), power failures, disk faults, a damaged file, pauses and changes to the clock. [test/load.py](test/load.py) runs the built server on large files, the widest queues and a warehouse that keeps crashing.

@@ -94,6 +94,9 @@ fn Job.has_terms_of(self, other: Job) -> Bool {
 // What the job counts as against its planner's quota.
 pub fn Job.reserved_size(self) -> Size { @transfers.sum(transfer => transfer.reserved_size()) }
 
+// What the job counts as against the server's memory, whatever its status.
+pub fn Job.slots(self) -> Size { 1 + @transfers.size }
+
 pub fn Job.is_described(self) -> Bool { @transfers.all(transfer => transfer.is_described()) }
 
 pub fn Job.submitted_at(self) -> Size { @account.opened_at }

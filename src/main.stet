@@ -46,7 +46,18 @@ data Options {
 
 Options is cli.Cli { listen as "--listen", links as "--links" }
 
+// The server still starts, so that planners can fetch and delete their jobs.
+fn warn_if_overfull(setup: Setup) {
+  taken = database.state().slots_taken()
+  if taken <= setup.max_slots { return }
+  Log.line(
+    "warning: the saved jobs and files number {taken}, but the memory limit only fits {setup.max_slots}. New jobs get server_full, and these may get no credit. Delete some, or raise STET_MEMORY"
+  )
+}
+
 fn serve(address: net.Address, setup: Setup) {
+  warn_if_overfull(setup)
+
   // The server still starts on a full disk, so that planners can fetch and delete their jobs.
   outage = database.state().outage()
   var is_charged = true

@@ -14,7 +14,7 @@ pub fn serve(edit connection: listener.Connection, setup: Setup, planner: Str) {
   // **Privacy.** Every request is about the jobs of the planner that signed in.
   claim before State.find(_, key) { key.0 == planner }
   claim before State.released_file(_, key, _, _) { key.0 == planner }
-  claim before State.submit(_, key, _, _) { key.0 == planner }
+  claim before State.submit(_, key, _, _, _) { key.0 == planner }
   claim before State.change_limit(_, key, _) { key.0 == planner }
   claim before State.delete(_, key) { key.0 == planner }
   claim before State.numbers_of(_, owner) { owner == planner }
@@ -74,7 +74,7 @@ fn submit(setup: Setup, key: JobKey, manifest: Manifest) {
     fail Refusal.unknown_warehouse
   }
 
-  state.change(saved => saved.submit(key, manifest, setup.quota))
+  state.change(saved => saved.submit(key, manifest, setup.quota, setup.max_slots))
 }
 
 fn describe(number: JobNumber) -> Text {

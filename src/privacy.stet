@@ -61,26 +61,34 @@ pub fn fetch_is_private(
   before == outcome(() => state.released_file(key, warehouse, file))
 }
 
-// This leaves out `over_quota`, since a proof can't follow the store's totals. It's only tested.
+// This leaves out `over_quota`, since a proof can't follow the store's totals. It's only tested. It
+// also leaves out `server_full`, which counts everyone's jobs.
 pub fn submit_is_private(
   edit state: State,
   key: JobKey,
   manifest: Manifest,
   quota: Size,
+  max_slots: Size,
   number: JobNumber,
   other: Job?,
 ) -> Bool fails nothing {
   claim result
 
-  before = reply_to_submit(copy state, key, manifest, quota)
+  before = reply_to_submit(copy state, key, manifest, quota, max_slots)
   state.change_other_job(key.0, number, other)
-  before == reply_to_submit(copy state, key, manifest, quota)
+  before == reply_to_submit(copy state, key, manifest, quota, max_slots)
 }
 
-fn reply_to_submit(take state: State, key: JobKey, manifest: Manifest, quota: Size) -> Refusal? {
+fn reply_to_submit(
+  take state: State,
+  key: JobKey,
+  manifest: Manifest,
+  quota: Size,
+  max_slots: Size,
+) -> Refusal? {
   // allow(lost-edit): only the reply is wanted
-  state.submit(key, manifest, quota) catch refusal {
-    return if refusal is :over_quota { none } else { refusal }
+  state.submit(key, manifest, quota, max_slots) catch refusal {
+    return if refusal is :over_quota | :server_full { none } else { refusal }
   }
 
   none

@@ -8,6 +8,7 @@ pub type Refusal =
   | repeated_file
   | exists  // The planner has a different job of that name.
   | over_quota
+  | server_full  // The server hasn't the memory to schedule another job of that many files.
   | not_waiting  // The job has been released, or has failed.
   | not_released
   | unknown_file

@@ -1,10 +1,17 @@
-// What the operator decides at startup: the links, who may sign in, and how much a planner may
-// store.
+// What the operator decides at startup: the links, who may sign in, and how much a planner and
+// the server may hold.
 import settings
 import server/config
 import ./links { Links }
+import ./memory
 
-pub data Setup { links: Links, planners: config.Tokens, warehouses: config.Tokens, quota: Size }
+pub data Setup {
+  links: Links,
+  planners: config.Tokens,
+  warehouses: config.Tokens,
+  quota: Size,
+  max_slots: Size,
+}
 
 pub fn load(links_file: Path, quota: Size) -> Setup {
   links = settings.json_file<Links>(links_file)
@@ -18,5 +25,5 @@ pub fn load(links_file: Path, quota: Size) -> Setup {
     fail config.invalid("WAREHOUSES", "it has to name the same warehouses as --links")
   }
 
-  Setup { links, planners, warehouses, quota }
+  Setup { links, planners, warehouses, quota, max_slots: memory.max_slots() }
 }

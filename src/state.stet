@@ -46,6 +46,7 @@ data Discard {}
 data JobIndexes {
   key: store.Index<JobKey>,
   planner: store.Index<Text>,
+  slots: store.Index<Bool>,  // Every job is under `true`, so that there's one total.
   is_waiting: store.Index<Bool>,
   wanted: store.Index<(Name, Name)>,  // the warehouse and name of each undescribed file
 }
@@ -65,6 +66,7 @@ JobIndexes is store.Indexes<JobNumber, Job> {
 
     @key.add_unique((job.planner, job.name))
     @planner.add_amount(job.planner, job.reserved_size())
+    @slots.add_amount(true, job.slots())
     if job.status is not :waiting { return }
     @is_waiting.add(true)
     for transfer in job.transfers {
@@ -213,7 +215,7 @@ pub fn State.find(self, key: JobKey) -> (JobNumber, Job) {
 pub fn State.job(self, number: JobNumber) -> Job { @jobs.get(number) else fail Refusal.unknown_job }
 
 // Submitting the same job again changes nothing, so it's safe to retry.
-pub fn State.submit(edit self, key: JobKey, manifest: Manifest, quota: Size) {
+pub fn State.submit(edit self, key: JobKey, manifest: Manifest, quota: Size, max_slots: Size) {
   // A job that's accepted is stored with the files and the limit that were given.
   claim if succeeds {
     any number: JobNumber {
@@ -239,10 +241,13 @@ pub fn State.submit(edit self, key: JobKey, manifest: Manifest, quota: Size) {
     fail Refusal.over_quota
   }
 
+  if @slots_taken() + job.slots() > max_slots { fail Refusal.server_full }
   @jobs_submitted += 1
   @jobs.insert(@jobs_submitted, job)
   prove @writes_only([@jobs_submitted], old self)
 }
+
+pub fn State.slots_taken(self) -> Size { @jobs.sum_by(it => it.slots, true) }
 
 // In order of arrival.
 pub fn State.map_jobs_of<T: Owned>(self, planner: Str, f: fn(Job) -> T) -> List<T> {

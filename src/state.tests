@@ -5,6 +5,8 @@ import system { FakeDisk }
 import server/saved_state_disk
 import ./manifest { Description, Entry }
 
+const no_limit: Size = 1 << 40
+
 fn manifest_of(contents: Str) -> Manifest {
   description = Description { size: contents.size, digest: sha256.sha256(contents) }
   entry = Entry { warehouse: "leeds", name: "a", terms: :ordinary(description) }
@@ -29,17 +31,17 @@ test "the clock loses no time when it's moved more than once in a millisecond" {
 test "one planner's full quota of jobs doesn't stop a retry, or another planner" {
   var state = State {}
   for i in 0..1_000 {
-    state.submit(("ann", "job-{i}"), manifest_of("pears"), 1 << 20)
+    state.submit(("ann", "job-{i}"), manifest_of("pears"), 1 << 20, no_limit)
   }
 
-  expect state.submit(("ann", "extra"), manifest_of("pears"), 1 << 20) fails :over_quota
-  state.submit(("ann", "job-7"), manifest_of("pears"), 1 << 20)
-  state.submit(("anna", "extra"), manifest_of("pears"), 1 << 20)
+  expect state.submit(("ann", "extra"), manifest_of("pears"), 1 << 20, no_limit) fails :over_quota
+  state.submit(("ann", "job-7"), manifest_of("pears"), 1 << 20, no_limit)
+  state.submit(("anna", "extra"), manifest_of("pears"), 1 << 20, no_limit)
 }
 
 test "only the part of an answer that carries on from what's received is kept" {
   var state = State {}
-  state.submit(("ann", "monday"), manifest_of("pears"), 1 << 20)
+  state.submit(("ann", "monday"), manifest_of("pears"), 1 << 20, no_limit)
   for (offset, bytes) in [(0, "pe"), (3, "XX"), (0, "XX"), (1, "Xar"), (4, "s"), (0, "XXXXX")] {
     state.receive(1, 0, offset, bytes)
   }
@@ -51,19 +53,68 @@ test "only the part of an answer that carries on from what's received is kept" {
 
 test "a planner's jobs count against its quota of bytes until they're deleted" {
   var state = State {}
-  for name in ["one", "two"] { state.submit(("ann", Name(name)), manifest_of("pears"), 10) }
+  for name in ["one", "two"] {
+    state.submit(("ann", Name(name)), manifest_of("pears"), 10, no_limit)
+  }
 
-  expect state.submit(("ann", "three"), manifest_of("x"), 10) fails :over_quota
-  state.submit(("bo", "three"), manifest_of("x"), 10)
+  expect state.submit(("ann", "three"), manifest_of("x"), 10, no_limit) fails :over_quota
+  state.submit(("bo", "three"), manifest_of("x"), 10, no_limit)
   state.delete(("ann", "one"))
-  state.submit(("ann", "three"), manifest_of("x"), 10)
+  state.submit(("ann", "three"), manifest_of("x"), 10, no_limit)
+}
+
+test "other refusals come before server_full, and a job can still be repeated" {
+  var state = State {}
+  state.submit(("ann", "one"), manifest_of("pears"), 9, 2)
+  max_slots = each(2, 0)
+  state.submit(("ann", "one"), manifest_of("pears"), 9, max_slots)
+  expect state.submit(("ann", "one"), manifest_of("figs"), 9, max_slots) fails :exists
+  expect state.submit(("ann", "two"), manifest_of("pears"), 9, max_slots) fails :over_quota
+  twice = Manifest {
+    wait_limit_ms: 0,
+    entries: manifest_of("x").entries + manifest_of("x").entries,
+  }
+
+  expect state.submit(("ann", "two"), twice, 9, max_slots) fails :repeated_file
+  expect state.submit(("ann", "two"), manifest_of("figs"), 9, max_slots) fails :server_full
+}
+
+test "a job fits just if everyone's jobs and files do, whatever their names, contents and status" (
+  seed: u64,
+) {
+  var rng = random.new(seed), state = State {}, held = Map<JobKey, Int>()
+  for step in 0..40 {
+    if rng.below(4) == 0 and rng.choice(held.keys()) is some(key) {
+      state.delete(key)
+      _ = held.swap_remove(key)
+      continue
+    }
+
+    terms = [manifest_of("").entries[0].terms, manifest_of("pears").entries[0].terms, :booked(9)]
+    entries = List.filled_by(1 + rng.below(4), file => Entry {
+      warehouse: "leeds",
+      name: Name(file.zero_pad(1 + rng.below(128))),
+      terms: terms[rng.below(3)],
+    })
+
+    key = (Text(["ann", "bo"][rng.below(2)]), Name(step.zero_pad(1 + rng.below(128))))
+    submitted = Manifest { wait_limit_ms: 0, entries }
+    if held.size + 1 + held.values().sum() + entries.size <= 20 {
+      state.submit(key, submitted, 1 << 20, 20)
+      held[key] = entries.size
+    } else {
+      expect state.submit(key, submitted, 1 << 20, 20) fails :server_full
+    }
+
+    expect state.jobs.size() == held.size
+  }
 }
 
 test "sweeping removes bad copies and deleted jobs' files, and nothing else" {
   var state = State {}
   contents = "0123456789".repeat(5)
   for name in ["kept", "deleted"] {
-    state.submit(("ann", Name(name)), manifest_of(contents), 100)
+    state.submit(("ann", Name(name)), manifest_of(contents), 100, no_limit)
   }
 
   for (job, sent) in [(1, "X".repeat(50)), (1, contents), (2, contents)] {
@@ -92,7 +143,7 @@ fn answer_for(bad_copies: Size, offset: FileSize, bytes: Str?) -> Answer {
 test "nothing of a booked file's bad copy is kept, even if its answers come after the next READY" {
   var state = State {}
   entry = Entry { warehouse: "leeds", name: "a", terms: :booked(9) }
-  state.submit(("ann", "monday"), Manifest { wait_limit_ms: 50, entries: [entry] }, 9)
+  state.submit(("ann", "monday"), Manifest { wait_limit_ms: 50, entries: [entry] }, 9, no_limit)
   state.describe([1], "leeds", [ready_with("bananas")], Set())
   state.take_answers([answer_for(0, 0, "ban"), answer_for(0, 3, each(none, some("XXXX")))])
 
@@ -214,7 +265,7 @@ test "a change that's stopped fails, and its caller and the store carry on"
 fn take_step(edit state: State, planner: Str, step: Int, name: Name, contents: Str) -> Text {
   key = (Text(planner), name)
   match step {
-    0 | 1 => state.submit(key, manifest_of(contents), 9)
+    0 | 1 => state.submit(key, manifest_of(contents), 9, no_limit)
     2..=5 => {
       (number, job) = state.find(key)
       received = job.transfers[0].received

@@ -51,6 +51,22 @@ def a_full_server_carries_on():
                 planner.wait_for_release(job)
 
 
+def data_that_does_not_fit_still_opens():
+    _, entries = stock(20)
+    with server("overfull", 150_000, LIMITS, memory="4G"):
+        for planner in map(Client, ["ann", "bo"]):
+            for job in range(1_000):
+                assert planner.submit(f"job-{job}", entries) == "OK"
+
+    with open("log", "w") as log, server("overfull", 150_000, LIMITS, memory="256M", log=log):
+        ann = Client("ann")
+        assert len(ann.listing("LIST")) == 1_000
+        assert ann.submit("job-0", entries) == "OK"
+        assert ann.ask("DELETE job-0") == "OK"
+        assert ann.submit("job-0", entries) == "ERR server_full"
+    assert "warning: the saved jobs and files number 202000" in open("log").read()
+
+
 def fill_and_drain(megabytes, file_count, name_size, warehouse_count, is_booked):
     """Submits such jobs until one is refused, and again once they're released. Returns how many fit."""
     data = f"{megabytes}-{file_count}-{name_size}-{warehouse_count}-{is_booked}"
@@ -100,4 +116,5 @@ def whatever_is_accepted_is_released():
 
 
 a_full_server_carries_on()
+data_that_does_not_fit_still_opens()
 whatever_is_accepted_is_released()
