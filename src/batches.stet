@@ -66,6 +66,10 @@ fn add_credit(
       }
     }
 
+    prove every number: JobNumber {
+      credit_for_job(parts, number) == if number == turn.job { flow.granted } else { 0 }
+    }
+
     batches[flow.warehouse].append(parts)
   }
 }
@@ -95,9 +99,11 @@ pub spec fn granted_in(turns: [Turn], job: JobNumber, warehouse: Int, file: Int)
 pub spec fn are_grants_of(batches: [[Credit]], turns: [Turn]) -> Bool {
   every warehouse, batch in batches {
     every job: JobNumber {
-      every file: Size {
-        credit_for(batch, job, file) == granted_in(turns, job, warehouse, file)
-      }
+      credit_for_job(batch, job)
+          == turns.sum(turn => if turn.job == job { granted_to(turn.flows, warehouse) } else { 0 })
+        and every file: Size {
+          credit_for(batch, job, file) == granted_in(turns, job, warehouse, file)
+        }
     }
   }
 }
@@ -116,6 +122,12 @@ spec fn have_gained(batches: [[Credit]], was: [[Credit]], job: JobNumber, flows:
       == was.sum(batch => total_size(batch)) + total_granted(flows)
     and (every warehouse, batch in batches {
       total_size(batch) == total_size(was[warehouse]) + granted_to(flows, warehouse)
+    })
+    and (every warehouse, batch in batches {
+      every number: JobNumber {
+        gain = if number == job { granted_to(flows, warehouse) } else { 0 }
+        credit_for_job(batch, number) == credit_for_job(was[warehouse], number) + gain
+      }
     })
     and every warehouse, batch in batches {
       every number: JobNumber {
@@ -184,5 +196,9 @@ pub proof fn grant_has_credit(batches: [[Credit]], turns: [Turn], turn: Turn) {
   claim every flow in turn.flows {
     flow.warehouse >= batches.size
       or credit_for(batches[flow.warehouse], turn.job, flow.file) >= flow.granted
+  }
+
+  claim every warehouse, batch in batches {
+    credit_for_job(batch, turn.job) >= granted_to(turn.flows, warehouse)
   }
 }

@@ -18,7 +18,7 @@ pub data Load { link: Link, bytes: Int } where bytes >= 1
 // A link that has `bytes` to carry, at `capacity` bytes in each interval.
 pub data Bottleneck { link: Link, bytes: Int, capacity: Size } where bytes >= 1
 
-type Rounding = down | up
+pub type Rounding = down | up
 
 // The number of intervals that it takes to send anything over a link with no capacity.
 pub const unending: Int = Int.max_value()
@@ -101,16 +101,48 @@ fn Bottleneck.pace(self, load: Int, rounding: Rounding) -> Int {
 
 // Grants each warehouse enough to keep pace with `slowest`, to within a byte.
 pub fn Capacity.grant_pace(edit self, edit flows: List<Flow>, loads: [Load], slowest: Bottleneck) {
+  proved require are_loads_of(loads, flows) and @has_bottleneck(flows, slowest)
+  proved require every flow in flows { flow.granted == 0 }
   claim @has_granted(old self, flows, old flows)
+
+  // **Pace.** A byte less wouldn't keep up with the bottleneck, and it's enough if there's room.
+  claim slowest.allows_all(flows, :up)
+  claim every warehouse: Int {
+    slowest.capacity == 0
+      or @is_used_up(warehouse)
+      or granted_to(flows, warehouse) * slowest.intervals() >= bytes_from(flows, warehouse)
+  }
+
+  // Even if there isn't, what's left takes an interval less.
+  claim slowest.capacity == 0 or (old self).carries_rest(flows, slowest.intervals() - 1)
 
   // If one file can't move, credit for the others wouldn't bring the job's release any nearer.
   if slowest.capacity == 0 { return }
 
   // The shares all fit when they're rounded down. Rounded up they may not, and one warehouse's
   // extra byte mustn't come out of another's share.
-  uplinks = uplink_loads(loads)
+  uplinks = uplink_loads(loads, proof_only(flows))
+  prove every link: Link { granted_over(flows, link) == 0 }
   @grant_shares(edit flows, uplinks, slowest, :down)
+  prove every warehouse: Size {
+    bytes_over(flows, :uplink(warehouse)) == bytes_over(old flows, :uplink(warehouse))
+  }
+
+  prove (old self).has_bottleneck(flows, slowest) and are_uplink_loads_of(uplinks, flows)
+  prove every warehouse: Size { slowest.is_met(flows, warehouse, :down) } by {
+    shares_fit(old self, self, flows, slowest, warehouse)
+  }
+
+  spec rounded_down = flows
   @grant_shares(edit flows, uplinks, slowest, :up)
+  prove (old self).has_bottleneck(flows, slowest)
+  prove every warehouse: Size {
+    granted_to(flows, warehouse) >= granted_to(rounded_down, warehouse)
+      and bytes_over(flows, :uplink(warehouse)) == bytes_over(rounded_down, :uplink(warehouse))
+  }
+
+  prove every warehouse: Size { slowest.is_met(flows, warehouse, :down) }
+  proof shares_gain_an_interval(old self, self, flows, slowest)
 }
 
 fn Capacity.grant_shares(
@@ -120,15 +152,32 @@ fn Capacity.grant_shares(
   slowest: Bottleneck,
   rounding: Rounding,
 ) {
-  claim @has_granted(old self, flows, old flows)
+  proved require are_uplink_loads_of(uplinks, flows) and slowest.allows_all(flows, rounding)
+  claim @has_granted(old self, flows, old flows) and slowest.allows_all(flows, rounding)
+  claim every warehouse: Size {
+    slowest.is_met(flows, warehouse, rounding) or @is_used_up(warehouse)
+  }
 
-  for (warehouse, bytes) in uplinks {
+  for at, (warehouse, bytes) in uplinks {
+    invariant @has_granted(old self, flows, old flows) and slowest.allows_all(flows, rounding)
+    invariant every i in 0..at {
+      slowest.is_met(flows, uplinks[i].0, rounding) or @is_used_up(uplinks[i].0)
+    }
+
     @grant_share(edit flows, warehouse, slowest.pace(bytes, rounding))
   }
 }
 
 // These go by the warehouses' numbers, so that the order of a job's files can't change a share.
-fn uplink_loads(loads: [Load]) -> List<(Size, Int)> {
+fn uplink_loads(loads: [Load], flows: ProofOnly<[Flow]>) -> List<(Size, Int)> {
+  proved require are_loads_of(loads, flows)
+  claim every pair in result { pair.1 == bytes_from(flows, pair.0) }
+  claim every warehouse: Size {
+    bytes_from(flows, warehouse) == 0 or any pair in result { pair.0 == warehouse }
+  } by {
+    prove bytes_over(flows, :uplink(warehouse)) == bytes_from(flows, warehouse)
+  }
+
   loads
     .filter_map(load => if load.link is :uplink(warehouse) {
       (warehouse, load.bytes)
@@ -141,9 +190,22 @@ fn uplink_loads(loads: [Load]) -> List<(Size, Int)> {
 // Raises what one warehouse's flows have together to `share`, as far as there's room.
 fn Capacity.grant_share(edit self, edit flows: List<Flow>, warehouse: Size, share: Int) {
   claim @has_granted(old self, flows, old flows)
+  claim every other: Int {
+    other == warehouse or granted_to(flows, other) == granted_to(old flows, other)
+  }
+
+  claim granted_to(flows, warehouse) <= max(share, granted_to(old flows, warehouse))
+  claim granted_to(flows, warehouse) >= min(share, bytes_from(flows, warehouse))
+    or @is_used_up(warehouse)
 
   var wanted = share - flows.sum(flow => if flow.warehouse == warehouse { flow.granted } else { 0 })
   for at in 0..flows.size {
+    invariant @has_granted(old self, flows, old flows)
+    invariant wanted == share - granted_to(flows, warehouse)
+    invariant wanted <= 0 or @is_used_up(warehouse) or every i in 0..at {
+      flows[i].warehouse != warehouse or flows[i].granted == flows[i].bytes
+    }
+
     if flows[at].warehouse == warehouse { wanted -= @grant(edit flows[at], wanted) }
   }
 }
@@ -153,7 +215,14 @@ pub fn Capacity.grant_all(edit self, edit flows: List<Flow>) {
   claim @has_granted(old self, flows, old flows)
   claim every flow in flows { flow.granted == flow.bytes or @is_used_up(flow.warehouse) }
 
-  for at in 0..flows.size { _ = @grant(edit flows[at], flows[at].bytes) }
+  for at in 0..flows.size {
+    invariant @has_granted(old self, flows, old flows)
+    invariant every i in 0..at {
+      flows[i].granted == flows[i].bytes or @is_used_up(flows[i].warehouse)
+    }
+
+    _ = @grant(edit flows[at], flows[at].bytes)
+  }
 }
 
 // Grants a flow up to `most` more bytes, and returns how many. They cross both its warehouse's link
@@ -198,6 +267,13 @@ pub spec fn Capacity.carries(self, flows: [Flow], intervals: Int) -> Bool {
   every link: Link { bytes_over(flows, link) <= intervals * @rate(link) }
 }
 
+// The same, for what the files haven't been granted.
+pub spec fn Capacity.carries_rest(self, flows: [Flow], intervals: Int) -> Bool {
+  every link: Link {
+    bytes_over(flows, link) - granted_over(flows, link) <= intervals * @rate(link)
+  }
+}
+
 // Whether `slowest` describes one of the files' links, and no other takes longer.
 pub spec fn Capacity.has_bottleneck(self, flows: [Flow], slowest: Bottleneck) -> Bool {
   slowest.bytes == bytes_over(flows, slowest.link)
@@ -212,6 +288,24 @@ spec fn Bottleneck.allows(self, share: Int, load: Int, rounding: Rounding) -> Bo
   match rounding {
     :down => share * @bytes <= load * @capacity
     :up => (share - 1) * @bytes < load * @capacity
+  }
+}
+
+pub spec fn Bottleneck.allows_all(self, flows: [Flow], rounding: Rounding) -> Bool {
+  every warehouse: Int {
+    @allows(granted_to(flows, warehouse), bytes_from(flows, warehouse), rounding)
+  }
+}
+
+// Whether the warehouse has been granted all that the bottleneck allows.
+spec fn Bottleneck.is_met(self, flows: [Flow], warehouse: Int, rounding: Rounding) -> Bool {
+  granted_to(flows, warehouse) >= bytes_from(flows, warehouse)
+    or not @allows(granted_to(flows, warehouse) + 1, bytes_from(flows, warehouse), rounding)
+}
+
+spec fn are_uplink_loads_of(uplinks: [(Size, Int)], flows: [Flow]) -> Bool {
+  (every pair in uplinks { pair.1 == bytes_from(flows, pair.0) }) and every warehouse: Size {
+    bytes_from(flows, warehouse) == 0 or any pair in uplinks { pair.0 == warehouse }
   }
 }
 
@@ -325,4 +419,113 @@ pub proof fn slower_link_has_less(
   if slowest.intervals() > time {
     bottleneck_sets_the_time(faster, flows, faster_slowest, time)
   }
+}
+
+// A ratio that holds at each warehouse holds for them all, with any one left out.
+proof fn ratios_add_up(flows: [Flow], of_granted: Int, of_bytes: Int, left_out: Int) {
+  require every warehouse: Int {
+    granted_to(flows, warehouse) * of_granted <= bytes_from(flows, warehouse) * of_bytes
+  }
+
+  claim (total_granted(flows) - granted_to(flows, left_out)) * of_granted
+    <= (bytes_over(flows, :server) - bytes_from(flows, left_out)) * of_bytes
+  decreases flows.count(flow => flow.warehouse != left_out)
+
+  rest = flows.filter(flow => flow.warehouse != left_out)
+  prove total_granted(rest) == total_granted(flows) - granted_to(flows, left_out)
+  prove bytes_over(rest, :server) == bytes_over(flows, :server) - bytes_from(flows, left_out)
+  prove every warehouse: Int {
+    granted_to(rest, warehouse)
+      == if warehouse == left_out { 0 } else { granted_to(flows, warehouse) }
+  }
+
+  prove every warehouse: Int {
+    bytes_from(rest, warehouse)
+      == if warehouse == left_out { 0 } else { bytes_from(flows, warehouse) }
+  }
+
+  if rest.first() is some(flow) { ratios_add_up(rest, of_granted, of_bytes, flow.warehouse) }
+}
+
+// Shares that are rounded down can't use up a link while one of them is still short.
+proof fn shares_fit(
+  rates: Capacity,
+  free: Capacity,
+  flows: [Flow],
+  slowest: Bottleneck,
+  warehouse: Size,
+) {
+  require rates.has_bottleneck(flows, slowest), slowest.allows_all(flows, :down)
+  require every link: Link {
+    granted_over(flows, link) + free.rate(link) == rates.rate(link)
+  }
+
+  claim if free.is_used_up(warehouse) { slowest.is_met(flows, warehouse, :down) }
+
+  ratios_add_up(flows, slowest.bytes, slowest.capacity, warehouse)
+  prove bytes_over(flows, :server) * slowest.capacity <= slowest.bytes * rates.rate(:server)
+  prove bytes_over(flows, :uplink(warehouse)) * slowest.capacity
+    <= slowest.bytes * rates.rate(:uplink(warehouse))
+}
+
+// An uplink only needs its share rounded down. The server's link needs them all rounded up, or else
+// to be used up.
+proof fn shares_gain_an_interval(
+  rates: Capacity,
+  free: Capacity,
+  flows: [Flow],
+  slowest: Bottleneck,
+) {
+  require rates.has_bottleneck(flows, slowest), slowest.capacity > 0
+  require every link: Link {
+    granted_over(flows, link) + free.rate(link) == rates.rate(link)
+  }
+
+  require every warehouse: Size {
+    slowest.is_met(flows, warehouse, :down)
+      and (slowest.is_met(flows, warehouse, :up) or free.is_used_up(warehouse))
+  }
+
+  claim rates.carries_rest(flows, slowest.intervals() - 1)
+  claim every warehouse: Int {
+    free.server == 0
+      or granted_to(flows, warehouse) * slowest.intervals() >= bytes_from(flows, warehouse)
+  }
+
+  time = slowest.intervals()
+  prove every link: Link { bytes_over(flows, link) <= time * rates.rate(link) } by {
+    scales(bytes_over(flows, link), rates.rate(link), slowest)
+  }
+
+  prove every warehouse: Size {
+    (granted_to(flows, warehouse) + 1) * time > bytes_from(flows, warehouse)
+  } by {
+    scales(bytes_from(flows, warehouse), granted_to(flows, warehouse) + 1, slowest)
+  }
+
+  prove every warehouse: Size {
+    free.server == 0 or granted_to(flows, warehouse) * time >= bytes_from(flows, warehouse)
+  } by {
+    scales(bytes_from(flows, warehouse), granted_to(flows, warehouse), slowest)
+    prove bytes_over(flows, :uplink(warehouse)) <= time * rates.rate(:uplink(warehouse))
+  }
+
+  if free.server > 0 { ratios_add_up(flows, -time, -1, -1) }
+  prove every link: Link {
+    bytes_over(flows, link) - granted_over(flows, link) <= (time - 1) * rates.rate(link)
+  } by {
+    rest_fits(bytes_over(flows, link), granted_over(flows, link), rates.rate(link), time)
+  }
+}
+
+// What keeps pace with the bottleneck takes no more intervals than it does.
+proof fn scales(load: Int, rate: Int, slowest: Bottleneck) {
+  require slowest.capacity > 0, rate >= 0
+  claim if load * slowest.capacity <= rate * slowest.bytes { load <= rate * slowest.intervals() }
+  claim if load * slowest.capacity < rate * slowest.bytes { load < rate * slowest.intervals() }
+}
+
+proof fn rest_fits(load: Int, granted: Int, rate: Int, time: Int) {
+  require time >= 1, load <= time * rate, load < (granted + 1) * time
+  claim load - granted <= (time - 1) * rate
 }

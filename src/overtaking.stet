@@ -255,5 +255,20 @@ proof fn overdue_turn_is_not_overtaken(
         links,
       )
     }
+  } by {
+    // Its files there either have credit for everything, or enough together for its pace.
+    (job, name) = (jobs[turn.job], links.warehouses[at].name)
+    if turn.flows.all(flow => flow.warehouse != at or flow.granted == flow.bytes) {
+      prove every file in 0..left.size {
+        job.transfers[file].entry.warehouse != name
+          or credit_for(batches[at], turn.job, file) >= left[file]
+      }
+    } else {
+      given = credit_for_job(batches[at], turn.job)
+      prove given * turn.alone.intervals() >= left_at(job, left, name, left.size)
+      prove every intervals in turn.alone.intervals()..unending {
+        given * intervals >= left_at(job, left, name, left.size)
+      }
+    }
   }
 }

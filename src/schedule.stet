@@ -125,7 +125,8 @@ pub fn plan(limits: Capacity, available: Capacity, demands: [Demand]) -> List<Tu
     invariant turns.size == queue.size and is_accounted_for(turns, free, available)
     invariant every i in 0..turns.size { turns[i].is_for(queue[i]) }
     invariant every turn in turns { turn.is_measured(limits) }
-    invariant every turn in turns { turn.has_no_excess() }
+    invariant every turn in turns { turn.has_no_excess() and are_filled_in_order(turn.flows) }
+    invariant every i in 0..at { turns[i].loses_no_interval(limits) }
     invariant every i in at..turns.size { turns[i].is_fresh() }
     invariant free.is_within(available)
     invariant every link: Link {
@@ -155,7 +156,8 @@ pub fn plan(limits: Capacity, available: Capacity, demands: [Demand]) -> List<Tu
     invariant turns.size == queue.size and is_accounted_for(turns, free, available)
     invariant every i in 0..turns.size { turns[i].is_for(queue[i]) }
     invariant every turn in turns { turn.is_measured(limits) }
-    invariant every turn in turns { turn.has_no_excess() }
+    invariant every turn in turns { turn.has_no_excess() and are_filled_in_order(turn.flows) }
+    invariant every turn in turns { turn.loses_no_interval(limits) }
     invariant protects_shortfalls(turns, turns.size, free)
     invariant gives_way_to_shortfalls(turns)
     invariant every i in 0..turns.size { turns[i].is_raised_from(paced[i]) }
@@ -221,7 +223,7 @@ fn Turn.take_turn(
   claim if @is_giving_way() { @flows == old @flows }
 
   claim @is_explained_by(old free, limits, available)
-  claim @has_no_excess()
+  claim @has_no_excess() and @loses_no_interval(limits) and are_filled_in_order(@flows)
   claim @is_for(old self) and is_drawn_from(old @flows, @flows, old free, free)
   claim every warehouse: Int {
     if @is_short_at(warehouse) { free.is_used_up(warehouse) }
@@ -260,6 +262,7 @@ fn Turn.take_turn(
 
 fn Turn.take_spare(edit self, edit free: Capacity) {
   claim @is_raised_from(old self) and free.is_within(old free)
+  claim if are_filled_in_order(old @flows) { are_filled_in_order(@flows) }
   claim every link: Link {
     granted_over(@flows, link) + free.rate(link)
       == granted_over(old @flows, link) + (old free).rate(link)
@@ -295,19 +298,12 @@ pub spec fn Turn.is_short_at(self, warehouse: Int) -> Bool {
 
 // Whether the job is held up, or each warehouse would fall behind the bottleneck with a byte less.
 spec fn Turn.has_no_excess(self) -> Bool {
-  @constraint is not :bottleneck(_) or every warehouse: Int {
-    (granted_to(@flows, warehouse) - 1) * @alone.bytes
-      < bytes_from(@flows, warehouse) * @alone.capacity
-  }
+  @constraint is not :bottleneck(_) or @alone.allows_all(@flows, :up)
 }
 
-// Whether the job is held up, or every link could carry what it wasn't granted in one interval
-// fewer than the job needed.
+// Whether the job is held up, or what it wasn't granted takes an interval less than the job needed.
 spec fn Turn.loses_no_interval(self, limits: Capacity) -> Bool {
-  @constraint is not :bottleneck(_) or every link: Link {
-    bytes_over(@flows, link) - granted_over(@flows, link)
-      <= (@alone.intervals() - 1) * limits.rate(link)
-  }
+  @constraint is not :bottleneck(_) or limits.carries_rest(@flows, @alone.intervals() - 1)
 }
 
 // Whether the job's constraint is true, given the turns that went before it.
