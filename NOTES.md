@@ -14,7 +14,7 @@
 4. Until then, the job with the shortest bottleneck goes first, its files at each warehouse together get just enough to finish alongside, and what's spare goes to later jobs.
 5. My job's account explains all the time that it waited, and doesn't blame a link for the server's own delays.
 6. What the server has accepted survives a crash, and nobody else can read, fill or delete my job.
-7. However many jobs it has accepted, the server can save their progress and start again.
+7. However many jobs are waiting, the server can save their progress and start again.
 8. However often it reconnects, a warehouse that never answers gets at most four intervals' worth of credit while the server runs, and then one byte for each connection.
 9. A file that I booked is released only with the size and SHA-256 that its own warehouse described after I submitted the job.
 10. Whatever a warehouse describes, no file exceeds its booking's `max`, and no planner its quota.

@@ -33,7 +33,8 @@ That starts a server and three warehouses, submits two jobs that compete for one
 - `DATA` is the folder for jobs and files, `data` by default. After a crash, uploads resume from what was saved. If the disk damages a file, its `FETCH` ends early, and the log says what to restore.
 - `--quota` is the most bytes that one planner's jobs may hold, 100 GiB by default. A planner can have 1,000 jobs, each of up to 100 files of up to 1 TiB. A job counts until it's deleted. A booked file counts as its `max` until it's verified, and then as its size.
 - **The server holds one job or file for each 12 KiB of its memory limit.** That's `STET_MEMORY`, as in `STET_MEMORY=256M`, or else the container's or the machine's memory. A job of 100 files counts as 101, so 256M holds 216 of them, and 4G holds 3,460. All planners' jobs count until they're deleted, even once they're released or have failed. A new job that doesn't fit gets `ERR server_full`, unless it's refused for another reason, and nothing is saved.
-- Saved data that doesn't fit still opens, with a warning in the log. But far too much of it may get no credit until some is deleted, and its rows have to fit in memory, at up to 1 KB for each file. Give the server at least 64M, and 2.5 MB for each warehouse that uploads at once.
+- Saved data that doesn't fit still opens, with a warning in the log. But far too much of it may get no credit until some is deleted, and its rows have to fit in memory, at up to 1 KB for each file.
+- Uploads in progress need memory too, however few jobs there are. So set the limit to at least 128M, and at least 5 MB times the number of warehouses. With less, a fast upload can end with `ERR down`, and resumes when its warehouse reconnects.
 - Data from before bookings or `LIMIT` is upgraded as it's read. Going back to such a build takes a backup.
 
 On a four-core test machine, it saved 4 GB at about 100 MB/s, in 125 MB of memory.
@@ -126,7 +127,7 @@ Some things are *only tested*, for all of the rules below: reading requests and 
 **Order and pacing** ([schedule.stet](src/schedule.stet), [needs.stet](src/needs.stet), [batches.stet](src/batches.stet))
 - Overdue jobs go first. Of the rest, none goes before one that could finish alone in fewer intervals, counting the described bytes that have no credit yet.
 - A job that isn't held up gets no more at each warehouse than keeps pace with its bottleneck, rounded up to a whole byte. At a warehouse where it gets too little to finish as soon as it could alone, no later job gets a byte.
-- Each interval leaves such a job needing one interval less, whatever the order of its files. Nothing holds up a job that goes first, has every file described and is offered all of every limit. So one that's alone takes just the intervals that its bottleneck needs.
+- Each interval leaves such a job needing one interval less, whatever the order of its files. Nothing holds up a job that goes first, has every file described and is offered all of every limit. So one that's alone, and whose credit is answered at once, takes just the intervals that its bottleneck needs.
 - A file only gets credit once those before it in its job, at the same warehouse, have credit for everything.
 - A job only goes without credit that would help it if that warehouse's room, or the server's link, is used up.
 - The schedule is given just the bytes that each job has no credit for, and each file's credit adds up to what the schedule granted it.
@@ -140,11 +141,12 @@ Some things are *only tested*, for all of the rules below: reading requests and 
 - No change to the store writes more than 500 jobs, however many are waiting.
 - *Only tested:* that a job is only removed by a `DELETE` that names it, and that 500 jobs fit in one change.
 
-**Bookings** ([transfer.stet](src/transfer.stet), [job.stet](src/job.stet), [state.stet](src/state.stet), [schedule.stet](src/schedule.stet))
+**Bookings** ([transfer.stet](src/transfer.stet), [job.stet](src/job.stet), [state.stet](src/state.stet), [inquiries.stet](src/inquiries.stet), [schedule.stet](src/schedule.stet))
 - A booked file starts undescribed, and only a bad copy takes its description away. It only gets one that was saved for its own warehouse and name, and only if its job was there when the saving began.
 - A file's description, and what's fetched, are never over its `max`. What it counts as against the quota covers all of it that can be asked for, and never grows.
+- One `READY` alone never verifies a booked file as empty, or fails its job as `too_large`. An earlier one has to have put that same copy in doubt, and the task that writes has to have taken more of the connection's `WANT` lines since.
 - An undescribed file gets no credit, and its job is held up. Until that job is overdue, it's granted nothing where a job that's overdue or on pace goes short, and it's never why another job is `behind`.
-- *Only tested:* that a `READY` is saved as soon as it's read, under the warehouse that signed in, in every job that wants it; sending `WANT`; `too_large`; what makes a bad copy, and ignoring the rest of its credit; adding up a planner's quota; and that a job which is held up itself, but still moving, keeps its slower pace.
+- *Only tested:* that a `READY` is saved as soon as it's read, under the warehouse that signed in, in every job that wants it; sending `WANT`, and that the new one names the doubted file; which `READY` lines put a copy in doubt, and that a new connection forgets them; that a confirmed one does count; what makes a bad copy, and ignoring the rest of its credit; adding up a planner's quota; and that a job which is held up itself, but still moving, keeps its slower pace.
 
 **Changing a limit** ([job.stet](src/job.stet), `State.change_limit` in [state.stet](src/state.stet), [planner.stet](src/planner.stet))
 - Only a job's own planner can change its limit. A waiting job gets just the limit that was asked for, unless that can't be saved. A job that has been released or has failed is refused.

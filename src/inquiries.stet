@@ -20,8 +20,23 @@ pub type Inquiries {
   unsent: Queue<Text> = Queue(),
   wants_sent: Int = 0,
 }
+  // Only a READY puts a copy in doubt.
+  claim every method except [confirm, visit_tables] {
+    every copy_key: CopyKey { (old self).is_doubted(copy_key) or not @is_doubted(copy_key) }
+  }
 
-pub fn Inquiries.new() -> Inquiries { Inquiries {} }
+  // Only a WANT that's taken after that lets another count.
+  claim every method except [take_wants, visit_tables] {
+    every copy_key: CopyKey {
+      (old self).is_asked_again(copy_key) or not @is_asked_again(copy_key)
+    }
+  }
+
+pub fn Inquiries.new() -> Inquiries {
+  claim every copy_key: CopyKey { not result.is_doubted(copy_key) }
+
+  Inquiries {}
+}
 
 pub fn Inquiries.visit_tables(edit self, edit visitor: Visitor) {
   @copies.visit(edit visitor)
@@ -40,6 +55,9 @@ pub fn Inquiries.ask_for(edit self, wants: [Want]) {
   if @has_unsent() { return }
   var numbers = Map<Text, Int>()
   for want in wants {
+    invariant @wants_sent == old @wants_sent and every _, number in numbers { number > @wants_sent }
+    invariant every key: CopyKey { (old self).is_asked_again(key) or not @is_asked_again(key) }
+
     if @copies.get(want.copy_key)?.want_number is not none { continue }
     number = numbers.get_or_insert(want.name, @wants_sent + numbers.size + 1)
     @copies.get_or_insert(want.copy_key, Inquiry {}).want_number = number
@@ -62,8 +80,18 @@ pub fn Inquiries.take_wants(edit self) -> List<Text> {
 // Notes a READY that's empty or too large for each of these copies. Returns those for which it
 // counts.
 pub fn Inquiries.confirm(edit self, copy_keys: [CopyKey]) -> Set<CopyKey> {
+  // **Confirming.** It counts for just the copies that were in doubt, and have been asked for
+  // again.
+  claim every copy_key: CopyKey {
+    result.has(copy_key) == (copy_keys.has(copy_key) and (old self).is_asked_again(copy_key))
+  }
+
+  claim every copy_key: CopyKey { (old self).is_doubted(copy_key) or not result.has(copy_key) }
+
   var confirmed = Set<CopyKey>()
   for copy_key in copy_keys {
+    invariant every key: CopyKey { @is_asked_again(key) == (old self).is_asked_again(key) }
+
     if @is_asked_again(copy_key) {
       confirmed.add(copy_key)
     } else if not @is_doubted(copy_key) {

@@ -196,9 +196,11 @@ pub fn Job.take_descriptions(
   now: Time,
 ) {
   claim (old self).may_become(self) and @is_described_from(old self, warehouse, readies)
+  claim every file: Size { confirmed.has(file) or @is_unsettled_since(old self, file) }
 
   for ready in readies {
     invariant (old self).may_become(self) and @is_described_from(old self, warehouse, readies)
+    invariant every file: Size { confirmed.has(file) or @is_unsettled_since(old self, file) }
 
     @describe(warehouse, ready, confirmed, now)
   }
@@ -215,6 +217,12 @@ pub spec fn Job.is_described_from(self, was: Job, warehouse: Name, readies: [Rea
           transfer.entry.name == ready.name and transfer.description() == ready.description
         })
   }
+}
+
+// Whether the file has neither been verified nor failed the job since `was`.
+pub spec fn Job.is_unsettled_since(self, was: Job, file: Size) -> Bool {
+  @transfers.get(file)?.verified_at == was.transfers.get(file)?.verified_at
+    and (@status == was.status or not (@status is :failed(_, failed) and failed == file))
 }
 
 // Does nothing unless the job is waiting for that warehouse to describe that file.

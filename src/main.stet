@@ -11,6 +11,7 @@ import server/listener
 import server/saved_state
 import server/saved_state_disk
 import ./credits { Credits }
+import ./inquiries
 import ./job
 import ./pacer
 import ./planner
@@ -30,6 +31,9 @@ claim never uses round.run except [pacer.run]
 claim never uses transfer.Transfer.describe except [state.describe_jobs]
 claim never uses state.describe_jobs except [state.save_descriptions]
 claim never uses state.save_descriptions except [warehouse.receive_readies]
+
+// Only its READY lines put a copy in doubt.
+claim never uses inquiries.Inquiries.confirm except [warehouse.receive_readies]
 
 // Only a planner's request changes a job's limit.
 claim never uses job.Job.change_limit except [state.State.change_limit]

@@ -459,8 +459,9 @@ fn copy_key_of(number: JobNumber, job: Job, file: Size) -> CopyKey {
 // saved. One that's empty or too large only counts for the copies that are `confirmed`.
 pub fn save_descriptions(warehouse: Name, readies: [Ready], confirmed: Set<CopyKey>) {
   // **Describing.** The jobs are found once, before anything is saved, and no others are described.
-  claim before describe_jobs(numbers, describer, given, _) {
+  claim before describe_jobs(numbers, describer, given, copies) {
     describer == warehouse
+      and copies == confirmed
       and given == readies
       and State.jobs_wanting.calls.size == 1
       and last State.jobs_wanting(_, _, _) returned found
@@ -472,8 +473,11 @@ pub fn save_descriptions(warehouse: Name, readies: [Ready], confirmed: Set<CopyK
 }
 
 fn describe_jobs(numbers: [JobNumber], warehouse: Name, readies: [Ready], confirmed: Set<CopyKey>) {
-  claim before State.describe(_, batch, describer, given, _) {
-    describer == warehouse and given == readies and every number in batch { numbers.has(number) }
+  claim before State.describe(_, batch, describer, given, copies) {
+    describer == warehouse
+      and given == readies
+      and copies == confirmed
+      and every number in batch { numbers.has(number) }
   }
 
   for batch in numbers.chunks(max_jobs_per_change) {
@@ -509,6 +513,15 @@ fn State.describe(
   claim every number: JobNumber {
     if (old @jobs).row(number) is some(was) {
       @jobs.row(number) is some(job) and job.is_described_from(was, warehouse, readies)
+    }
+  }
+
+  // **Doubt.** No READY verifies a file or fails its job, unless that copy is confirmed.
+  claim every number: JobNumber {
+    if (old @jobs).row(number) is some(was) and @jobs.row(number) is some(job) {
+      every file, transfer in was.transfers {
+        confirmed.has((number, file, transfer.bad_copies)) or job.is_unsettled_since(was, file)
+      }
     }
   }
 

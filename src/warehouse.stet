@@ -110,6 +110,10 @@ fn receive(edit connection: listener.Connection, session: Session, warehouse: Na
 
 // Whether they count is decided now, since a WANT may be sent while they're being saved.
 fn receive_readies(session: Session, warehouse: Name, readies: [Ready]) {
+  claim before state.save_descriptions(_, _, given) {
+    any Ledger.confirm(_, asker, _) returned copies { asker == session and copies == given }
+  }
+
   in_doubt = database.state().copies_in_doubt(warehouse, readies)
   confirmed = shared_state.change(Credits, (ledger, _) => ledger.confirm(session, in_doubt))
   state.save_descriptions(warehouse, readies, confirmed)
