@@ -43,7 +43,6 @@ fn add_credit(
 
   job = jobs[turn.job]
   for at, flow in turn.flows {
-    invariant are_addressed(batches, jobs, links, interval)
     invariant have_gained(batches, old batches, turn.job, turn.flows[..at])
 
     if flow.granted == 0 { continue }

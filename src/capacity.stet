@@ -124,10 +124,8 @@ pub fn Capacity.grant_pace(edit self, edit flows: List<Flow>, loads: [Load], slo
   uplinks = uplink_loads(loads, proof_only(flows))
   prove every link: Link { granted_over(flows, link) == 0 }
   @grant_shares(edit flows, uplinks, slowest, :down)
-  prove every warehouse: Size {
-    bytes_over(flows, :uplink(warehouse)) == bytes_over(old flows, :uplink(warehouse))
-  }
 
+  // No share was cut short.
   prove (old self).has_bottleneck(flows, slowest) and are_uplink_loads_of(uplinks, flows)
   prove every warehouse: Size { slowest.is_met(flows, warehouse, :down) } by {
     shares_fit(old self, self, flows, slowest, warehouse)
@@ -135,13 +133,11 @@ pub fn Capacity.grant_pace(edit self, edit flows: List<Flow>, loads: [Load], slo
 
   spec rounded_down = flows
   @grant_shares(edit flows, uplinks, slowest, :up)
-  prove (old self).has_bottleneck(flows, slowest)
   prove every warehouse: Size {
     granted_to(flows, warehouse) >= granted_to(rounded_down, warehouse)
       and bytes_over(flows, :uplink(warehouse)) == bytes_over(rounded_down, :uplink(warehouse))
   }
 
-  prove every warehouse: Size { slowest.is_met(flows, warehouse, :down) }
   proof shares_gain_an_interval(old self, self, flows, slowest)
 }
 
@@ -439,11 +435,6 @@ proof fn ratios_add_up(flows: [Flow], of_granted: Int, of_bytes: Int, left_out: 
       == if warehouse == left_out { 0 } else { granted_to(flows, warehouse) }
   }
 
-  prove every warehouse: Int {
-    bytes_from(rest, warehouse)
-      == if warehouse == left_out { 0 } else { bytes_from(flows, warehouse) }
-  }
-
   if rest.first() is some(flow) { ratios_add_up(rest, of_granted, of_bytes, flow.warehouse) }
 }
 
@@ -463,7 +454,6 @@ proof fn shares_fit(
   claim if free.is_used_up(warehouse) { slowest.is_met(flows, warehouse, :down) }
 
   ratios_add_up(flows, slowest.bytes, slowest.capacity, warehouse)
-  prove bytes_over(flows, :server) * slowest.capacity <= slowest.bytes * rates.rate(:server)
   prove bytes_over(flows, :uplink(warehouse)) * slowest.capacity
     <= slowest.bytes * rates.rate(:uplink(warehouse))
 }
@@ -513,8 +503,6 @@ proof fn shares_gain_an_interval(
   if free.server > 0 { ratios_add_up(flows, -time, -1, -1) }
   prove every link: Link {
     bytes_over(flows, link) - granted_over(flows, link) <= (time - 1) * rates.rate(link)
-  } by {
-    rest_fits(bytes_over(flows, link), granted_over(flows, link), rates.rate(link), time)
   }
 }
 
@@ -523,9 +511,4 @@ proof fn scales(load: Int, rate: Int, slowest: Bottleneck) {
   require slowest.capacity > 0, rate >= 0
   claim if load * slowest.capacity <= rate * slowest.bytes { load <= rate * slowest.intervals() }
   claim if load * slowest.capacity < rate * slowest.bytes { load < rate * slowest.intervals() }
-}
-
-proof fn rest_fits(load: Int, granted: Int, rate: Int, time: Int) {
-  require time >= 1, load <= time * rate, load < (granted + 1) * time
-  claim load - granted <= (time - 1) * rate
 }

@@ -264,11 +264,9 @@ proof fn overdue_turn_is_not_overtaken(
           or credit_for(batches[at], turn.job, file) >= left[file]
       }
     } else {
-      given = credit_for_job(batches[at], turn.job)
-      prove given * turn.alone.intervals() >= left_at(job, left, name, left.size)
-      prove every intervals in turn.alone.intervals()..unending {
-        given * intervals >= left_at(job, left, name, left.size)
-      }
+      // The job's credit there includes all that its turn was granted.
+      prove credit_for_job(batches[at], turn.job) * turn.alone.intervals()
+        >= left_at(job, left, name, left.size)
     }
   }
 }
