@@ -97,7 +97,7 @@ The server sends `WANT file` by the next interval, and again on each new connect
 - A `READY` can come before or between any answers, and gets no reply. It isn't an answer, so it neither prevents a trial nor ends one. A size or checksum that `SUBMIT` would refuse is a `bad_request`.
 - It describes the file in every waiting job where that's undescribed when the server reads the line. It isn't remembered for later jobs, so answer every `WANT`, even for a file that you've described before.
 - The server can't tell a `READY`'s age. So the first that's empty, or over a booking's `max`, leaves that file undescribed, counts no bad copy, and brings a new `WANT` by the next interval. Either kind counts only once that `WANT` has been sent. A bad copy or a new connection starts this afresh.
-- **An old `READY` can still slip through,** if it's the second of those and reaches the server after the new `WANT` was sent. That can happen if a warehouse describes a replaced export for two earlier `WANT` lines and the second is slow to arrive, or answers the new one from a description that it has kept. The job is then released with an empty file, or fails as `too_large`. So describe the file afresh for each `WANT`, and start again if it's replaced meanwhile.
+- **An old `READY` can still slip through,** if it's the second of those and the server reads it after sending the new `WANT`. That can happen if a warehouse describes a replaced export for two earlier `WANT` lines and the second is slow to arrive, or answers the new one from a description that it has kept. The job is then released with an empty file, or fails as `too_large`. So describe the file afresh for each `WANT`, and start again if it's replaced meanwhile.
 - If the file is exported again, its copy may not match, or its credit may be answered `MISSING`. That's a bad copy: it's thrown away, answers to the rest of its credit are ignored, and there's a new `WANT`. The third fails the job.
 - Each switch between `READY` lines and answers costs a wait for the server's disk. So if you have thousands, send them together.
 
@@ -128,7 +128,7 @@ Some things are *only tested*, for all of the rules below: reading requests and 
 - Overdue jobs go first. Of the rest, none goes before one that could finish alone in fewer intervals, counting the described bytes that have no credit yet.
 - A job that isn't held up gets no more at each warehouse than keeps pace with its bottleneck, rounded up to a whole byte. At a warehouse where it gets too little to finish as soon as it could alone, no later job gets a byte.
 - Each interval leaves such a job needing one interval less, whatever the order of its files. Nothing holds up a job that goes first, has every file described and is offered all of every limit. So one that's alone, and whose credit is answered at once, takes just the intervals that its bottleneck needs.
-- A file only gets credit once those before it in its job, at the same warehouse, have credit for everything.
+- A file only gets credit once the described ones before it in its job, at the same warehouse, have credit for everything.
 - A job only goes without credit that would help it if that warehouse's room, or the server's link, is used up.
 - The schedule is given just the bytes that each job has no credit for, and each file's credit adds up to what the schedule granted it.
 - *Only tested:* that the schedule is offered all of the room that there is, how ties are broken, that it's given a job's files in the order listed, exactly when a job counts as held up, how such jobs share what's spare, and the offset at which a credit starts.

@@ -142,8 +142,21 @@ test "a READY that confirms one job's file is still the first for a later job's"
 
 test "a READY that was read before the second WANT doesn't count, however long it takes to save" {
   with_want(() => {
+    submit("bo", "plan", ["leeds stock upto 3000"])
     set_disk_fault(:slow(1500ms))
-    expect send("leeds", ready("stock", 0).repeat(2), 2s) == "WANT stock\n"
+    expect send("leeds", ready("stock", 2_001).repeat(2), 2s).starts_with("WANT stock\n")
+    set_disk_fault(:ok)
+    wait(4s)
+    expect files("bo", "plan")[0].starts_with("leeds stock 0/2001 ")
+    expect status("ann", "plan") == "status waiting"
+  })
+}
+
+test "a READY that changes no job doesn't wait for the disk, while a WANT overtakes the next" {
+  with_want(() => {
+    set_disk_fault(:slow(1500ms))
+    expect send("leeds", ready("stock", 0), 10ms) == ""
+    expect send("leeds", ready("stock", 0).repeat(each(1, 250)), 2s) == "WANT stock\n"
     set_disk_fault(:ok)
     wait(4s)
     expect files("ann", "plan") == ["leeds stock 0/?"]

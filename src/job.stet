@@ -225,14 +225,19 @@ pub spec fn Job.is_unsettled_since(self, was: Job, file: Size) -> Bool {
     and (@status == was.status or not (@status is :failed(_, failed) and failed == file))
 }
 
-// Does nothing unless the job is waiting for that warehouse to describe that file.
+// Returns none unless the job is waiting for that warehouse to describe that file, and the READY
+// counts.
+pub fn Job.file_for(self, warehouse: Name, ready: Ready, confirmed: [Size]) -> Size? {
+  if @status is not :waiting { return none }
+  file =
+    try @transfers.find_where(it => it.entry.name == ready.name and it.entry.warehouse == warehouse)
+  if @transfers[file].is_described() { return none }
+  if @transfers[file].is_settled_by(ready.description) and not confirmed.has(file) { return none }
+  file
+}
+
 pub fn Job.describe(edit self, warehouse: Name, ready: Ready, confirmed: [Size], now: Time) {
-  if @status is not :waiting { return }
-  file = @transfers.find_where(
-    it => it.entry.name == ready.name and it.entry.warehouse == warehouse
-  ) else return
-  if @transfers[file].is_described() { return }
-  if @transfers[file].is_settled_by(ready.description) and not confirmed.has(file) { return }
+  file = @file_for(warehouse, ready, confirmed) else return
   if ready.description.size > @transfers[file].entry.max_size() {
     return @give_up(:too_large, file, now)
   }

@@ -455,6 +455,11 @@ fn copy_key_of(number: JobNumber, job: Job, file: Size) -> CopyKey {
   (number, file, job.transfers[file].bad_copies)
 }
 
+fn confirmed_files(number: JobNumber, job: Job, confirmed: Set<CopyKey>) -> List<Size> {
+  files = List.filled_by(job.transfers.size, file => Size(file))
+  files.filter(file => confirmed.has(copy_key_of(number, job, file)))
+}
+
 // Gives them to the jobs that want them now, and to none that's submitted while they're being
 // saved. One that's empty or too large only counts for the copies that are `confirmed`.
 pub fn save_descriptions(warehouse: Name, readies: [Ready], confirmed: Set<CopyKey>) {
@@ -463,12 +468,12 @@ pub fn save_descriptions(warehouse: Name, readies: [Ready], confirmed: Set<CopyK
     describer == warehouse
       and copies == confirmed
       and given == readies
-      and State.jobs_wanting.calls.size == 1
-      and last State.jobs_wanting(_, _, _) returned found
+      and State.jobs_to_describe.calls.size == 1
+      and last State.jobs_to_describe(_, _, _, _) returned found
       and found == numbers
   }
 
-  numbers = database.state().jobs_wanting(warehouse, readies)
+  numbers = database.state().jobs_to_describe(warehouse, readies, confirmed)
   describe_jobs(numbers, warehouse, readies, confirmed)
 }
 
@@ -484,6 +489,24 @@ fn describe_jobs(numbers: [JobNumber], warehouse: Name, readies: [Ready], confir
     change(state => state.describe(batch, warehouse, readies, confirmed))
     for number in batch { job_progressed.derive(number).wake_all() }
   }
+}
+
+// This leaves out the jobs for which no READY counts. Saving those would only keep the next line
+// from being read, perhaps until their new WANT had been sent.
+fn State.jobs_to_describe(
+  self,
+  warehouse: Name,
+  readies: [Ready],
+  confirmed: Set<CopyKey>,
+) -> List<JobNumber> {
+  claim every number in result { @jobs.row(number) is not none }
+
+  @jobs_wanting(warehouse, readies).filter(number => {
+    @jobs.read(number, job => {
+      files = confirmed_files(number, job, confirmed)
+      readies.any(ready => job.file_for(warehouse, ready, files) is not none)
+    }) else panic("the index is up to date")
+  })
 }
 
 fn State.jobs_wanting(self, warehouse: Name, readies: [Ready]) -> List<JobNumber> {
@@ -528,9 +551,7 @@ fn State.describe(
   now = @time()
   for number in numbers {
     _ = @jobs.update(number, job => {
-      files = List
-        .filled_by(job.transfers.size, file => Size(file))
-        .filter(file => confirmed.has(copy_key_of(number, job, file)))
+      files = confirmed_files(number, job, confirmed)
       job.take_descriptions(warehouse, readies, files, now)
     })
   }
