@@ -41,6 +41,17 @@ On a four-core test machine, it saved 4 GB at about 100 MB/s, in 125 MB of memor
 
 Each interval goes through every waiting file. On that machine, one planner's full 100,000 add 30 to 40 ms to each interval, for everyone's jobs, and that shows as `server_late`. With 100 warehouses uploading them, an interval takes about 80 ms of one core in all. Undescribed files cost over half as much again as other waiting ones.
 
+## Known limits
+- A repeated `SUBMIT` gets `unknown_warehouse` once one of its warehouses has been removed, though the job is still there.
+- A silent warehouse's allowance goes by its own limit, so don't set that above the server's.
+- A warehouse that reads its credit and never answers can pile up millions of tiny credits over some hours, and they all stay in memory.
+- A clock that's set back an hour and put right adds that hour to every waiting job.
+- One damaged store file can stop deleted jobs from freeing their space.
+- On a full disk, credit goes on, and deleting jobs may take a restart to help.
+- A slow server can show as `awaiting` or `not_ready`. Bookings that are spread over many warehouses are slow to save.
+- A removed planner's jobs carry on, so delete them first.
+- If the disk can't be written at startup, a crash just after the first `SUBMIT` can make the outage show as `server_late`.
+
 ## The protocol
 Requests are lines of words. A client starts with `HELLO token`, and gets `OK planner NAME` or `OK warehouse NAME`. A name has up to 128 letters, digits, `.`, `_` and `-`, and doesn't start with `.` or `-`.
 
@@ -50,19 +61,19 @@ A refusal is `ERR` and a word from [src/refusal.stet](src/refusal.stet). `ERR do
 
 | Request | Reply |
 |-|-|
-| `SUBMIT job wait_limit_ms n`, then n lines of `warehouse file size sha256`, or `warehouse file upto max` to book a file | `OK`, once it's saved. It's safe to repeat, whatever has been described since |
+| `SUBMIT job wait_limit_ms n`, then n lines of `warehouse file size sha256`, or `warehouse file upto max` to book a file | `OK`, once it's saved. It's safe to repeat, whatever has been described since, as long as its warehouses are still in `--links` |
 | `STATUS job` | `OK n`, then the n lines of its report |
 | `WAIT job` | The same, once the job is released or has failed |
 | `FETCH job warehouse file` | `OK size`, then the bytes, if the job is released |
 | `LIST` | `OK n`, then a line for each job with its name and status |
 | `LIMIT job wait_limit_ms` | `OK`, once the job's new limit is saved, or `ERR not_waiting` if it has been released or has failed. It's safe to repeat |
-| `DELETE job` | `OK`. This cancels the job, and frees its files |
+| `DELETE job` | `OK`. This cancels the job. Its files' space is freed soon afterwards, unless the disk is damaged or full |
 
 `wait_limit_ms` counts from submission, and can be from 0 to 72057594037927936, which is 2^56. A booking's `max` can be from 0 to 1 TiB.
 
 `LIMIT` can raise or lower a limit, and the job keeps its uploads, descriptions, account and credit. The new limit counts from submission too, so a job that has waited that long is overdue at once, and any other is on time. The report shows that straight away, and scheduling follows from the next interval. A job that's made overdue goes behind those that already are. A repeated `SUBMIT` still has to give the first limit, and never changes the current one.
 
-A booked file's progress is `0/?` while it's undescribed, and after that its line ends with `sha256` and its checksum. Until all of a job's files are described, its others get only what no other job needs for its pace, unless it's overdue.
+A booked file's progress is `0/?` while it's undescribed, and after that its line ends with `sha256` and its checksum. Until all of a job's files are described, it's ordered by its others, and they get only what no other job needs for its pace, unless it's overdue.
 
 A job's status is `waiting`, `released`, or `failed FAULT WAREHOUSE FILE`. The fault is `missing`, `corrupt`, or `too_large` if a file was described as over its `max`, even after it was asked for again. The report's `delay` lines divide up its wait, longest first:
 
@@ -72,10 +83,10 @@ A job's status is `waiting`, `released`, or `failed FAULT WAREHOUSE FILE`. The f
 | `behind uplink W`, `behind server` | Jobs ahead of it were using that link |
 | `offline W` | That warehouse wasn't connected |
 | `awaiting W` | That warehouse had credit whose bytes weren't saved yet. It, the network or the server's disk is slower than the limits say, or it's on trial |
-| `not_ready W` | That warehouse was connected, and had yet to describe the job's earliest undescribed file |
+| `not_ready W` | That warehouse was connected, and had yet to describe the job's earliest undescribed file, or the server had yet to save that |
 | `starting` | It hadn't had its first interval |
 | `server_down` | The server wasn't running |
-| `server_late` | The server was behind with its intervals. It was overloaded or paused, its disk was slow or full, or its clock was set forward |
+| `server_late` | The server was behind with its intervals. It was overloaded or paused, its disk was slow or full, or its clock was set forward, which counts as waiting |
 
 ### A warehouse
 The server sends `CREDIT interval file offset size`, for at most 512 KiB. The warehouse answers every credit, in order, with one of these. [demo/warehouse.sh](demo/warehouse.sh) is a whole client.
@@ -158,7 +169,7 @@ Some things are *only tested*, for all of the rules below: reading requests and 
 
 **Accounts** ([account.stet](src/account.stet), [schedule.stet](src/schedule.stet))
 - A job's delays add up to exactly the time that it has waited, and each cause is shown with the time for which the account had it.
-- An account never blames a link or a warehouse for time in which the server is late with its intervals. A server that's on time, but slow to save uploads, still shows as `awaiting W`.
+- An account never blames a link or a warehouse for time in which the server is late with its intervals. A server that's on time, but slow to save, still shows as `awaiting W` or `not_ready W`.
 - The schedule only says `bottleneck` of the job's slowest link, though that link may not get all of its limit.
 - It only says `behind` if earlier jobs were granted credit on that link, and left too little for the job to finish as soon as it could alone.
 - It only says `offline` or `awaiting` if that warehouse has less room than its limit, and too little for the job to finish that soon.
