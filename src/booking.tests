@@ -1,4 +1,6 @@
 // Scenes in which a planner books a file, and its warehouse describes it.
+import codec
+import sha256
 import tasks
 import server/scenarios { close, set_disk_fault, wait, write_bytes, write_bytes_until }
 import ./clients {
@@ -203,6 +205,24 @@ test "a READY can come between answers, and the first for a file is the one that
       "leeds d 0/0 verified T sha256 {checksum("d", 0)}",
       "leeds e 0/?",
     ]
+  })
+}
+
+test "a file's name and contents may look like the protocol" {
+  with_planners(() => {
+    (ordinary, booked) = ("READY x 0 0\n", "MISSING upto 0 17")
+    digests = [ordinary, booked].map(it => codec.hex(sha256.sha256(it)))
+    connect("leeds")
+    submit("ann", "plan", ["leeds READY 12 {digests[0]}", "leeds upto upto 100"])
+    expect send("leeds", "") == "WANT upto\nCREDIT 1 READY 0 12\n"
+    expect send("leeds", "READY upto 17 {digests[1]}\nDATA READY 0 12\n{ordinary}")
+      == "CREDIT 2 upto 0 17\n"
+    expect send("leeds", "DATA upto 0 17\n{booked}") == ""
+
+    expect files("ann", "plan")
+      == ["leeds READY 12/12 verified T", "leeds upto 17/17 verified T sha256 {digests[1]}"]
+    expect send("ann", "FETCH plan leeds READY\n") == "OK 12\n{ordinary}"
+    expect send("ann", "FETCH plan leeds upto\n") == "OK 17\n{booked}"
   })
 }
 

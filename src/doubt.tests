@@ -1,6 +1,6 @@
 // Scenes in which a READY is empty or too large, and may be for an export that has been replaced.
-import server/scenarios { close, set_disk_fault, wait }
-import ./clients { ask, checksum, contents, number, status }
+import server/scenarios { close, kill, set_disk_fault, start, wait }
+import ./clients { ask, checksum, contents, number, sign_in, status }
 import ./two_planners { connect, files, ready, send, submit, with_planners }
 
 with scenarios
@@ -128,6 +128,23 @@ test "a new connection or a bad copy starts the doubt afresh" {
 
     expect_doubted(doubtful)
     expect send("leeds", doubtful) == "" and status("ann", "plan") != "status waiting"
+  })
+}
+
+test "so does a restart, even if the second WANT had been sent" {
+  with_want(() => {
+    expect_doubted(ready("stock", 0))
+    kill()
+    start([])
+    for name in ["ann", "leeds"] { close(name) }
+    sign_in("ann")
+    connect("leeds")
+    expect send("leeds", "") == "WANT stock\n"
+
+    expect_doubted(ready("stock", 0))
+    expect files("ann", "plan") == ["leeds stock 0/?"]
+    expect send("leeds", ready("stock", 0)) == "" and status("ann", "plan") == "status released"
+    expect ask("ann", "FETCH plan leeds stock") == "OK 0"
   })
 }
 

@@ -1,6 +1,9 @@
 import tasks
 import server/scenarios { close, set_disk_fault, wait, write_bytes }
-import ./clients { ask, exchange, hello, sign_in, sizes, status, submission, upload, with_server }
+import ./clients {
+  ask, exchange, hello, sign_in, sizes, status, submission, upload, with_links, with_server,
+}
+import ./two_planners { files, send, with_planners }
 
 with scenarios
 
@@ -19,6 +22,30 @@ test "three warehouses' files finish in the same interval" {
     expect sizes(asked[0], "a") == [60, 60, 60, 60, 60]
     expect sizes(asked[1], "b") == [6, 6, 6, 6, 6]
     expect sizes(asked[2], "c") == [10, 10, 10, 10, 10]
+    expect status("ann", "monday") == "status released"
+  })
+}
+
+test "shares are rounded up in the order of --links, and that costs the job no interval" {
+  (listed, york, hull) =
+    each((["leeds", "york", "hull"], 2_501, 2_499), (["leeds", "hull", "york"], 2_500, 2_500))
+  uplinks = listed.map(name => `{"name": "NAME", "limit": 10000}`.replace("NAME", name)).join(",")
+  links =
+    `{"interval_ms": 1000, "server_limit": 15000, "warehouses": [ALL]}`.replace("ALL", uplinks)
+  with_links(links, () => {
+    sign_in("ann")
+    stock = [
+      ("york", "a", Size(25_001)),
+      ("hull", "b", Size(24_999)),
+      ("leeds", "c", Size(100_000)),
+    ]
+    expect ask("ann", submission("monday", stock)) == "OK"
+    asked = tasks.map(["leeds", "york", "hull"], name => upload(name, 12s))
+    expect asked.map(credits => Int(credits[0].size)) == [10_000, york, hull]
+    for credits in asked {
+      expect credits.map(it => it.interval) == List.filled_by(10, i => i + 1)
+    }
+
     expect status("ann", "monday") == "status released"
   })
 }
@@ -43,6 +70,25 @@ test "a bad copy is asked for again, and three fail the job" {
       each(("a000", "status released"), ("XXXX", "status failed corrupt leeds a"))
     expect exchange("leeds", "DATA a 0 4\n{last_copy}") == []
     expect status("ann", "monday") == expected
+  })
+}
+
+test "a bad copy's file is asked for again ahead of the next, which keeps its credit" {
+  with_planners(() => {
+    stock = [("leeds", "a", Size(10_000)), ("leeds", "b", Size(30_000))]
+    expect ask("ann", submission("monday", stock)) == "OK"
+    var asked = exchange("leeds", hello("leeds")) + exchange("leeds", "")
+    var text = "DATA a 0 10000\n{"X".repeat(10_000)}{asked[1].answer()}"
+    for _ in 0..3 {
+      asked.extend(exchange("leeds", text))
+      text = asked[asked.size - 1].answer()
+    }
+
+    expect send("leeds", text) == "" and asked.all(credit => credit.size == 10_000)
+    expect asked.map(it => "{it.name} {it.offset}") == ["a 0", "b 0", "a 0", "b 10000", "b 20000"]
+    expect status("ann", "monday") == "status released"
+    expect files("ann", "monday")
+      == ["leeds a 10000/10000 verified T bad_copies 1", "leeds b 30000/30000 verified T"]
   })
 }
 

@@ -14,18 +14,22 @@ def token(name):
     return f"the-secret-token-of-{name}"
 
 
-@contextlib.contextmanager
-def server(data, server_limit, limits, planners=("ann", "bo"), memory=None, log=None):
-    warehouses = [{"name": name, "limit": limit} for name, limit in limits.items()]
-    with open("links.json", "w") as file:
-        json.dump({"interval_ms": 100, "server_limit": server_limit, "warehouses": warehouses}, file)
-    process = subprocess.Popen(
-        [os.environ["PROGRAM"], "--listen", f"127.0.0.1:{PORT}", "--links", "links.json",
+def start(data, limits, planners=("ann", "bo"), memory=None, log=None, port=PORT):
+    return subprocess.Popen(
+        [os.environ["PROGRAM"], "--listen", f"127.0.0.1:{port}", "--links", "links.json",
          "--quota", str(200 << 40)],
         env={**os.environ, "DATA": data, **({"STET_MEMORY": memory} if memory else {}),
              "PLANNERS": ",".join(f"{name}:{token(name)}" for name in planners),
              "WAREHOUSES": ",".join(f"{name}:{token(name)}" for name in limits)},
         stdout=subprocess.PIPE, stderr=log)
+
+
+@contextlib.contextmanager
+def server(data, server_limit, limits, planners=("ann", "bo"), memory=None, log=None):
+    warehouses = [{"name": name, "limit": limit} for name, limit in limits.items()]
+    with open("links.json", "w") as file:
+        json.dump({"interval_ms": 100, "server_limit": server_limit, "warehouses": warehouses}, file)
+    process = start(data, limits, planners, memory, log)
     try:
         assert process.stdout.readline().startswith(b"listening")
         yield process

@@ -51,6 +51,19 @@ def a_full_server_carries_on():
                 planner.wait_for_release(job)
 
 
+def the_last_job_fits_exactly():
+    empty = [entry("leeds", f"file-{i}", b"") for i in range(100)]
+    with server("exact", 150_000, LIMITS, memory="256M"):
+        ann, bo = Client("ann"), Client("bo")
+        for job in range(216):
+            assert ann.submit(f"job-{job}", empty) == "OK"
+        assert ann.submit("last", empty[:29]) == "ERR server_full"
+        assert ann.submit("last", empty[:28]) == "OK"
+        assert bo.submit("small", empty[:1]) == "ERR server_full"
+        assert ann.ask("DELETE last") == "OK"
+        assert bo.submit("small", empty[:1]) == "OK"
+
+
 def data_that_does_not_fit_still_opens():
     _, entries = stock(20)
     with server("overfull", 150_000, LIMITS, memory="4G"):
@@ -116,5 +129,6 @@ def whatever_is_accepted_is_released():
 
 
 a_full_server_carries_on()
+the_last_job_fits_exactly()
 data_that_does_not_fit_still_opens()
 whatever_is_accepted_is_released()
