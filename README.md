@@ -144,7 +144,7 @@ Some things are *only tested*, for all of the rules below: reading requests and 
 - The schedule is given just the bytes that each job has no credit for, and each file's credit adds up to what the schedule granted it.
 - *Only tested:* that the schedule is offered all of the room that there is, how ties are broken, that it's given a job's files in the order listed, exactly when a job counts as held up, how such jobs share what's spare, and the offset at which a credit starts.
 
-**Release** ([job.stet](src/job.stet), [transfer.stet](src/transfer.stet), [stored_files.stet](src/stored_files.stet), `State.rules` in [state.stet](src/state.stet))
+**Release** ([job.stet](src/job.stet), [transfer.stet](src/transfer.stet), [stored_files.stet](src/state/stored_files.stet), [rules.stet](src/state/rules.stet))
 - An accepted job is stored as it was submitted, and is released exactly when all of its files are verified. A file that isn't empty is verified exactly when the bytes taken in for it have the size and SHA-256 of its description, which for an ordinary file is the planner's.
 - No change to the store alters a job's planner, name, files or submitted limit, or alters a job that has been released or has failed, other than by deleting it.
 - After every change, a file's saved pieces are just the bytes taken in for it. A released file's pieces stay as they are until its job is deleted. This holds from an empty store on, and isn't checked against data that's already there.
@@ -152,14 +152,14 @@ Some things are *only tested*, for all of the rules below: reading requests and 
 - No change to the store writes more than 500 jobs, however many are waiting.
 - *Only tested:* that a job is only removed by a `DELETE` that names it, and that 500 jobs fit in one change.
 
-**Bookings** ([transfer.stet](src/transfer.stet), [job.stet](src/job.stet), [state.stet](src/state.stet), [inquiries.stet](src/inquiries.stet), [schedule.stet](src/schedule.stet))
+**Bookings** ([transfer.stet](src/transfer.stet), [job.stet](src/job.stet), [descriptions.stet](src/state/descriptions.stet), [inquiries.stet](src/inquiries.stet), [schedule.stet](src/schedule.stet))
 - A booked file starts undescribed, and only a bad copy takes its description away. It only gets one that was saved for its own warehouse and name, and only if its job was there when the saving began.
 - A file's description, and what's fetched, are never over its `max`. What it counts as against the quota covers all of it that can be asked for, and never grows.
 - One `READY` alone never verifies a booked file as empty, or fails its job as `too_large`. An earlier one has to have put that same copy in doubt, and the task that writes has to have taken more of the connection's `WANT` lines since.
 - An undescribed file gets no credit, and its job is held up. Until that job is overdue, it's granted nothing where a job that's overdue or on pace goes short, and it's never why another job is `behind`.
 - *Only tested:* that a `READY` is saved as soon as it's read, under the warehouse that signed in, in every job that wants it; sending `WANT`, and that the new one names the doubted file; which `READY` lines put a copy in doubt, and that a new connection forgets them; that a confirmed one does count; what makes a bad copy, and ignoring the rest of its credit; adding up a planner's quota; and that a job which is held up itself, but still moving, keeps its slower pace.
 
-**Changing a limit** ([job.stet](src/job.stet), `State.change_limit` in [state.stet](src/state.stet), [planner.stet](src/planner.stet))
+**Changing a limit** ([job.stet](src/job.stet), `State.change_limit` in [jobs.stet](src/state/jobs.stet), [planner.stet](src/planner.stet))
 - Only a job's own planner can change its limit. A waiting job gets just the limit that was asked for, unless that can't be saved. A job that has been released or has failed is refused.
 - That changes nothing else in any job, so uploads, descriptions and accounts are kept.
 - A waiting job is overdue exactly when it has waited for its latest limit since submission.
@@ -175,7 +175,7 @@ Some things are *only tested*, for all of the rules below: reading requests and 
 - It only says `offline` or `awaiting` if that warehouse has less room than its limit, and too little for the job to finish that soon.
 - *Only tested:* putting that cause in the account at the right moment, telling `offline` from `awaiting`, the cause for a job that needs no more credit, has lost a warehouse, has an undescribed file or is held up by a trial, `server_down`, the moment from which the server is late, and giving an account the right reading of the clock.
 
-**Privacy** ([privacy.stet](src/privacy.stet), [planner.stet](src/planner.stet))
+**Privacy** ([privacy.stet](src/state/privacy.stet), [planner.stet](src/planner.stet))
 - At any one time, adding, changing or removing another planner's job makes no difference to a planner's reports, its list, which file it fetches, or whether its `SUBMIT`, `LIMIT` or `DELETE` is refused, apart from `over_quota` and `server_full`.
 - A planner's requests look jobs up under its own name, and its `SUBMIT`, `LIMIT` and `DELETE` leave everyone else's jobs as they are.
 - Over time, jobs do compete, so a report's progress and times show how busy the links were.

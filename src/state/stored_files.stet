@@ -1,4 +1,4 @@
-// What's always true of the saved pieces, for proofs. state.stet claims that every change keeps it.
+// What's always true of the saved pieces, for proofs. rules.stet claims that every change keeps it.
 part of state
 
 // The pieces of each file's current copy are just the bytes that were hashed, no later copy has
