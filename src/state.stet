@@ -34,6 +34,10 @@ pub type JobKey = (Text, Name)
 // A job, a file's position in it, and the number of bad copies of that file before this one.
 pub type CopyKey = (JobNumber, Size, Size)
 
+fn copy_key_of(number: JobNumber, job: Job, file: Size) -> CopyKey {
+  (number, file, job.transfers[file].bad_copies)
+}
+
 // A file is kept in the pieces that it arrived in, each under its copy's key and its offset. A
 // piece is saved in the same change as the hash that covers it.
 type PieceKey = (JobNumber, Size, Size, Int)

@@ -33,26 +33,27 @@ fn State.receive(edit self, number: JobNumber, file: Size, offset: FileSize, byt
     return
   }
 
+  copy_key = copy_key_of(number, job, file)
   fresh = bytes[transfer.received - offset..]
   @pieces.put((number, file, transfer.bad_copies, transfer.received), Piece { bytes: fresh })
   job.receive(file, fresh, @time())
-  if job.transfers[file].bad_copies > transfer.bad_copies {
-    @discards.put((number, file, transfer.bad_copies), Discard {})
-  }
-
-  @jobs.put(number, job)
+  @put_answered_job(job, copy_key)
 }
 
 fn State.report_missing(edit self, number: JobNumber, file: Size) {
   claim if (old self).is_valid() { @is_valid() and @keeps_released_files(old self) }
 
   var job = @jobs.get(number) else return
-  transfer = job.transfers[file]
-  if job.status is not :waiting or transfer.is_verified() { return }
+  if job.status is not :waiting or job.transfers[file].is_verified() { return }
+  copy_key = copy_key_of(number, job, file)
   job.report_missing(file, @time())
-  if job.transfers[file].bad_copies > transfer.bad_copies {
-    @discards.put((number, file, transfer.bad_copies), Discard {})
-  }
+  @put_answered_job(job, copy_key)
+}
 
+// Saves a job that has taken an answer for that copy. If the answer showed the copy to be bad, its
+// pieces are marked for sweeping.
+fn State.put_answered_job(edit self, take job: Job, copy_key: CopyKey) {
+  (number, file, _) = copy_key
+  if copy_key_of(number, job, file) != copy_key { @discards.put(copy_key, Discard {}) }
   @jobs.put(number, job)
 }

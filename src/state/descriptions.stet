@@ -10,10 +10,6 @@ pub fn State.copies_in_doubt(self, warehouse: Name, readies: [Ready]) -> List<Co
   })
 }
 
-fn copy_key_of(number: JobNumber, job: Job, file: Size) -> CopyKey {
-  (number, file, job.transfers[file].bad_copies)
-}
-
 fn confirmed_files(number: JobNumber, job: Job, confirmed: Set<CopyKey>) -> List<Size> {
   files = List.filled_by(job.transfers.size, file => Size(file))
   files.filter(file => confirmed.has(copy_key_of(number, job, file)))
