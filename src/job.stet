@@ -2,7 +2,7 @@
 // state's clock.
 import server/store
 import ./account { Account, Cause, Charge, Time, total_for }
-import ./manifest { Manifest, Ready }
+import ./manifest { Description, Manifest, Ready }
 import ./names { Name }
 import ./transfer { Transfer }
 
@@ -175,35 +175,21 @@ fn Job.end_or(self, now: Time) -> Time {
   if @ended_at is some(ms) { Time { ms, late_ms: @account.late_ms } } else { now }
 }
 
-// The undescribed files for which the first of these READY lines is empty or too large.
-pub fn Job.files_in_doubt(self, warehouse: Name, readies: [Ready]) -> List<Size> {
-  var files = List<Size>()
-  for file, transfer in @transfers {
-    if transfer.is_described() or transfer.entry.warehouse != warehouse { continue }
-    ready = readies.first_where(it => it.name == transfer.entry.name) else continue
-    if transfer.is_settled_by(ready.description) { files.push(file) }
-  }
-
-  files
+// Returns the file's position, if the job is waiting for that warehouse to describe it.
+pub fn Job.undescribed_file(self, warehouse: Name, name: Name) -> Size? {
+  if @status is not :waiting { return none }
+  file = try @transfers.find_where(it => it.entry.name == name and it.entry.warehouse == warehouse)
+  if @transfers[file].is_described() { none } else { file }
 }
 
-// A READY that's empty or too large only counts for the files that are `confirmed`.
-pub fn Job.take_descriptions(
-  edit self,
-  warehouse: Name,
-  readies: [Ready],
-  confirmed: [Size],
-  now: Time,
-) {
-  claim (old self).may_become(self) and @is_described_from(old self, warehouse, readies)
-  claim every file: Size { confirmed.has(file) or @is_unsettled_since(old self, file) }
+// A description that's over the booking's largest size fails the job.
+pub fn Job.take_description(edit self, file: Size, description: Description, now: Time) {
+  require @status is :waiting, file < @transfers.size, not @transfers[file].is_described()
 
-  for ready in readies {
-    invariant (old self).may_become(self) and @is_described_from(old self, warehouse, readies)
-    invariant every file: Size { confirmed.has(file) or @is_unsettled_since(old self, file) }
-
-    @describe(warehouse, ready, confirmed, now)
-  }
+  if description.size > @transfers[file].entry.max_size() { return @give_up(:too_large, file, now) }
+  var transfer = copy @transfers[file]
+  transfer.describe(description, now.ms)
+  @put_transfer(file, transfer, now)
 }
 
 // Whether each file is as it was, or has just been given the description that its own warehouse
@@ -223,28 +209,6 @@ pub spec fn Job.is_described_from(self, was: Job, warehouse: Name, readies: [Rea
 pub spec fn Job.is_unsettled_since(self, was: Job, file: Size) -> Bool {
   @transfers.get(file)?.verified_at == was.transfers.get(file)?.verified_at
     and (@status == was.status or not (@status is :failed(_, failed) and failed == file))
-}
-
-// Returns none unless the job is waiting for that warehouse to describe that file, and the READY
-// counts.
-pub fn Job.file_for(self, warehouse: Name, ready: Ready, confirmed: [Size]) -> Size? {
-  if @status is not :waiting { return none }
-  file =
-    try @transfers.find_where(it => it.entry.name == ready.name and it.entry.warehouse == warehouse)
-  if @transfers[file].is_described() { return none }
-  if @transfers[file].is_settled_by(ready.description) and not confirmed.has(file) { return none }
-  file
-}
-
-pub fn Job.describe(edit self, warehouse: Name, ready: Ready, confirmed: [Size], now: Time) {
-  file = @file_for(warehouse, ready, confirmed) else return
-  if ready.description.size > @transfers[file].entry.max_size() {
-    return @give_up(:too_large, file, now)
-  }
-
-  var transfer = copy @transfers[file]
-  transfer.describe(ready.description, now.ms)
-  @put_transfer(file, transfer, now)
 }
 
 // Takes the next bytes of one file.

@@ -1,5 +1,5 @@
 import sha256
-import ./manifest { Description, Entry, FileSize }
+import ./manifest { Entry, FileSize }
 
 fn description_of(bytes: [u8]) -> Description {
   Description { size: FileSize(bytes.size), digest: sha256.sha256(bytes) }

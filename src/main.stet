@@ -28,9 +28,8 @@ claim never uses credits.Ledger.issue except [round.run]
 claim never uses round.run except [pacer.run]
 
 // Only a warehouse's own connection gives a booked file a description.
-claim never uses transfer.Transfer.describe except [state.describe_jobs]
-claim never uses state.describe_jobs except [state.save_descriptions]
-claim never uses state.save_descriptions except [warehouse.receive_readies]
+claim never uses transfer.Transfer.describe except [state.save_readies]
+claim never uses state.save_readies except [warehouse.receive_readies]
 
 // Only its READY lines put a copy in doubt.
 claim never uses inquiries.Inquiries.confirm except [warehouse.receive_readies]

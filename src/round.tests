@@ -90,7 +90,7 @@ test "credit for an earlier export doesn't count toward the next, which may be s
   session = ledger.connect(0)
   for size in [10, 3] {
     description = Description { size, digest: [0; 32] }
-    jobs[7].describe("leeds", manifest.Ready { name: "a", description }, [], Time { ms: 0 })
+    jobs[7].take_description(0, description, Time { ms: 0 })
     expect next_ranges(edit ledger, session, jobs) == [(0, min(size, 4))]
 
     // An earlier connection's answer is saved late, so the credit stays open.

@@ -144,12 +144,12 @@ test "nothing of a booked file's bad copy is kept, even if its answers come afte
   var state = State {}
   entry = Entry { warehouse: "leeds", name: "a", terms: :booked(9) }
   state.submit(("ann", "monday"), Manifest { wait_limit_ms: 50, entries: [entry] }, 9, no_limit)
-  state.describe([1], "leeds", [ready_with("bananas")], Set())
+  state.take_readies([1], "leeds", [ready_with("bananas")], Set())
   state.take_answers([answer_for(0, 0, "ban"), answer_for(0, 3, each(none, some("XXXX")))])
 
   stale = [answer_for(0, 0, "bananas"), answer_for(0, 0, none), answer_for(0, 0, "ba")]
   state.take_answers(stale)
-  state.describe([1], "leeds", [ready_with("figs")], Set())
+  state.take_readies([1], "leeds", [ready_with("figs")], Set())
   state.take_answers(stale + [answer_for(1, 0, "figs")])
   expect state.job(1).transfers[0].bad_copies == 1
 
@@ -221,8 +221,8 @@ fn largest_job(terms: manifest.Terms, is_described: Bool) -> Job {
       job.change_cause(cause, Time { ms: now })
     }
 
-    if is_described {
-      job.describe(name, Ready { name, description: largest_file }, [], Time { ms: now })
+    if is_described and job.undescribed_file(name, name) is some(file) {
+      job.take_description(file, largest_file, Time { ms: now })
     }
   }
 

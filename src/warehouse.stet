@@ -10,7 +10,7 @@ import ./manifest { Ready }
 import ./names { Name }
 import ./protocol { max_line_size }
 import ./refusal { Refusal }
-import ./state { database, max_jobs_per_change }
+import ./state { database, max_jobs_per_change, State }
 
 // Answers that arrive close together are saved in one change, and share its wait for the disk.
 const batch_wait = 5ms
@@ -108,15 +108,28 @@ fn receive(edit connection: listener.Connection, session: Session, warehouse: Na
   }
 }
 
-// Whether they count is decided now, since a WANT may be sent while they're being saved.
+// Gives them to the jobs that want them now, and to none that's submitted while they're being
+// saved. Whether they count is decided now too, since a WANT may be sent meanwhile.
 fn receive_readies(session: Session, warehouse: Name, readies: [Ready]) {
-  claim before state.save_descriptions(_, _, given) {
-    any Ledger.confirm(_, asker, _) returned copies { asker == session and copies == given }
+  // **Describing.** The jobs are found once, before anything is saved, and no others are described.
+  // Only this session's inquiries say which copies are confirmed.
+  claim before state.save_readies(numbers, describer, given, copies) {
+    describer == warehouse
+      and given == readies
+      and State.match_readies.calls.size == 1
+      and (last State.match_readies(_, _, _) returned found
+        and every number in numbers { found.has(number) })
+      and any Ledger.confirm(_, asker, _) returned answer { asker == session and answer == copies }
   }
 
-  in_doubt = database.state().copies_in_doubt(warehouse, readies)
-  confirmed = shared_state.change(Credits, (ledger, _) => ledger.confirm(session, in_doubt))
-  state.save_descriptions(warehouse, readies, confirmed)
+  matches = database.state().match_readies(warehouse, readies)
+  doubtful = matches.values().flat_map(it => it.doubtful_copies)
+  confirmed = shared_state.change(Credits, (ledger, _) => ledger.confirm(session, doubtful))
+
+  // Saving a job for which no READY counts would only keep the next line from being read, perhaps
+  // until the new WANT had been sent.
+  numbers = matches.keys().filter(number => matches[number].counts(confirmed))
+  state.save_readies(numbers, warehouse, readies, confirmed)
 }
 
 // Adds the valid READY lines that have already arrived behind the first. It never waits, since a

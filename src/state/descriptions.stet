@@ -1,39 +1,53 @@
 // Gives booked files the descriptions in their warehouses' READY lines.
+//
+// That takes two steps. `match_readies` finds the jobs that want the lines when they're read, and
+// `save_readies` then changes those jobs. In between, the connection's inquiries say which copies
+// are `confirmed`, since a READY that's empty or too large only counts for those.
 part of state
 
-// The copies for which the first of these READY lines is empty or too large.
-pub fn State.copies_in_doubt(self, warehouse: Name, readies: [Ready]) -> List<CopyKey> {
-  @jobs_wanting(warehouse, readies).flat_map(number => {
-    @jobs.read(number, job => {
-      job.files_in_doubt(warehouse, readies).map(file => copy_key_of(number, job, file))
-    }) else panic("the index is up to date")
-  })
+// What some READY lines offer one job.
+pub data Match {
+  has_trusted_line: Bool = false,       // One of them counts without being confirmed.
+  doubtful_copies: List<CopyKey> = [],  // The first line for each is empty or too large.
 }
 
-fn confirmed_files(number: JobNumber, job: Job, confirmed: Set<CopyKey>) -> List<Size> {
-  files = List.filled_by(job.transfers.size, file => Size(file))
-  files.filter(file => confirmed.has(copy_key_of(number, job, file)))
+pub fn Match.counts(self, confirmed: Set<CopyKey>) -> Bool {
+  @has_trusted_line or @doubtful_copies.any(copy_key => confirmed.has(copy_key))
 }
 
-// Gives them to the jobs that want them now, and to none that's submitted while they're being
-// saved. One that's empty or too large only counts for the copies that are `confirmed`.
-pub fn save_descriptions(warehouse: Name, readies: [Ready], confirmed: Set<CopyKey>) {
-  // **Describing.** The jobs are found once, before anything is saved, and no others are described.
-  claim before describe_jobs(numbers, describer, given, copies) {
-    describer == warehouse
-      and copies == confirmed
-      and given == readies
-      and State.jobs_to_describe.calls.size == 1
-      and last State.jobs_to_describe(_, _, _, _) returned found
-      and found == numbers
+// Finds the jobs that are waiting for the warehouse to describe any of these files.
+pub fn State.match_readies(self, warehouse: Name, readies: [Ready]) -> Map<JobNumber, Match> {
+  claim every number, _ in result { @jobs.row(number) is not none }
+
+  var matches = Map<JobNumber, Match>()
+  for name, lines in readies.group_by(ready => ready.name) {
+    for number in @jobs.all_with_key(it => it.wanted, (warehouse, name)).keys() {
+      edit found = matches.get_or_insert(number, Match {})
+      _ = @jobs.read(number, job => {
+        file = job.undescribed_file(warehouse, name) else panic("the index is up to date")
+        transfer = job.transfers[file]
+        if lines.any(it => not transfer.is_settled_by(it.description)) {
+          found.has_trusted_line = true
+        }
+
+        if transfer.is_settled_by(lines[0].description) {
+          found.doubtful_copies.push(copy_key_of(number, job, file))
+        }
+      })
+    }
   }
 
-  numbers = database.state().jobs_to_describe(warehouse, readies, confirmed)
-  describe_jobs(numbers, warehouse, readies, confirmed)
+  matches
 }
 
-fn describe_jobs(numbers: [JobNumber], warehouse: Name, readies: [Ready], confirmed: Set<CopyKey>) {
-  claim before State.describe(_, batch, describer, given, copies) {
+// Saves the lines in those jobs, as many at a time as fit in a change.
+pub fn save_readies(
+  numbers: [JobNumber],
+  warehouse: Name,
+  readies: [Ready],
+  confirmed: Set<CopyKey>,
+) {
+  claim before State.take_readies(_, batch, describer, given, copies) {
     describer == warehouse
       and given == readies
       and copies == confirmed
@@ -41,41 +55,12 @@ fn describe_jobs(numbers: [JobNumber], warehouse: Name, readies: [Ready], confir
   }
 
   for batch in numbers.chunks(max_jobs_per_change) {
-    change(state => state.describe(batch, warehouse, readies, confirmed))
+    change(state => state.take_readies(batch, warehouse, readies, confirmed))
     for number in batch { job_progressed.derive(number).wake_all() }
   }
 }
 
-// This leaves out the jobs for which no READY counts. Saving those would only keep the next line
-// from being read, perhaps until their new WANT had been sent.
-fn State.jobs_to_describe(
-  self,
-  warehouse: Name,
-  readies: [Ready],
-  confirmed: Set<CopyKey>,
-) -> List<JobNumber> {
-  claim every number in result { @jobs.row(number) is not none }
-
-  @jobs_wanting(warehouse, readies).filter(number => {
-    @jobs.read(number, job => {
-      files = confirmed_files(number, job, confirmed)
-      readies.any(ready => job.file_for(warehouse, ready, files) is not none)
-    }) else panic("the index is up to date")
-  })
-}
-
-fn State.jobs_wanting(self, warehouse: Name, readies: [Ready]) -> List<JobNumber> {
-  claim every number in result { @jobs.row(number) is not none }
-
-  var numbers = Set<JobNumber>()
-  for ready in readies {
-    numbers.extend(@jobs.all_with_key(it => it.wanted, (warehouse, ready.name)).keys())
-  }
-
-  numbers.keys()
-}
-
-fn State.describe(
+fn State.take_readies(
   edit self,
   numbers: [JobNumber],
   warehouse: Name,
@@ -97,19 +82,45 @@ fn State.describe(
   // **Doubt.** No READY verifies a file or fails its job, unless that copy is confirmed.
   claim every number: JobNumber {
     if (old @jobs).row(number) is some(was) and @jobs.row(number) is some(job) {
-      every file, transfer in was.transfers {
-        confirmed.has((number, file, transfer.bad_copies)) or job.is_unsettled_since(was, file)
-      }
+      settles_only(confirmed, number, was, job)
     }
   }
 
   now = @time()
   for number in numbers {
-    _ = @jobs.update(number, job => {
-      files = confirmed_files(number, job, confirmed)
-      job.take_descriptions(warehouse, readies, files, now)
-    })
+    _ = @jobs.update(number, job => fill_in(edit job, number, warehouse, readies, confirmed, now))
   }
 
   prove @writes_only(numbers, old self)
+}
+
+// Gives each of the job's undescribed files the first READY that counts for it.
+fn fill_in(
+  edit job: Job,
+  number: JobNumber,
+  warehouse: Name,
+  readies: [Ready],
+  confirmed: Set<CopyKey>,
+  now: Time,
+) {
+  claim (old job).may_become(job) and job.is_described_from(old job, warehouse, readies)
+  claim settles_only(confirmed, number, old job, job)
+
+  for ready in readies {
+    invariant (old job).may_become(job) and job.is_described_from(old job, warehouse, readies)
+    invariant settles_only(confirmed, number, old job, job)
+
+    file = job.undescribed_file(warehouse, ready.name) else continue
+    is_trusted = not job.transfers[file].is_settled_by(ready.description)
+    if is_trusted or confirmed.has(copy_key_of(number, job, file)) {
+      job.take_description(file, ready.description, now)
+    }
+  }
+}
+
+// Whether only the job's confirmed copies have been verified, or have failed it, since `was`.
+spec fn settles_only(confirmed: Set<CopyKey>, number: JobNumber, was: Job, job: Job) -> Bool {
+  every file, transfer in was.transfers {
+    confirmed.has((number, file, transfer.bad_copies)) or job.is_unsettled_since(was, file)
+  }
 }
