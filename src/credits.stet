@@ -70,12 +70,15 @@ pub spec fn Credit.is_part_of(self, grant: Credit) -> Bool {
     and @offset + @size <= grant.offset + grant.size
 }
 
+// What a warehouse is sent in one write: the names that it's to describe, and then its credit.
+pub data Outgoing { wants: List<Text>, credits: Batch = [] }
+
 // One connection of a warehouse.
 pub data Session { warehouse: Size, id: Int }
 
 data Line {
   session_id: Int,
-  unsent: Frozen<Batch> = Frozen.of([]),
+  unsent_credit: Frozen<Batch> = Frozen.of([]),
   owed: Queue<Credit> = Queue(),  // sent, oldest first, and with no answer saved yet
   owed_bytes: Size = 0,
   has_answered: Bool = false,  // whether or not the answer has been saved
@@ -90,7 +93,8 @@ pub type Ledger {
   // Only `issue` adds to the credit that's waiting to be sent.
   claim every method except [issue, visit_tables] {
     every warehouse: Size {
-      @unsent(warehouse).size == 0 or @unsent(warehouse) == (old self).unsent(warehouse)
+      @unsent_credit(warehouse).size == 0
+        or @unsent_credit(warehouse) == (old self).unsent_credit(warehouse)
     }
   }
 
@@ -107,7 +111,7 @@ pub type Ledger {
       if @is_on_trial(warehouse) and not (old self).is_on_trial(warehouse) {
         (old @lines).get(warehouse) is some(line)
           and not line.has_answered
-          and (line.owed_bytes > 0 or not line.unsent.is_empty())
+          and (line.owed_bytes > 0 or not line.unsent_credit.is_empty())
           and (not @is_connected(warehouse) or @sessions_begun > old @sessions_begun)
       }
     }
@@ -137,8 +141,8 @@ fn Line.visit_tables(edit self, edit visitor: Visitor) {
 }
 
 // The credit that's waiting to be sent to a warehouse.
-pub spec fn Ledger.unsent(self, warehouse: Size) -> [Credit] {
-  if @lines.get(warehouse) is some(line) { line.unsent.value } else { [] }
+pub spec fn Ledger.unsent_credit(self, warehouse: Size) -> [Credit] {
+  if @lines.get(warehouse) is some(line) { line.unsent_credit.value } else { [] }
 }
 
 // ## Sessions
@@ -166,7 +170,7 @@ fn Ledger.end_line(edit self, warehouse: Size) {
   line = @lines.get(warehouse) else return
   if line.has_answered {
     @on_trial.swap_remove(warehouse)
-  } else if line.owed_bytes > 0 or not line.unsent.is_empty() {
+  } else if line.owed_bytes > 0 or not line.unsent_credit.is_empty() {
     @on_trial.add(warehouse)
   }
 
@@ -186,12 +190,12 @@ pub fn Ledger.is_current(self, session: Session) -> Bool {
 // How much credit a warehouse can be given in this interval.
 pub fn Ledger.room(self, warehouse: Size, limit: Limit) -> Size {
   claim result <= limit and result <= @allowance(warehouse, limit)
-  claim if not @is_connected(warehouse) or @unsent(warehouse).size > 0 { result == 0 }
+  claim if not @is_connected(warehouse) or @unsent_credit(warehouse).size > 0 { result == 0 }
 
   // A warehouse that's keeping up has all of its limit.
   claim if @lines.get(warehouse) is some(line)
       and not @is_on_trial(warehouse)
-      and line.unsent.is_empty()
+      and line.unsent_credit.is_empty()
       and line.owed_bytes <= 3 * limit {
     result == limit
   }
@@ -199,7 +203,7 @@ pub fn Ledger.room(self, warehouse: Size, limit: Limit) -> Size {
   line = @lines.get(warehouse) else return 0
 
   // Two intervals' credit mustn't queue up and then go out together.
-  if not line.unsent.is_empty() { return 0 }
+  if not line.unsent_credit.is_empty() { return 0 }
   window = if @is_on_trial(warehouse) { trial_window } else { window_intervals * limit }
   (window - line.owed_bytes).clamp(0, limit)
 }
@@ -207,7 +211,8 @@ pub fn Ledger.room(self, warehouse: Size, limit: Limit) -> Size {
 // Queues each warehouse's batch, to be sent on its connection.
 pub fn Ledger.issue(edit self, take batches: List<Batch>) {
   claim every warehouse: Size {
-    @unsent(warehouse) == (old self).unsent(warehouse) + ((old batches).get(warehouse) else [])
+    @unsent_credit(warehouse)
+      == (old self).unsent_credit(warehouse) + ((old batches).get(warehouse) else [])
   }
 
   claim every warehouse: Size {
@@ -221,13 +226,14 @@ pub fn Ledger.issue(edit self, take batches: List<Batch>) {
 
   for at, batch in take batches {
     invariant every warehouse: Size {
-      @unsent(warehouse)
-        == (old self).unsent(warehouse) + if warehouse < at { (old batches)[warehouse] } else { [] }
+      @unsent_credit(warehouse)
+        == (old self).unsent_credit(warehouse)
+          + if warehouse < at { (old batches)[warehouse] } else { [] }
     }
 
     if batch.is_empty() { continue }
     edit line = @lines.at_to_edit(at)
-    line.unsent.edit_value(unsent => unsent.append(batch))
+    line.unsent_credit.edit_value(unsent => unsent.append(batch))
   }
 }
 
@@ -235,7 +241,7 @@ pub fn Ledger.issue(edit self, take batches: List<Batch>) {
 pub fn Ledger.each_open(self, visit: fn(Credit)) {
   @lines.each((_, line) => {
     line.owed.each(visit)
-    for credit in line.unsent.value { visit(credit) }
+    for credit in line.unsent_credit.value { visit(credit) }
   })
 }
 
@@ -245,56 +251,65 @@ pub fn Ledger.ask_for(edit self, warehouse: Size, wants: [Want]) {
   if @is_connected(warehouse) { @lines.at_to_edit(warehouse).inquiries.ask_for(wants) }
 }
 
-pub fn Ledger.has_wants(self, session: Session) -> Bool {
-  @is_current(session) and @lines.at(session.warehouse).inquiries.has_unsent()
-}
-
-pub fn Ledger.take_wants(edit self, session: Session) -> List<Text> {
-  if not @is_current(session) { return [] }
-  @lines.at_to_edit(session.warehouse).inquiries.take_wants()
-}
-
 pub fn Ledger.confirm(edit self, session: Session, copy_keys: [CopyKey]) -> Set<CopyKey> {
   if not @is_current(session) { return Set() }
   @lines.at_to_edit(session.warehouse).inquiries.confirm(copy_keys)
 }
 
-// ## Using credit
+// ## Sending
 
-pub fn Ledger.has_unsent(self, session: Session) -> Bool {
+pub fn Ledger.has_outgoing(self, session: Session) -> Bool {
   if not @is_current(session) { return false }
   line = @lines.at(session.warehouse)
-  not line.unsent.is_empty() or line.inquiries.has_unsent()
+  line.inquiries.has_unsent_wants() or not line.unsent_credit.is_empty()
 }
 
-// Returns none if the session has been replaced.
-pub fn Ledger.take_unsent(edit self, session: Session) -> Batch? {
+// Takes what the session is to be sent next. Returns none if it has been replaced.
+pub fn Ledger.take_outgoing(edit self, session: Session) -> Outgoing? {
   // **Sending.** Credit is handed over once, unchanged, and only to its warehouse's current
-  // session.
+  // session. It goes with the last of the WANT lines, or alone if there are none.
   claim (result is not none) == (old self).is_current(session)
-  claim if result is some(batch) { batch == (old self).unsent(session.warehouse) }
   claim every warehouse: Size {
-    if warehouse == session.warehouse and result is not none {
-      @unsent(warehouse).size == 0
+    if result is some(outgoing)
+        and warehouse == session.warehouse
+        and not @has_unsent_wants(warehouse) {
+      outgoing.credits == (old self).unsent_credit(warehouse)
+        and @unsent_credit(warehouse).size == 0
     } else {
-      @unsent(warehouse) == (old self).unsent(warehouse)
+      @unsent_credit(warehouse) == (old self).unsent_credit(warehouse)
     }
+  }
+
+  claim if result is some(outgoing) and @has_unsent_wants(session.warehouse) {
+    outgoing.credits.is_empty()
   }
 
   if not @is_current(session) { return none }
   edit line = @lines.at_to_edit(session.warehouse)
-  batch = replace(edit line.unsent, Frozen.of([]))
-  spec was = line
-  for at, credit in batch.value {
-    invariant line.owed_bytes == was.owed_bytes + total_size(batch.value[..at])
-    invariant line.has_answered == was.has_answered
+  var outgoing = Outgoing { wants: line.inquiries.take_wants() }
+  if not line.inquiries.has_unsent_wants() { outgoing.credits = line.take_credit() }
+  outgoing
+}
 
-    line.owed.push_back(credit)
-    line.owed_bytes += credit.size
+// From now on, the warehouse owes an answer to it.
+fn Line.take_credit(edit self) -> Batch {
+  batch = replace(edit @unsent_credit, Frozen.of([]))
+  for at, credit in batch.value {
+    invariant @owed_bytes == old @owed_bytes + total_size(batch.value[..at])
+    invariant @has_answered == old @has_answered
+
+    @owed.push_back(credit)
+    @owed_bytes += credit.size
   }
 
   batch.value
 }
+
+spec fn Ledger.has_unsent_wants(self, warehouse: Size) -> Bool {
+  @lines.get(warehouse) is some(line) and line.inquiries.has_unsent_wants()
+}
+
+// ## Answers
 
 // The credit that the session has to answer after `skipped` others.
 pub fn Ledger.next_owed(self, session: Session, skipped: Size) -> Credit? {
@@ -339,7 +354,10 @@ pub spec fn Ledger.allowance(self, warehouse: Size, limit: Int) -> Int {
     0
   }
 
-  max(window - (@lines.get(warehouse)?.owed_bytes else 0) - total_size(@unsent(warehouse)), 0)
+  max(
+    window - (@lines.get(warehouse)?.owed_bytes else 0) - total_size(@unsent_credit(warehouse)),
+    0,
+  )
 }
 
 // Whether a warehouse that was silent still is, and its allowance has grown by at most `extra`.

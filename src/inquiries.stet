@@ -17,7 +17,7 @@ data Inquiry { want_number: Int? = none, is_doubted: Bool = false }
 
 pub type Inquiries {
   copies: Table<CopyKey, Inquiry> = Table(),
-  unsent: Queue<Text> = Queue(),
+  unsent_wants: Queue<Text> = Queue(),
   wants_sent: Int = 0,
 }
   // Only a READY puts a copy in doubt.
@@ -40,7 +40,7 @@ pub fn Inquiries.new() -> Inquiries {
 
 pub fn Inquiries.visit_tables(edit self, edit visitor: Visitor) {
   @copies.visit(edit visitor)
-  @unsent.visit(edit visitor)
+  @unsent_wants.visit(edit visitor)
 }
 
 // `wants` has all that the warehouse has yet to describe. This queues the names of those that need
@@ -52,7 +52,7 @@ pub fn Inquiries.ask_for(edit self, wants: [Want]) {
   }
 
   // Names mustn't pile up for a warehouse that has stopped reading.
-  if @has_unsent() { return }
+  if @has_unsent_wants() { return }
   var numbers = Map<Text, Int>()
   for want in wants {
     invariant @wants_sent == old @wants_sent and every _, number in numbers { number > @wants_sent }
@@ -63,15 +63,15 @@ pub fn Inquiries.ask_for(edit self, wants: [Want]) {
     @copies.get_or_insert(want.copy_key, Inquiry {}).want_number = number
   }
 
-  for name, _ in numbers { @unsent.push_back(name) }
+  for name, _ in numbers { @unsent_wants.push_back(name) }
 }
 
-pub fn Inquiries.has_unsent(self) -> Bool { not @unsent.is_empty() }
+pub fn Inquiries.has_unsent_wants(self) -> Bool { not @unsent_wants.is_empty() }
 
 // Returns the next few names to send.
 pub fn Inquiries.take_wants(edit self) -> List<Text> {
   var names = List<Text>()
-  while names.size < max_wants_taken { names.push(@unsent.pop_front() else break) }
+  while names.size < max_wants_taken { names.push(@unsent_wants.pop_front() else break) }
 
   @wants_sent += names.size
   names

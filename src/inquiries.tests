@@ -19,5 +19,5 @@ test "copies that are no longer wanted are forgotten, and the rest aren't asked 
   inquiries.ask_for(wants_for(100))
   _ = inquiries.take_wants()
   inquiries.ask_for(wants_for(2))
-  expect inquiries.copies.size() == 2 and not inquiries.has_unsent()
+  expect inquiries.copies.size() == 2 and not inquiries.has_unsent_wants()
 }

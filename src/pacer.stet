@@ -58,7 +58,7 @@ fn run_round(links: Links, interval: Int) -> List<NewCause>? {
 
   now = saved.clock_at(Clock.now())
   causes = shared_state.change(Credits, (ledger, tx) => {
-    tx.wake_all(warehouse.credit_issued)
+    tx.wake_all(warehouse.lines_queued)
     wants.issue(edit ledger, links, jobs)
     round.run(edit ledger, links, jobs, interval, now)
   })

@@ -28,8 +28,8 @@ pub fn run(
 
   // Two intervals' credit is never waiting to be sent together.
   claim every warehouse: Size {
-    if (old ledger).unsent(warehouse).size > 0 or warehouse >= links.warehouses.size {
-      ledger.unsent(warehouse) == (old ledger).unsent(warehouse)
+    if (old ledger).unsent_credit(warehouse).size > 0 or warehouse >= links.warehouses.size {
+      ledger.unsent_credit(warehouse) == (old ledger).unsent_credit(warehouse)
     }
   }
 
@@ -168,8 +168,8 @@ fn cause_in_files(job: Job, ledger: Ledger, warehouses: Map<Text, Size>) -> Caus
 // What has been added to each warehouse's unsent credit.
 spec fn issued(was: Ledger, ledger: Ledger, links: Links) -> [[Credit]] {
   range_list(0, links.warehouses.size).map(warehouse => {
-    unsent = ledger.unsent(warehouse)
-    unsent[min(was.unsent(warehouse).size, unsent.size)..]
+    unsent = ledger.unsent_credit(warehouse)
+    unsent[min(was.unsent_credit(warehouse).size, unsent.size)..]
   })
 }
 

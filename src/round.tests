@@ -24,7 +24,7 @@ fn next_ranges(
   jobs: Map<JobNumber, Job>,
 ) -> List<(Int, Int)> {
   _ = run(edit ledger, leeds_only, jobs, 1, 0)
-  credits = ledger.take_unsent(session) else panic("the session is current")
+  credits = ledger.take_outgoing(session)?.credits else panic("the session is current")
   credits.map(credit => (Int(credit.offset), Int(credit.size)))
 }
 

@@ -1,11 +1,11 @@
-// Serves a warehouse: sends it credit and WANT lines, and saves its bytes and descriptions.
+// Serves a warehouse: sends it WANT lines and credit, and saves its descriptions and bytes.
 //
 // One task sends and another receives, so that a slow answer or a slow disk doesn't delay credit.
 import net
 import shared_state
 import tasks
 import server/listener
-import ./credits { Answer, Batch, Credit, Credits, Ledger, Session }
+import ./credits { Answer, Credit, Credits, Ledger, Outgoing, Session }
 import ./manifest { Ready }
 import ./names { Name }
 import ./protocol { max_line_size }
@@ -19,7 +19,13 @@ const max_batch_bytes = 1 << 20
 // So are descriptions, as many as one job can want. Each is tried on every job in the change.
 const max_batch_readies = manifest.max_files
 
-pub const credit_issued = tasks.Notify.new()
+// The pacer wakes this when it may have queued WANT lines or credit.
+pub const lines_queued = tasks.Notify.new()
+
+const session_replaced = tasks.Notify.new()
+
+// A wait for input has to name a Notify, even if nothing else should end it.
+const never_woken = tasks.Notify.new()
 
 // However the connection ends, even in a panic, its credit is withdrawn.
 unique type Presence { session: Session } cleanup leave(session)
@@ -31,7 +37,7 @@ fn leave(session: Session) {
 pub fn serve(edit connection: listener.Connection, warehouse: Size, name: Name) {
   presence = Presence {
     session: shared_state.change(Credits, (ledger, tx) => {
-      tx.wake_all(credit_issued)  // An earlier session has to find that it's been replaced.
+      tx.wake_all(session_replaced)
       ledger.connect(warehouse)
     }),
   }
@@ -42,7 +48,7 @@ pub fn serve(edit connection: listener.Connection, warehouse: Size, name: Name) 
     () => receive(edit connection, presence.session, name),
     () => tasks.cancel_when(
       // A write would otherwise time out if the warehouse read slowly, or paused.
-      () => tasks.idle_write_timeout(forever, () => send_credits(socket, presence.session)),
+      () => tasks.idle_write_timeout(forever, () => send_outgoing(socket, presence.session)),
       () => wait_until_replaced(presence.session),
     ),
   )
@@ -50,49 +56,40 @@ pub fn serve(edit connection: listener.Connection, warehouse: Size, name: Name) 
 
 // This has a task of its own, since a write can wait for any time.
 fn wait_until_replaced(session: Session) {
-  _ = credit_issued.wait_until(
+  _ = session_replaced.wait_until(
     forever,
     () => not shared_state.read(Credits, ledger => ledger.is_current(session)),
   )
 }
 
 // Returns when the connection ends.
-fn send_credits(socket: net.ConnId, session: Session) {
-  // **Sending.** A warehouse is sent nothing but the lines for the wants and the batch that it has
+fn send_outgoing(socket: net.ConnId, session: Session) {
+  // **Sending.** A warehouse is sent nothing but the lines for the wants and the credit that it has
   // just taken, and is sent those once.
   claim before Net.write(to, bytes) {
     to == socket
-      and (last take_batch(taker) returned some(batch)
+      and (last take_outgoing(taker) returned some(taken)
         and taker == session
-        and (last take_wants(asker) returned names
-          and asker == session
-          and bytes == protocol.want_lines(names).bytes + protocol.credit_lines(batch).bytes))
-      and Net.write.calls.size + 1 == take_batch.calls.size
+        and bytes
+          == protocol.want_lines(taken.wants).bytes + protocol.credit_lines(taken.credits).bytes)
+      and Net.write.calls.size + 1 == take_outgoing.calls.size
   }
 
-  while credit_issued.wait_until(forever, () => has_unsent(session)) {
-    names = take_wants(session)
-    batch = take_batch(session) else return
-    lines = protocol.want_lines(names) + protocol.credit_lines(batch)
+  while lines_queued.wait_until(forever, () => has_outgoing(session)) {
+    outgoing = take_outgoing(session) else return
+    lines = protocol.want_lines(outgoing.wants) + protocol.credit_lines(outgoing.credits)
     if Net.write(socket, lines) is not :sent { return }
   }
 }
 
-fn take_wants(session: Session) -> List<Text> {
-  shared_state.change(Credits, (ledger, _) => ledger.take_wants(session))
+fn has_outgoing(session: Session) -> Bool {
+  shared_state.read(Credits, ledger => ledger.has_outgoing(session))
 }
 
-// Credit stays behind any WANT lines that have yet to be taken.
-fn take_batch(session: Session) -> Batch? {
-  claim (result?.size == 0 and Ledger.take_unsent never called)
-    or any Ledger.take_unsent(_, taker) returned batch { taker == session and batch == result }
+fn take_outgoing(session: Session) -> Outgoing? {
+  claim any Ledger.take_outgoing(_, taker) returned taken { taker == session and taken == result }
 
-  if shared_state.read(Credits, ledger => ledger.has_wants(session)) { return Batch() }
-  shared_state.change(Credits, (ledger, _) => ledger.take_unsent(session))
-}
-
-fn has_unsent(session: Session) -> Bool {
-  shared_state.read(Credits, ledger => ledger.has_unsent(session))
+  shared_state.change(Credits, (ledger, _) => ledger.take_outgoing(session))
 }
 
 // Descriptions and answers take effect in the order that they were sent.
@@ -219,7 +216,7 @@ fn arrives_by(
     if left <= 0s { return false }
 
     // If the connection has ended, the batch is still saved, and the next read fails.
-    waited = connection.wait_for_more_input_or(credit_issued, left, () => false) catch _ {
+    waited = connection.wait_for_more_input_or(never_woken, left, () => false) catch _ {
       return false
     }
 
