@@ -251,9 +251,15 @@ pub fn Ledger.ask_for(edit self, warehouse: Size, wants: [Want]) {
   if @is_connected(warehouse) { @lines.at_to_edit(warehouse).inquiries.ask_for(wants) }
 }
 
-pub fn Ledger.confirm(edit self, session: Session, copy_keys: [CopyKey]) -> Set<CopyKey> {
+pub fn Ledger.doubt(edit self, session: Session, copy_keys: [CopyKey]) {
+  if @is_current(session) {
+    @lines.at_to_edit(session.warehouse).inquiries.doubt(copy_keys)
+  }
+}
+
+pub fn Ledger.confirmed_among(self, session: Session, copy_keys: [CopyKey]) -> Set<CopyKey> {
   if not @is_current(session) { return Set() }
-  @lines.at_to_edit(session.warehouse).inquiries.confirm(copy_keys)
+  @lines.at(session.warehouse).inquiries.confirmed_among(copy_keys)
 }
 
 // ## Sending

@@ -21,7 +21,7 @@ pub type Inquiries {
   wants_sent: Int = 0,
 }
   // Only a READY puts a copy in doubt.
-  claim every method except [confirm, visit_tables] {
+  claim every method except [doubt, visit_tables] {
     every copy_key: CopyKey { (old self).is_doubted(copy_key) or not @is_doubted(copy_key) }
   }
 
@@ -46,10 +46,7 @@ pub fn Inquiries.visit_tables(edit self, edit visitor: Visitor) {
 // `wants` has all that the warehouse has yet to describe. This queues the names of those that need
 // a WANT.
 pub fn Inquiries.ask_for(edit self, wants: [Want]) {
-  if @copies.size() > 2 * wants.size {
-    wanted = Set.of(wants.map(want => want.copy_key))
-    @copies.retain((copy_key, _) => wanted.has(copy_key))
-  }
+  @forget_unwanted(wants)
 
   // Names mustn't pile up for a warehouse that has stopped reading.
   if @has_unsent_wants() { return }
@@ -66,6 +63,15 @@ pub fn Inquiries.ask_for(edit self, wants: [Want]) {
   for name, _ in numbers { @unsent_wants.push_back(name) }
 }
 
+// A copy that's no longer wanted never will be again, so its inquiry only wastes memory. Finding
+// those takes a pass over the whole table, which isn't worth making in every interval. So this
+// waits until they're more than half of it.
+fn Inquiries.forget_unwanted(edit self, wants: [Want]) {
+  if @copies.size() <= 2 * wants.size { return }
+  wanted = Set.of(wants.map(want => want.copy_key))
+  @copies.retain((copy_key, _) => wanted.has(copy_key))
+}
+
 pub fn Inquiries.has_unsent_wants(self) -> Bool { not @unsent_wants.is_empty() }
 
 // Returns the next few names to send.
@@ -77,29 +83,24 @@ pub fn Inquiries.take_wants(edit self) -> List<Text> {
   names
 }
 
-// Notes a READY that's empty or too large for each of these copies. Returns those for which it
-// counts.
-pub fn Inquiries.confirm(edit self, copy_keys: [CopyKey]) -> Set<CopyKey> {
-  // **Confirming.** It counts for just the copies that were in doubt, and have been asked for
-  // again.
-  claim every copy_key: CopyKey {
-    result.has(copy_key) == (copy_keys.has(copy_key) and (old self).is_asked_again(copy_key))
-  }
-
-  claim every copy_key: CopyKey { (old self).is_doubted(copy_key) or not result.has(copy_key) }
-
-  var confirmed = Set<CopyKey>()
+// Notes a READY that's empty or too large for each of these copies. One that wasn't in doubt yet
+// now needs a new WANT.
+pub fn Inquiries.doubt(edit self, copy_keys: [CopyKey]) {
   for copy_key in copy_keys {
-    invariant every key: CopyKey { @is_asked_again(key) == (old self).is_asked_again(key) }
+    if not @is_doubted(copy_key) { @copies.put(copy_key, Inquiry { is_doubted: true }) }
+  }
+}
 
-    if @is_asked_again(copy_key) {
-      confirmed.add(copy_key)
-    } else if not @is_doubted(copy_key) {
-      @copies.put(copy_key, Inquiry { is_doubted: true })
-    }
+// Returns those of the copies for which such a READY counts.
+pub fn Inquiries.confirmed_among(self, copy_keys: [CopyKey]) -> Set<CopyKey> {
+  // **Confirming.** It counts for just the copies that are in doubt, and have been asked for again.
+  claim every copy_key: CopyKey {
+    result.has(copy_key) == (copy_keys.has(copy_key) and @is_asked_again(copy_key))
   }
 
-  confirmed
+  claim every copy_key: CopyKey { @is_doubted(copy_key) or not result.has(copy_key) }
+
+  Set.of(copy_keys.filter(copy_key => @is_asked_again(copy_key)))
 }
 
 fn Inquiries.is_doubted(self, copy_key: CopyKey) -> Bool {

@@ -32,7 +32,7 @@ claim never uses transfer.Transfer.describe except [state.save_readies]
 claim never uses state.save_readies except [warehouse.receive_readies]
 
 // Only its READY lines put a copy in doubt.
-claim never uses inquiries.Inquiries.confirm except [warehouse.receive_readies]
+claim never uses inquiries.Inquiries.doubt except [warehouse.receive_readies]
 
 // Only a planner's request changes a job's limit.
 claim never uses job.Job.change_limit except [state.State.change_limit]

@@ -116,12 +116,15 @@ fn receive_readies(session: Session, warehouse: Name, readies: [Ready]) {
       and State.match_readies.calls.size == 1
       and (last State.match_readies(_, _, _) returned found
         and every number in numbers { found.has(number) })
-      and any Ledger.confirm(_, asker, _) returned answer { asker == session and answer == copies }
+      and any Ledger.confirmed_among(_, asker, _) returned answer {
+        asker == session and answer == copies
+      }
   }
 
   matches = database.state().match_readies(warehouse, readies)
   doubtful = matches.values().flat_map(it => it.doubtful_copies)
-  confirmed = shared_state.change(Credits, (ledger, _) => ledger.confirm(session, doubtful))
+  confirmed = shared_state.read(Credits, ledger => ledger.confirmed_among(session, doubtful))
+  shared_state.change(Credits, (ledger, _) => ledger.doubt(session, doubtful))
 
   // Saving a job for which no READY counts would only keep the next line from being read, perhaps
   // until the new WANT had been sent.
