@@ -4,9 +4,10 @@ import sha256
 import tasks
 import server/scenarios { close, set_disk_fault, wait, write_bytes, write_bytes_until }
 import ./clients {
-  ask, checksum, contents, description, exchange, hello, status, submission_of, upload,
+  ask, checksum, contents, description, exchange, hello, number, status, submission_of, upload,
 }
-import ./two_planners { causes, connect, files, ready, restart, send, submit, with_planners }
+import ./reports { causes, files, report_of }
+import ./two_planners { connect, ready, restart, send, submit, with_planners }
 
 with scenarios
 
@@ -238,8 +239,8 @@ test "a READY neither prevents a trial nor ends one" {
     connect("leeds")
     expect send("leeds", "") == "CREDIT 3 stock 0 1\n"
     expect send("leeds", ready("stock", 100_000), 20s) == ""
-    longest = ask("ann", "STATUS plan").lines()[4].words().list()
-    expect longest[2..] == ["awaiting", "leeds"] and clients.number(longest[1]) >= 19_900
+    longest = report_of("ann", "plan").delays[0]
+    expect longest.cause == "awaiting leeds" and longest.ms >= 19_900
   })
 }
 
@@ -332,8 +333,8 @@ fn serve_stock(size: Size, time: Duration) {
   while Clock.monotonic() < until {
     answers = send("leeds", text).lines().map(line => match line.words().list() {
       ["WANT", _] => ready("stock", size)
-      ["CREDIT", _, _, at, count] => "DATA stock {at} {count}\n"
-        + contents("stock", clients.number(at) + clients.number(count))[clients.number(at)..]
+      ["CREDIT", _, _, at, count] =>
+        "DATA stock {at} {count}\n" + contents("stock", number(at) + number(count))[number(at)..]
       else => ""
     })
 

@@ -107,29 +107,7 @@ pub fn sizes(asked: [Asked], file: Str) -> List<Int> {
 // The first line of a job's report, from a planner that has signed in.
 pub fn status(planner: Str, job: Str) -> Text { ask(planner, "STATUS {job}").lines()[1] }
 
-// ## Times, for a scene in which ann has signed in
-
 // Waits until that long after `moment`.
 pub fn wait_until(moment: MonotonicTime, later: Duration) {
   wait(moment + later - Clock.monotonic())
-}
-
-// Finds when an interval began, from a job that's then deleted: a waiting job's report is as of the
-// last interval.
-pub fn interval_start() -> MonotonicTime {
-  submitted = Clock.monotonic()
-  expect ask("ann", submission("probe", [("hull", "p", 1)])) == "OK"
-  wait(900ms)
-  waited = number(ask("ann", "STATUS probe").lines()[2].words().list()[1])
-  expect ask("ann", "DELETE probe") == "OK"
-  submitted + Duration.from_ms(waited)
-}
-
-// Expects just these causes in a job's account, in this order. The server's clock counts whole
-// milliseconds, so each time can be one out.
-pub fn expect_delays(job: Str, expected: [(Int, Str)]) {
-  lines = ask("ann", "STATUS {job}").lines().map(line => line.words().list())
-  charges = lines.filter(words => words[0] == "delay")
-  expect charges.map(words => words[2..].join(" ")) == expected.map(((_, cause)) => Text(cause))
-  for at, words in charges { expect (number(words[1]) - expected[at].0).abs() <= 1 }
 }

@@ -2,10 +2,10 @@
 import tasks
 import server/scenarios { close, kill, set_disk_fault, start, wait, write_bytes }
 import ./clients {
-  ask, checksum, contents, description, exchange, number, sign_in, status, submission_of, token_of,
-  upload,
+  ask, checksum, contents, description, exchange, sign_in, status, submission_of, token_of, upload,
 }
-import ./two_planners { causes, connect, files, ready, restart, send, submit, with_planners }
+import ./reports { causes, files, parse_report, report_of }
+import ./two_planners { connect, ready, restart, send, submit, with_planners }
 
 with scenarios
 
@@ -13,13 +13,7 @@ with scenarios
 fn big_file() -> Text { "leeds {description("a", 100_000)}" }
 fn small_file() -> Text { "leeds {description("b", 50_000)}" }
 
-// How long a job's report says that it has waited, and whether it's on time or overdue.
-fn waited(report: Str) -> (Size, Text) {
-  words = report.lines()[2].words().list()
-  (number(words[1]), words[2])
-}
-
-fn timing(planner: Str, job: Str) -> Text { waited(ask(planner, "STATUS {job}")).1 }
+fn timing(planner: Str, job: Str) -> Text { report_of(planner, job).timing }
 
 // Answers a warehouse's credit at once. Expects all of its limit to go to each of these files in
 // turn, from that interval on, and returns the offsets.
@@ -111,16 +105,14 @@ test "a new limit counts from submission, and the wait and its account carry on"
     connect("leeds")
     submit("ann", "a", ["leeds stock upto 5"])
     wait(2s)
-    var so_far = waited(ask("ann", "STATUS a")).0, timings = List<Text>()
+    var so_far = report_of("ann", "a").waited_ms, timings = List<Text>()
     expect ask("ann", "LIMIT a 3000") == "OK"
     for _ in 0..20 {
-      report = ask("ann", "STATUS a")
-      (ms, word) = waited(report)
-      expect ms >= max(so_far, 2_000) and word == if ms < 3_000 { "on_time" } else { "overdue" }
-      charges = report.lines().filter(line => line.starts_with("delay "))
-      expect charges.sum(line => number(line.words().list()[1])) == ms
-      so_far = ms
-      _ = timings.push_unique(word)
+      report = report_of("ann", "a")
+      expect report.waited_ms >= max(so_far, 2_000) and report.adds_up()
+      expect report.timing == if report.waited_ms < 3_000 { "on_time" } else { "overdue" }
+      so_far = report.waited_ms
+      _ = timings.push_unique(report.timing)
     }
 
     expect timings == ["on_time", "overdue"]
@@ -164,7 +156,7 @@ test "a job that has been released or has failed keeps its limit" {
 
     for (job, ending) in [("done", "released"), ("lost", "failed missing leeds b")] {
       report = ask("ann", "STATUS {job}")
-      expect report.lines()[1] == "status {ending}" and waited(report).1 == "on_time"
+      expect report.lines()[1] == "status {ending}" and parse_report(report).timing == "on_time"
       expect ask("ann", "LIMIT {job} 0") == "ERR not_waiting"
       expect ask("ann", "STATUS {job}") == report
     }

@@ -3,9 +3,9 @@
 import random
 import server/scenarios { close, wait, write_bytes }
 import ./clients {
-  ask, contents, description, hello, interval_start, number, sign_in, submission_of, wait_until,
-  with_server,
+  ask, contents, description, hello, sign_in, submission_of, wait_until, with_server,
 }
+import ./reports { interval_start, parse_report, Report }
 import ./plain { PlainJob }
 
 with scenarios
@@ -329,17 +329,12 @@ fn Model.cause_of(self, turn: PlainJob) -> Text {
 }
 
 // The server's clock counts whole milliseconds, so each time can be one out.
-fn expect_report(report: Str, job: ModelJob) {
-  lines = report.lines()
-  expect lines[1] == "status {job.status}"
-  waited = number(lines[2].words().list()[1])
-  expect lines[2] == "waited {waited} {if waited < job.limit { "on_time" } else { "overdue" }}"
-  charges = lines.map(line => line.words().list()).filter(words => words[0] == "delay")
-  expect charges.map(words => words[2..].join(" ")).sorted() == job.delays.keys().sorted()
-  expect charges.map(words => -number(words[1])).is_sorted()
-  for words in charges {
-    expect (number(words[1]) - job.delays[words[2..].join(" ")]).abs() <= 1
-  }
+fn expect_report(report: Report, job: ModelJob) {
+  expect report.status == job.status
+  expect report.timing == if report.waited_ms < job.limit { "on_time" } else { "overdue" }
+  expect report.causes() == job.delays.keys().sorted()
+  expect report.delays.map(delay => -delay.ms).is_sorted()
+  for delay in report.delays { expect (delay.ms - job.delays[delay.cause]).abs() <= 1 }
 }
 
 // Each second has an interval, time to read its credit, and a turn for each client.
@@ -394,7 +389,7 @@ fn expect_the_model(seed: u64, has_bookings: Bool, changes_limits: Bool = false)
     reports =
       ask("ann", kept.map(at => "STATUS job-{at}\n").join("") + "LIST").split_text("OK ").list()
     expect reports.size == kept.size + 2
-    for i, at in kept { expect_report(reports[i + 1], model.jobs[at]) }
+    for i, at in kept { expect_report(parse_report(reports[i + 1]), model.jobs[at]) }
   })
 }
 

@@ -4,22 +4,21 @@ import server/scenarios {
   checkpoint, close, kill, move_clock, set_disk_fault, start, wait, write_bytes_until,
 }
 import ./clients {
-  ask, exchange, expect_delays, hello, interval_start, wait_until, number, sign_in, sizes, status,
-  submission, upload, with_server,
+  ask, exchange, hello, sign_in, sizes, status, submission, upload, wait_until, with_server,
 }
+import ./reports { expect_delays, interval_start, parse_reports, report_of }
 
 with scenarios
 
 // Returns the causes in one of ann's jobs' accounts, to the nearest second, leaving out any that
 // round to nothing. It also checks that the exact times add up.
 fn delays(job: Str) -> List<Text> {
-  lines = ask("ann", "STATUS {job}").lines().map(line => line.words().list())
-  charges = lines.filter(words => words[0] == "delay")
-  expect charges.sum(words => number(words[1])) == number(lines[2][1])
+  report = report_of("ann", job)
+  expect report.adds_up()
 
-  charges.filter_map(words => {
-    seconds = (number(words[1]) + 500) / 1_000
-    if seconds == 0 or words[2] == "starting" { none } else { "{seconds}s {words[2..].join(" ")}" }
+  report.delays.filter_map(delay => {
+    seconds = (delay.ms + 500) / 1_000
+    if seconds == 0 or delay.cause == "starting" { none } else { "{seconds}s {delay.cause}" }
   })
 }
 
@@ -66,7 +65,7 @@ test "a stream of small jobs overtakes a large one only until its limit, even if
     )
 
     expect asked.map(credit => credit.name).join("")[..8] == "bbbaaaab"
-    expect ask("ann", "STATUS large").lines()[2].ends_with(" overdue")
+    expect report_of("ann", "large").timing == "overdue"
   })
 }
 
@@ -175,9 +174,8 @@ test "an outage is in every job's account, wherever the server crashes while it'
       syncs += 1
       wait(2s)
 
-      lines = ask_all(jobs.map(job => "STATUS {job}")).lines()
-      times =
-        lines.filter(it => it.ends_with(" server_down")).map(it => number(it.words().list()[1]))
+      replies = ask_all(jobs.map(job => "STATUS {job}")).trim_suffix("ERR unknown_job\n")
+      times = parse_reports(replies).map(report => report.time_on("server_down"))
       expect times.size == 600
 
       // It also takes in the interval before the outage and the one after, with their saves.
@@ -299,7 +297,7 @@ test "a job's waiting goes on, and it reaches its limit, when the clock is set b
 
     // The interval in which the clock was set back isn't counted.
     wait_until(began, 6200ms)
-    expect ask("ann", "STATUS monday").lines()[2].ends_with(" overdue")
+    expect report_of("ann", "monday").timing == "overdue"
     expect_delays("monday", [(4_000, "offline york"), (500, "starting")])
   })
 }
@@ -338,13 +336,11 @@ test "however the server falls behind, a link is only blamed for the time that i
       },
     )
 
-    report = ask("ann", "STATUS second").lines()
-    charges = report.map(line => line.words().list()).filter(words => words[0] == "delay")
-    expect report[1] == "status released"
-    expect 5_000 <= charges.filter(it => it.has("uplink")).sum(it => number(it[1])) <= 7_700
+    report = report_of("ann", "second")
+    expect report.status == "released" and 5_000 <= report.time_on("uplink leeds") <= 7_700
 
     // The shortest hold-up is one save of 4 s.
-    expect charges.any(it => it[2] == "server_late" and number(it[1]) >= 2_900)
+    expect report.time_on("server_late") >= 2_900
   })
 }
 

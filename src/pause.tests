@@ -1,7 +1,7 @@
 // Scenes in which a warehouse stops reading, with more lines to come than its connection can hold.
 import server/scenarios { checkpoint, close, send_sigterm, wait, write_bytes, write_bytes_until }
 import ./clients {
-  ask, description, submission_of, exchange, hello, sign_in, status, submission, upload, with_links,
+  ask, description, exchange, hello, sign_in, status, submission, submission_of, upload, with_links,
 }
 
 with scenarios

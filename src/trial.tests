@@ -3,8 +3,9 @@ import random
 import tasks
 import server/scenarios { close, set_disk_fault, start, wait, write_bytes }
 import ./clients {
-  ask, contents, exchange, hello, number, sign_in, status, submission, upload, with_links, Asked,
+  ask, contents, exchange, hello, sign_in, status, submission, upload, with_links, Asked,
 }
+import ./reports { causes, report_of }
 
 with scenarios
 
@@ -41,9 +42,7 @@ fn ranges(asked: [Asked]) -> List<Text> { asked.map(it => "{it.name} {it.offset}
 
 // The time for each cause in the account of one of ann's jobs.
 fn account(job: Str) -> Map<Text, Int> {
-  lines = ask("ann", "STATUS {job}").lines().map(line => line.words().list())
-  charges = lines.filter(words => words[0] == "delay")
-  Map.of(charges, words => (words[2..].join(" "), Int(number(words[1]))))
+  Map.of(report_of("ann", job).delays, delay => (delay.cause, delay.ms))
 }
 
 test "a warehouse that keeps reconnecting doesn't stop another's job, overdue or not" {
@@ -153,7 +152,7 @@ test "every job that a trial holds up shows it, whoever has the byte or the serv
     }
 
     _ = keep_crashing(3s)
-    expect account("second").keys().sorted() == ["awaiting leeds", "starting"]
+    expect causes("second") == ["awaiting leeds", "starting"]
 
     // Leeds is away for an interval, and then york's job takes all of the server's link.
     for job in ["first", "second"] { expect ask("ann", "DELETE {job}") == "OK" }
@@ -161,7 +160,7 @@ test "every job that a trial holds up shows it, whoever has the byte or the serv
     wait(1s)
     _ = tasks.all(() => keep_crashing(5s), () => upload("york", 5s))
     expect status("ann", "small") == "status released"
-    expect account("plan").keys().sorted()
+    expect causes("plan")
       == ["awaiting leeds", "bottleneck uplink leeds", "offline leeds", "starting"]
   })
 }
@@ -202,10 +201,6 @@ fn Broken.act(edit self, antic: Antic) {
   @connect()
 }
 
-fn time_on_uplink(job: Str) -> Int {
-  account(job).filter((cause, _) => cause.ends_with("uplink leeds")).values().sum()
-}
-
 // Bo's job needs 15 intervals of the server's link. Leeds can waste four, and a few bytes. Each of
 // ann's jobs needs more than one byte, so a trial always holds it up.
 test "whatever a warehouse does without answering, it wastes little and its uplink isn't blamed" (
@@ -232,7 +227,7 @@ test "whatever a warehouse does without answering, it wastes little and its upli
         for antic in antics {
           leeds.act(antic)
           if not leeds.has_lost_credit { continue }
-          times = jobs.map(time_on_uplink)
+          times = jobs.map(job => report_of("ann", job).time_on("uplink leeds"))
           if blamed is some(before) { expect times == before }
           blamed = times
         }

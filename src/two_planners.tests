@@ -21,21 +21,6 @@ pub fn submit(planner: Str, job: Str, lines: [Text], wait_limit: Duration = 1h) 
   expect ask(planner, submission_of(job, lines, wait_limit)) == "OK"
 }
 
-// The `file` lines of a job's report, without their times.
-pub fn files(planner: Str, job: Str) -> List<Text> {
-  ask(planner, "STATUS {job}").lines().filter(it => it.starts_with("file ")).map(line => {
-    var words = line.words().list()
-    if words.get(4) == "verified" { words[5] = "T" }
-    words[1..].join(" ")
-  })
-}
-
-// The causes in one of ann's jobs' accounts, in alphabetical order.
-pub fn causes(job: Str) -> List<Text> {
-  lines = ask("ann", "STATUS {job}").lines().map(line => line.words().list())
-  lines.filter(words => words[0] == "delay").map(words => words[2..].join(" ")).sorted()
-}
-
 pub fn connect(warehouse: Str) {
   expect ask(warehouse, hello(warehouse).trim_end()) == "OK warehouse {warehouse}"
 }

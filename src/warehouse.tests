@@ -3,7 +3,8 @@ import server/scenarios { close, set_disk_fault, wait, write_bytes }
 import ./clients {
   ask, exchange, hello, sign_in, sizes, status, submission, upload, with_links, with_server,
 }
-import ./two_planners { files, send, with_planners }
+import ./reports { files }
+import ./two_planners { send, with_planners }
 
 with scenarios
 
