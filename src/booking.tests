@@ -4,10 +4,10 @@ import sha256
 import tasks
 import server/scenarios { close, set_disk_fault, wait, write_bytes, write_bytes_until }
 import ./clients {
-  ask, checksum, contents, description, exchange, hello, number, status, submission_of, upload,
+  ask, checksum, contents, entry, exchange, hello, number, status, submission, submit, upload,
 }
 import ./reports { causes, files, report_of }
-import ./two_planners { connect, ready, restart, send, submit, with_planners }
+import ./two_planners { connect, ready, restart, send, with_planners }
 
 with scenarios
 
@@ -17,15 +17,15 @@ const leeds_stock = "leeds stock upto 500000"
 
 test "a job can mix booked and ordinary files, and be submitted again but not changed" {
   with_planners(() => {
-    york = "york {description("sales", 5)}"
+    york = entry("york", "sales", 5)
     submit("ann", "plan", [leeds_stock, york, "hull empty upto 0"])
     restart()
     expect status("ann", "plan") == "status waiting"
     expect files("ann", "plan") == ["leeds stock 0/?", "york sales 0/5", "hull empty 0/?"]
 
     submit("ann", "plan", [leeds_stock, york, "hull empty upto 0"])
-    other: Text = each("leeds stock upto 499999", "leeds {description("stock", 500_000)}")
-    expect ask("ann", submission_of("plan", [other, york, "hull empty upto 0"])) == "ERR exists"
+    other: Text = each("leeds stock upto 499999", entry("leeds", "stock", 500_000))
+    expect ask("ann", submission("plan", [other, york, "hull empty upto 0"])) == "ERR exists"
   })
 }
 
@@ -38,7 +38,7 @@ test "a booking has to name a known warehouse and a different file, and fit the 
       ("york stock upto 500001", "ERR over_quota"),
       ("york stock upto 500000", "OK"),
     )
-    expect ask("ann", submission_of("plan", [leeds_stock, line])) == reply
+    expect ask("ann", submission("plan", [leeds_stock, line])) == reply
   })
 }
 
@@ -138,17 +138,17 @@ test "a job that's submitted while a description is being saved doesn't get it" 
 test "a booking holds its largest size of the quota until it's verified" {
   with_planners(() => {
     submit("ann", "a", ["leeds stock upto 600000"])
-    expect ask("ann", submission_of("b", ["york stock upto 400001"])) == "ERR over_quota"
+    expect ask("ann", submission("b", ["york stock upto 400001"])) == "ERR over_quota"
     _ = send("leeds", hello("leeds") + ready("stock", 100_000), 10ms)
-    expect ask("ann", submission_of("b", ["york stock upto 400001"])) == "ERR over_quota"
+    expect ask("ann", submission("b", ["york stock upto 400001"])) == "ERR over_quota"
     close("leeds")
     _ = upload("leeds", 11s)
 
     expect status("ann", "a") == "status released"
-    expect ask("ann", submission_of("b", ["york stock upto 900001"])) == "ERR over_quota"
+    expect ask("ann", submission("b", ["york stock upto 900001"])) == "ERR over_quota"
     submit("ann", "b", ["york stock upto 900000"])
     submit("ann", "a", ["leeds stock upto 600000"])
-    expect ask("ann", submission_of("a", ["leeds {description("stock", 100_000)}"])) == "ERR exists"
+    expect ask("ann", submission("a", [entry("leeds", "stock", 100_000)])) == "ERR exists"
   })
 }
 
@@ -191,7 +191,7 @@ test "a bad READY ends its connection, and an empty file is released with no cre
 
 test "a READY can come between answers, and the first for a file is the one that counts" {
   with_planners(() => {
-    ordinary = ["a", "b"].map(name => "leeds {description(name, 4)}")
+    ordinary = ["a", "b"].map(name => entry("leeds", name, 4))
     submit("ann", "plan", ordinary + ["leeds c upto 9", "leeds d upto 9", "leeds e upto 9"])
     credits = exchange("leeds", hello("leeds") + ready("d", 0))
     text =
@@ -250,8 +250,8 @@ test "a job that's waiting for a description gives way until it's overdue" {
   with_planners(() => {
     (wait_limit, order) = each((1h, "bbbbbaa"), (0s, "aabbbbb"))
     connect("leeds")
-    submit("ann", "plan", ["york {description("a", 20_000)}", leeds_stock], wait_limit)
-    submit("bo", "other", ["york {description("b", 50_000)}"])
+    submit("ann", "plan", [entry("york", "a", 20_000), leeds_stock], wait_limit)
+    submit("bo", "other", [entry("york", "b", 50_000)])
     asked = upload("york", 8s)
     expect asked.map(it => it.name).join("") == order
     for at, credit in asked { expect credit.interval == at + 1 and credit.size == 10_000 }
@@ -269,7 +269,7 @@ test "a job that's waiting for a description gives way until it's overdue" {
 
 test "a file that's replaced partway is described again, and the job's other files are kept" {
   with_planners(() => {
-    submit("ann", "plan", [leeds_stock, "york {description("sales", 5)}"])
+    submit("ann", "plan", [leeds_stock, entry("york", "sales", 5)])
     _ = upload("york", 1s)
     for warehouse in ["leeds", "york"] { connect(warehouse) }
 
@@ -371,7 +371,7 @@ fn are_described() -> List<Bool> {
 test "one READY describes 2,000 jobs' files, and a crash partway loses none that was shown" {
   set_time_limit(120s)
   with_planners(() => {
-    requests = List.filled_by(1_000, i => submission_of("job-{i}", ["leeds stock upto 10"]) + "\n")
+    requests = List.filled_by(1_000, i => submission("job-{i}", ["leeds stock upto 10"]) + "\n")
     for planner in ["ann", "bo"] {
       _ = write_bytes_until(planner, requests.join(""), 30s, it => it.bytes().size == 3_000)
     }

@@ -53,14 +53,18 @@ pub fn checksum(file: Str, size: Size) -> Text { codec.hex(sha256.sha256(content
 // A file's name, size and checksum.
 pub fn description(file: Str, size: Size) -> Text { "{file} {size} {checksum(file, size)}" }
 
-// Each file is a warehouse, a name and a size.
-pub fn submission(job: Str, files: [(Str, Str, Size)], wait_limit: Duration = 1h) -> Text {
-  lines = files.map(((warehouse, name, size)) => "{warehouse} {description(name, size)}")
-  submission_of(job, lines, wait_limit)
+// The line that submits an ordinary file.
+pub fn entry(warehouse: Str, file: Str, size: Size) -> Text {
+  "{warehouse} {description(file, size)}"
 }
 
-pub fn submission_of(job: Str, lines: [Text], wait_limit: Duration = 1h) -> Text {
-  "SUBMIT {job} {wait_limit.ms()} {lines.size}\n{lines.join("\n")}"
+pub fn submission(job: Str, entries: [Text], wait_limit: Duration = 1h) -> Text {
+  "SUBMIT {job} {wait_limit.ms()} {entries.size}\n{entries.join("\n")}"
+}
+
+// Expects the job to be accepted.
+pub fn submit(planner: Str, job: Str, entries: [Text], wait_limit: Duration = 1h) {
+  expect ask(planner, submission(job, entries, wait_limit)) == "OK"
 }
 
 // ## Warehouses

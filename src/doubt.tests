@@ -1,8 +1,8 @@
 // Scenes in which a READY is empty or too large, and may be for an export that has been replaced.
 import server/scenarios { close, kill, set_disk_fault, start, wait }
-import ./clients { ask, checksum, contents, number, sign_in, status }
+import ./clients { ask, checksum, contents, number, sign_in, status, submit }
 import ./reports { files }
-import ./two_planners { connect, ready, send, submit, with_planners }
+import ./two_planners { connect, ready, send, with_planners }
 
 with scenarios
 

@@ -2,16 +2,16 @@
 import tasks
 import server/scenarios { close, kill, set_disk_fault, start, wait, write_bytes }
 import ./clients {
-  ask, checksum, contents, description, exchange, sign_in, status, submission_of, token_of, upload,
+  ask, checksum, contents, entry, exchange, sign_in, status, submission, submit, token_of, upload,
 }
 import ./reports { causes, files, parse_report, report_of }
-import ./two_planners { connect, ready, restart, send, submit, with_planners }
+import ./two_planners { connect, ready, restart, send, with_planners }
 
 with scenarios
 
 // Ann's job has the file a, and bo's has b.
-fn big_file() -> Text { "leeds {description("a", 100_000)}" }
-fn small_file() -> Text { "leeds {description("b", 50_000)}" }
+fn big_file() -> Text { entry("leeds", "a", 100_000) }
+fn small_file() -> Text { entry("leeds", "b", 50_000) }
 
 fn timing(planner: Str, job: Str) -> Text { report_of(planner, job).timing }
 
@@ -62,8 +62,8 @@ test "a job that's waiting for a description stops giving way, and isn't wanted 
   with_planners(() => {
     for warehouse in ["leeds", "york"] { connect(warehouse) }
 
-    submit("ann", "a", ["york {description("a", 20_000)}", "leeds stock upto 5"])
-    submit("bo", "b", ["york {description("b", 50_000)}"])
+    submit("ann", "a", [entry("york", "a", 20_000), "leeds stock upto 5"])
+    submit("bo", "b", [entry("york", "b", 50_000)])
     _ = expect_credit("york", 1, "bb")
 
     expect ask("ann", "LIMIT a 0") == "OK"
@@ -126,7 +126,7 @@ test "a LIMIT can be repeated, and a SUBMIT is still compared with the first" {
 
     submit("ann", "big", [big_file()])
     expect timing("ann", "big") == "overdue"
-    expect ask("ann", submission_of("big", [big_file()], wait_limit: 0s)) == "ERR exists"
+    expect ask("ann", submission("big", [big_file()], wait_limit: 0s)) == "ERR exists"
   })
 }
 
@@ -150,8 +150,8 @@ test "only its planner can change a job's limit, and only to one that SUBMIT all
 test "a job that has been released or has failed keeps its limit" {
   with_planners(() => {
     connect("leeds")
-    submit("ann", "done", ["leeds {description("a", 4)}"])
-    submit("ann", "lost", ["leeds {description("b", 5)}"])
+    submit("ann", "done", [entry("leeds", "a", 4)])
+    submit("ann", "lost", [entry("leeds", "b", 5)])
     _ = send("leeds", exchange("leeds", "")[0].answer() + "MISSING b 0 5\n", 10ms)
 
     for (job, ending) in [("done", "released"), ("lost", "failed missing leeds b")] {
@@ -226,7 +226,7 @@ test "whatever fails while a limit is changed, one that got OK is kept" {
 
 test "limits that are changed on two connections during an upload lose none of it" {
   with_planners(() => {
-    submit("ann", "plan", ["hull {description("a", 3)}"])
+    submit("ann", "plan", [entry("hull", "a", 3)])
     set_disk_fault(:slow(50ms))
     (asked, _) = simulate(
       only: [],
@@ -249,7 +249,7 @@ test "limits that are changed on two connections during an upload lose none of i
 test "a LIMIT that races a job's last answer either counts or is refused" {
   with_planners(() => {
     connect("leeds")
-    submit("ann", "plan", ["leeds {description("a", 4)}"])
+    submit("ann", "plan", [entry("leeds", "a", 4)])
     answer = exchange("leeds", "")[0].answer()
     (_, reply) = simulate(
       only: [],

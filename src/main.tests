@@ -3,7 +3,7 @@
 import random
 import server/scenarios { close, wait, write_bytes }
 import ./clients {
-  ask, contents, description, hello, sign_in, submission_of, wait_until, with_server,
+  ask, contents, description, entry, hello, sign_in, submit, wait_until, with_server,
 }
 import ./reports { interval_start, parse_report, Report }
 import ./plain { PlainJob }
@@ -89,10 +89,10 @@ fn Model.submit(edit self, edit rng: random.Rng, has_bookings: Bool) {
   limit = draw_limit(edit rng, job)
   entries = files.map(file => match file.upto {
     some(max) => "{names[file.warehouse]} {file.name} upto {max}"
-    none => "{names[file.warehouse]} {description(file.name, Size(file.size))}"
+    none => entry(names[file.warehouse], file.name, Size(file.size))
   })
 
-  expect ask("ann", submission_of("job-{job}", entries, Duration.from_ms(limit))) == "OK"
+  submit("ann", "job-{job}", entries, Duration.from_ms(limit))
   @jobs.push(ModelJob { files, submitted: @now, limit, deadline: @now + limit })
 }
 

@@ -4,7 +4,8 @@ import server/scenarios {
   checkpoint, close, kill, move_clock, set_disk_fault, start, wait, write_bytes_until,
 }
 import ./clients {
-  ask, exchange, hello, sign_in, sizes, status, submission, upload, wait_until, with_server,
+  ask, entry, exchange, hello, sign_in, sizes, status, submission, submit, upload, wait_until,
+  with_server,
 }
 import ./reports { expect_delays, interval_start, parse_reports, report_of }
 
@@ -22,10 +23,6 @@ fn delays(job: Str) -> List<Text> {
   })
 }
 
-fn submit(job: Str, files: [(Str, Str, Size)], wait_limit: Duration = 1h) {
-  expect ask("ann", submission(job, files, wait_limit)) == "OK"
-}
-
 fn with_ann(scene: fn()) {
   with_server(() => {
     sign_in("ann")
@@ -35,12 +32,12 @@ fn with_ann(scene: fn()) {
 
 test "a smaller job overtakes a larger one, whose account says so" {
   with_ann(() => {
-    submit("large", [("leeds", "a", 450)])
+    submit("ann", "large", [entry("leeds", "a", 450)])
     (asked, _) = tasks.all(
       () => upload("leeds", 8s),
       () => {
         wait(1s)
-        submit("small", [("leeds", "b", 200)])
+        submit("ann", "small", [entry("leeds", "b", 200)])
       },
     )
 
@@ -52,12 +49,12 @@ test "a smaller job overtakes a larger one, whose account says so" {
 
 test "a stream of small jobs overtakes a large one only until its limit, even if the clock is set back" {
   with_ann(() => {
-    submit("large", [("leeds", "a", 400)], wait_limit: 3s)
+    submit("ann", "large", [entry("leeds", "a", 400)], wait_limit: 3s)
     (asked, _) = tasks.all(
       () => upload("leeds", 9s),
       () => {
         for i in 0..8 {
-          submit("small-{i}", [("leeds", "b", 100)])
+          submit("ann", "small-{i}", [entry("leeds", "b", 100)])
           if i == 5 { move_clock(-1h) }
           wait(700ms)
         }
@@ -71,7 +68,7 @@ test "a stream of small jobs overtakes a large one only until its limit, even if
 
 test "an account tells an offline warehouse from a slow one" {
   with_ann(() => {
-    submit("monday", [("york", "a", 5)])
+    submit("ann", "monday", [entry("york", "a", 5)])
     wait(3s)
     credits = exchange("york", hello("york"))
     wait(6s)
@@ -80,7 +77,7 @@ test "an account tells an offline warehouse from a slow one" {
 
     // A job's account is closed when it's released.
     report = ask("ann", "STATUS monday")
-    submit("tuesday", [("hull", "a", 5)])
+    submit("ann", "tuesday", [entry("hull", "a", 5)])
     wait(3s)
     expect ask("ann", "STATUS monday") == report
   })
@@ -88,7 +85,7 @@ test "an account tells an offline warehouse from a slow one" {
 
 test "an account includes the time that the server was down, and the upload resumes after it" {
   with_ann(() => {
-    submit("monday", [("leeds", "a", 400)])
+    submit("ann", "monday", [entry("leeds", "a", 400)])
     expect sizes(upload("leeds", 1500ms), "a") == [100, 100]
     kill()
     wait(59s)
@@ -103,7 +100,7 @@ test "an account includes the time that the server was down, and the upload resu
 
 test "an outage is still put down to the server if the disk is full when it starts again" {
   with_ann(() => {
-    submit("monday", [("leeds", "a", 400)])
+    submit("ann", "monday", [entry("leeds", "a", 400)])
     _ = upload("leeds", 1500ms)
     kill()
     wait(57s)
@@ -115,7 +112,7 @@ test "an outage is still put down to the server if the disk is full when it star
 
     close("ann")
     sign_in("ann")
-    submit("tuesday", [("leeds", "b", 1)])
+    submit("ann", "tuesday", [entry("leeds", "b", 1)])
     _ = upload("leeds", 5s)
     expect status("ann", "monday") == "status released"
     expect delays("monday") == [
@@ -160,7 +157,7 @@ test "an outage is in every job's account, wherever the server crashes while it'
   set_time_limit(120s)
   with_server(() => {
     jobs = List.filled_by(600, i => "job-{i}")
-    _ = ask_all(jobs.map(job => submission(job, [("leeds", "a", 5)])))
+    _ = ask_all(jobs.map(job => submission(job, [entry("leeds", "a", 5)])))
     wait(2s)
 
     var syncs = 0, before = List.filled(600, 0), has_listened = false
@@ -189,7 +186,7 @@ test "an outage is in every job's account, wherever the server crashes while it'
 
 test "time that the server spends with a full disk isn't put down to a warehouse's uplink" {
   with_ann(() => {
-    submit("monday", [("leeds", "a", 400)])
+    submit("ann", "monday", [entry("leeds", "a", 400)])
     _ = upload("leeds", 1500ms)
     set_disk_fault(:full)
     wait(20s)
@@ -204,9 +201,14 @@ test "time that the server spends with a full disk isn't put down to a warehouse
 
 test "whatever the order of events, no interval's credit is over a limit, and every job is released" {
   with_ann(() => {
-    submit("one", [("leeds", "a", 170), ("york", "b", 130), ("hull", "c", 7)])
-    submit("two", [("york", "d", 90), ("hull", "e", 25), ("york", "f", 33)], wait_limit: 2s)
-    submit("three", [("leeds", "g", 111)])
+    submit("ann", "one", [entry("leeds", "a", 170), entry("york", "b", 130), entry("hull", "c", 7)])
+    submit(
+      "ann",
+      "two",
+      [entry("york", "d", 90), entry("hull", "e", 25), entry("york", "f", 33)],
+      wait_limit: 2s,
+    )
+    submit("ann", "three", [entry("leeds", "g", 111)])
     asked = simulate(only: [], () => tasks.map(["leeds", "york", "hull"], name => upload(name, 7s)))
 
     for interval in 0..10 {
@@ -230,7 +232,7 @@ test "a job is starting until its first interval, and the last bytes' journey is
     early = each(20, 300, 700)
     wait_until(began, Duration.from_ms(2_000 - early))
     _ = tasks.all(
-      () => submit("monday", [("york", "a", 5)]),
+      () => submit("ann", "monday", [entry("york", "a", 5)]),
       () => {
         credits = exchange("york", hello("york"))
         wait_until(began, 2150ms)
@@ -247,7 +249,7 @@ test "each interval is charged to what held the job up in it, down to a last few
   with_ann(() => {
     began = interval_start()
     wait_until(began, 600ms)
-    submit("monday", [("york", "a", 150)])
+    submit("ann", "monday", [entry("york", "a", 150)])
 
     wait_until(began, 3500ms)
     credits = exchange("york", hello("york")) + exchange("york", "")
@@ -269,9 +271,9 @@ test "the server's link is blamed when it's the bottleneck, or when an earlier j
     for name in ["leeds", "york", "hull"] { _ = ask(name, hello(name).trim_end()) }
 
     wait_until(began, 1300ms)
-    submit("first", [("leeds", "a", 150), ("york", "b", 150)])
+    submit("ann", "first", [entry("leeds", "a", 150), entry("york", "b", 150)])
     wait_until(began, 1550ms)
-    submit("second", [("hull", "c", 30)])
+    submit("ann", "second", [entry("hull", "c", 30)])
 
     wait_until(began, 6200ms)
     expect_delays("first", [
@@ -291,7 +293,7 @@ test "a job's waiting goes on, and it reaches its limit, when the clock is set b
   with_ann(() => {
     began = interval_start()
     wait_until(began, 500ms)
-    submit("monday", [("york", "a", 5)], wait_limit: 4s)
+    submit("ann", "monday", [entry("york", "a", 5)], wait_limit: 4s)
     wait_until(began, 1001ms)
     move_clock(each(-2s, -30s, -1h))
 
@@ -323,8 +325,8 @@ fn suffer(trouble: Trouble, time: Duration) {
 test "however the server falls behind, a link is only blamed for the time that it needed" {
   set_time_limit(120s)
   with_ann(() => {
-    submit("first", [("leeds", "a", 200)])
-    submit("second", [("leeds", "b", 400)])
+    submit("ann", "first", [entry("leeds", "a", 200)])
+    submit("ann", "second", [entry("leeds", "b", 400)])
     (trouble, start_time) = (each(Trouble.all), each(1300ms, 3800ms))
     _ = tasks.all(
       () => {
@@ -364,7 +366,7 @@ type Upset = slow_disk | clock_forward | clock_back | restart
 
 test "intervals are never closer than their length, and lost time isn't made up for" {
   with_ann(() => {
-    submit("large", [("leeds", "a", 3_000)])
+    submit("ann", "large", [entry("leeds", "a", 3_000)])
     before = credit_times(1500ms)
     upset = each(Upset.all)
     match upset {

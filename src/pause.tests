@@ -1,7 +1,7 @@
 // Scenes in which a warehouse stops reading, with more lines to come than its connection can hold.
 import server/scenarios { checkpoint, close, send_sigterm, wait, write_bytes, write_bytes_until }
 import ./clients {
-  ask, description, exchange, hello, sign_in, status, submission, submission_of, upload, with_links,
+  ask, entry, exchange, hello, sign_in, status, submission, submit, upload, with_links,
 }
 
 with scenarios
@@ -18,7 +18,7 @@ fn with_backlog(connection: Str, scene: fn()) {
   with_links(links, () => {
     sign_in("ann")
     names = List.filled_by(100, i => "stock-2027-01-09-aisle-{i.zero_pad(3)}.csv")
-    files = names.map(name => ("leeds", name[..], Size(10)))
+    files = names.map(name => entry("leeds", name, 10))
     for job in 0..30 { expect ask("ann", submission("job-{job}", files)) == "OK" }
 
     expect write_bytes(connection, hello("leeds"), 10ms).bytes() == "OK warehouse leeds\n"
@@ -36,7 +36,7 @@ test "a warehouse that pauses keeps its connection, and holds up no other" {
   with_backlog("leeds", () => {
     wait(2s)
     sign_in("bo")
-    expect ask("bo", submission("other", [("york", "a", 100)])) == "OK"
+    submit("bo", "other", [entry("york", "a", 100)])
     expect upload("york", 1s).size == 1 and status("bo", "other") == "status released"
 
     wait(45s)
@@ -84,10 +84,10 @@ test "however long a warehouse pauses, and whatever it has yet to read, it loses
       for job in 0..count {
         names = List.filled_by(100, file => (10_000 * wave + 100 * job + file).zero_pad(128))
         entries = names.map(name => {
-          if is_booked { "leeds {name} upto 1" } else { "leeds {description(name, 1)}" }
+          if is_booked { "leeds {name} upto 1" } else { entry("leeds", name, 1) }
         })
 
-        expect ask("ann", submission_of("job-{wave}-{job}", entries)) == "OK"
+        submit("ann", "job-{wave}-{job}", entries)
         expected.extend(names)
       }
 

@@ -4,7 +4,7 @@ import server/scenarios {
   checkpoint, close, power_loss, send_sigterm, set_disk_fault, start, wait, write_bytes,
 }
 import ./clients {
-  ask, contents, exchange, hello, sign_in, status, submission, token_of, upload, with_server,
+  ask, contents, entry, exchange, hello, sign_in, status, submission, token_of, upload, with_server,
 }
 
 with scenarios
@@ -21,38 +21,39 @@ test "nothing is run for a client that hasn't signed in" {
 test "a job can be submitted again, but not changed, even after a power failure" {
   with_server(() => {
     sign_in("ann")
-    expect ask("ann", submission("monday", [("leeds", "a", 5)])) == "OK"
+    clients.submit("ann", "monday", [entry("leeds", "a", 5)])
 
     power_loss()
     start([])
     close("ann")
     sign_in("ann")
-    expect ask("ann", submission("monday", [("leeds", "a", 6)])) == "ERR exists"
-    expect ask("ann", submission("monday", [("leeds", "a", 5)])) == "OK"
+    expect ask("ann", submission("monday", [entry("leeds", "a", 6)])) == "ERR exists"
+    clients.submit("ann", "monday", [entry("leeds", "a", 5)])
 
     sign_in("bo")
-    expect ask("bo", submission("monday", [("leeds", "a", 6)])) == "OK"
+    clients.submit("bo", "monday", [entry("leeds", "a", 6)])
   })
 }
 
 test "a job has to name known warehouses and different files" {
   with_server(() => {
     sign_in("ann")
-    expect ask("ann", submission("x", [("paris", "a", 5)])) == "ERR unknown_warehouse"
-    expect ask("ann", submission("x", [("york", "a", 5), ("york", "a", 6)])) == "ERR repeated_file"
-    expect ask("ann", submission("x", [("york", "a", 5), ("hull", "a", 6)])) == "OK"
+    expect ask("ann", submission("x", [entry("paris", "a", 5)])) == "ERR unknown_warehouse"
+    expect ask("ann", submission("x", [entry("york", "a", 5), entry("york", "a", 6)]))
+      == "ERR repeated_file"
+    clients.submit("ann", "x", [entry("york", "a", 5), entry("hull", "a", 6)])
   })
 }
 
 test "the longest limit on waiting is 2^56 ms" {
   with_server(() => {
     sign_in("ann")
-    entry = submission("x", [("york", "a", 5)]).lines()[1]
-    expect ask("ann", "SUBMIT x 72057594037927936 1\n{entry}") == "OK"
+    line = entry("york", "a", 5)
+    expect ask("ann", "SUBMIT x 72057594037927936 1\n{line}") == "OK"
     _ = upload("york", 2s)
     report = ask("ann", "STATUS x").lines()
     expect report[1] == "status released" and report[2].ends_with(" on_time")
-    expect ask("ann", "SUBMIT y 72057594037927937 1\n{entry}") == "ERR bad_request"
+    expect ask("ann", "SUBMIT y 72057594037927937 1\n{line}") == "ERR bad_request"
   })
 }
 
@@ -85,7 +86,7 @@ test "of two different jobs that are submitted at once under one name, one is ac
   with_server(() => {
     replies = simulate(only: [], () => tasks.map_index(2, i => {
       _ = ask("ann-{i}", "HELLO {token_of("ann")}")
-      ask("ann-{i}", submission("monday", [("leeds", "a", i + 1)]))
+      ask("ann-{i}", submission("monday", [entry("leeds", "a", i + 1)]))
     }))
 
     expect replies.sorted() == ["ERR exists", "OK"]
@@ -96,7 +97,7 @@ test "a job that can't be saved isn't confirmed" {
   with_server(() => {
     sign_in("ann")
     set_disk_fault(:full)
-    expect ask("ann", submission("monday", [("leeds", "a", 5)])) == "ERR down"
+    expect ask("ann", submission("monday", [entry("leeds", "a", 5)])) == "ERR down"
     set_disk_fault(:ok)
   })
 }
@@ -104,7 +105,7 @@ test "a job that can't be saved isn't confirmed" {
 test "only its planner can see a job" {
   with_server(() => {
     sign_in("ann")
-    expect ask("ann", submission("monday", [("leeds", "a", 0)])) == "OK"
+    clients.submit("ann", "monday", [entry("leeds", "a", 0)])
     expect ask("ann", "STATUS monday")
       == "OK 3\nstatus released\nwaited 0 on_time\nfile leeds a 0/0 verified 0"
 
@@ -116,7 +117,7 @@ test "only its planner can see a job" {
 test "WAIT answers as soon as the job is released, and its files can then be fetched" {
   with_server(() => {
     sign_in("ann")
-    expect ask("ann", submission("monday", [("leeds", "a", 250), ("leeds", "b", 0)])) == "OK"
+    clients.submit("ann", "monday", [entry("leeds", "a", 250), entry("leeds", "b", 0)])
     expect ask("ann", "FETCH monday leeds b") == "ERR not_released"
 
     began = Clock.monotonic()
@@ -140,7 +141,7 @@ test "WAIT answers as soon as the job is released, and its files can then be fet
 test "nothing of a bad copy is fetched" {
   with_server(() => {
     sign_in("ann")
-    expect ask("ann", submission("monday", [("hull", "a", 20)])) == "OK"
+    clients.submit("ann", "monday", [entry("hull", "a", 20)])
     _ = exchange("hull", hello("hull"))
     _ = exchange("hull", "DATA a 0 10\nXXXXXXXXXX")
     _ = exchange("hull", "DATA a 10 10\nXXXXXXXXXX")
@@ -154,7 +155,7 @@ test "nothing of a bad copy is fetched" {
 test "a shutdown isn't held up by a waiting planner or a connected warehouse" {
   with_server(() => {
     sign_in("ann")
-    expect ask("ann", submission("monday", [("leeds", "a", 250)])) == "OK"
+    clients.submit("ann", "monday", [entry("leeds", "a", 250)])
     expect ask("ann", "WAIT monday") == ""
     _ = exchange("york", hello("york"))
 
@@ -169,7 +170,7 @@ test "whatever fails during an upload, the job is still released with the right 
   set_time_limit(120s)
   with_server(() => {
     sign_in("ann")
-    expect ask("ann", submission("monday", [("leeds", "a", 150), ("leeds", "b", 20)])) == "OK"
+    clients.submit("ann", "monday", [entry("leeds", "a", 150), entry("leeds", "b", 20)])
     close("ann")
     _ = simulate(() => upload("leeds", 2s))
 
@@ -185,8 +186,8 @@ test "whatever fails during an upload, the job is still released with the right 
 test "a planner lists and deletes only its own jobs" {
   with_server(() => {
     sign_in("ann")
-    expect ask("ann", submission("tuesday", [("leeds", "a", 0)])) == "OK"
-    expect ask("ann", submission("monday", [("leeds", "a", 5)])) == "OK"
+    clients.submit("ann", "tuesday", [entry("leeds", "a", 0)])
+    clients.submit("ann", "monday", [entry("leeds", "a", 5)])
 
     sign_in("bo")
     expect ask("bo", "LIST") == "OK 0"
@@ -201,12 +202,12 @@ test "a planner lists and deletes only its own jobs" {
 test "deleting a job ends a WAIT, and its credit can't fill a new job of the same name" {
   with_server(() => {
     sign_in("ann")
-    expect ask("ann", submission("monday", [("leeds", "a", 4)])) == "OK"
+    clients.submit("ann", "monday", [entry("leeds", "a", 4)])
     _ = exchange("leeds", hello("leeds"))
     expect ask("waiter", "HELLO {token_of("ann")}\nWAIT monday") == "OK planner ann"
 
     expect ask("ann", "DELETE monday") == "OK"
-    expect ask("ann", submission("monday", [("york", "b", 4)])) == "OK"
+    clients.submit("ann", "monday", [entry("york", "b", 4)])
     expect write_bytes("waiter", "", 2s).bytes() == "ERR unknown_job\n"
 
     expect exchange("leeds", "DATA a 0 4\nb000") == []
@@ -236,9 +237,9 @@ fn replies_to_bo(job: Str, first_file: Str, second_file: Str) -> List<Text> {
   with_server(() => {
     for planner in ["ann", "bo"] { sign_in(planner) }
 
-    files = [("leeds", first_file, Size(120)), ("leeds", second_file, Size(30))]
-    expect ask("ann", submission(job, files)) == "OK"
-    replies.push(ask("bo", submission("monday", [("leeds", "a", 250)])))
+    files = [entry("leeds", first_file, 120), entry("leeds", second_file, 30)]
+    clients.submit("ann", job, files)
+    replies.push(ask("bo", submission("monday", [entry("leeds", "a", 250)])))
     for stage in 0..4 {
       if stage == 1 { _ = upload("leeds", 1500ms) }
       if stage == 2 { _ = upload("leeds", 4s) }
@@ -256,7 +257,7 @@ fn replies_to_bo(job: Str, first_file: Str, second_file: Str) -> List<Text> {
         "FETCH secret leeds s",
         "LIMIT secret 0",
         "DELETE secret",
-        submission("secret", [("leeds", "s", 0)]),
+        submission("secret", [entry("leeds", "s", 0)]),
         "DELETE secret",
       ] {
         replies.push(without_times(ask("bo", request)))
@@ -298,7 +299,7 @@ test "deleting a file that the disk has damaged doesn't stop the server" {
   sim.allow_panics(3)  // That's how the store ends a read that fails.
   with_server(() => {
     sign_in("ann")
-    expect ask("ann", submission("monday", [("leeds", "a", 100)])) == "OK"
+    clients.submit("ann", "monday", [entry("leeds", "a", 100)])
     _ = upload("leeds", 2s)
     wait(24h, jumps: 10)  // By then, the store has moved the file from its journal to a table.
     damage_tables("a000")

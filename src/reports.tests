@@ -1,6 +1,6 @@
 // Reads jobs' reports, for the scenes.
 import server/scenarios { wait }
-import ./clients { ask, number, submission }
+import ./clients { ask, entry, number, submit }
 
 pub data Delay { ms: Int, cause: Text }
 
@@ -69,7 +69,7 @@ pub fn expect_delays(job: Str, expected: [(Int, Str)]) {
 // last interval.
 pub fn interval_start() -> MonotonicTime {
   submitted = Clock.monotonic()
-  expect ask("ann", submission("probe", [("hull", "p", 1)])) == "OK"
+  submit("ann", "probe", [entry("hull", "p", 1)])
   wait(900ms)
   waited_ms = report_of("ann", "probe").waited_ms
   expect ask("ann", "DELETE probe") == "OK"

@@ -3,7 +3,7 @@ import random
 import tasks
 import server/scenarios { close, set_disk_fault, start, wait, write_bytes }
 import ./clients {
-  ask, contents, exchange, hello, sign_in, status, submission, upload, with_links, Asked,
+  ask, contents, entry, exchange, hello, sign_in, status, submit, upload, with_links, Asked,
 }
 import ./reports { causes, report_of }
 
@@ -21,7 +21,7 @@ const links = `
 fn with_plan(scene: fn(), wait_limit: Duration = 1h) {
   with_links(links, () => {
     sign_in("ann")
-    expect ask("ann", submission("plan", [("leeds", "stock", 100_000)], wait_limit)) == "OK"
+    submit("ann", "plan", [entry("leeds", "stock", 100_000)], wait_limit)
     scene()
   })
 }
@@ -49,7 +49,7 @@ test "a warehouse that keeps reconnecting doesn't stop another's job, overdue or
   wait_limit = each(1h, 0s)
   with_plan(wait_limit: wait_limit, () => {
     sign_in("bo")
-    expect ask("bo", submission("other", [("york", "stock", 150_000)], wait_limit)) == "OK"
+    submit("bo", "other", [entry("york", "stock", 150_000)], wait_limit)
     (leeds, york) = tasks.all(() => keep_crashing(20s), () => upload("york", 20s))
 
     expect status("bo", "other") == "status released"
@@ -95,7 +95,7 @@ test "MISSING ends a trial too" {
     expect exchange("leeds", "MISSING stock 0 1\n") == []
     expect status("ann", "plan") == "status failed missing leeds stock"
 
-    expect ask("ann", submission("next", [("leeds", "sales", 100_000)])) == "OK"
+    submit("ann", "next", [entry("leeds", "sales", 100_000)])
     expect ranges(exchange("leeds", ""))[0] == "sales 0 10000"
   })
 }
@@ -119,7 +119,7 @@ test "a connection that never had credit starts no trial" {
 
     expect exchange("leeds", hello("leeds")) == []
     sign_in("ann")
-    expect ask("ann", submission("plan", [("leeds", "stock", 100_000)])) == "OK"
+    submit("ann", "plan", [entry("leeds", "stock", 100_000)])
     expect ranges(exchange("leeds", ""))[0] == "stock 0 10000"
   })
 }
@@ -148,7 +148,7 @@ test "every job that a trial holds up shows it, whoever has the byte or the serv
   with_plan(() => {
     _ = keep_crashing(2s)
     for (job, size) in [("first", Size(1)), ("second", Size(1))] {
-      expect ask("ann", submission(job, [("leeds", job, size)])) == "OK"
+      submit("ann", job, [entry("leeds", job, size)])
     }
 
     _ = keep_crashing(3s)
@@ -156,7 +156,7 @@ test "every job that a trial holds up shows it, whoever has the byte or the serv
 
     // Leeds is away for an interval, and then york's job takes all of the server's link.
     for job in ["first", "second"] { expect ask("ann", "DELETE {job}") == "OK" }
-    expect ask("ann", submission("small", [("york", "stock", 40_000)])) == "OK"
+    submit("ann", "small", [entry("york", "stock", 40_000)])
     wait(1s)
     _ = tasks.all(() => keep_crashing(5s), () => upload("york", 5s))
     expect status("ann", "small") == "status released"
@@ -215,10 +215,10 @@ test "whatever a warehouse does without answering, it wastes little and its upli
     for job in jobs {
       size = Size(2 + rng.below(if rng.below(2) == 0 { 20 } else { 140_000 }))
       wait_limit = if rng.below(3) == 0 { 0s } else { 1h }
-      expect ask("ann", submission(job, [("leeds", job, size)], wait_limit)) == "OK"
+      submit("ann", job, [entry("leeds", job, size)], wait_limit)
     }
 
-    expect ask("bo", submission("other", [("york", "stock", 150_000)])) == "OK"
+    submit("bo", "other", [entry("york", "stock", 150_000)])
     antics = List.filled_by(16, _ => Antic.all[rng.below(Antic.all.size)])
     (_, york) = tasks.all(
       () => {

@@ -1,6 +1,7 @@
-// Helpers for scenes in which ann and bo have signed in, and the links are the tickets' own.
+// Helpers for scenes in which ann and bo have signed in. Leeds and york have 10,000 bytes each,
+// which together is more than the server's 15,000.
 import server/scenarios { close, power_loss, set_disk_fault, start, write_bytes }
-import ./clients { ask, description, hello, sign_in, submission_of, with_links }
+import ./clients { ask, description, hello, sign_in, with_links }
 
 // A scene takes 100 ms to read a reply, so shorter intervals are left to test/load.py.
 const links = `
@@ -15,10 +16,6 @@ pub fn with_planners(scene: fn()) {
 
     scene()
   })
-}
-
-pub fn submit(planner: Str, job: Str, lines: [Text], wait_limit: Duration = 1h) {
-  expect ask(planner, submission_of(job, lines, wait_limit)) == "OK"
 }
 
 pub fn connect(warehouse: Str) {

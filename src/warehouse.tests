@@ -1,7 +1,7 @@
 import tasks
 import server/scenarios { close, set_disk_fault, wait, write_bytes }
 import ./clients {
-  ask, exchange, hello, sign_in, sizes, status, submission, upload, with_links, with_server,
+  entry, exchange, hello, sign_in, sizes, status, submit, upload, with_links, with_server,
 }
 import ./reports { files }
 import ./two_planners { send, with_planners }
@@ -9,16 +9,16 @@ import ./two_planners { send, with_planners }
 with scenarios
 
 // Starts the server with one job, which is ann's and is called monday.
-fn with_job(files: [(Str, Str, Size)], scene: fn()) {
+fn with_job(entries: [Text], scene: fn()) {
   with_server(() => {
     sign_in("ann")
-    expect ask("ann", submission("monday", files)) == "OK"
+    submit("ann", "monday", entries)
     scene()
   })
 }
 
 test "three warehouses' files finish in the same interval" {
-  with_job([("leeds", "a", 300), ("york", "b", 30), ("hull", "c", 50)], () => {
+  with_job([entry("leeds", "a", 300), entry("york", "b", 30), entry("hull", "c", 50)], () => {
     asked = tasks.map(["leeds", "york", "hull"], name => upload(name, 7s))
     expect sizes(asked[0], "a") == [60, 60, 60, 60, 60]
     expect sizes(asked[1], "b") == [6, 6, 6, 6, 6]
@@ -35,12 +35,8 @@ test "shares are rounded up in the order of --links, and that costs the job no i
     `{"interval_ms": 1000, "server_limit": 15000, "warehouses": [ALL]}`.replace("ALL", uplinks)
   with_links(links, () => {
     sign_in("ann")
-    stock = [
-      ("york", "a", Size(25_001)),
-      ("hull", "b", Size(24_999)),
-      ("leeds", "c", Size(100_000)),
-    ]
-    expect ask("ann", submission("monday", stock)) == "OK"
+    stock = [entry("york", "a", 25_001), entry("hull", "b", 24_999), entry("leeds", "c", 100_000)]
+    submit("ann", "monday", stock)
     asked = tasks.map(["leeds", "york", "hull"], name => upload(name, 12s))
     expect asked.map(credits => Int(credits[0].size)) == [10_000, york, hull]
     for credits in asked {
@@ -52,7 +48,7 @@ test "shares are rounded up in the order of --links, and that costs the job no i
 }
 
 test "a job isn't released while one file is outstanding" {
-  with_job([("leeds", "a", 50), ("york", "b", 5)], () => {
+  with_job([entry("leeds", "a", 50), entry("york", "b", 5)], () => {
     _ = upload("leeds", 3s)
     expect status("ann", "monday") == "status waiting"
     _ = upload("york", 3s)
@@ -61,7 +57,7 @@ test "a job isn't released while one file is outstanding" {
 }
 
 test "a bad copy is asked for again, and three fail the job" {
-  with_job([("leeds", "a", 4)], () => {
+  with_job([entry("leeds", "a", 4)], () => {
     expect sizes(exchange("leeds", hello("leeds")), "a") == [4]
     for _ in 0..2 {
       expect sizes(exchange("leeds", "DATA a 0 4\nXXXX"), "a") == [4]
@@ -76,8 +72,8 @@ test "a bad copy is asked for again, and three fail the job" {
 
 test "a bad copy's file is asked for again ahead of the next, which keeps its credit" {
   with_planners(() => {
-    stock = [("leeds", "a", Size(10_000)), ("leeds", "b", Size(30_000))]
-    expect ask("ann", submission("monday", stock)) == "OK"
+    stock = [entry("leeds", "a", 10_000), entry("leeds", "b", 30_000)]
+    submit("ann", "monday", stock)
     var asked = exchange("leeds", hello("leeds")) + exchange("leeds", "")
     var text = "DATA a 0 10000\n{"X".repeat(10_000)}{asked[1].answer()}"
     for _ in 0..3 {
@@ -94,9 +90,9 @@ test "a bad copy's file is asked for again ahead of the next, which keeps its cr
 }
 
 test "a missing file fails its job, and the warehouse goes on to other jobs" {
-  with_job([("leeds", "a", 4), ("leeds", "b", 4)], () => {
+  with_job([entry("leeds", "a", 4), entry("leeds", "b", 4)], () => {
     expect exchange("leeds", hello("leeds")).size == 2
-    expect ask("ann", submission("tuesday", [("leeds", "c", 4)])) == "OK"
+    submit("ann", "tuesday", [entry("leeds", "c", 4)])
     expect sizes(exchange("leeds", "MISSING a 0 4\nDATA b 0 4\nb000"), "c") == [4]
     _ = exchange("leeds", "DATA c 0 4\nc000")
     expect status("ann", "monday") == "status failed missing leeds a"
@@ -105,7 +101,7 @@ test "a missing file fails its job, and the warehouse goes on to other jobs" {
 }
 
 test "a warehouse can't send what it has no credit for" {
-  with_job([("leeds", "a", 400), ("york", "b", 4)], () => {
+  with_job([entry("leeds", "a", 400), entry("york", "b", 4)], () => {
     _ = exchange("leeds", hello("leeds"))
     line = each("DATA a 0 400", "DATA a 100 100", "DATA b 0 4", "MISSING b 0 4", "STATUS monday")
     reply = write_bytes("leeds", "{line}\n", 200ms)
@@ -115,15 +111,15 @@ test "a warehouse can't send what it has no credit for" {
 }
 
 test "a warehouse that stalls stops taking the server's link" {
-  with_job([("leeds", "a", 1_000)], () => {
-    expect ask("ann", submission("tuesday", [("york", "b", 2_000)])) == "OK"
+  with_job([entry("leeds", "a", 1_000)], () => {
+    submit("ann", "tuesday", [entry("york", "b", 2_000)])
     _ = write_bytes("leeds", hello("leeds"), 10ms)
     expect sizes(upload("york", 6s), "b")[..6] == [50, 50, 50, 50, 100, 100]
   })
 }
 
 test "a connection that drops partway through an answer resumes from the last whole one" {
-  with_job([("leeds", "a", 250)], () => {
+  with_job([entry("leeds", "a", 250)], () => {
     first = exchange("leeds", hello("leeds"))
     second = exchange("leeds", first[0].answer())
     _ = write_bytes("leeds", second[0].answer()[..40], 10ms)
@@ -135,7 +131,7 @@ test "a connection that drops partway through an answer resumes from the last wh
 }
 
 test "a warehouse's new connection replaces its old one, and gets no extra credit" {
-  with_job([("leeds", "a", 150)], () => {
+  with_job([entry("leeds", "a", 150)], () => {
     first = exchange("old", hello("leeds"))
     asked = upload("leeds", 4s)
     expect asked[0].offset == 0 and asked[0].interval == first[0].interval + 1
@@ -149,13 +145,13 @@ test "a warehouse stays connected while there's nothing to send" {
     expect exchange("leeds", hello("leeds")) == []
     wait(3m)
     sign_in("ann")
-    expect ask("ann", submission("monday", [("leeds", "a", 4)])) == "OK"
+    submit("ann", "monday", [entry("leeds", "a", 4)])
     expect sizes(exchange("leeds", ""), "a") == [4]
   })
 }
 
 test "bytes that are waiting for a slow disk aren't asked for again" {
-  with_job([("leeds", "a", 450)], () => {
+  with_job([entry("leeds", "a", 450)], () => {
     // At 950 ms, an answer is still being saved when the next interval begins.
     set_disk_fault(:slow(each(300ms, 950ms, 1300ms)))
     asked = upload("leeds", 12s)
