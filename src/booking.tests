@@ -3,11 +3,10 @@ import codec
 import sha256
 import tasks
 import server/scenarios { close, set_disk_fault, wait, write_bytes, write_bytes_until }
-import ./clients {
-  ask, checksum, contents, entry, exchange, hello, number, status, submission, submit, upload,
-}
+import ./clients { ask, checksum, contents, entry, status, submission, submit }
+import ./players { connect, exchange, hello, ready, send, upload }
 import ./reports { causes, files, report_of }
-import ./two_planners { connect, ready, restart, send, with_planners }
+import ./two_planners { restart, with_planners }
 
 with scenarios
 
@@ -281,7 +280,7 @@ test "a file that's replaced partway is described again, and the job's other fil
     wait(6s)
     credits = exchange("leeds", "")
     expect credits.size == 4
-    missing = credits.map(it => "MISSING stock {it.offset} {it.size}\n")
+    missing = credits.map(it => it.missing())
     expect send("leeds", missing.join("")) == "WANT stock\n"
     expect files("ann", "plan") == ["leeds stock 0/? bad_copies 1", "york sales 5/5 verified T"]
 
@@ -326,32 +325,13 @@ test "a READY that comes straight after a bad copy describes the next one" {
 
 // ## Crashes
 
-// Connects leeds, whose file has that size, and answers each WANT and each credit for that long.
-fn serve_stock(size: Size, time: Duration) {
-  until = Clock.monotonic() + time
-  var text = hello("leeds")
-  while Clock.monotonic() < until {
-    answers = send("leeds", text).lines().map(line => match line.words().list() {
-      ["WANT", _] => ready("stock", size)
-      ["CREDIT", _, _, at, count] =>
-        "DATA stock {at} {count}\n" + contents("stock", number(at) + number(count))[number(at)..]
-      else => ""
-    })
-
-    text = answers.join("")
-  }
-
-  _ = send("leeds", text, 100ms)
-  close("leeds")
-}
-
 // This runs many times, with a crash, a power failure or a disk fault at each step.
 test "whatever fails while a file is described and uploaded, it's released with the right bytes" {
   set_time_limit(120s)
   with_planners(() => {
     submit("ann", "plan", [leeds_stock])
-    simulate(() => serve_stock(20, 1500ms))
-    serve_stock(20, 4s)
+    _ = simulate(() => upload("leeds", 1500ms, export_size: 20))
+    _ = upload("leeds", 4s, export_size: 20)
     restart()
     expect files("ann", "plan") == ["leeds stock 20/20 verified T sha256 {checksum("stock", 20)}"]
     expect ask("ann", "FETCH plan leeds stock") == "OK 20\n{contents("stock", 20)}"
@@ -389,7 +369,7 @@ test "one READY describes 2,000 jobs' files, and a crash partway loses none that
     for at, is_described in are_described() { expect is_described or not shown[at] }
 
     close("leeds")
-    serve_stock(10, 5s)
+    _ = upload("leeds", 5s, export_size: 10)
     for planner in ["ann", "bo"] { expect ask(planner, "LIST").count(" released") == 1_000 }
   })
 }

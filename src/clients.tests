@@ -1,7 +1,7 @@
 // Helpers for the scenes, which run the real main on a simulated network, disk and clock.
 import codec
 import sha256
-import server/scenarios { close, wait, write_bytes, write_bytes_until }
+import server/scenarios { wait, write_bytes }
 import ./main
 
 // With intervals of a second, a limit is also a rate in bytes a second.
@@ -67,46 +67,7 @@ pub fn submit(planner: Str, job: Str, entries: [Text], wait_limit: Duration = 1h
   expect ask(planner, submission(job, entries, wait_limit)) == "OK"
 }
 
-// ## Warehouses
-
-pub data Asked { interval: Int, name: Text, offset: Size, size: Size }
-
-pub fn hello(warehouse: Str) -> Text { "HELLO {token_of(warehouse)}\n" }
-
-// Sends text on a warehouse's connection, and returns the next credits, if any come within 1.5 s.
-pub fn exchange(warehouse: Str, text: Str) -> List<Asked> {
-  reply = write_bytes_until(warehouse, text, 1500ms, it => it.bytes().contains("CREDIT"))
-  reply.bytes().utf8_lossy().lines().filter_map(line => {
-    ["CREDIT", interval, name, offset, size] = line.words().list() else return none
-    Asked { interval: number(interval), name, offset: number(offset), size: number(size) }
-  })
-}
-
 pub fn number(word: Str) -> Size { Size(word.to_int() else panic("not a number")) }
-
-pub fn Asked.answer(self) -> Text {
-  "DATA {@name} {@offset} {@size}\n{contents(@name, @offset + @size)[@offset..]}"
-}
-
-// Connects a warehouse, and answers its credits for that long. Returns them all.
-pub fn upload(warehouse: Str, time: Duration) -> List<Asked> {
-  until = Clock.monotonic() + time
-  var asked = List<Asked>(), text = hello(warehouse)
-  while Clock.monotonic() < until {
-    credits = exchange(warehouse, text)
-    text = credits.map(credit => credit.answer()).join("")
-    asked.extend(credits)
-  }
-
-  _ = write_bytes(warehouse, text, 100ms)
-  close(warehouse)
-  asked
-}
-
-// The sizes of one file's credits.
-pub fn sizes(asked: [Asked], file: Str) -> List<Int> {
-  asked.filter(credit => credit.name == file).map(credit => Int(credit.size))
-}
 
 // The first line of a job's report, from a planner that has signed in.
 pub fn status(planner: Str, job: Str) -> Text { ask(planner, "STATUS {job}").lines()[1] }

@@ -1,28 +1,19 @@
 // Scenes in which a READY is empty or too large, and may be for an export that has been replaced.
 import server/scenarios { close, kill, set_disk_fault, start, wait }
-import ./clients { ask, checksum, contents, number, sign_in, status, submit }
+import ./clients { ask, checksum, contents, sign_in, status, submit }
+import ./players { answers, connect, play, ready, send }
 import ./reports { files }
-import ./two_planners { connect, ready, send, with_planners }
+import ./two_planners { with_planners }
 
 with scenarios
 
-// What leeds answers to these lines, when its export has that size.
-fn answers(lines: Str, size: Size) -> Text {
-  answered = lines.lines().map(line => match line.words().list() {
-    ["WANT", name] => ready(name, size)
-    ["CREDIT", _, name, at, count] if number(at) + number(count) <= size =>
-      "DATA {name} {at} {count}\n" + contents(name, number(at) + number(count))[number(at)..]
-    ["CREDIT", _, name, at, count] => "MISSING {name} {at} {count}\n"
-    else => panic("the server sends nothing else")
+// Leeds sends the text, and then answers for an export of that size until the server has no more to
+// ask. The server mustn't send anything else.
+fn answer_all(first: Str, size: Size) {
+  _ = play("leeds", first, size, lines => {
+    expect lines.lines().all(line => line.starts_with("WANT ") or line.starts_with("CREDIT "))
+    lines == ""
   })
-
-  answered.join("")
-}
-
-// Leeds sends the text, and then answers everything until the server has no more to ask.
-fn serve_export(first: Str, size: Size) {
-  var lines = send("leeds", first)
-  while lines != "" { lines = send("leeds", answers(lines, size)) }
 }
 
 test "a READY for an export that has been replaced doesn't end a job that was booked since" {
@@ -34,7 +25,7 @@ test "a READY for an export that has been replaced doesn't end a job that was bo
     (old_size, bad_copies) = each((Size(0), ""), (Size(5_000), " bad_copies 1"))
     var text = ready("stock", old_size)
     if each(false, true) { text.add(answers(send("leeds", ""), 1_000)) }
-    serve_export(text, 1_000)
+    answer_all(text, 1_000)
 
     (verified, digest) = ("leeds stock 1000/1000 verified T", "sha256 {checksum("stock", 1_000)}")
     expect files("ann", "plan") == ["{verified} {digest}"]
@@ -62,7 +53,7 @@ test "whatever an old READY says, each job ends as the file that's there deserve
     }
 
     old_ready = "READY stock {old_size} {checksum("replaced", old_size)}\n"
-    serve_export(old_ready + answers(wants, size), size)
+    answer_all(old_ready + answers(wants, size), size)
     for job, (max_size, _) in bookings {
       if size > max_size {
         expect status("ann", "plan-{job}") == "status failed too_large leeds stock"

@@ -1,11 +1,10 @@
 // Scenes in which a planner changes a waiting job's limit.
 import tasks
 import server/scenarios { close, kill, set_disk_fault, start, wait, write_bytes }
-import ./clients {
-  ask, checksum, contents, entry, exchange, sign_in, status, submission, submit, token_of, upload,
-}
+import ./clients { ask, checksum, contents, entry, sign_in, status, submission, submit, token_of }
+import ./players { connect, exchange, ready, send, upload }
 import ./reports { causes, files, parse_report, report_of }
-import ./two_planners { connect, ready, restart, send, with_planners }
+import ./two_planners { restart, with_planners }
 
 with scenarios
 

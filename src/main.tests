@@ -2,9 +2,8 @@
 // Every WANT and CREDIT line, status and delay has to be the model's.
 import random
 import server/scenarios { close, wait, write_bytes }
-import ./clients {
-  ask, contents, description, entry, hello, sign_in, submit, wait_until, with_server,
-}
+import ./clients { ask, contents, description, entry, sign_in, submit, wait_until, with_server }
+import ./players { hello }
 import ./reports { interval_start, parse_report, Report }
 import ./plain { PlainJob }
 

@@ -3,10 +3,8 @@ import tasks
 import server/scenarios {
   checkpoint, close, kill, move_clock, set_disk_fault, start, wait, write_bytes_until,
 }
-import ./clients {
-  ask, entry, exchange, hello, sign_in, sizes, status, submission, submit, upload, wait_until,
-  with_server,
-}
+import ./clients { ask, entry, sign_in, status, submission, submit, wait_until, with_server }
+import ./players { connect, exchange, hello, sizes, upload }
 import ./reports { expect_delays, interval_start, parse_reports, report_of }
 
 with scenarios
@@ -268,7 +266,7 @@ test "each interval is charged to what held the job up in it, down to a last few
 test "the server's link is blamed when it's the bottleneck, or when an earlier job fills it" {
   with_ann(() => {
     began = interval_start()
-    for name in ["leeds", "york", "hull"] { _ = ask(name, hello(name).trim_end()) }
+    for name in ["leeds", "york", "hull"] { connect(name) }
 
     wait_until(began, 1300ms)
     submit("ann", "first", [entry("leeds", "a", 150), entry("york", "b", 150)])
@@ -348,26 +346,12 @@ test "however the server falls behind, a link is only blamed for the time that i
 
 // ## The spacing of intervals
 
-// Listens as leeds for that long, answering at once, and returns when each credit came.
-fn credit_times(time: Duration) -> List<MonotonicTime> {
-  until = Clock.monotonic() + time
-  var times = List<MonotonicTime>(), text = hello("leeds")
-  while Clock.monotonic() < until {
-    credits = exchange("leeds", text)
-    for _ in credits { times.push(Clock.monotonic()) }
-    text = credits.map(credit => credit.answer()).join("")
-  }
-
-  close("leeds")
-  times
-}
-
 type Upset = slow_disk | clock_forward | clock_back | restart
 
 test "intervals are never closer than their length, and lost time isn't made up for" {
   with_ann(() => {
     submit("ann", "large", [entry("leeds", "a", 3_000)])
-    before = credit_times(1500ms)
+    before = upload("leeds", 1500ms)
     upset = each(Upset.all)
     match upset {
       :slow_disk => set_disk_fault(:slow(2500ms))
@@ -379,8 +363,9 @@ test "intervals are never closer than their length, and lost time isn't made up 
       }
     }
 
+    upset_at = Clock.monotonic()
     (after, _) = tasks.all(
-      () => credit_times(9s),
+      () => upload("leeds", 9s),
       () => {
         wait(3s)
         set_disk_fault(:ok)
@@ -388,8 +373,9 @@ test "intervals are never closer than their length, and lost time isn't made up 
     )
 
     // A scene looks for replies every 5 ms, so it can see one that much late.
-    times = before + after
+    times = (before + after).map(credit => credit.at)
     for i in 1..times.size { expect times[i] - times[i - 1] >= 995ms }
+    expect upset is not :restart or after[0].at - upset_at >= 995ms
     expect after.size >= if upset is :slow_disk { 5 } else { 9 }
   })
 }

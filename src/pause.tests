@@ -1,8 +1,7 @@
 // Scenes in which a warehouse stops reading, with more lines to come than its connection can hold.
 import server/scenarios { checkpoint, close, send_sigterm, wait, write_bytes, write_bytes_until }
-import ./clients {
-  ask, entry, exchange, hello, sign_in, status, submission, submit, upload, with_links,
-}
+import ./clients { ask, entry, sign_in, status, submission, submit, with_links }
+import ./players { exchange, hello, upload }
 
 with scenarios
 

@@ -3,9 +3,8 @@ import tasks
 import server/scenarios {
   checkpoint, close, power_loss, send_sigterm, set_disk_fault, start, wait, write_bytes,
 }
-import ./clients {
-  ask, contents, entry, exchange, hello, sign_in, status, submission, token_of, upload, with_server,
-}
+import ./clients { ask, contents, entry, sign_in, status, submission, token_of, with_server }
+import ./players { exchange, hello, upload }
 
 with scenarios
 

@@ -2,9 +2,8 @@
 import random
 import tasks
 import server/scenarios { close, set_disk_fault, start, wait, write_bytes }
-import ./clients {
-  ask, contents, entry, exchange, hello, sign_in, status, submit, upload, with_links, Asked,
-}
+import ./clients { ask, contents, entry, sign_in, status, submit, with_links }
+import ./players { exchange, hello, upload, Asked }
 import ./reports { causes, report_of }
 
 with scenarios

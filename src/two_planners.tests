@@ -1,7 +1,7 @@
 // Helpers for scenes in which ann and bo have signed in. Leeds and york have 10,000 bytes each,
 // which together is more than the server's 15,000.
-import server/scenarios { close, power_loss, set_disk_fault, start, write_bytes }
-import ./clients { ask, description, hello, sign_in, with_links }
+import server/scenarios { close, power_loss, set_disk_fault, start }
+import ./clients { sign_in, with_links }
 
 // A scene takes 100 ms to read a reply, so shorter intervals are left to test/load.py.
 const links = `
@@ -17,17 +17,6 @@ pub fn with_planners(scene: fn()) {
     scene()
   })
 }
-
-pub fn connect(warehouse: Str) {
-  expect ask(warehouse, hello(warehouse).trim_end()) == "OK warehouse {warehouse}"
-}
-
-// Sends text on a warehouse's connection, and returns the next lines, if any come in time.
-pub fn send(warehouse: Str, text: Str, time: Duration = 1100ms) -> Text {
-  write_bytes(warehouse, text, time).bytes().utf8_lossy()
-}
-
-pub fn ready(file: Str, size: Size) -> Text { "READY {description(file, size)}\n" }
 
 pub fn restart() {
   power_loss()

@@ -1,10 +1,9 @@
 import tasks
 import server/scenarios { close, set_disk_fault, wait, write_bytes }
-import ./clients {
-  entry, exchange, hello, sign_in, sizes, status, submit, upload, with_links, with_server,
-}
+import ./clients { entry, sign_in, status, submit, with_links, with_server }
+import ./players { exchange, hello, send, sizes, upload }
 import ./reports { files }
-import ./two_planners { send, with_planners }
+import ./two_planners { with_planners }
 
 with scenarios
 
