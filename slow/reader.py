@@ -6,7 +6,7 @@ It takes about 13 minutes, so the gate leaves it out. Run it in an empty folder,
 import os, sys, time
 
 sys.path.insert(0, os.path.join(os.path.dirname(os.path.abspath(__file__)), "../test"))
-from load import MIB, Client, Warehouses, entry, server
+from harness import MIB, Client, Warehouses, entry, server, waited_ms
 
 files = {f"stock-2027-01-09-aisle-{i:03}.csv": b"0123456789" for i in range(100)}
 limits = {"leeds": MIB, "york": 10_000}
@@ -41,7 +41,7 @@ with server("pause", MIB, limits):
     Warehouses({"york": limits["york"]}, {"sales": b"123"})
     bo = Client("bo")
     assert bo.submit("other", [entry("york", "sales", b"123")]) == "OK"
-    assert int(bo.wait_for_release("other")[1].split()[1]) < 1_000
+    assert waited_ms(bo.wait_for_release("other")) < 1_000
     answer(leeds, 9_996)
     expect_all_released()
 

@@ -3,9 +3,9 @@
 
 The test runner sets PROGRAM and PORT.
 """
-import hashlib, os, random, subprocess, time
+import hashlib, random, time
 
-from load import MIB, PORT, Client, Warehouses, server, token
+from harness import MIB, Client, Warehouses, export, server, start_demo_warehouse
 
 
 def the_widest_bookings_drain():
@@ -44,25 +44,17 @@ def the_widest_bookings_drain():
 
 
 def the_demos_warehouse_describes_a_file_that_is_exported_again():
-    def export(name, contents):
-        with open("exports/.partial", "wb") as file:
-            file.write(contents)
-        os.rename("exports/.partial", f"exports/{name}")
-
-    os.mkdir("exports")
-    export("empty", b"")
-    script = os.path.join(os.path.dirname(os.path.abspath(__file__)), "../demo/warehouse.sh")
+    export("exports", "empty", b"")
     with server("demo", 10_000, {"leeds": 10_000}):
-        leeds = subprocess.Popen([script, "127.0.0.1", str(PORT), "exports"],
-                                 env={**os.environ, "TOKEN": token("leeds")})
+        leeds = start_demo_warehouse("leeds", "exports")
         ann = Client("ann")
         assert ann.submit("plan", [("leeds", name, "upto", 5 * MIB) for name in ["stock", "empty"]]) == "OK"
         ann.wait_for_delay("plan", "not_ready leeds")
-        export("stock", random.randbytes(5 * MIB))
+        export("exports", "stock", random.randbytes(5 * MIB))
         ann.wait_for_delay("plan", "bottleneck uplink leeds")
 
         contents = random.randbytes(5_000)
-        export("stock", contents)
+        export("exports", "stock", contents)
         line = ann.wait_for_release("plan")[2]
         assert line.endswith(f" bad_copies 1 sha256 {hashlib.sha256(contents).hexdigest()}"), line
         assert ann.fetch("plan", "leeds", "stock") == contents

@@ -5,7 +5,7 @@ The test runner sets PROGRAM and PORT.
 """
 import random, time
 
-from load import Client, Warehouses, entry, server
+from harness import Client, Warehouses, delays, entry, server
 
 warehouse = "w" * 128
 limits, files = {warehouse: 1_000}, {f"{i:x<128}": random.randbytes(10) for i in range(100)}
@@ -35,7 +35,7 @@ with server("limits", 1_000, limits):
 
     Warehouses(limits, files)
     first = ann.wait_for_release(jobs[-1])
-    assert not any(" behind " in line for line in first), first
+    assert not any(cause.startswith("behind ") for cause in delays(first)), first
     assert ann.ask(f"LIMIT {jobs[-1]} 0") == "ERR not_waiting"
     ann.wait_for_release(jobs[1])
     assert ann.listing(f"STATUS {jobs[0]}")[0] == "status waiting"

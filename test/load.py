@@ -4,114 +4,9 @@ warehouse that keeps crashing.
 
 The test runner sets PROGRAM and PORT. Set SCALE to multiply the large files' sizes.
 """
-import collections, contextlib, hashlib, json, os, random, socket, subprocess, threading, time
+import contextlib, os, random, socket, threading, time
 
-PORT = int(os.environ["PORT"])
-MIB = 1 << 20
-
-
-def token(name):
-    return f"the-secret-token-of-{name}"
-
-
-def start(data, limits, planners=("ann", "bo"), memory=None, log=None, port=PORT):
-    return subprocess.Popen(
-        [os.environ["PROGRAM"], "--listen", f"127.0.0.1:{port}", "--links", "links.json",
-         "--quota", str(200 << 40)],
-        env={**os.environ, "DATA": data, **({"STET_MEMORY": memory} if memory else {}),
-             "PLANNERS": ",".join(f"{name}:{token(name)}" for name in planners),
-             "WAREHOUSES": ",".join(f"{name}:{token(name)}" for name in limits)},
-        stdout=subprocess.PIPE, stderr=log)
-
-
-@contextlib.contextmanager
-def server(data, server_limit, limits, planners=("ann", "bo"), memory=None, log=None):
-    warehouses = [{"name": name, "limit": limit} for name, limit in limits.items()]
-    with open("links.json", "w") as file:
-        json.dump({"interval_ms": 100, "server_limit": server_limit, "warehouses": warehouses}, file)
-    process = start(data, limits, planners, memory, log)
-    try:
-        assert process.stdout.readline().startswith(b"listening")
-        yield process
-        if process.poll() is None:
-            process.terminate()
-            assert process.wait(20) == 0, "the server didn't stop cleanly"
-    finally:
-        process.kill()
-        process.wait()
-
-
-class Client:
-    def __init__(self, name):
-        self.socket = socket.create_connection(("127.0.0.1", PORT), timeout=300)
-        self.input = self.socket.makefile("rb")
-        assert self.ask(f"HELLO {token(name)}").startswith("OK")
-
-    def line(self):
-        return self.input.readline().decode().rstrip("\n")
-
-    def ask(self, request):
-        self.socket.sendall(request.encode() + b"\n")
-        return self.line()
-
-    def listing(self, request):
-        return [self.line() for _ in range(int(self.ask(request).removeprefix("OK ")))]
-
-    def submit(self, job, entries):
-        """Each entry is a warehouse, a name, and a size and a digest or "upto" and a size."""
-        lines = [" ".join(map(str, entry)) for entry in entries]
-        return self.ask("\n".join([f"SUBMIT {job} 3600000 {len(lines)}", *lines]))
-
-    def fetch(self, job, warehouse, name):
-        return self.input.read(int(self.ask(f"FETCH {job} {warehouse} {name}").removeprefix("OK ")))
-
-    def wait_for_release(self, job):
-        report = self.listing(f"WAIT {job}")
-        assert report[0] == "status released", report
-        delays = [int(line.split()[1]) for line in report if line.startswith("delay")]
-        assert sum(delays) == int(report[1].split()[1]), report
-        return report
-
-    def wait_for_delay(self, job, cause):
-        deadline = time.monotonic() + 30
-        while not any(line.endswith(f" {cause}") for line in self.listing(f"STATUS {job}")):
-            assert time.monotonic() < deadline, f"{job}'s account has no {cause}"
-            time.sleep(0.1)
-
-
-class Warehouses:
-    """Answers each warehouse's WANTs and credit from `files`, and adds up the credit in each interval."""
-
-    def __init__(self, limits, files):
-        self.limits, self.files = limits, files
-        self.credit = {name: collections.Counter() for name in limits}
-        self.started = time.monotonic()
-        for name in limits:
-            threading.Thread(target=self.upload, args=(name,), daemon=True).start()
-
-    def upload(self, warehouse):
-        with contextlib.suppress(ConnectionError):
-            client = Client(warehouse)
-            while len(words := client.line().split()) in (2, 5):
-                if words[0] == "WANT":
-                    _, name, size, digest = entry(warehouse, words[1], self.files[words[1]])
-                    client.socket.sendall(f"READY {name} {size} {digest}\n".encode())
-                    continue
-                _, interval, name, offset, size = words
-                self.credit[warehouse][int(interval)] += int(size)
-                piece = self.files[name][int(offset):int(offset) + int(size)]
-                client.socket.sendall(f"DATA {name} {offset} {size}\n".encode() + piece)
-
-    def check_limits(self, server_limit):
-        for name, credit in self.credit.items():
-            assert max(credit.values(), default=0) <= self.limits[name], name
-        totals = sum(self.credit.values(), collections.Counter())
-        assert max(totals.values()) <= server_limit
-        assert max(totals) - min(totals) <= (time.monotonic() - self.started) / 0.1
-
-
-def entry(warehouse, name, contents):
-    return warehouse, name, len(contents), hashlib.sha256(contents).hexdigest()
+from harness import MIB, Client, Warehouses, entry, server
 
 
 def large_files_survive_a_kill():
@@ -216,8 +111,7 @@ def a_crashing_warehouse_stops_no_one_else():
         assert asked[0] == "stock 0 10000" and set(asked[1:]) == {"stock 0 1"}, asked
 
 
-if __name__ == "__main__":
-    large_files_survive_a_kill()
-    the_widest_queue_drains()
-    two_full_queues_survive_a_restart()
-    a_crashing_warehouse_stops_no_one_else()
+large_files_survive_a_kill()
+the_widest_queue_drains()
+two_full_queues_survive_a_restart()
+a_crashing_warehouse_stops_no_one_else()

@@ -5,7 +5,7 @@ The test runner sets PROGRAM and PORT.
 """
 import random
 
-from load import Client, Warehouses, entry, server
+from harness import Client, Warehouses, entry, server
 
 PLANNERS = ["bo"] + [f"planner-{i}" for i in range(5)]
 LIMITS = {"leeds": 100_000, "york": 100_000}

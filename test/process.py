@@ -5,7 +5,7 @@ The test runner sets PROGRAM and PORT.
 """
 import socket
 
-from load import PORT, Client, entry, server, start, token
+from harness import PORT, Client, entry, server, start_server, token
 
 LIMITS = {"leeds": 10_000}
 
@@ -24,7 +24,7 @@ def requests_are_answered_until_a_wait_is_cut_short():
 def a_second_server_can_have_neither_the_data_nor_the_port():
     with server("first", 15_000, LIMITS):
         for data, port, exit_code in [("first", PORT + 1, 3), ("second", PORT, 1)]:
-            second = start(data, LIMITS, port=port)
+            second = start_server(data, LIMITS, port=port)
             try:
                 assert second.wait(60) == exit_code
             finally:
