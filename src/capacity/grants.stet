@@ -1,4 +1,5 @@
-// Takes capacity from the links, and grants it to one job's files.
+// Takes capacity from the links, and grants it to one job's files. A job is granted either its pace
+// or all that it can use. Either way, it's `top_up_flow` that hands over each byte.
 part of capacity
 
 pub type Rounding = down | up
@@ -37,18 +38,18 @@ pub fn Capacity.grant_pace(edit self, edit flows: List<Flow>, loads: [Load], slo
 
   // The shares all fit when they're rounded down. Rounded up they may not, and one warehouse's
   // extra byte mustn't come out of another's share.
-  uplinks = uplink_loads(loads, proof_only(flows))
+  ordered = in_order_of_links(loads)
   prove every link: Link { granted_over(flows, link) == 0 }
-  @grant_shares(edit flows, uplinks, slowest, :down)
+  @pace_each_warehouse(edit flows, ordered, slowest, :down)
 
   // No share was cut short.
-  prove (old self).has_bottleneck(flows, slowest) and are_uplink_loads_of(uplinks, flows)
+  prove (old self).has_bottleneck(flows, slowest) and are_loads_of(ordered, flows)
   prove every warehouse: Size { slowest.is_met(flows, warehouse, :down) } by {
     shares_fit(old self, self, flows, slowest, warehouse)
   }
 
   spec rounded_down = flows
-  @grant_shares(edit flows, uplinks, slowest, :up)
+  @pace_each_warehouse(edit flows, ordered, slowest, :up)
   prove every warehouse: Size {
     granted_to(flows, warehouse) >= granted_to(rounded_down, warehouse)
       and bytes_over(flows, :uplink(warehouse)) == bytes_over(rounded_down, :uplink(warehouse))
@@ -57,50 +58,41 @@ pub fn Capacity.grant_pace(edit self, edit flows: List<Flow>, loads: [Load], slo
   proof shares_gain_an_interval(old self, self, flows, slowest)
 }
 
-fn Capacity.grant_shares(
+// Raises each warehouse to its share of the pace, rounded that way, as far as there's room.
+fn Capacity.pace_each_warehouse(
   edit self,
   edit flows: List<Flow>,
-  uplinks: [(Size, Int)],
+  loads: [Load],
   slowest: Bottleneck,
   rounding: Rounding,
 ) {
-  proved require are_uplink_loads_of(uplinks, flows) and slowest.allows_all(flows, rounding)
+  proved require are_loads_of(loads, flows) and slowest.allows_all(flows, rounding)
   claim @has_granted(old self, flows, old flows) and slowest.allows_all(flows, rounding)
   claim every warehouse: Size {
     slowest.is_met(flows, warehouse, rounding) or @is_used_up(warehouse)
   }
 
-  for at, (warehouse, bytes) in uplinks {
+  for at, load in loads {
     invariant @has_granted(old self, flows, old flows) and slowest.allows_all(flows, rounding)
     invariant every i in 0..at {
-      slowest.is_met(flows, uplinks[i].0, rounding) or @is_used_up(uplinks[i].0)
+      if loads[i].link is :uplink(warehouse) {
+        slowest.is_met(flows, warehouse, rounding) or @is_used_up(warehouse)
+      }
     }
 
-    @grant_share(edit flows, warehouse, slowest.pace(bytes, rounding))
+    if load.link is :uplink(warehouse) {
+      @top_up_warehouse(edit flows, warehouse, slowest.pace(load.bytes, rounding))
+    }
   }
 }
 
-// These go by the warehouses' numbers, so that the order of a job's files can't change a share.
-fn uplink_loads(loads: [Load], flows: ProofOnly<[Flow]>) -> List<(Size, Int)> {
-  proved require are_loads_of(loads, flows)
-  claim every pair in result { pair.1 == bytes_from(flows, pair.0) }
-  claim every warehouse: Size {
-    bytes_from(flows, warehouse) == 0 or any pair in result { pair.0 == warehouse }
-  } by {
-    prove bytes_over(flows, :uplink(warehouse)) == bytes_from(flows, warehouse)
-  }
-
-  loads
-    .filter_map(load => if load.link is :uplink(warehouse) {
-      (warehouse, load.bytes)
-    } else {
-      none
-    })
-    .sorted()
+// Shares go by the warehouses' numbers, so that the order of a job's files can't change them.
+fn in_order_of_links(loads: [Load]) -> List<Load> {
+  loads.sorted_by(load => if load.link is :uplink(warehouse) { warehouse } else { Size.largest() })
 }
 
 // Raises what one warehouse's flows have together to `share`, as far as there's room.
-fn Capacity.grant_share(edit self, edit flows: List<Flow>, warehouse: Size, share: Int) {
+fn Capacity.top_up_warehouse(edit self, edit flows: List<Flow>, warehouse: Size, share: Int) {
   claim @has_granted(old self, flows, old flows)
   claim every other: Int {
     other == warehouse or granted_to(flows, other) == granted_to(old flows, other)
@@ -118,7 +110,7 @@ fn Capacity.grant_share(edit self, edit flows: List<Flow>, warehouse: Size, shar
       flows[i].warehouse != warehouse or flows[i].granted == flows[i].bytes
     }
 
-    if flows[at].warehouse == warehouse { wanted -= @grant(edit flows[at], wanted) }
+    if flows[at].warehouse == warehouse { wanted -= @top_up_flow(edit flows[at], wanted) }
   }
 }
 
@@ -133,13 +125,13 @@ pub fn Capacity.grant_all(edit self, edit flows: List<Flow>) {
       flows[i].granted == flows[i].bytes or @is_used_up(flows[i].warehouse)
     }
 
-    _ = @grant(edit flows[at], flows[at].bytes)
+    _ = @top_up_flow(edit flows[at], flows[at].bytes)
   }
 }
 
 // Grants a flow up to `most` more bytes, and returns how many. They cross both its warehouse's link
 // and the server's.
-fn Capacity.grant(edit self, edit flow: Flow, most: Int) -> Int {
+fn Capacity.top_up_flow(edit self, edit flow: Flow, most: Int) -> Int {
   bytes = min(min(most, flow.bytes - flow.granted), min(@server, @uplinks[flow.warehouse]))
   if bytes <= 0 { return 0 }
   @server -= bytes
@@ -168,12 +160,6 @@ pub spec fn Bottleneck.allows_all(self, flows: [Flow], rounding: Rounding) -> Bo
 spec fn Bottleneck.is_met(self, flows: [Flow], warehouse: Int, rounding: Rounding) -> Bool {
   granted_to(flows, warehouse) >= bytes_from(flows, warehouse)
     or not @allows(granted_to(flows, warehouse) + 1, bytes_from(flows, warehouse), rounding)
-}
-
-spec fn are_uplink_loads_of(uplinks: [(Size, Int)], flows: [Flow]) -> Bool {
-  (every pair in uplinks { pair.1 == bytes_from(flows, pair.0) }) and every warehouse: Size {
-    bytes_from(flows, warehouse) == 0 or any pair in uplinks { pair.0 == warehouse }
-  }
 }
 
 // Whether this is what's left of `was_free`, after it has raised the grants of `was` to `flows`.

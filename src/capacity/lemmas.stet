@@ -40,7 +40,8 @@ pub proof fn slower_link_has_less(
 
 // ## Shares
 
-// A ratio that holds at each warehouse holds for them all, with any one left out.
+// If `granted * of_granted <= bytes * of_bytes` at each warehouse, that holds for their totals too,
+// with any one warehouse left out.
 proof fn ratios_add_up(flows: [Flow], of_granted: Int, of_bytes: Int, left_out: Int) {
   require every warehouse: Int {
     granted_to(flows, warehouse) * of_granted <= bytes_from(flows, warehouse) * of_bytes
@@ -59,6 +60,21 @@ proof fn ratios_add_up(flows: [Flow], of_granted: Int, of_bytes: Int, left_out: 
   }
 
   if rest.first() is some(flow) { ratios_add_up(rest, of_granted, of_bytes, flow.warehouse) }
+}
+
+// If each warehouse's grant would send its bytes in that many intervals, so would all of them
+// together.
+proof fn enough_at_each_is_enough_in_all(flows: [Flow], intervals: Int) {
+  require every warehouse: Int {
+    granted_to(flows, warehouse) * intervals >= bytes_from(flows, warehouse)
+  }
+
+  claim total_granted(flows) * intervals >= bytes_over(flows, :server)
+
+  // That lemma is about "at most", and negating both sides turns it into "at least". No warehouse
+  // has a negative number, so none is left out.
+  no_warehouse = -1
+  ratios_add_up(flows, of_granted: -intervals, of_bytes: -1, left_out: no_warehouse)
 }
 
 // Shares that are rounded down can't use up a link while one of them is still short.
@@ -123,7 +139,7 @@ proof fn shares_gain_an_interval(
     prove bytes_over(flows, :uplink(warehouse)) <= time * rates.rate(:uplink(warehouse))
   }
 
-  if free.server > 0 { ratios_add_up(flows, -time, -1, -1) }
+  if free.server > 0 { enough_at_each_is_enough_in_all(flows, time) }
   prove every link: Link {
     bytes_over(flows, link) - granted_over(flows, link) <= (time - 1) * rates.rate(link)
   }
