@@ -10,8 +10,8 @@
 // later job only ever gets what wouldn't have helped it.
 import ./capacity {
   are_filled_in_order, are_loads_of, are_same_files, bottleneck_sets_the_time, bytes_from,
-  bytes_over, slower_link_has_less, granted_over, unending, granted_to, is_drawn_from, loads_of,
-  total_granted, Bottleneck, Capacity, Flow, Link, Load,
+  bytes_over, slower_link_has_less, granted_over, unending, granted_to, loads_of, total_granted,
+  Bottleneck, Capacity, Flow, Link, Load,
 }
 
 // What one job has yet to be given credit for. Jobs are numbered in order of arrival.
@@ -214,17 +214,12 @@ fn Turn.take_turn(
 ) {
   proved require @is_fresh() and @is_measured(limits)
   proved require free.is_within(available) and available.is_within(limits)
-  claim free.is_within(old free)
-  claim every link: Link {
-    granted_over(@flows, link) + free.rate(link) == (old free).rate(link)
-  }
-
+  claim @is_for(old self) and free.has_granted(old free, @flows, old @flows)
   claim (@constraint is :undescribed) == not @is_described
   claim if @is_giving_way() { @flows == old @flows }
 
   claim @is_explained_by(old free, limits, available)
   claim @has_no_excess() and @loses_no_interval(limits) and are_filled_in_order(@flows)
-  claim @is_for(old self) and is_drawn_from(old @flows, @flows, old free, free)
   claim every warehouse: Int {
     if @is_short_at(warehouse) { free.is_used_up(warehouse) }
   }
@@ -261,16 +256,8 @@ fn Turn.take_turn(
 }
 
 fn Turn.take_spare(edit self, edit free: Capacity) {
-  claim @is_raised_from(old self) and free.is_within(old free)
-  claim if are_filled_in_order(old @flows) { are_filled_in_order(@flows) }
-  claim every link: Link {
-    granted_over(@flows, link) + free.rate(link)
-      == granted_over(old @flows, link) + (old free).rate(link)
-  }
-
-  claim @is_for(old self)
-    and @constraint == old @constraint
-    and is_drawn_from(old @flows, @flows, old free, free)
+  claim @is_for(old self) and @is_raised_from(old self)
+  claim free.has_granted(old free, @flows, old @flows)
   claim every warehouse: Int {
     if @wants_more_at(warehouse) {
       (old self).wants_more_at(warehouse) and free.is_used_up(warehouse)

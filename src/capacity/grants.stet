@@ -162,32 +162,24 @@ spec fn Bottleneck.is_met(self, flows: [Flow], warehouse: Int, rounding: Roundin
     or not @allows(granted_to(flows, warehouse) + 1, bytes_from(flows, warehouse), rounding)
 }
 
-// Whether this is what's left of `was_free`, after it has raised the grants of `was` to `flows`.
+// Whether this is what's left of `was_free`, after it has raised the grants of `was` to `flows`. On
+// each link, the flows have gained just what the capacity has lost.
 pub spec fn Capacity.has_granted(self, was_free: Capacity, flows: [Flow], was: [Flow]) -> Bool {
-  is_drawn_from(was, flows, was_free, self)
-    and (every link: Link {
-      granted_over(flows, link) + @rate(link) == granted_over(was, link) + was_free.rate(link)
+  total_granted(flows) + @server == total_granted(was) + was_free.server
+    and (every warehouse: Size {
+      granted_to(flows, warehouse) + @rate(:uplink(warehouse))
+        == granted_to(was, warehouse) + was_free.rate(:uplink(warehouse))
+    })
+    and (every warehouse: Int {
+      if was_free.is_used_up(warehouse) {
+        @is_used_up(warehouse) and granted_to(flows, warehouse) == granted_to(was, warehouse)
+      }
     })
     and @is_within(was_free)
     and flows.size == was.size
     and (every link: Link { bytes_over(flows, link) == bytes_over(was, link) })
     and (every i in 0..flows.size { flows[i].is_raised_from(was[i]) })
     and (not are_filled_in_order(was) or are_filled_in_order(flows))
-}
-
-// Whether the flows gained just what the capacity lost.
-pub spec fn is_drawn_from(was: [Flow], flows: [Flow], was_free: Capacity, free: Capacity) -> Bool {
-  free.uplinks.size == was_free.uplinks.size
-    and total_granted(flows) + free.server == total_granted(was) + was_free.server
-    and (every warehouse in 0..free.uplinks.size {
-      granted_to(flows, warehouse) + free.uplinks[warehouse]
-        == granted_to(was, warehouse) + was_free.uplinks[warehouse]
-    })
-    and every warehouse: Int {
-      if was_free.is_used_up(warehouse) {
-        free.is_used_up(warehouse) and granted_to(flows, warehouse) == granted_to(was, warehouse)
-      }
-    }
 }
 
 pub spec fn are_filled_in_order(flows: [Flow]) -> Bool {
