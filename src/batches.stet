@@ -2,9 +2,9 @@
 import ./capacity { granted_to, total_granted, Flow }
 import ./credits { total_size, Batch, Credit }
 import ./job { Job }
+import ./keys { copy_key_of, JobNumber }
 import ./links { Links }
 import ./schedule { Turn }
-import ./state { JobNumber }
 
 // Returns each warehouse's credit, in the order of the turns.
 pub fn batches_for(
@@ -49,9 +49,7 @@ fn add_credit(
     transfer = job.transfers[flow.file]
     grant = Credit {
       interval,
-      job: turn.job,
-      file: flow.file,
-      bad_copies: transfer.bad_copies,
+      copy_key: copy_key_of(turn.job, job, flow.file),
       name: transfer.entry.name,
       offset: transfer.known_size() - flow.bytes,
       size: flow.granted,
@@ -76,11 +74,11 @@ fn add_credit(
 // ## The claims' terms
 
 pub spec fn credit_for(credits: [Credit], job: JobNumber, file: Int) -> Int {
-  credits.sum(credit => if credit.job == job and credit.file == file { credit.size } else { 0 })
+  credits.sum(credit => if credit.job() == job and credit.file() == file { credit.size } else { 0 })
 }
 
 pub spec fn credit_for_job(credits: [Credit], job: JobNumber) -> Int {
-  credits.sum(credit => if credit.job == job { credit.size } else { 0 })
+  credits.sum(credit => if credit.job() == job { credit.size } else { 0 })
 }
 
 pub spec fn grant_for(flows: [Flow], warehouse: Int, file: Int) -> Int {
@@ -139,11 +137,11 @@ spec fn have_gained(batches: [[Credit]], was: [[Credit]], job: JobNumber, flows:
 }
 
 spec fn is_for_file_at(credit: Credit, warehouse: Str, jobs: Map<JobNumber, Job>) -> Bool {
-  jobs.get(credit.job) is some(job)
-    and job.transfers.get(credit.file) is some(transfer)
+  jobs.get(credit.job()) is some(job)
+    and job.transfers.get(credit.file()) is some(transfer)
     and transfer.entry.warehouse == warehouse
     and transfer.entry.name == credit.name
-    and transfer.bad_copies == credit.bad_copies
+    and transfer.bad_copies == credit.copy_key.2
     and 1 <= credit.size <= 512 * 1_024
     and credit.offset + credit.size <= transfer.known_size()
 }
@@ -184,10 +182,10 @@ pub proof fn credit_has_a_turn(
   require are_grants_of(batches, turns), warehouse < batches.size
   require batches[warehouse].has(credit), credit.size > 0
   claim any turn in turns {
-    turn.job == credit.job and granted_to(turn.flows, warehouse) > 0
+    turn.job == credit.job() and granted_to(turn.flows, warehouse) > 0
   }
 
-  prove credit_for(batches[warehouse], credit.job, credit.file) > 0
+  prove credit_for(batches[warehouse], credit.job(), credit.file()) > 0
 }
 
 pub proof fn grant_has_credit(batches: [[Credit]], turns: [Turn], turn: Turn) {

@@ -6,10 +6,10 @@
 // it answers. Otherwise it could take the server's link afresh with each new connection.
 import shared_state { Queue, SharedState, Table, Visitor }
 import ./inquiries { Inquiries, Want }
+import ./keys { CopyKey, JobNumber }
 import ./links { Limit }
 import ./manifest { FileSize }
 import ./names { Name }
-import ./state { CopyKey }
 
 // A larger grant is split, so that an answer fits in memory.
 pub const max_credit_size = 512 << 10
@@ -21,17 +21,13 @@ const window_intervals = 4
 // What a warehouse on trial can have unanswered instead, in bytes.
 pub const trial_window = 1
 
-// A request for one range of a file. `job` is the job's number, and `file` is a position in it.
-// `bad_copies` is how many the file had had, which tells one copy's credit from the next's.
-pub data Credit {
-  interval: Int,
-  job: Int,
-  file: Size,
-  bad_copies: Size,
-  name: Name,
-  offset: FileSize,
-  size: FileSize,
-}
+// A request for one range of a file. The key tells one copy's credit from the next's.
+pub data Credit { interval: Int, copy_key: CopyKey, name: Name, offset: FileSize, size: FileSize }
+
+pub fn Credit.job(self) -> JobNumber { @copy_key.0 }
+
+// The file's position in its job.
+pub fn Credit.file(self) -> Size { @copy_key.1 }
 
 // `bytes` is none if the warehouse doesn't have them.
 pub data Answer { credit: Credit, bytes: List<u8>? }
@@ -61,9 +57,7 @@ pub fn Credit.split(self) -> List<Credit> {
 
 pub spec fn Credit.is_part_of(self, grant: Credit) -> Bool {
   @interval == grant.interval
-    and @job == grant.job
-    and @file == grant.file
-    and @bad_copies == grant.bad_copies
+    and @copy_key == grant.copy_key
     and @name == grant.name
     and 1 <= @size <= 512 * 1_024
     and grant.offset <= @offset

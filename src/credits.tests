@@ -1,7 +1,7 @@
 import ./inquiries { Want }
 
 fn credit(offset: FileSize, size: FileSize) -> Credit {
-  Credit { interval: 1, job: 1, file: 0, bad_copies: 0, name: "a", offset, size }
+  Credit { interval: 1, copy_key: (1, 0, 0), name: "a", offset, size }
 }
 
 test "a warehouse has room only while it's connected and keeping up" {

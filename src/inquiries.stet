@@ -4,7 +4,7 @@
 // one that's empty or too large would end the matter with no byte sent. So the first of those is
 // doubted, and another only counts once a new WANT has been sent.
 import shared_state { Queue, Table, Visitor }
-import ./state { CopyKey }
+import ./keys { CopyKey }
 
 // A WANT counts as sent once it's taken, so few are taken for each write.
 const max_wants_taken = 100

@@ -2,10 +2,10 @@
 import ./capacity { bytes_from, bytes_over, Capacity, Flow }
 import ./credits { Ledger }
 import ./job { Job }
+import ./keys { JobNumber }
 import ./links { Links }
 import ./manifest { FileSize }
 import ./schedule { Demand, Turn }
-import ./state { JobNumber }
 
 // For each job and file that has open credit, the offset at which that ends.
 pub type Frontiers = Map<(JobNumber, Size), FileSize>
@@ -15,10 +15,11 @@ pub type Frontiers = Map<(JobNumber, Size), FileSize>
 pub fn find_frontiers(ledger: Ledger, jobs: Map<JobNumber, Job>) -> Frontiers {
   var frontiers = Frontiers()
   ledger.each_open(credit => {
-    job = jobs.get(credit.job) else return
-    transfer = job.transfers[credit.file]
-    if transfer.ignores_copy(credit.bad_copies) { return }
-    edit frontier = frontiers.get_or_insert((credit.job, credit.file), transfer.received)
+    (number, file, bad_copies) = credit.copy_key
+    job = jobs.get(number) else return
+    transfer = job.transfers[file]
+    if transfer.ignores_copy(bad_copies) { return }
+    edit frontier = frontiers.get_or_insert((number, file), transfer.received)
     if credit.offset <= frontier { frontier = max(frontier, credit.offset + credit.size) }
   })
 

@@ -5,13 +5,13 @@ import ./batches { are_grants_of, credit_for, credit_for_job, credit_has_a_turn,
 import ./capacity { bottleneck_sets_the_time, granted_to, unending, Capacity }
 import ./credits { Credit }
 import ./job { Job }
+import ./keys { JobNumber }
 import ./links { Links }
 import ./needs {
   are_flows_of, are_limits_of, can_be_served, could_finish_in, is_for_needs, left_at,
   limits_carry_flows, uncredited, Frontiers,
 }
 import ./schedule { has_no_overtaking, is_in_order, Turn }
-import ./state { JobNumber }
 
 // Whether no job that has reached its limit is overtaken, unless it needs a warehouse that has been
 // removed. A job counts as on pace only if its account is told so.
@@ -56,10 +56,10 @@ spec fn is_for_later_job(
   now: Int,
 ) -> Bool {
   jobs.get(number) is some(job)
-    and jobs.get(credit.job) is some(other)
+    and jobs.get(credit.job()) is some(other)
     and (now < deadline(other)
       or place(job) < place(other)
-      or (place(job) == place(other) and number < credit.job))
+      or (place(job) == place(other) and number < credit.job()))
 }
 
 // Whether each of the job's files at this warehouse has credit for all that's `left` of it, or, if
@@ -227,7 +227,7 @@ proof fn overdue_turn_is_not_overtaken(
 
     // A later job's turn comes after this one's.
     prove every later in 0..turns.size {
-      if turns[later].job == credit.job { later > first }
+      if turns[later].job == credit.job() { later > first }
     }
   }
 

@@ -1,12 +1,13 @@
 // Serves a planner, which submits jobs and collects their files.
 import server/listener
 import server/store
+import ./keys { JobKey, JobNumber }
 import ./manifest { Entry, Manifest }
 import ./protocol { max_line_size, FileCount }
 import ./refusal { Refusal }
 import ./report
 import ./setup { Setup }
-import ./state { database, JobKey, JobNumber, ReleasedFile, State }
+import ./state { database, ReleasedFile, State }
 
 const fetch_block_size = 256 << 10
 

@@ -5,13 +5,13 @@ import ./batches { are_addressed, are_files_of, batches_for }
 import ./capacity { Capacity, Link }
 import ./credits { total_size, trial_window, Credit, Ledger }
 import ./job { Job }
+import ./keys { JobNumber }
 import ./links { Links }
 import ./needs { demands_of, find_frontiers, is_for_needs, same_files_meet_needs }
 import ./overtaking {
   is_timed_right, no_job_is_overtaken, are_paces_of, respects_limits_on_waiting,
 }
 import ./schedule { Turn }
-import ./state { JobNumber }
 
 // `jobs` has the waiting jobs, and the result says what's delaying each of them.
 pub fn run(

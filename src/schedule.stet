@@ -13,12 +13,13 @@ import ./capacity {
   bytes_over, slower_link_has_less, granted_over, unending, granted_to, loads_of, total_granted,
   Bottleneck, Capacity, Flow, Link, Load,
 }
+import ./keys { JobNumber }
 
 // What one job has yet to be given credit for. Jobs are numbered in order of arrival.
 // `overdue_since` is the time at which the job reached its limit on waiting, if it has. An
 // undescribed file has no flow.
 pub data Demand {
-  job: Int,
+  job: JobNumber,
   flows: List<Flow>,
   overdue_since: Int? = none,
   is_described: Bool = true,
@@ -32,7 +33,7 @@ pub type Constraint =
   | undescribed       // One of its files has yet to be described.
 
 pub data Turn {
-  job: Int,
+  job: JobNumber,
   overdue_since: Int?,
   is_described: Bool,
   flows: List<Flow>,
@@ -197,7 +198,7 @@ fn Turn.new(demand: Demand, limits: Capacity) -> Turn {
 }
 
 // The lowest goes first. An overdue job's rank doesn't depend on its size.
-fn Turn.rank(self) -> (Int, Int, Int, Int) {
+fn Turn.rank(self) -> (Int, Int, Int, JobNumber) {
   match @overdue_since {
     some(since) => (0, since, 0, @job)
     none => (1, @alone.intervals(), @flows.sum(flow => flow.bytes), @job)

@@ -5,7 +5,7 @@ import ./plain { PlainJob, Reason }
 const links = Capacity { server: 150, uplinks: [100, 100, 10] }
 
 // Each file is a warehouse and a size.
-fn demand(job: Int, files: [(Size, FileSize)]) -> Demand {
+fn demand(job: JobNumber, files: [(Size, FileSize)]) -> Demand {
   flows =
     List.filled_by(files.size, i => Flow { file: i, warehouse: files[i].0, bytes: files[i].1 })
   Demand { job, flows }
@@ -91,7 +91,7 @@ type Warehouse = Int where 0 <= it <= 2
 type Small = Int where 1 <= it <= 40_000
 data Sample { first: (Warehouse, Small), others: List<(Warehouse, Small)> }
 
-fn Sample.demand(self, job: Int) -> Demand {
+fn Sample.demand(self, job: JobNumber) -> Demand {
   demand(job, ([@first] + @others).map(((warehouse, bytes)) => (Size(warehouse), FileSize(bytes))))
 }
 

@@ -15,6 +15,7 @@ import server/store
 import ./account { Cause, Time }
 import ./credits { Answer, Credit }
 import ./job { Job }
+import ./keys { copy_key_of, CopyKey, JobKey, JobNumber }
 import ./manifest { FileSize, Manifest, Ready }
 import ./names { Name }
 import ./refusal { Refusal }
@@ -25,24 +26,16 @@ import ./transfer { Transfer }
 // touched is written whole, and can take 100 KB.
 pub const max_jobs_per_change = 500
 
-// Jobs are numbered in order of arrival, and a number is never used again.
-pub type JobNumber = Int
-
-// Each planner has names of its own, so it can't refer to another's job.
-pub type JobKey = (Text, Name)
-
-// A job, a file's position in it, and the number of bad copies of that file before this one.
-pub type CopyKey = (JobNumber, Size, Size)
-
-fn copy_key_of(number: JobNumber, job: Job, file: Size) -> CopyKey {
-  (number, file, job.transfers[file].bad_copies)
-}
-
 // A file is kept in the pieces that it arrived in, each under its copy's key and its offset. A
 // piece is saved in the same change as the hash that covers it.
 type PieceKey = (JobNumber, Size, Size, Int)
 data Piece { bytes: List<u8> }
 type Pieces = store.Table<PieceKey, Piece, store.OnDisk>
+
+fn piece_key_of(copy_key: CopyKey, offset: Int) -> PieceKey {
+  (number, file, bad_copies) = copy_key
+  (number, file, bad_copies, offset)
+}
 
 // Marks a copy whose pieces have yet to be removed. There may be too many for one change.
 data Discard {}

@@ -136,7 +136,7 @@ fn ready_with(contents: Str) -> Ready {
 
 fn answer_for(bad_copies: Size, offset: FileSize, bytes: Str?) -> Answer {
   size = FileSize(bytes?.size else 1)
-  credit = Credit { interval: 1, job: 1, file: 0, bad_copies, name: "a", offset, size }
+  credit = Credit { interval: 1, copy_key: (1, 0, bad_copies), name: "a", offset, size }
   Answer { credit, bytes: bytes.map(it => copy it.bytes) }
 }
 

@@ -2,8 +2,8 @@
 import ./credits { Ledger }
 import ./inquiries { Want }
 import ./job { Job }
+import ./keys { copy_key_of, JobNumber }
 import ./links { Links }
-import ./state { JobNumber }
 
 pub fn issue(edit ledger: Ledger, links: Links, jobs: Map<JobNumber, Job>) {
   warehouses = links.numbers()
@@ -12,7 +12,7 @@ pub fn issue(edit ledger: Ledger, links: Links, jobs: Map<JobNumber, Job>) {
     for file, transfer in job.transfers {
       if transfer.is_described() { continue }
       warehouse = warehouses.get(transfer.entry.warehouse) else continue  // It has been removed.
-      copy_key = (number, file, transfer.bad_copies)
+      copy_key = copy_key_of(number, job, file)
       wants[warehouse].push(Want { copy_key, name: transfer.entry.name })
     }
   }

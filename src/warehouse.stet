@@ -153,7 +153,7 @@ fn receive_answers(edit connection: listener.Connection, session: Session, first
 
   // Until now, the open credit has kept these bytes from being asked for again.
   shared_state.change(Credits, (ledger, _) => ledger.settle(session, answers.size))
-  for answer in answers { state.job_progressed.derive(answer.credit.job).wake_all() }
+  for answer in answers { state.job_progressed.derive(answer.credit.job()).wake_all() }
 }
 
 // Waits for the rest of one answer, and adds those that follow it promptly.

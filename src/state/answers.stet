@@ -10,16 +10,17 @@ pub fn State.take_answers(edit self, answers: [Answer]) {
     credit = answer.credit
     if @is_out_of_date(credit) { continue }
     match answer.bytes {
-      some(bytes) => @receive(credit.job, credit.file, credit.offset, bytes)
-      none => @report_missing(credit.job, credit.file)
+      some(bytes) => @receive(credit.job(), credit.file(), credit.offset, bytes)
+      none => @report_missing(credit.job(), credit.file())
     }
   }
 
-  prove @writes_only(answers.map(answer => answer.credit.job), old self)
+  prove @writes_only(answers.map(answer => answer.credit.job()), old self)
 }
 
 fn State.is_out_of_date(self, credit: Credit) -> Bool {
-  @jobs.read(credit.job, job => job.transfers[credit.file].ignores_copy(credit.bad_copies)) == true
+  (number, file, bad_copies) = credit.copy_key
+  @jobs.read(number, job => job.transfers[file].ignores_copy(bad_copies)) == true
 }
 
 // Keeps whatever part of `bytes` carries on from what the file already has. An answer may be out of
@@ -35,7 +36,7 @@ fn State.receive(edit self, number: JobNumber, file: Size, offset: FileSize, byt
 
   copy_key = copy_key_of(number, job, file)
   fresh = bytes[transfer.received - offset..]
-  @pieces.put((number, file, transfer.bad_copies, transfer.received), Piece { bytes: fresh })
+  @pieces.put(piece_key_of(copy_key, transfer.received), Piece { bytes: fresh })
   job.receive(file, fresh, @time())
   @put_answered_job(job, copy_key)
 }

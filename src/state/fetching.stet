@@ -26,8 +26,7 @@ pub fn State.released_file(self, key: JobKey, warehouse: Name, name: Name) -> Re
   if job.status is not :released { fail Refusal.not_released }
   file = job.transfers.find_where(it => it.entry.warehouse == warehouse and it.entry.name == name)
     else fail Refusal.unknown_file
-  transfer = job.transfers[file]
-  ReleasedFile { copy_key: (number, file, transfer.bad_copies), size: transfer.known_size() }
+  ReleasedFile { copy_key: copy_key_of(number, job, file), size: job.transfers[file].known_size() }
 }
 
 // Returns whole pieces from `offset` on, until it has `wanted` bytes or the next piece isn't there.
@@ -48,10 +47,9 @@ pub fn State.read_file(self, file: ReleasedFile, offset: Size, wanted: Size) -> 
     }
   }
 
-  (number, position, attempt) = file.copy_key
   var bytes = List<u8>()
   while bytes.size < wanted {
-    piece = @pieces.get((number, position, attempt, offset + bytes.size)) else break
+    piece = @pieces.get(piece_key_of(file.copy_key, offset + bytes.size)) else break
     bytes.extend(piece.bytes)
   }
 

@@ -98,9 +98,7 @@ pub fn State.delete(edit self, key: JobKey) {
   (number, job) = @find(key)
   @jobs.remove(number)
   for file, transfer in job.transfers {
-    if transfer.received > 0 {
-      @discards.put((number, file, transfer.bad_copies), Discard {})
-    }
+    if transfer.received > 0 { @discards.put(copy_key_of(number, job, file), Discard {}) }
   }
 
   prove @writes_only([number], old self)
