@@ -70,7 +70,8 @@ pub data Outgoing { wants: List<Text>, credits: Batch = [] }
 // One connection of a warehouse.
 pub data Session { warehouse: Size, id: Int }
 
-data Line {
+// What the ledger holds for a warehouse's current session.
+data SessionState {
   session_id: Int,
   unsent_credit: Frozen<Batch> = Frozen.of([]),
   owed: Queue<Credit> = Queue(),  // sent, oldest first, and with no answer saved yet
@@ -80,7 +81,7 @@ data Line {
 }
 
 pub type Ledger {
-  lines: Table<Size, Line> = Table(),
+  sessions: Table<Size, SessionState> = Table(),  // by warehouse
   on_trial: Set<Size> = Set(),
   sessions_begun: Int = 0,
 }
@@ -93,7 +94,7 @@ pub type Ledger {
   }
 
   // Only an answer or a new session adds to what a silent warehouse can still be given.
-  claim every method except [connect, note_answer, settle, visit_tables] {
+  claim every method except [connect, note_answer, forget_answered, visit_tables] {
     every warehouse: Size {
       every limit: Limit { @allows_no_more(old self, warehouse, limit, 0) }
     }
@@ -103,9 +104,9 @@ pub type Ledger {
   claim every method except [visit_tables] {
     every warehouse: Size {
       if @is_on_trial(warehouse) and not (old self).is_on_trial(warehouse) {
-        (old @lines).get(warehouse) is some(line)
-          and not line.has_answered
-          and (line.owed_bytes > 0 or not line.unsent_credit.is_empty())
+        (old @sessions).get(warehouse) is some(current)
+          and not current.has_answered
+          and (current.owed_bytes > 0 or not current.unsent_credit.is_empty())
           and (not @is_connected(warehouse) or @sessions_begun > old @sessions_begun)
       }
     }
@@ -126,17 +127,17 @@ pub fn Ledger.new() -> Ledger {
 pub fn new() -> SharedState<Ledger> { shared_state.new(Ledger(), Ledger.visit_tables) }
 
 fn Ledger.visit_tables(edit self, edit visitor: Visitor) {
-  @lines.visit_with_rows(edit visitor, Line.visit_tables)
+  @sessions.visit_with_rows(edit visitor, SessionState.visit_tables)
 }
 
-fn Line.visit_tables(edit self, edit visitor: Visitor) {
+fn SessionState.visit_tables(edit self, edit visitor: Visitor) {
   @owed.visit(edit visitor)
   @inquiries.visit_tables(edit visitor)
 }
 
 // The credit that's waiting to be sent to a warehouse.
 pub spec fn Ledger.unsent_credit(self, warehouse: Size) -> [Credit] {
-  if @lines.get(warehouse) is some(line) { line.unsent_credit.value } else { [] }
+  if @sessions.get(warehouse) is some(current) { current.unsent_credit.value } else { [] }
 }
 
 // ## Sessions
@@ -150,33 +151,33 @@ pub fn Ledger.connect(edit self, warehouse: Size) -> Session {
     }
   }
 
-  @end_line(warehouse)
+  @end_session(warehouse)
   @sessions_begun += 1
-  @lines.put(warehouse, Line { session_id: @sessions_begun })
+  @sessions.put(warehouse, SessionState { session_id: @sessions_begun })
   Session { warehouse, id: @sessions_begun }
 }
 
 pub fn Ledger.disconnect(edit self, session: Session) {
-  if @is_current(session) { @end_line(session.warehouse) }
+  if @is_current(session) { @end_session(session.warehouse) }
 }
 
-fn Ledger.end_line(edit self, warehouse: Size) {
-  line = @lines.get(warehouse) else return
-  if line.has_answered {
+fn Ledger.end_session(edit self, warehouse: Size) {
+  current = @sessions.get(warehouse) else return
+  if current.has_answered {
     @on_trial.swap_remove(warehouse)
-  } else if line.owed_bytes > 0 or not line.unsent_credit.is_empty() {
+  } else if current.owed_bytes > 0 or not current.unsent_credit.is_empty() {
     @on_trial.add(warehouse)
   }
 
-  @lines.remove(warehouse)
+  @sessions.remove(warehouse)
 }
 
 pub fn Ledger.is_on_trial(self, warehouse: Size) -> Bool { @on_trial.has(warehouse) }
 
-pub fn Ledger.is_connected(self, warehouse: Size) -> Bool { @lines.has(warehouse) }
+pub fn Ledger.is_connected(self, warehouse: Size) -> Bool { @sessions.has(warehouse) }
 
 pub fn Ledger.is_current(self, session: Session) -> Bool {
-  @lines.get(session.warehouse)?.session_id == session.id
+  @sessions.get(session.warehouse)?.session_id == session.id
 }
 
 // ## Granting credit
@@ -187,19 +188,19 @@ pub fn Ledger.room(self, warehouse: Size, limit: Limit) -> Size {
   claim if not @is_connected(warehouse) or @unsent_credit(warehouse).size > 0 { result == 0 }
 
   // A warehouse that's keeping up has all of its limit.
-  claim if @lines.get(warehouse) is some(line)
+  claim if @sessions.get(warehouse) is some(current)
       and not @is_on_trial(warehouse)
-      and line.unsent_credit.is_empty()
-      and line.owed_bytes <= 3 * limit {
+      and current.unsent_credit.is_empty()
+      and current.owed_bytes <= 3 * limit {
     result == limit
   }
 
-  line = @lines.get(warehouse) else return 0
+  current = @sessions.get(warehouse) else return 0
 
   // Two intervals' credit mustn't queue up and then go out together.
-  if not line.unsent_credit.is_empty() { return 0 }
+  if not current.unsent_credit.is_empty() { return 0 }
   window = if @is_on_trial(warehouse) { trial_window } else { window_intervals * limit }
-  (window - line.owed_bytes).clamp(0, limit)
+  (window - current.owed_bytes).clamp(0, limit)
 }
 
 // Queues each warehouse's batch, to be sent on its connection.
@@ -226,42 +227,42 @@ pub fn Ledger.issue(edit self, take batches: List<Batch>) {
     }
 
     if batch.is_empty() { continue }
-    edit line = @lines.at_to_edit(at)
-    line.unsent_credit.edit_value(unsent => unsent.append(batch))
+    edit current = @sessions.at_to_edit(at)
+    current.unsent_credit.edit_value(unsent => unsent.append(batch))
   }
 }
 
 // Visits all credit that has no answer saved yet, and each warehouse's in the order it was issued.
 pub fn Ledger.each_open(self, visit: fn(Credit)) {
-  @lines.each((_, line) => {
-    line.owed.each(visit)
-    for credit in line.unsent_credit.value { visit(credit) }
+  @sessions.each((_, current) => {
+    current.owed.each(visit)
+    for credit in current.unsent_credit.value { visit(credit) }
   })
 }
 
 // ## Asking for descriptions
 
 pub fn Ledger.ask_for(edit self, warehouse: Size, wants: [Want]) {
-  if @is_connected(warehouse) { @lines.at_to_edit(warehouse).inquiries.ask_for(wants) }
+  if @is_connected(warehouse) { @sessions.at_to_edit(warehouse).inquiries.ask_for(wants) }
 }
 
 pub fn Ledger.doubt(edit self, session: Session, copy_keys: [CopyKey]) {
   if @is_current(session) {
-    @lines.at_to_edit(session.warehouse).inquiries.doubt(copy_keys)
+    @sessions.at_to_edit(session.warehouse).inquiries.doubt(copy_keys)
   }
 }
 
 pub fn Ledger.confirmed_among(self, session: Session, copy_keys: [CopyKey]) -> Set<CopyKey> {
   if not @is_current(session) { return Set() }
-  @lines.at(session.warehouse).inquiries.confirmed_among(copy_keys)
+  @sessions.at(session.warehouse).inquiries.confirmed_among(copy_keys)
 }
 
 // ## Sending
 
 pub fn Ledger.has_outgoing(self, session: Session) -> Bool {
   if not @is_current(session) { return false }
-  line = @lines.at(session.warehouse)
-  line.inquiries.has_unsent_wants() or not line.unsent_credit.is_empty()
+  current = @sessions.at(session.warehouse)
+  current.inquiries.has_unsent_wants() or not current.unsent_credit.is_empty()
 }
 
 // Takes what the session is to be sent next. Returns none if it has been replaced.
@@ -285,14 +286,14 @@ pub fn Ledger.take_outgoing(edit self, session: Session) -> Outgoing? {
   }
 
   if not @is_current(session) { return none }
-  edit line = @lines.at_to_edit(session.warehouse)
-  var outgoing = Outgoing { wants: line.inquiries.take_wants() }
-  if not line.inquiries.has_unsent_wants() { outgoing.credits = line.take_credit() }
+  edit current = @sessions.at_to_edit(session.warehouse)
+  var outgoing = Outgoing { wants: current.inquiries.take_wants() }
+  if not current.inquiries.has_unsent_wants() { outgoing.credits = current.take_credit() }
   outgoing
 }
 
 // From now on, the warehouse owes an answer to it.
-fn Line.take_credit(edit self) -> Batch {
+fn SessionState.take_credit(edit self) -> Batch {
   batch = replace(edit @unsent_credit, Frozen.of([]))
   for at, credit in batch.value {
     invariant @owed_bytes == old @owed_bytes + total_size(batch.value[..at])
@@ -306,14 +307,14 @@ fn Line.take_credit(edit self) -> Batch {
 }
 
 spec fn Ledger.has_unsent_wants(self, warehouse: Size) -> Bool {
-  @lines.get(warehouse) is some(line) and line.inquiries.has_unsent_wants()
+  @sessions.get(warehouse) is some(current) and current.inquiries.has_unsent_wants()
 }
 
 // ## Answers
 
 // The credit that the session has to answer after `skipped` others.
 pub fn Ledger.next_owed(self, session: Session, skipped: Size) -> Credit? {
-  if @is_current(session) { @lines.at(session.warehouse).owed.get(skipped) } else { none }
+  if @is_current(session) { @sessions.at(session.warehouse).owed.get(skipped) } else { none }
 }
 
 // Call this as soon as a whole answer has been read. The session may end before that's saved, and a
@@ -321,19 +322,19 @@ pub fn Ledger.next_owed(self, session: Session, skipped: Size) -> Credit? {
 pub fn Ledger.note_answer(edit self, session: Session) {
   claim @gains_only_for(session.warehouse, old self)
 
-  if @is_current(session) { @lines.at_to_edit(session.warehouse).has_answered = true }
+  if @is_current(session) { @sessions.at_to_edit(session.warehouse).has_answered = true }
 }
 
 // Forgets the session's oldest credits, once their answers are saved, and ends any trial.
-pub fn Ledger.settle(edit self, session: Session, count: Size) {
+pub fn Ledger.forget_answered(edit self, session: Session, count: Size) {
   claim @gains_only_for(session.warehouse, old self)
 
   if not @is_current(session) { return }
   @on_trial.swap_remove(session.warehouse)
-  edit line = @lines.at_to_edit(session.warehouse)
+  edit current = @sessions.at_to_edit(session.warehouse)
   for _ in 0..count {
-    credit = line.owed.pop_front() else panic("each answer was read for a credit that's owed")
-    line.owed_bytes -= credit.size
+    credit = current.owed.pop_front() else panic("each answer was read for a credit that's owed")
+    current.owed_bytes -= credit.size
   }
 }
 
@@ -341,21 +342,21 @@ pub fn Ledger.settle(edit self, session: Session, count: Size) {
 
 // Whether the warehouse has no session, or one that hasn't answered.
 pub spec fn Ledger.is_silent(self, warehouse: Size) -> Bool {
-  @lines.get(warehouse)?.has_answered != true
+  @sessions.get(warehouse)?.has_answered != true
 }
 
 // How much more credit a warehouse can be given until it answers, or begins a session on trial.
 pub spec fn Ledger.allowance(self, warehouse: Size, limit: Int) -> Int {
   window = if not @on_trial.has(warehouse) {
     4 * limit
-  } else if @lines.has(warehouse) {
+  } else if @sessions.has(warehouse) {
     1
   } else {
     0
   }
 
   max(
-    window - (@lines.get(warehouse)?.owed_bytes else 0) - total_size(@unsent_credit(warehouse)),
+    window - (@sessions.get(warehouse)?.owed_bytes else 0) - total_size(@unsent_credit(warehouse)),
     0,
   )
 }

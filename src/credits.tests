@@ -16,7 +16,7 @@ test "a warehouse has room only while it's connected and keeping up" {
     expect ledger.room(0, 100) == room_after
   }
 
-  ledger.settle(session, 3)
+  ledger.forget_answered(session, 3)
   expect ledger.room(0, 100) == 100 and ledger.next_owed(session, 0)?.size == 70
 }
 
@@ -41,7 +41,7 @@ test "a session that has been replaced can't touch the new one" {
   ledger.issue([[credit(0, 9)]])
   expect ledger.take_outgoing(first) is none
   _ = ledger.take_outgoing(second)
-  ledger.settle(first, 1)
+  ledger.forget_answered(first, 1)
   ledger.disconnect(first)
   expect ledger.next_owed(first, 0) is none and ledger.next_owed(second, 0) == credit(0, 9)
 }
@@ -56,7 +56,7 @@ test "credit that was never sent still starts a trial, which only its own wareho
   for session in [first, other] {
     _ = ledger.take_outgoing(session)
     ledger.note_answer(session)
-    ledger.settle(session, 1)
+    ledger.forget_answered(session, 1)
   }
 
   ledger.disconnect(second)

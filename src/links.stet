@@ -1,4 +1,4 @@
-// The operator's description of the links: what the server and each warehouse may carry.
+// The operator's settings for the links: what the server and each warehouse may carry.
 import json { Json }
 import ./names { Name }
 

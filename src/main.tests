@@ -310,7 +310,7 @@ fn Model.share(edit self, interval: Int) -> List<Text> {
 
 fn Model.cause_of(self, turn: PlainJob) -> Text {
   (reason, link) = turn.delay
-  if reason is :unready {
+  if reason is :lacks_room {
     return "{if @is_connected[link] { "awaiting" } else { "offline" }} {names[link]}"
   }
 

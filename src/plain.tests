@@ -5,7 +5,7 @@
 pub const server = 3
 
 pub data File { warehouse: Int, left: Int, granted: Int = 0 }
-pub type Reason = bottleneck | behind | unready | undescribed
+pub type Reason = bottleneck | behind | lacks_room | undescribed
 
 pub data PlainJob {
   number: Int,
@@ -25,7 +25,7 @@ pub fn share(limits: [Int], room: [Int], jobs: [PlainJob]) -> List<PlainJob> {
     } else if job.intervals(free) == job.intervals(limits) {
       (:bottleneck, job.slowest(limits))
     } else if job.intervals(free) == job.intervals(room) {
-      (:unready, job.slowest(room))
+      (:lacks_room, job.slowest(room))
     } else {
       (:behind, job.slowest(free))
     }

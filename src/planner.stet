@@ -38,11 +38,11 @@ fn respond(edit connection: listener.Connection, setup: Setup, planner: Str, lin
       submit(setup, (planner, name), Manifest { wait_limit_ms, entries })
       connection.send("OK\n")
     }
-    :status(name) => connection.send(describe(database.state().find((planner, name)).0))
+    :status(name) => connection.send(report_on(database.state().find((planner, name)).0))
     :wait(name) => {
       (number, _) = database.state().find((planner, name))
       wait_for_end(edit connection, number)
-      connection.send(describe(number))
+      connection.send(report_on(number))
     }
     :fetch(name, warehouse, file) => {
       send_file(edit connection, database.state().released_file((planner, name), warehouse, file))
@@ -78,9 +78,9 @@ fn submit(setup: Setup, key: JobKey, manifest: Manifest) {
   state.change(saved => saved.submit(key, manifest, setup.quota, setup.max_slots))
 }
 
-fn describe(number: JobNumber) -> Text {
+fn report_on(number: JobNumber) -> Text {
   saved = database.state()
-  report.describe(saved.job(number), saved.time())
+  report.details(saved.job(number), saved.time())
 }
 
 fn wait_for_end(edit connection: listener.Connection, number: JobNumber) {

@@ -1,4 +1,4 @@
-// Words the replies that describe jobs.
+// Words the replies about jobs.
 import codec
 import ./account { Cause, NamedLink, Time }
 import ./job { Job }
@@ -9,7 +9,8 @@ pub fn listing(lines: [Text]) -> Text {
   "OK {lines.size}\n" + lines.map(line => "{line}\n").join("")
 }
 
-pub fn describe(job: Job, now: Time) -> Text {
+// The reply to STATUS or WAIT.
+pub fn details(job: Job, now: Time) -> Text {
   timing = if job.overdue_since(now.ms) is none { "on_time" } else { "overdue" }
   var lines: List<Text> = ["status {status_of(job)}", "waited {job.waited_ms(now.ms)} {timing}"]
   for transfer in job.transfers { lines.push(file_line(transfer, job.submitted_at())) }
@@ -18,6 +19,7 @@ pub fn describe(job: Job, now: Time) -> Text {
   listing(lines)
 }
 
+// A job's line in the reply to LIST.
 pub fn summary(job: Job) -> Text { "{job.name} {status_of(job)}" }
 
 fn status_of(job: Job) -> Text {

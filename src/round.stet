@@ -121,11 +121,11 @@ fn cause_of(turn: Turn, ledger: Ledger, links: Links) -> Cause? {
       some(warehouse) => :awaiting(links.warehouses[warehouse].name)
       none => :behind(name_link(link, links))
     }
-    :unready(:uplink(warehouse)) => {
+    :lacks_room(:uplink(warehouse)) => {
       name = links.warehouses[warehouse].name
       if ledger.is_connected(warehouse) { :awaiting(name) } else { :offline(name) }
     }
-    :unready(:server) => panic("all of the server's link is available in every interval")
+    :lacks_room(:server) => panic("all of the server's link is available in every interval")
     :undescribed => none
   }
 }

@@ -35,7 +35,7 @@ test "credit carries on from the last, whether or not that has been answered" {
   expect next_ranges(edit ledger, session, jobs) == [(4, 4)]
 
   jobs[7].receive(0, "0123", Time { ms: 0 })
-  ledger.settle(session, 1)
+  ledger.forget_answered(session, 1)
   expect next_ranges(edit ledger, session, jobs) == [(8, 2)]
   expect next_ranges(edit ledger, session, jobs) == []
 }

@@ -29,7 +29,7 @@ pub data Demand {
 pub type Constraint =
   | bottleneck(Link)  // Only its own size: it's going as fast as it would alone.
   | behind(Link)      // Earlier jobs are using this link.
-  | unready(Link)     // This link can't take all the credit that its limit allows.
+  | lacks_room(Link)  // This link can't take all the credit that its limit allows.
   | undescribed       // One of its files has yet to be described.
 
 pub data Turn {
@@ -248,7 +248,7 @@ fn Turn.take_turn(
     @constraint = if actual.intervals() > if_first.intervals() {
       :behind(actual.link)
     } else {
-      :unready(if_first.link)
+      :lacks_room(if_first.link)
     }
   }
 
@@ -306,7 +306,7 @@ pub spec fn Turn.is_explained(
     :bottleneck(link) => link == @alone.link and available.carries(@flows, time)
     :behind(link) => used_by(earlier, link) > 0
       and bytes_over(@flows, link) > time * (available.rate(link) - used_by(earlier, link))
-    :unready(link) => available.rate(link) < limits.rate(link)
+    :lacks_room(link) => available.rate(link) < limits.rate(link)
       and bytes_over(@flows, link) > time * available.rate(link)
     :undescribed => not @is_described
   }
@@ -319,7 +319,7 @@ spec fn Turn.is_explained_by(self, free: Capacity, limits: Capacity, available: 
     :bottleneck(link) => link == @alone.link and available.carries(@flows, time)
     :behind(link) =>
       free.rate(link) < available.rate(link) and bytes_over(@flows, link) > time * free.rate(link)
-    :unready(link) => available.rate(link) < limits.rate(link)
+    :lacks_room(link) => available.rate(link) < limits.rate(link)
       and bytes_over(@flows, link) > time * available.rate(link)
     :undescribed => not @is_described
   }

@@ -50,7 +50,7 @@ test "a job with an offline warehouse doesn't hold up the others" {
   available = Capacity { server: 150, uplinks: [100, 100, 0] }
   demands = [demand(1, [(0, 100), (2, 10)]), demand(2, [(0, 900)])]
   expect grants(demands, available) == "1: [0, 0], 2: [100]"
-  expect plan(links, available, demands)[0].constraint == :unready(:uplink(2))
+  expect plan(links, available, demands)[0].constraint == :lacks_room(:uplink(2))
 }
 
 fn overdue(since: Int, take late: Demand) -> Demand { Demand { ..late, overdue_since: since } }
@@ -251,7 +251,7 @@ fn as_plain(turn: Turn) -> PlainJob {
   (reason, link) = match turn.constraint {
     :bottleneck(link) => (Reason.bottleneck, link)
     :behind(link) => (Reason.behind, link)
-    :unready(link) => (Reason.unready, link)
+    :lacks_room(link) => (Reason.lacks_room, link)
     :undescribed => (Reason.undescribed, Link.server)
   }
 

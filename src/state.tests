@@ -281,7 +281,7 @@ fn take_step(edit state: State, planner: Str, step: Int, name: Name, contents: S
     6 => state.delete(key)
     7 => state.sweep()
     8 => return report.listing(state.map_jobs_of(planner, report.summary))
-    9 => return report.describe(state.find(key).1, state.time())
+    9 => return report.details(state.find(key).1, state.time())
     else => return state.read_file(state.released_file(key, "leeds", "a"), 0, 9).utf8_lossy()
   }
 

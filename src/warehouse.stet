@@ -152,7 +152,7 @@ fn receive_answers(edit connection: listener.Connection, session: Session, first
   state.change(saved => saved.take_answers(answers))
 
   // Until now, the open credit has kept these bytes from being asked for again.
-  shared_state.change(Credits, (ledger, _) => ledger.settle(session, answers.size))
+  shared_state.change(Credits, (ledger, _) => ledger.forget_answered(session, answers.size))
   for answer in answers { state.job_progressed.derive(answer.credit.job()).wake_all() }
 }
 

@@ -76,7 +76,7 @@ pub spec fn are_loads_of(loads: [Load], flows: [Flow]) -> Bool {
   }
 }
 
-// Whether `slowest` describes one of the files' links, and no other takes longer.
+// Whether `slowest` is one of the files' links, and no other takes longer.
 pub spec fn Capacity.has_bottleneck(self, flows: [Flow], slowest: Bottleneck) -> Bool {
   slowest.bytes == bytes_over(flows, slowest.link)
     and slowest.capacity == @rate(slowest.link)

@@ -29,9 +29,9 @@ pub fn report_is_private(edit state: State, key: JobKey, number: JobNumber, othe
     fails nothing {
   claim result
 
-  before = outcome(() => report.describe(state.job(state.find(key).0), state.time()))
+  before = outcome(() => report.details(state.job(state.find(key).0), state.time()))
   state.change_other_job(key.0, number, other)
-  before == outcome(() => report.describe(state.job(state.find(key).0), state.time()))
+  before == outcome(() => report.details(state.job(state.find(key).0), state.time()))
 }
 
 pub fn list_is_private(edit state: State, planner: Str, number: JobNumber, other: Job?) -> Bool
