@@ -1,12 +1,88 @@
 # Transfers that finish together
 
-A TCP server that shares upload capacity among *jobs*: groups of files that are useful only when all have arrived. A *planner* submits a job, and *warehouses* upload its files as the server gives them credit. The planner can give a file's size and SHA-256 itself, or *book* the file by name, for its warehouse to describe once it has been exported.
+An order planning job can't begin until stock files from several warehouses have all arrived. Each warehouse has a limited uplink, and many jobs compete for it and for the server's own link. This TCP server collects those files, and shares the links so that each job's files finish together.
 
-In each interval the server finds each job's bottleneck, which is the uplink (or the server's own link) that would take it longest. The shortest goes first. A job's files at each other warehouse together get just enough credit to finish alongside, and what's spare goes to later jobs. Files at one warehouse take their credit in the order listed, so earlier ones finish early, and a missing one is only found in its turn. A job that has waited past its limit goes ahead of all that haven't. Once every file matches its SHA-256, the job is released with an account of what delayed it.
+A *planner* submits a *job*, which is a list of files. It gives each file's size and SHA-256 itself, or it *books* the file by name, for its warehouse to describe once the file has been exported. The server divides time into short *intervals*. In each one it gives *warehouses* some *credit*, which is a request for certain bytes of a file, and they upload just those.
 
-## Try it
+In each interval the server finds each job's bottleneck, which is the uplink (or the server's own link) that would take it longest. The shortest goes first. A job's files at each other warehouse together get just enough credit to finish alongside, and what's spare goes to later jobs. Files at one warehouse take their credit in the order listed, so earlier ones finish early, and a missing one is only found in its turn. A planner gives each job a limit on waiting. A job that has waited past it is *overdue*, and goes ahead of all that haven't. Once every file matches its SHA-256, the job is *released* with an account of what delayed it, and the planner can fetch its files.
 
-    stet build
+## Your first job
+Run `stet build` in the project's folder, which writes the server to tmp/main. Then run these steps there, all in one bash shell.
+
+Start the server, with a planner called ann and a warehouse called leeds. Each signs in with a token.
+
+```bash
+work=$(mktemp -d)
+ann=$(openssl rand -hex 16)
+leeds=$(openssl rand -hex 16)
+echo '{"interval_ms": 100, "server_limit": 150000,
+  "warehouses": [{"name": "leeds", "limit": 100000}]}' > "$work/links.json"
+
+DATA=$work/data PLANNERS=ann:$ann WAREHOUSES=leeds:$leeds \
+  tmp/main --listen 127.0.0.1:9000 --links "$work/links.json" > "$work/log" 2>&1 &
+server=$!
+until grep -s '^listening' "$work/log"; do
+  kill -0 $server || { cat "$work/log"; break; }
+  sleep 0.1
+done
+```
+
+Start the warehouse, which serves the files in a folder. This one has a file of 588,895 bytes.
+
+```bash
+mkdir "$work/leeds"
+seq 100000 > "$work/leeds/stock.csv"
+TOKEN=$leeds demo/warehouse.sh 127.0.0.1 9000 "$work/leeds" &
+```
+
+Connect as ann, and submit a job called monday. It's overdue after 60,000 ms, and has one file. The replies are `OK planner ann` and `OK`.
+
+```bash
+exec 3<> /dev/tcp/127.0.0.1/9000
+echo "HELLO $ann" >&3
+read -r reply <&3; echo "$reply"
+
+echo "SUBMIT monday 60000 1" >&3
+echo "leeds stock.csv 588895 $(sha256sum < "$work/leeds/stock.csv" | cut -c -64)" >&3
+read -r reply <&3; echo "$reply"
+```
+
+Wait for the job. The reply is `OK` and a number of lines, and then that many lines of its report.
+
+```bash
+echo "WAIT monday" >&3
+read -r ok count <&3
+for _ in $(seq "$count"); do read -r line <&3; echo "$line"; done
+```
+
+The report looks like this. Its times are in milliseconds, and yours will differ.
+
+    status released
+    waited 601 on_time
+    file leeds stock.csv 588895/588895 verified 601
+    delay 507 bottleneck uplink leeds
+    delay 94 starting
+
+Fetch the file. The reply is `OK` and its size, and then its bytes.
+
+```bash
+echo "FETCH monday leeds stock.csv" >&3
+read -r ok size <&3
+head -c "$size" <&3 > "$work/fetched.csv"
+cmp "$work/fetched.csv" "$work/leeds/stock.csv" && echo "the fetched file is identical"
+```
+
+Stop the server. The warehouse ends with it.
+
+```bash
+exec 3>&-
+kill $server
+wait $server
+rm -r "$work"
+```
+
+### Jobs that compete
+
     demo/run.sh tmp/main
 
 That starts a server and three warehouses, submits two jobs that compete for one uplink and one that books a file, and prints their reports. The largest job's looks like this, with times in milliseconds:
@@ -20,13 +96,10 @@ That starts a server and three warehouses, submits two jobs that compete for one
     delay 1010 behind uplink leeds
     delay 43 starting
 
-## Run it
+## Running a server
+The command is `tmp/main --listen HOST:PORT --links FILE [--quota BYTES]`, and its other settings are environment variables.
 
-    export PLANNERS=ann:$(openssl rand -hex 16)
-    export WAREHOUSES=leeds:$(openssl rand -hex 16),york:$(openssl rand -hex 16),hull:$(openssl rand -hex 16)
-    tmp/main --listen 127.0.0.1:9000 --links demo/links.json
-
-- `PLANNERS` and `WAREHOUSES` give each client's name and token. There's no TLS, so use a private network or a tunnel.
+- `PLANNERS` and `WAREHOUSES` give each client's name and token, as in `leeds:TOKEN,york:TOKEN`. `WAREHOUSES` has to name the same warehouses as `--links`. There's no TLS, so use a private network or a tunnel.
 - **Every planner may read every file that a warehouse serves,** even without knowing its checksum. So have a warehouse serve only files that all planners may see.
 - `--links` is a file like [demo/links.json](demo/links.json). It has the interval (10 ms to a minute), and the server's and each warehouse's limit in **bytes per interval** (up to 1 GiB).
 - Those limits are trusted, and uplinks aren't measured. A limit that's set too high can delay even an overdue job, whose bytes then wait behind others'. The sign of it is much `awaiting W` in jobs' accounts.
@@ -40,6 +113,20 @@ That starts a server and three warehouses, submits two jobs that compete for one
 On a four-core test machine, it saved 4 GB at about 100 MB/s, in 125 MB of memory.
 
 Each interval goes through every waiting file. On that machine, one planner's full 100,000 add 30 to 40 ms to each interval, for everyone's jobs, and that shows as `server_late`. With 100 warehouses uploading them, an interval takes about 80 ms of one core in all. Undescribed files cost over half as much again as other waiting ones.
+
+### Exit codes
+SIGTERM or SIGINT stops the server cleanly.
+
+| Code | Meaning |
+|-|-|
+| 0 | The server stopped cleanly. |
+| 1 | It couldn't listen, as when its port is taken, or it failed in a way that has no other code. |
+| 2 | An option or a setting is missing or wrong, or this build can't keep the saved data. |
+| 3 | Another server is using `DATA`, or the last backup is newer than the data there. |
+| 4 | The saved data is damaged. |
+| 101 | A bug stopped the server. |
+| 102 | It ran out of memory. |
+| 143 | It was stopped in the middle of a write. |
 
 ## Known limits
 - A repeated `SUBMIT` gets `unknown_warehouse` once one of its warehouses has been removed, though the job is still there.
@@ -113,27 +200,33 @@ The server sends `WANT file` by the next interval, and again on each new connect
 - Each switch between `READY` lines and answers costs a wait for the server's disk. So if you have thousands, send them together.
 
 ## What's proved
-Each interval has a *round*, which finds what the waiting jobs need, has that scheduled, and issues the credit. The proofs take the store's word for what its tables do.
+SPEC.md makes three promises, and the heart of each is proved for every input.
 
-Some things are *only tested*, for all of the rules below: reading requests and answers and passing them to the proved code, wording and sending replies, and surviving crashes, power failures and disk faults.
+1. **Credit never exceeds a limit.** It's proved that the credit issued in one interval is within each warehouse's limit and the server's. It's only tested that intervals are as far apart as they should be.
+2. **A job is released only when every file is verified.** It's proved that a job is released exactly when all of its files match their sizes and checksums, and that the bytes read for a `FETCH` are the ones that were checked. It's only tested that they survive a crash.
+3. **An overdue job isn't overtaken by smaller ones.** It's proved that a job behind an overdue one only gets credit at a warehouse where the overdue one has enough. That leaves out a job whose warehouse has been removed. It's only tested that the server finds which bytes already have credit, and that its clock keeps up with the machine's.
+
+For these and for all of the rules below, some work is *only tested*: reading requests and answers and passing them to the proved code, wording and sending replies, and surviving crashes, power failures and disk faults. The proofs also take the store's word for what its tables do.
+
+The rest of this section gives each rule in full. A *round* is one interval's work, which finds what the waiting jobs need, has that scheduled, and issues the credit.
 
 **Limits** ([round.stet](src/round.stet), [warehouse.stet](src/warehouse.stet))
 - A round's credit is within each warehouse's limit, and all of it together is within the server's. Nothing else issues credit.
 - A credit asks for at most 512 KiB of a waiting job's file, from the warehouse that has it.
-- The task that sends credit writes just the `CREDIT` lines for what was issued, once, and one round's at a time, after any `WANT` lines. But a warehouse that stops reading can find several rounds' lines waiting when it carries on.
-- *Only tested:* that rounds are a whole interval apart, that the limits are the ones in `--links`, and that a connection is the warehouse that signed in.
+- The task that writes to a warehouse sends just the `CREDIT` lines for what was issued, once, and one round's at a time, after any `WANT` lines. But a warehouse that stops reading can find several rounds' lines waiting when it carries on.
+- It's *only tested* that rounds are a whole interval apart, that the limits are the ones in `--links`, and that a connection is the warehouse that signed in.
 
 **Warehouses that never answer** ([credits.stet](src/credits.stet), [round.stet](src/round.stet))
 - Until the server notes an answer from it, a warehouse has an allowance, which starts at four intervals' worth of its limit. All of its credit comes out of that. A new connection adds at most one byte, and nothing else adds any while the server runs.
 - A trial only starts when a connection ends with credit, and with no answer noted. A connected warehouse that isn't on trial, and is keeping up, has room for all of its limit.
-- *Only tested:* that just the whole answers are noted, that one ends the trial, that a warehouse on trial does get its byte, and that a job which the trial holds up shows `awaiting`.
+- It's *only tested* that just the whole answers are noted, that one ends the trial, that a warehouse on trial does get its byte, and that a job which the trial holds up shows `awaiting`.
 
 **No overtaking** ([overtaking.stet](src/overtaking.stet))
 - Overdue jobs form a queue, in the order that they reached their limits, and all other jobs are behind them. `LIMIT` can change a job's place, as described below.
 - A job behind an overdue one only gets credit at a warehouse where the overdue one has enough. That's credit for all of its bytes there, or, if its account says `bottleneck`, enough to finish as soon as it could alone.
 - That leaves out a job that needs a warehouse which has been removed from `--links`. And it's about credit: at a warehouse that's slower than its limit, the job's bytes can still wait behind others'.
 - The saved clock for waits never goes back.
-- *Only tested:* finding which bytes already have credit, and that the clock keeps up with the machine's.
+- It's *only tested* that the server finds which bytes already have credit, and that the clock keeps up with the machine's.
 
 **Order and pacing** ([schedule.stet](src/schedule.stet), [needs.stet](src/needs.stet), [batches.stet](src/batches.stet))
 - Overdue jobs go first. Of the rest, none goes before one that could finish alone in fewer intervals, counting the described bytes that have no credit yet.
@@ -142,7 +235,7 @@ Some things are *only tested*, for all of the rules below: reading requests and 
 - A file only gets credit once the described ones before it in its job, at the same warehouse, have credit for everything.
 - A job only goes without credit that would help it if that warehouse's room, or the server's link, is used up.
 - The schedule is given just the bytes that each job has no credit for, and each file's credit adds up to what the schedule granted it.
-- *Only tested:* that the schedule is offered all of the room that there is, how ties are broken, that it's given a job's files in the order listed, exactly when a job counts as held up, how such jobs share what's spare, and the offset at which a credit starts.
+- It's *only tested* that the schedule is offered all of the room that there is, and is given a job's files in the order listed. The same goes for how ties are broken, exactly when a job counts as held up, how such jobs share what's spare, and the offset at which a credit starts.
 
 **Release** ([job.stet](src/job.stet), [transfer.stet](src/transfer.stet), [stored_files.stet](src/state/stored_files.stet), [rules.stet](src/state/rules.stet))
 - An accepted job is stored as it was submitted, and is released exactly when all of its files are verified. A file that isn't empty is verified exactly when the bytes taken in for it have the size and SHA-256 of its description, which for an ordinary file is the planner's.
@@ -150,14 +243,16 @@ Some things are *only tested*, for all of the rules below: reading requests and 
 - After every change, a file's saved pieces are just the bytes taken in for it. A released file's pieces stay as they are until its job is deleted. This holds from an empty store on, and isn't checked against data that's already there.
 - `FETCH` only finds a file of a released job, and reading its pieces gives bytes with its description's size and SHA-256. If the job is deleted meanwhile, a read may come up short, but has no wrong byte.
 - No change to the store writes more than 500 jobs, however many are waiting.
-- *Only tested:* that a job is only removed by a `DELETE` that names it, and that 500 jobs fit in one change.
+- It's *only tested* that a job is only removed by a `DELETE` that names it, and that 500 jobs fit in one change.
 
 **Bookings** ([transfer.stet](src/transfer.stet), [job.stet](src/job.stet), [descriptions.stet](src/state/descriptions.stet), [inquiries.stet](src/inquiries.stet), [schedule.stet](src/schedule.stet))
 - A booked file starts undescribed, and only a bad copy takes its description away. It only gets one that was saved for its own warehouse and name, and only if its job was there when the saving began.
 - A file's description, and what's fetched, are never over its `max`. What it counts as against the quota covers all of it that can be asked for, and never grows.
 - One `READY` alone never verifies a booked file as empty, or fails its job as `too_large`. An earlier one has to have put that same copy in doubt, and the task that writes has to have taken more of the connection's `WANT` lines since.
 - An undescribed file gets no credit, and its job is held up. Until that job is overdue, it's granted nothing where a job that's overdue or on pace goes short, and it's never why another job is `behind`.
-- *Only tested:* that a `READY` is saved as soon as it's read, under the warehouse that signed in, in every job that wants it; sending `WANT`, and that the new one names the doubted file; which `READY` lines put a copy in doubt, and that a new connection forgets them; that a confirmed one does count; what makes a bad copy, and ignoring the rest of its credit; adding up a planner's quota; and that a job which is held up itself, but still moving, keeps its slower pace.
+- It's *only tested* that `WANT` lines are sent, and that a `READY` is saved as soon as it's read, under the warehouse that signed in, in every job that wants it.
+- It's *only tested* that the right `READY` lines put a copy in doubt, that the new `WANT` names that file, that the next `READY` then does count, and that a new connection forgets the doubt.
+- It's *only tested* that the right answers make a bad copy, that the rest of its credit is ignored, that a planner's quota is added up rightly, and that a job which is held up itself, but still moving, keeps its slower pace.
 
 **Changing a limit** ([job.stet](src/job.stet), `State.change_limit` in [jobs.stet](src/state/jobs.stet), [planner.stet](src/planner.stet))
 - Only a job's own planner can change its limit. A waiting job gets just the limit that was asked for, unless that can't be saved. A job that has been released or has failed is refused.
@@ -165,7 +260,7 @@ Some things are *only tested*, for all of the rules below: reading requests and 
 - A waiting job is overdue exactly when it has waited for its latest limit since submission.
 - A new limit never takes a job past one that was ahead of it and overdue before that millisecond. So a job that `LIMIT` makes overdue joins the back of the queue.
 - An overdue job only moves back if its limit is raised, and no further than if it had been submitted with that limit.
-- *Only tested:* that a repeated `SUBMIT` is accepted, and leaves the job in place with its current limit.
+- It's *only tested* that a repeated `SUBMIT` is accepted, and leaves the job in place with its current limit.
 
 **Accounts** ([account.stet](src/account.stet), [schedule.stet](src/schedule.stet))
 - A job's delays add up to exactly the time that it has waited, and each cause is shown with the time for which the account had it.
@@ -173,13 +268,13 @@ Some things are *only tested*, for all of the rules below: reading requests and 
 - The schedule only says `bottleneck` of the job's slowest link, though that link may not get all of its limit.
 - It only says `behind` if earlier jobs were granted credit on that link, and left too little for the job to finish as soon as it could alone.
 - It only says `offline` or `awaiting` if that warehouse has less room than its limit, and too little for the job to finish that soon.
-- *Only tested:* putting that cause in the account at the right moment, telling `offline` from `awaiting`, the cause for a job that needs no more credit, has lost a warehouse, has an undescribed file or is held up by a trial, `server_down`, the moment from which the server is late, and giving an account the right reading of the clock.
+- It's *only tested* that the cause goes into the account at the right moment, with the right reading of the clock, and that `offline` is told from `awaiting`. The same goes for `server_down`, for the moment from which the server is late, and for the cause of a job that needs no more credit, has lost a warehouse, has an undescribed file or is held up by a trial.
 
 **Privacy** ([privacy.stet](src/state/privacy.stet), [planner.stet](src/planner.stet))
 - At any one time, adding, changing or removing another planner's job makes no difference to a planner's reports, its list, which file it fetches, or whether its `SUBMIT`, `LIMIT` or `DELETE` is refused, apart from `over_quota` and `server_full`.
 - A planner's requests look jobs up under its own name, and its `SUBMIT`, `LIMIT` and `DELETE` leave everyone else's jobs as they are.
 - Over time, jobs do compete, so a report's progress and times show how busy the links were.
-- *Only tested:* sign-in, that quotas count only a planner's own jobs, that `server_full` counts only jobs and files, and that `STATUS` and `WAIT` report on the job that they looked up.
+- It's *only tested* that clients have to sign in, that quotas count only a planner's own jobs, that `server_full` counts only jobs and files, and that `STATUS` and `WAIT` report on the job that they looked up.
 
 **Memory** is *only tested*. The 12 KiB comes from measuring the built server, with the longest names and up to 100 warehouses.
 
@@ -194,5 +289,6 @@ That an empty file has the right SHA-256, and that `--links` lists no warehouse 
 - [limit.tests](src/limit.tests) raises and lowers limits during uploads, crashes and power failures. [test/limit.py](test/limit.py) changes all 1,000 in the widest queue on the built server, and kills it.
 - [test/memory.py](test/memory.py) fills the built server under several memory limits, with jobs of drawn shapes, kills it, and expects every accepted job to be released.
 - [pause.tests](src/pause.tests) draws a warehouse's pauses, and what it has yet to read. [slow/reader.py](slow/reader.py), which the gate doesn't run, has one read 10,000 credits slowly from the built server.
+- [test/readme.sh](test/readme.sh) runs the first job on this page as it's written. [test/process.py](test/process.py) tries a client that closes its sending side, and a second server on the same data or port.
 - A planner's replies are compared with and without another planner's jobs, and with different names and contents in them.
 - Other scenes add bad copies, crashes (including at each sync of a restart), power failures, disk faults, a damaged file, pauses and changes to the clock. [test/load.py](test/load.py) runs the built server on large files, the widest queues and a warehouse that keeps crashing.
