@@ -6,6 +6,7 @@ import shared_state
 import tasks
 import server/listener
 import ./credits { Answer, Credit, Credits, Ledger, Outgoing, Session }
+import ./keys { JobNumber }
 import ./manifest { Ready }
 import ./names { Name }
 import ./protocol { max_line_size }
@@ -114,8 +115,9 @@ fn receive_readies(session: Session, warehouse: Name, readies: [Ready]) {
     describer == warehouse
       and given == readies
       and State.match_readies.calls.size == 1
-      and (last State.match_readies(_, _, _) returned found
-        and every number in numbers { found.has(number) })
+      and (last State.match_readies(_, _, _) returned found and every number: JobNumber {
+        numbers.has(number) == (found.get(number)?.counts(copies) == true)
+      })
       and any Ledger.confirmed_among(_, asker, _) returned answer {
         asker == session and answer == copies
       }

@@ -19,25 +19,37 @@ pub fn Match.counts(self, confirmed: Set<CopyKey>) -> Bool {
 pub fn State.match_readies(self, warehouse: Name, readies: [Ready]) -> Map<JobNumber, Match> {
   claim every number, _ in result { @jobs.row(number) is not none }
 
-  var matches = Map<JobNumber, Match>()
-  for name, lines in readies.group_by(ready => ready.name) {
+  // The lines are gathered by job first, since it's slower to go back to a large job for each one.
+  lines_by_name = readies.group_by(ready => ready.name)
+  var wanted = Map<JobNumber, List<[Ready]>>()
+  for name, lines in lines_by_name {
     for number in @jobs.all_with_key(it => it.wanted, (warehouse, name)).keys() {
-      edit found = matches.get_or_insert(number, Match {})
-      _ = @jobs.read(number, job => {
-        file = job.undescribed_file(warehouse, name) else panic("the index is up to date")
-        transfer = job.transfers[file]
-        if lines.any(it => not transfer.is_settled_by(it.description)) {
-          found.has_trusted_line = true
-        }
-
-        if transfer.is_settled_by(lines[0].description) {
-          found.doubtful_copies.push(copy_key_of(number, job, file))
-        }
-      })
+      wanted.get_or_insert(number, []).push(lines)
     }
   }
 
+  var matches = Map<JobNumber, Match>()
+  for number, groups in wanted {
+    matches[number] = @jobs.read(number, job => match_job(number, job, warehouse, groups))
+      else panic("the index is up to date")
+  }
+
   matches
+}
+
+// Each group has the lines for one file that the job wants, in the order that they came.
+fn match_job(number: JobNumber, job: Job, warehouse: Name, groups: [[Ready]]) -> Match {
+  var found = Match {}
+  for lines in groups {
+    file = job.undescribed_file(warehouse, lines[0].name) else panic("the index is up to date")
+    transfer = job.transfers[file]
+    if lines.any(it => not transfer.is_settled_by(it.description)) { found.has_trusted_line = true }
+    if transfer.is_settled_by(lines[0].description) {
+      found.doubtful_copies.push(copy_key_of(number, job, file))
+    }
+  }
+
+  found
 }
 
 // Saves the lines in those jobs, as many at a time as fit in a change.
