@@ -259,6 +259,7 @@ proof fn overdue_turn_is_not_overtaken(
     // Its files there either have credit for everything, or enough together for its pace.
     (job, name) = (jobs[turn.job], links.warehouses[at].name)
     if turn.flows.all(flow => flow.warehouse != at or flow.granted == flow.bytes) {
+      // Each file's credit includes all that its flow was granted.
       prove every file in 0..left.size {
         job.transfers[file].entry.warehouse != name
           or credit_for(batches[at], turn.job, file) >= left[file]

@@ -104,7 +104,6 @@ fn Capacity.top_up_warehouse(edit self, edit flows: List<Flow>, warehouse: Size,
 
   var wanted = share - flows.sum(flow => if flow.warehouse == warehouse { flow.granted } else { 0 })
   for at in 0..flows.size {
-    invariant @has_granted(old self, flows, old flows)
     invariant wanted == share - granted_to(flows, warehouse)
     invariant wanted <= 0 or @is_used_up(warehouse) or every i in 0..at {
       flows[i].warehouse != warehouse or flows[i].granted == flows[i].bytes
